@@ -1,0 +1,3 @@
+# Wheel Wear From Beacons
+
+An HTTP service that compares metro wheel rotations with known distances between track beacons.

@@ -1,0 +1,41 @@
+// Compares metro wheel rotations with the known distances between track beacons, to tell wheel wear
+// from slippery track and misplaced beacons. NOTES.md lists the rules that must always hold.
+
+import cores
+import settings
+import system
+import server/config
+import server/http
+import server/saved_state
+import ./access { Callers }
+import ./beacon_routes
+import ./state { database }
+
+fn add_routes(edit router: http.Router<Text>) {
+  beacon_routes.add_routes(edit router)
+  router.health("/healthz", () => true)
+}
+
+fn main() {
+  system.private_file_modes()
+  host = settings.host("HOST") else "127.0.0.1"
+  port = settings.port("PORT") else 8080
+  callers = Callers.from_settings()
+  http_config = http.Config { max_body: 1 << 20 }
+
+  // The settings are checked first, since opening the data may upgrade it for good.
+  http_config.validate(host)
+  with saved_state.Store = database.open() {
+    cores.each(config.core_count(port), _ => {
+      http.serve(
+        host,
+        port,
+        http_config,
+        request => callers.sign_in(request),
+        http.coded_errors,
+        add_routes,
+        store: database.upkeep(),
+      )
+    })
+  }
+}

@@ -1,0 +1,73 @@
+// These tests run the real server on a simulated network, disk and clock. It starts on 2027-03-01.
+import server/scenarios { Reply, TestClient, anonymous, as_user, kill, start }
+
+with scenarios
+
+fn token_list(names: [Str]) -> Text {
+  names.map(name => "{name}:token-of-{name}-for-tests").join(",")
+}
+
+fn with_server(scene: fn()) {
+  lists = [
+    "TRAIN_TOKENS={token_list(["t1", "t2", "t3"])}",
+    "ENGINEER_TOKENS={token_list(["erin"])}",
+    "DEPOT_TOKENS={token_list(["depot"])}",
+  ]
+
+  scenarios.run(main, settings: lists, scene)
+}
+
+fn caller(name: Str) -> TestClient {
+  as_user(name).with_header("authorization", "Bearer token-of-{name}-for-tests")
+}
+
+fn depot() -> TestClient { caller("depot") }
+fn engineer() -> TestClient { caller("erin") }
+
+const new_year: Str = "2027-01-01T00:00:00Z"
+
+fn place(client: TestClient, since: Str, beacons: [(Str, Str)]) -> Reply {
+  listed = beacons.map(((name, meters)) => "\{\"beacon\":\"{name}\",\"position_m\":{meters}}")
+  client.post(
+    "/beacons",
+    "\{\"track\":\"red\",\"since\":\"{since}\",\"beacons\":[{listed.join(",")}]}",
+  )
+}
+
+test "a beacon keeps each place that it has had, through a crash" {
+  with_server(() => {
+    expect place(depot(), new_year, [("A", "10"), ("B", "250.125")]).status() == 204
+    expect place(depot(), new_year, [("A", "0")]).status() == 204
+    expect place(depot(), "2027-02-01T00:00:00Z", [("B", "252")]).status() == 204
+    kill()
+    start([])
+
+    listed = engineer().get("/beacons")
+    expect listed.int_at("beacons.size") == 3
+    expect listed.json_at("beacons.0.position_m") == "0.000"
+    expect listed.json_at("beacons.1.position_m") == "250.125"
+    expect listed.text_at("beacons.2.since") == "2027-02-01T00:00:00.000Z"
+  })
+}
+
+test "a list of beacons with a mistake in it is refused whole" {
+  with_server(() => {
+    for mistake in [("A", "5"), ("B", "-1"), ("B", "1000000.001"), ("B/1", "5"), ("", "5")] {
+      expect place(depot(), new_year, [("A", "0"), mistake]).status() == 400
+    }
+
+    expect place(depot(), "2027-03-02T00:00:00Z", [("A", "0")]).text_at("error") == "in_the_future"
+    expect engineer().get("/beacons").int_at("beacons.size") == 0
+  })
+}
+
+test "only the depot places beacons, and trains don't read them" {
+  with_server(() => {
+    expect place(anonymous(), new_year, [("A", "0")]).status() == 401
+    expect place(caller("stranger"), new_year, [("A", "0")]).status() == 401
+    expect place(caller("t1"), new_year, [("A", "0")]).status() == 403
+    expect place(engineer(), new_year, [("A", "0")]).status() == 403
+    expect caller("t1").get("/beacons").status() == 403
+    expect depot().get("/beacons").status() == 200
+  })
+}

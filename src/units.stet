@@ -1,0 +1,14 @@
+// The names and measures that the whole service shares. Measures are exact decimals.
+
+// The name of a train, a wheel, a trip, a beacon or a track. It's safe in a URL as it is.
+pub type Name = Text where is_name(it), "must be 1 to 64 letters, digits or any of _ - :"
+
+pub fn is_name(text: Str) -> Bool {
+  1 <= text.size <= 64
+    and text.bytes.all(byte => byte is 'a'..='z' | 'A'..='Z' | '0'..='9' | '_' | '-' | ':')
+}
+
+pub type Meters = Decimal(3)
+
+// How far along its track a beacon is.
+pub type Position = Meters where 0 <= it <= 1_000_000
