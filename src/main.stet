@@ -10,9 +10,11 @@ import server/saved_state
 import ./access { Callers }
 import ./beacon_routes
 import ./state { database }
+import ./wheel_routes
 
 fn add_routes(edit router: http.Router<Text>) {
   beacon_routes.add_routes(edit router)
+  wheel_routes.add_routes(edit router)
   router.health("/healthz", () => true)
 }
 

@@ -1,4 +1,5 @@
 // These tests run the real server on a simulated network, disk and clock. It starts on 2027-03-01.
+import json
 import server/scenarios { Reply, TestClient, anonymous, as_user, kill, start }
 
 with scenarios
@@ -69,5 +70,46 @@ test "only the depot places beacons, and trains don't read them" {
     expect place(engineer(), new_year, [("A", "0")]).status() == 403
     expect caller("t1").get("/beacons").status() == 403
     expect depot().get("/beacons").status() == 200
+  })
+}
+
+fn put_wheel(client: TestClient, train: Str, setting_mm: Str) -> Reply {
+  client.put("/trains/{train}/wheels/w", "\{\"pulses_per_turn\":200,\"setting_mm\":{setting_mm}}")
+}
+
+fn change_wheel(client: TestClient, train: Str, at: Str) -> Reply {
+  client.post("/trains/{train}/wheels/w/changes", json.object().put("at", at).finish())
+}
+
+test "a wheel's changes are kept once each, through a new setting, and can be taken back" {
+  with_server(() => {
+    expect change_wheel(depot(), "t1", new_year).status() == 404
+    expect put_wheel(depot(), "t1", "840").status() == 204
+    for at in ["2027-02-01T00:00:00Z", new_year, "2027-01-01T01:00:00+01:00"] {
+      expect change_wheel(depot(), "t1", at).status() == 204
+    }
+
+    expect put_wheel(depot(), "t1", "835.5").status() == 204
+    shown = engineer().get("/trains/t1/wheels/w")
+    expect shown.json_at("setting_mm") == "835.50"
+    expect shown.json_at("changes") == `["2027-01-01T00:00:00.000Z","2027-02-01T00:00:00.000Z"]`
+
+    expect depot().delete("/trains/t1/wheels/w/changes/{new_year}").status() == 204
+    expect depot().delete("/trains/t1/wheels/w/changes/{new_year}").status() == 404
+    expect engineer().get("/trains/t1/wheels/w").json_at("changes")
+      == `["2027-02-01T00:00:00.000Z"]`
+  })
+}
+
+test "a wheel is refused an impossible setting, a change in the future, and other callers" {
+  with_server(() => {
+    expect put_wheel(depot(), "t1", "0.84").status() == 400
+    expect put_wheel(depot(), "t1", "840").status() == 204
+    expect change_wheel(depot(), "t1", "2027-03-02T00:00:00Z").status() == 400
+    for other in [caller("t1"), engineer()] {
+      expect put_wheel(other, "t1", "800").status() == 403
+      expect change_wheel(other, "t1", new_year).status() == 403
+      expect other.delete("/trains/t1/wheels/w/changes/{new_year}").status() == 403
+    }
   })
 }

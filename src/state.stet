@@ -3,11 +3,20 @@ import server/saved_state { Tx }
 import server/store
 import ./access
 import ./survey { Place }
-import ./units { Name }
+import ./units { Diameter, Name, PulsesPerTurn }
+
+// A place on a train whose turns are counted. It keeps its name when the wheel there is changed.
+pub data Wheel {
+  pulses_per_turn: PulsesPerTurn,
+  setting: Diameter,      // The diameter that the train's computer assumes.
+  changes: List<Moment>,  // When it was replaced or reprofiled, in no order.
+}
 
 pub type State {
   // By beacon, and the time from which it's meant to be there.
   pub places: store.Table<(Name, Moment), Place> = store.Table(),
+  // By train and wheel.
+  pub wheels: store.Table<(Name, Name), Wheel> = store.Table(),
 }
 
 pub State is store.Tables
@@ -16,12 +25,13 @@ pub const database = saved_state.Database<State>.new()
 
 pub State is saved_state.Stored {
   fn rules(before: State, after: State, edit tx: Tx) {
-    State { places } = after
+    State { places, wheels } = after
     is_depot = tx.role == access.depot_role
 
     tx.guard_rule(
-      "only the depot changes beacons",
-      places.all_changes(before.places, (_, _, _) => is_depot),
+      "only the depot changes beacons and wheels",
+      places.all_changes(before.places, (_, _, _) => is_depot)
+        and wheels.all_changes(before.wheels, (_, _, _) => is_depot),
     )
   }
 }

@@ -12,3 +12,10 @@ pub type Meters = Decimal(3)
 
 // How far along its track a beacon is.
 pub type Position = Meters where 0 <= it <= 1_000_000
+
+pub type Millimeters = Decimal(2)
+
+// Every metro wheel, steel or rubber, is well inside this range.
+pub type Diameter = Millimeters where 200 <= it <= 2000
+
+pub type PulsesPerTurn = Int where 1 <= it <= 10_000
