@@ -7,14 +7,17 @@ import system
 import server/config
 import server/http
 import server/saved_state
+import server/saved_state_disk
 import ./access { Callers }
 import ./beacon_routes
+import ./passage_routes
 import ./state { database }
 import ./wheel_routes
 
 fn add_routes(edit router: http.Router<Text>) {
   beacon_routes.add_routes(edit router)
   wheel_routes.add_routes(edit router)
+  passage_routes.add_routes(edit router)
   router.health("/healthz", () => true)
 }
 
@@ -27,7 +30,7 @@ fn main() {
 
   // The settings are checked first, since opening the data may upgrade it for good.
   http_config.validate(host)
-  with saved_state.Store = database.open() {
+  with saved_state.Store = saved_state_disk.open(database) {
     cores.each(config.core_count(port), _ => {
       http.serve(
         host,

@@ -1,5 +1,7 @@
 // These tests run the real server on a simulated network, disk and clock. It starts on 2027-03-01.
 import json
+import tasks
+import time
 import server/scenarios { Reply, TestClient, anonymous, as_user, kill, start }
 
 with scenarios
@@ -111,5 +113,76 @@ test "a wheel is refused an impossible setting, a change in the future, and othe
       expect change_wheel(other, "t1", new_year).status() == 403
       expect other.delete("/trains/t1/wheels/w/changes/{new_year}").status() == 403
     }
+  })
+}
+
+data Posted is json.Json {
+  trip: Text = "trip-1",
+  number: Int,
+  at: Moment,
+  beacon: Text,
+  mode: Text = "coasting",
+  pulses: Map<Text, Int>,
+}
+
+fn moment(text: Str) -> Moment { time.parse(text) else panic("that's a time") }
+
+// A passage on 2027-02-20, when each number takes a minute.
+fn passage(number: Int, beacon: Str, count: Int) -> Posted {
+  at = moment("2027-02-20T08:00:00Z") + 1m * number
+  Posted { number, at, beacon, pulses: Map.of_pairs([("w", count)]) }
+}
+
+fn report(client: TestClient, passages: List<Posted>) -> Reply {
+  client.post("/passages", json.object().put("passages", passages).finish())
+}
+
+test "a passage that's posted again is stored once, and can't be rewritten" {
+  with_server(() => {
+    a = passage(1, "A", 0)
+    b = passage(2, "B", 900)
+    expect report(caller("t1"), [a, a]).body == `{"stored":1,"repeated":1}`
+    expect report(caller("t2"), [a]).body == `{"stored":1,"repeated":0}`
+
+    // Nothing in a refused batch is stored.
+    expect report(caller("t1"), [b, passage(1, "A", 5)]).status() == 409
+    expect report(caller("t1"), [b, a]).body == `{"stored":1,"repeated":1}`
+  })
+}
+
+test "an impossible passage is refused, and so is anyone who isn't a train" {
+  with_server(() => {
+    good = passage(1, "A", 0)
+    mistakes = [
+      passage(1, "A", -1),
+      Posted { ..good, mode: "flying" },
+      Posted { ..good, pulses: Map() },
+      Posted { ..good, at: moment("2027-03-01T10:00:00Z") },
+    ]
+
+    for mistake in mistakes { expect report(caller("t1"), [mistake]).status() == 400 }
+
+    expect report(anonymous(), [good]).status() == 401
+    expect report(engineer(), [good]).status() == 403
+    expect report(depot(), [good]).status() == 403
+  })
+}
+
+test "when overlapping batches are posted at once, each passage is stored once" {
+  with_server(() => {
+    stored = simulate(only: [], () => tasks.map_index(3, i => {
+      report(caller("t1"), [passage(i, "A", 0), passage(i + 1, "A", 0)]).int_at("stored")
+    }))
+
+    expect stored.sum() == 4
+  })
+}
+
+test "whatever fails, a batch is stored whole or not at all, and an accepted one is kept" {
+  with_server(() => {
+    batch: List<Posted> = [passage(1, "A", 0), passage(2, "B", 900)]
+    first = simulate(() => report(caller("t1"), batch))
+    repeated = report(caller("t1"), batch).int_at("repeated")
+    expect repeated == 2 or (repeated == 0 and first.end is not :status(200))
   })
 }

@@ -2,6 +2,7 @@
 import server/saved_state { Tx }
 import server/store
 import ./access
+import ./runs { Passage, PassageNumber }
 import ./survey { Place }
 import ./units { Diameter, Name, PulsesPerTurn }
 
@@ -17,6 +18,8 @@ pub type State {
   pub places: store.Table<(Name, Moment), Place> = store.Table(),
   // By train and wheel.
   pub wheels: store.Table<(Name, Name), Wheel> = store.Table(),
+  // By train, time and number. The number orders two beacons that were read in one clock tick.
+  pub passages: store.Table<(Name, Moment, PassageNumber), Passage, store.OnDisk> = store.Table(),
 }
 
 pub State is store.Tables
@@ -25,13 +28,25 @@ pub const database = saved_state.Database<State>.new()
 
 pub State is saved_state.Stored {
   fn rules(before: State, after: State, edit tx: Tx) {
-    State { places, wheels } = after
+    State { places, wheels, passages } = after
     is_depot = tx.role == access.depot_role
 
     tx.guard_rule(
       "only the depot changes beacons and wheels",
       places.all_changes(before.places, (_, _, _) => is_depot)
         and wheels.all_changes(before.wheels, (_, _, _) => is_depot),
+    )
+
+    tx.guard_rule(
+      "a train reports only for itself",
+      passages.all_changes(before.passages, ((train, _, _), _, _) => {
+        tx.role == access.train_role and tx.user_id == train
+      }),
+    )
+
+    tx.guard_rule(
+      "a passage is never changed or removed",
+      passages.all_old_rows(before.passages, _ => false),
     )
   }
 }

@@ -1,11 +1,11 @@
 // The names and measures that the whole service shares. Measures are exact decimals.
 
 // The name of a train, a wheel, a trip, a beacon or a track. It's safe in a URL as it is.
-pub type Name = Text where is_name(it), "must be 1 to 64 letters, digits or any of _ - :"
+pub type Name = Text where is_name(it), "must be 1 to 64 letters, digits, _ or -"
 
 pub fn is_name(text: Str) -> Bool {
   1 <= text.size <= 64
-    and text.bytes.all(byte => byte is 'a'..='z' | 'A'..='Z' | '0'..='9' | '_' | '-' | ':')
+    and text.bytes.all(byte => byte is 'a'..='z' | 'A'..='Z' | '0'..='9' | '_' | '-')
 }
 
 pub type Meters = Decimal(3)
@@ -19,3 +19,6 @@ pub type Millimeters = Decimal(2)
 pub type Diameter = Millimeters where 200 <= it <= 2000
 
 pub type PulsesPerTurn = Int where 1 <= it <= 10_000
+
+// What a wheel's pulse counter shows, or the difference between two of its counts.
+pub type Pulses = Int where 0 <= it <= 1_000_000_000_000
