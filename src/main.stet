@@ -11,6 +11,7 @@ import server/saved_state_disk
 import ./access { Callers }
 import ./beacon_routes
 import ./passage_routes
+import ./report_routes
 import ./state { database }
 import ./wheel_routes
 
@@ -18,6 +19,7 @@ fn add_routes(edit router: http.Router<Text>) {
   beacon_routes.add_routes(edit router)
   wheel_routes.add_routes(edit router)
   passage_routes.add_routes(edit router)
+  report_routes.add_routes(edit router)
   router.health("/healthz", () => true)
 }
 

@@ -186,3 +186,40 @@ test "whatever fails, a batch is stored whole or not at all, and an accepted one
     expect repeated == 2 or (repeated == 0 and first.end is not :status(200))
   })
 }
+
+fn runs_on(day: Str) -> Reply { engineer().get("/trains/t1/wheels/w/runs?day={day}") }
+
+test "a missed beacon joins two stretches, and a late report splits them again" {
+  with_server(() => {
+    expect runs_on("2027-02-20").status() == 404
+    _ = put_wheel(depot(), "t1", "840")
+    _ = report(caller("t1"), [
+      passage(3, "C", 30_000),
+      passage(1, "A", 100),
+      passage(4, "A", 60_000),
+    ])
+    expect runs_on("2027-02-20").int_at("runs.size") == 0
+
+    _ = place(depot(), new_year, [("A", "0"), ("B", "150.001"), ("C", "400.003")])
+    joined = runs_on("2027-02-20")
+    expect joined.json_at("runs.0.length_m") == "400.003"
+      and joined.int_at("runs.0.pulses") == 29_900
+    expect joined.json_at("runs.0.mode") == "null" and joined.text_at("runs.1.mode") == "coasting"
+    expect joined.json_at("runs.1.missed") == `["B"]`
+
+    _ = report(caller("t1"), [passage(2, "B", 11_000)])
+    split = runs_on("2027-02-20")
+    expect split.json_at("runs.0.length_m") == "150.001" and split.int_at("runs.0.pulses") == 10_900
+    expect split.json_at("runs.1.length_m") == "250.002" and split.int_at("runs.1.pulses") == 19_000
+  })
+}
+
+test "a run over midnight belongs to the day on which it ends" {
+  with_server(() => {
+    _ = put_wheel(depot(), "t1", "840")
+    _ = place(depot(), new_year, [("A", "0"), ("B", "150")])
+    _ = report(caller("t1"), [passage(959, "A", 0), passage(960, "B", 11_000)])
+    expect runs_on("2027-02-20").int_at("runs.size") == 0
+    expect runs_on("2027-02-21").text_at("runs.0.at") == "2027-02-21T00:00:00.000Z"
+  })
+}

@@ -1,6 +1,7 @@
-// What trains report at the beacons.
+// What trains report at the beacons, and the runs between beacons that those reports measure.
 import json { Json }
-import ./units { Name, Pulses }
+import ./survey { Place }
+import ./units { Meters, Name, Position, Pulses }
 
 // What a train did since the last beacon that it read. It's `coasting` only if it coasted all the
 // way, and `braking` if it braked at all.
@@ -15,3 +16,80 @@ pub type WheelCounts = Map<Name, Pulses> where 1 <= it.size <= 64, "must have 1 
 
 // A train going over a beacon. Within a trip, it doesn't reverse or reset its counters.
 pub data Passage { trip: Name, beacon: Name, mode: Mode, pulses: WheelCounts }
+
+// One wheel's part of a passage. `place` is none if the beacon's place wasn't known at the time.
+pub data Reading {
+  trip: Name,
+  number: PassageNumber,
+  at: Moment,
+  beacon: Name,
+  place: Place?,
+  mode: Mode,
+  count: Pulses,
+}
+
+// One end of a run.
+pub data Mark { beacon: Name, position: Position, at: Moment }
+
+// What a wheel counted between two beacons of one track. `mode` is none if a report is missing,
+// since nothing then says what the train did for part of the way.
+pub data Run { track: Name, start: Mark, end: Mark, pulses: Pulses, mode: Mode? }
+  where pulses > 0 and start.position != end.position
+
+// Missed beacons need no case of their own: the positions and counts between the ends cancel.
+pub fn Run.length(self) -> Meters { (@end.position - @start.position).abs() }
+
+// Whether the train was going toward higher positions.
+pub fn Run.is_upward(self) -> Bool { @start.position < @end.position }
+
+// Returns a wheel's runs, from its readings in order of time. A beacon whose place isn't known is
+// passed over, as one that was missed is.
+pub fn runs_of(readings: [Reading]) -> List<Run> {
+  var runs = List<Run>(), first = 0
+  for last, reading in readings {
+    if reading.place is none { continue }
+    if run_over(readings[first..last + 1]) is some(run) { runs.push(run) }
+    first = last
+  }
+
+  runs
+}
+
+// Returns the run from the first reading to the last, or none if they don't measure a distance.
+fn run_over(readings: [Reading]) -> Run? {
+  first = try readings.first()
+  last = try readings.last()
+  from = try first.place
+  to = try last.place
+  if from.track != to.track or from.position == to.position { return none }
+  if last.count <= first.count { return none }
+
+  var mode: Mode? = :coasting
+  for i in 1..readings.size {
+    previous = readings[i - 1]
+    reading = readings[i]
+    if not continues(previous, reading) { return none }
+    mode = if reading.number == previous.number + 1 { combined(mode, reading.mode) } else { none }
+  }
+
+  Run {
+    track: from.track,
+    start: Mark { beacon: first.beacon, position: from.position, at: first.at },
+    end: Mark { beacon: last.beacon, position: to.position, at: last.at },
+    pulses: last.count - first.count,
+    mode,
+  }
+}
+
+// A count that goes down has wrapped or been reset.
+fn continues(previous: Reading, next: Reading) -> Bool {
+  next.trip == previous.trip and next.number > previous.number and next.count >= previous.count
+}
+
+table combined(so_far: Mode?, next: Mode) -> Mode? {
+  none            | _         => none
+  some(:braking)  | _         => :braking
+  _               | :braking  => :braking
+  some(:coasting) | :coasting => :coasting
+  _               | _         => :driving
+}
