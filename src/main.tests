@@ -1,5 +1,6 @@
 // These tests run the real server on a simulated network, disk and clock. It starts on 2027-03-01.
 import json
+import math
 import tasks
 import time
 import server/scenarios { Reply, TestClient, anonymous, as_user, kill, start }
@@ -76,7 +77,7 @@ test "only the depot places beacons, and trains don't read them" {
 }
 
 fn put_wheel(client: TestClient, train: Str, setting_mm: Str) -> Reply {
-  client.put("/trains/{train}/wheels/w", "\{\"pulses_per_turn\":200,\"setting_mm\":{setting_mm}}")
+  client.put("/trains/{train}/wheels/w", "\{\"pulses_per_turn\":10000,\"setting_mm\":{setting_mm}}")
 }
 
 fn change_wheel(client: TestClient, train: Str, at: Str) -> Reply {
@@ -221,5 +222,63 @@ test "a run over midnight belongs to the day on which it ends" {
     _ = report(caller("t1"), [passage(959, "A", 0), passage(960, "B", 11_000)])
     expect runs_on("2027-02-20").int_at("runs.size") == 0
     expect runs_on("2027-02-21").text_at("runs.0.at") == "2027-02-21T00:00:00.000Z"
+  })
+}
+
+// Eight beacons, B0 to B7, 400 m apart.
+fn place_line() {
+  names = List.filled_by(8, i => ("B{i}", "{i * 400}"))
+  expect place(depot(), new_year, names.map(((name, meters)) => (name[..], meters[..]))).status()
+    == 204
+}
+
+// Posts a trip up the line by a wheel of this size. The train drives to B1, brakes from B6 and
+// coasts between. `rolled` is how far the wheel has really rolled at each beacon, in meters.
+fn ride(train: Str, start: Str, diameter_mm: F64, rolled: fn(Int) -> F64) {
+  passages = List.filled_by(8, i => {
+    count = rolled(i) * 1000.0 / (math.pi * diameter_mm) * 10_000.0
+    Posted {
+      ..passage(i, "B{i}", count.round().to_int() else panic("it's finite")),
+      trip: "trip-{moment(start).seconds()}",
+      at: moment(start) + 1m * i,
+      mode: if i <= 1 { "driving" } else if i == 7 { "braking" } else { "coasting" },
+    }
+  })
+
+  expect report(caller(train), passages).status() == 200
+}
+
+fn true_line(beacon: Int) -> F64 { F64(beacon) * 400.0 }
+
+fn diameters(query: Str) -> List<Text> {
+  reply = engineer().get("/trains/t1/wheels/w/diameters{query}")
+  List.filled_by(reply.int_at("estimates.size"), i => reply.json_at("estimates.{i}.diameter_mm"))
+}
+
+test "a diameter is followed over time, and a change that's posted late splits its estimates" {
+  with_server(() => {
+    place_line()
+    _ = put_wheel(depot(), "t1", "840")
+    ride("t1", "2027-01-05T08:00:00Z", 800.0, true_line)
+    ride("t1", "2027-02-04T08:00:00Z", 790.0, true_line)
+    ride("t1", "2027-02-05T08:00:00Z", 840.0, true_line)
+    expect diameters("") == ["790.00", "815.00"]
+
+    _ = change_wheel(depot(), "t1", "2027-02-05T02:00:00Z")
+    expect diameters("?from=2027-01-05") == ["800.00", "790.00", "840.00"]
+    expect diameters("?from=2027-01-06&to=2027-02-04") == ["790.00"]
+  })
+}
+
+test "a period that's backward or too long is refused" {
+  with_server(() => {
+    _ = put_wheel(depot(), "t1", "840")
+    for query in ["from=2027-02-02&to=2027-02-01", "from=2026-01-01&to=2027-01-02", "to=soon"] {
+      expect engineer().get("/trains/t1/wheels/w/diameters?{query}").status() == 400
+    }
+
+    for query in ["?from=2026-01-01&to=2027-01-01", "?to=9999-12-31", "?to=0000-01-01"] {
+      expect diameters(query).is_empty()
+    }
   })
 }

@@ -1,8 +1,9 @@
 // Reads the stored rows into the plain values that the analysis works on.
 import ./runs { Reading, Run }
-import ./state { State }
+import ./state { State, Wheel }
 import ./survey { Placement, Survey }
 import ./units { Name }
+import ./wear { Estimate }
 
 pub fn survey(state: State) -> Survey {
   var loaded = Survey.new()
@@ -15,7 +16,7 @@ pub fn survey(state: State) -> Survey {
 }
 
 // Returns the runs that a wheel made from `since` until just before `until`, in order of time.
-pub fn wheel_runs(
+fn wheel_runs(
   state: State,
   beacons: Survey,
   train: Name,
@@ -40,4 +41,23 @@ pub fn wheel_runs(
   }
 
   runs.runs_of(readings)
+}
+
+// A wheel's runs and estimates over some whole days, oldest first.
+pub data Measured { runs: List<Run>, estimates: List<Estimate> }
+
+// `since` and `until` are midnights.
+pub fn measure(
+  state: State,
+  beacons: Survey,
+  train: Name,
+  name: Name,
+  wheel: Wheel,
+  since: Moment,
+  until: Moment,
+) -> Measured {
+  var found = wheel_runs(state, beacons, train, name, since - wear.look_back, until)
+  estimates = wear.history(found, wheel.pulses_per_turn, wheel.changes, since)
+  found.retain(run => run.end.at >= since)
+  Measured { runs: found, estimates }
 }

@@ -9,10 +9,12 @@ import ./records
 import ./runs { Mode, Run }
 import ./state { database }
 import ./survey { Survey }
-import ./units { Meters, Name }
+import ./units { Diameter, Meters, Name }
+import ./wear { Estimate }
 
 pub fn add_routes(edit router: http.Router<Text>) {
   router.read("GET /trains/:train/wheels/:wheel/runs", list_runs)
+  router.read("GET /trains/:train/wheels/:wheel/diameters", list_diameters)
 }
 
 data OneDay is http.Query { day: Date }
@@ -33,13 +35,11 @@ data Runs is Json { runs: List<RunView> }
 
 fn list_runs(_: Reader, request: Request, train: Name, wheel: Name, wanted: OneDay) -> Runs {
   database.read(request, state => {
-    if not state.wheels.has((train, wheel)) { fail error.not_found() }
+    found = error.found(state.wheels.get((train, wheel)))
     beacons = records.survey(state)
     midnight = wanted.day.start_of_day()
-
-    // A run belongs to the day on which it ends, and may have started the day before.
-    found = records.wheel_runs(state, beacons, train, wheel, midnight - 24h, midnight + 24h)
-    Runs { runs: found.filter(run => run.end.at >= midnight).map(run => view(run, beacons)) }
+    measured = records.measure(state, beacons, train, wheel, found, midnight, midnight + 24h)
+    Runs { runs: measured.runs.map(run => view(run, beacons)) }
   })
 }
 
@@ -53,5 +53,60 @@ fn view(run: Run, beacons: Survey) -> RunView {
     length_m: run.length(),
     pulses: run.pulses,
     mode: run.mode,
+  }
+}
+
+data WantedDays is http.Query { from: Date? = none, to: Date? = none }
+
+// From one midnight to another, in UTC.
+data Period { since: Moment, until: Moment }
+
+// A period ends today unless it says otherwise.
+fn WantedDays.period(self, usual_days: Int, max_days: Int) -> Period {
+  until = (@to?.start_of_day() else Clock.now().round_down(24h)) + 24h
+  since = @from?.start_of_day() else (until - 24h * usual_days)
+  error.check(since < until, "`from` is after `to`", code: "bad_period")
+  error.check(
+    until - since <= 24h * max_days,
+    "ask for {max_days} days at most",
+    code: "bad_period",
+  )
+  Period { since, until }
+}
+
+data EstimateView is Json { diameter_mm: Diameter, runs: Int, since: Moment, until: Moment }
+data Diameters is Json { estimates: List<EstimateView> }
+
+fn list_diameters(
+  _: Reader,
+  request: Request,
+  train: Name,
+  wheel: Name,
+  wanted: WantedDays,
+) -> Diameters {
+  period = wanted.period(usual_days: 31, max_days: 366)
+  database.read(request, state => {
+    found = error.found(state.wheels.get((train, wheel)))
+    beacons = records.survey(state)
+
+    // A year's runs are too many to hold at once.
+    var estimates = List<EstimateView>(), since = period.since
+    while since < period.until {
+      until = min(since + 24h * 31, period.until)
+      measured = records.measure(state, beacons, train, wheel, found, since, until)
+      estimates += measured.estimates.map(estimate => estimate_view(estimate))
+      since = until
+    }
+
+    Diameters { estimates }
+  })
+}
+
+fn estimate_view(estimate: Estimate) -> EstimateView {
+  EstimateView {
+    diameter_mm: estimate.diameter,
+    runs: estimate.run_count,
+    since: estimate.since,
+    until: estimate.until,
   }
 }

@@ -1,0 +1,58 @@
+import math { pi }
+import ./runs { Mark, Mode }
+
+const day_one = Moment.epoch()
+
+// A run of 500 m that takes a minute, by a wheel of this size with 10,000 pulses a turn.
+fn run_at(start: Duration, diameter_mm: F64, mode: Mode? = :coasting) -> Run {
+  pulses = (500_000.0 / (pi * diameter_mm) * 10_000.0).round().to_int() else panic("it's finite")
+  Run {
+    track: "red",
+    start: Mark { beacon: "A", position: 0, at: day_one + start },
+    end: Mark { beacon: "B", position: 500, at: day_one + start + 1m },
+    pulses,
+    mode,
+  }
+}
+
+fn runs_from(start: Duration, count: Size, diameter_mm: F64, mode: Mode? = :coasting) -> List<Run> {
+  List.filled_by(count, i => run_at(start + 1m * i, diameter_mm, mode))
+}
+
+// Returns each estimate's diameter and how many runs shaped it.
+fn estimated(runs: [Run], changes: [Duration] = []) -> List<(Millimeters, Int)> {
+  history(runs, 10_000, changes.map(after => day_one + after), day_one)
+    .map(found => (Millimeters(found.diameter), found.run_count))
+}
+
+test "five coasting runs give an estimate, and four don't" {
+  expect estimated(runs_from(1h, 5, 837.25)) == [(837.25, 5)]
+  expect estimated(runs_from(1h, 4, 837.25)).is_empty() and estimated([]).is_empty()
+}
+
+test "runs that weren't coasting don't shape an estimate, however many there are" {
+  others = runs_from(2h, 50, 900.0, each<Mode?>(:driving, :braking, none))
+  expect estimated(runs_from(1h, 5, 840.0) + others) == [(840, 5)]
+}
+
+test "a few bad coasting runs don't move an estimate, and impossible ones aren't counted" {
+  bad = runs_from(2h, 4, 900.0) + runs_from(3h, 9, 2001.0) + runs_from(4h, 9, 199.0)
+  expect estimated(runs_from(1h, 5, 840.0) + bad) == [(840, 9)]
+}
+
+test "an estimate draws on three days, and a day without runs has none" {
+  runs = runs_from(0h, 9, 840.0) + runs_from(48h, 5, 839.0) + runs_from(72h, 1, 839.0)
+  expect estimated(runs) == [(840, 9), (840, 14), (839, 6)]
+}
+
+test "a day with a wheel change has an estimate for each wheel" {
+  runs = runs_from(1h, 20, 780.0) + runs_from(9h, 5, 840.0) + runs_from(25h, 1, 840.0)
+  expect estimated(runs, [5h]) == [(780, 20), (840, 5), (840, 6)]
+  expect estimated(runs, [24h, 5h, -1h]) == [(780, 20), (840, 5)]
+}
+
+test "a run that's under way at a change, or ends at it, counts for neither wheel" {
+  runs = runs_from(0h, 20, 840.0)
+  expect estimated(runs, [10m + 30s]) == [(840, 10), (840, 9)]
+  expect estimated(runs, [10m]) == [(840, 9), (840, 10)]
+}
