@@ -282,3 +282,41 @@ test "a period that's backward or too long is refused" {
     }
   })
 }
+
+fn statuses(query: Str = "") -> List<Text> {
+  reply = engineer().get("/wheels{query}")
+  List.filled_by(reply.int_at("wheels.size"), i => {
+    "{reply.text_at("wheels.{i}.train")} {reply.text_at("wheels.{i}.status")}"
+  })
+}
+
+test "a worn wheel is listed until its setting is updated, and a changed one starts afresh" {
+  with_server(() => {
+    place_line()
+    for train in ["t1", "t2", "t3"] { _ = put_wheel(depot(), train, "840") }
+
+    ride("t1", "2027-01-05T08:00:00Z", 835.0, true_line)
+    ride("t2", "2027-02-20T08:00:00Z", 839.0, true_line)
+    expect statuses() == ["t1 needs_update", "t2 ok", "t3 unknown"]
+    expect statuses("?status=needs_update") == ["t1 needs_update"]
+    expect statuses("?status=needs_update&tolerance_mm=0.5").size == 2
+    expect engineer().get("/wheels").json_at("wheels.0.estimate.diameter_mm") == "835.00"
+
+    _ = put_wheel(depot(), "t1", "835")
+    _ = change_wheel(depot(), "t2", "2027-02-22T02:00:00Z")
+    expect statuses() == ["t1 ok", "t2 unknown", "t3 unknown"]
+
+    ride("t2", "2027-02-22T08:00:00Z", 820.0, true_line)
+    expect statuses() == ["t1 ok", "t2 needs_update", "t3 unknown"]
+  })
+}
+
+test "a short move in the yard doesn't cost a parked train its estimate" {
+  with_server(() => {
+    place_line()
+    _ = put_wheel(depot(), "t1", "840")
+    ride("t1", "2027-02-01T08:00:00Z", 835.0, true_line)
+    _ = report(caller("t1"), [passage(1, "B0", 0)])
+    expect statuses() == ["t1 needs_update"]
+  })
+}

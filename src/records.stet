@@ -61,3 +61,24 @@ pub fn measure(
   found.retain(run => run.end.at >= since)
   Measured { runs: found, estimates }
 }
+
+// Returns the newest estimate of the wheel that's fitted now, from the last 31 days up to its
+// train's latest passage. So a train that's been parked keeps its estimates.
+pub fn current_estimate(
+  state: State,
+  beacons: Survey,
+  train: Name,
+  name: Name,
+  wheel: Wheel,
+) -> Estimate? {
+  (_, latest, _) = try state.passages.all().under(train).reversed().limit(1).keys().first()
+  until = latest.round_down(24h) + 24h
+
+  // The last day nearly always has an estimate, and is far cheaper to read.
+  for days in [1, 31] {
+    measured = measure(state, beacons, train, name, wheel, until - 24h * days, until)
+    if not measured.estimates.is_empty() { return wear.current(measured.estimates, wheel.changes) }
+  }
+
+  none
+}

@@ -9,12 +9,13 @@ import ./records
 import ./runs { Mode, Run }
 import ./state { database }
 import ./survey { Survey }
-import ./units { Diameter, Meters, Name }
-import ./wear { Estimate }
+import ./units { Diameter, Meters, Millimeters, Name }
+import ./wear { Estimate, Status }
 
 pub fn add_routes(edit router: http.Router<Text>) {
   router.read("GET /trains/:train/wheels/:wheel/runs", list_runs)
   router.read("GET /trains/:train/wheels/:wheel/diameters", list_diameters)
+  router.read("GET /wheels", list_wheels)
 }
 
 data OneDay is http.Query { day: Date }
@@ -109,4 +110,41 @@ fn estimate_view(estimate: Estimate) -> EstimateView {
     since: estimate.since,
     until: estimate.until,
   }
+}
+
+type Tolerance = Millimeters where 0 <= it <= 2000
+data WantedWheels is http.Query { status: Status? = none, tolerance_mm: Tolerance = 2 }
+
+data WheelReport {
+  train: Name,
+  wheel: Name,
+  status: Status,
+  setting_mm: Diameter,
+  estimate: EstimateView?,
+}
+
+WheelReport is Json { writes_null = true }
+data Wheels is Json { wheels: List<WheelReport> }
+
+fn list_wheels(_: Reader, request: Request, wanted: WantedWheels) -> Wheels {
+  database.read(request, state => {
+    beacons = records.survey(state)
+    var wheels = List<WheelReport>()
+    for row in state.wheels.all() {
+      (train, name) = row.key()
+      wheel = row.value()
+      estimate = records.current_estimate(state, beacons, train, name, wheel)
+      status = wear.status(wheel.setting, estimate?.diameter, wanted.tolerance_mm)
+      if wanted.status is some(only) and status != only { continue }
+      wheels.push(WheelReport {
+        train,
+        wheel: name,
+        status,
+        setting_mm: wheel.setting,
+        estimate: estimate.map(known => estimate_view(known)),
+      })
+    }
+
+    Wheels { wheels }
+  })
 }

@@ -1,5 +1,6 @@
 // Estimates a wheel's diameter over time. A coasting wheel neither spins nor slides, so its turns
 // over a known length give its size.
+import json { Json }
 import ./median { median }
 import ./runs { Run }
 import ./units { Diameter, Millimeters, PulsesPerTurn }
@@ -87,4 +88,18 @@ fn implied_diameter(run: Run, pulses_per_turn: PulsesPerTurn) -> Diameter? {
   )
 
   Diameter.of(Millimeters.units(units))
+}
+
+// Returns the newest of a wheel's estimates, unless the wheel has been changed since.
+pub fn current(estimates: [Estimate], changes: [Moment]) -> Estimate? {
+  newest = try estimates.last()
+  if changes.any(change => change > newest.since) { none } else { newest }
+}
+
+pub type Status = ok | needs_update | unknown
+pub Status is Json
+
+pub fn status(setting: Diameter, estimated: Diameter?, tolerance: Millimeters) -> Status {
+  diameter = estimated else return :unknown
+  if (diameter - setting).abs() > tolerance { :needs_update } else { :ok }
 }

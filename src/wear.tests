@@ -56,3 +56,16 @@ test "a run that's under way at a change, or ends at it, counts for neither whee
   expect estimated(runs, [10m + 30s]) == [(840, 10), (840, 9)]
   expect estimated(runs, [10m]) == [(840, 9), (840, 10)]
 }
+
+test "an estimate stops being current when its wheel is changed" {
+  estimates = history(runs_from(1h, 5, 800.0), 10_000, [day_one], day_one)
+  expect current(estimates, [day_one])?.diameter == 800
+  expect current(estimates, [day_one + 30h, day_one]) is none
+  expect current([], []) is none
+}
+
+test "a setting needs updating when it's off by more than the tolerance, either way" {
+  expect status(840, 838, 2) == :ok and status(840, 837.99, 2) == :needs_update
+  expect status(840, 842, 2) == :ok and status(840, 842.01, 2) == :needs_update
+  expect status(840, none, 2) == :unknown
+}
