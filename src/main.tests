@@ -320,3 +320,13 @@ test "a short move in the yard doesn't cost a parked train its estimate" {
     expect statuses() == ["t1 needs_update"]
   })
 }
+
+test "wear leaves no error, and a slide leaves its own length" {
+  with_server(() => {
+    place_line()
+    _ = put_wheel(depot(), "t1", "840")
+    ride("t1", "2027-02-20T08:00:00Z", 800.0, i => if i == 7 { 2796.5 } else { true_line(i) })
+    errors = List.filled_by(7, i => runs_on("2027-02-20").json_at("runs.{i}.error_m"))
+    expect errors[..6].all(error => error == "0.000") and errors[6] == "-3.500"
+  })
+}

@@ -5,6 +5,7 @@ import time { Date }
 import server/http { Request }
 import server/verbs { Verbs }
 import ./access { Reader }
+import ./leftovers
 import ./records
 import ./runs { Mode, Run }
 import ./state { database }
@@ -29,6 +30,7 @@ data RunView {
   length_m: Meters,
   pulses: Int,
   mode: Mode?,
+  error_m: Meters?,
 }
 
 RunView is Json { writes_null = true }
@@ -40,11 +42,15 @@ fn list_runs(_: Reader, request: Request, train: Name, wheel: Name, wanted: OneD
     beacons = records.survey(state)
     midnight = wanted.day.start_of_day()
     measured = records.measure(state, beacons, train, wheel, found, midnight, midnight + 24h)
-    Runs { runs: measured.runs.map(run => view(run, beacons)) }
+    views = measured.runs.map(run => {
+      run_view(run, leftovers.error_of(run, measured.estimates, found.pulses_per_turn), beacons)
+    })
+
+    Runs { runs: views }
   })
 }
 
-fn view(run: Run, beacons: Survey) -> RunView {
+fn run_view(run: Run, error_m: Meters?, beacons: Survey) -> RunView {
   RunView {
     at: run.end.at,
     track: run.track,
@@ -54,6 +60,7 @@ fn view(run: Run, beacons: Survey) -> RunView {
     length_m: run.length(),
     pulses: run.pulses,
     mode: run.mode,
+    error_m,
   }
 }
 

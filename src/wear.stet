@@ -3,7 +3,7 @@
 import json { Json }
 import ./median { median }
 import ./runs { Run }
-import ./units { Diameter, Millimeters, PulsesPerTurn }
+import ./units { Diameter, Meters, Millimeters, Pulses, PulsesPerTurn }
 
 // An estimate draws on its own day and the two before. Wear is too slow to show in that time, and
 // the day's first few runs don't have to decide alone.
@@ -88,6 +88,17 @@ fn implied_diameter(run: Run, pulses_per_turn: PulsesPerTurn) -> Diameter? {
   )
 
   Diameter.of(Millimeters.units(units))
+}
+
+// Returns how far a wheel of this size rolls in that many pulses.
+pub fn rolled(pulses: Pulses, diameter: Diameter, pulses_per_turn: PulsesPerTurn) -> Meters {
+  millimeters = pulses.mul_div(
+    diameter.units * pi_numerator,
+    pulses_per_turn * pi_denominator * 100,
+    :half_even,
+  )
+
+  Meters.units(millimeters else panic("the ranges of pulses and diameters keep it within an Int"))
 }
 
 // Returns the newest of a wheel's estimates, unless the wheel has been changed since.
