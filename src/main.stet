@@ -13,6 +13,7 @@ import ./beacon_routes
 import ./passage_routes
 import ./report_routes
 import ./state { database }
+import ./track_routes
 import ./wheel_routes
 
 fn add_routes(edit router: http.Router<Text>) {
@@ -20,6 +21,7 @@ fn add_routes(edit router: http.Router<Text>) {
   wheel_routes.add_routes(edit router)
   passage_routes.add_routes(edit router)
   report_routes.add_routes(edit router)
+  track_routes.add_routes(edit router)
   router.health("/healthz", () => true)
 }
 

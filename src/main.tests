@@ -330,3 +330,33 @@ test "wear leaves no error, and a slide leaves its own length" {
     expect errors[..6].all(error => error == "0.000") and errors[6] == "-3.500"
   })
 }
+
+fn track(query: Str = "") -> Reply { engineer().get("/track{query}") }
+
+fn with_b3_moved(beacon: Int) -> F64 {
+  true_line(beacon) + if beacon == 3 { 2.0 } else { 0.0 }
+}
+
+test "a moved beacon is reported by its third train, isn't taken for wear, and can be placed again" {
+  with_server(() => {
+    place_line()
+    for train in ["t1", "t2", "t3"] { _ = put_wheel(depot(), train, "840") }
+
+    ride("t1", "2027-02-27T08:00:00Z", 840.0, with_b3_moved)
+    ride("t2", "2027-02-27T09:00:00Z", 800.0, with_b3_moved)
+    expect track().int_at("runs_examined") == 14 and track().int_at("misplaced_beacons.size") == 0
+
+    ride("t3", "2027-02-27T10:00:00Z", 840.0, with_b3_moved)
+    found = track()
+    expect found.int_at("misplaced_beacons.size") == 1
+    expect found.text_at("misplaced_beacons.0.beacon") == "B3"
+    expect found.json_at("misplaced_beacons.0.shift_m") == "2.000"
+    expect found.json_at("misplaced_beacons.0.trains") == `["t1","t2","t3"]`
+    expect statuses() == ["t1 ok", "t2 needs_update", "t3 ok"]
+
+    _ = place(depot(), "2027-02-28T00:00:00Z", [("B3", "1202")])
+    expect track().int_at("misplaced_beacons.size") == 0
+    expect track("?to=2027-02-27").int_at("misplaced_beacons.size") == 1
+    expect track("?from=2027-02-28").int_at("runs_examined") == 0
+  })
+}

@@ -1,4 +1,5 @@
 // Reads the stored rows into the plain values that the analysis works on.
+import ./period { Period }
 import ./runs { Reading, Run }
 import ./state { State, Wheel }
 import ./survey { Placement, Survey }
@@ -46,19 +47,17 @@ fn wheel_runs(
 // A wheel's runs and estimates over some whole days, oldest first.
 pub data Measured { runs: List<Run>, estimates: List<Estimate> }
 
-// `since` and `until` are midnights.
 pub fn measure(
   state: State,
   beacons: Survey,
   train: Name,
   name: Name,
   wheel: Wheel,
-  since: Moment,
-  until: Moment,
+  days: Period,
 ) -> Measured {
-  var found = wheel_runs(state, beacons, train, name, since - wear.look_back, until)
-  estimates = wear.history(found, wheel.pulses_per_turn, wheel.changes, since)
-  found.retain(run => run.end.at >= since)
+  var found = wheel_runs(state, beacons, train, name, days.since - wear.look_back, days.until)
+  estimates = wear.history(found, wheel.pulses_per_turn, wheel.changes, days.since)
+  found.retain(run => run.end.at >= days.since)
   Measured { runs: found, estimates }
 }
 
@@ -76,7 +75,8 @@ pub fn current_estimate(
 
   // The last day nearly always has an estimate, and is far cheaper to read.
   for days in [1, 31] {
-    measured = measure(state, beacons, train, name, wheel, until - 24h * days, until)
+    recent = Period { since: until - 24h * days, until }
+    measured = measure(state, beacons, train, name, wheel, recent)
     if not measured.estimates.is_empty() { return wear.current(measured.estimates, wheel.changes) }
   }
 

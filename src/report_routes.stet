@@ -1,4 +1,5 @@
-// What the engineers read. All of it is worked out from the stored rows on each request.
+// What the engineers read about wheels. All of it is worked out from the stored rows on each
+// request.
 import error
 import json { Json }
 import time { Date }
@@ -6,6 +7,7 @@ import server/http { Request }
 import server/verbs { Verbs }
 import ./access { Reader }
 import ./leftovers
+import ./period { Period, WantedDays }
 import ./records
 import ./runs { Mode, Run }
 import ./state { database }
@@ -41,7 +43,8 @@ fn list_runs(_: Reader, request: Request, train: Name, wheel: Name, wanted: OneD
     found = error.found(state.wheels.get((train, wheel)))
     beacons = records.survey(state)
     midnight = wanted.day.start_of_day()
-    measured = records.measure(state, beacons, train, wheel, found, midnight, midnight + 24h)
+    day = Period { since: midnight, until: midnight + 24h }
+    measured = records.measure(state, beacons, train, wheel, found, day)
     views = measured.runs.map(run => {
       run_view(run, leftovers.error_of(run, measured.estimates, found.pulses_per_turn), beacons)
     })
@@ -64,24 +67,6 @@ fn run_view(run: Run, error_m: Meters?, beacons: Survey) -> RunView {
   }
 }
 
-data WantedDays is http.Query { from: Date? = none, to: Date? = none }
-
-// From one midnight to another, in UTC.
-data Period { since: Moment, until: Moment }
-
-// A period ends today unless it says otherwise.
-fn WantedDays.period(self, usual_days: Int, max_days: Int) -> Period {
-  until = (@to?.start_of_day() else Clock.now().round_down(24h)) + 24h
-  since = @from?.start_of_day() else (until - 24h * usual_days)
-  error.check(since < until, "`from` is after `to`", code: "bad_period")
-  error.check(
-    until - since <= 24h * max_days,
-    "ask for {max_days} days at most",
-    code: "bad_period",
-  )
-  Period { since, until }
-}
-
 data EstimateView is Json { diameter_mm: Diameter, runs: Int, since: Moment, until: Moment }
 data Diameters is Json { estimates: List<EstimateView> }
 
@@ -92,16 +77,16 @@ fn list_diameters(
   wheel: Name,
   wanted: WantedDays,
 ) -> Diameters {
-  period = wanted.period(usual_days: 31, max_days: 366)
+  days = wanted.period(usual_days: 31, max_days: 366)
   database.read(request, state => {
     found = error.found(state.wheels.get((train, wheel)))
     beacons = records.survey(state)
 
     // A year's runs are too many to hold at once.
-    var estimates = List<EstimateView>(), since = period.since
-    while since < period.until {
-      until = min(since + 24h * 31, period.until)
-      measured = records.measure(state, beacons, train, wheel, found, since, until)
+    var estimates = List<EstimateView>(), since = days.since
+    while since < days.until {
+      until = min(since + 24h * 31, days.until)
+      measured = records.measure(state, beacons, train, wheel, found, Period { since, until })
       estimates += measured.estimates.map(estimate => estimate_view(estimate))
       since = until
     }

@@ -1,0 +1,108 @@
+// Finds beacons that aren't where the survey says. A beacon that has moved lengthens the stretch on
+// one side by as much as it shortens the other, for every train and every time.
+import ./leftovers { Leftover }
+import ./median { median }
+import ./survey { Survey }
+import ./units { Meters, Name }
+
+const min_trains = 3
+const min_shift: Meters = 0.5
+
+// Only each wheel's latest crossings count, so that a beacon that has just moved isn't outvoted by
+// the days before, and a busy train doesn't outvote the others.
+const crossings_per_wheel = 5
+
+// A wheel's errors on the two sides of a beacon. `below` is the side with the lower positions,
+// whichever way the train went.
+pub data Crossing { train: Name, below: Meters, above: Meters, suits_poor_grip: Bool }
+
+// Returns the crossing of the beacon between two runs, or none if the second doesn't go on from the
+// first.
+pub fn crossing(train: Name, first: Leftover, second: Leftover) -> Crossing? {
+  if first.run.end != second.run.start { return none }
+  if first.run.is_upward() != second.run.is_upward() { return none }
+  Crossing {
+    train,
+    below: if first.run.is_upward() { first.error } else { second.error },
+    above: if first.run.is_upward() { second.error } else { first.error },
+    suits_poor_grip: first.suits_poor_grip() and second.suits_poor_grip(),
+  }
+}
+
+// Returns how far up the track the beacon seemed to have moved, if its two errors cancel.
+pub fn Crossing.shift(self) -> Meters? {
+  if @below.abs() < min_shift or @above.abs() < min_shift { return none }
+  if not are_alike(@below, -@above) { return none }
+  (@below - @above).div(2, :half_even)
+}
+
+// The margin allows for where a train's antenna happens to pick a beacon up.
+fn are_alike(a: Meters, b: Meters) -> Bool {
+  margin: Meters = 0.3
+  (a - b).abs() <= margin + min(a.abs(), b.abs()).div(10, :down)
+}
+
+pub data Misplacement {
+  shift: Meters,
+  trains: List<Name>,  // Those that showed it.
+  agreeing_count: Int,
+  crossing_count: Int,
+  may_be_poor_grip: Bool,  // A slide on one side and a spin on the other would look the same.
+}
+
+// Judges one beacon. A slide and a spin cancel now and then by chance, so most of its crossings
+// have to show the same shift.
+fn judge(crossings: [Crossing]) -> Misplacement? {
+  shift = Meters.units(try median(crossings.filter_map(one => one.shift()?.units)))
+  agreeing = crossings.filter(one => one.shift() is some(seen) and are_alike(seen, shift))
+  if agreeing.size * 2 <= crossings.size { return none }
+
+  var trains = List<Name>()
+  for one in agreeing {
+    if not trains.has(one.train) { trains.push(one.train) }
+  }
+
+  if trains.size < min_trains { return none }
+  Misplacement {
+    shift,
+    trains,
+    agreeing_count: agreeing.size,
+    crossing_count: crossings.size,
+    may_be_poor_grip: agreeing.all(one => one.suits_poor_grip),
+  }
+}
+
+// The crossings that count, by beacon.
+pub type BeaconEvidence { crossings: Map<Name, List<Crossing>> = Map() }
+
+pub fn BeaconEvidence.new() -> BeaconEvidence { BeaconEvidence {} }
+
+// Adds one wheel's errors, which are in order of time. A crossing says nothing about a beacon that
+// the depot has placed again between then and `as_of`.
+pub fn BeaconEvidence.add_wheel(
+  edit self,
+  train: Name,
+  errors: [Leftover],
+  beacons: Survey,
+  as_of: Moment,
+) {
+  var counts = Map<Name, Int>()
+  for i in reverse 1..errors.size {
+    mark = errors[i].run.start
+    edit count = counts.get_or_insert(mark.beacon, 0)
+    if count == crossings_per_wheel { continue }
+    if beacons.placement(mark.beacon, as_of) is some(latest) and mark.at < latest.since { continue }
+    found = crossing(train, errors[i - 1], errors[i]) else continue
+    @crossings.get_or_insert(mark.beacon, []).push(found)
+    count += 1
+  }
+}
+
+pub fn BeaconEvidence.misplaced(self) -> Map<Name, Misplacement> {
+  var found = Map<Name, Misplacement>()
+  for beacon, crossings in @crossings {
+    if judge(crossings) is some(misplacement) { found[beacon] = misplacement }
+  }
+
+  found
+}

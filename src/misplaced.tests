@@ -1,0 +1,83 @@
+import ./runs { Mark, Mode, Run }
+import ./survey { Place, Placement }
+import ./units { Position }
+
+fn seen_by(trains: [Name], below: Meters, above: Meters) -> List<Crossing> {
+  trains.map(train => Crossing { train, below, above, suits_poor_grip: false })
+}
+
+const three: List<Name> = ["t1", "t2", "t3"]
+
+test "three trains with opposite errors call a beacon misplaced, but two don't, however often" {
+  expect judge(seen_by(three, 2, -2.2))?.shift == 2.1
+  expect judge(seen_by(three, -0.5, 0.5))?.shift == -0.5
+  expect judge(seen_by(["t1", "t2", "t1", "t2", "t1"], 2, -2)) is none
+  expect judge([]) is none
+}
+
+test "errors that are small, on one side, of one sign or of unlike sizes don't" {
+  (below, above) =
+    each<(Meters, Meters)>((0.499, -0.5), (0.5, -0.499), (-2, 0), (2, 2), (2, -2.501))
+  expect judge(seen_by(three, below, above)) is none
+  expect judge(seen_by(three, 2, -2.5)) is not none
+}
+
+test "the trains have to agree with each other, and with most of the crossings" {
+  expect judge(seen_by(["t1", "t2"], 2, -2) + seen_by(["t3"], -2, 2)) is none
+  expect judge(seen_by(["t1", "t2"], 2, -2) + seen_by(["t3"], 5, -5)) is none
+  expect judge(seen_by(three, 2, -2) + seen_by(three, 0, 0)) is none
+  expect judge(seen_by(three, 2, -2) + seen_by(["t4", "t5"], 0, 0))?.trains == three
+}
+
+fn mark(position: Position, minute: Int) -> Mark {
+  Mark { beacon: "B{position.units}", position, at: Moment.epoch() + 1m * minute }
+}
+
+fn leftover(start: Mark, end: Mark, error: Meters, mode: Mode = :coasting) -> Leftover {
+  Leftover { run: Run { track: "red", start, end, pulses: 1, mode }, error }
+}
+
+test "a moved beacon looks the same from both directions" {
+  up = crossing("t1", leftover(mark(0, 0), mark(9, 1), 2), leftover(mark(9, 1), mark(20, 2), -2))
+  down = crossing("t1", leftover(mark(20, 0), mark(9, 1), -2), leftover(mark(9, 1), mark(0, 2), 2))
+  expect up?.shift() == 2 and down == up
+}
+
+test "runs that turn back, or are of different passages, aren't a crossing" {
+  first = leftover(mark(0, 0), mark(9, 1), 2)
+  expect crossing("t1", first, leftover(mark(9, 1), mark(0, 2), -2)) is none
+  expect crossing("t1", first, leftover(mark(9, 5), mark(20, 6), -2)) is none
+}
+
+// Three trains each brake up to the beacon at 9 m and drive on from it, once for each shift.
+fn misplaced_after(shifts: [Meters], beacons: Survey = Survey.new()) -> Misplacement? {
+  var errors = List<Leftover>(), evidence = BeaconEvidence.new()
+  for trip, shift in shifts {
+    errors.push(leftover(mark(0, trip * 10), mark(9, trip * 10 + 1), shift, :braking))
+    errors.push(leftover(mark(9, trip * 10 + 1), mark(20, trip * 10 + 2), -shift, :driving))
+  }
+
+  for train in three {
+    evidence.add_wheel(train, errors, beacons, Moment.epoch() + 24h)
+  }
+
+  evidence.misplaced().get("B9000")
+}
+
+test "a beacon that has just moved is found, and one that was put back isn't" {
+  expect misplaced_after([0, 0, 0, 0, 0, 0, 0, 2, 2, 2])?.crossing_count == 15
+  expect misplaced_after([2, 2, 2, 2, 2, 2, 2, 0, 0, 0]) is none
+}
+
+test "placing a beacon again sets aside the crossings before that" {
+  var beacons = Survey.new()
+  place = Place { track: "red", position: 9 }
+  beacons.add("B9000", Placement { since: Moment.epoch() + 25m, place })
+  expect misplaced_after([2, 2, 2], beacons) is none
+  expect misplaced_after([2, 2, 2, 2], beacons)?.crossing_count == 3
+}
+
+test "a finding says when a slide and a spin would look the same" {
+  expect misplaced_after([-2])?.may_be_poor_grip == true
+  expect misplaced_after([2])?.may_be_poor_grip == false
+}

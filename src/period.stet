@@ -1,0 +1,23 @@
+// The days that a report covers.
+import error
+import time { Date }
+import server/http
+
+// Both days are included.
+pub data WantedDays is http.Query { from: Date? = none, to: Date? = none }
+
+// From one midnight to another, in UTC.
+pub data Period { since: Moment, until: Moment }
+
+// A period ends today unless it says otherwise.
+pub fn WantedDays.period(self, usual_days: Int, max_days: Int) -> Period {
+  until = (@to?.start_of_day() else Clock.now().round_down(24h)) + 24h
+  since = @from?.start_of_day() else (until - 24h * usual_days)
+  error.check(since < until, "`from` is after `to`", code: "bad_period")
+  error.check(
+    until - since <= 24h * max_days,
+    "ask for {max_days} days at most",
+    code: "bad_period",
+  )
+  Period { since, until }
+}

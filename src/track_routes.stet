@@ -1,0 +1,70 @@
+// What the whole fleet's leftover errors say about the track.
+import json { Json }
+import server/http { Request }
+import server/verbs { Verbs }
+import ./access { Reader }
+import ./leftovers
+import ./misplaced { BeaconEvidence, Misplacement }
+import ./period { Period, WantedDays }
+import ./records
+import ./state { database, State }
+import ./survey { Place }
+import ./units { Meters, Name, Position }
+
+pub fn add_routes(edit router: http.Router<Text>) { router.read("GET /track", show_track) }
+
+data BeaconView {
+  beacon: Name,
+  track: Name,
+  position_m: Position,
+  shift_m: Meters,
+  trains: List<Name>,
+  agreeing_crossings: Int,
+  crossings: Int,
+  may_be_poor_grip: Bool,
+}
+
+// `runs_examined` tells a sound track from one that nothing is known about.
+data TrackReport is Json { runs_examined: Int, misplaced_beacons: List<BeaconView> }
+
+fn show_track(_: Reader, request: Request, wanted: WantedDays) -> TrackReport {
+  days = wanted.period(usual_days: 7, max_days: 31)
+  database.read(request, state => examine_track(state, days))
+}
+
+fn examine_track(state: State, days: Period) -> TrackReport {
+  beacons = records.survey(state)
+  last_moment = days.until - 1us
+  var beacon_evidence = BeaconEvidence.new(), runs_examined = 0
+  for row in state.wheels.all() {
+    (train, name) = row.key()
+    wheel = row.value()
+    measured = records.measure(state, beacons, train, name, wheel, days)
+    errors = leftovers.examine(measured.runs, measured.estimates, wheel.pulses_per_turn)
+    beacon_evidence.add_wheel(train, errors, beacons, last_moment)
+    runs_examined += errors.size
+  }
+
+  misplaced_beacons = beacon_evidence.misplaced().map((beacon, found) => {
+    placement = beacons.placement(beacon, last_moment) else panic("a crossed beacon has a place")
+    beacon_view(beacon, placement.place, found)
+  })
+
+  TrackReport {
+    runs_examined,
+    misplaced_beacons: misplaced_beacons.sorted_by(view => (view.track[..], view.position_m)),
+  }
+}
+
+fn beacon_view(beacon: Name, place: Place, found: Misplacement) -> BeaconView {
+  BeaconView {
+    beacon,
+    track: place.track,
+    position_m: place.position,
+    shift_m: found.shift,
+    trains: found.trains,
+    agreeing_crossings: found.agreeing_count,
+    crossings: found.crossing_count,
+    may_be_poor_grip: found.may_be_poor_grip,
+  }
+}
