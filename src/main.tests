@@ -358,5 +358,35 @@ test "a moved beacon is reported by its third train, isn't taken for wear, and c
     expect track().int_at("misplaced_beacons.size") == 0
     expect track("?to=2027-02-27").int_at("misplaced_beacons.size") == 1
     expect track("?from=2027-02-28").int_at("runs_examined") == 0
+
+    // The crossings since it was placed again still count.
+    for train in ["t1", "t2", "t3"] {
+      ride(train, "2027-02-28T08:00:00Z", if train == "t2" { 800.0 } else { 840.0 }, true_line)
+    }
+
+    expect track().json_at("misplaced_beacons.0.shift_m") == "-2.000"
+    expect track().int_at("misplaced_beacons.0.crossings") == 3
+  })
+}
+
+test "a stretch where trains slide is reported, and isn't taken for wear or a moved beacon" {
+  with_server(() => {
+    place_line()
+    for slide, train in ["t1", "t2", "t3"] {
+      _ = put_wheel(depot(), train, "840")
+      ride(
+        train,
+        "2027-02-27T08:00:00Z",
+        840.0,
+        i => true_line(i) - if i == 7 { F64(slide) * 3.0 } else { 0.0 },
+      )
+    }
+
+    expect track().json_at("slippery_stretches")
+      == `[{"track":"red","from":"B6","to":"B7","slides":2,"braking_runs":3,"spins":0,`
+        + `"driving_runs":0,"worst_m":6.000,"trains":["t2","t3"]}]`
+
+    expect track().int_at("misplaced_beacons.size") == 0
+    expect statuses() == ["t1 ok", "t2 ok", "t3 ok"]
   })
 }

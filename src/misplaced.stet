@@ -2,7 +2,6 @@
 // one side by as much as it shortens the other, for every train and every time.
 import ./leftovers { Leftover }
 import ./median { median }
-import ./survey { Survey }
 import ./units { Meters, Name }
 
 const min_trains = 3
@@ -77,23 +76,15 @@ pub type BeaconEvidence { crossings: Map<Name, List<Crossing>> = Map() }
 
 pub fn BeaconEvidence.new() -> BeaconEvidence { BeaconEvidence {} }
 
-// Adds one wheel's errors, which are in order of time. A crossing says nothing about a beacon that
-// the depot has placed again between then and `as_of`.
-pub fn BeaconEvidence.add_wheel(
-  edit self,
-  train: Name,
-  errors: [Leftover],
-  beacons: Survey,
-  as_of: Moment,
-) {
+// Adds one wheel's errors, which are in order of time.
+pub fn BeaconEvidence.add_wheel(edit self, train: Name, errors: [Leftover]) {
   var counts = Map<Name, Int>()
   for i in reverse 1..errors.size {
-    mark = errors[i].run.start
-    edit count = counts.get_or_insert(mark.beacon, 0)
+    beacon = errors[i].run.start.beacon
+    edit count = counts.get_or_insert(beacon, 0)
     if count == crossings_per_wheel { continue }
-    if beacons.placement(mark.beacon, as_of) is some(latest) and mark.at < latest.since { continue }
     found = crossing(train, errors[i - 1], errors[i]) else continue
-    @crossings.get_or_insert(mark.beacon, []).push(found)
+    @crossings.get_or_insert(beacon, []).push(found)
     count += 1
   }
 }

@@ -1,5 +1,4 @@
 import ./runs { Mark, Mode, Run }
-import ./survey { Place, Placement }
 import ./units { Position }
 
 fn seen_by(trains: [Name], below: Meters, above: Meters) -> List<Crossing> {
@@ -50,16 +49,14 @@ test "runs that turn back, or are of different passages, aren't a crossing" {
 }
 
 // Three trains each brake up to the beacon at 9 m and drive on from it, once for each shift.
-fn misplaced_after(shifts: [Meters], beacons: Survey = Survey.new()) -> Misplacement? {
+fn misplaced_after(shifts: [Meters]) -> Misplacement? {
   var errors = List<Leftover>(), evidence = BeaconEvidence.new()
   for trip, shift in shifts {
     errors.push(leftover(mark(0, trip * 10), mark(9, trip * 10 + 1), shift, :braking))
     errors.push(leftover(mark(9, trip * 10 + 1), mark(20, trip * 10 + 2), -shift, :driving))
   }
 
-  for train in three {
-    evidence.add_wheel(train, errors, beacons, Moment.epoch() + 24h)
-  }
+  for train in three { evidence.add_wheel(train, errors) }
 
   evidence.misplaced().get("B9000")
 }
@@ -67,14 +64,6 @@ fn misplaced_after(shifts: [Meters], beacons: Survey = Survey.new()) -> Misplace
 test "a beacon that has just moved is found, and one that was put back isn't" {
   expect misplaced_after([0, 0, 0, 0, 0, 0, 0, 2, 2, 2])?.crossing_count == 15
   expect misplaced_after([2, 2, 2, 2, 2, 2, 2, 0, 0, 0]) is none
-}
-
-test "placing a beacon again sets aside the crossings before that" {
-  var beacons = Survey.new()
-  place = Place { track: "red", position: 9 }
-  beacons.add("B9000", Placement { since: Moment.epoch() + 25m, place })
-  expect misplaced_after([2, 2, 2], beacons) is none
-  expect misplaced_after([2, 2, 2, 2], beacons)?.crossing_count == 3
 }
 
 test "a finding says when a slide and a spin would look the same" {

@@ -25,6 +25,11 @@ pub fn Survey.placement(self, beacon: Name, at: Moment) -> Placement? {
   latest
 }
 
+// Whether the beacon was placed anew after `at`, and no later than `as_of`.
+pub fn Survey.was_placed_again(self, beacon: Name, at: Moment, as_of: Moment) -> Bool {
+  @placements.get(beacon) is some(all) and all.any(placement => at < placement.since <= as_of)
+}
+
 // Returns the beacons that were strictly between two positions on a track, from lowest to highest.
 pub fn Survey.between(self, track: Name, a: Position, b: Position, at: Moment) -> List<Name> {
   var found = List<(Position, Name)>()

@@ -11,6 +11,15 @@ test "a beacon is where it was last placed, in whatever order that was posted" {
   expect survey.placement("B", Moment.epoch()) is none
 }
 
+test "a beacon counts as placed again only between the two times" {
+  var survey = Survey.new()
+  survey.add("A", on_red(10, 2))
+  hour_two = Moment.epoch() + 2h
+  expect survey.was_placed_again("A", hour_two - 1h, hour_two)
+  expect not survey.was_placed_again("A", hour_two, hour_two + 1h)
+  expect not survey.was_placed_again("A", hour_two - 2h, hour_two - 1h)
+}
+
 test "the beacons between two positions are those of that track at that time" {
   var survey = Survey.new()
   survey.add("start", on_red(0, 0))

@@ -1,0 +1,135 @@
+// Finds the stretches where wheels lose their grip: they slide under braking, or spin under power.
+import ./leftovers { Leftover }
+import ./misplaced { Misplacement }
+import ./runs { Run }
+import ./units { Meters, Name, Position }
+
+// One train that slides may just have bad brakes.
+const min_trains = 2
+
+// The track between two beacons, in either direction. It has others inside if those were missed.
+pub data Stretch {
+  track: Name,
+  low_position: Position,
+  high_position: Position,
+  low: Name,
+  high: Name,
+}
+
+pub Stretch is Ordered
+
+fn Stretch.of(run: Run) -> Stretch {
+  low = if run.is_upward() { run.start } else { run.end }
+  high = if run.is_upward() { run.end } else { run.start }
+  Stretch {
+    track: run.track,
+    low_position: low.position,
+    high_position: high.position,
+    low: low.beacon,
+    high: high.beacon,
+  }
+}
+
+fn Stretch.length(self) -> Meters { @high_position - @low_position }
+
+fn Stretch.encloses(self, other: Stretch) -> Bool {
+  @track == other.track
+    and @low_position <= other.low_position
+    and other.high_position <= @high_position
+    and other.length() < @length()
+}
+
+// A meter and half a percent are both well above what antennas and estimates get wrong.
+fn is_loss_of_grip(size: Meters, length: Meters) -> Bool { size >= 1 and size * 200 >= length }
+
+// Returns the size of the error, less all that its beacons' shifts could have added. A shift that
+// works the other way is ignored, since the beacon may not have moved yet when the run was made.
+fn unexplained(error: Meters, low_shift: Meters, high_shift: Meters) -> Meters {
+  if error < 0 {
+    -error - max(low_shift, 0) - max(-high_shift, 0)
+  } else {
+    error - max(-low_shift, 0) - max(high_shift, 0)
+  }
+}
+
+// `suspects` has, by train, the errors that are losses of grip unless a beacon explains them.
+data Tally {
+  braking_runs: Int = 0,
+  driving_runs: Int = 0,
+  suspects: Map<Name, List<Meters>> = Map(),
+}
+
+pub type GripEvidence { tallies: Map<Stretch, Tally> = Map() }
+
+pub fn GripEvidence.new() -> GripEvidence { GripEvidence {} }
+
+// Adds one wheel's errors, which are in order of time.
+pub fn GripEvidence.add_wheel(edit self, train: Name, errors: [Leftover]) {
+  for i, leftover in errors {
+    :braking | :driving = leftover.run.mode else continue
+    edit tally = @tallies.get_or_insert(Stretch.of(leftover.run), Tally {})
+    if leftover.run.mode == some(:braking) {
+      tally.braking_runs += 1
+    } else {
+      tally.driving_runs += 1
+    }
+
+    if leftover.suits_poor_grip()
+        and is_loss_of_grip(leftover.error.abs(), leftover.run.length())
+        and not is_made_up(train, errors, i) {
+      tally.suspects.get_or_insert(train, []).push(leftover.error)
+    }
+  }
+}
+
+// An error that the run before or after makes up for points to the beacon between them, even if
+// that can't be called misplaced yet.
+fn is_made_up(train: Name, errors: [Leftover], i: Int) -> Bool {
+  (i > 0 and misplaced.crossing(train, errors[i - 1], errors[i])?.shift() is not none)
+    or (i + 1 < errors.size
+      and misplaced.crossing(train, errors[i], errors[i + 1])?.shift() is not none)
+}
+
+pub data SlipperyStretch {
+  stretch: Stretch,
+  braking_runs: Int,
+  driving_runs: Int,
+  slides: Int = 0,
+  spins: Int = 0,
+  worst: Meters = 0,
+  trains: List<Name> = [],
+}
+
+// Returns the slippery stretches, those with the most slides first.
+pub fn GripEvidence.slippery(self, moved: Map<Name, Misplacement>) -> List<SlipperyStretch> {
+  found = @tallies
+    .map((stretch, tally) => losses(stretch, tally, moved))
+    .filter(one => one.trains.size >= min_trains)
+
+  // Runs over a missed beacon add nothing once the trouble is known to be on one side of it.
+  found
+    .filter(outer => not found.any(inner => outer.stretch.encloses(inner.stretch)))
+    .sorted_by(one => (-one.slides, -one.spins, one.stretch))
+}
+
+fn losses(stretch: Stretch, tally: Tally, moved: Map<Name, Misplacement>) -> SlipperyStretch {
+  low_shift = moved.get(stretch.low)?.shift else 0
+  high_shift = moved.get(stretch.high)?.shift else 0
+  var found = SlipperyStretch {
+    stretch,
+    braking_runs: tally.braking_runs,
+    driving_runs: tally.driving_runs,
+  }
+
+  for train, errors in tally.suspects {
+    for error in errors {
+      size = unexplained(error, low_shift, high_shift)
+      if not is_loss_of_grip(size, stretch.length()) { continue }
+      if error < 0 { found.slides += 1 } else { found.spins += 1 }
+      found.worst = max(found.worst, size)
+      _ = found.trains.push_unique(train)
+    }
+  }
+
+  found
+}

@@ -1,0 +1,77 @@
+import ./runs { Mark, Mode }
+
+// The beacons are named after their positions.
+fn mark(position: Position) -> Mark {
+  Mark { beacon: "B{position.to_int(:down)}", position, at: Moment.epoch() }
+}
+
+fn leftover(from: Position, to: Position, mode: Mode?, error: Meters) -> Leftover {
+  Leftover { run: Run { track: "red", start: mark(from), end: mark(to), pulses: 1, mode }, error }
+}
+
+// Each list of errors is another train's. Returns each stretch's slides, spins and worst loss.
+fn found(by_train: [List<Leftover>], shifts: [(Name, Meters)] = []) -> List<Text> {
+  var evidence = GripEvidence.new(), moved = Map<Name, Misplacement>()
+  for i, errors in by_train { evidence.add_wheel("t{i}", errors) }
+
+  for (beacon, shift) in shifts {
+    moved[beacon] = Misplacement {
+      shift,
+      trains: [],
+      agreeing_count: 3,
+      crossing_count: 3,
+      may_be_poor_grip: false,
+    }
+  }
+
+  evidence.slippery(moved)
+    .map(one => "{one.stretch.low}-{one.stretch.high} {one.slides} {one.spins} {one.worst}")
+}
+
+fn found_by_two(errors: List<Leftover>, shifts: [(Name, Meters)] = []) -> List<Text> {
+  found([copy errors, errors], shifts)
+}
+
+test "a stretch is slippery once two trains have lost their grip on it, in either direction" {
+  slide = leftover(0, 100, :braking, -3)
+  expect found([[slide, slide, slide]]).is_empty()
+  expect found([[slide], [leftover(100, 0, :driving, 1)]]) == ["B0-B100 1 1 3.000"]
+}
+
+test "an error that's small, or that poor grip couldn't cause, isn't a slide" {
+  harmless = each(
+    leftover(0, 100, :braking, -0.999),
+    leftover(0, 1000, :braking, -4.999),
+    leftover(0, 100, :braking, 3),
+    leftover(0, 100, :driving, -3),
+    leftover(0, 100, :coasting, -3),
+    leftover(0, 100, none, -3),
+  )
+
+  expect found_by_two([harmless]).is_empty()
+  expect found_by_two([leftover(0, 1000, :braking, -5)]) == ["B0-B1000 2 0 5.000"]
+}
+
+test "an error that's made up on the other side of a beacon isn't a slide or a spin" {
+  slide = leftover(0, 100, :braking, -3)
+  expect found_by_two([slide, leftover(100, 200, :driving, 3)]).is_empty()
+  expect found_by_two([slide, leftover(100, 200, :driving, 6)])
+    == ["B0-B100 2 0 3.000", "B100-B200 0 2 6.000"]
+}
+
+test "what a misplaced beacon explains isn't counted, but a slide on top of that is" {
+  slide = leftover(0, 100, :braking, -3)
+  spin = leftover(0, 100, :driving, 3)
+  expect found_by_two([slide], [("B100", -3)]).is_empty()
+    and found_by_two([slide], [("B0", 3)]).is_empty()
+  expect found_by_two([spin], [("B100", 3)]).is_empty()
+    and found_by_two([spin], [("B0", -3)]).is_empty()
+  expect found_by_two([slide], [("B100", -1)]) == ["B0-B100 2 0 2.000"]
+  expect found_by_two([slide], [("B100", 5), ("B0", -5)]) == ["B0-B100 2 0 3.000"]
+}
+
+test "slides over a missed beacon are reported unless a shorter stretch accounts for them" {
+  joined = leftover(0, 200, :braking, -3)
+  expect found_by_two([joined]) == ["B0-B200 2 0 3.000"]
+  expect found_by_two([joined, leftover(100, 200, :braking, -3)]) == ["B100-B200 2 0 3.000"]
+}
