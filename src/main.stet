@@ -20,8 +20,13 @@ fn add_routes(edit router: http.Router<Text>) {
   beacon_routes.add_routes(edit router)
   wheel_routes.add_routes(edit router)
   passage_routes.add_routes(edit router)
-  report_routes.add_routes(edit router)
-  track_routes.add_routes(edit router)
+
+  // A month of a large fleet's runs takes seconds, so reports go on behind the trains' requests.
+  router.with(http.Options { slow: :finish }, reports => {
+    report_routes.add_routes(edit reports)
+    track_routes.add_routes(edit reports)
+  })
+
   router.health("/healthz", () => true)
 }
 
@@ -30,7 +35,7 @@ fn main() {
   host = settings.host("HOST") else "127.0.0.1"
   port = settings.port("PORT") else 8080
   callers = Callers.from_settings()
-  http_config = http.Config { max_body: 1 << 20 }
+  http_config = http.Config { max_body: 1 << 20, time_limit: 2m }
 
   // The settings are checked first, since opening the data may upgrade it for good.
   http_config.validate(host)

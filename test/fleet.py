@@ -1,0 +1,215 @@
+#!/usr/bin/env python3
+"""Simulates a noisy metro with planted faults, and checks that the built server finds just those.
+
+Usage: fleet.py [TRAINS DAYS TRIPS_PER_DAY], with the server's path in PROGRAM and a port in PORT.
+"""
+import http.client
+import json
+import math
+import os
+import random
+import socket
+import subprocess
+import sys
+import time
+from concurrent.futures import ThreadPoolExecutor
+from datetime import datetime, timedelta, timezone
+
+TRAIN_COUNT, DAYS, TRIPS = map(int, sys.argv[1:] or (8, 10, 10))
+PORT = int(os.environ["PORT"])
+MAX_BODY = 1 << 20
+rng = random.Random(int(os.environ.get("SEED", 1)))
+
+TRAINS = [f"t{n}" for n in range(TRAIN_COUNT)]
+WHEELS = ["front", "rear"]
+PULSES_PER_TURN = 200
+WEAR_PER_DAY = 0.03
+TODAY = datetime.now(timezone.utc).replace(hour=0, minute=0, second=0, microsecond=0)
+START = TODAY - timedelta(days=DAYS)
+
+# Every fourth beacon is at a station, so trains drive for a stretch, coast for two and brake.
+POSITIONS = [0]
+for _ in range(80):
+    POSITIONS.append(POSITIONS[-1] + rng.randint(120, 420))
+
+MOVED = {10: 1.5, 24: -3.0, 51: 2.0}  # These move two days before the end. 24 is at a station.
+SLIPPERY = {(39, 40), (40, 41), (63, 64)}  # The first two are the two sides of a station.
+DEAD = 70  # No train reads this one.
+STALE = ("t1", "rear")  # Its setting is 5 mm too large.
+REPROFILED = "t2"  # Its wheels lose 12 mm, and nobody updates their settings.
+REPROFILED_AT = START + timedelta(days=DAYS - 2, hours=2)
+BAD_BRAKES = "t3"  # It slides everywhere.
+
+
+def diameter(train, wheel, at):
+    new = 840 - TRAINS.index(train) % 50 - 3 * WHEELS.index(wheel)
+    lost = 12 if train == REPROFILED and at >= REPROFILED_AT else 0
+    return new - lost - WEAR_PER_DAY * (at - START) / timedelta(days=1)
+
+
+def grip_error(train, stretch, mode):
+    if mode == "coasting":
+        return 0
+    is_lost = stretch in SLIPPERY and rng.random() < 0.6
+    is_lost |= train == BAD_BRAKES and mode == "braking" and rng.random() < 0.3
+    return (-1 if mode == "braking" else 1) * rng.uniform(1, 8) if is_lost else 0
+
+
+def trip(train, name, at, is_upward):
+    """Returns the passages of one trip from end to end, less the few that the radio loses."""
+    order = list(range(len(POSITIONS)))[:: 1 if is_upward else -1]
+    moved = MOVED if at >= TODAY - timedelta(days=2) else {}
+    per_meter = {w: 1000 * PULSES_PER_TURN / (math.pi * diameter(train, w, at)) for w in WHEELS}
+    passages, modes, slipped, number = [], set(), 0, 0
+    for step, beacon in enumerate(order):
+        if step > 0:
+            mode = ["braking", "driving", "coasting", "coasting"][step % 4]
+            modes.add(mode)
+            slipped += grip_error(train, tuple(sorted((order[step - 1], beacon))), mode)
+        if beacon == DEAD or rng.random() < 0.02:
+            continue
+        position = POSITIONS[beacon] + moved.get(beacon, 0) + rng.gauss(0, 0.07)
+        rolled = 100 + abs(position - POSITIONS[order[0]]) + slipped
+        number += 1
+        if rng.random() >= 0.005:
+            passages.append({
+                "trip": name,
+                "number": number,
+                "at": (at + timedelta(seconds=25 * step)).isoformat(),
+                "beacon": f"B{beacon}",
+                "mode": next((m for m in ("braking", "driving") if m in modes), "coasting"),
+                "pulses": {w: int(rolled * per_meter[w]) for w in WHEELS},
+            })
+        modes = set()
+    return passages
+
+
+def token(name):
+    return f"token-of-{name}-for-tests"
+
+
+def start():
+    lists = {"TRAIN_TOKENS": TRAINS, "ENGINEER_TOKENS": ["erin"], "DEPOT_TOKENS": ["depot"]}
+    tokens = {key: ",".join(f"{n}:{token(n)}" for n in names) for key, names in lists.items()}
+    with open("server.log", "a") as log:
+        server = subprocess.Popen([os.environ["PROGRAM"]], env={**os.environ, **tokens}, stderr=log)
+    while server.poll() is None:
+        try:
+            socket.create_connection(("127.0.0.1", PORT)).close()
+            return server
+        except ConnectionRefusedError:
+            time.sleep(0.05)
+    raise AssertionError("the server didn't start: " + open("server.log").read())
+
+
+def call(caller, method, path, body=None):
+    headers = {"Content-Type": "application/json", "Authorization": f"Bearer {token(caller)}"}
+    connection = http.client.HTTPConnection("127.0.0.1", PORT, timeout=300)
+    connection.request(method, path, None if body is None else json.dumps(body), headers)
+    response = connection.getresponse()
+    text = response.read()
+    connection.close()
+    assert response.status in (200, 204), (path, response.status, text)
+    return json.loads(text) if text else None
+
+
+def get(path):
+    began = time.monotonic()
+    reply = call("erin", "GET", path)
+    print(f"{time.monotonic() - began:6.2f} s  GET {path}", flush=True)
+    return reply
+
+
+def post_everything():
+    beacons = [{"beacon": f"B{n}", "position_m": p} for n, p in enumerate(POSITIONS)]
+    call("depot", "POST", "/beacons", {"track": "red", "since": START.isoformat(), "beacons": beacons})
+    for train in TRAINS:
+        for wheel in WHEELS:
+            setting = diameter(train, wheel, START) + (5 if (train, wheel) == STALE else 0)
+            body = {"pulses_per_turn": PULSES_PER_TURN, "setting_mm": setting}
+            call("depot", "PUT", f"/trains/{train}/wheels/{wheel}", body)
+
+    for day in range(DAYS):
+        for train in TRAINS:
+            first = START + timedelta(days=day, hours=5)
+            passages = []
+            for n in range(TRIPS):
+                passages += trip(train, f"{day}-{n}", first + timedelta(minutes=40 * n), n % 2 == 0)
+            rng.shuffle(passages)
+            assert call(train, "POST", "/passages", {"passages": passages})["stored"] == len(passages)
+
+    for wheel in WHEELS:
+        path = f"/trains/{REPROFILED}/wheels/{wheel}/changes"
+        call("depot", "POST", path, {"at": REPROFILED_AT.isoformat()})
+
+
+def check_wheels():
+    wheels = get("/wheels")["wheels"]
+    to_update = {(w["train"], w["wheel"]) for w in wheels if w["status"] != "ok"}
+    assert to_update == {STALE, (REPROFILED, "front"), (REPROFILED, "rear")}, to_update
+    for w in wheels:
+        assert abs(w["estimate"]["diameter_mm"] - diameter(w["train"], w["wheel"], TODAY)) < 0.2, w
+
+    path = f"/trains/{REPROFILED}/wheels/front"
+    year = f"from={(TODAY - timedelta(days=365)).date()}&to={TODAY.date()}"
+    estimates = get(f"{path}/diameters?{year}")["estimates"]
+    assert len(estimates) == DAYS, estimates
+    for day, estimate in enumerate(estimates):
+        real = diameter(REPROFILED, "front", START + timedelta(days=day, hours=12))
+        assert abs(estimate["diameter_mm"] - real) < 0.2, (estimate, real)
+
+    runs = get(f"{path}/runs?day={START.date()}")["runs"]
+    assert sum(f"B{DEAD}" in run["missed"] for run in runs) == TRIPS
+
+
+def check_track(days):
+    last = TODAY - timedelta(days=1)
+    found = get(f"/track?from={(TODAY - timedelta(days=days)).date()}&to={last.date()}")
+    shifts = {b["beacon"]: b["shift_m"] for b in found["misplaced_beacons"]}
+    assert shifts.keys() == {f"B{n}" for n in MOVED}, shifts
+    assert all(abs(shifts[f"B{n}"] - shift) < 0.1 for n, shift in MOVED.items()), shifts
+    stretches = {(int(s["from"][1:]), int(s["to"][1:])) for s in found["slippery_stretches"]}
+    assert stretches == SLIPPERY, found["slippery_stretches"]
+
+
+def check_track_while_a_train_posts():
+    with ThreadPoolExecutor() as pool:
+        report = pool.submit(check_track, days=31)
+        at, slowest = datetime(2002, 1, 1, tzinfo=timezone.utc), 0
+        while not report.done():
+            at, began = at + timedelta(hours=1), time.monotonic()
+            call("t0", "POST", "/passages", {"passages": trip("t0", "old", at, True)})
+            slowest = max(slowest, time.monotonic() - began)
+        report.result()
+    print(f"{slowest:6.2f} s  the slowest POST /passages meanwhile")
+
+
+def check_largest_bodies():
+    """Posts as many of the smallest passages and beacons as a body holds."""
+    def filled(item):
+        count = (MAX_BODY - 200) // len(json.dumps(item(10_000)) + ", ")
+        return [item(10_000 + n) for n in range(count)]
+
+    at = "2001-01-01T00:00:00Z"
+    beacons = filled(lambda n: {"beacon": f"{n}", "position_m": n})
+    call("depot", "POST", "/beacons", {"track": "dense", "since": at, "beacons": beacons})
+    passages = filled(lambda n: {
+        "trip": "x", "number": n, "at": at, "beacon": f"{n}", "mode": "coasting", "pulses": {"rear": 1_000_000 + n * 76},
+    })
+    assert call("t0", "POST", "/passages", {"passages": passages})["stored"] == len(passages)
+    assert len(get("/trains/t0/wheels/rear/runs?day=2001-01-01")["runs"]) == len(passages) - 1
+    assert get("/track?to=2001-01-01")["runs_examined"] == len(passages) - 1
+
+
+server = start()
+try:
+    post_everything()
+    server.kill()
+    server.wait()
+    server = start()
+    check_wheels()
+    check_track(days=7)
+    check_track_while_a_train_posts()
+    check_largest_bodies()
+finally:
+    server.kill()
