@@ -30,6 +30,8 @@ pub fn crossing(train: Name, first: Leftover, second: Leftover) -> Crossing? {
 
 // Returns how far up the track the beacon seemed to have moved, if its two errors cancel.
 pub fn Crossing.shift(self) -> Meters? {
+  claim if result is some(shift) { shift.abs() >= 0.5 and has_opposite_errors(self, shift) }
+
   if @below.abs() < min_shift or @above.abs() < min_shift { return none }
   if not are_alike(@below, -@above) { return none }
   (@below - @above).div(2, :half_even)
@@ -37,6 +39,8 @@ pub fn Crossing.shift(self) -> Meters? {
 
 // The margin allows for where a train's antenna happens to pick a beacon up.
 fn are_alike(a: Meters, b: Meters) -> Bool {
+  claim if result and a.abs() >= 0.5 { (a > 0) == (b > 0) }
+
   margin: Meters = 0.3
   (a - b).abs() <= margin + min(a.abs(), b.abs()).div(10, :down)
 }
@@ -49,15 +53,41 @@ pub data Misplacement {
   may_be_poor_grip: Bool,  // A slide on one side and a spin on the other would look the same.
 }
 
+// At least three different trains each had an error on one side of the beacon and the opposite on
+// the other, in the direction of the shift that's reported.
+spec fn is_shown_by_several(found: Misplacement, crossings: [Crossing]) -> Bool {
+  found.trains.size >= 3
+    and (every i in 0..found.trains.size {
+      every j in 0..i { found.trains[i] != found.trains[j] }
+    })
+    and every train in found.trains {
+      any one in crossings { one.train == train and has_opposite_errors(one, found.shift) }
+    }
+}
+
+spec fn has_opposite_errors(one: Crossing, shift: Meters) -> Bool {
+  if shift > 0 {
+    one.below >= 0.5 and one.above <= -0.5
+  } else {
+    one.below <= -0.5 and one.above >= 0.5
+  }
+}
+
 // Judges one beacon. A slide and a spin cancel now and then by chance, so most of its crossings
 // have to show the same shift.
 fn judge(crossings: [Crossing]) -> Misplacement? {
+  claim if result is some(found) { is_shown_by_several(found, crossings) }
+
   shift = Meters.units(try median(crossings.filter_map(one => one.shift()?.units)))
   agreeing = crossings.filter(one => one.shift() is some(seen) and are_alike(seen, shift))
   if agreeing.size * 2 <= crossings.size { return none }
 
   var trains = List<Name>()
   for one in agreeing {
+    invariant every train in trains {
+      any other in agreeing { other.train == train }
+    }
+
     if not trains.has(one.train) { trains.push(one.train) }
   }
 
@@ -90,10 +120,14 @@ pub fn BeaconEvidence.add_wheel(edit self, train: Name, errors: [Leftover]) {
 }
 
 pub fn BeaconEvidence.misplaced(self) -> Map<Name, Misplacement> {
-  var found = Map<Name, Misplacement>()
-  for beacon, crossings in @crossings {
-    if judge(crossings) is some(misplacement) { found[beacon] = misplacement }
+  claim every beacon, found in result {
+    @crossings.get(beacon) is some(crossings) and is_shown_by_several(found, crossings)
   }
 
-  found
+  var moved = Map<Name, Misplacement>()
+  for beacon, crossings in @crossings {
+    if judge(crossings) is some(misplacement) { moved[beacon] = misplacement }
+  }
+
+  moved
 }

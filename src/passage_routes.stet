@@ -27,7 +27,12 @@ data Receipt is Json { stored: Int, repeated: Int }
 fn add_passages(train: Train, request: Request, batch: Batch) -> Response {
   database.write(request, train.caller, (state, tx) => {
     var stored = 0
+    spec before = state.passages
     for new in batch.passages {
+      invariant every other: (Name, Moment, PassageNumber) {
+        if before.row(other) is some(row) { identical(state.passages.row(other), some(row)) }
+      }
+
       clock_skew.refuse_future(new.at, tx.now)
       key = (copy train.name, new.at, new.number)
       passage = Passage { trip: new.trip, beacon: new.beacon, mode: new.mode, pulses: new.pulses }

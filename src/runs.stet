@@ -55,8 +55,43 @@ pub fn runs_of(readings: [Reading]) -> List<Run> {
   runs
 }
 
+spec fn measures_a_distance(readings: [Reading]) -> Bool {
+  first = readings.first() else return false
+  last = readings[readings.size - 1]
+  first.place is some(from)
+    and last.place is some(to)
+    and from.track == to.track
+    and from.position != to.position
+    and first.count < last.count
+    and every i in 1..readings.size {
+      readings[i - 1].trip == readings[i].trip
+        and readings[i - 1].number < readings[i].number
+        and readings[i - 1].count <= readings[i].count
+    }
+}
+
+spec fn is_mark_of(mark: Mark, reading: Reading) -> Bool {
+  mark.beacon == reading.beacon
+    and mark.at == reading.at
+    and reading.place?.position == mark.position
+}
+
 // Returns the run from the first reading to the last, or none if they don't measure a distance.
 fn run_over(readings: [Reading]) -> Run? {
+  claim (result is not none) == measures_a_distance(readings)
+  claim if result is some(run) {
+    is_mark_of(run.start, readings[0])
+      and is_mark_of(run.end, readings[readings.size - 1])
+      and run.pulses == readings[readings.size - 1].count - readings[0].count
+  }
+
+  // A run is only called coasting if the train reported coasting for every part of it.
+  claim if result is some(run) {
+    (run.mode == some(:coasting)) == every i in 1..readings.size {
+      readings[i].mode == :coasting and readings[i].number == readings[i - 1].number + 1
+    }
+  }
+
   first = try readings.first()
   last = try readings.last()
   from = try first.place
@@ -78,6 +113,27 @@ fn run_over(readings: [Reading]) -> Run? {
     end: Mark { beacon: last.beacon, position: to.position, at: last.at },
     pulses: last.count - first.count,
     mode,
+  }
+}
+
+// **A missed beacon.** Take a train that ran from `a` over `b` to `c`. Had it missed `b`, it would
+// have reported `c` with another number and mode, and its one run would be exactly the two added
+// up.
+pub proof fn missed_beacon_adds_up(
+  a: Reading,
+  b: Reading,
+  c: Reading,
+  number: PassageNumber,
+  mode: Mode,
+) {
+  require number > a.number
+
+  claim if run_over([a, b]) is some(first)
+      and run_over([b, c]) is some(second)
+      and first.is_upward() == second.is_upward() {
+    run_over([a, Reading { ..c, number, mode }]) is some(joined)
+      and joined.length() == first.length() + second.length()
+      and joined.pulses == first.pulses + second.pulses
   }
 }
 

@@ -45,6 +45,13 @@ fn is_loss_of_grip(size: Meters, length: Meters) -> Bool { size >= 1 and size * 
 // Returns the size of the error, less all that its beacons' shifts could have added. A shift that
 // works the other way is ignored, since the beacon may not have moved yet when the run was made.
 fn unexplained(error: Meters, low_shift: Meters, high_shift: Meters) -> Meters {
+  // Nothing is left of an error that one or both of the beacons caused, and no error grows.
+  claim if error == high_shift or error == -low_shift or error == high_shift - low_shift {
+    result <= 0
+  }
+
+  claim result <= error.abs()
+
   if error < 0 {
     -error - max(low_shift, 0) - max(-high_shift, 0)
   } else {

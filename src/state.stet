@@ -44,9 +44,11 @@ pub State is saved_state.Stored {
       }),
     )
 
-    tx.guard_rule(
+    kept_passages = tx.keeps_rule(
       "a passage is never changed or removed",
       passages.all_old_rows(before.passages, _ => false),
     )
+
+    proved require kept_passages
   }
 }
