@@ -3,6 +3,8 @@ import json
 import math
 import tasks
 import time
+import server/access_test { Customer }
+import server/request_search
 import server/scenarios { Reply, TestClient, anonymous, as_user, kill, start }
 
 with scenarios
@@ -388,5 +390,16 @@ test "a stretch where trains slide is reported, and isn't taken for wear or a mo
 
     expect track().int_at("misplaced_beacons.size") == 0
     expect statuses() == ["t1 ok", "t2 ok", "t3 ok"]
+  })
+}
+
+test "no sequence of requests breaks a rule or gets a 500" (seed: request_search.Seed) {
+  request_search.run(with_server, seed, _ => {
+    place_line()
+    _ = put_wheel(depot(), "t1", "840")
+    _ = change_wheel(depot(), "t1", new_year)
+    ride("t1", "2027-02-27T08:00:00Z", 840.0, with_b3_moved)
+    _ = runs_on("2027-02-27")
+    Customer { people: [depot(), engineer(), caller("t1")] }
   })
 }

@@ -62,3 +62,40 @@ test "runs go on after a reset, even one at a beacon whose place isn't known" {
   readings = [reading(1, 0, 50), reading(2, none, 3), reading(3, 200, 90), reading(4, 300, 190)]
   expect summary(readings) == [(100, 100, some(:coasting))]
 }
+
+type Fate = seen | missed | not_surveyed | report_lost
+type Step = Int where 1 <= it <= 1000
+data Leg { millimeters: Step, pulses: Step, mode: Mode, fate: Fate }
+
+// This follows the train and not the reports, and adds each stretch to the run that it's part of.
+test "however beacons are missed, a run is the sum of its stretches" (legs: List<Leg>) {
+  var readings: List<Reading> = [reading(0, 0, 0)], expected = List<(Meters, Int, Bool)>()
+  var position: Meters = 0, count = 0, number = 0, unreported = List<Mode>(), joined = List<Leg>()
+  for leg in legs {
+    position += Meters.units(leg.millimeters)
+    count += leg.pulses
+    unreported.push(leg.mode)
+    joined.push(leg)
+    if leg.fate == :missed { continue }
+
+    number += 1
+    mode: Mode = unreported.first_where(other => other != :coasting) else :coasting
+    unreported.clear()
+    if leg.fate == :not_surveyed { readings.push(reading(number, none, count, mode)) }
+    if leg.fate != :seen { continue }
+
+    readings.push(reading(number, position, count, mode))
+    expected.push(
+      (
+        Meters.units(joined.sum(part => Int(part.millimeters))),
+        joined.sum(part => Int(part.pulses)),
+        joined.all(part => part.mode == :coasting and part.fate != :report_lost),
+      )
+    )
+
+    joined.clear()
+  }
+
+  expect runs_of(readings).map(run => (run.length(), Int(run.pulses), run.mode == some(:coasting)))
+    == expected
+}

@@ -69,3 +69,27 @@ test "a setting needs updating when it's off by more than the tolerance, either 
   expect status(840, 842, 2) == :ok and status(840, 842.01, 2) == :needs_update
   expect status(840, none, 2) == :unknown
 }
+
+type Hour = Int where 0 <= it < 120
+
+// Each change fits a wheel that's 100 mm larger, so a mixed estimate would show.
+test "every estimate is of one wheel, from all of its runs in three days" (
+  hours: List<Hour>,
+  changed_at: [Hour; 2],
+) {
+  changes = changed_at.map(hour => 1h * hour + 150s)
+  starts =
+    Set.of(hours).keys().sorted().flat_map(hour => List.filled_by(5, i => 1h * hour + 1m * i))
+  runs = starts.map(start => run_at(start, 700.0 + 100.0 * F64(changes.count(at => at <= start))))
+  for found in history(runs, 10_000, changes.map(at => day_one + at), day_one) {
+    last = found.until - day_one - 1us
+    fitted = changes.count(at => at <= last)
+    first_day = (day_one + last).round_down(24h) - 48h
+    expect found.diameter == Millimeters(700 + 100 * fitted)
+    expect found.run_count == starts.count(start => {
+      day_one + start >= first_day
+        and start + 1m <= last
+        and changes.count(at => at <= start) == fitted
+    })
+  }
+}

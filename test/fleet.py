@@ -88,11 +88,15 @@ def token(name):
     return f"token-of-{name}-for-tests"
 
 
-def start():
+def token_settings():
     lists = {"TRAIN_TOKENS": TRAINS, "ENGINEER_TOKENS": ["erin"], "DEPOT_TOKENS": ["depot"]}
     tokens = {key: ",".join(f"{n}:{token(n)}" for n in names) for key, names in lists.items()}
+    return {**os.environ, **tokens}
+
+
+def start():
     with open("server.log", "a") as log:
-        server = subprocess.Popen([os.environ["PROGRAM"]], env={**os.environ, **tokens}, stderr=log)
+        server = subprocess.Popen([os.environ["PROGRAM"]], env=token_settings(), stderr=log)
     while server.poll() is None:
         try:
             socket.create_connection(("127.0.0.1", PORT)).close()
@@ -201,6 +205,19 @@ def check_largest_bodies():
     assert get("/track?to=2001-01-01")["runs_examined"] == len(passages) - 1
 
 
+def check_bad_token_lists():
+    for key, value in [
+        ("DEPOT_TOKENS", f"depot:{token('t0')}"),
+        ("DEPOT_TOKENS", f"erin:{token('other')}"),
+        ("ENGINEER_TOKENS", f"t0:{token('other')}"),
+        ("TRAIN_TOKENS", f"t.0:{token('t0')}"),
+    ]:
+        env = {**token_settings(), key: value}
+        ended = subprocess.run([os.environ["PROGRAM"]], env=env, capture_output=True, timeout=30)
+        assert ended.returncode == 2 and key.encode() in ended.stderr, ended
+
+
+check_bad_token_lists()
 server = start()
 try:
     post_everything()
