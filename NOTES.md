@@ -16,3 +16,20 @@ SPEC.md is a short brief, so these were decided here. Each is worth a look from 
 5. One fault isn't blamed on another: a few bad runs don't pass for wear, and neither wear nor a misplaced beacon passes for slippery track.
 6. A passage that was accepted is never lost, changed or counted twice, and the order in which passages arrive makes no difference.
 7. A train reports only for itself, and only the depot changes wheels and beacons.
+
+## Other rules
+- Names have 1 to 64 letters, digits, `_` or `-`. No name or token may be in two of the token lists.
+- A time more than five minutes ahead of the server's clock is refused.
+- A batch is stored whole or not at all. A passage with the time and number of a stored one, but other values, gets 409.
+- A passage may name a beacon or a wheel that the depot hasn't posted yet. It counts once that's posted, and until then such a beacon is passed over like a missed one.
+- A gap in a trip's numbers is a report that hasn't arrived. The run over it has no mode, so it's neither coasting nor a slide.
+- There's no run between two trips or two tracks, or where the count didn't rise. A beacon is on one track at a time.
+- A run belongs to the day on which it ends. One that's under way at a wheel change, or ends at it, counts for neither wheel.
+- Diameters are from 200 to 2,000 mm. A coasting run that implies another isn't counted.
+- An error of over 50 m and over half of the run's length says nothing about the track, and is left out of `/track`.
+- A wheel's current estimate is its newest in the 31 days up to its train's latest passage. Its status is `unknown` if there's none, or if the wheel has been changed since.
+- A wheel change leaves the setting as it was, since the train's computer still has the old one.
+- A new `pulses_per_turn` is a correction, and applies to all of the wheel's past. A sensor with another resolution needs a new wheel name.
+- Posting a beacon with the same `since` corrects that placement. With a later one, the runs beside it before then are left out of any `/track` whose period reaches that time.
+- An error that the next or the previous run makes up for isn't a slide or a spin, even if the beacon between them isn't called misplaced.
+- A slippery stretch over a missed beacon isn't listed if a shorter one inside it is. The counts are of wheels' runs, so a train with two measured wheels adds two.
