@@ -403,3 +403,62 @@ test "no sequence of requests breaks a rule or gets a 500" (seed: request_search
     Customer { people: [depot(), engineer(), caller("t1")] }
   })
 }
+
+// Track `red` has beacons A to H, surveyed every 300 m. On its trains, a pulse is a millimeter.
+const red_beacons: List<Text> = ["A", "B", "C", "D", "E", "F", "G", "H"]
+const red_trains: List<Text> = ["t1", "t2", "t3"]
+
+// `shifts_mm` says how far up the track beacons really are from their surveyed places.
+type RedLine { shifts_mm: Map<Text, Int>, trip_count: Int = 0 }
+
+fn RedLine.new(shifts_mm: [(Text, Int)]) -> RedLine {
+  surveyed = List.filled_by(8, i => (red_beacons[i], "{i * 300}"))
+  expect place(depot(), new_year, surveyed.map(((name, meters)) => (name[..], meters[..]))).status()
+    == 204
+
+  for train in red_trains {
+    wheel = `{"pulses_per_turn":2840,"setting_mm":904}`
+    expect depot().put("/trains/{train}/wheels/w", wheel).status() == 204
+  }
+
+  RedLine { shifts_mm: Map.of_pairs(shifts_mm) }
+}
+
+// Posts a trip over the beacons that `route` spells. The train drives over its first stretch,
+// coasts over the next ones, and brakes over its last, where it may slide.
+fn RedLine.trip(edit self, train: Str, route: Str, slide_mm: Int = 0) {
+  positions = List.filled_by(route.size, i => {
+    beacon = route[i..i + 1]
+    300_000 * Int(route[i] - 'A') + (@shifts_mm.get(beacon) else 0)
+  })
+
+  passages = List.filled_by(route.size, i => {
+    is_last = i == route.size - 1
+    rolled = (positions[i] - positions[0]).abs() - if is_last { slide_mm } else { 0 }
+    Posted {
+      ..passage(@trip_count * 10 + i, route[i..i + 1], rolled),
+      trip: "trip-{@trip_count}",
+      mode: if i <= 1 { "driving" } else if is_last { "braking" } else { "coasting" },
+    }
+  })
+
+  expect report(caller(train), passages).status() == 200
+  @trip_count += 1
+}
+
+fn RedLine.return_trips(edit self, trains: [Text] = red_trains) {
+  for train in trains {
+    @trip(train, "ABCDEFGH")
+    @trip(train, "HGFEDCBA")
+  }
+}
+
+fn red_findings(list: Str) -> Text { track("?from=2027-02-20&to=2027-02-20").json_at(list) }
+
+test "a moved last beacon makes its stretch a wrong length, and not slippery" {
+  with_server(() => {
+    var line = RedLine([("H", 3000)])
+    line.return_trips()
+    expect red_findings("slippery_stretches") == "[]"
+  })
+}
