@@ -6,6 +6,7 @@ import time
 import server/access_test { Customer }
 import server/request_search
 import server/scenarios { Reply, TestClient, anonymous, as_user, kill, start }
+import ./units { Meters }
 
 with scenarios
 
@@ -460,5 +461,44 @@ test "a moved last beacon makes its stretch a wrong length, and not slippery" {
     var line = RedLine([("H", 3000)])
     line.return_trips()
     expect red_findings("slippery_stretches") == "[]"
+  })
+}
+
+type ShiftMm = Int where -3000 <= it <= 3000
+type InnerBeacon = Int where 1 <= it <= 6
+
+// Any of the beacons may have moved, which also covers any mistake in the survey. Every stretch is
+// run both ways, and the way over the missed beacon only once.
+test "wherever the beacons are, rails with good grip aren't called slippery" (
+  shifts_mm: [ShiftMm; 8],
+  missed: InnerBeacon,
+) {
+  with_server(() => {
+    var line = RedLine(List.filled_by(8, i => (red_beacons[i], Int(shifts_mm[i]))))
+    line.return_trips()
+    for train in red_trains {
+      line.trip(train, "HGFEDCBA".replace(red_beacons[missed], ""))
+    }
+
+    expect red_findings("slippery_stretches") == "[]"
+  })
+}
+
+// A slide counts from 1.5 m on a stretch of 300 m.
+type ShortfallMm = Int where 500 <= it <= 40_000
+type SlideMm = Int where 1500 <= it <= 40_000
+
+test "on a stretch that's too short, just the real slides are counted, at their own size" (
+  shortfall_mm: ShortfallMm,
+  slide_mm: SlideMm,
+) {
+  with_server(() => {
+    var line = RedLine([("H", -shortfall_mm)])
+    line.return_trips()
+    for train in ["t1", "t2"] { line.trip(train, "ABCDEFGH", slide_mm) }
+
+    expect red_findings("slippery_stretches")
+      == `[{"track":"red","from":"G","to":"H","slides":2,"braking_runs":5,"spins":0,`
+        + "\"driving_runs\":3,\"worst_m\":{Meters.units(slide_mm)},\"trains\":[\"t1\",\"t2\"]}]"
   })
 }
