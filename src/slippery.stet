@@ -1,43 +1,11 @@
 // Finds the stretches where wheels lose their grip: they slide under braking, or spin under power.
 import ./leftovers { Leftover }
 import ./misplaced { Misplacement }
-import ./runs { Run }
-import ./units { Meters, Name, Position }
+import ./stretches { Stretch }
+import ./units { Meters, Name }
 
 // One train that slides may just have bad brakes.
 const min_trains = 2
-
-// The track between two beacons, in either direction. It has others inside if those were missed.
-pub data Stretch {
-  track: Name,
-  low_position: Position,
-  high_position: Position,
-  low: Name,
-  high: Name,
-}
-
-pub Stretch is Ordered
-
-fn Stretch.of(run: Run) -> Stretch {
-  low = if run.is_upward() { run.start } else { run.end }
-  high = if run.is_upward() { run.end } else { run.start }
-  Stretch {
-    track: run.track,
-    low_position: low.position,
-    high_position: high.position,
-    low: low.beacon,
-    high: high.beacon,
-  }
-}
-
-fn Stretch.length(self) -> Meters { @high_position - @low_position }
-
-fn Stretch.encloses(self, other: Stretch) -> Bool {
-  @track == other.track
-    and @low_position <= other.low_position
-    and other.high_position <= @high_position
-    and other.length() < @length()
-}
 
 // A meter and half a percent are both well above what antennas and estimates get wrong.
 fn is_loss_of_grip(size: Meters, length: Meters) -> Bool { size >= 1 and size * 200 >= length }

@@ -1,4 +1,5 @@
-import ./runs { Mark, Mode }
+import ./runs { Mark, Mode, Run }
+import ./units { Position }
 
 // The beacons are named after their positions.
 fn mark(position: Position) -> Mark {
