@@ -16,6 +16,7 @@ SPEC.md is a short brief, so these were decided here. Each is worth a look from 
 5. One fault isn't blamed on another: a few bad runs don't pass for wear, and neither wear nor a misplaced beacon passes for slippery track.
 6. A passage that was accepted is never lost, changed or counted twice, and the order in which passages arrive makes no difference.
 7. A train reports only for itself, and only the depot changes wheels and beacons.
+8. A length is only called wrong when two trains show an error that poor grip can't cause.
 
 ## Other rules
 - Names have 1 to 64 letters, digits, `_` or `-`. No name or token may be in two of the token lists.
@@ -32,4 +33,5 @@ SPEC.md is a short brief, so these were decided here. Each is worth a look from 
 - A new `pulses_per_turn` is a correction, and applies to all of the wheel's past. A sensor with another resolution needs a new wheel name.
 - Posting a beacon with the same `since` corrects that placement. With a later one, the runs beside it before then are left out of any `/track` whose period reaches that time.
 - An error that the next or the previous run makes up for isn't a slide or a spin, even if the beacon between them isn't called misplaced.
+- A wrong length over a missed beacon isn't listed if a shorter one inside it is. Wrong lengths are in order of track, and then of position.
 - A slippery stretch over a missed beacon isn't listed if a shorter one inside it is. The counts are of wheels' runs, so a train with two measured wheels adds two.

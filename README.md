@@ -1,6 +1,6 @@
 # Wheel Wear From Beacons
 
-An HTTP service that compares metro wheel rotations with the known distances between track beacons. It estimates each measured wheel's diameter over time, and from the errors that are left it finds stretches where trains slide and beacons that seem to have moved.
+An HTTP service that compares metro wheel rotations with the known distances between track beacons. It estimates each measured wheel's diameter over time, and from the errors that are left it finds stretches where trains slide, beacons that seem to have moved and stretches of the wrong length.
 
 ## Run it
 
@@ -41,7 +41,7 @@ In another shell, the depot places six beacons and registers a wheel. A train co
 | `PUT /trains/:train/wheels/:wheel` | The depot | Registers a wheel, or records the diameter that its train is now set to |
 | `POST /trains/:train/wheels/:wheel/changes` | The depot | `{"at": TIME}`, when the wheel was replaced or reprofiled. `DELETE …/changes/TIME` takes that back |
 | `GET /wheels` | Engineers | Each wheel's estimate, and a status of `ok`, `needs_update` or `unknown`. Takes `status` and `tolerance_mm` |
-| `GET /track` | Engineers | Slippery stretches and misplaced beacons. Takes `from` and `to`: the last 7 days unless given, and 31 at most |
+| `GET /track` | Engineers | `slippery_stretches`, `misplaced_beacons` and `wrong_lengths`. Takes `from` and `to`: the last 7 days unless given, and 31 at most |
 | `GET /trains/:train/wheels/:wheel/diameters` | Engineers | The estimates over time. Takes `from` and `to`: the last 31 days unless given, and 366 at most |
 | `GET /trains/:train/wheels/:wheel/runs?day=DAY` | Engineers | A day's runs, each with its missed beacons and leftover error |
 | `GET /trains/:train/wheels/:wheel`, `GET /beacons` | Engineers | What the depot posted. For more beacons, pass a reply's `next` as `cursor` |
@@ -56,6 +56,7 @@ A train starts a new `trip` when it reverses or resets its counters. `number` go
 - **A run** is what one wheel counted between two beacons of a track. Its *error* is how far the wheel rolled, at its estimated size, less the surveyed length.
 - **A diameter** is estimated for each day, as the median over the coasting runs of that day and the two before, since the last wheel change. It takes five runs. A setting needs updating when it's more than 2 mm off.
 - **A beacon is misplaced** when its two sides have opposite errors of at least 0.5 m that cancel, to within 0.3 m and a tenth. Of each wheel's last five crossings, most have to show the same shift, and those have to come from at least three trains. A positive `shift_m` is toward higher positions. `may_be_poor_grip` says that a slide on one side and a spin on the other would look the same.
+- **A stretch has a wrong length** when the median error of each wheel's last five runs over it, taken together, is at least 0.5 m either way. Those are the runs with a mode, in either direction. More than half have to agree with the median, to within 0.3 m and a tenth, and at least two trains need an agreeing run that poor grip can't explain: coasting, too far under braking, or too little under power. Neither of its beacons may be called misplaced. A positive `error_m` is longer than surveyed, and `trains` has all that agree. Look for a moved beacon at the end of a track, two moved neighbors or a mistake in the survey.
 - **A stretch is slippery** when at least two trains slid on it (too little under braking) or spun (too much under power), by at least 1 m and 0.5%. What a beacon explains isn't counted.
 
 Some faults can't be told apart this way. A moved beacon at the end of a track has only one side, and two moved neighbors spoil each other's sides, so those can show as a stretch where nearly every run slides. A sound beacon between two that moved alike is called misplaced too. And if half of a wheel's coasting is on one wrongly surveyed stretch, its estimate is wrong.

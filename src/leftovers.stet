@@ -1,5 +1,5 @@
 // The errors that are left once a wheel's real size is allowed for.
-import ./runs { Run }
+import ./runs { Mode, Run }
 import ./units { Meters, PulsesPerTurn }
 import ./wear { Estimate }
 
@@ -34,10 +34,12 @@ fn is_credible(error: Meters, length: Meters) -> Bool {
 
 // Whether poor grip could cause an error of this sign. A braked wheel slides, and so rolls too
 // little, while a driven one spins, and rolls too much.
-pub fn Leftover.suits_poor_grip(self) -> Bool {
-  match @run.mode {
-    some(:braking) => @error < 0
-    some(:driving) => @error > 0
+pub fn suits_poor_grip(mode: Mode?, error: Meters) -> Bool {
+  match mode {
+    some(:braking) => error < 0
+    some(:driving) => error > 0
     some(:coasting) | none => false
   }
 }
+
+pub fn Leftover.suits_poor_grip(self) -> Bool { suits_poor_grip(@run.mode, @error) }

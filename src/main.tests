@@ -464,6 +464,57 @@ test "a moved last beacon makes its stretch a wrong length, and not slippery" {
   })
 }
 
+test "one train alone doesn't make a length wrong" {
+  with_server(() => {
+    var line = RedLine([("H", 3000)])
+    line.return_trips(["t1"])
+    expect track("?to=2027-02-20").body
+      == `{"runs_examined":14,"misplaced_beacons":[],"slippery_stretches":[],"wrong_lengths":[]}`
+  })
+}
+
+test "a short stretch where trains only ever brake stays slippery" {
+  with_server(() => {
+    var line = RedLine([("H", -3000)])
+    for train in red_trains { line.trip(train, "ABCDEFGH") }
+
+    expect red_findings("slippery_stretches")
+      == `[{"track":"red","from":"G","to":"H","slides":3,"braking_runs":3,"spins":0,`
+        + `"driving_runs":0,"worst_m":3.000,"trains":["t1","t2","t3"]}]`
+
+    expect red_findings("wrong_lengths") == "[]" and red_findings("misplaced_beacons") == "[]"
+  })
+}
+
+test "the two sides of a misplaced beacon aren't wrong lengths" {
+  with_server(() => {
+    var line = RedLine([("G", 2000)])
+    line.return_trips()
+    expect red_findings("misplaced_beacons.size") == "1"
+    expect red_findings("misplaced_beacons.0.beacon") == `"G"`
+    expect red_findings("misplaced_beacons.0.shift_m") == "2.000"
+    expect red_findings("wrong_lengths") == "[]" and red_findings("slippery_stretches") == "[]"
+  })
+}
+
+test "wrong lengths are in order of position, and end when their beacon is placed again" {
+  with_server(() => {
+    var line = RedLine([("A", 1000), ("H", 3000)])
+    for train in ["t3", "t1"] { line.trip(train, "ABCDEFGH") }
+
+    for train in ["t3", "t1"] { line.trip(train, "HGFEDCBA") }
+
+    line.trip("t1", "ABCDEFGH")
+    expect red_findings("wrong_lengths")
+      == `[{"track":"red","from":"A","to":"B","error_m":-1.000,"trains":["t1","t3"]},`
+        + `{"track":"red","from":"G","to":"H","error_m":3.000,"trains":["t1","t3"]}]`
+
+    _ = place(depot(), "2027-02-20T23:00:00Z", [("H", "2103")])
+    expect red_findings("wrong_lengths")
+      == `[{"track":"red","from":"A","to":"B","error_m":-1.000,"trains":["t1","t3"]}]`
+  })
+}
+
 type ShiftMm = Int where -3000 <= it <= 3000
 type InnerBeacon = Int where 1 <= it <= 6
 

@@ -38,7 +38,7 @@ pub fn Crossing.shift(self) -> Meters? {
 }
 
 // The margin allows for where a train's antenna happens to pick a beacon up.
-fn are_alike(a: Meters, b: Meters) -> Bool {
+pub fn are_alike(a: Meters, b: Meters) -> Bool {
   claim if result and a.abs() >= 0.5 { (a > 0) == (b > 0) }
 
   margin: Meters = 0.3

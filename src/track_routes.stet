@@ -9,8 +9,10 @@ import ./period { Period, WantedDays }
 import ./records
 import ./slippery { GripEvidence, SlipperyStretch }
 import ./state { database, State }
+import ./stretches { Stretch }
 import ./survey { Place }
 import ./units { Meters, Name, Position }
+import ./wrong_lengths { LengthEvidence, WrongLength }
 
 pub fn add_routes(edit router: http.Router<Text>) { router.read("GET /track", show_track) }
 
@@ -37,11 +39,14 @@ data StretchView {
   trains: List<Name>,
 }
 
+data LengthView { track: Name, from: Name, to: Name, error_m: Meters, trains: List<Name> }
+
 // `runs_examined` tells a sound track from one that nothing is known about.
 data TrackReport is Json {
   runs_examined: Int,
   misplaced_beacons: List<BeaconView>,
   slippery_stretches: List<StretchView>,
+  wrong_lengths: List<LengthView>,
 }
 
 fn show_track(_: Reader, request: Request, wanted: WantedDays) -> TrackReport {
@@ -52,7 +57,8 @@ fn show_track(_: Reader, request: Request, wanted: WantedDays) -> TrackReport {
 fn examine_track(state: State, days: Period) -> TrackReport {
   beacons = records.survey(state)
   last_moment = days.until - 1us
-  var beacon_evidence = BeaconEvidence.new(), grip_evidence = GripEvidence.new(), runs_examined = 0
+  var beacon_evidence = BeaconEvidence.new(), grip_evidence = GripEvidence.new()
+  var length_evidence = LengthEvidence.new(), runs_examined = 0
   for row in state.wheels.all() {
     (train, name) = row.key()
     wheel = row.value()
@@ -67,6 +73,7 @@ fn examine_track(state: State, days: Period) -> TrackReport {
 
     beacon_evidence.add_wheel(train, errors)
     grip_evidence.add_wheel(train, errors)
+    length_evidence.add_wheel(train, errors)
     runs_examined += errors.size
   }
 
@@ -76,10 +83,12 @@ fn examine_track(state: State, days: Period) -> TrackReport {
     beacon_view(beacon, placement.place, found)
   })
 
+  wrong = length_evidence.wrong_lengths(moved)
   TrackReport {
     runs_examined,
     misplaced_beacons: misplaced_beacons.sorted_by(view => (view.track[..], view.position_m)),
     slippery_stretches: grip_evidence.slippery(moved).map(found => stretch_view(found)),
+    wrong_lengths: wrong.keys().sorted().map(stretch => length_view(stretch, wrong[stretch])),
   }
 }
 
@@ -106,6 +115,16 @@ fn stretch_view(found: SlipperyStretch) -> StretchView {
     spins: found.spins,
     driving_runs: found.driving_runs,
     worst_m: found.worst,
+    trains: found.trains,
+  }
+}
+
+fn length_view(stretch: Stretch, found: WrongLength) -> LengthView {
+  LengthView {
+    track: stretch.track,
+    from: stretch.low,
+    to: stretch.high,
+    error_m: found.error,
     trains: found.trains,
   }
 }
