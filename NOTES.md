@@ -17,6 +17,7 @@ SPEC.md is a short brief, so these were decided here. Each is worth a look from 
 6. A passage that was accepted is never lost, changed or counted twice, and the order in which passages arrive makes no difference.
 7. A train reports only for itself, and only the depot changes wheels and beacons.
 8. A length is only called wrong when two trains show an error that poor grip can't cause.
+9. An error that a listed wrong length explains is never counted as a slide or a spin, and a real slide on top of it still is.
 
 ## Other rules
 - Names have 1 to 64 letters, digits, `_` or `-`. No name or token may be in two of the token lists.
@@ -32,6 +33,6 @@ SPEC.md is a short brief, so these were decided here. Each is worth a look from 
 - A wheel change leaves the setting as it was, since the train's computer still has the old one.
 - A new `pulses_per_turn` is a correction, and applies to all of the wheel's past. A sensor with another resolution needs a new wheel name.
 - Posting a beacon with the same `since` corrects that placement. With a later one, the runs beside it before then are left out of any `/track` whose period reaches that time.
-- An error that the next or the previous run makes up for isn't a slide or a spin, even if the beacon between them isn't called misplaced.
-- A wrong length over a missed beacon isn't listed if a shorter one inside it is. Wrong lengths are in order of track, and then of position.
+- An error that the next or the previous run makes up for isn't a slide or a spin, even if the beacon between them isn't called misplaced. That's judged before a shift or a wrong length is taken off.
+- A stretch over a missed beacon is neither slippery nor a wrong length if a shorter one inside it has a wrong length. Wrong lengths are in order of track, and then of position.
 - A slippery stretch over a missed beacon isn't listed if a shorter one inside it is. The counts are of wheels' runs, so a train with two measured wheels adds two.

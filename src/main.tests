@@ -456,11 +456,69 @@ fn RedLine.return_trips(edit self, trains: [Text] = red_trains) {
 
 fn red_findings(list: Str) -> Text { track("?from=2027-02-20&to=2027-02-20").json_at(list) }
 
+// Returns the entry for a wrong length that all three trains agree on.
+fn wrong_length(from: Str, to: Str, error_m: Meters) -> Text {
+  json.object()
+    .put("track", "red")
+    .put("from", from)
+    .put("to", to)
+    .put("error_m", error_m)
+    .put("trains", red_trains)
+    .finish()
+}
+
+fn expect_only_wrong_lengths(entries: [Text]) {
+  expect red_findings("slippery_stretches") == "[]" and red_findings("misplaced_beacons") == "[]"
+  expect red_findings("wrong_lengths") == "[{entries.join(",")}]"
+}
+
 test "a moved last beacon makes its stretch a wrong length, and not slippery" {
   with_server(() => {
     var line = RedLine([("H", 3000)])
     line.return_trips()
-    expect red_findings("slippery_stretches") == "[]"
+    expect_only_wrong_lengths([wrong_length("G", "H", 3)])
+
+    // Nor is the longer stretch that a train runs when it misses G.
+    for train in ["t1", "t2"] { line.trip(train, "HFEDCBA") }
+
+    expect_only_wrong_lengths([wrong_length("G", "H", 3)])
+  })
+}
+
+test "two moved neighbors make a wrong length on each side of them" {
+  with_server(() => {
+    var line = RedLine([("F", 3000), ("G", 3000)])
+    line.return_trips()
+    expect_only_wrong_lengths([wrong_length("E", "F", 3), wrong_length("G", "H", -3)])
+  })
+}
+
+test "a length that has just changed isn't outvoted by the trips before" {
+  with_server(() => {
+    var line = RedLine([])
+    for _ in 0..4 { line.return_trips() }
+
+    line.shifts_mm["H"] = 3000
+    for _ in 0..2 { line.return_trips() }
+
+    expect_only_wrong_lengths([wrong_length("G", "H", 3)])
+  })
+}
+
+test "a stretch can have a wrong length and be slippery too" {
+  with_server(() => {
+    var line = RedLine([("H", -3000)])
+    for train in red_trains {
+      line.trip(train, "ABCDEFGH", slide_mm: if train == "t3" { 0 } else { 4000 })
+      line.trip(train, "HGFEDCBA")
+    }
+
+    expect red_findings("wrong_lengths") == "[{wrong_length("G", "H", -3)}]"
+    expect red_findings("slippery_stretches")
+      == `[{"track":"red","from":"G","to":"H","slides":2,"braking_runs":3,"spins":0,`
+        + `"driving_runs":3,"worst_m":4.000,"trains":["t1","t2"]}]`
+
+    expect red_findings("misplaced_beacons") == "[]"
   })
 }
 

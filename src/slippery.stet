@@ -3,6 +3,7 @@ import ./leftovers { Leftover }
 import ./misplaced { Misplacement }
 import ./stretches { Stretch }
 import ./units { Meters, Name }
+import ./wrong_lengths { WrongLength }
 
 // One train that slides may just have bad brakes.
 const min_trains = 2
@@ -10,9 +11,14 @@ const min_trains = 2
 // A meter and half a percent are both well above what antennas and estimates get wrong.
 fn is_loss_of_grip(size: Meters, length: Meters) -> Bool { size >= 1 and size * 200 >= length }
 
-// Returns the size of the error, less all that its beacons' shifts could have added. A shift that
-// works the other way is ignored, since the beacon may not have moved yet when the run was made.
-fn unexplained(error: Meters, low_shift: Meters, high_shift: Meters) -> Meters {
+// Returns the size of the error, less all that its beacons' shifts or a wrong length could have
+// added. One that works the other way is ignored, since the run may have been made before it arose.
+fn unexplained(
+  error: Meters,
+  low_shift: Meters,
+  high_shift: Meters,
+  length_error: Meters,
+) -> Meters {
   // Nothing is left of an error that one or both of the beacons caused, and no error grows.
   claim if error == high_shift or error == -low_shift or error == high_shift - low_shift {
     result <= 0
@@ -21,13 +27,13 @@ fn unexplained(error: Meters, low_shift: Meters, high_shift: Meters) -> Meters {
   claim result <= error.abs()
 
   if error < 0 {
-    -error - max(low_shift, 0) - max(-high_shift, 0)
+    -error - max(low_shift, 0) - max(-high_shift, 0) - max(-length_error, 0)
   } else {
-    error - max(-low_shift, 0) - max(high_shift, 0)
+    error - max(-low_shift, 0) - max(high_shift, 0) - max(length_error, 0)
   }
 }
 
-// `suspects` has, by train, the errors that are losses of grip unless a beacon explains them.
+// `suspects` has, by train, the errors that are losses of grip unless the survey is at fault.
 data Tally {
   braking_runs: Int = 0,
   driving_runs: Int = 0,
@@ -76,18 +82,28 @@ pub data SlipperyStretch {
 }
 
 // Returns the slippery stretches, those with the most slides first.
-pub fn GripEvidence.slippery(self, moved: Map<Name, Misplacement>) -> List<SlipperyStretch> {
+pub fn GripEvidence.slippery(
+  self,
+  moved: Map<Name, Misplacement>,
+  wrong: Map<Stretch, WrongLength>,
+) -> List<SlipperyStretch> {
   found = @tallies
-    .map((stretch, tally) => losses(stretch, tally, moved))
+    .map((stretch, tally) => losses(stretch, tally, moved, wrong.get(stretch)?.error else 0))
     .filter(one => one.trains.size >= min_trains)
 
   // Runs over a missed beacon add nothing once the trouble is known to be on one side of it.
   found
     .filter(outer => not found.any(inner => outer.stretch.encloses(inner.stretch)))
+    .filter(outer => not wrong.any((inner, _) => outer.stretch.encloses(inner)))
     .sorted_by(one => (-one.slides, -one.spins, one.stretch))
 }
 
-fn losses(stretch: Stretch, tally: Tally, moved: Map<Name, Misplacement>) -> SlipperyStretch {
+fn losses(
+  stretch: Stretch,
+  tally: Tally,
+  moved: Map<Name, Misplacement>,
+  length_error: Meters,
+) -> SlipperyStretch {
   low_shift = moved.get(stretch.low)?.shift else 0
   high_shift = moved.get(stretch.high)?.shift else 0
   var found = SlipperyStretch {
@@ -98,7 +114,7 @@ fn losses(stretch: Stretch, tally: Tally, moved: Map<Name, Misplacement>) -> Sli
 
   for train, errors in tally.suspects {
     for error in errors {
-      size = unexplained(error, low_shift, high_shift)
+      size = unexplained(error, low_shift, high_shift, length_error)
       if not is_loss_of_grip(size, stretch.length()) { continue }
       if error < 0 { found.slides += 1 } else { found.spins += 1 }
       found.worst = max(found.worst, size)

@@ -10,8 +10,13 @@ fn leftover(from: Position, to: Position, mode: Mode?, error: Meters) -> Leftove
   Leftover { run: Run { track: "red", start: mark(from), end: mark(to), pulses: 1, mode }, error }
 }
 
-// Each list of errors is another train's. Returns each stretch's slides, spins and worst loss.
-fn found(by_train: [List<Leftover>], shifts: [(Name, Meters)] = []) -> List<Text> {
+// Each list of errors is another train's, and `lengths` has an error for each wrong length. Returns
+// each stretch's slides, spins and worst loss.
+fn found(
+  by_train: [List<Leftover>],
+  shifts: [(Name, Meters)] = [],
+  lengths: [Leftover] = [],
+) -> List<Text> {
   var evidence = GripEvidence.new(), moved = Map<Name, Misplacement>()
   for i, errors in by_train { evidence.add_wheel("t{i}", errors) }
 
@@ -25,12 +30,18 @@ fn found(by_train: [List<Leftover>], shifts: [(Name, Meters)] = []) -> List<Text
     }
   }
 
-  evidence.slippery(moved)
+  wrong =
+    Map.of(lengths, one => (Stretch.of(one.run), WrongLength { error: one.error, trains: [] }))
+  evidence.slippery(moved, wrong)
     .map(one => "{one.stretch.low}-{one.stretch.high} {one.slides} {one.spins} {one.worst}")
 }
 
-fn found_by_two(errors: List<Leftover>, shifts: [(Name, Meters)] = []) -> List<Text> {
-  found([copy errors, errors], shifts)
+fn found_by_two(
+  errors: List<Leftover>,
+  shifts: [(Name, Meters)] = [],
+  lengths: [Leftover] = [],
+) -> List<Text> {
+  found([copy errors, errors], shifts, lengths)
 }
 
 test "a stretch is slippery once two trains have lost their grip on it, in either direction" {
@@ -75,4 +86,20 @@ test "slides over a missed beacon are reported unless a shorter stretch accounts
   joined = leftover(0, 200, :braking, -3)
   expect found_by_two([joined]) == ["B0-B200 2 0 3.000"]
   expect found_by_two([joined, leftover(100, 200, :braking, -3)]) == ["B100-B200 2 0 3.000"]
+}
+
+test "a wrong length is taken off the slides or spins of its own sign, on its own stretch" {
+  errors: List<Leftover> = [leftover(0, 100, :braking, -3), leftover(100, 0, :driving, 5)]
+  expect found_by_two(errors, lengths: [leftover(0, 100, none, -2.001)]) == ["B0-B100 0 2 5.000"]
+  expect found_by_two(errors, lengths: [leftover(0, 100, none, 4.001)]) == ["B0-B100 2 0 3.000"]
+  expect found_by_two(errors, lengths: [leftover(0, 100, none, 1)]) == ["B0-B100 2 2 4.000"]
+  for other in [leftover(100, 200, none, 5), leftover(0, 200, none, 5)] {
+    expect found_by_two(errors, lengths: [other]) == ["B0-B100 2 2 5.000"]
+  }
+}
+
+test "a stretch over a missed beacon isn't slippery if a shorter one inside has a wrong length" {
+  joined = leftover(0, 200, :braking, -9)
+  expect found_by_two([joined], lengths: [leftover(100, 200, none, -3)]).is_empty()
+  expect found_by_two([joined], lengths: [leftover(0, 200, none, -3)]) == ["B0-B200 2 0 6.000"]
 }

@@ -87,7 +87,7 @@ fn examine_track(state: State, days: Period) -> TrackReport {
   TrackReport {
     runs_examined,
     misplaced_beacons: misplaced_beacons.sorted_by(view => (view.track[..], view.position_m)),
-    slippery_stretches: grip_evidence.slippery(moved).map(found => stretch_view(found)),
+    slippery_stretches: grip_evidence.slippery(moved, wrong).map(found => stretch_view(found)),
     wrong_lengths: wrong.keys().sorted().map(stretch => length_view(stretch, wrong[stretch])),
   }
 }
