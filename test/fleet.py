@@ -33,6 +33,8 @@ for _ in range(80):
     POSITIONS.append(POSITIONS[-1] + rng.randint(120, 420))
 
 MOVED = {10: 1.5, 24: -3.0, 51: 2.0}  # These move two days before the end. 24 is at a station.
+ALSO_MOVED = {31: -2.0, 32: -2.0, 80: 3.0}  # So do two neighbors and the last beacon, which show as:
+WRONG_LENGTHS = {(30, 31): -2.0, (32, 33): 2.0, (79, 80): 3.0}
 SLIPPERY = {(39, 40), (40, 41), (63, 64)}  # The first two are the two sides of a station.
 DEAD = 70  # No train reads this one.
 STALE = ("t1", "rear")  # Its setting is 5 mm too large.
@@ -58,7 +60,7 @@ def grip_error(train, stretch, mode):
 def trip(train, name, at, is_upward):
     """Returns the passages of one trip from end to end, less the few that the radio loses."""
     order = list(range(len(POSITIONS)))[:: 1 if is_upward else -1]
-    moved = MOVED if at >= TODAY - timedelta(days=2) else {}
+    moved = MOVED | ALSO_MOVED if at >= TODAY - timedelta(days=2) else {}
     per_meter = {w: 1000 * PULSES_PER_TURN / (math.pi * diameter(train, w, at)) for w in WHEELS}
     passages, modes, slipped, number = [], set(), 0, 0
     for step, beacon in enumerate(order):
@@ -69,7 +71,7 @@ def trip(train, name, at, is_upward):
         if beacon == DEAD or rng.random() < 0.02:
             continue
         position = POSITIONS[beacon] + moved.get(beacon, 0) + rng.gauss(0, 0.07)
-        rolled = 100 + abs(position - POSITIONS[order[0]]) + slipped
+        rolled = 100 + (position - POSITIONS[order[0]]) * (1 if is_upward else -1) + slipped
         number += 1
         if rng.random() >= 0.005:
             passages.append({
@@ -174,6 +176,9 @@ def check_track(days):
     assert all(abs(shifts[f"B{n}"] - shift) < 0.1 for n, shift in MOVED.items()), shifts
     stretches = {(int(s["from"][1:]), int(s["to"][1:])) for s in found["slippery_stretches"]}
     assert stretches == SLIPPERY, found["slippery_stretches"]
+    errors = {(int(s["from"][1:]), int(s["to"][1:])): s["error_m"] for s in found["wrong_lengths"]}
+    assert list(errors) == list(WRONG_LENGTHS), errors
+    assert all(abs(errors[stretch] - error) < 0.1 for stretch, error in WRONG_LENGTHS.items()), errors
 
 
 def check_track_while_a_train_posts():
@@ -203,6 +208,12 @@ def check_largest_bodies():
     assert call("t0", "POST", "/passages", {"passages": passages})["stored"] == len(passages)
     assert len(get("/trains/t0/wheels/rear/runs?day=2001-01-01")["runs"]) == len(passages) - 1
     assert get("/track?to=2001-01-01")["runs_examined"] == len(passages) - 1
+
+    # Two more trains outvote that one, and find every third stretch to be 2 m too long.
+    longer = [{**p, "pulses": {"rear": 1_000_000 + (i + i // 3 * 2) * 76}} for i, p in enumerate(passages)]
+    for train in TRAINS[1:3]:
+        call(train, "POST", "/passages", {"passages": longer})
+    assert len(get("/track?to=2001-01-01")["wrong_lengths"]) == (len(passages) - 1) // 3
 
 
 def check_bad_token_lists():
