@@ -68,10 +68,12 @@ Proved, for all inputs:
 - No estimate's period has a wheel change inside it, and the estimate that's given as current is from after the last change.
 - A run over a missed beacon has exactly the length and the pulses of its two stretches added up. Splitting a day's passages into runs is only tested.
 - A beacon is only called misplaced if three different trains each have a crossing with opposite errors of at least 0.5 m, in the direction that's reported. Collecting each beacon's crossings is only tested, and so is finding a beacon that has really moved.
+- A length is only called wrong if neither of its beacons is called misplaced, and two different trains each have a run whose error is in the direction that's reported and can't come from poor grip. Collecting each stretch's runs, the size of the error and how many agree are only tested, and so is finding a length that's really wrong.
+- Of the slides or spins of a wrong length's sign, exactly those that go at least 1 m and 0.5% beyond it are counted. Picking out those runs, and matching a stretch with its wrong length, are only tested.
 - No route changes or removes a stored passage.
 
 Checked on every write: a train reports only for itself, and only the depot changes beacons and wheels.
 
-Only tested: slippery stretches, the wheels' statuses, who may read, reading rows and writing replies, and that passages survive crashes, retries and races. test/fleet.py runs the built server against a simulated noisy fleet, and expects it to find the planted faults and nothing else. It has seen no real trains.
+Only tested: all else about slippery stretches, the wheels' statuses, who may read, reading rows and writing replies, and that passages survive crashes, retries and races. test/fleet.py runs the built server against a simulated noisy fleet, and expects it to find the planted faults and nothing else. It has seen no real trains.
 
 slow/large_fleet.sh does the same with 100 trains and 6.7 million passages. On four cores that took 0.5 GB of disk and 0.1 GB of memory, and `/wheels` took 0.5 s, a week of `/track` 2 s and a month 7 s.

@@ -24,6 +24,13 @@ fn unexplained(
     result <= 0
   }
 
+  // Nothing is left of an error that a wrong length covers, and all that's beyond it is left.
+  claim if length_error <= error <= 0 or 0 <= error <= length_error { result <= 0 }
+  claim if low_shift == 0 and high_shift == 0 {
+    (if error < length_error <= 0 { result == length_error - error })
+      and (if 0 <= length_error < error { result == error - length_error })
+  }
+
   claim result <= error.abs()
 
   if error < 0 {
@@ -98,12 +105,27 @@ pub fn GripEvidence.slippery(
     .sorted_by(one => (-one.slides, -one.spins, one.stretch))
 }
 
+// How many errors are at least 1 m and 0.5% past `length_error`, in the direction of `sign`.
+spec fn count_beyond(tally: Tally, stretch: Stretch, length_error: Meters, sign: Int) -> Int {
+  tally.suspects.values().sum(errors => errors.count(error => {
+    beyond = (error - length_error) * sign
+    beyond >= 1 and beyond * 200 >= stretch.length()
+  }))
+}
+
 fn losses(
   stretch: Stretch,
   tally: Tally,
   moved: Map<Name, Misplacement>,
   length_error: Meters,
 ) -> SlipperyStretch {
+  // Of the errors of a wrong length's sign, just those that go beyond it count. It's never beside a
+  // misplaced beacon.
+  claim if not moved.has(stretch.low) and not moved.has(stretch.high) {
+    (length_error > 0 or result.slides == count_beyond(tally, stretch, length_error, sign: -1))
+      and (length_error < 0 or result.spins == count_beyond(tally, stretch, length_error, sign: 1))
+  }
+
   low_shift = moved.get(stretch.low)?.shift else 0
   high_shift = moved.get(stretch.high)?.shift else 0
   var found = SlipperyStretch {
