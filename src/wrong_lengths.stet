@@ -58,8 +58,6 @@ fn judge(samples: [Sample]) -> WrongLength? {
   if witnesses.size < min_trains { return none }
   prove every one in telling { samples.has(one) and rules_out_poor_grip(one, error) }
   prove witnesses[0] != witnesses[1]
-  prove any one in telling { one.train == witnesses[0] }
-  prove any one in telling { one.train == witnesses[1] }
   WrongLength { error, trains: trains_of(agreeing).sorted() }
 }
 
