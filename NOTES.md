@@ -1,12 +1,7 @@
 # Notes
 
 ## Open questions
-SPEC.md is a short brief, so these were decided here. Each is worth a look from the owner.
-- **Does a train's mode describe the moment at the beacon, or the way there?** It's taken as the way there: `coasting` if it coasted all the way from the last beacon that it read, `braking` if it braked at all, and otherwise `driving`. A mode that's sampled at the beacon would let slides into the estimates.
-- **How many trains are "several"?** Three.
-- **How large must an error be to matter?** The brief gives no numbers, so the thresholds in README.md are guesses, which should be checked against a real fleet.
-- **Who may call?** Trains, the depot and the supplier's engineers each have tokens of their own. The depot also posts the beacons' positions.
-- **How long is data kept?** For good. Nothing removes old passages.
+- **Should rule 9 reach further?** A real slide or spin is counted on top of a wrong length of its own sign, on the same stretch. It can go uncounted in three other cases: a wrong length of the other sign hides that much of it, the run missed a beacon and has a shorter wrong length inside it, or the run before or after happens to make up for its whole error.
 
 ## Rules that must always hold
 1. Only coasting runs shape a diameter estimate.
@@ -22,6 +17,7 @@ SPEC.md is a short brief, so these were decided here. Each is worth a look from 
 ## Other rules
 - Names have 1 to 64 letters, digits, `_` or `-`. No name or token may be in two of the token lists.
 - A time more than five minutes ahead of the server's clock is refused.
+- Passages are kept for good.
 - A batch is stored whole or not at all. A passage with the time and number of a stored one, but other values, gets 409.
 - A passage may name a beacon or a wheel that the depot hasn't posted yet. It counts once that's posted, and until then such a beacon is passed over like a missed one.
 - A gap in a trip's numbers is a report that hasn't arrived. The run over it has no mode, so it's neither coasting nor a slide.
