@@ -76,4 +76,4 @@ Checked on every write: a train reports only for itself, and only the depot chan
 
 Only tested: all else about slippery stretches, the wheels' statuses, who may read, reading rows and writing replies, and that passages survive crashes, retries and races. test/fleet.py runs the built server against a simulated noisy fleet, and expects it to find the planted faults and nothing else. It has seen no real trains.
 
-slow/large_fleet.sh does the same with 100 trains and 6.7 million passages. On four cores that took 0.5 GB of disk and 0.1 GB of memory, and `/wheels` took 0.5 s, a week of `/track` 2 s and a month 7 s.
+slow/large_fleet.sh does the same with 100 trains and 6.7 million passages. On four cores that took 0.5 GB of disk and 0.1 GB of memory, and `/wheels` took 0.5 s, a week of `/track` 2 s and a month 8 s.
