@@ -42,11 +42,47 @@ pub fn Run.length(self) -> Meters { (@end.position - @start.position).abs() }
 // Whether the train was going toward higher positions.
 pub fn Run.is_upward(self) -> Bool { @start.position < @end.position }
 
+// There's a run from each reading with a place to the next one, if they measure a distance.
+pub spec fn runs_in(readings: [Reading]) -> [Run] {
+  last = readings.last() else return []
+  earlier = readings[..readings.size - 1]
+  if last.place is not none
+      and earlier.find_last_where(reading => reading.place is not none) is some(first)
+      and whole_run(readings[first..]) is some(run) {
+    runs_in(earlier) + [run]
+  } else {
+    runs_in(earlier)
+  }
+}
+
+// No run starts before an earlier one has ended, so no part of the way is counted twice.
+pub spec fn are_in_order(runs: [Run]) -> Bool {
+  every j in 0..runs.size {
+    runs[j].start.at <= runs[j].end.at and every i in 0..j { runs[i].end.at <= runs[j].start.at }
+  }
+}
+
+pub spec fn are_by_time(readings: [Reading]) -> Bool {
+  every j in 0..readings.size {
+    every i in 0..j { readings[i].at <= readings[j].at }
+  }
+}
+
 // Returns a wheel's runs, from its readings in order of time. A beacon whose place isn't known is
 // passed over, as one that was missed is.
 pub fn runs_of(readings: [Reading]) -> List<Run> {
+  claim result == runs_in(readings)
+  claim if are_by_time(readings) { are_in_order(result) }
+
   var runs = List<Run>(), first = 0
   for last, reading in readings {
+    invariant runs == runs_in(readings[..last])
+    invariant first == 0 or (first < last and readings[first].place is not none)
+    invariant every i in first + 1..last { readings[i].place is none }
+    invariant if are_by_time(readings) {
+      are_in_order(runs) and every run in runs { run.end.at <= readings[first].at }
+    }
+
     if reading.place is none { continue }
     if run_over(readings[first..last + 1]) is some(run) { runs.push(run) }
     first = last
@@ -76,8 +112,32 @@ spec fn is_mark_of(mark: Mark, reading: Reading) -> Bool {
     and reading.place?.position == mark.position
 }
 
+// The first reading's mode is about the way before it.
+spec fn mode_over(readings: [Reading]) -> Mode? {
+  if any i in 1..readings.size { readings[i].number != readings[i - 1].number + 1 } { return none }
+  if any i in 1..readings.size { readings[i].mode == :braking } { return :braking }
+  if any i in 1..readings.size { readings[i].mode == :driving } { return :driving }
+  :coasting
+}
+
+spec fn whole_run(readings: [Reading]) -> Run? {
+  if not measures_a_distance(readings) { return none }
+  first = readings[0]
+  last = readings[readings.size - 1]
+  from = try first.place
+  to = try last.place
+  Run {
+    track: to.track,
+    start: Mark { beacon: first.beacon, position: from.position, at: first.at },
+    end: Mark { beacon: last.beacon, position: to.position, at: last.at },
+    pulses: last.count - first.count,
+    mode: mode_over(readings),
+  }
+}
+
 // Returns the run from the first reading to the last, or none if they don't measure a distance.
 fn run_over(readings: [Reading]) -> Run? {
+  claim result == whole_run(readings)
   claim (result is not none) == measures_a_distance(readings)
   claim if result is some(run) {
     is_mark_of(run.start, readings[0])
@@ -101,6 +161,8 @@ fn run_over(readings: [Reading]) -> Run? {
 
   var mode: Mode? = :coasting
   for i in 1..readings.size {
+    invariant mode == mode_over(readings[..i])
+
     previous = readings[i - 1]
     reading = readings[i]
     if not continues(previous, reading) { return none }
