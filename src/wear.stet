@@ -2,8 +2,8 @@
 // over a known length give its size.
 import json { Json }
 import ./median { median }
-import ./runs { Run }
-import ./units { Diameter, Meters, Millimeters, Pulses, PulsesPerTurn }
+import ./runs { are_in_order, Run }
+import ./units { Diameter, is_datable, Meters, Millimeters, Pulses, PulsesPerTurn }
 
 // An estimate draws on its own day and the two before. Wear is too slow to show in that time, and
 // the day's first few runs don't have to decide alone.
@@ -22,7 +22,11 @@ spec fn spans_a_change(found: Estimate, changes: [Moment]) -> Bool {
   any change in changes { found.since < change < found.until }
 }
 
-// The diameters that count toward an estimate are those of the coasting runs wholly in its period.
+// The runs that count toward an estimate are the coasting ones that lie wholly in its period.
+spec fn counts_toward(run: Run, since: Moment, until: Moment) -> Bool {
+  run.mode == some(:coasting) and since <= run.start.at and run.end.at < until
+}
+
 spec fn coasting_diameters(
   runs: [Run],
   pulses_per_turn: PulsesPerTurn,
@@ -30,7 +34,7 @@ spec fn coasting_diameters(
   until: Moment,
 ) -> [Int] {
   runs
-    .filter(run => run.mode == some(:coasting) and since <= run.start.at and run.end.at < until)
+    .filter(run => counts_toward(run, since, until))
     .filter_map(run => implied_diameter(run, pulses_per_turn)?.units)
 }
 
@@ -43,6 +47,62 @@ spec fn is_median_of_coasting_runs(
   found.run_count == diameters.size and median(diameters) == found.diameter.units
 }
 
+// The estimate for a run that ends at `at` goes on to the next midnight or wheel change.
+spec fn period_end(at: Moment, changes: [Moment]) -> Moment {
+  next_change(changes, at, at.round_down(24h) + 24h)
+}
+
+// It starts two days before that run's day, or at the last change if that's later.
+spec fn period_start(at: Moment, changes: [Moment]) -> Moment {
+  last_change(changes, at.round_down(24h) - 48h, period_end(at, changes))
+}
+
+spec fn is_estimate_at(found: Estimate, at: Moment, changes: [Moment]) -> Bool {
+  found.since == period_start(at, changes) and found.until == period_end(at, changes)
+}
+
+// The period around `at` has an estimate, unless it has fewer than five samples.
+spec fn covers(
+  estimates: [Estimate],
+  at: Moment,
+  runs: [Run],
+  pulses_per_turn: PulsesPerTurn,
+  changes: [Moment],
+) -> Bool {
+  since = period_start(at, changes)
+  coasting_diameters(runs, pulses_per_turn, since, period_end(at, changes)).size < 5
+    or any found in estimates { is_estimate_at(found, at, changes) }
+}
+
+pub spec fn are_oldest_first(estimates: [Estimate]) -> Bool {
+  every j in 0..estimates.size {
+    every i in 0..j { estimates[i].until < estimates[j].until }
+  }
+}
+
+// Each run from `first_midnight` on has one estimate, if its period has five samples, and there are
+// no others. Each is the median of all the samples in its period.
+pub spec fn is_history(
+  estimates: [Estimate],
+  runs: [Run],
+  pulses_per_turn: PulsesPerTurn,
+  changes: [Moment],
+  first_midnight: Moment,
+) -> Bool {
+  are_oldest_first(estimates)
+    and (every run in runs {
+      run.end.at < first_midnight or covers(estimates, run.end.at, runs, pulses_per_turn, changes)
+    })
+    and (every found in estimates {
+      any run in runs {
+        run.end.at >= first_midnight and is_estimate_at(found, run.end.at, changes)
+      }
+    })
+    and every found in estimates {
+      found.run_count >= 5 and is_median_of_coasting_runs(found, runs, pulses_per_turn)
+    }
+}
+
 // Returns an estimate for each of the days from `first_midnight` on in which the wheel ran, oldest
 // first. A day with a wheel change has one for each side of it. `runs` is in order of time.
 pub fn history(
@@ -52,35 +112,84 @@ pub fn history(
   first_midnight: Moment,
 ) -> List<Estimate> {
   claim every found in result { not spans_a_change(found, changes) }
-  claim every found in result {
-    any first in 0..=runs.size {
-      any end in first..=runs.size {
-        is_median_of_coasting_runs(found, runs[first..end], pulses_per_turn)
-      }
-    }
+  spec is_usual = are_in_order(runs)
+    and every run in runs { run.end.at < first_midnight or is_datable(run.end.at) }
+  claim if is_usual {
+    is_history(result, runs, pulses_per_turn, changes, first_midnight)
   }
 
   var estimates = List<Estimate>(), done_until = first_midnight
-  for run in runs {
+  spec var last_done = first_midnight
+  for i, run in runs {
+    invariant done_until >= first_midnight
+    invariant if is_usual and done_until != first_midnight {
+      is_datable(last_done)
+        and done_until == period_end(last_done, changes)
+        and covers(estimates, last_done, runs, pulses_per_turn, changes)
+        and every later in runs[i..] { last_done <= later.end.at }
+    }
+
+    invariant if is_usual {
+      are_oldest_first(estimates) and every found in estimates { found.until <= done_until }
+    }
+
+    invariant if is_usual {
+      every done in runs[..i] {
+        done.end.at < first_midnight
+          or covers(estimates, done.end.at, runs, pulses_per_turn, changes)
+      }
+    }
+
+    invariant every found in estimates {
+      any other in runs {
+        other.end.at >= first_midnight and is_estimate_at(found, other.end.at, changes)
+      }
+    }
+
+    invariant if is_usual {
+      every found in estimates {
+        found.run_count >= 5 and is_median_of_coasting_runs(found, runs, pulses_per_turn)
+      }
+    }
+
+    proof same_period(last_done, run.end.at, changes)
     if run.end.at < done_until { continue }
     midnight = run.end.at.round_down(24h)
     earliest = midnight - look_back
     until = next_change(changes, run.end.at, midnight + 24h)
-    nearby = runs[count_before(runs, earliest)..count_before(runs, until)]
-    if estimate(nearby, pulses_per_turn, changes, earliest, until) is some(found) {
+    (first, end) = (count_before(runs, earliest), count_before(runs, until))
+    proof others_add_nothing(
+      runs,
+      pulses_per_turn,
+      first,
+      end,
+      period_start(run.end.at, changes),
+      until,
+    )
+    if estimate(runs[first..end], pulses_per_turn, changes, earliest, until) is some(found) {
       estimates.push(found)
     }
 
     done_until = until
+    spec last_done = run.end.at
   }
 
   estimates
 }
 
-fn count_before(runs: [Run], at: Moment) -> Int { runs.partition_point(run => run.end.at < at) }
+fn count_before(runs: [Run], at: Moment) -> Int {
+  claim if are_in_order(runs) {
+    every i, run in runs { (i < result) == (run.end.at < at) }
+  }
+
+  runs.partition_point(run => run.end.at < at)
+}
 
 // Returns the first change after `at`, or `latest` if none comes sooner.
 fn next_change(changes: [Moment], at: Moment, latest: Moment) -> Moment {
+  claim every change in changes { not (at < change < result) }
+  claim result == latest or (changes.has(result) and at < result < latest)
+
   var next = latest
   for change in changes {
     if at < change < next { next = change }
@@ -186,4 +295,39 @@ pub Status is Json
 pub fn status(setting: Diameter, estimated: Diameter?, tolerance: Millimeters) -> Status {
   diameter = estimated else return :unknown
   if (diameter - setting).abs() > tolerance { :needs_update } else { :ok }
+}
+
+// Lemmas for `history`.
+
+proof fn same_period(at: Moment, later: Moment, changes: [Moment]) {
+  claim if is_datable(at) and at <= later < period_end(at, changes) {
+    period_end(later, changes) == period_end(at, changes)
+      and period_start(later, changes) == period_start(at, changes)
+  }
+}
+
+proof fn others_add_nothing(
+  runs: [Run],
+  pulses_per_turn: PulsesPerTurn,
+  first: Int,
+  end: Int,
+  since: Moment,
+  until: Moment,
+) {
+  spec is_rest_unused = 0 <= first <= end <= runs.size
+    and every run in runs[..first] + runs[end..] { not counts_toward(run, since, until) }
+
+  claim if is_rest_unused {
+    coasting_diameters(runs[first..end], pulses_per_turn, since, until)
+      == coasting_diameters(runs, pulses_per_turn, since, until)
+  }
+
+  if is_rest_unused {
+    (before, nearby, after) = (runs[..first], runs[first..end], runs[end..])
+    prove runs == before + nearby + after
+    filter_none(before, run => counts_toward(run, since, until))
+    filter_none(after, run => counts_toward(run, since, until))
+    filter_join(before, nearby, run => counts_toward(run, since, until))
+    filter_join(before + nearby, after, run => counts_toward(run, since, until))
+  }
 }
