@@ -257,6 +257,12 @@ pub proof fn other_runs_change_nothing(
 
 // Returns the diameter that would roll the run's length in its pulses, or none if no wheel has it.
 fn implied_diameter(run: Run, pulses_per_turn: PulsesPerTurn) -> Diameter? {
+  // The exact diameter, in hundredths of a millimeter, is `top / bottom`.
+  spec top = run.length().units * 100 * pulses_per_turn * 113
+  spec bottom = run.pulses * 355
+  claim if result is some(diameter) { (diameter.units * bottom - top).abs() * 2 <= bottom }
+  claim if 20_000 * bottom <= top <= 200_000 * bottom { result is not none }
+
   hundredths_of_mm = run.length().units * 100
   units = try hundredths_of_mm.mul_div(
     pulses_per_turn * pi_denominator,
@@ -269,6 +275,12 @@ fn implied_diameter(run: Run, pulses_per_turn: PulsesPerTurn) -> Diameter? {
 
 // Returns how far a wheel of this size rolls in that many pulses.
 pub fn rolled(pulses: Pulses, diameter: Diameter, pulses_per_turn: PulsesPerTurn) -> Meters {
+  // The exact distance, in millimeters, is `top / bottom`.
+  spec top = pulses * diameter.units * 355
+  spec bottom = pulses_per_turn * 113 * 100
+  claim (result.units * bottom - top).abs() * 2 <= bottom
+  claim never panics
+
   millimeters = pulses.mul_div(
     diameter.units * pi_numerator,
     pulses_per_turn * pi_denominator * 100,
@@ -278,12 +290,29 @@ pub fn rolled(pulses: Pulses, diameter: Diameter, pulses_per_turn: PulsesPerTurn
   Meters.units(millimeters else panic("the ranges of pulses and diameters keep it within an Int"))
 }
 
+// **Wear isn't a slide.** However worn a wheel is, a run that shows its estimated size to within
+// 0.9 mm has an error of under 1 m or under 0.5%.
+pub proof fn wear_leaves_no_slide(run: Run, estimated: Diameter, pulses_per_turn: PulsesPerTurn) {
+  spec error = (rolled(run.pulses, estimated, pulses_per_turn) - run.length()).abs()
+  claim if implied_diameter(run, pulses_per_turn) is some(real)
+      and (real - estimated).abs() <= 0.9 {
+    error < 1 or error * 200 < run.length()
+  }
+}
+
 // Returns the newest of a wheel's estimates, unless the wheel has been changed since.
 pub fn current(estimates: [Estimate], changes: [Moment]) -> Estimate? {
   // The engineers are never given the size of a wheel that has been taken off.
   claim if result is some(found) {
     every change in changes { change <= found.since }
   }
+
+  claim result
+    == if estimates.last() is some(last) and every change in changes { change <= last.since } {
+      some(last)
+    } else {
+      none
+    }
 
   newest = try estimates.last()
   if changes.any(change => change > newest.since) { none } else { newest }
@@ -293,6 +322,11 @@ pub type Status = ok | needs_update | unknown
 pub Status is Json
 
 pub fn status(setting: Diameter, estimated: Diameter?, tolerance: Millimeters) -> Status {
+  claim (result == :unknown) == (estimated is none)
+  claim if estimated is some(size) {
+    (result == :ok) == (setting - tolerance <= size <= setting + tolerance)
+  }
+
   diameter = estimated else return :unknown
   if (diameter - setting).abs() > tolerance { :needs_update } else { :ok }
 }
