@@ -2,7 +2,6 @@
 import json
 import math
 import tasks
-import time
 import server/access_test { Customer }
 import server/request_search
 import server/scenarios { Reply, TestClient, anonymous, as_user, kill, start }
@@ -129,7 +128,9 @@ data Posted is json.Json {
   pulses: Map<Text, Int>,
 }
 
-fn moment(text: Str) -> Moment { time.parse(text) else panic("that's a time") }
+fn moment(text: Str) -> Moment {
+  json.try_decode<Moment>(json.quote(text)) else panic("that's a time")
+}
 
 // A passage on 2027-02-20, when each number takes a minute.
 fn passage(number: Int, beacon: Str, count: Int) -> Posted {
@@ -229,9 +230,9 @@ test "a run over midnight belongs to the day on which it ends" {
 }
 
 // Eight beacons, B0 to B7, 400 m apart.
-fn place_line() {
+fn place_line(since: Str = new_year) {
   names = List.filled_by(8, i => ("B{i}", "{i * 400}"))
-  expect place(depot(), new_year, names.map(((name, meters)) => (name[..], meters[..]))).status()
+  expect place(depot(), since, names.map(((name, meters)) => (name[..], meters[..]))).status()
     == 204
 }
 
@@ -321,6 +322,20 @@ test "a short move in the yard doesn't cost a parked train its estimate" {
     ride("t1", "2027-02-01T08:00:00Z", 835.0, true_line)
     _ = report(caller("t1"), [passage(1, "B0", 0)])
     expect statuses() == ["t1 needs_update"]
+  })
+}
+
+test "a train whose clock is as far back as a time can go doesn't spoil the reports" {
+  with_server(() => {
+    earliest = "-016298-09-09T13:14:57Z"
+    place_line(since: earliest)
+    _ = put_wheel(depot(), "t1", "840")
+    ride("t1", earliest, 800.0, true_line)
+    expect statuses() == ["t1 needs_update"]
+
+    ride("t1", "2027-02-27T08:00:00Z", 839.0, true_line)
+    expect statuses() == ["t1 ok"] and diameters("") == ["839.00"]
+    expect track().int_at("runs_examined") == 7
   })
 }
 

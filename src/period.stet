@@ -2,12 +2,17 @@
 import error
 import time { Date }
 import server/http
+import ./units
 
 // Both days are included.
 pub data WantedDays is http.Query { from: Date? = none, to: Date? = none }
 
 // From one midnight to another, in UTC.
 pub data Period { since: Moment, until: Moment }
+
+pub spec fn Period.is_datable(self) -> Bool {
+  units.is_datable(@since) and units.is_datable(@until)
+}
 
 // A period ends today unless it says otherwise.
 pub fn WantedDays.period(self, usual_days: Int, max_days: Int) -> Period {

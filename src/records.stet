@@ -1,7 +1,7 @@
 // Reads the stored rows into the plain values that the analysis works on.
 import ./period { Period }
 import ./runs { Reading, Run }
-import ./state { State, Wheel }
+import ./state { PassageKey, State, Wheel }
 import ./survey { Placement, Survey }
 import ./units { Name }
 import ./wear { Estimate }
@@ -35,18 +35,88 @@ pub fn survey(state: State) -> Survey {
   loaded
 }
 
-// Returns the runs that a wheel made from `since` until just before `until`, in order of time.
-fn wheel_runs(
+spec fn reading_at(state: State, beacons: Survey, wheel: Name, key: PassageKey) -> Reading? {
+  (_, at, number) = key
+  passage = try state.passages.row(key)
+  Reading {
+    trip: passage.trip,
+    number,
+    at,
+    beacon: passage.beacon,
+    place: beacons.placement(passage.beacon, at)?.place,
+    mode: passage.mode,
+    count: try passage.pulses.get(wheel),
+  }
+}
+
+spec fn is_before(a: Reading, b: Reading) -> Bool {
+  a.at < b.at or (a.at == b.at and a.number < b.number)
+}
+
+// Each of the train's passages in that time that counted the wheel is there once, and nothing else
+// is. Their order depends only on their times and numbers, and not on when they arrived.
+spec fn are_readings(
+  readings: [Reading],
   state: State,
   beacons: Survey,
   train: Name,
   wheel: Name,
   since: Moment,
   until: Moment,
-) -> List<Run> {
+) -> Bool {
+  wanted = state.passages_between(train, since, until).rows_left()
+  (every j in 0..readings.size {
+    every i in 0..j { is_before(readings[i], readings[j]) }
+  })
+    and (every one in readings {
+      key = (train, one.at, one.number)
+      wanted.has(key) and reading_at(state, beacons, wheel, key) == one
+    })
+    and (every one in readings { since <= one.at < until })
+    and every key: PassageKey {
+      if wanted.has(key) and reading_at(state, beacons, wheel, key) is some(one) {
+        readings.has(one)
+      }
+    }
+}
+
+// Returns a wheel's readings from `since` until just before `until`, in order of time.
+fn wheel_readings(
+  state: State,
+  beacons: Survey,
+  train: Name,
+  wheel: Name,
+  since: Moment,
+  until: Moment,
+) -> List<Reading> {
+  claim are_readings(result, state, beacons, train, wheel, since, until)
+
   var readings = List<Reading>()
-  for row in state.passages.all().from((train, since)).before((train, until)) {
+  spec wanted = state.passages_between(train, since, until).rows_left()
+  for row in state.passages_between(train, since, until) {
+    invariant every j in 0..readings.size {
+      every i in 0..j { is_before(readings[i], readings[j]) }
+    }
+
+    invariant every one in readings {
+      wanted.has((train, one.at, one.number))
+        and reading_at(state, beacons, wheel, (train, one.at, one.number)) == one
+    }
+
+    invariant every one in readings {
+      every key: PassageKey {
+        if _rest.rows_left().has(key) { (train, one.at, one.number) < key }
+      }
+    }
+
+    invariant every key: PassageKey {
+      if wanted.has(key) and reading_at(state, beacons, wheel, key) is some(one) {
+        readings.has(one) or _rest.rows_left().has(key)
+      }
+    }
+
     (_, at, number) = row.key()
+    if not (since <= at < until) { panic("a walk keeps to its range") }
     passage = row.value()
     count = passage.pulses.get(wheel) else continue
     readings.push(Reading {
@@ -60,11 +130,28 @@ fn wheel_runs(
     })
   }
 
-  runs.runs_of(readings)
+  readings
 }
 
 // A wheel's runs and estimates over some whole days, oldest first.
-pub data Measured { runs: List<Run>, estimates: List<Estimate> }
+pub data Measured { runs: List<Run>, estimates: List<Estimate>, readings: ProofOnly<List<Reading>> }
+
+// It has the runs that ended in those days, and their estimates, which also draw on the two days
+// before.
+pub spec fn is_measured(
+  measured: Measured,
+  state: State,
+  beacons: Survey,
+  train: Name,
+  name: Name,
+  wheel: Wheel,
+  days: Period,
+) -> Bool {
+  all = runs.runs_in(measured.readings)
+  are_readings(measured.readings, state, beacons, train, name, days.since - 48h, days.until)
+    and measured.runs == all.filter(run => run.end.at >= days.since)
+    and wear.is_history(measured.estimates, all, wheel.pulses_per_turn, wheel.changes, days.since)
+}
 
 pub fn measure(
   state: State,
@@ -74,10 +161,17 @@ pub fn measure(
   wheel: Wheel,
   days: Period,
 ) -> Measured {
-  var found = wheel_runs(state, beacons, train, name, days.since - wear.look_back, days.until)
+  claim if days.is_datable() {
+    is_measured(result, state, beacons, train, name, wheel, days)
+  }
+
+  claim every estimate in result.estimates { not wear.spans_a_change(estimate, wheel.changes) }
+
+  readings = wheel_readings(state, beacons, train, name, days.since - wear.look_back, days.until)
+  var found = runs.runs_of(readings)
   estimates = wear.history(found, wheel.pulses_per_turn, wheel.changes, days.since)
   found.retain(run => run.end.at >= days.since)
-  Measured { runs: found, estimates }
+  Measured { runs: found, estimates, readings: proof_only(readings) }
 }
 
 // Returns the newest estimate of the wheel that's fitted now, from the last 31 days up to its

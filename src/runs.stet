@@ -73,6 +73,9 @@ pub spec fn are_by_time(readings: [Reading]) -> Bool {
 pub fn runs_of(readings: [Reading]) -> List<Run> {
   claim result == runs_in(readings)
   claim if are_by_time(readings) { are_in_order(result) }
+  claim every run in result {
+    any reading in readings { run.end.at == reading.at }
+  }
 
   var runs = List<Run>(), first = 0
   for last, reading in readings {

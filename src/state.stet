@@ -24,6 +24,19 @@ pub type State {
 
 pub State is store.Tables
 
+pub type PassageKey = (Name, Moment, PassageNumber)
+
+// Returns a train's passages from `since` until just before `until`. The prover can't see where
+// such a walk starts and ends, so that's left to a test.
+pub fn State.passages_between(
+  self,
+  train: Name,
+  since: Moment,
+  until: Moment,
+) -> store.Iter<PassageKey, Passage, store.OnDisk> {
+  @passages.all().under(train).from((train, since)).before((train, until))
+}
+
 pub const database = saved_state.Database<State>.new()
 
 pub State is saved_state.Stored {

@@ -52,3 +52,27 @@ test "a passage is never changed or removed" {
     state.passages.remove(("t1", Moment.epoch(), 1))
   })
 }
+
+type Tick = Int where -2 <= it <= 2
+type Train = t | t1 | t10
+
+// The names begin alike, and the times are a microsecond apart on both sides of 1970.
+test "a walk has just that train's passages from `since` until before `until`" (
+  posted: List<(Train, Tick, PassageNumber)>,
+  since: Tick,
+  until: Tick,
+) {
+  keys =
+    posted.map(((train, tick, number)) => (Name(train.name), Moment.epoch() + 1us * tick, number))
+  passage = Passage { trip: "trip", beacon: "A", mode: :coasting, pulses: Map.of_pairs([("w", 0)]) }
+  var state = State {}
+  for key in keys { state.passages.put(key, passage) }
+
+  (first, end) = (Moment.epoch() + 1us * since, Moment.epoch() + 1us * until)
+  for train in Train.all {
+    expect state.passages_between(Name(train.name), first, end).keys()
+      == Set.of(keys.filter(((name, at, _)) => name == train.name and first <= at < end))
+        .keys()
+        .sorted()
+  }
+}

@@ -23,6 +23,6 @@ pub type PulsesPerTurn = Int where 1 <= it <= 10_000
 // What a wheel's pulse counter shows, or the difference between two of its counts.
 pub type Pulses = Int where 0 <= it <= 1_000_000_000_000
 
-// Whether it's within 10,000 years of 1970, as every time that can be posted or asked for is. Far
-// beyond that, adding a day to a Moment stops working.
-pub spec fn is_datable(at: Moment) -> Bool { at.seconds().abs() <= 10_000 * 366 * 86_400 }
+// Whether it's within 15,000 years of 1970, as every day that a report can be asked for is. At the
+// ends of a Moment's range, days aren't 24 hours long.
+pub spec fn is_datable(at: Moment) -> Bool { at.seconds().abs() <= 15_000 * 366 * 86_400 }

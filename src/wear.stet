@@ -18,7 +18,7 @@ const pi_denominator = 113
 // What the runs from `since` until just before `until` say.
 pub data Estimate { since: Moment, until: Moment, diameter: Diameter, run_count: Int }
 
-spec fn spans_a_change(found: Estimate, changes: [Moment]) -> Bool {
+pub spec fn spans_a_change(found: Estimate, changes: [Moment]) -> Bool {
   any change in changes { found.since < change < found.until }
 }
 
