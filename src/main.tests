@@ -1,6 +1,7 @@
 // These tests run the real server on a simulated network, disk and clock. It starts on 2027-03-01.
 import json
 import math
+import random
 import tasks
 import server/access_test { Customer }
 import server/request_search
@@ -440,9 +441,13 @@ fn RedLine.new(shifts_mm: [(Text, Int)]) -> RedLine {
   RedLine { shifts_mm: Map.of_pairs(shifts_mm) }
 }
 
-// Posts a trip over the beacons that `route` spells. The train drives over its first stretch,
-// coasts over the next ones, and brakes over its last, where it may slide.
 fn RedLine.trip(edit self, train: Str, route: Str, slide_mm: Int = 0) {
+  expect report(caller(train), @next_trip(route, slide_mm)).status() == 200
+}
+
+// Returns a trip over the beacons that `route` spells. The train drives over its first stretch,
+// coasts over the next ones, and brakes over its last, where it may slide.
+fn RedLine.next_trip(edit self, route: Str, slide_mm: Int = 0) -> List<Posted> {
   positions = List.filled_by(route.size, i => {
     beacon = route[i..i + 1]
     300_000 * Int(route[i] - 'A') + (@shifts_mm.get(beacon) else 0)
@@ -458,8 +463,8 @@ fn RedLine.trip(edit self, train: Str, route: Str, slide_mm: Int = 0) {
     }
   })
 
-  expect report(caller(train), passages).status() == 200
   @trip_count += 1
+  passages
 }
 
 fn RedLine.return_trips(edit self, trains: [Text] = red_trains) {
@@ -624,5 +629,58 @@ test "on a stretch that's too short, just the real slides are counted, at their 
     expect red_findings("slippery_stretches")
       == `[{"track":"red","from":"G","to":"H","slides":2,"braking_runs":5,"spins":0,`
         + "\"driving_runs\":3,\"worst_m\":{Meters.units(slide_mm)},\"trains\":[\"t1\",\"t2\"]}]"
+  })
+}
+
+// Returns every report on a day with a moved beacon, a wrong length, slides and a missed beacon.
+// `send` posts each train's passages.
+fn reports_after(send: fn(Text, List<Posted>)) -> List<Text> {
+  var reports = List<Text>()
+  with_server(() => {
+    var line = RedLine([("D", 2000), ("H", -3000)])
+    for train in red_trains {
+      slid = line.next_trip("ABCDEFGH", slide_mm: if train == "t3" { 0 } else { 4000 })
+      send(train, slid + line.next_trip("HGFEDCBA") + line.next_trip("ACDEFG"))
+    }
+
+    for list in ["misplaced_beacons", "slippery_stretches", "wrong_lengths"] {
+      expect red_findings("{list}.size") == "1"
+    }
+
+    reports = [track("?to=2027-02-20").body, engineer().get("/wheels").body]
+    for train in red_trains {
+      reports.push(engineer().get("/trains/{train}/wheels/w/runs?day=2027-02-20").body)
+      reports.push(engineer().get("/trains/{train}/wheels/w/diameters").body)
+    }
+  })
+
+  reports
+}
+
+test "reports are the same however passages are shuffled, batched and repeated" (seed: u64) {
+  in_order = reports_after((train, passages) => {
+    expect report(caller(train), passages).int_at("stored") == passages.size
+  })
+
+  var rng = random.new(seed)
+  shuffled = reports_after((train, passages) => {
+    var sent = passages + passages.filter(_ => rng.below(3) == 0), stored = 0
+    rng.shuffle(edit sent)
+    for batch in sent.chunks(3 + rng.below(10)) {
+      stored += report(caller(train), batch).int_at("stored")
+    }
+
+    expect stored == passages.size
+  })
+
+  expect shuffled == in_order
+}
+
+test "a repeat may list its wheels in another order, but one batch can't have two versions" {
+  with_server(() => {
+    first = Posted { ..passage(1, "A", 0), pulses: Map.of_pairs([("v", 1), ("w", 2)]) }
+    again = Posted { ..first, pulses: Map.of_pairs([("w", 2), ("v", 1)]) }
+    expect report(caller("t1"), [first, Posted { ..first, mode: "braking" }]).status() == 409
+    expect report(caller("t1"), [first, again]).body == `{"stored":1,"repeated":1}`
   })
 }

@@ -133,6 +133,44 @@ fn wheel_readings(
   readings
 }
 
+// **Order of arrival.** The same rows give the same readings, however they came to be stored. The
+// runs, estimates and findings are worked out from those.
+pub proof fn same_rows_give_same_readings(
+  a: State,
+  b: State,
+  xs: [Reading],
+  ys: [Reading],
+  beacons: Survey,
+  train: Name,
+  wheel: Name,
+  since: Moment,
+  until: Moment,
+) {
+  require every key: PassageKey { a.passages.row(key) == b.passages.row(key) }
+  require are_readings(xs, a, beacons, train, wheel, since, until)
+  require are_readings(ys, b, beacons, train, wheel, since, until)
+
+  spec has_memory = a.passages_between(train, since, until) returns _
+    and b.passages_between(train, since, until) returns _
+
+  claim if has_memory { xs == ys }
+
+  if has_memory {
+    prove every key: PassageKey {
+      reading_at(a, beacons, wheel, key) == reading_at(b, beacons, wheel, key)
+    }
+
+    prove every key: PassageKey {
+      a.passages_between(train, since, until).rows_left().has(key)
+        == b.passages_between(train, since, until).rows_left().has(key)
+    }
+
+    prove every x in xs { ys.has(x) }
+    prove every y in ys { xs.has(y) }
+    same_members_sorted(xs, ys, (x, y) => is_before(x, y))
+  }
+}
+
 // A wheel's runs and estimates over some whole days, oldest first.
 pub data Measured { runs: List<Run>, estimates: List<Estimate>, readings: ProofOnly<List<Reading>> }
 
