@@ -18,6 +18,20 @@ pub data Crossing { train: Name, below: Meters, above: Meters, suits_poor_grip: 
 // Returns the crossing of the beacon between two runs, or none if the second doesn't go on from the
 // first.
 pub fn crossing(train: Name, first: Leftover, second: Leftover) -> Crossing? {
+  spec beacon = first.run.end.position
+  spec from = first.run.start.position
+  spec to = second.run.end.position
+  claim (result is not none)
+    == (first.run.end == second.run.start and (from < beacon < to or to < beacon < from))
+
+  // Each error is on the side of the beacon where its run was.
+  claim if result is some(found) {
+    first.error == (if from < beacon { found.below } else { found.above })
+      and second.error == (if to < beacon { found.below } else { found.above })
+      and found.train == train
+      and found.suits_poor_grip == (first.suits_poor_grip() and second.suits_poor_grip())
+  }
+
   if first.run.end != second.run.start { return none }
   if first.run.is_upward() != second.run.is_upward() { return none }
   Crossing {
@@ -31,6 +45,11 @@ pub fn crossing(train: Name, first: Leftover, second: Leftover) -> Crossing? {
 // Returns how far up the track the beacon seemed to have moved, if its two errors cancel.
 pub fn Crossing.shift(self) -> Meters? {
   claim if result is some(shift) { shift.abs() >= 0.5 and has_opposite_errors(self, shift) }
+  claim (result is not none)
+    == (@below.abs() >= 0.5 and @above.abs() >= 0.5 and are_alike(@below, -@above))
+
+  // It's halfway between what the two sides show.
+  claim if result is some(shift) { (shift * 2 - (@below - @above)).abs() <= 0.001 }
 
   if @below.abs() < min_shift or @above.abs() < min_shift { return none }
   if not are_alike(@below, -@above) { return none }
@@ -40,6 +59,7 @@ pub fn Crossing.shift(self) -> Meters? {
 // The margin allows for where a train's antenna happens to pick a beacon up.
 pub fn are_alike(a: Meters, b: Meters) -> Bool {
   claim if result and a.abs() >= 0.5 { (a > 0) == (b > 0) }
+  claim result == (((a - b).abs() - 0.3) * 10 <= min(a.abs(), b.abs()))
 
   margin: Meters = 0.3
   (a - b).abs() <= margin + min(a.abs(), b.abs()).div(10, :down)
@@ -101,15 +121,46 @@ fn judge(crossings: [Crossing]) -> Misplacement? {
   }
 }
 
+// A wheel's last five crossings of a beacon, newest first.
+pub spec fn latest_crossings(train: Name, errors: [Leftover], beacon: Name) -> [Crossing] {
+  if errors.size < 2 { return [] }
+  later = latest_crossings(train, errors[1..], beacon)
+  if later.size < 5
+      and errors[0].run.end.beacon == beacon
+      and crossing(train, errors[0], errors[1]) is some(found) {
+    later + [found]
+  } else {
+    later
+  }
+}
+
 // The crossings that count, by beacon.
 pub type BeaconEvidence { crossings: Map<Name, List<Crossing>> = Map() }
+
+pub spec fn BeaconEvidence.about(self, beacon: Name) -> [Crossing] {
+  if @crossings.get(beacon) is some(crossings) { crossings } else { [] }
+}
 
 pub fn BeaconEvidence.new() -> BeaconEvidence { BeaconEvidence {} }
 
 // Adds one wheel's errors, which are in order of time.
 pub fn BeaconEvidence.add_wheel(edit self, train: Name, errors: [Leftover]) {
+  claim every name: Name {
+    @about(name) == (old self).about(name) + latest_crossings(train, errors, name)
+  }
+
   var counts = Map<Name, Int>()
   for i in reverse 1..errors.size {
+    spec done = errors[max(min(i, errors.size) - 1, 0)..]
+
+    invariant every name: Name {
+      @about(name) == (old self).about(name) + latest_crossings(train, done, name)
+    }
+
+    invariant every name: Name {
+      (counts.get(name) else 0) == latest_crossings(train, done, name).size <= 5
+    }
+
     beacon = errors[i].run.start.beacon
     edit count = counts.get_or_insert(beacon, 0)
     if count == crossings_per_wheel { continue }
