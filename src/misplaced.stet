@@ -1,7 +1,7 @@
 // Finds beacons that aren't where the survey says. A beacon that has moved lengthens the stretch on
 // one side by as much as it shortens the other, for every train and every time.
 import ./leftovers { Leftover }
-import ./median { median }
+import ./median { majority_decides, median }
 import ./units { Meters, Name }
 
 const min_trains = 3
@@ -75,7 +75,7 @@ pub data Misplacement {
 
 // At least three different trains each had an error on one side of the beacon and the opposite on
 // the other, in the direction of the shift that's reported.
-spec fn is_shown_by_several(found: Misplacement, crossings: [Crossing]) -> Bool {
+pub spec fn is_shown_by_several(found: Misplacement, crossings: [Crossing]) -> Bool {
   found.trains.size >= 3
     and (every i in 0..found.trains.size {
       every j in 0..i { found.trains[i] != found.trains[j] }
@@ -93,17 +93,52 @@ spec fn has_opposite_errors(one: Crossing, shift: Meters) -> Bool {
   }
 }
 
+spec fn has_three_trains(crossings: [Crossing]) -> Bool {
+  any a in crossings {
+    any b in crossings {
+      any c in crossings {
+        a.train != b.train and a.train != c.train and b.train != c.train
+      }
+    }
+  }
+}
+
+// A beacon is misplaced exactly when most of its crossings, from three trains or more, agree with
+// the median shift. That's the shift that's reported, along with just those trains.
+pub spec fn is_verdict(verdict: Misplacement?, crossings: [Crossing]) -> Bool {
+  middle = median(crossings.filter_map(one => one.shift()?.units)) else return verdict is none
+  shift = Meters.units(middle)
+  agreeing = crossings.filter(one => one.shift() is some(seen) and are_alike(seen, shift))
+  is_convincing = agreeing.size * 2 > crossings.size and has_three_trains(agreeing)
+  found = verdict else return not is_convincing
+  is_convincing
+    and found.shift == shift
+    and found.agreeing_count == agreeing.size
+    and found.crossing_count == crossings.size
+    and found.may_be_poor_grip == (every one in agreeing { one.suits_poor_grip })
+    and (every one in agreeing { found.trains.has(one.train) })
+    and every train in found.trains {
+      any one in agreeing { one.train == train }
+    }
+}
+
 // Judges one beacon. A slide and a spin cancel now and then by chance, so most of its crossings
 // have to show the same shift.
 fn judge(crossings: [Crossing]) -> Misplacement? {
   claim if result is some(found) { is_shown_by_several(found, crossings) }
+  claim is_verdict(result, crossings)
 
   shift = Meters.units(try median(crossings.filter_map(one => one.shift()?.units)))
   agreeing = crossings.filter(one => one.shift() is some(seen) and are_alike(seen, shift))
   if agreeing.size * 2 <= crossings.size { return none }
 
   var trains = List<Name>()
-  for one in agreeing {
+  for i, one in agreeing {
+    invariant every done in agreeing[..i] { trains.has(done.train) }
+    invariant every j in 0..trains.size {
+      every k in 0..j { trains[j] != trains[k] }
+    }
+
     invariant every train in trains {
       any other in agreeing { other.train == train }
     }
@@ -112,12 +147,56 @@ fn judge(crossings: [Crossing]) -> Misplacement? {
   }
 
   if trains.size < min_trains { return none }
+  prove trains[0] != trains[1] and trains[0] != trains[2] and trains[1] != trains[2]
   Misplacement {
     shift,
     trains,
     agreeing_count: agreeing.size,
     crossing_count: crossings.size,
     may_be_poor_grip: agreeing.all(one => one.suits_poor_grip),
+  }
+}
+
+// Both sides show a shift from `low` to 0.3 m above that.
+spec fn shows_about(one: Crossing, low: Meters) -> Bool {
+  low <= one.below <= low + 0.3 and low <= -one.above <= low + 0.3
+}
+
+// **A moved beacon is found.** If most crossings, from three trains, show the same shift of 0.5 m
+// or more to within 0.3 m, that shift is reported, whatever the other crossings show.
+pub proof fn moved_beacon_is_found(verdict: Misplacement?, crossings: [Crossing], low: Meters) {
+  spec showing = crossings.filter(one => shows_about(one, low))
+
+  require 0.5 <= low <= 1_000_000 or -1_000_000 <= low <= -0.8
+  require showing.size * 2 > crossings.size and has_three_trains(showing)
+  require crossings.size <= Size.max_items() and is_verdict(verdict, crossings)
+
+  claim verdict is some(found) and low <= found.shift <= low + 0.3
+
+  shifts = crossings.filter_map(one => one.shift()?.units)
+  shifts_are_in_range(crossings, low)
+  majority_decides(shifts, low.units, low.units + 300)
+  if median(shifts) is some(middle) {
+    shift = Meters.units(middle)
+    prove every one in showing { one.shift() is some(seen) and are_alike(seen, shift) }
+    agreeing = crossings.filter(one => one.shift() is some(seen) and are_alike(seen, shift))
+    prove agreeing.size >= showing.size
+    prove every one in showing { agreeing.has(one) }
+    prove has_three_trains(agreeing)
+  }
+}
+
+proof fn shifts_are_in_range(crossings: [Crossing], low: Meters) {
+  require 0.5 <= low <= 1_000_000 or -1_000_000 <= low <= -0.8
+
+  claim crossings.count(one => shows_about(one, low))
+    <= crossings
+      .filter_map(one => one.shift()?.units)
+      .count(units => low.units <= units <= low.units + 300)
+
+  if crossings.last() is some(last) {
+    shifts_are_in_range(crossings[..crossings.size - 1], low)
+    prove if shows_about(last, low) { last.shift() is some(seen) and low <= seen <= low + 0.3 }
   }
 }
 
@@ -171,12 +250,16 @@ pub fn BeaconEvidence.add_wheel(edit self, train: Name, errors: [Leftover]) {
 }
 
 pub fn BeaconEvidence.misplaced(self) -> Map<Name, Misplacement> {
-  claim every beacon, found in result {
-    @crossings.get(beacon) is some(crossings) and is_shown_by_several(found, crossings)
-  }
+  claim every beacon, found in result { is_shown_by_several(found, @about(beacon)) }
+  claim every beacon: Name { is_verdict(result.get(beacon), @about(beacon)) }
 
   var moved = Map<Name, Misplacement>()
   for beacon, crossings in @crossings {
+    invariant every name, found in moved { is_shown_by_several(found, @about(name)) }
+    invariant every name: Name {
+      if _rest.has(name) { not moved.has(name) } else { is_verdict(moved.get(name), @about(name)) }
+    }
+
     if judge(crossings) is some(misplacement) { moved[beacon] = misplacement }
   }
 
