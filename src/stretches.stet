@@ -14,6 +14,11 @@ pub data Stretch {
 pub Stretch is Ordered
 
 pub fn Stretch.of(run: Run) -> Stretch {
+  spec ends = [(result.low, result.low_position), (result.high, result.high_position)]
+  claim ends.has((run.start.beacon, run.start.position))
+    and ends.has((run.end.beacon, run.end.position))
+  claim result.track == run.track and result.length() == run.length()
+
   low = if run.is_upward() { run.start } else { run.end }
   high = if run.is_upward() { run.end } else { run.start }
   Stretch {
@@ -28,6 +33,11 @@ pub fn Stretch.of(run: Run) -> Stretch {
 pub fn Stretch.length(self) -> Meters { @high_position - @low_position }
 
 pub fn Stretch.encloses(self, other: Stretch) -> Bool {
+  claim result
+    == (@track == other.track
+      and ((@low_position < other.low_position and other.high_position <= @high_position)
+        or (@low_position <= other.low_position and other.high_position < @high_position)))
+
   @track == other.track
     and @low_position <= other.low_position
     and other.high_position <= @high_position

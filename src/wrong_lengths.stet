@@ -1,7 +1,7 @@
 // Finds the stretches that aren't as long as the survey says, though no one beacon can be blamed.
 // Every wheel has the same error there, whether it's driven, braked or coasting.
 import ./leftovers { Leftover }
-import ./median { median }
+import ./median { majority_decides, median }
 import ./misplaced { Misplacement }
 import ./runs { Mode }
 import ./stretches { Stretch }
@@ -15,7 +15,7 @@ const min_error: Meters = 0.5
 const runs_per_wheel = 5
 
 // One wheel's run over a stretch, in either direction.
-data Sample { train: Name, mode: Mode, error: Meters }
+pub data Sample { train: Name, mode: Mode, error: Meters }
 
 pub data WrongLength {
   error: Meters,       // It's positive if the stretch is longer than surveyed.
@@ -24,7 +24,7 @@ pub data WrongLength {
 
 // Two different trains each had an error that poor grip can't cause, in the direction that's
 // reported.
-spec fn is_shown_by_two(found: WrongLength, samples: [Sample]) -> Bool {
+pub spec fn is_shown_by_two(found: WrongLength, samples: [Sample]) -> Bool {
   any first in samples {
     any second in samples {
       first.train != second.train
@@ -43,10 +43,37 @@ spec fn rules_out_poor_grip(one: Sample, error: Meters) -> Bool {
   }
 }
 
+spec fn agreeing_with(error: Meters, samples: [Sample]) -> [Sample] {
+  samples.filter(one => misplaced.are_alike(one.error, error))
+}
+
+// The median error is 0.5 m or more, most samples agree with it, and two trains have an agreeing
+// one that poor grip can't cause.
+spec fn are_convincing(samples: [Sample]) -> Bool {
+  middle = median(samples.map(one => one.error.units)) else return false
+  error = Meters.units(middle)
+  agreeing = agreeing_with(error, samples)
+  error.abs() >= 0.5
+    and agreeing.size * 2 > samples.size
+    and is_shown_by_two(WrongLength { error, trains: [] }, agreeing)
+}
+
+// It has the median error, and just the trains that agree with that.
+spec fn sums_up(found: WrongLength, samples: [Sample]) -> Bool {
+  agreeing = agreeing_with(found.error, samples)
+  median(samples.map(one => one.error.units)) == found.error.units
+    and (every one in agreeing { found.trains.has(one.train) })
+    and every train in found.trains {
+      any one in agreeing { one.train == train }
+    }
+}
+
 // Judges one stretch. Trains can also slide or spin alike, so some of the runs that agree have to
 // be ones that poor grip can't explain.
 fn judge(samples: [Sample]) -> WrongLength? {
   claim if result is some(found) { is_shown_by_two(found, samples) }
+  claim (result is not none) == are_convincing(samples)
+  claim if result is some(found) { sums_up(found, samples) }
 
   error = Meters.units(try median(samples.map(one => one.error.units)))
   if error.abs() < min_error { return none }
@@ -55,6 +82,7 @@ fn judge(samples: [Sample]) -> WrongLength? {
 
   telling = agreeing.filter(one => not leftovers.suits_poor_grip(one.mode, one.error))
   witnesses = trains_of(telling)
+  prove every one in agreeing { rules_out_poor_grip(one, error) == telling.has(one) }
   if witnesses.size < min_trains { return none }
   prove every one in telling { samples.has(one) and rules_out_poor_grip(one, error) }
   prove witnesses[0] != witnesses[1]
@@ -70,21 +98,73 @@ fn trains_of(samples: [Sample]) -> List<Name> {
     any one in samples { one.train == train }
   }
 
+  claim every one in samples { result.has(one.train) }
+
   var trains = List<Name>()
   for one in samples { _ = trains.push_unique(one.train) }
 
   trains
 }
 
+// **A wrong length is found.** If most samples have the same error of 0.5 m or more to within 0.3
+// m, and two trains coasted in those, that error is reported, whatever the other samples show.
+pub proof fn wrong_length_is_found(samples: List<Sample>, low: Meters, a: Sample, b: Sample) {
+  spec showing = samples.filter(one => low <= one.error <= low + 0.3)
+
+  require 0.5 <= low <= 1_000_000 or -1_000_000 <= low <= -0.8
+  require showing.size * 2 > samples.size and showing.has(a) and showing.has(b)
+  require a.train != b.train and a.mode == :coasting and b.mode == :coasting
+
+  claim judge(samples) is some(found) and low <= found.error <= low + 0.3
+
+  errors = samples.map(one => one.error.units)
+  prove errors.count(units => low.units <= units <= low.units + 300) == showing.size
+  majority_decides(errors, low.units, low.units + 300)
+  if median(errors) is some(middle) {
+    agreeing = agreeing_with(Meters.units(middle), samples)
+    prove every one in showing { misplaced.are_alike(one.error, Meters.units(middle)) }
+    prove agreeing.size >= showing.size
+    prove agreeing.has(a) and agreeing.has(b)
+    prove are_convincing(samples)
+  }
+}
+
+// A wheel's last five runs with a mode over a stretch, newest first.
+pub spec fn latest_samples(train: Name, errors: [Leftover], stretch: Stretch) -> [Sample] {
+  first = errors.first() else return []
+  later = latest_samples(train, errors[1..], stretch)
+  if later.size < 5 and Stretch.of(first.run) == stretch and first.run.mode is some(mode) {
+    later + [Sample { train, mode, error: first.error }]
+  } else {
+    later
+  }
+}
+
 // The runs that count, by stretch.
 pub type LengthEvidence { samples: Map<Stretch, List<Sample>> = Map() }
+
+pub spec fn LengthEvidence.about(self, stretch: Stretch) -> [Sample] {
+  if @samples.get(stretch) is some(samples) { samples } else { [] }
+}
 
 pub fn LengthEvidence.new() -> LengthEvidence { LengthEvidence {} }
 
 // Adds one wheel's errors, which are in order of time.
 pub fn LengthEvidence.add_wheel(edit self, train: Name, errors: [Leftover]) {
+  claim every other: Stretch {
+    @about(other) == (old self).about(other) + latest_samples(train, errors, other)
+  }
+
   var counts = Map<Stretch, Int>()
-  for leftover in reverse errors {
+  for i, leftover in reverse errors {
+    invariant every other: Stretch {
+      @about(other) == (old self).about(other) + latest_samples(train, errors[i..], other)
+    }
+
+    invariant every other: Stretch {
+      (counts.get(other) else 0) == latest_samples(train, errors[i..], other).size <= 5
+    }
+
     mode = leftover.run.mode else continue
     stretch = Stretch.of(leftover.run)
     edit count = counts.get_or_insert(stretch, 0)
@@ -94,20 +174,40 @@ pub fn LengthEvidence.add_wheel(edit self, train: Name, errors: [Leftover]) {
   }
 }
 
+spec fn LengthEvidence.blames(self, stretch: Stretch, moved: Map<Name, Misplacement>) -> Bool {
+  not moved.has(stretch.low) and not moved.has(stretch.high) and are_convincing(@about(stretch))
+}
+
+// `listed` has just the stretches that the evidence blames, less those with another inside.
+pub spec fn LengthEvidence.leads_to(
+  self,
+  listed: Map<Stretch, WrongLength>,
+  moved: Map<Name, Misplacement>,
+) -> Bool {
+  (every stretch, wrong in listed { sums_up(wrong, @about(stretch)) }) and every stretch: Stretch {
+    listed.has(stretch)
+      == (@blames(stretch, moved)
+        and every inner: Stretch { not (stretch.encloses(inner) and @blames(inner, moved)) })
+  }
+}
+
 pub fn LengthEvidence.wrong_lengths(
   self,
   moved: Map<Name, Misplacement>,
 ) -> Map<Stretch, WrongLength> {
   claim every stretch, _ in result { not moved.has(stretch.low) and not moved.has(stretch.high) }
-  claim every stretch, wrong in result {
-    @samples.get(stretch) is some(samples) and is_shown_by_two(wrong, samples)
-  }
+  claim every stretch, wrong in result { is_shown_by_two(wrong, @about(stretch)) }
+  claim @leads_to(result, moved)
 
   var found = Map<Stretch, WrongLength>()
   for stretch, samples in @samples {
     invariant every listed, _ in found { not moved.has(listed.low) and not moved.has(listed.high) }
     invariant every listed, wrong in found {
-      @samples.get(listed) is some(its_samples) and is_shown_by_two(wrong, its_samples)
+      is_shown_by_two(wrong, @about(listed)) and sums_up(wrong, @about(listed))
+    }
+
+    invariant every other: Stretch {
+      found.has(other) == (not _rest.has(other) and @blames(other, moved))
     }
 
     if moved.has(stretch.low) or moved.has(stretch.high) { continue }
@@ -116,6 +216,7 @@ pub fn LengthEvidence.wrong_lengths(
 
   // Runs over a missed beacon add nothing once the error is known to be on one side of it.
   all = found.keys()
+  prove every other: Stretch { all.has(other) == @blames(other, moved) }
   found.retain((outer, _) => not all.any(inner => outer.encloses(inner)))
   found
 }
