@@ -1,6 +1,7 @@
 // Finds the stretches where wheels lose their grip: they slide under braking, or spin under power.
 import ./leftovers { Leftover }
 import ./misplaced { Misplacement }
+import ./runs { Mode }
 import ./stretches { Stretch }
 import ./units { Meters, Name }
 import ./wrong_lengths { WrongLength }
@@ -49,11 +50,89 @@ data Tally {
 
 pub type GripEvidence { tallies: Map<Stretch, Tally> = Map() }
 
+pub spec fn GripEvidence.run_count(self, stretch: Stretch, mode: Mode) -> Int {
+  tally = @tallies.get(stretch) else return 0
+  if mode == :braking { tally.braking_runs } else { tally.driving_runs }
+}
+
+pub spec fn GripEvidence.suspects(self, stretch: Stretch, train: Name) -> [Meters] {
+  tally = @tallies.get(stretch) else return []
+  if tally.suspects.get(train) is some(errors) { errors } else { [] }
+}
+
 pub fn GripEvidence.new() -> GripEvidence { GripEvidence {} }
+
+pub spec fn count_runs(errors: [Leftover], stretch: Stretch, mode: Mode) -> Int {
+  errors.count(one => Stretch.of(one.run) == stretch and one.run.mode == some(mode))
+}
+
+// The wheel rolled at least 1 m and 0.5% too little under braking, or too much under power, and
+// neither the run before nor the one after made up for that.
+spec fn is_suspect(train: Name, errors: [Leftover], i: Int) -> Bool {
+  one = errors.get(i) else return false
+  loss = match one.run.mode {
+    some(:braking) => -one.error.units
+    some(:driving) => one.error.units
+    else => 0
+  }
+
+  loss >= 1000
+    and loss * 200 >= one.run.length().units
+    and not cancel(train, errors, i - 1)
+    and not cancel(train, errors, i)
+}
+
+// Whether the errors at `i` and `i + 1` show the beacon between them to have moved.
+spec fn cancel(train: Name, errors: [Leftover], i: Int) -> Bool {
+  0 <= i < errors.size - 1
+    and misplaced.crossing(train, errors[i], errors[i + 1]) is some(found)
+    and found.shift() is not none
+}
+
+// The suspects on a stretch among a wheel's first `count` errors.
+pub spec fn suspects_in(train: Name, errors: [Leftover], stretch: Stretch, count: Int) -> [Meters] {
+  last = errors.get(count - 1) else return []
+  earlier = suspects_in(train, errors, stretch, count - 1)
+  if Stretch.of(last.run) == stretch and is_suspect(train, errors, count - 1) {
+    earlier + [last.error]
+  } else {
+    earlier
+  }
+}
 
 // Adds one wheel's errors, which are in order of time.
 pub fn GripEvidence.add_wheel(edit self, train: Name, errors: [Leftover]) {
+  claim every stretch: Stretch {
+    every mode in [Mode.braking, :driving] {
+      @run_count(stretch, mode)
+        == (old self).run_count(stretch, mode) + count_runs(errors, stretch, mode)
+    }
+  }
+
+  claim every stretch: Stretch {
+    every name: Name {
+      @suspects(stretch, name)
+        == (old self).suspects(stretch, name)
+          + if name == train { suspects_in(train, errors, stretch, errors.size) } else { [] }
+    }
+  }
+
   for i, leftover in errors {
+    invariant every stretch: Stretch {
+      every mode in [Mode.braking, :driving] {
+        @run_count(stretch, mode)
+          == (old self).run_count(stretch, mode) + count_runs(errors[..i], stretch, mode)
+      }
+    }
+
+    invariant every stretch: Stretch {
+      every name: Name {
+        @suspects(stretch, name)
+          == (old self).suspects(stretch, name)
+            + if name == train { suspects_in(train, errors, stretch, i) } else { [] }
+      }
+    }
+
     :braking | :driving = leftover.run.mode else continue
     edit tally = @tallies.get_or_insert(Stretch.of(leftover.run), Tally {})
     if leftover.run.mode == some(:braking) {
@@ -73,6 +152,8 @@ pub fn GripEvidence.add_wheel(edit self, train: Name, errors: [Leftover]) {
 // An error that the run before or after makes up for points to the beacon between them, even if
 // that can't be called misplaced yet.
 fn is_made_up(train: Name, errors: [Leftover], i: Int) -> Bool {
+  claim result == (cancel(train, errors, i - 1) or cancel(train, errors, i))
+
   (i > 0 and misplaced.crossing(train, errors[i - 1], errors[i])?.shift() is not none)
     or (i + 1 < errors.size
       and misplaced.crossing(train, errors[i], errors[i + 1])?.shift() is not none)
