@@ -1,4 +1,6 @@
 // Finds the stretches where wheels lose their grip: they slide under braking, or spin under power.
+part slippery_rules
+
 import ./leftovers { Leftover }
 import ./misplaced { Misplacement }
 import ./runs { Mode }
@@ -175,23 +177,43 @@ pub fn GripEvidence.slippery(
   moved: Map<Name, Misplacement>,
   wrong: Map<Stretch, WrongLength>,
 ) -> List<SlipperyStretch> {
-  found = @tallies
-    .map((stretch, tally) => losses(stretch, tally, moved, wrong.get(stretch)?.error else 0))
-    .filter(one => one.trains.size >= min_trains)
+  claim @leads_to(result, moved, wrong)
 
   // Runs over a missed beacon add nothing once the trouble is known to be on one side of it.
-  found
+  found = @blamed(moved, wrong)
+  shortest = found
     .filter(outer => not found.any(inner => outer.stretch.encloses(inner.stretch)))
     .filter(outer => not wrong.any((inner, _) => outer.stretch.encloses(inner)))
-    .sorted_by(one => (-one.slides, -one.spins, one.stretch))
+
+  prove every one in shortest { found.has(one) and @is_shortest(one.stretch, moved, wrong) }
+  prove every one in found {
+    if @is_shortest(one.stretch, moved, wrong) { shortest.has(one) }
+  }
+
+  prove has_no_repeats(shortest)
+  prove @leads_to(shortest, moved, wrong)
+  shortest.sorted_by(one => (-one.slides, -one.spins, one.stretch))
 }
 
-// How many errors are at least 1 m and 0.5% past `length_error`, in the direction of `sign`.
-spec fn count_beyond(tally: Tally, stretch: Stretch, length_error: Meters, sign: Int) -> Int {
-  tally.suspects.values().sum(errors => errors.count(error => {
-    beyond = (error - length_error) * sign
-    beyond >= 1 and beyond * 200 >= stretch.length()
-  }))
+fn GripEvidence.blamed(
+  self,
+  moved: Map<Name, Misplacement>,
+  wrong: Map<Stretch, WrongLength>,
+) -> List<SlipperyStretch> {
+  claim has_no_repeats(result)
+  claim every one in result {
+    @supports(one, moved, wrong) and @blames(one.stretch, moved, wrong)
+  }
+
+  claim every stretch: Stretch {
+    if @blames(stretch, moved, wrong) {
+      any one in result { one.stretch == stretch }
+    }
+  }
+
+  @tallies
+    .map((stretch, tally) => losses(stretch, tally, moved, wrong.get(stretch)?.error else 0))
+    .filter(one => one.trains.size >= min_trains)
 }
 
 fn losses(
@@ -200,12 +222,10 @@ fn losses(
   moved: Map<Name, Misplacement>,
   length_error: Meters,
 ) -> SlipperyStretch {
-  // Of the errors of a wrong length's sign, just those that go beyond it count. It's never beside a
-  // misplaced beacon.
-  claim if not moved.has(stretch.low) and not moved.has(stretch.high) {
-    (length_error > 0 or result.slides == count_beyond(tally, stretch, length_error, sign: -1))
-      and (length_error < 0 or result.spins == count_beyond(tally, stretch, length_error, sign: 1))
-  }
+  spec faults = Faults.of(stretch, moved, length_error)
+  claim result.stretch == stretch and sums_up(result, tally, faults)
+  claim (result.trains.size >= 2) == tally.has_two_trains(faults)
+  claim counts_just_beyond(result, tally, moved, length_error)
 
   low_shift = moved.get(stretch.low)?.shift else 0
   high_shift = moved.get(stretch.high)?.shift else 0
@@ -216,14 +236,79 @@ fn losses(
   }
 
   for train, errors in tally.suspects {
-    for error in errors {
-      size = unexplained(error, low_shift, high_shift, length_error)
-      if not is_loss_of_grip(size, stretch.length()) { continue }
-      if error < 0 { found.slides += 1 } else { found.spins += 1 }
-      found.worst = max(found.worst, size)
-      _ = found.trains.push_unique(train)
+    invariant found.slides + _rest.entry_list().sum(entry => faults.count_losses(entry.value, true))
+      == tally.suspects.values().sum(others => faults.count_losses(others, true))
+    invariant found.spins + _rest.entry_list().sum(entry => faults.count_losses(entry.value, false))
+      == tally.suspects.values().sum(others => faults.count_losses(others, false))
+    invariant are_distinct(found.trains)
+    invariant every other: Name {
+      found.trains.has(other) == (not _rest.has(other) and tally.has_loss(other, faults))
     }
+
+    invariant every other, others in tally.suspects {
+      _rest.has(other) or faults.leave_at_most(found.worst, others)
+    }
+
+    invariant if found.trains.is_empty() {
+      found.worst == 0
+    } else {
+      any _, others in tally.suspects {
+        any error in others { faults.excess(error) == found.worst.units }
+      }
+    }
+
+    found.add_train(train, errors, low_shift, high_shift, length_error)
   }
 
+  prove has_counts_of(found, tally, faults)
+  prove has_trains_of(found, tally, faults)
+  prove if found.trains.size >= 2 {
+    tally.has_loss(found.trains[0], faults) and tally.has_loss(found.trains[1], faults)
+  }
+
+  proof losses_go_beyond(found, tally, moved, length_error)
   found
+}
+
+fn SlipperyStretch.add_train(
+  edit self,
+  train: Name,
+  errors: [Meters],
+  low_shift: Meters,
+  high_shift: Meters,
+  length_error: Meters,
+) {
+  spec faults = Faults {
+    length: old @stretch.high_position.units - old @stretch.low_position.units,
+    at_low: -low_shift.units,
+    at_high: high_shift.units,
+    between: length_error.units,
+  }
+
+  spec has_loss = any error in errors { faults.leave_a_loss(error) }
+  claim @slides == old @slides + faults.count_losses(errors, are_slides: true)
+  claim @spins == old @spins + faults.count_losses(errors, are_slides: false)
+  claim @trains
+    == if has_loss and not (old @trains).has(train) { old @trains + [train] } else { old @trains }
+  claim old @worst <= @worst and faults.leave_at_most(@worst, errors)
+  claim @worst == old @worst
+    or (has_loss and any error in errors { faults.excess(error) == @worst.units })
+
+  for i, error in errors {
+    invariant @slides == old @slides + faults.count_losses(errors[..i], true)
+    invariant @spins == old @spins + faults.count_losses(errors[..i], false)
+    invariant @trains
+      == if (any done in errors[..i] { faults.leave_a_loss(done) })
+          and not (old @trains).has(train) {
+            old @trains + [train]
+          } else {
+            old @trains
+          }
+
+    size = unexplained(error, low_shift, high_shift, length_error)
+    if not is_loss_of_grip(size, @stretch.length()) { continue }
+    if error < 0 { @slides += 1 } else { @spins += 1 }
+    @worst = max(@worst, size)
+    _ = @trains.push_unique(train)
+  }
 }
