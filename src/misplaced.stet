@@ -42,11 +42,16 @@ pub fn crossing(train: Name, first: Leftover, second: Leftover) -> Crossing? {
   }
 }
 
+// The two errors are opposite, at least 0.5 m, and the same size to within 0.3 m and a tenth.
+pub spec fn Crossing.cancels(self) -> Bool {
+  smaller = min(@below.units.abs(), @above.units.abs())
+  smaller >= 500 and ((@below.units + @above.units).abs() - 300) * 10 <= smaller
+}
+
 // Returns how far up the track the beacon seemed to have moved, if its two errors cancel.
 pub fn Crossing.shift(self) -> Meters? {
   claim if result is some(shift) { shift.abs() >= 0.5 and has_opposite_errors(self, shift) }
-  claim (result is not none)
-    == (@below.abs() >= 0.5 and @above.abs() >= 0.5 and are_alike(@below, -@above))
+  claim (result is not none) == @cancels()
 
   // It's halfway between what the two sides show.
   claim if result is some(shift) { (shift * 2 - (@below - @above)).abs() <= 0.001 }

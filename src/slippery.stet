@@ -88,7 +88,7 @@ spec fn is_suspect(train: Name, errors: [Leftover], i: Int) -> Bool {
 spec fn cancel(train: Name, errors: [Leftover], i: Int) -> Bool {
   0 <= i < errors.size - 1
     and misplaced.crossing(train, errors[i], errors[i + 1]) is some(found)
-    and found.shift() is not none
+    and found.cancels()
 }
 
 // The suspects on a stretch among a wheel's first `count` errors.

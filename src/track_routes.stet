@@ -1,18 +1,17 @@
-// What the whole fleet's leftover errors say about the track.
+// What the engineers read about the track.
 import json { Json }
 import server/http { Request }
 import server/verbs { Verbs }
 import ./access { Reader }
-import ./leftovers
-import ./misplaced { BeaconEvidence, Misplacement }
+import ./findings { Findings }
+import ./misplaced { Misplacement }
 import ./period { Period, WantedDays }
-import ./records
-import ./slippery { GripEvidence, SlipperyStretch }
+import ./slippery { SlipperyStretch }
 import ./state { database, State }
 import ./stretches { Stretch }
 import ./survey { Place }
 import ./units { Meters, Name, Position }
-import ./wrong_lengths { LengthEvidence, WrongLength }
+import ./wrong_lengths { WrongLength }
 
 pub fn add_routes(edit router: http.Router<Text>) { router.read("GET /track", show_track) }
 
@@ -55,40 +54,20 @@ fn show_track(_: Reader, request: Request, wanted: WantedDays) -> TrackReport {
 }
 
 fn examine_track(state: State, days: Period) -> TrackReport {
-  beacons = records.survey(state)
-  last_moment = days.until - 1us
-  var beacon_evidence = BeaconEvidence.new(), grip_evidence = GripEvidence.new()
-  var length_evidence = LengthEvidence.new(), runs_examined = 0
-  for row in state.wheels.all() {
-    (train, name) = row.key()
-    wheel = row.value()
-    measured = records.measure(state, beacons, train, name, wheel, days)
-    var errors = leftovers.examine(measured.runs, measured.estimates, wheel.pulses_per_turn)
-
-    // Once the depot has placed a beacon again, the errors beside it so far have been dealt with.
-    errors.retain(leftover => {
-      not beacons.was_placed_again(leftover.run.start.beacon, leftover.run.start.at, last_moment)
-        and not beacons.was_placed_again(leftover.run.end.beacon, leftover.run.end.at, last_moment)
-    })
-
-    beacon_evidence.add_wheel(train, errors)
-    grip_evidence.add_wheel(train, errors)
-    length_evidence.add_wheel(train, errors)
-    runs_examined += errors.size
-  }
-
-  moved = beacon_evidence.misplaced()
-  misplaced_beacons = moved.map((beacon, found) => {
-    placement = beacons.placement(beacon, last_moment) else panic("a crossed beacon has a place")
-    beacon_view(beacon, placement.place, found)
+  found = Findings.of(state, days)
+  misplaced_beacons = found.moved.map((beacon, misplacement) => {
+    placement =
+      found.beacons.placement(beacon, days.until - 1us) else panic("a crossed beacon has a place")
+    beacon_view(beacon, placement.place, misplacement)
   })
 
-  wrong = length_evidence.wrong_lengths(moved)
   TrackReport {
-    runs_examined,
+    runs_examined: found.runs_examined,
     misplaced_beacons: misplaced_beacons.sorted_by(view => (view.track[..], view.position_m)),
-    slippery_stretches: grip_evidence.slippery(moved, wrong).map(found => stretch_view(found)),
-    wrong_lengths: wrong.keys().sorted().map(stretch => length_view(stretch, wrong[stretch])),
+    slippery_stretches: found.slippery.map(one => stretch_view(one)),
+    wrong_lengths: found.wrong.keys()
+      .sorted()
+      .map(stretch => length_view(stretch, found.wrong[stretch])),
   }
 }
 

@@ -44,7 +44,8 @@ spec fn is_median_of_coasting_runs(
   pulses_per_turn: PulsesPerTurn,
 ) -> Bool {
   diameters = coasting_diameters(runs, pulses_per_turn, found.since, found.until)
-  found.run_count == diameters.size and median(diameters) == found.diameter.units
+  found.run_count == diameters.size <= Size.max_items()
+    and median(diameters) == found.diameter.units
 }
 
 // The estimate for a run that ends at `at` goes on to the next midnight or wheel change.

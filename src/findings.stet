@@ -1,0 +1,169 @@
+// What the whole fleet's leftover errors say about the track.
+import ./leftovers { Leftover }
+import ./misplaced { BeaconEvidence, Misplacement }
+import ./period { Period }
+import ./records { Measured }
+import ./runs { Mode }
+import ./slippery { GripEvidence, SlipperyStretch }
+import ./state { State, Wheel }
+import ./stretches { Stretch }
+import ./survey { Survey }
+import ./units { Meters, Name }
+import ./wrong_lengths { LengthEvidence, WrongLength }
+
+// One wheel's errors, in order of time.
+pub data Examined { train: Name, errors: List<Leftover>, measured: ProofOnly<Measured> }
+
+spec fn Examined.suspects(self, stretch: Stretch, train: Name) -> [Meters] {
+  if @train == train { slippery.suspects_in(@train, @errors, stretch, @errors.size) } else { [] }
+}
+
+// It has the errors of the wheel's runs in those days, but for any beside a beacon that has been
+// placed again.
+spec fn is_examined(
+  found: Examined,
+  state: State,
+  beacons: Survey,
+  key: (Name, Name),
+  wheel: Wheel,
+  days: Period,
+) -> Bool {
+  opaque
+  (train, name) = key
+  all = leftovers.leftovers_of(found.measured.runs, found.measured.estimates, wheel.pulses_per_turn)
+  found.train == train
+    and records.is_measured(found.measured, state, beacons, train, name, wheel, days)
+    and found.errors == all.filter(one => {
+      [one.run.start, one.run.end].all(
+        mark => not beacons.was_placed_again(mark.beacon, mark.at, days.until - 1us)
+      )
+    })
+}
+
+fn examine(
+  state: State,
+  beacons: Survey,
+  key: (Name, Name),
+  wheel: Wheel,
+  days: Period,
+) -> Examined {
+  claim if days.is_datable() { is_examined(result, state, beacons, key, wheel, days) }
+
+  (train, name) = key
+  last_moment = days.until - 1us
+  measured = records.measure(state, beacons, train, name, wheel, days)
+  var errors = leftovers.examine(measured.runs, measured.estimates, wheel.pulses_per_turn)
+
+  // Once the depot has placed a beacon again, the errors beside it so far have been dealt with.
+  errors.retain(leftover => {
+    not beacons.was_placed_again(leftover.run.start.beacon, leftover.run.start.at, last_moment)
+      and not beacons.was_placed_again(leftover.run.end.beacon, leftover.run.end.at, last_moment)
+  })
+
+  Examined { train, errors, measured: proof_only(measured) }
+}
+
+// It has what each of `wheels` showed, and nothing else.
+pub type Evidence {
+  wheels: ProofOnly<List<Examined>> = proof_only([]),
+  run_count: Int = 0,
+  beacons: BeaconEvidence = BeaconEvidence.new(),
+  lengths: LengthEvidence = LengthEvidence.new(),
+  grip: GripEvidence = GripEvidence.new(),
+}
+  claim @run_count == @wheels.sum(wheel => wheel.errors.size)
+  claim every beacon: Name {
+    @beacons.about(beacon)
+      == @wheels.flat_map(wheel => misplaced.latest_crossings(wheel.train, wheel.errors, beacon))
+  }
+  claim every stretch: Stretch {
+    @lengths.about(stretch)
+      == @wheels.flat_map(wheel => wrong_lengths.latest_samples(wheel.train, wheel.errors, stretch))
+  }
+  claim every stretch: Stretch {
+    every mode in [Mode.braking, :driving] {
+      @grip.run_count(stretch, mode)
+        == @wheels.sum(wheel => slippery.count_runs(wheel.errors, stretch, mode))
+    }
+  }
+  claim every stretch: Stretch {
+    every train: Name {
+      @grip.suspects(stretch, train) == @wheels.flat_map(wheel => wheel.suspects(stretch, train))
+    }
+  }
+
+fn Evidence.add(edit self, wheel: Examined) {
+  claim identical(@wheels, old @wheels + [wheel])
+
+  @beacons.add_wheel(wheel.train, wheel.errors)
+  @grip.add_wheel(wheel.train, wheel.errors)
+  @lengths.add_wheel(wheel.train, wheel.errors)
+  @run_count += wheel.errors.size
+  @wheels = proof_only(@wheels + [wheel])
+}
+
+// Each registered wheel is in it once.
+spec fn Evidence.is_gathered(self, state: State, beacons: Survey, days: Period) -> Bool {
+  registered = state.wheels.entries()
+  @wheels.size == registered.size and every i, (key, wheel) in registered {
+    is_examined(@wheels[i], state, beacons, key, wheel, days)
+  }
+}
+
+fn gather(state: State, beacons: Survey, days: Period) -> Evidence {
+  claim if days.is_datable() { result.is_gathered(state, beacons, days) }
+
+  registered = state.wheels.all().to_list()
+  var evidence = Evidence {}
+  for done, (key, wheel) in registered {
+    invariant evidence.wheels.size == done
+    invariant if days.is_datable() {
+      every i in 0..done {
+        is_examined(evidence.wheels[i], state, beacons, registered[i].0, registered[i].1, days)
+      }
+    }
+
+    evidence.add(examine(state, beacons, key, wheel, days))
+  }
+
+  evidence
+}
+
+pub data Findings {
+  beacons: Survey,
+  runs_examined: Int,
+  moved: Map<Name, Misplacement>,
+  wrong: Map<Stretch, WrongLength>,
+  slippery: List<SlipperyStretch>,
+  evidence: ProofOnly<Evidence>,
+}
+
+// They're just what the stored rows show about those days.
+pub spec fn Findings.follow_from(self, state: State, days: Period) -> Bool {
+  records.is_survey_of(@beacons, state)
+    and @evidence.is_gathered(state, @beacons, days)
+    and @runs_examined == @evidence.run_count
+    and (every beacon: Name {
+      misplaced.is_verdict(@moved.get(beacon), @evidence.beacons.about(beacon))
+    })
+    and @evidence.lengths.leads_to(@wrong, @moved)
+    and @evidence.grip.leads_to(@slippery, @moved, @wrong)
+}
+
+pub fn Findings.of(state: State, days: Period) -> Findings {
+  claim if days.is_datable() { result.follow_from(state, days) }
+
+  beacons = records.survey(state)
+  evidence = gather(state, beacons, days)
+  moved = evidence.beacons.misplaced()
+  wrong = evidence.lengths.wrong_lengths(moved)
+  slippery = evidence.grip.slippery(moved, wrong)
+  Findings {
+    beacons,
+    runs_examined: evidence.run_count,
+    moved,
+    wrong,
+    slippery,
+    evidence: proof_only(evidence),
+  }
+}
