@@ -140,6 +140,7 @@ pub data Findings {
 
 // They're just what the stored rows show about those days.
 pub spec fn Findings.follow_from(self, state: State, days: Period) -> Bool {
+  opaque
   records.is_survey_of(@beacons, state)
     and @evidence.is_gathered(state, @beacons, days)
     and @runs_examined == @evidence.run_count

@@ -16,6 +16,13 @@ pub spec fn Period.is_datable(self) -> Bool {
 
 // A period ends today unless it says otherwise.
 pub fn WantedDays.period(self, usual_days: Int, max_days: Int) -> Period {
+  claim if succeeds {
+    result.since < result.until and result.until - result.since <= 24h * max_days
+  }
+
+  claim if succeeds and @from is some(first) { result.since == first.start_of_day() }
+  claim if succeeds and @to is some(last) { result.until == last.start_of_day() + 24h }
+
   until = (@to?.start_of_day() else Clock.now().round_down(24h)) + 24h
   since = @from?.start_of_day() else (until - 24h * usual_days)
   error.check(since < until, "`from` is after `to`", code: "bad_period")

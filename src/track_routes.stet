@@ -53,8 +53,54 @@ fn show_track(_: Reader, request: Request, wanted: WantedDays) -> TrackReport {
   database.read(request, state => examine_track(state, days))
 }
 
+spec fn BeaconView.shows(self, found: Findings, days: Period) -> Bool {
+  found.moved.get(@beacon) is some(moved)
+    and found.beacons.placement(@beacon, days.until - 1us) is some(placement)
+    and (@track, @position_m) == (placement.place.track, placement.place.position)
+    and (@shift_m, @trains, @may_be_poor_grip)
+      == (moved.shift, moved.trains, moved.may_be_poor_grip)
+    and (@agreeing_crossings, @crossings) == (moved.agreeing_count, moved.crossing_count)
+}
+
+spec fn StretchView.shows(self, found: SlipperyStretch) -> Bool {
+  (@track, @from, @to) == (found.stretch.track, found.stretch.low, found.stretch.high)
+    and (@slides, @braking_runs) == (found.slides, found.braking_runs)
+    and (@spins, @driving_runs) == (found.spins, found.driving_runs)
+    and (@worst_m, @trains) == (found.worst, found.trains)
+}
+
+spec fn LengthView.shows(self, stretch: Stretch, found: WrongLength) -> Bool {
+  (@track, @from, @to) == (stretch.track, stretch.low, stretch.high)
+    and (@error_m, @trains) == (found.error, found.trains)
+}
+
+// It has an entry for each finding, and no others.
+spec fn TrackReport.shows(self, found: Findings, days: Period) -> Bool {
+  @runs_examined == found.runs_examined
+    and @misplaced_beacons.size == found.moved.size
+    and (every view in @misplaced_beacons { view.shows(found, days) })
+    and (every beacon, _ in found.moved {
+      any view in @misplaced_beacons { view.beacon == beacon }
+    })
+    and @slippery_stretches.size == found.slippery.size
+    and (every i, view in @slippery_stretches { view.shows(found.slippery[i]) })
+    and @wrong_lengths.size == found.wrong.size
+    and every i, stretch in found.wrong.keys().sorted() {
+      @wrong_lengths[i].shows(stretch, found.wrong[stretch])
+    }
+}
+
 fn examine_track(state: State, days: Period) -> TrackReport {
-  found = Findings.of(state, days)
+  claim if days.is_datable() {
+    any found: Findings { found.follow_from(state, days) and result.shows(found, days) }
+  }
+
+  track_report(Findings.of(state, days), days)
+}
+
+fn track_report(found: Findings, days: Period) -> TrackReport {
+  claim result.shows(found, days)
+
   misplaced_beacons = found.moved.map((beacon, misplacement) => {
     placement =
       found.beacons.placement(beacon, days.until - 1us) else panic("a crossed beacon has a place")
