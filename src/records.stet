@@ -49,6 +49,17 @@ spec fn reading_at(state: State, beacons: Survey, wheel: Name, key: PassageKey) 
   }
 }
 
+spec fn is_in_walk(
+  key: PassageKey,
+  state: State,
+  train: Name,
+  since: Moment,
+  until: Moment,
+) -> Bool {
+  state.passages_between(train, since, until) returns _
+    and state.passages_between(train, since, until).rows_left().has(key)
+}
+
 spec fn is_before(a: Reading, b: Reading) -> Bool {
   a.at < b.at or (a.at == b.at and a.number < b.number)
 }
@@ -64,17 +75,17 @@ spec fn are_readings(
   since: Moment,
   until: Moment,
 ) -> Bool {
-  wanted = state.passages_between(train, since, until).rows_left()
   (every j in 0..readings.size {
     every i in 0..j { is_before(readings[i], readings[j]) }
   })
     and (every one in readings {
       key = (train, one.at, one.number)
-      wanted.has(key) and reading_at(state, beacons, wheel, key) == one
+      is_in_walk(key, state, train, since, until) and reading_at(state, beacons, wheel, key) == one
     })
     and (every one in readings { since <= one.at < until })
     and every key: PassageKey {
-      if wanted.has(key) and reading_at(state, beacons, wheel, key) is some(one) {
+      if is_in_walk(key, state, train, since, until)
+          and reading_at(state, beacons, wheel, key) is some(one) {
         readings.has(one)
       }
     }
@@ -161,8 +172,7 @@ pub proof fn same_rows_give_same_readings(
     }
 
     prove every key: PassageKey {
-      a.passages_between(train, since, until).rows_left().has(key)
-        == b.passages_between(train, since, until).rows_left().has(key)
+      is_in_walk(key, a, train, since, until) == is_in_walk(key, b, train, since, until)
     }
 
     prove every x in xs { ys.has(x) }
@@ -212,6 +222,57 @@ pub fn measure(
   Measured { runs: found, estimates, readings: proof_only(readings) }
 }
 
+spec fn is_latest(state: State, key: PassageKey) -> Bool {
+  state.passages.row(key) is not none and every other: PassageKey {
+    if other.0 == key.0 and state.passages.row(other) is not none { other.1 <= key.1 }
+  }
+}
+
+// It's the current one of the last day before `until` if that has any, or else of the last 31.
+spec fn is_current_at(
+  found: Estimate?,
+  state: State,
+  beacons: Survey,
+  train: Name,
+  name: Name,
+  wheel: Wheel,
+  until: Moment,
+) -> Bool {
+  opaque
+  any day_count in [1, 31] {
+    any measured: Measured {
+      days = Period { since: until - 24h * day_count, until }
+      (day_count == 31 or not measured.estimates.is_empty())
+        and (if days.is_datable() {
+          is_measured(measured, state, beacons, train, name, wheel, days)
+        })
+        and found == wear.current(measured.estimates, wheel.changes)
+    }
+  }
+}
+
+// It goes by the day of the train's latest passage, and is never of a wheel that was taken off.
+pub spec fn is_current(
+  found: Estimate?,
+  state: State,
+  beacons: Survey,
+  train: Name,
+  name: Name,
+  wheel: Wheel,
+) -> Bool {
+  opaque
+  (if found is some(estimate) {
+    every change in wheel.changes { change <= estimate.since }
+  })
+    and (found is none
+      or any key: PassageKey { key.0 == train and state.passages.row(key) is not none })
+    and every key: PassageKey {
+      if key.0 == train and is_latest(state, key) {
+        is_current_at(found, state, beacons, train, name, wheel, key.1.round_down(24h) + 24h)
+      }
+    }
+}
+
 // Returns the newest estimate of the wheel that's fitted now, from the last 31 days up to its
 // train's latest passage. So a train that's been parked keeps its estimates.
 pub fn current_estimate(
@@ -221,15 +282,35 @@ pub fn current_estimate(
   name: Name,
   wheel: Wheel,
 ) -> Estimate? {
-  (_, latest, _) = try state.passages.all().under(train).reversed().limit(1).keys().first()
+  claim is_current(result, state, beacons, train, name, wheel)
+
+  latest = try latest_passage(state, train)
   until = latest.round_down(24h) + 24h
 
   // The last day nearly always has an estimate, and is far cheaper to read.
-  for days in [1, 31] {
-    recent = Period { since: until - 24h * days, until }
-    measured = measure(state, beacons, train, name, wheel, recent)
-    if not measured.estimates.is_empty() { return wear.current(measured.estimates, wheel.changes) }
+  var measured = measure(state, beacons, train, name, wheel, Period { since: until - 24h, until })
+  if measured.estimates.is_empty() {
+    measured =
+      measure(state, beacons, train, name, wheel, Period { since: until - 24h * 31, until })
   }
 
-  none
+  found = wear.current(measured.estimates, wheel.changes)
+  prove is_current_at(found, state, beacons, train, name, wheel, until)
+  found
+}
+
+fn latest_passage(state: State, train: Name) -> Moment? {
+  claim if result is some(at) {
+    any key: PassageKey {
+      key.0 == train and key.1 == at and state.passages.row(key) is not none
+    }
+  }
+
+  claim every key: PassageKey {
+    if key.0 == train and state.passages.row(key) is not none { result is some(at) and key.1 <= at }
+  }
+
+  var newest_first = state.passages.all().under(train).reversed()
+  (_, at, _) = (try newest_first.next()).key()
+  at
 }

@@ -10,7 +10,7 @@ import ./leftovers
 import ./period { Period, WantedDays }
 import ./records
 import ./runs { Mode, Run }
-import ./state { database }
+import ./state { database, State, Wheel }
 import ./survey { Survey }
 import ./units { Diameter, Meters, Millimeters, Name }
 import ./wear { Estimate, Status }
@@ -95,7 +95,13 @@ fn list_diameters(
   })
 }
 
+spec fn EstimateView.shown(self) -> Estimate {
+  Estimate { since: @since, until: @until, diameter: @diameter_mm, run_count: @runs }
+}
+
 fn estimate_view(estimate: Estimate) -> EstimateView {
+  claim result.shown() == estimate
+
   EstimateView {
     diameter_mm: estimate.diameter,
     runs: estimate.run_count,
@@ -119,24 +125,66 @@ WheelReport is Json { writes_null = true }
 data Wheels is Json { wheels: List<WheelReport> }
 
 fn list_wheels(_: Reader, request: Request, wanted: WantedWheels) -> Wheels {
-  database.read(request, state => {
-    beacons = records.survey(state)
-    var wheels = List<WheelReport>()
-    for row in state.wheels.all() {
-      (train, name) = row.key()
-      wheel = row.value()
-      estimate = records.current_estimate(state, beacons, train, name, wheel)
-      status = wear.status(wheel.setting, estimate?.diameter, wanted.tolerance_mm)
-      if wanted.status is some(only) and status != only { continue }
-      wheels.push(WheelReport {
-        train,
-        wheel: name,
-        status,
-        setting_mm: wheel.setting,
-        estimate: estimate.map(known => estimate_view(known)),
+  database.read(request, state => report_wheels(state, records.survey(state), wanted))
+}
+
+// It has the wheel's current estimate, and the status that goes with that.
+spec fn WheelReport.is_about(
+  self,
+  state: State,
+  beacons: Survey,
+  key: (Name, Name),
+  wheel: Wheel,
+  tolerance: Millimeters,
+) -> Bool {
+  opaque
+  found = @estimate.map(view => view.shown())
+  (@train, @wheel) == key
+    and records.is_current(found, state, beacons, key.0, key.1, wheel)
+    and @setting_mm == wheel.setting
+    and @status == wear.status(wheel.setting, found?.diameter, tolerance)
+}
+
+fn report_wheel(
+  state: State,
+  beacons: Survey,
+  key: (Name, Name),
+  wheel: Wheel,
+  tolerance: Millimeters,
+) -> WheelReport {
+  claim result.is_about(state, beacons, key, wheel, tolerance)
+
+  (train, name) = key
+  estimate = records.current_estimate(state, beacons, train, name, wheel)
+  WheelReport {
+    train,
+    wheel: name,
+    status: wear.status(wheel.setting, estimate?.diameter, tolerance),
+    setting_mm: wheel.setting,
+    estimate: estimate.map(known => estimate_view(known)),
+  }
+}
+
+fn report_wheels(state: State, beacons: Survey, wanted: WantedWheels) -> Wheels {
+  // Every registered wheel is listed once, unless another status was asked for.
+  claim any all: List<WheelReport> {
+    all.size == state.wheels.entries().size
+      and (every i, (key, wheel) in state.wheels.entries() {
+        all[i].is_about(state, beacons, key, wheel, wanted.tolerance_mm)
       })
+      and result.wheels == all.filter(one => wanted.status is none or wanted.status == one.status)
+  }
+
+  registered = state.wheels.all().to_list()
+  var wheels = List<WheelReport>()
+  for done, (key, wheel) in registered {
+    invariant wheels.size == done
+    invariant every i in 0..done {
+      wheels[i].is_about(state, beacons, registered[i].0, registered[i].1, wanted.tolerance_mm)
     }
 
-    Wheels { wheels }
-  })
+    wheels.push(report_wheel(state, beacons, key, wheel, wanted.tolerance_mm))
+  }
+
+  Wheels { wheels: wheels.filter(one => wanted.status is none or wanted.status == one.status) }
 }
