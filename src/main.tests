@@ -275,6 +275,22 @@ test "a diameter is followed over time, and a change that's posted late splits i
   })
 }
 
+test "a long history has each day's estimate once, wherever its months are cut" {
+  with_server(() => {
+    place_line()
+    _ = put_wheel(depot(), "t1", "840")
+    for day in 0..5 {
+      ride("t1", "2027-02-0{day + 1}T08:00:00Z", 830.0 - F64(day), true_line)
+    }
+
+    // The first 31 days end on each day from January 31 to February 6.
+    for first in 1..=7 {
+      expect diameters("?from=2027-01-0{first}")
+        == ["830.00", "829.50", "829.00", "828.00", "827.00"]
+    }
+  })
+}
+
 test "a period that's backward or too long is refused" {
   with_server(() => {
     _ = put_wheel(depot(), "t1", "840")

@@ -8,7 +8,7 @@ import server/verbs { Verbs }
 import ./access { Reader }
 import ./leftovers
 import ./period { Period, WantedDays }
-import ./records
+import ./records { Measured }
 import ./runs { Mode, Run }
 import ./state { database, State, Wheel }
 import ./survey { Survey }
@@ -41,19 +41,54 @@ data Runs is Json { runs: List<RunView> }
 fn list_runs(_: Reader, request: Request, train: Name, wheel: Name, wanted: OneDay) -> Runs {
   database.read(request, state => {
     found = error.found(state.wheels.get((train, wheel)))
-    beacons = records.survey(state)
     midnight = wanted.day.start_of_day()
     day = Period { since: midnight, until: midnight + 24h }
-    measured = records.measure(state, beacons, train, wheel, found, day)
-    views = measured.runs.map(run => {
-      run_view(run, leftovers.error_of(run, measured.estimates, found.pulses_per_turn), beacons)
-    })
-
-    Runs { runs: views }
+    report_runs(state, records.survey(state), train, wheel, found, day)
   })
 }
 
+spec fn RunView.shows(self, run: Run, error: Meters?, beacons: Survey) -> Bool {
+  (@at, @track, @from, @to) == (run.end.at, run.track, run.start.beacon, run.end.beacon)
+    and (@length_m, @pulses, @mode, @error_m) == (run.length(), run.pulses, run.mode, error)
+    and every beacon: Name {
+      @missed.has(beacon)
+        == beacons.is_between(beacon, run.track, run.start.position, run.end.position, run.end.at)
+    }
+}
+
+fn report_runs(
+  state: State,
+  beacons: Survey,
+  train: Name,
+  name: Name,
+  wheel: Wheel,
+  day: Period,
+) -> Runs {
+  claim if day.is_datable() {
+    any measured: Measured {
+      records.is_measured(measured, state, beacons, train, name, wheel, day)
+        and result.runs.size == measured.runs.size
+        and every i, run in measured.runs {
+          result.runs[i].shows(
+            run,
+            leftovers.error_by(run, measured.estimates, wheel.pulses_per_turn),
+            beacons,
+          )
+        }
+    }
+  }
+
+  measured = records.measure(state, beacons, train, name, wheel, day)
+  views = measured.runs.map(run => {
+    run_view(run, leftovers.error_of(run, measured.estimates, wheel.pulses_per_turn), beacons)
+  })
+
+  Runs { runs: views }
+}
+
 fn run_view(run: Run, error_m: Meters?, beacons: Survey) -> RunView {
+  claim result.shows(run, error_m, beacons)
+
   RunView {
     at: run.end.at,
     track: run.track,
@@ -80,19 +115,30 @@ fn list_diameters(
   days = wanted.period(usual_days: 31, max_days: 366)
   database.read(request, state => {
     found = error.found(state.wheels.get((train, wheel)))
-    beacons = records.survey(state)
-
-    // A year's runs are too many to hold at once.
-    var estimates = List<EstimateView>(), since = days.since
-    while since < days.until {
-      until = min(since + 24h * 31, days.until)
-      measured = records.measure(state, beacons, train, wheel, found, Period { since, until })
-      estimates += measured.estimates.map(estimate => estimate_view(estimate))
-      since = until
-    }
-
-    Diameters { estimates }
+    report_diameters(state, records.survey(state), train, wheel, found, days)
   })
+}
+
+fn report_diameters(
+  state: State,
+  beacons: Survey,
+  train: Name,
+  name: Name,
+  wheel: Wheel,
+  days: Period,
+) -> Diameters {
+  claim every view in result.estimates { not wear.spans_a_change(view.shown(), wheel.changes) }
+
+  // A year's runs are too many to hold at once.
+  var estimates = List<EstimateView>(), since = days.since
+  while since < days.until {
+    until = min(since + 24h * 31, days.until)
+    measured = records.measure(state, beacons, train, name, wheel, Period { since, until })
+    estimates += measured.estimates.map(estimate => estimate_view(estimate))
+    since = until
+  }
+
+  Diameters { estimates }
 }
 
 spec fn EstimateView.shown(self) -> Estimate {

@@ -50,7 +50,7 @@ pub fn Survey.was_placed_again(self, beacon: Name, at: Moment, as_of: Moment) ->
   @placements.get(beacon) is some(all) and all.any(placement => at < placement.since <= as_of)
 }
 
-spec fn Survey.is_between(
+pub spec fn Survey.is_between(
   self,
   beacon: Name,
   track: Name,
