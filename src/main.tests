@@ -107,6 +107,20 @@ test "a wheel's changes are kept once each, through a new setting, and can be ta
   })
 }
 
+test "changes and a setting that are posted at once are all kept" {
+  with_server(() => {
+    _ = put_wheel(depot(), "t1", "840")
+    replies = simulate(only: [], () => tasks.map_index(3, i => match i {
+      0 => put_wheel(depot(), "t1", "835").status()
+      else => change_wheel(depot(), "t1", "2027-01-0{i}T00:00:00Z").status()
+    }))
+
+    shown = engineer().get("/trains/t1/wheels/w")
+    expect replies == [204, 204, 204]
+    expect shown.int_at("changes.size") == 2 and shown.json_at("setting_mm") == "835.00"
+  })
+}
+
 test "a wheel is refused an impossible setting, a change in the future, and other callers" {
   with_server(() => {
     expect put_wheel(depot(), "t1", "0.84").status() == 400
@@ -181,6 +195,19 @@ test "when overlapping batches are posted at once, each passage is stored once" 
     }))
 
     expect stored.sum() == 4
+  })
+}
+
+test "when two versions of a passage are posted at once, just one is accepted, and it stays" {
+  with_server(() => {
+    replies = simulate(only: [], () => tasks.map_index(2, i => {
+      report(caller("t1"), [passage(1, "A", i)]).status()
+    }))
+
+    expect replies.sorted() == [200, 409]
+    for i, status in replies {
+      expect report(caller("t1"), [passage(1, "A", i)]).status() == status
+    }
   })
 }
 
@@ -435,6 +462,32 @@ test "no sequence of requests breaks a rule or gets a 500" (seed: request_search
     _ = runs_on("2027-02-27")
     Customer { people: [depot(), engineer(), caller("t1")] }
   })
+}
+
+// This finds the routes by itself, so it also covers those that are added later.
+test "a train can only post passages, an engineer can only read, and strangers can do neither" {
+  set_time_limit(5m)
+  access_test.run(
+    with_server,
+    _ => {
+      place_line()
+      _ = put_wheel(depot(), "t1", "840")
+      _ = change_wheel(depot(), "t1", new_year)
+      ride("t1", "2027-02-27T08:00:00Z", 840.0, true_line)
+      two_wheels = Posted { ..passage(1, "B0", 0), pulses: Map.of_pairs([("v", 1), ("w", 2)]) }
+      _ = report(caller("t1"), [two_wheels])
+      _ = runs_on("2027-02-27")
+      Customer {
+        people: [depot(), engineer(), caller("t1")],
+        refused: [
+          (caller("t1"), "/* except /passages /healthz"),
+          (engineer(), "POST PUT PATCH DELETE /*"),
+          (depot(), "POST /passages"),
+        ],
+      }
+    },
+    [:shared("/*")],
+  )
 }
 
 // Track `red` has beacons A to H, surveyed every 300 m. On its trains, a pulse is a millimeter.
