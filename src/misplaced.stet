@@ -137,6 +137,9 @@ fn judge(crossings: [Crossing]) -> Misplacement? {
   agreeing = crossings.filter(one => one.shift() is some(seen) and are_alike(seen, shift))
   if agreeing.size * 2 <= crossings.size { return none }
 
+  // Without this step, the first claim's proof is near the search's limit.
+  prove every one in agreeing { crossings.has(one) and has_opposite_errors(one, shift) }
+
   var trains = List<Name>()
   for i, one in agreeing {
     invariant every done in agreeing[..i] { trains.has(done.train) }
