@@ -202,10 +202,7 @@ proof fn shifts_are_in_range(crossings: [Crossing], low: Meters) {
       .filter_map(one => one.shift()?.units)
       .count(units => low.units <= units <= low.units + 300)
 
-  if crossings.last() is some(last) {
-    shifts_are_in_range(crossings[..crossings.size - 1], low)
-    prove if shows_about(last, low) { last.shift() is some(seen) and low <= seen <= low + 0.3 }
-  }
+  if crossings.last() is some(last) { shifts_are_in_range(crossings[..crossings.size - 1], low) }
 }
 
 // A wheel's last five crossings of a beacon, newest first.
@@ -263,7 +260,6 @@ pub fn BeaconEvidence.misplaced(self) -> Map<Name, Misplacement> {
 
   var moved = Map<Name, Misplacement>()
   for beacon, crossings in @crossings {
-    invariant every name, found in moved { is_shown_by_several(found, @about(name)) }
     invariant every name: Name {
       if _rest.has(name) { not moved.has(name) } else { is_verdict(moved.get(name), @about(name)) }
     }

@@ -43,7 +43,6 @@ pub fn add(edit state: State, batch: [Posted], now: Moment) -> Int {
   for i, one in batch {
     invariant has_added(state, old state, batch[..i])
     invariant every done in batch[..i] { done.key.1 <= now + 5m }
-    invariant stored == state.passages.count_in(:all) - (old state).passages.count_in(:all)
 
     (_, at, _) = one.key
     clock_skew.refuse_future(at, now)

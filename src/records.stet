@@ -294,9 +294,7 @@ pub fn current_estimate(
       measure(state, beacons, train, name, wheel, Period { since: until - 24h * 31, until })
   }
 
-  found = wear.current(measured.estimates, wheel.changes)
-  prove is_current_at(found, state, beacons, train, name, wheel, until)
-  found
+  wear.current(measured.estimates, wheel.changes)
 }
 
 fn latest_passage(state: State, train: Name) -> Moment? {

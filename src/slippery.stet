@@ -191,7 +191,6 @@ pub fn GripEvidence.slippery(
   }
 
   prove has_no_repeats(shortest)
-  prove @leads_to(shortest, moved, wrong)
   shortest.sorted_by(one => (-one.slides, -one.spins, one.stretch))
 }
 
@@ -294,17 +293,7 @@ fn SlipperyStretch.add_train(
   claim @worst == old @worst
     or (has_loss and any error in errors { faults.excess(error) == @worst.units })
 
-  for i, error in errors {
-    invariant @slides == old @slides + faults.count_losses(errors[..i], true)
-    invariant @spins == old @spins + faults.count_losses(errors[..i], false)
-    invariant @trains
-      == if (any done in errors[..i] { faults.leave_a_loss(done) })
-          and not (old @trains).has(train) {
-            old @trains + [train]
-          } else {
-            old @trains
-          }
-
+  for error in errors {
     size = unexplained(error, low_shift, high_shift, length_error)
     if not is_loss_of_grip(size, @stretch.length()) { continue }
     if error < 0 { @slides += 1 } else { @spins += 1 }

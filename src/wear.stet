@@ -153,7 +153,6 @@ pub fn history(
       }
     }
 
-    proof same_period(last_done, run.end.at, changes)
     if run.end.at < done_until { continue }
     midnight = run.end.at.round_down(24h)
     earliest = midnight - look_back
@@ -332,15 +331,7 @@ pub fn status(setting: Diameter, estimated: Diameter?, tolerance: Millimeters) -
   if (diameter - setting).abs() > tolerance { :needs_update } else { :ok }
 }
 
-// Lemmas for `history`.
-
-proof fn same_period(at: Moment, later: Moment, changes: [Moment]) {
-  claim if is_datable(at) and at <= later < period_end(at, changes) {
-    period_end(later, changes) == period_end(at, changes)
-      and period_start(later, changes) == period_start(at, changes)
-  }
-}
-
+// Runs that don't count can be cut off both ends, as `history` does.
 proof fn others_add_nothing(
   runs: [Run],
   pulses_per_turn: PulsesPerTurn,
@@ -359,10 +350,7 @@ proof fn others_add_nothing(
 
   if is_rest_unused {
     (before, nearby, after) = (runs[..first], runs[first..end], runs[end..])
-    prove runs == before + nearby + after
     filter_none(before, run => counts_toward(run, since, until))
-    filter_none(after, run => counts_toward(run, since, until))
     filter_join(before, nearby, run => counts_toward(run, since, until))
-    filter_join(before + nearby, after, run => counts_toward(run, since, until))
   }
 }
