@@ -22,7 +22,7 @@
 - A passage may name a beacon or a wheel that the depot hasn't posted yet. It counts once that's posted, and until then such a beacon is passed over like a missed one.
 - A gap in a trip's numbers is a report that hasn't arrived. The run over it has no mode, so it's neither coasting nor a slide.
 - There's no run between two trips or two tracks, or where the count didn't rise. A beacon is on one track at a time.
-- A run belongs to the day on which it ends. One that's under way at a wheel change, or ends at it, counts for neither wheel.
+- A run belongs to the day on which it ends. One that's under way at a wheel change, or ends at it, counts for neither wheel. One that began more than two days before that day isn't listed.
 - Diameters are from 200 to 2,000 mm. A coasting run that implies another isn't counted.
 - An error of over 50 m and over half of the run's length says nothing about the track, and is left out of `/track`.
 - A wheel's current estimate is its newest in the 31 days up to its train's latest passage. Its status is `unknown` if there's none, or if the wheel has been changed since.

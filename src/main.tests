@@ -257,6 +257,22 @@ test "a run over midnight belongs to the day on which it ends" {
   })
 }
 
+test "there's no run between two trips, or from more than two days before its own" {
+  with_server(() => {
+    _ = put_wheel(depot(), "t1", "840")
+    _ = place(depot(), new_year, [("A", "0"), ("B", "150")])
+    end = passage(2, "B", 11_000)
+    (start, run_count) = each<(Posted, Int)>(
+      (Posted { ..passage(1, "A", 0), trip: "another" }, 0),
+      (Posted { ..passage(1, "A", 0), at: moment("2027-02-18T00:00:00Z") }, 1),
+      (Posted { ..passage(1, "A", 0), at: moment("2027-02-17T23:59:59Z") }, 0),
+    )
+
+    expect report(caller("t1"), [start, end]).status() == 200
+    expect runs_on("2027-02-20").int_at("runs.size") == run_count
+  })
+}
+
 // Eight beacons, B0 to B7, 400 m apart.
 fn place_line(since: Str = new_year) {
   names = List.filled_by(8, i => ("B{i}", "{i * 400}"))
@@ -453,6 +469,17 @@ test "a stretch where trains slide is reported, and isn't taken for wear or a mo
   })
 }
 
+test "the track report covers the last 7 days unless asked, and 31 at most" {
+  with_server(() => {
+    place_line()
+    _ = put_wheel(depot(), "t1", "840")
+    ride("t1", "2027-02-22T23:57:00Z", 840.0, true_line)
+    expect track().int_at("runs_examined") == 5
+    expect track("?from=2027-01-30").int_at("runs_examined") == 7
+    expect track("?from=2027-01-29").text_at("error") == "bad_period"
+  })
+}
+
 test "no sequence of requests breaks a rule or gets a 500" (seed: request_search.Seed) {
   request_search.run(with_server, seed, _ => {
     place_line()
@@ -641,6 +668,18 @@ test "the two sides of a misplaced beacon aren't wrong lengths" {
     expect red_findings("misplaced_beacons.0.beacon") == `"G"`
     expect red_findings("misplaced_beacons.0.shift_m") == "2.000"
     expect red_findings("wrong_lengths") == "[]" and red_findings("slippery_stretches") == "[]"
+  })
+}
+
+test "misplaced beacons are in order of position, whichever was crossed last" {
+  with_server(() => {
+    var line = RedLine([("C", 2000), ("F", -1000)])
+    route = each("ABCDEFGH", "HGFEDCBA")
+    for train in red_trains { line.trip(train, route) }
+
+    expect red_findings("misplaced_beacons.size") == "2"
+    expect red_findings("misplaced_beacons.0.beacon") == `"C"`
+    expect red_findings("misplaced_beacons.1.shift_m") == "-1.000"
   })
 }
 

@@ -50,6 +50,13 @@ test "a stretch is slippery once two trains have lost their grip on it, in eithe
   expect found([[slide], [leftover(100, 0, :driving, 1)]]) == ["B0-B100 1 1 3.000"]
 }
 
+test "the stretch with the most slides comes first, and then the one with the most spins" {
+  slide = leftover(800, 900, :braking, -3)
+  spin = leftover(400, 500, :driving, 3)
+  expect found_by_two([leftover(0, 100, :driving, 3), spin, spin, slide])
+    == ["B800-B900 2 0 3.000", "B400-B500 0 4 3.000", "B0-B100 0 2 3.000"]
+}
+
 test "an error that's small, or that poor grip couldn't cause, isn't a slide" {
   harmless = each(
     leftover(0, 100, :braking, -0.999),
