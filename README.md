@@ -64,16 +64,28 @@ Some faults can't be told apart this way. Where trains only ever brake on a stre
 ## What's proved, and what's tested
 
 Proved, for all inputs:
-- An estimate is the median over coasting runs that lie wholly in its period, and adding a run that wasn't coasting doesn't change it. A run only counts as coasting if every part of it was reported so. If most of the values are in a range, so is their median. Choosing the days' runs, and turning pulses into millimeters, are only tested.
-- No estimate's period has a wheel change inside it, and the estimate that's given as current is from after the last change.
-- A run over a missed beacon has exactly the length and the pulses of its two stretches added up. Splitting a day's passages into runs is only tested.
-- A beacon is only called misplaced if three different trains each have a crossing with opposite errors of at least 0.5 m, in the direction that's reported. Collecting each beacon's crossings is only tested, and so is finding a beacon that has really moved.
-- A length is only called wrong if neither of its beacons is called misplaced, and two different trains each have a run whose error is in the direction that's reported and can't come from poor grip. Collecting each stretch's runs, the size of the error and how many agree are only tested, and so is finding a length that's really wrong.
-- Of the slides or spins of a wrong length's sign, exactly those that go at least 1 m and 0.5% beyond it are counted. Picking out those runs, and matching a stretch with its wrong length, are only tested.
-- No route changes or removes a stored passage.
+- **Storing.** A batch is accepted exactly when none of it is more than five minutes ahead, or has the time and number of a stored or posted passage with other values. All of it is then stored, and nothing else is. No route changes or removes a stored passage.
+- **Order of arrival.** Passages that were all accepted get no conflict in another order, and leave the same rows however they're batched and repeated. The same rows give a wheel the same readings, each once, and those are what its runs are made from.
+- **Runs.** There's one from each placed beacon to the next that a wheel counted its way to within a trip and a track, and there are no others. They don't overlap. A beacon's place is its latest placement at the time. A run over a missed beacon has exactly the length and the pulses of its two stretches added up, and only counts as coasting if every part was reported so.
+- **Estimates.** Each day, or side of a wheel change, in which a run ended has one estimate if its period has five coasting runs, and there are no others. It's the median over all the coasting runs that lie wholly in that period and imply a possible diameter, so other runs don't change it. If most of the values are in a range, so is their median. Pulses and millimeters are converted to the nearest step, with pi as 355/113.
+- **Wheel changes.** No estimate's period has one inside it, a run is only judged by an estimate whose period holds all of it, and the estimate that's given as current is from after the last change.
+- **Wear isn't a slide.** A run that shows its wheel's estimated size to within 0.9 mm has too small an error to be a slide or a spin.
+- **Misplaced beacons, wrong lengths and slippery stretches** are found exactly when "How it decides" says, less the exceptions in NOTES.md, from the runs of every registered wheel. Their sizes, counts and trains are as it says too. In particular:
+  - A misplaced beacon takes three trains with opposite errors of at least 0.5 m, in the direction that's reported. If most of the crossings that count, from three trains, show one shift of 0.5 m or more to within 0.3 m, that shift is reported.
+  - A wrong length takes two trains with an error that poor grip can't cause, and is never beside a misplaced beacon. If most of the runs that count have one error of 0.5 m or more to within 0.3 m, and two trains coasted in those, that error is reported, unless a misplaced beacon or a shorter stretch is blamed.
+  - A slippery stretch takes two trains. Its own wrong length is taken off, so of the slides or spins of that sign, exactly those that go at least 1 m and 0.5% beyond it are counted.
+- **Reports.** The records that `/track`, `/wheels` and `/runs` reply with hold just those findings, each wheel's current estimate and status, and the day's runs with their errors and missed beacons.
+
+Where the proofs stop:
+- They take the store's word for its rows. That a walk over a train's passages misses none in its period is only tested, since the prover can't see where it starts and ends. That it gives none from outside is checked on every row.
+- They begin after a handler has read its request and end before the reply is written as JSON. So passing on a batch, a wheel, the survey or a period, and the default periods, are only tested.
+- Of `/diameters` it's proved that no estimate spans a change. Joining its months into one list is only tested.
+- The order of findings, trains and missed beacons is only tested, and so is taking halfway between two middle values as the median.
+- They're about calls that return, and days within 15,000 years of 1970. That no request gets a 500 is only tested.
+- They show that the rules are followed, and not that the thresholds suit a real metro.
 
 Checked on every write: a train reports only for itself, and only the depot changes beacons and wheels.
 
-Only tested: all else about slippery stretches, the wheels' statuses, who may read, reading rows and writing replies, and that passages survive crashes, retries and races. test/fleet.py runs the built server against a simulated noisy fleet, and expects it to find the planted faults and nothing else. It has seen no real trains.
+Only tested: who may call each route, the depot's routes, and that what's posted survives crashes, retries and races. test/fleet.py runs the built server against a simulated noisy fleet, and expects it to find the planted faults and nothing else. It has seen no real trains.
 
 slow/large_fleet.sh does the same with 100 trains and 6.7 million passages. On four cores that took 0.5 GB of disk and 0.1 GB of memory, and `/wheels` took 0.5 s, a week of `/track` 2 s and a month 8 s.
