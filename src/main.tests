@@ -701,6 +701,27 @@ test "wrong lengths are in order of position, and end when their beacon is place
   })
 }
 
+test "a beacon that's far out of place is called misplaced, and its stretch isn't slippery" {
+  with_server(() => {
+    var line = RedLine([])
+    _ = place(depot(), new_year, [("G", "1690")])
+    for train in red_trains { line.trip(train, "ABCDEFGH") }
+
+    expect red_findings("slippery_stretches") == "[]"
+    expect red_findings("misplaced_beacons.0.shift_m") == "110.000"
+  })
+}
+
+test "a moved beacon doesn't turn into slippery track when its neighbor is placed again" {
+  with_server(() => {
+    var line = RedLine([("G", 3000)])
+    for train in red_trains { line.trip(train, "ABCDEFGH") }
+
+    _ = place(depot(), "2027-02-20T23:00:00Z", [("F", "1500")])
+    expect red_findings("slippery_stretches") == "[]"
+  })
+}
+
 type ShiftMm = Int where -3000 <= it <= 3000
 type InnerBeacon = Int where 1 <= it <= 6
 
