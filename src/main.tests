@@ -742,6 +742,33 @@ test "wherever the beacons are, rails with good grip aren't called slippery" (
   })
 }
 
+type FarShiftMm = Int where -299_999 <= it <= 299_999
+
+// The trains go just one way, so a stretch's errors alone can't tell it from slippery track.
+test "a beacon is found anywhere between its neighbors, and never passes for slippery track" (
+  moved: InnerBeacon,
+  shift_mm: FarShiftMm,
+  is_placed_again: [Bool; 8],
+) {
+  with_server(() => {
+    var line = RedLine([(red_beacons[moved], Int(shift_mm))])
+    route = each("ABCDEFGH", "HGFEDCBA")
+    for train in red_trains { line.trip(train, route) }
+
+    expect red_findings("slippery_stretches") == "[]"
+    if shift_mm.abs() >= 500 {
+      expect red_findings("misplaced_beacons.size") == "1"
+      expect red_findings("misplaced_beacons.0.shift_m") == "{Meters.units(shift_mm)}"
+    }
+
+    for i, beacon in red_beacons {
+      if not is_placed_again[i] { continue }
+      expect place(depot(), "2027-02-20T23:00:00Z", [(beacon, "{i * 300}")]).status() == 204
+      expect red_findings("slippery_stretches") == "[]"
+    }
+  })
+}
+
 // A slide counts from 1.5 m on a stretch of 300 m.
 type ShortfallMm = Int where 500 <= it <= 40_000
 type SlideMm = Int where 1500 <= it <= 40_000
