@@ -24,11 +24,11 @@
 - There's no run between two trips or two tracks, or where the count didn't rise. A beacon is on one track at a time.
 - A run belongs to the day on which it ends. One that's under way at a wheel change, or ends at it, counts for neither wheel. One that began more than two days before that day isn't listed.
 - Diameters are from 200 to 2,000 mm. A coasting run that implies another isn't counted.
-- An error of over 50 m and over half of the run's length says nothing about the track, and is left out of `/track`.
+- An error of over 50 m and over half of the run's length says nothing about the track, and is left out of `/track`, unless the next or the previous run makes up for it.
 - A wheel's current estimate is its newest in the 31 days up to its train's latest passage. Its status is `unknown` if there's none, or if the wheel has been changed since.
 - A wheel change leaves the setting as it was, since the train's computer still has the old one.
 - A new `pulses_per_turn` is a correction, and applies to all of the wheel's past. A sensor with another resolution needs a new wheel name.
 - Posting a beacon with the same `since` corrects that placement. With a later one, the runs beside it before then are left out of any `/track` whose period reaches that time.
-- An error that the next or the previous run makes up for isn't a slide or a spin, even if the beacon between them isn't called misplaced. That's judged before a shift or a wrong length is taken off.
+- An error that the next or the previous run makes up for isn't a slide or a spin, even if the beacon between them isn't called misplaced. That's judged among the period's runs, before any is left out and before a shift or a wrong length is taken off.
 - A stretch over a missed beacon is neither slippery nor a wrong length if a shorter one inside it has a wrong length. Wrong lengths are in order of track, and then of position.
 - A slippery stretch over a missed beacon isn't listed if a shorter one inside it is. The counts are of wheels' runs, so a train with two measured wheels adds two.

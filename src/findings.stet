@@ -15,7 +15,7 @@ import ./wrong_lengths { LengthEvidence, WrongLength }
 pub data Examined { train: Name, errors: List<Leftover>, measured: ProofOnly<Measured> }
 
 spec fn Examined.suspects(self, stretch: Stretch, train: Name) -> [Meters] {
-  if @train == train { slippery.suspects_in(@train, @errors, stretch, @errors.size) } else { [] }
+  if @train == train { slippery.suspects_in(@errors, stretch) } else { [] }
 }
 
 // It has the errors of the wheel's runs in those days, but for any beside a beacon that has been

@@ -1,10 +1,13 @@
 // The errors that are left once a wheel's real size is allowed for.
+import ./misplaced
 import ./runs { Mode, Run }
 import ./units { Meters, PulsesPerTurn }
 import ./wear { are_oldest_first, Estimate }
 
 // `error` is how much further the wheel rolled than the survey says that the train went.
-pub data Leftover { run: Run, error: Meters }
+// `is_made_up` says that the run before or after has the opposite error. That points to the beacon
+// between them, even if it can't be called misplaced, or the other run is later left out.
+pub data Leftover { run: Run, error: Meters, is_made_up: Bool = false }
 
 pub spec fn error_by(run: Run, estimates: [Estimate], pulses_per_turn: PulsesPerTurn) -> Meters? {
   estimate = estimates[try estimates.find_where(other => run.end.at < other.until)]
@@ -31,19 +34,36 @@ pub fn error_of(run: Run, estimates: [Estimate], pulses_per_turn: PulsesPerTurn)
   wear.rolled(run.pulses, estimate.diameter, pulses_per_turn) - run.length()
 }
 
-// Each run that has an error, unless that's over 50 m and over half of its length.
+spec fn errors_in(
+  runs: [Run],
+  estimates: [Estimate],
+  pulses_per_turn: PulsesPerTurn,
+) -> [Leftover] {
+  runs.filter_map(run => some(Leftover {
+    run,
+    error: try error_by(run, estimates, pulses_per_turn),
+  }))
+}
+
+// Whether the errors at `i` and `i + 1` show the beacon between them to have moved.
+spec fn cancel_at(all: [Leftover], i: Int) -> Bool {
+  0 <= i < all.size - 1 and misplaced.point_to_beacon(all[i], all[i + 1])
+}
+
+spec fn with_made_up_marked(all: [Leftover]) -> [Leftover] {
+  range_list(0, all.size)
+    .map(i => Leftover { ..all[i], is_made_up: cancel_at(all, i - 1) or cancel_at(all, i) })
+}
+
+// Each run that has an error, unless that's over 50 m and over half of its length, and isn't made
+// up for.
 pub spec fn leftovers_of(
   runs: [Run],
   estimates: [Estimate],
   pulses_per_turn: PulsesPerTurn,
 ) -> [Leftover] {
-  runs.filter_map(run => {
-    error = try error_by(run, estimates, pulses_per_turn)
-    if error.abs() > 50 and error.abs() * 2 > run.length() {
-      none
-    } else {
-      some(Leftover { run, error })
-    }
+  with_made_up_marked(errors_in(runs, estimates, pulses_per_turn)).filter(one => {
+    one.is_made_up or not (one.error.abs() > 50 and one.error.abs() * 2 > one.run.length())
   })
 }
 
@@ -55,14 +75,33 @@ pub fn examine(
 ) -> List<Leftover> {
   claim if are_oldest_first(estimates) { result == leftovers_of(runs, estimates, pulses_per_turn) }
 
-  runs.filter_map(run => {
-    error = try error_of(run, estimates, pulses_per_turn)
-    if is_credible(error, run.length()) { some(Leftover { run, error }) } else { none }
+  var found = runs.filter_map(run => {
+    some(Leftover { run, error: try error_of(run, estimates, pulses_per_turn) })
   })
+
+  prove if are_oldest_first(estimates) { found == errors_in(runs, estimates, pulses_per_turn) }
+  mark_made_up(edit found)
+  found.retain(one => one.is_made_up or is_credible(one.error, one.run.length()))
+  found
 }
 
-// A larger error means a faulty sensor, or that the train went another way, as when it passes from
-// a circle line's last beacon to its first.
+// This has to see all of a wheel's errors, before any is left out.
+pub fn mark_made_up(edit all: List<Leftover>) {
+  claim all == with_made_up_marked(old all)
+
+  for i in 0..all.size {
+    invariant all.size == (old all).size
+    invariant every j in 0..all.size {
+      all[j] == if j < i { with_made_up_marked(old all)[j] } else { (old all)[j] }
+    }
+
+    all[i].is_made_up = (i > 0 and misplaced.cancel(all[i - 1], all[i]))
+      or (i + 1 < all.size and misplaced.cancel(all[i], all[i + 1]))
+  }
+}
+
+// A larger error that no beacon explains means a faulty sensor, or that the train went another way,
+// as when it passes from a circle line's last beacon to its first.
 fn is_credible(error: Meters, length: Meters) -> Bool {
   error.abs() <= 50 or error.abs() * 2 <= length
 }

@@ -744,7 +744,8 @@ test "wherever the beacons are, rails with good grip aren't called slippery" (
 
 type FarShiftMm = Int where -299_999 <= it <= 299_999
 
-// The trains go just one way, so a stretch's errors alone can't tell it from slippery track.
+// The trains go just one way, so a stretch's errors alone can't tell it from slippery track. Each
+// goes twice, since an estimate takes five coasting runs that imply a possible diameter.
 test "a beacon is found anywhere between its neighbors, and never passes for slippery track" (
   moved: InnerBeacon,
   shift_mm: FarShiftMm,
@@ -753,7 +754,7 @@ test "a beacon is found anywhere between its neighbors, and never passes for sli
   with_server(() => {
     var line = RedLine([(red_beacons[moved], Int(shift_mm))])
     route = each("ABCDEFGH", "HGFEDCBA")
-    for train in red_trains { line.trip(train, route) }
+    for train in red_trains + red_trains { line.trip(train, route) }
 
     expect red_findings("slippery_stretches") == "[]"
     if shift_mm.abs() >= 500 {

@@ -32,8 +32,7 @@ pub fn crossing(train: Name, first: Leftover, second: Leftover) -> Crossing? {
       and found.suits_poor_grip == (first.suits_poor_grip() and second.suits_poor_grip())
   }
 
-  if first.run.end != second.run.start { return none }
-  if first.run.is_upward() != second.run.is_upward() { return none }
+  if not goes_on(first, second) { return none }
   Crossing {
     train,
     below: if first.run.is_upward() { first.error } else { second.error },
@@ -42,22 +41,45 @@ pub fn crossing(train: Name, first: Leftover, second: Leftover) -> Crossing? {
   }
 }
 
+fn goes_on(first: Leftover, second: Leftover) -> Bool {
+  first.run.end == second.run.start and first.run.is_upward() == second.run.is_upward()
+}
+
 // The two errors are opposite, at least 0.5 m, and the same size to within 0.3 m and a tenth.
-pub spec fn Crossing.cancels(self) -> Bool {
-  smaller = min(@below.units.abs(), @above.units.abs())
-  smaller >= 500 and ((@below.units + @above.units).abs() - 300) * 10 <= smaller
+spec fn add_up_to_nothing(a: Meters, b: Meters) -> Bool {
+  smaller = min(a.units.abs(), b.units.abs())
+  smaller >= 500 and ((a.units + b.units).abs() - 300) * 10 <= smaller
+}
+
+fn are_opposite(a: Meters, b: Meters) -> Bool {
+  claim result == add_up_to_nothing(a, b)
+
+  a.abs() >= min_shift and b.abs() >= min_shift and are_alike(a, -b)
+}
+
+// The runs are on the two sides of one beacon, and each makes up for the other's error.
+pub spec fn point_to_beacon(first: Leftover, second: Leftover) -> Bool {
+  (from, beacon, to) = (first.run.start.position, first.run.end.position, second.run.end.position)
+  first.run.end == second.run.start
+    and (from < beacon < to or to < beacon < from)
+    and add_up_to_nothing(first.error, second.error)
+}
+
+pub fn cancel(first: Leftover, second: Leftover) -> Bool {
+  claim result == point_to_beacon(first, second)
+
+  are_opposite(first.error, second.error) and goes_on(first, second)
 }
 
 // Returns how far up the track the beacon seemed to have moved, if its two errors cancel.
 pub fn Crossing.shift(self) -> Meters? {
   claim if result is some(shift) { shift.abs() >= 0.5 and has_opposite_errors(self, shift) }
-  claim (result is not none) == @cancels()
+  claim (result is not none) == add_up_to_nothing(@below, @above)
 
   // It's halfway between what the two sides show.
   claim if result is some(shift) { (shift * 2 - (@below - @above)).abs() <= 0.001 }
 
-  if @below.abs() < min_shift or @above.abs() < min_shift { return none }
-  if not are_alike(@below, -@above) { return none }
+  if not are_opposite(@below, @above) { return none }
   (@below - @above).div(2, :half_even)
 }
 

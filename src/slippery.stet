@@ -70,32 +70,20 @@ pub spec fn count_runs(errors: [Leftover], stretch: Stretch, mode: Mode) -> Int 
 
 // The wheel rolled at least 1 m and 0.5% too little under braking, or too much under power, and
 // neither the run before nor the one after made up for that.
-spec fn is_suspect(train: Name, errors: [Leftover], i: Int) -> Bool {
-  one = errors.get(i) else return false
+spec fn is_suspect(one: Leftover) -> Bool {
   loss = match one.run.mode {
     some(:braking) => -one.error.units
     some(:driving) => one.error.units
     else => 0
   }
 
-  loss >= 1000
-    and loss * 200 >= one.run.length().units
-    and not cancel(train, errors, i - 1)
-    and not cancel(train, errors, i)
+  loss >= 1000 and loss * 200 >= one.run.length().units and not one.is_made_up
 }
 
-// Whether the errors at `i` and `i + 1` show the beacon between them to have moved.
-spec fn cancel(train: Name, errors: [Leftover], i: Int) -> Bool {
-  0 <= i < errors.size - 1
-    and misplaced.crossing(train, errors[i], errors[i + 1]) is some(found)
-    and found.cancels()
-}
-
-// The suspects on a stretch among a wheel's first `count` errors.
-pub spec fn suspects_in(train: Name, errors: [Leftover], stretch: Stretch, count: Int) -> [Meters] {
-  last = errors.get(count - 1) else return []
-  earlier = suspects_in(train, errors, stretch, count - 1)
-  if Stretch.of(last.run) == stretch and is_suspect(train, errors, count - 1) {
+pub spec fn suspects_in(errors: [Leftover], stretch: Stretch) -> [Meters] {
+  last = errors.last() else return []
+  earlier = suspects_in(errors[..errors.size - 1], stretch)
+  if Stretch.of(last.run) == stretch and is_suspect(last) {
     earlier + [last.error]
   } else {
     earlier
@@ -115,7 +103,7 @@ pub fn GripEvidence.add_wheel(edit self, train: Name, errors: [Leftover]) {
     every name: Name {
       @suspects(stretch, name)
         == (old self).suspects(stretch, name)
-          + if name == train { suspects_in(train, errors, stretch, errors.size) } else { [] }
+          + if name == train { suspects_in(errors, stretch) } else { [] }
     }
   }
 
@@ -131,7 +119,7 @@ pub fn GripEvidence.add_wheel(edit self, train: Name, errors: [Leftover]) {
       every name: Name {
         @suspects(stretch, name)
           == (old self).suspects(stretch, name)
-            + if name == train { suspects_in(train, errors, stretch, i) } else { [] }
+            + if name == train { suspects_in(errors[..i], stretch) } else { [] }
       }
     }
 
@@ -145,20 +133,10 @@ pub fn GripEvidence.add_wheel(edit self, train: Name, errors: [Leftover]) {
 
     if leftover.suits_poor_grip()
         and is_loss_of_grip(leftover.error.abs(), leftover.run.length())
-        and not is_made_up(train, errors, i) {
+        and not leftover.is_made_up {
       tally.suspects.get_or_insert(train, []).push(leftover.error)
     }
   }
-}
-
-// An error that the run before or after makes up for points to the beacon between them, even if
-// that can't be called misplaced yet.
-fn is_made_up(train: Name, errors: [Leftover], i: Int) -> Bool {
-  claim result == (cancel(train, errors, i - 1) or cancel(train, errors, i))
-
-  (i > 0 and misplaced.crossing(train, errors[i - 1], errors[i])?.shift() is not none)
-    or (i + 1 < errors.size
-      and misplaced.crossing(train, errors[i], errors[i + 1])?.shift() is not none)
 }
 
 pub data SlipperyStretch {

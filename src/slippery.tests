@@ -18,7 +18,11 @@ fn found(
   lengths: [Leftover] = [],
 ) -> List<Text> {
   var evidence = GripEvidence.new(), moved = Map<Name, Misplacement>()
-  for i, errors in by_train { evidence.add_wheel("t{i}", errors) }
+  for i, errors in by_train {
+    var marked = copy errors
+    leftovers.mark_made_up(edit marked)
+    evidence.add_wheel("t{i}", marked)
+  }
 
   for (beacon, shift) in shifts {
     moved[beacon] = Misplacement {
