@@ -722,6 +722,50 @@ test "a moved beacon doesn't turn into slippery track when its neighbor is place
   })
 }
 
+// What a train does on a stretch, and how far its wheel then slides or spins.
+type SlipMm = Int where 0 <= it <= 20_000
+type Leg = coasting | braking(SlipMm) | driving(SlipMm)
+
+// Posts a trip up the red line, which has a leg for each stretch. The train doesn't read `missed`.
+fn RedLine.trip_by_legs(edit self, train: Str, legs: [Leg], missed: [Text] = []) {
+  var passages = List<Posted>(), slipped = 0, mode = "coasting"
+  for i, sound in @next_trip("ABCDEFGH") {
+    match if i == 0 { :coasting } else { legs[i - 1] } {
+      :coasting => {}
+      :braking(slide) => {
+        slipped -= slide
+        mode = "braking"
+      }
+      :driving(spin) => {
+        slipped += spin
+        if mode != "braking" { mode = "driving" }
+      }
+    }
+
+    if missed.has(sound.beacon) { continue }
+    pulses: Map<Text, Int> = Map.of_pairs([("w", sound.pulses["w"] + slipped)])
+    passages.push(Posted { ..sound, number: passages.size, mode, pulses })
+    mode = "coasting"
+  }
+
+  expect report(caller(train), passages).status() == 200
+}
+
+test "trains that spin away from a station whose beacon they missed don't make a length wrong" {
+  with_server(() => {
+    var line = RedLine([])
+    legs = List.filled(5, Leg.coasting) + [:braking(0), :driving(3000)]
+    for train in ["t1", "t2"] {
+      line.trip_by_legs(train, legs)
+      line.trip_by_legs(train, legs, missed: ["G"])
+    }
+
+    expect red_findings("wrong_lengths") == "[]"
+    expect red_findings("slippery_stretches.size") == "1"
+    expect red_findings("slippery_stretches.0.from") == `"G"`
+  })
+}
+
 type ShiftMm = Int where -3000 <= it <= 3000
 type InnerBeacon = Int where 1 <= it <= 6
 
