@@ -786,6 +786,26 @@ test "wherever the beacons are, rails with good grip aren't called slippery" (
   })
 }
 
+// The trains all slide and spin alike, which is when that looks most like a mistake in the survey.
+test "however trains lose their grip and miss beacons, a sound survey has no wrong length" (
+  legs: [Leg; 7],
+  is_missed: [Bool; 8],
+) {
+  with_server(() => {
+    var line = RedLine([])
+    missed = red_beacons.filter(beacon => is_missed[Int(beacon[0] - 'A')])
+    for train in red_trains {
+      line.trip_by_legs(train, List.filled(7, Leg.coasting))  // This gives it an estimate.
+      for _ in 0..2 {
+        line.trip_by_legs(train, legs)
+        line.trip_by_legs(train, legs, missed)
+      }
+    }
+
+    expect red_findings("wrong_lengths") == "[]"
+  })
+}
+
 type FarShiftMm = Int where -299_999 <= it <= 299_999
 
 // The trains go just one way, so a stretch's errors alone can't tell it from slippery track. Each
