@@ -56,7 +56,7 @@ A train starts a new `trip` when it reverses or resets its counters. `number` go
 - **A run** is what one wheel counted between two beacons of a track. Its *error* is how far the wheel rolled, at its estimated size, less the surveyed length.
 - **A diameter** is estimated for each day, as the median over the coasting runs of that day and the two before, since the last wheel change. It takes five runs. A setting needs updating when it's more than 2 mm off.
 - **A beacon is misplaced** when its two sides have opposite errors of at least 0.5 m that cancel, to within 0.3 m and a tenth. Of each wheel's last five crossings, most have to show the same shift, and those have to come from at least three trains. A positive `shift_m` is toward higher positions. `may_be_poor_grip` says that a slide on one side and a spin on the other would look the same.
-- **A stretch has a wrong length** when the median error of each wheel's last five runs over it, taken together, is at least 0.5 m either way. Those are the runs with a mode, in either direction. More than half have to agree with the median, to within 0.3 m and a tenth, and at least two trains need an agreeing run that poor grip can't explain: coasting, too far under braking, or too little under power. Neither of its beacons may be called misplaced. A positive `error_m` is longer than surveyed, and `trains` has all that agree. Look for a moved beacon at the end of a track, two moved neighbors or a mistake in the survey.
+- **A stretch has a wrong length** when the median error of each wheel's last five runs over it, taken together, is at least 0.5 m either way. Those are the runs with a mode, in either direction. More than half have to agree with the median, to within 0.3 m and a tenth, and at least two trains need an agreeing run that poor grip can't explain: coasting, too far under braking, or too little under power. Too far under braking doesn't count over a missed beacon if trains going that way drive on a part of the stretch, where they could have spun. Neither of its beacons may be called misplaced. A positive `error_m` is longer than surveyed, and `trains` has all that agree. Look for a moved beacon at the end of a track, two moved neighbors or a mistake in the survey.
 - **A stretch is slippery** when at least two trains slid on it (too little under braking) or spun (too much under power), by at least 1 m and 0.5%. What a beacon explains isn't counted, and a wrong length is first taken off the slides or spins of its own sign.
 
 Some faults can't be told apart this way. Where trains only ever brake on a stretch, one that's too short looks like a slide, and where they only drive, one that's too long looks like a spin. Such a stretch is called slippery, so check the survey too if nearly every run on it slides or spins by the same amount. A wrong length hides that much of a slide or a spin of the other sign. A sound beacon between two that moved alike is called misplaced. And if half of a wheel's coasting is on one wrongly surveyed stretch, its estimate is wrong.

@@ -15,7 +15,15 @@ const min_error: Meters = 0.5
 const runs_per_wheel = 5
 
 // One wheel's run over a stretch, in either direction.
-pub data Sample { train: Name, mode: Mode, error: Meters }
+pub data Sample { train: Name, mode: Mode, error: Meters, is_upward: Bool }
+
+// The directions in which trains have been seen to drive on a part of a stretch. A run that's
+// `braking` over all of it, because a beacon was missed, may then have spun on that part.
+pub data DrivenParts { upward: Bool = false, downward: Bool = false }
+
+fn DrivenParts.may_explain(self, one: Sample) -> Bool {
+  one.mode == :braking and one.error > 0 and if one.is_upward { @upward } else { @downward }
+}
 
 pub data WrongLength {
   error: Meters,       // It's positive if the stretch is longer than surveyed.
@@ -24,20 +32,21 @@ pub data WrongLength {
 
 // Two different trains each had an error that poor grip can't cause, in the direction that's
 // reported.
-pub spec fn is_shown_by_two(found: WrongLength, samples: [Sample]) -> Bool {
+pub spec fn is_shown_by_two(found: WrongLength, samples: [Sample], driven: DrivenParts) -> Bool {
   any first in samples {
     any second in samples {
       first.train != second.train
-        and rules_out_poor_grip(first, found.error)
-        and rules_out_poor_grip(second, found.error)
+        and rules_out_poor_grip(first, found.error, driven)
+        and rules_out_poor_grip(second, found.error, driven)
     }
   }
 }
 
 // Only a driven wheel can spin, and only a braked one can slide.
-spec fn rules_out_poor_grip(one: Sample, error: Meters) -> Bool {
+spec fn rules_out_poor_grip(one: Sample, error: Meters, driven: DrivenParts) -> Bool {
   if error > 0 {
-    one.error > 0 and one.mode != :driving
+    is_partly_driven = if one.is_upward { driven.upward } else { driven.downward }
+    one.error > 0 and (one.mode == :coasting or (one.mode == :braking and not is_partly_driven))
   } else {
     one.error < 0 and one.mode != :braking
   }
@@ -49,13 +58,13 @@ spec fn agreeing_with(error: Meters, samples: [Sample]) -> [Sample] {
 
 // The median error is 0.5 m or more, most samples agree with it, and two trains have an agreeing
 // one that poor grip can't cause.
-spec fn are_convincing(samples: [Sample]) -> Bool {
+spec fn are_convincing(samples: [Sample], driven: DrivenParts) -> Bool {
   middle = median(samples.map(one => one.error.units)) else return false
   error = Meters.units(middle)
   agreeing = agreeing_with(error, samples)
   error.abs() >= 0.5
     and agreeing.size * 2 > samples.size
-    and is_shown_by_two(WrongLength { error, trains: [] }, agreeing)
+    and is_shown_by_two(WrongLength { error, trains: [] }, agreeing, driven)
 }
 
 // It has the median error, and just the trains that agree with that.
@@ -70,9 +79,9 @@ spec fn sums_up(found: WrongLength, samples: [Sample]) -> Bool {
 
 // Judges one stretch. Trains can also slide or spin alike, so some of the runs that agree have to
 // be ones that poor grip can't explain.
-fn judge(samples: [Sample]) -> WrongLength? {
-  claim if result is some(found) { is_shown_by_two(found, samples) }
-  claim (result is not none) == are_convincing(samples)
+fn judge(samples: [Sample], driven: DrivenParts = DrivenParts {}) -> WrongLength? {
+  claim if result is some(found) { is_shown_by_two(found, samples, driven) }
+  claim (result is not none) == are_convincing(samples, driven)
   claim if result is some(found) { sums_up(found, samples) }
 
   error = Meters.units(try median(samples.map(one => one.error.units)))
@@ -80,11 +89,14 @@ fn judge(samples: [Sample]) -> WrongLength? {
   agreeing = samples.filter(one => misplaced.are_alike(one.error, error))
   if agreeing.size * 2 <= samples.size { return none }
 
-  telling = agreeing.filter(one => not leftovers.suits_poor_grip(one.mode, one.error))
+  telling = agreeing.filter(one => {
+    not leftovers.suits_poor_grip(one.mode, one.error) and not driven.may_explain(one)
+  })
+
   witnesses = trains_of(telling)
-  prove every one in agreeing { rules_out_poor_grip(one, error) == telling.has(one) }
+  prove every one in agreeing { rules_out_poor_grip(one, error, driven) == telling.has(one) }
   if witnesses.size < min_trains { return none }
-  prove every one in telling { samples.has(one) and rules_out_poor_grip(one, error) }
+  prove every one in telling { samples.has(one) and rules_out_poor_grip(one, error, driven) }
   prove witnesses[0] != witnesses[1]
   WrongLength { error, trains: trains_of(agreeing).sorted() }
 }
@@ -108,14 +120,20 @@ fn trains_of(samples: [Sample]) -> List<Name> {
 
 // **A wrong length is found.** If most samples have the same error of 0.5 m or more to within 0.3
 // m, and two trains coasted in those, that error is reported, whatever the other samples show.
-pub proof fn wrong_length_is_found(samples: List<Sample>, low: Meters, a: Sample, b: Sample) {
+pub proof fn wrong_length_is_found(
+  samples: List<Sample>,
+  driven: DrivenParts,
+  low: Meters,
+  a: Sample,
+  b: Sample,
+) {
   spec showing = samples.filter(one => low <= one.error <= low + 0.3)
 
   require 0.5 <= low <= 1_000_000 or -1_000_000 <= low <= -0.8
   require showing.size * 2 > samples.size and showing.has(a) and showing.has(b)
   require a.train != b.train and a.mode == :coasting and b.mode == :coasting
 
-  claim judge(samples) is some(found) and low <= found.error <= low + 0.3
+  claim judge(samples, driven) is some(found) and low <= found.error <= low + 0.3
 
   errors = samples.map(one => one.error.units)
   prove errors.count(units => low.units <= units <= low.units + 300) == showing.size
@@ -125,7 +143,7 @@ pub proof fn wrong_length_is_found(samples: List<Sample>, low: Meters, a: Sample
     prove every one in showing { misplaced.are_alike(one.error, Meters.units(middle)) }
     prove agreeing.size >= showing.size
     prove agreeing.has(a) and agreeing.has(b)
-    prove are_convincing(samples)
+    prove are_convincing(samples, driven)
   }
 }
 
@@ -134,7 +152,7 @@ pub spec fn latest_samples(train: Name, errors: [Leftover], stretch: Stretch) ->
   first = errors.first() else return []
   later = latest_samples(train, errors[1..], stretch)
   if later.size < 5 and Stretch.of(first.run) == stretch and first.run.mode is some(mode) {
-    later + [Sample { train, mode, error: first.error }]
+    later + [Sample { train, mode, error: first.error, is_upward: first.run.is_upward() }]
   } else {
     later
   }
@@ -169,13 +187,41 @@ pub fn LengthEvidence.add_wheel(edit self, train: Name, errors: [Leftover]) {
     stretch = Stretch.of(leftover.run)
     edit count = counts.get_or_insert(stretch, 0)
     if count == runs_per_wheel { continue }
-    @samples.get_or_insert(stretch, []).push(Sample { train, mode, error: leftover.error })
+    sample = Sample { train, mode, error: leftover.error, is_upward: leftover.run.is_upward() }
+    @samples.get_or_insert(stretch, []).push(sample)
     count += 1
   }
 }
 
+spec fn LengthEvidence.has_driving_inside(self, outer: Stretch, is_upward: Bool) -> Bool {
+  any inner, samples in @samples {
+    outer.encloses(inner)
+      and any one in samples { one.mode == :driving and one.is_upward == is_upward }
+  }
+}
+
+spec fn LengthEvidence.driven_parts(self, outer: Stretch) -> DrivenParts {
+  DrivenParts {
+    upward: @has_driving_inside(outer, true),
+    downward: @has_driving_inside(outer, false),
+  }
+}
+
+fn LengthEvidence.driven_stretches(self, is_upward: Bool) -> List<Stretch> {
+  claim every outer: Stretch {
+    result.any(inner => outer.encloses(inner)) == @has_driving_inside(outer, is_upward)
+  }
+
+  @samples.filter_map((stretch, samples) => {
+    is_driven = samples.any(one => one.mode == :driving and one.is_upward == is_upward)
+    if is_driven { some(stretch) } else { none }
+  })
+}
+
 spec fn LengthEvidence.blames(self, stretch: Stretch, moved: Map<Name, Misplacement>) -> Bool {
-  not moved.has(stretch.low) and not moved.has(stretch.high) and are_convincing(@about(stretch))
+  not moved.has(stretch.low)
+    and not moved.has(stretch.high)
+    and are_convincing(@about(stretch), @driven_parts(stretch))
 }
 
 // `listed` has just the stretches that the evidence blames, less those with another inside.
@@ -196,14 +242,20 @@ pub fn LengthEvidence.wrong_lengths(
   moved: Map<Name, Misplacement>,
 ) -> Map<Stretch, WrongLength> {
   claim every stretch, _ in result { not moved.has(stretch.low) and not moved.has(stretch.high) }
-  claim every stretch, wrong in result { is_shown_by_two(wrong, @about(stretch)) }
+  claim every stretch, wrong in result {
+    is_shown_by_two(wrong, @about(stretch), @driven_parts(stretch))
+  }
+
   claim @leads_to(result, moved)
 
+  driven_upward = @driven_stretches(is_upward: true)
+  driven_downward = @driven_stretches(is_upward: false)
   var found = Map<Stretch, WrongLength>()
   for stretch, samples in @samples {
     invariant every listed, _ in found { not moved.has(listed.low) and not moved.has(listed.high) }
     invariant every listed, wrong in found {
-      is_shown_by_two(wrong, @about(listed)) and sums_up(wrong, @about(listed))
+      is_shown_by_two(wrong, @about(listed), @driven_parts(listed))
+        and sums_up(wrong, @about(listed))
     }
 
     invariant every other: Stretch {
@@ -211,7 +263,12 @@ pub fn LengthEvidence.wrong_lengths(
     }
 
     if moved.has(stretch.low) or moved.has(stretch.high) { continue }
-    if judge(samples) is some(wrong) { found[stretch] = wrong }
+    driven = DrivenParts {
+      upward: driven_upward.any(inner => stretch.encloses(inner)),
+      downward: driven_downward.any(inner => stretch.encloses(inner)),
+    }
+
+    if judge(samples, driven) is some(wrong) { found[stretch] = wrong }
   }
 
   // Runs over a missed beacon add nothing once the error is known to be on one side of it.

@@ -2,7 +2,7 @@ import ./runs { Mark, Run }
 import ./units { Position }
 
 fn seen_by(trains: [Name], error: Meters, mode: Mode = :coasting) -> List<Sample> {
-  trains.map(train => Sample { train, mode, error })
+  trains.map(train => Sample { train, mode, error, is_upward: true })
 }
 
 const two: List<Name> = ["t1", "t2"]
@@ -96,4 +96,23 @@ test "a stretch over a missed beacon is listed unless a shorter one inside it is
   elsewhere = leftover(100, 200, 3)
   on_blue = Leftover { ..elsewhere, run: Run { ..elsewhere.run, track: "blue" } }
   expect found_by_two([joined, on_blue]).size == 2
+}
+
+test "braking too far over a missed beacon counts unless trains going that way drive on a part" {
+  (start, end) = each<(Position, Position)>((0, 200), (200, 0))
+  joined = leftover(start, end, 3, :braking)
+  expect found_by_two([joined, leftover(100, end, 0, :driving)]).is_empty()
+
+  for other in [
+    leftover(end, 100, 0, :driving),
+    leftover(100, 300, 0, :driving),
+    leftover(100, end, 0),
+  ] {
+    expect found_by_two([joined, other]) == ["B0-B200 3.000"]
+  }
+
+  // Driving on a part explains no other error.
+  for telling in [leftover(start, end, 3), leftover(start, end, -3, :driving)] {
+    expect found_by_two([telling, leftover(100, end, 0, :driving)]).size == 1
+  }
 }
