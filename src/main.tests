@@ -273,6 +273,30 @@ test "there's no run between two trips, or from more than two days before its ow
   })
 }
 
+// Returns each of that day's runs as the names of its two beacons.
+fn stretches_run(day: Str) -> List<Text> {
+  reply = runs_on(day)
+  List.filled_by(reply.int_at("runs.size"), i => {
+    "{reply.text_at("runs.{i}.from")}-{reply.text_at("runs.{i}.to")}"
+  })
+}
+
+test "a train that starts a new trip at a beacon keeps its runs on both sides of it" {
+  with_server(() => {
+    _ = put_wheel(depot(), "t1", "840")
+    _ = place(depot(), new_year, [("A", "0"), ("B", "150"), ("C", "300")])
+    last = passage(2, "B", 11_000)
+    _ = report(caller("t1"), [
+      passage(1, "A", 0),
+      last,
+      Posted { ..passage(1, "B", 0), trip: "trip-2", at: last.at },
+      Posted { ..passage(2, "C", 11_000), trip: "trip-2", at: last.at + 1m },
+    ])
+
+    expect stretches_run("2027-02-20") == ["A-B", "B-C"]
+  })
+}
+
 // Eight beacons, B0 to B7, 400 m apart.
 fn place_line(since: Str = new_year) {
   names = List.filled_by(8, i => ("B{i}", "{i * 400}"))
