@@ -297,6 +297,39 @@ test "a train that starts a new trip at a beacon keeps its runs on both sides of
   })
 }
 
+// A trip has three stretches or more. A coarse clock may not tick on those at its ends, or before
+// the next trip begins.
+type FewStretches = Int where 0 <= it <= 2
+data TripShape { quick_at_start: FewStretches, quick_at_end: FewStretches, pauses_after: Bool }
+
+test "however trips share the clock's ticks, each stretch that was run is listed once, in order" (
+  trips: [TripShape; 4],
+  restarts_numbers: Bool,
+  reuses_names: Bool,
+) {
+  with_server(() => {
+    names = List.filled_by(30, i => ("B{i}", "{i * 100}"))
+    _ = place(depot(), new_year, names.map(((name, meters)) => (name[..], meters[..])))
+    _ = put_wheel(depot(), "t1", "840")
+
+    var passages = List<Posted>(), beacon = 0, at = moment("2027-02-20T08:00:00Z")
+    for n, shape in trips {
+      trip = "trip-{if reuses_names { n % 2 } else { n }}"
+      for i in 0..=shape.quick_at_start + 3 + shape.quick_at_end {
+        if i > 0 { beacon += 1 }
+        if shape.quick_at_start < i <= shape.quick_at_start + 3 { at += 1s }
+        number = if restarts_numbers { i } else { passages.size }
+        passages.push(Posted { ..passage(number, "B{beacon}", i * 1000), trip, at })
+      }
+
+      if shape.pauses_after { at += 1s }
+    }
+
+    expect report(caller("t1"), passages).int_at("stored") == passages.size
+    expect stretches_run("2027-02-20") == List.filled_by(beacon, i => "B{i}-B{i + 1}")
+  })
+}
+
 // Eight beacons, B0 to B7, 400 m apart.
 fn place_line(since: Str = new_year) {
   names = List.filled_by(8, i => ("B{i}", "{i * 400}"))
