@@ -21,6 +21,7 @@
 - A batch is stored whole or not at all. A passage with the time and number of a stored one, but other values, gets 409.
 - A passage may name a beacon or a wheel that the depot hasn't posted yet. It counts once that's posted, and until then such a beacon is passed over like a missed one.
 - A gap in a trip's numbers is a report that hasn't arrived. The run over it has no mode, so it's neither coasting nor a slide.
+- A trip may begin at the beacon and the time at which the last one ended, if the two passages have different numbers.
 - There's no run between two trips or two tracks, or where the count didn't rise. A beacon is on one track at a time.
 - A run belongs to the day on which it ends. One that's under way at a wheel change, or ends at it, counts for neither wheel. One that began more than two days before that day isn't listed.
 - Diameters are from 200 to 2,000 mm. A coasting run that implies another isn't counted.

@@ -3,6 +3,7 @@ import ./period { Period }
 import ./runs { Reading, Run }
 import ./state { PassageKey, State, Wheel }
 import ./survey { Placement, Survey }
+import ./ticks
 import ./units { Name }
 import ./wear { Estimate }
 
@@ -182,7 +183,12 @@ pub proof fn same_rows_give_same_readings(
 }
 
 // A wheel's runs and estimates over some whole days, oldest first.
-pub data Measured { runs: List<Run>, estimates: List<Estimate>, readings: ProofOnly<List<Reading>> }
+pub data Measured {
+  runs: List<Run>,
+  estimates: List<Estimate>,
+  readings: ProofOnly<List<Reading>>,
+  traveled: ProofOnly<List<Reading>>,
+}
 
 // It has the runs that ended in those days, and their estimates, which also draw on the two days
 // before.
@@ -195,8 +201,9 @@ pub spec fn is_measured(
   wheel: Wheel,
   days: Period,
 ) -> Bool {
-  all = runs.runs_in(measured.readings)
+  all = runs.runs_in(measured.traveled)
   are_readings(measured.readings, state, beacons, train, name, days.since - 48h, days.until)
+    and ticks.is_reordered(measured.traveled, measured.readings)
     and measured.runs == all.filter(run => run.end.at >= days.since)
     and wear.is_history(measured.estimates, all, wheel.pulses_per_turn, wheel.changes, days.since)
 }
@@ -215,11 +222,14 @@ pub fn measure(
 
   claim every estimate in result.estimates { not wear.spans_a_change(estimate, wheel.changes) }
 
-  readings = wheel_readings(state, beacons, train, name, days.since - wear.look_back, days.until)
+  var readings =
+    wheel_readings(state, beacons, train, name, days.since - wear.look_back, days.until)
+  spec stored = readings
+  ticks.order_trips(edit readings)
   var found = runs.runs_of(readings)
   estimates = wear.history(found, wheel.pulses_per_turn, wheel.changes, days.since)
   found.retain(run => run.end.at >= days.since)
-  Measured { runs: found, estimates, readings: proof_only(readings) }
+  Measured { runs: found, estimates, readings: proof_only(stored), traveled: proof_only(readings) }
 }
 
 spec fn is_latest(state: State, key: PassageKey) -> Bool {
