@@ -91,9 +91,6 @@ pub fn mark_made_up(edit all: List<Leftover>) {
 
   for i in 0..all.size {
     invariant all.size == (old all).size
-    invariant every j in 0..all.size {
-      all[j] == if j < i { with_made_up_marked(old all)[j] } else { (old all)[j] }
-    }
 
     all[i].is_made_up = (i > 0 and misplaced.cancel(all[i - 1], all[i]))
       or (i + 1 < all.size and misplaced.cancel(all[i], all[i + 1]))

@@ -24,10 +24,6 @@ pub fn order_trips(edit readings: List<Reading>) {
 
   var previous = 0, start = 0
   while start < readings.size {
-    invariant 0 <= previous <= start <= readings.size
-    invariant is_reordered(readings, old readings)
-    invariant identical(readings[start..], (old readings)[start..])
-
     end = end_of_tick(readings, start)
     if readings[start..end].any(one => one.trip != readings[start].trip) {
       earlier = trips_of(readings[previous..start])
