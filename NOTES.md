@@ -2,6 +2,14 @@
 
 ## Open questions
 - **Should rule 9 reach further?** A real slide or spin is counted on top of a wrong length of its own sign, on the same stretch. It can go uncounted in three other cases: a wrong length of the other sign hides that much of it, the run missed a beacon and has a shorter wrong length inside it, or the run before or after happens to make up for its whole error.
+- **Should a run that both drove and braked have a mode of its own?** It's `braking` today, and rolling too far under braking is taken as proof of a wrong length. So where a station lies between two beacons, or its beacon is never read or not posted yet, trains that spin alike as they leave make the length wrong, against rule 8. Spins of unlike sizes there aren't reported at all. A fourth mode would settle both, but trains would have to send it.
+- **Should an estimate need coasting on three stretches or more?** Today one is enough. If trains coast on just one, of 300 m, a beacon there that's 3 m off makes a 904 mm wheel read 913 mm and `needs_update`, and every driven stretch slippery, against rule 5. With the stricter rule such a wheel would be `unknown`.
+- **Should the runs after a sudden change of size be set aside?** Until the depot posts a wheel change, the new wheel is judged by the old one's size, for up to two days. Two trains reprofiled by 12 mm make the stretches where they drive slippery. Posting the change puts that right.
+- **Should a beacon between two misplaced ones be marked as doubtful?** If its neighbors moved alike, a sound one is listed with the opposite shift, and nothing tells it from them.
+- **Should the largest slides count?** One of over 50 m and over half of its stretch is taken for a faulty sensor. Three trains that each slide 55 m in 100 m leave `/track` empty.
+- **Should posting a beacon at its old position clear its stretches?** It does, since that's how the depot says that it was put back. So posting a whole unchanged survey with a new `since` empties `/track`, slides included, until trains have run again.
+- **Can a train's clock be set back, or a repeat get a new time?** Both are assumed not to happen. A clock that goes back past an earlier passage costs the runs there their modes, and `/runs` may list a stretch twice or a beacon as missed. A trip that's posted again with new times counts twice. Knowing a passage by its trip and number would stop both, but trips' names could then never be used again.
+- **How many passages can a train post in a day?** Nothing limits it. At 10,000 all reports work. At 20,000 a month of that train doesn't fit in a request's memory, so a month's `/track` and its `/diameters` get 507. So does the whole fleet's `/wheels`, if that train's last day has no estimate.
 
 ## Rules that must always hold
 1. Only coasting runs shape a diameter estimate.
@@ -24,6 +32,7 @@
 - A trip may begin at the beacon and the time at which the last one ended, if the two passages have different numbers.
 - There's no run between two trips or two tracks, or where the count didn't rise. A beacon is on one track at a time.
 - A run belongs to the day on which it ends. One that's under way at a wheel change, or ends at it, counts for neither wheel. One that began more than two days before that day isn't listed.
+- A run on a day without an estimate is judged by a later one whose period holds it, if the report reaches that far. So `/track` may count a slide whose `error_m` is null in `/runs`.
 - Diameters are from 200 to 2,000 mm. A coasting run that implies another isn't counted.
 - An error of over 50 m and over half of the run's length says nothing about the track, and is left out of `/track`, unless the next or the previous run makes up for it.
 - A wheel's current estimate is its newest in the 31 days up to its train's latest passage. Its status is `unknown` if there's none, or if the wheel has been changed since.

@@ -59,30 +59,31 @@ A train starts a new `trip` when it reverses or resets its counters. `number` go
 - **A stretch has a wrong length** when the median error of each wheel's last five runs over it, taken together, is at least 0.5 m either way. Those are the runs with a mode, in either direction. More than half have to agree with the median, to within 0.3 m and a tenth, and at least two trains need an agreeing run that poor grip can't explain: coasting, too far under braking, or too little under power. Too far under braking doesn't count over a missed beacon if trains going that way drive on a part of the stretch, where they could have spun. Neither of its beacons may be called misplaced. A positive `error_m` is longer than surveyed, and `trains` has all that agree. Look for a moved beacon at the end of a track, two moved neighbors or a mistake in the survey.
 - **A stretch is slippery** when at least two trains slid on it (too little under braking) or spun (too much under power), by at least 1 m and 0.5%. What a beacon explains isn't counted, and a wrong length is first taken off the slides or spins of its own sign.
 
-Some faults can't be told apart this way. Where trains only ever brake on a stretch, one that's too short looks like a slide, and where they only drive, one that's too long looks like a spin. Such a stretch is called slippery, so check the survey too if nearly every run on it slides or spins by the same amount. A wrong length hides that much of a slide or a spin of the other sign. A sound beacon between two that moved alike is called misplaced. And if half of a wheel's coasting is on one wrongly surveyed stretch, its estimate is wrong.
+Some faults can't be told apart this way. Where trains only ever brake on a stretch, one that's too short looks like a slide, and where they only drive, one that's too long looks like a spin. Such a stretch is called slippery, so check the survey too if nearly every run on it slides or spins by the same amount. Where trains both drive and brake between two beacons, their spins aren't counted, and if those are alike they look like a stretch that's too long. A wrong length hides that much of a slide or a spin of the other sign. A sound beacon between two that moved alike is called misplaced. And if half of a wheel's coasting is on one wrongly surveyed stretch, its estimate is wrong.
 
 ## What's proved, and what's tested
 
 Proved, for all inputs:
 - **Storing.** A batch is accepted exactly when none of it is more than five minutes ahead, or has the time and number of a stored or posted passage with other values. All of it is then stored, and nothing else is. No route changes or removes a stored passage.
 - **Order of arrival.** Passages that were all accepted get no conflict in another order, and leave the same rows however they're batched and repeated. The same rows give a wheel the same readings, each once, and those are what its runs are made from.
-- **Runs.** There's one from each placed beacon to the next that a wheel counted its way to within a trip and a track, and there are no others. They don't overlap. A beacon's place is its latest placement at the time. A run over a missed beacon has exactly the length and the pulses of its two stretches added up, and only counts as coasting if every part was reported so.
+- **Runs.** Going by the train's clock, there's one from each placed beacon to the next that a wheel counted its way to within a trip and a track, and there are no others. They don't overlap in time. A beacon's place is its latest placement at the time. A run over a missed beacon has exactly the length and the pulses of its two stretches added up, and only counts as coasting if every part was reported so.
 - **Estimates.** Each day, or side of a wheel change, in which a run ended has one estimate if its period has five coasting runs, and there are no others. It's the median over all the coasting runs that lie wholly in that period and imply a possible diameter, so other runs don't change it. If most of the values are in a range, so is their median. Pulses and millimeters are converted to the nearest step, with pi as 355/113.
 - **Wheel changes.** No estimate's period has one inside it, a run is only judged by an estimate whose period holds all of it, and the estimate that's given as current is from after the last change.
 - **Wear isn't a slide.** A run that shows its wheel's estimated size to within 0.9 mm has too small an error to be a slide or a spin.
 - **Misplaced beacons, wrong lengths and slippery stretches** are found exactly when "How it decides" says, less the exceptions in NOTES.md, from the runs of every registered wheel. Their sizes, counts and trains are as it says too. In particular:
   - A misplaced beacon takes three trains with opposite errors of at least 0.5 m, in the direction that's reported. If most of the crossings that count, from three trains, show one shift of 0.5 m or more to within 0.3 m, that shift is reported.
-  - A wrong length takes two trains with an error that poor grip can't cause, and is never beside a misplaced beacon. If most of the runs that count have one error of 0.5 m or more to within 0.3 m, and two trains coasted in those, that error is reported, unless a misplaced beacon or a shorter stretch is blamed.
+  - A wrong length takes two trains with an error of a kind that's listed there as beyond poor grip, and is never beside a misplaced beacon. If most of the runs that count have one error of 0.5 m or more to within 0.3 m, and two trains coasted in those, that error is reported, unless a misplaced beacon or a shorter stretch is blamed.
   - A slippery stretch takes two trains. Its own wrong length is taken off, so of the slides or spins of that sign, exactly those that go at least 1 m and 0.5% beyond it are counted.
 - **Reports.** The records that `/track`, `/wheels` and `/runs` reply with hold just those findings, each wheel's current estimate and status, and the day's runs with their errors and missed beacons.
 
 Where the proofs stop:
 - They take the store's word for its rows. That a walk over a train's passages misses none in its period is only tested, since the prover can't see where it starts and ends. That it gives none from outside is checked on every row.
 - They begin after a handler has read its request and end before the reply is written as JSON. So passing on a batch, a wheel, the survey or a period, and the default periods, are only tested.
+- Where two trips have passages with the same time, it's proved that none is lost. That they're taken in the right order is only tested.
 - Of `/diameters` it's proved that no estimate spans a change. Joining its months into one list is only tested.
 - The order of findings, trains and missed beacons is only tested, and so is taking halfway between two middle values as the median.
 - They're about calls that return, and days within 15,000 years of 1970. That no request gets a 500 is only tested.
-- They show that the rules are followed, and not that the thresholds suit a real metro.
+- They show that the rules are followed, and not that the thresholds suit a real metro or that the right fault is blamed. That a moved beacon isn't called slippery track, and that spins over a missed beacon aren't called a wrong length, is only tested. NOTES.md asks about the cases where the wrong fault is blamed.
 
 Checked on every write: a train reports only for itself, and only the depot changes beacons and wheels.
 
