@@ -962,3 +962,72 @@ test "a repeat may list its wheels in another order, but one batch can't have tw
     expect report(caller("t1"), [first, again]).body == `{"stored":1,"repeated":1}`
   })
 }
+
+// What a train reports for the way between two beacons, and how much too far its wheel rolls there.
+data Way { mode: Text, slip_mm: Int = 0 }
+
+// Each train makes six trips, up and down the line in turn. `unusual` is given the train and a way,
+// such as "DE", and returns none if the train does there what `next_trip` says.
+fn RedLine.morning(edit self, unusual: fn(Str, Str) -> Way?, first_route: Str = "ABCDEFGH") {
+  for train in red_trains {
+    for n in 0..6 {
+      route = if n == 0 { first_route } else if n % 2 == 0 { "ABCDEFGH" } else { "HGFEDCBA" }
+      var passages = @next_trip(route), slipped = 0
+      for i in 1..passages.size {
+        if unusual(train, route[i - 1..i + 1]) is some(way) {
+          passages[i].mode = way.mode
+          slipped += way.slip_mm
+        }
+
+        passages[i].pulses["w"] += slipped
+      }
+
+      expect report(caller(train), passages).status() == 200
+    }
+  }
+}
+
+// Trains drive wherever they'd have coasted, unless both beacons are among those that are spelled.
+fn coasting_only(beacons: Str, way: Str) -> Way? {
+  is_last = way == "GH" or way == "BA"
+  if is_last or way.bytes.all(beacon => beacons.has(beacon)) { return none }
+  Way { mode: "driving" }
+}
+
+fn expect_nothing_known() {
+  expect statuses() == ["t1 unknown", "t2 unknown", "t3 unknown"]
+  expect red_findings("runs_examined") == "0"
+  expect_only_wrong_lengths([])
+}
+
+test "a moved beacon on the only stretch where trains coast doesn't pass for wear" {
+  with_server(() => {
+    var line = RedLine([("E", -3000)])
+    line.morning((_, way) => coasting_only("DE", way))
+    expect_nothing_known()
+  })
+}
+
+test "coasting on three stretches is enough to tell a moved beacon from wear" {
+  with_server(() => {
+    var line = RedLine([("E", -3000)])
+    line.morning((_, way) => coasting_only("CDEF", way))
+    expect statuses() == ["t1 ok", "t2 ok", "t3 ok"]
+    for i in 0..3 {
+      expect engineer().get("/wheels").json_at("wheels.{i}.estimate.diameter_mm") == "904.00"
+    }
+
+    expect red_findings("misplaced_beacons.size") == "1"
+    expect red_findings("misplaced_beacons.0.beacon") == `"E"`
+    expect red_findings("misplaced_beacons.0.shift_m") == "-3.000"
+    expect red_findings("wrong_lengths") == "[]" and red_findings("slippery_stretches") == "[]"
+  })
+}
+
+test "coasting on two stretches isn't enough, even if a missed beacon joins them" {
+  with_server(() => {
+    var line = RedLine([])
+    line.morning((_, way) => coasting_only("CDE", way), each("ABCDEFGH", "ABCEFGH"))
+    expect_nothing_known()
+  })
+}
