@@ -93,3 +93,32 @@ test "every estimate is of one wheel, from all of its runs in three days" (
     })
   }
 }
+
+// Five beacons are surveyed 300 m apart, and a shift leaves each between its neighbors. A stretch
+// that's surveyed wrongly puts every beacon above it out by as much.
+type Beacon = Int where 0 <= it <= 4
+type ShiftMm = Int where -299_999 <= it <= 299_999
+type SurveyFault = moved_beacon | wrong_stretch
+
+// The wheel is 904 mm, and a pulse is a millimeter. A way may pass over missed beacons.
+test "wherever trains coast, one moved beacon or wrong stretch leaves an estimate exact or absent" (
+  ways: List<(Beacon, Beacon)>,
+  fault: SurveyFault,
+  faulty: Beacon,
+  shift_mm: ShiftMm,
+) {
+  real_mm = List.filled_by(5, beacon => {
+    is_out = beacon == faulty or (fault == :wrong_stretch and beacon > faulty)
+    beacon * 300_000 + if is_out { Int(shift_mm) } else { 0 }
+  })
+
+  runs = ways.filter(((from, to)) => from != to).map(((from, to)) => Run {
+    track: "red",
+    start: Mark { beacon: "B{from}", position: Meters(from * 300), at: day_one },
+    end: Mark { beacon: "B{to}", position: Meters(to * 300), at: day_one },
+    pulses: (real_mm[to] - real_mm[from]).abs(),
+    mode: :coasting,
+  })
+
+  expect history(runs, 2840, [], day_one).all(found => found.diameter == 904)
+}
