@@ -3,7 +3,8 @@
 import json { Json }
 import ./median { median }
 import ./runs { are_in_order, Run }
-import ./units { Diameter, is_datable, Meters, Millimeters, Pulses, PulsesPerTurn }
+import ./spread
+import ./units { Diameter, is_datable, Meters, Millimeters, Name, Pulses, PulsesPerTurn }
 
 // An estimate draws on its own day and the two before. Wear is too slow to show in that time, and
 // the day's first few runs don't have to decide alone.
@@ -22,29 +23,35 @@ pub spec fn spans_a_change(found: Estimate, changes: [Moment]) -> Bool {
   any change in changes { found.since < change < found.until }
 }
 
-// The runs that count toward an estimate are the coasting ones that lie wholly in its period.
-spec fn counts_toward(run: Run, since: Moment, until: Moment) -> Bool {
-  run.mode == some(:coasting) and since <= run.start.at and run.end.at < until
+// An estimate uses the coasting runs that lie wholly in its period and imply a possible diameter.
+spec fn is_used(run: Run, pulses_per_turn: PulsesPerTurn, since: Moment, until: Moment) -> Bool {
+  run.mode == some(:coasting)
+    and since <= run.start.at
+    and run.end.at < until
+    and implied_diameter(run, pulses_per_turn) is not none
 }
 
-spec fn coasting_diameters(
+spec fn used_runs(
   runs: [Run],
   pulses_per_turn: PulsesPerTurn,
   since: Moment,
   until: Moment,
-) -> [Int] {
-  runs
-    .filter(run => counts_toward(run, since, until))
-    .filter_map(run => implied_diameter(run, pulses_per_turn)?.units)
+) -> [Run] {
+  runs.filter(run => is_used(run, pulses_per_turn, since, until))
 }
 
-spec fn is_median_of_coasting_runs(
+// There are five or more, and fewer than half of them share any piece of track.
+spec fn are_enough(used: [Run]) -> Bool { used.size >= 5 and not spread.is_bunched(used) }
+
+spec fn is_median_of_enough_runs(
   found: Estimate,
   runs: [Run],
   pulses_per_turn: PulsesPerTurn,
 ) -> Bool {
-  diameters = coasting_diameters(runs, pulses_per_turn, found.since, found.until)
-  found.run_count == diameters.size <= Size.max_items()
+  used = used_runs(runs, pulses_per_turn, found.since, found.until)
+  diameters = used.filter_map(run => implied_diameter(run, pulses_per_turn)?.units)
+  are_enough(used)
+    and found.run_count == used.size <= Size.max_items()
     and median(diameters) == found.diameter.units
 }
 
@@ -62,7 +69,7 @@ spec fn is_estimate_at(found: Estimate, at: Moment, changes: [Moment]) -> Bool {
   found.since == period_start(at, changes) and found.until == period_end(at, changes)
 }
 
-// The period around `at` has an estimate, unless it has fewer than five samples.
+// The period around `at` has an estimate, unless its runs aren't enough.
 spec fn covers(
   estimates: [Estimate],
   at: Moment,
@@ -71,7 +78,7 @@ spec fn covers(
   changes: [Moment],
 ) -> Bool {
   since = period_start(at, changes)
-  coasting_diameters(runs, pulses_per_turn, since, period_end(at, changes)).size < 5
+  not are_enough(used_runs(runs, pulses_per_turn, since, period_end(at, changes)))
     or any found in estimates { is_estimate_at(found, at, changes) }
 }
 
@@ -81,8 +88,8 @@ pub spec fn are_oldest_first(estimates: [Estimate]) -> Bool {
   }
 }
 
-// Each run from `first_midnight` on has one estimate, if its period has five samples, and there are
-// no others. Each is the median of all the samples in its period.
+// Each run from `first_midnight` on has one estimate, if its period's runs are enough, and there
+// are no others. Each is the median over all of those.
 pub spec fn is_history(
   estimates: [Estimate],
   runs: [Run],
@@ -99,9 +106,7 @@ pub spec fn is_history(
         run.end.at >= first_midnight and is_estimate_at(found, run.end.at, changes)
       }
     })
-    and every found in estimates {
-      found.run_count >= 5 and is_median_of_coasting_runs(found, runs, pulses_per_turn)
-    }
+    and every found in estimates { is_median_of_enough_runs(found, runs, pulses_per_turn) }
 }
 
 // Returns an estimate for each of the days from `first_midnight` on in which the wheel ran, oldest
@@ -148,9 +153,7 @@ pub fn history(
     }
 
     invariant if is_usual {
-      every found in estimates {
-        found.run_count >= 5 and is_median_of_coasting_runs(found, runs, pulses_per_turn)
-      }
+      every found in estimates { is_median_of_enough_runs(found, runs, pulses_per_turn) }
     }
 
     if run.end.at < done_until { continue }
@@ -220,19 +223,22 @@ fn estimate(
   until: Moment,
 ) -> Estimate? {
   spec start = last_change(changes, earliest, until)
-  claim (result is none) == (coasting_diameters(runs, pulses_per_turn, start, until).size < 5)
+  claim (result is not none) == are_enough(used_runs(runs, pulses_per_turn, start, until))
   claim if result is some(found) {
     found.since == start
       and found.until == until
-      and is_median_of_coasting_runs(found, runs, pulses_per_turn)
+      and is_median_of_enough_runs(found, runs, pulses_per_turn)
   }
 
   since = last_change(changes, earliest, until)
-  samples = runs
-    .filter(run => run.mode == some(:coasting) and since <= run.start.at and run.end.at < until)
-    .filter_map(run => implied_diameter(run, pulses_per_turn)?.units)
-
-  if samples.size < min_runs { return none }
+  used = runs.filter(
+    run => run.mode == some(:coasting)
+      and since <= run.start.at
+      and run.end.at < until
+      and implied_diameter(run, pulses_per_turn) is not none
+  )
+  if used.size < min_runs or spread.half_share_a_piece(used) { return none }
+  samples = used.filter_map(run => implied_diameter(run, pulses_per_turn)?.units)
   middle = median(samples) else panic("there are samples")
   diameter = Diameter.of(Millimeters.units(middle)) else panic("a median is among its samples")
   Estimate { since, until, diameter, run_count: samples.size }
@@ -253,6 +259,45 @@ pub proof fn other_runs_change_nothing(
 
   claim estimate(before + [other] + after, pulses_per_turn, changes, earliest, until)
     == estimate(before + after, pulses_per_turn, changes, earliest, until)
+}
+
+// **One fault isn't wear.** If the only runs that read too large go over one piece of track, and
+// the only ones that read too small go over one piece too, the estimate is neither. A wrong stretch
+// has one such piece, and a moved beacon has one on each side.
+pub proof fn one_fault_is_not_wear(
+  found: Estimate,
+  runs: [Run],
+  pulses_per_turn: PulsesPerTurn,
+  least: Diameter,
+  most: Diameter,
+  track: Name,
+  too_long_at: Int,
+  too_short_at: Int,
+) {
+  spec used = used_runs(runs, pulses_per_turn, found.since, found.until)
+
+  require is_median_of_enough_runs(found, runs, pulses_per_turn)
+  require every run in used {
+    if implied_diameter(run, pulses_per_turn) is some(size) {
+      (size >= least or spread.goes_over(run, track, too_long_at))
+        and (size <= most or spread.goes_over(run, track, too_short_at))
+    }
+  }
+
+  claim least <= found.diameter <= most
+
+  diameters = used.filter_map(run => implied_diameter(run, pulses_per_turn)?.units)
+  prove diameters.size == used.size
+  prove used.count(run => spread.goes_over(run, track, too_long_at)) * 2 < used.size
+  prove used.count(run => spread.goes_over(run, track, too_short_at)) * 2 < used.size
+  count_by_diameter(used, pulses_per_turn, units => units < least.units)
+  count_by_diameter(used, pulses_per_turn, units => units > most.units)
+  prove diameters.count(units => units < least.units) * 2 < used.size
+  prove diameters.count(units => units > most.units) * 2 < used.size
+  if median(diameters) is some(middle) {
+    prove middle >= least.units
+    prove middle <= most.units
+  }
 }
 
 // Returns the diameter that would roll the run's length in its pulses, or none if no wheel has it.
@@ -341,16 +386,27 @@ proof fn others_add_nothing(
   until: Moment,
 ) {
   spec is_rest_unused = 0 <= first <= end <= runs.size
-    and every run in runs[..first] + runs[end..] { not counts_toward(run, since, until) }
+    and every run in runs[..first] + runs[end..] { not is_used(run, pulses_per_turn, since, until) }
 
   claim if is_rest_unused {
-    coasting_diameters(runs[first..end], pulses_per_turn, since, until)
-      == coasting_diameters(runs, pulses_per_turn, since, until)
+    used_runs(runs[first..end], pulses_per_turn, since, until)
+      == used_runs(runs, pulses_per_turn, since, until)
   }
 
   if is_rest_unused {
     (before, nearby, after) = (runs[..first], runs[first..end], runs[end..])
-    filter_none(before, run => counts_toward(run, since, until))
-    filter_join(before, nearby, run => counts_toward(run, since, until))
+    filter_none(before, run => is_used(run, pulses_per_turn, since, until))
+    filter_join(before, nearby, run => is_used(run, pulses_per_turn, since, until))
+  }
+}
+
+proof fn count_by_diameter(runs: [Run], pulses_per_turn: PulsesPerTurn, counts: fn(Int) -> Bool) {
+  claim runs.filter_map(run => implied_diameter(run, pulses_per_turn)?.units).count(counts)
+    == runs.count(
+      run => implied_diameter(run, pulses_per_turn) is some(size) and counts(size.units)
+    )
+
+  if not runs.is_empty() {
+    count_by_diameter(runs[..runs.size - 1], pulses_per_turn, counts)
   }
 }

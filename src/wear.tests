@@ -3,13 +3,15 @@ import ./runs { Mark, Mode }
 
 const day_one = Moment.epoch()
 
-// A run of 500 m that takes a minute, by a wheel of this size with 10,000 pulses a turn.
+// A run of 500 m that takes a minute, by a wheel of this size with 10,000 pulses a turn. Each
+// minute of an hour has its own stretch.
 fn run_at(start: Duration, diameter_mm: F64, mode: Mode? = :coasting) -> Run {
   pulses = (500_000.0 / (pi * diameter_mm) * 10_000.0).round().to_int() else panic("it's finite")
+  from = Meters(start.seconds() / 60 % 60 * 500)
   Run {
     track: "red",
-    start: Mark { beacon: "A", position: 0, at: day_one + start },
-    end: Mark { beacon: "B", position: 500, at: day_one + start + 1m },
+    start: Mark { beacon: "A", position: from, at: day_one + start },
+    end: Mark { beacon: "B", position: from + 500, at: day_one + start + 1m },
     pulses,
     mode,
   }
@@ -38,6 +40,14 @@ test "runs that weren't coasting don't shape an estimate, however many there are
 test "a few bad coasting runs don't move an estimate, and impossible ones aren't counted" {
   bad = runs_from(2h, 4, 900.0) + runs_from(3h, 9, 2001.0) + runs_from(4h, 9, 199.0)
   expect estimated(runs_from(1h, 5, 840.0) + bad) == [(840, 9)]
+}
+
+test "only the runs that an estimate would use count toward its spread" {
+  bunched = List.filled_by(5, hour => run_at(1h * hour, 840.0))
+  others = each(runs_from(9h + 1m, 9, 840.0, :driving), runs_from(9h + 1m, 9, 2001.0))
+  expect estimated(bunched + others).is_empty()
+  expect estimated(bunched + runs_from(9h + 1m, 5, 840.0)).is_empty()
+  expect estimated(bunched + runs_from(9h + 1m, 6, 840.0)) == [(840, 11)]
 }
 
 test "an estimate draws on three days, and a day without runs has none" {

@@ -1,0 +1,97 @@
+// A mistake in the survey spoils every run over one piece of track alike. So the other runs only
+// outvote those if they're spread along the line.
+import ./runs { Run }
+import ./units { Name }
+
+// Whether the run went over a track's millimeter with that number, in either direction. So two
+// runs that only meet at a beacon have none in common.
+pub spec fn goes_over(run: Run, track: Name, millimeter: Int) -> Bool {
+  (from, to) = (run.start.position.units, run.end.position.units)
+  run.track == track and (from <= millimeter < to or to <= millimeter < from)
+}
+
+pub spec fn is_bunched(runs: [Run]) -> Bool {
+  any track: Name {
+    any millimeter: Int {
+      count = runs.count(run => goes_over(run, track, millimeter))
+      count > 0 and count * 2 >= runs.size
+    }
+  }
+}
+
+pub fn half_share_a_piece(runs: [Run]) -> Bool {
+  claim result == is_bunched(runs)
+
+  var by_track = Map<Name, List<Span>>()
+  for i, run in runs {
+    invariant every track: Name {
+      every millimeter: Int {
+        count_over(spans_on(by_track, track), millimeter)
+          == runs[..i].count(done => goes_over(done, track, millimeter))
+      }
+    }
+
+    (from, to) = (run.start.position.units, run.end.position.units)
+    by_track.get_or_insert(run.track, []).push(Span { low: min(from, to), high: max(from, to) })
+  }
+
+  by_track.any((_, spans) => most_overlapping(spans) * 2 >= runs.size)
+}
+
+// The millimeters of one track from `low` until just before `high`.
+data Span { low: Int, high: Int } where low < high
+
+spec fn spans_on(by_track: Map<Name, List<Span>>, track: Name) -> [Span] {
+  if by_track.get(track) is some(spans) { spans } else { [] }
+}
+
+spec fn count_over(spans: [Span], millimeter: Int) -> Int {
+  spans.count(span => span.low <= millimeter < span.high)
+}
+
+// The count only rises where a span begins, so those are the places to try.
+fn most_overlapping(spans: [Span]) -> Int {
+  claim every millimeter: Int { count_over(spans, millimeter) <= result }
+  claim any millimeter: Int { count_over(spans, millimeter) == result }
+
+  lows = spans.map(span => span.low).sorted()
+  highs = spans.map(span => span.high).sorted()
+  prove every millimeter: Int {
+    count_over(spans, millimeter) == count_up_to(lows, millimeter) - count_up_to(highs, millimeter)
+  } by {
+    begun_less_ended(spans, millimeter)
+  }
+
+  counts = lows.map(low => count_up_to(lows, low) - count_up_to(highs, low))
+  prove every i, low in lows { counts[i] == count_over(spans, low) }
+  most = counts.max() else 0
+  prove every low in lows { count_over(spans, low) <= most }
+  prove every span in spans { lows.has(span.low) }
+  prove every millimeter: Int { count_over(spans, millimeter) <= most } by {
+    peaks_at_a_start(spans, millimeter)
+  }
+
+  prove if spans.is_empty() { count_over(spans, 0) == most }
+  most
+}
+
+fn count_up_to(in_order: [Int], last: Int) -> Int {
+  claim if in_order.is_sorted() { result == in_order.count(value => value <= last) }
+
+  in_order.partition_point(value => value <= last)
+}
+
+proof fn begun_less_ended(spans: [Span], millimeter: Int) {
+  claim count_over(spans, millimeter)
+    == spans.count(span => span.low <= millimeter) - spans.count(span => span.high <= millimeter)
+}
+
+proof fn peaks_at_a_start(spans: [Span], millimeter: Int) {
+  claim count_over(spans, millimeter) == 0
+    or any span in spans { count_over(spans, millimeter) <= count_over(spans, span.low) }
+
+  if spans.filter(span => span.low <= millimeter).max_by(span => span.low) is some(last) {
+    prove every span in spans { span.low > millimeter or span.low <= last.low }
+    prove count_over(spans, millimeter) <= count_over(spans, last.low)
+  }
+}

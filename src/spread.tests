@@ -1,0 +1,19 @@
+import ./runs { Mark }
+import ./units { Position }
+
+fn run_on(track: Name, from: Position, to: Position) -> Run {
+  start = Mark { beacon: "A", position: from, at: Moment.epoch() }
+  end = Mark { beacon: "B", position: to, at: Moment.epoch() }
+  Run { track, start, end, pulses: 1, mode: :coasting }
+}
+
+test "runs share a piece if they overlap at all, in either direction, but not if they only meet" {
+  others = [run_on("red", 0, 100), run_on("red", 200, 300), run_on("red", 300, 400)]
+  expect not half_share_a_piece(others + [run_on("red", 200, 100)])
+  expect half_share_a_piece(others + [run_on("red", 200, 99.999)])
+  expect half_share_a_piece(others + [run_on("red", 100, 200.001)])
+}
+
+test "runs on different tracks share nothing" {
+  expect not half_share_a_piece(["red", "blue", "green"].map(track => run_on(track, 0, 100)))
+}
