@@ -581,8 +581,10 @@ const red_trains: List<Text> = ["t1", "t2", "t3"]
 // `shifts_mm` says how far up the track beacons really are from their surveyed places.
 type RedLine { shifts_mm: Map<Text, Int>, trip_count: Int = 0 }
 
-fn RedLine.new(shifts_mm: [(Text, Int)]) -> RedLine {
-  surveyed = List.filled_by(8, i => (red_beacons[i], "{i * 300}"))
+fn RedLine.new(shifts_mm: [(Text, Int)], unposted: [Text] = []) -> RedLine {
+  surveyed = List
+    .filled_by(8, i => (red_beacons[i], "{i * 300}"))
+    .filter(((name, _)) => not unposted.has(name))
   expect place(depot(), new_year, surveyed.map(((name, meters)) => (name[..], meters[..]))).status()
     == 204
 
@@ -1029,5 +1031,52 @@ test "coasting on two stretches isn't enough, even if a missed beacon joins them
     var line = RedLine([])
     line.morning((_, way) => coasting_only("CDE", way), each("ABCDEFGH", "ABCEFGH"))
     expect_nothing_known()
+  })
+}
+
+// Every train spins 3 m on every run between the two beacons, and that's all that's found.
+fn expect_only_spins(from: Str, to: Str) {
+  expect red_findings("wrong_lengths") == "[]" and red_findings("misplaced_beacons") == "[]"
+  expect red_findings("slippery_stretches")
+    == "[\{\"track\":\"red\",\"from\":\"{from}\",\"to\":\"{to}\","
+      + `"slides":0,"braking_runs":18,"spins":18,"driving_runs":18,"worst_m":3.000,`
+      + `"trains":["t1","t2","t3"]}]`
+}
+
+fn stopping_between_d_and_e(mode: Text, way: Str) -> Way? {
+  if way == "DE" or way == "ED" { Way { mode, slip_mm: 3000 } } else { none }
+}
+
+test "spins at a station between two beacons are counted if trains report `mixed`" {
+  with_server(() => {
+    var line = RedLine([])
+    line.morning((_, way) => stopping_between_d_and_e("mixed", way))
+    expect_only_spins("D", "E")
+  })
+}
+
+test "spins at a station look like a wrong length if trains only report `braking`" {
+  with_server(() => {
+    var line = RedLine([])
+    line.morning((_, way) => stopping_between_d_and_e("braking", way))
+    expect_only_wrong_lengths([wrong_length("D", "E", 3)])
+  })
+}
+
+test "spins at a station whose beacon hasn't been posted are counted" {
+  with_server(() => {
+    var line = RedLine([], unposted: ["D"])
+    line.morning((_, way) => match way {
+      "CD" | "ED" => Way { mode: "braking" }
+      "DE" | "DC" => Way { mode: "driving", slip_mm: 3000 }
+      else => none
+    })
+
+    expect_only_spins("C", "E")
+    expect red_findings("runs_examined") == "108"
+    runs = runs_on("2027-02-20")
+    for i, stretch in stretches_run("2027-02-20") {
+      expect (runs.text_at("runs.{i}.mode") == "mixed") == (stretch == "C-E" or stretch == "E-C")
+    }
   })
 }
