@@ -1080,3 +1080,50 @@ test "spins at a station whose beacon hasn't been posted are counted" {
     }
   })
 }
+
+// On a stretch, a train brakes if it has a `slide_mm`, even of 0, and drives if it has a `spin_mm`.
+data Handling { slide_mm: SlipMm?, spin_mm: SlipMm? }
+type BeaconFate = seen | never_read | not_posted
+
+table true_mode(has_braked: Bool, has_driven: Bool) -> Str {
+  false | false => "coasting"
+  false | true  => "driving"
+  true  | false => "braking"
+  true  | true  => "mixed"
+}
+
+// Every trip is the same, so no other run shows what trains do on a part of a joined one.
+test "if trains report their modes truly, no slide or spin makes a length wrong" (
+  handling: [Handling; 7],
+  fates: [BeaconFate; 8],
+) {
+  with_server(() => {
+    unposted = red_beacons.filter(beacon => fates[Int(beacon[0] - 'A')] == :not_posted)
+    var line = RedLine([], unposted)
+    for train in red_trains {
+      // These give it an estimate.
+      for _ in 0..2 { line.trip_by_legs(train, List.filled(7, Leg.coasting)) }
+
+      for _ in 0..3 {
+        var passages = List<Posted>(), last_read = 0
+        for i, sound in line.next_trip("ABCDEFGH") {
+          if fates[i] == :never_read { continue }
+          way = handling[last_read..i]
+          mode = true_mode(
+            way.any(part => part.slide_mm is not none),
+            way.any(part => part.spin_mm is not none),
+          )
+
+          slipped = handling[..i].sum(part => (part.spin_mm else 0) - (part.slide_mm else 0))
+          pulses: Map<Text, Int> = Map.of_pairs([("w", sound.pulses["w"] + slipped)])
+          passages.push(Posted { ..sound, number: passages.size, mode, pulses })
+          last_read = i
+        }
+
+        expect report(caller(train), passages).status() == 200
+      }
+    }
+
+    expect red_findings("wrong_lengths") == "[]"
+  })
+}
