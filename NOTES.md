@@ -2,7 +2,6 @@
 
 ## Open questions
 - **Should rule 9 reach further?** A real slide or spin is counted on top of a wrong length of its own sign, on the same stretch. It can go uncounted in three other cases: a wrong length of the other sign hides that much of it, the run missed a beacon and has a shorter wrong length inside it, or the run before or after happens to make up for its whole error.
-- **Should a run that both drove and braked have a mode of its own?** It's `braking` today, and rolling too far under braking is taken as proof of a wrong length. So where a station lies between two beacons, or its beacon is never read or not posted yet, trains that spin alike as they leave make the length wrong, against rule 8. Spins of unlike sizes there aren't reported at all. A fourth mode would settle both, but trains would have to send it.
 - **Should the runs after a sudden change of size be set aside?** Until the depot posts a wheel change, the new wheel is judged by the old one's size, for up to two days. Two trains reprofiled by 12 mm make the stretches where they drive slippery. Posting the change puts that right.
 - **Should a beacon between two misplaced ones be marked as doubtful?** If its neighbors moved alike, a sound one is listed with the opposite shift, and nothing tells it from them.
 - **Should the largest slides count?** One of over 50 m and over half of its stretch is taken for a faulty sensor. Three trains that each slide 55 m in 100 m leave `/track` empty.
@@ -21,6 +20,7 @@
 8. A length is only called wrong when two trains show an error that poor grip can't cause.
 9. An error that a listed wrong length explains is never counted as a slide or a spin, and a real slide on top of it still is.
 10. One moved beacon, or one wrongly surveyed stretch, never passes for wear.
+11. Where trains report their modes truly, `mixed` included, no slide or spin makes a length wrong.
 
 ## Other rules
 - Names have 1 to 64 letters, digits, `_` or `-`. No name or token may be in two of the token lists.

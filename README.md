@@ -49,24 +49,24 @@ In another shell, the depot places six beacons and registers a wheel. A train co
 
 The depot can read all that engineers can. Days are in UTC. A body can have 1 MiB, and an error has a code in `error` and words in `message`.
 
-A train starts a new `trip` when it reverses or resets its counters. `number` goes up by one for each beacon that it reads, and `pulses` has each wheel's running count. `mode` is about the way from the last beacon that it read: `coasting` if it coasted all the way, `braking` if it braked at all, and otherwise `driving`.
+A train starts a new `trip` when it reverses or resets its counters. `number` goes up by one for each beacon that it reads, and `pulses` has each wheel's running count. `mode` is about the way from the last beacon that it read: `coasting` if it coasted all the way, `mixed` if it both drove and braked, and otherwise `driving` or `braking`. A train that doesn't send `mixed` says `braking` if it braked at all.
 
 ## How it decides
 
-- **A run** is what one wheel counted between two beacons of a track. Its *error* is how far the wheel rolled, at its estimated size, less the surveyed length.
+- **A run** is what one wheel counted between two beacons of a track. Its *error* is how far the wheel rolled, at its estimated size, less the surveyed length. One that's joined from reported parts is `mixed` if one of them is, or if they include both `driving` and `braking`. A `mixed` run is both a braking and a driving one, so it can be a slide or a spin, is in both `braking_runs` and `driving_runs`, and never rules out poor grip.
 - **A diameter** is estimated for each day, as the median over the coasting runs of that day and the two before, since the last wheel change. It takes five runs, and there's none if half or more of them share any piece of track, in either direction. A run over a missed beacon counts for all the track that it covers, and runs that only meet at a beacon share none. So a line needs coasting on three stretches at least. A setting needs updating when it's more than 2 mm off.
 - **A beacon is misplaced** when its two sides have opposite errors of at least 0.5 m that cancel, to within 0.3 m and a tenth. Of each wheel's last five crossings, most have to show the same shift, and those have to come from at least three trains. A positive `shift_m` is toward higher positions. `may_be_poor_grip` says that a slide on one side and a spin on the other would look the same.
 - **A stretch has a wrong length** when the median error of each wheel's last five runs over it, taken together, is at least 0.5 m either way. Those are the runs with a mode, in either direction. More than half have to agree with the median, to within 0.3 m and a tenth, and at least two trains need an agreeing run that poor grip can't explain: coasting, too far under braking, or too little under power. Too far under braking doesn't count over a missed beacon if trains going that way drive on a part of the stretch, where they could have spun. Neither of its beacons may be called misplaced. A positive `error_m` is longer than surveyed, and `trains` has all that agree. Look for a moved beacon at the end of a track, two moved neighbors or a mistake in the survey.
 - **A stretch is slippery** when at least two trains slid on it (too little under braking) or spun (too much under power), by at least 1 m and 0.5%. What a beacon explains isn't counted, and a wrong length is first taken off the slides or spins of its own sign.
 
-Some faults can't be told apart this way. Where trains only ever brake on a stretch, one that's too short looks like a slide, and where they only drive, one that's too long looks like a spin. Such a stretch is called slippery, so check the survey too if nearly every run on it slides or spins by the same amount. Where trains both drive and brake between two beacons, their spins aren't counted, and if those are alike they look like a stretch that's too long. A wrong length hides that much of a slide or a spin of the other sign. A sound beacon between two that moved alike is called misplaced.
+Some faults can't be told apart this way. Where trains only ever brake on a stretch, one that's too short looks like a slide, and where they only drive, one that's too long looks like a spin. Such a stretch is called slippery, so check the survey too if nearly every run on it slides or spins by the same amount. Where every run is `mixed`, so is one that's wrong either way. If trains that don't send `mixed` both drive and brake between two beacons that they read, their spins there aren't counted, and if those are alike they look like a stretch that's too long. A wrong length hides that much of a slide or a spin of the other sign. A sound beacon between two that moved alike is called misplaced.
 
 ## What's proved, and what's tested
 
 Proved, for all inputs:
 - **Storing.** A batch is accepted exactly when none of it is more than five minutes ahead, or has the time and number of a stored or posted passage with other values. All of it is then stored, and nothing else is. No route changes or removes a stored passage.
 - **Order of arrival.** Passages that were all accepted get no conflict in another order, and leave the same rows however they're batched and repeated. The same rows give a wheel the same readings, each once, and those are what its runs are made from.
-- **Runs.** Going by the train's clock, there's one from each placed beacon to the next that a wheel counted its way to within a trip and a track, and there are no others. They don't overlap in time. A beacon's place is its latest placement at the time. A run over a missed beacon has exactly the length and the pulses of its two stretches added up, and only counts as coasting if every part was reported so.
+- **Runs.** Going by the train's clock, there's one from each placed beacon to the next that a wheel counted its way to within a trip and a track, and there are no others. They don't overlap in time. A beacon's place is its latest placement at the time. A run over a missed beacon has exactly the length and the pulses of its two stretches added up. It only counts as coasting if every part was reported so, and it's `mixed` just when "How it decides" says.
 - **Estimates.** Each day, or side of a wheel change, in which a run ended has one estimate if its period has five coasting runs and fewer than half of them share any piece of track, and there are no others. The runs that count are all the coasting ones that lie wholly in that period and imply a possible diameter, so other runs don't change it, and it's their median. If most of the values are in a range, so is their median. Pulses and millimeters are converted to the nearest step, with pi as 355/113.
 - **One fault isn't wear.** If the runs that read too large all share a piece of track, and so do those that read too small, the estimate is within the range of the others. That a moved beacon or a wrong stretch spoils runs in just that way is only tested.
 - **Wheel changes.** No estimate's period has one inside it, a run is only judged by an estimate whose period holds all of it, and the estimate that's given as current is from after the last change.
@@ -74,6 +74,7 @@ Proved, for all inputs:
 - **Misplaced beacons, wrong lengths and slippery stretches** are found exactly when "How it decides" says, less the exceptions in NOTES.md, from the runs of every registered wheel. Their sizes, counts and trains are as it says too. In particular:
   - A misplaced beacon takes three trains with opposite errors of at least 0.5 m, in the direction that's reported. If most of the crossings that count, from three trains, show one shift of 0.5 m or more to within 0.3 m, that shift is reported.
   - A wrong length takes two trains with an error of a kind that's listed there as beyond poor grip, and is never beside a misplaced beacon. If most of the runs that count have one error of 0.5 m or more to within 0.3 m, and two trains coasted in those, that error is reported, unless a misplaced beacon or a shorter stretch is blamed.
+  - If every error on a stretch is a slide or a spin that its run's mode allows, its length isn't called wrong. That truly reported modes lead to such runs is only tested.
   - A slippery stretch takes two trains. Its own wrong length is taken off, so of the slides or spins of that sign, exactly those that go at least 1 m and 0.5% beyond it are counted.
 - **Reports.** The records that `/track`, `/wheels` and `/runs` reply with hold just those findings, each wheel's current estimate and status, and the day's runs with their errors and missed beacons.
 

@@ -109,6 +109,7 @@ pub fn suits_poor_grip(mode: Mode?, error: Meters) -> Bool {
   match mode {
     some(:braking) => error < 0
     some(:driving) => error > 0
+    some(:mixed) => error != 0
     some(:coasting) | none => false
   }
 }

@@ -559,7 +559,7 @@ test "a train can only post passages, an engineer can only read, and strangers c
       _ = change_wheel(depot(), "t1", new_year)
       ride("t1", "2027-02-27T08:00:00Z", 840.0, true_line)
       two_wheels = Posted { ..passage(1, "B0", 0), pulses: Map.of_pairs([("v", 1), ("w", 2)]) }
-      _ = report(caller("t1"), [two_wheels])
+      _ = report(caller("t1"), [two_wheels, Posted { ..passage(2, "B1", 9), mode: "mixed" }])
       _ = runs_on("2027-02-27")
       Customer {
         people: [depot(), engineer(), caller("t1")],

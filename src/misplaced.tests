@@ -42,6 +42,13 @@ test "a moved beacon looks the same from both directions" {
   expect up?.shift() == 2 and down == up
 }
 
+test "a mixed run never rules out poor grip" {
+  shift = each<Meters>(2, -2)
+  first = leftover(mark(0, 0), mark(9, 1), shift, :mixed)
+  expect crossing("t1", first, leftover(mark(9, 1), mark(20, 2), -shift, :mixed))?.suits_poor_grip
+    == true
+}
+
 test "runs that turn back, or are of different passages, aren't a crossing" {
   first = leftover(mark(0, 0), mark(9, 1), 2)
   expect crossing("t1", first, leftover(mark(9, 1), mark(0, 2), -2)) is none

@@ -4,9 +4,12 @@ import ./survey { Place }
 import ./units { Meters, Name, Position, Pulses }
 
 // What a train did since the last beacon that it read. It's `coasting` only if it coasted all the
-// way, and `braking` if it braked at all.
-pub type Mode = driving | coasting | braking
+// way, and `mixed` if it both drove and braked. A train that doesn't send `mixed` says `braking`.
+pub type Mode = driving | coasting | braking | mixed
 pub Mode is Json
+
+pub fn Mode.drives(self) -> Bool { self is :driving | :mixed }
+pub fn Mode.brakes(self) -> Bool { self is :braking | :mixed }
 
 // A passage's place in its trip. It counts the beacons that were read, and not those that were
 // missed, so a gap means that a report hasn't arrived.
@@ -118,9 +121,11 @@ spec fn is_mark_of(mark: Mark, reading: Reading) -> Bool {
 // The first reading's mode is about the way before it.
 spec fn mode_over(readings: [Reading]) -> Mode? {
   if any i in 1..readings.size { readings[i].number != readings[i - 1].number + 1 } { return none }
-  if any i in 1..readings.size { readings[i].mode == :braking } { return :braking }
-  if any i in 1..readings.size { readings[i].mode == :driving } { return :driving }
-  :coasting
+  has_mixed = any i in 1..readings.size { readings[i].mode == :mixed }
+  has_braking = any i in 1..readings.size { readings[i].mode == :braking }
+  has_driving = any i in 1..readings.size { readings[i].mode == :driving }
+  if has_mixed or (has_braking and has_driving) { return :mixed }
+  if has_braking { :braking } else if has_driving { :driving } else { :coasting }
 }
 
 spec fn whole_run(readings: [Reading]) -> Run? {
@@ -207,10 +212,8 @@ fn continues(previous: Reading, next: Reading) -> Bool {
   next.trip == previous.trip and next.number > previous.number and next.count >= previous.count
 }
 
-table combined(so_far: Mode?, next: Mode) -> Mode? {
-  none            | _         => none
-  some(:braking)  | _         => :braking
-  _               | :braking  => :braking
-  some(:coasting) | :coasting => :coasting
-  _               | _         => :driving
+fn combined(so_far: Mode?, next: Mode) -> Mode? {
+  earlier = try so_far
+  if earlier == :coasting { return next }
+  if next == :coasting or next == earlier { earlier } else { :mixed }
 }

@@ -26,12 +26,16 @@ test "each run has the mode that was reported at its end, in either direction" {
   expect runs_of([]).is_empty() and runs_of([reading(1, 0, 0)]).is_empty()
 }
 
-test "a beacon whose place isn't known joins its two stretches, with the worse of their modes" {
+test "a beacon whose place isn't known joins its two stretches, with the modes of both" {
   (before, after, joined) = each<(Mode, Mode, Mode)>(
     (:coasting, :coasting, :coasting),
     (:driving, :coasting, :driving),
     (:coasting, :driving, :driving),
-    (:braking, :driving, :braking),
+    (:braking, :driving, :mixed),
+    (:driving, :braking, :mixed),
+    (:braking, :braking, :braking),
+    (:mixed, :coasting, :mixed),
+    (:braking, :mixed, :mixed),
     (:coasting, :braking, :braking),
   )
 

@@ -64,8 +64,12 @@ pub spec fn GripEvidence.suspects(self, stretch: Stretch, train: Name) -> [Meter
 
 pub fn GripEvidence.new() -> GripEvidence { GripEvidence {} }
 
+// A mixed run is both a braking and a driving one.
 pub spec fn count_runs(errors: [Leftover], stretch: Stretch, mode: Mode) -> Int {
-  errors.count(one => Stretch.of(one.run) == stretch and one.run.mode == some(mode))
+  errors.count(
+    one => Stretch.of(one.run) == stretch
+      and (one.run.mode == some(mode) or one.run.mode == some(:mixed))
+  )
 }
 
 // The wheel rolled at least 1 m and 0.5% too little under braking, or too much under power, and
@@ -74,6 +78,7 @@ spec fn is_suspect(one: Leftover) -> Bool {
   loss = match one.run.mode {
     some(:braking) => -one.error.units
     some(:driving) => one.error.units
+    some(:mixed) => one.error.units.abs()
     else => 0
   }
 
@@ -123,13 +128,11 @@ pub fn GripEvidence.add_wheel(edit self, train: Name, errors: [Leftover]) {
       }
     }
 
-    :braking | :driving = leftover.run.mode else continue
+    mode = leftover.run.mode else continue
+    if mode == :coasting { continue }
     edit tally = @tallies.get_or_insert(Stretch.of(leftover.run), Tally {})
-    if leftover.run.mode == some(:braking) {
-      tally.braking_runs += 1
-    } else {
-      tally.driving_runs += 1
-    }
+    if mode.brakes() { tally.braking_runs += 1 }
+    if mode.drives() { tally.driving_runs += 1 }
 
     if leftover.suits_poor_grip()
         and is_loss_of_grip(leftover.error.abs(), leftover.run.length())

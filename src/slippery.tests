@@ -54,6 +54,11 @@ test "a stretch is slippery once two trains have lost their grip on it, in eithe
   expect found([[slide], [leftover(100, 0, :driving, 1)]]) == ["B0-B100 1 1 3.000"]
 }
 
+test "a mixed run can be a slide or a spin" {
+  expect found([[leftover(0, 100, :mixed, -3)], [leftover(0, 100, :mixed, 2)]])
+    == ["B0-B100 1 1 3.000"]
+}
+
 test "the stretch with the most slides comes first, and then the one with the most spins" {
   slide = leftover(800, 900, :braking, -3)
   spin = leftover(400, 500, :driving, 3)

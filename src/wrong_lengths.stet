@@ -48,7 +48,7 @@ spec fn rules_out_poor_grip(one: Sample, error: Meters, driven: DrivenParts) -> 
     is_partly_driven = if one.is_upward { driven.upward } else { driven.downward }
     one.error > 0 and (one.mode == :coasting or (one.mode == :braking and not is_partly_driven))
   } else {
-    one.error < 0 and one.mode != :braking
+    one.error < 0 and (one.mode == :coasting or one.mode == :driving)
   }
 }
 
@@ -147,6 +147,23 @@ pub proof fn wrong_length_is_found(
   }
 }
 
+// **Poor grip isn't a wrong length.** On a sound stretch, a wheel only rolls too little if its
+// train braked, and too far if it drove. If the modes say so, no length is wrong, whatever the
+// errors are.
+pub proof fn poor_grip_is_no_wrong_length(
+  found: WrongLength,
+  samples: [Sample],
+  driven: DrivenParts,
+) {
+  require every one in samples {
+    one.error == 0
+      or one.mode == :mixed
+      or one.mode == if one.error < 0 { :braking } else { :driving }
+  }
+
+  claim not is_shown_by_two(found, samples, driven)
+}
+
 // A wheel's last five runs with a mode over a stretch, newest first.
 pub spec fn latest_samples(train: Name, errors: [Leftover], stretch: Stretch) -> [Sample] {
   first = errors.first() else return []
@@ -195,8 +212,9 @@ pub fn LengthEvidence.add_wheel(edit self, train: Name, errors: [Leftover]) {
 
 spec fn LengthEvidence.has_driving_inside(self, outer: Stretch, is_upward: Bool) -> Bool {
   any inner, samples in @samples {
-    outer.encloses(inner)
-      and any one in samples { one.mode == :driving and one.is_upward == is_upward }
+    outer.encloses(inner) and any one in samples {
+      (one.mode == :driving or one.mode == :mixed) and one.is_upward == is_upward
+    }
   }
 }
 
@@ -213,7 +231,7 @@ fn LengthEvidence.driven_stretches(self, is_upward: Bool) -> List<Stretch> {
   }
 
   @samples.filter_map((stretch, samples) => {
-    is_driven = samples.any(one => one.mode == :driving and one.is_upward == is_upward)
+    is_driven = samples.any(one => one.mode.drives() and one.is_upward == is_upward)
     if is_driven { some(stretch) } else { none }
   })
 }

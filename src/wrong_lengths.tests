@@ -17,6 +17,7 @@ test "it takes two trains with an error that poor grip can't cause" {
   expect judge(seen_by(two, 3, :braking))?.error == 3
   expect judge(seen_by(two, -3, :driving))?.error == -3
   expect judge(seen_by(two, -3, :braking)) is none and judge(seen_by(two, 3, :driving)) is none
+  expect judge(seen_by(two, -3, :mixed)) is none and judge(seen_by(two, 3, :mixed)) is none
 
   spins = seen_by(["t3", "t2", "t4"], 3, :driving)
   expect judge(spins + seen_by(["t1", "t1"], 3)) is none
@@ -102,6 +103,7 @@ test "braking too far over a missed beacon counts unless trains going that way d
   (start, end) = each<(Position, Position)>((0, 200), (200, 0))
   joined = leftover(start, end, 3, :braking)
   expect found_by_two([joined, leftover(100, end, 0, :driving)]).is_empty()
+  expect found_by_two([joined, leftover(100, end, 0, :mixed)]).is_empty()
 
   for other in [
     leftover(end, 100, 0, :driving),

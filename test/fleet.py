@@ -41,6 +41,7 @@ STALE = ("t1", "rear")  # Its setting is 5 mm too large.
 REPROFILED = "t2"  # Its wheels lose 12 mm, and nobody updates their settings.
 REPROFILED_AT = START + timedelta(days=DAYS - 2, hours=2)
 BAD_BRAKES = "t3"  # It slides everywhere.
+SENDS_MIXED = TRAINS[::2]  # The others say "braking" if they braked at all.
 
 
 def diameter(train, wheel, at):
@@ -55,6 +56,12 @@ def grip_error(train, stretch, mode):
     is_lost = stretch in SLIPPERY and rng.random() < 0.6
     is_lost |= train == BAD_BRAKES and mode == "braking" and rng.random() < 0.3
     return (-1 if mode == "braking" else 1) * rng.uniform(1, 8) if is_lost else 0
+
+
+def reported_mode(train, modes):
+    if train in SENDS_MIXED and {"braking", "driving"} <= modes:
+        return "mixed"
+    return next((m for m in ("braking", "driving") if m in modes), "coasting")
 
 
 def trip(train, name, at, is_upward):
@@ -79,7 +86,7 @@ def trip(train, name, at, is_upward):
                 "number": number,
                 "at": (at + timedelta(seconds=25 * step)).isoformat(),
                 "beacon": f"B{beacon}",
-                "mode": next((m for m in ("braking", "driving") if m in modes), "coasting"),
+                "mode": reported_mode(train, modes),
                 "pulses": {w: int(rolled * per_meter[w]) for w in WHEELS},
             })
         modes = set()
