@@ -581,13 +581,16 @@ const red_trains: List<Text> = ["t1", "t2", "t3"]
 // `shifts_mm` says how far up the track beacons really are from their surveyed places.
 type RedLine { shifts_mm: Map<Text, Int>, trip_count: Int = 0 }
 
-fn RedLine.new(shifts_mm: [(Text, Int)], unposted: [Text] = []) -> RedLine {
+fn post_red_survey(since: Str, unposted: [Text] = []) {
   surveyed = List
     .filled_by(8, i => (red_beacons[i], "{i * 300}"))
     .filter(((name, _)) => not unposted.has(name))
-  expect place(depot(), new_year, surveyed.map(((name, meters)) => (name[..], meters[..]))).status()
+  expect place(depot(), since, surveyed.map(((name, meters)) => (name[..], meters[..]))).status()
     == 204
+}
 
+fn RedLine.new(shifts_mm: [(Text, Int)], unposted: [Text] = []) -> RedLine {
+  post_red_survey(new_year, unposted)
   for train in red_trains {
     wheel = `{"pulses_per_turn":2840,"setting_mm":904}`
     expect depot().put("/trains/{train}/wheels/w", wheel).status() == 204
@@ -1125,5 +1128,42 @@ test "if trains report their modes truly, no slide or spin makes a length wrong"
     }
 
     expect red_findings("wrong_lengths") == "[]"
+  })
+}
+
+fn put_back(since: Str, beacon: Str, meters: Str) -> Reply {
+  entry = "\{\"beacon\":\"{beacon}\",\"position_m\":{meters},\"put_back\":true}"
+  depot().post("/beacons", "\{\"track\":\"red\",\"since\":\"{since}\",\"beacons\":[{entry}]}")
+}
+
+// G is 2 m up the track, and two trains slide 4 m each time that they brake from B to A.
+fn morning_with_two_faults() {
+  var line = RedLine([("G", 2000)])
+  line.morning((train, way) => {
+    if way == "BA" and train != "t3" { Way { mode: "braking", slip_mm: -4000 } } else { none }
+  })
+}
+
+test "posting the survey again clears nothing, but putting a beacon back clears its stretches" {
+  with_server(() => {
+    slides = `[{"track":"red","from":"A","to":"B","slides":6,"braking_runs":9,"spins":0,`
+      + `"driving_runs":9,"worst_m":4.000,"trains":["t1","t2"]}]`
+
+    morning_with_two_faults()
+    post_red_survey("2027-02-20T23:00:00Z")
+    expect red_findings("runs_examined") == "126"
+    expect red_findings("misplaced_beacons.size") == "1"
+    expect red_findings("misplaced_beacons.0.beacon") == `"G"`
+    expect red_findings("misplaced_beacons.0.shift_m") == "2.000"
+    expect red_findings("slippery_stretches") == slides and red_findings("wrong_lengths") == "[]"
+
+    expect put_back("2027-02-20T23:00:00Z", "G", "1800").status() == 204
+    expect red_findings("runs_examined") == "90" and red_findings("misplaced_beacons") == "[]"
+    expect red_findings("slippery_stretches") == slides and red_findings("wrong_lengths") == "[]"
+
+    // Each beacon is listed twice, and G's second placement is the last but two.
+    listed = engineer().get("/beacons")
+    expect listed.int_at("beacons.size") == 16
+    for i in 0..16 { expect listed.json_at("beacons.{i}.put_back") == "{i == 13}" }
   })
 }
