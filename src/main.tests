@@ -915,6 +915,16 @@ test "on a stretch that's too short, just the real slides are counted, at their 
   })
 }
 
+fn red_reports() -> List<Text> {
+  var reports: List<Text> = [track("?to=2027-02-20").body, engineer().get("/wheels").body]
+  for train in red_trains {
+    reports.push(engineer().get("/trains/{train}/wheels/w/runs?day=2027-02-20").body)
+    reports.push(engineer().get("/trains/{train}/wheels/w/diameters").body)
+  }
+
+  reports
+}
+
 // Returns every report on a day with a moved beacon, a wrong length, slides and a missed beacon.
 // `send` posts each train's passages.
 fn reports_after(send: fn(Text, List<Posted>)) -> List<Text> {
@@ -930,11 +940,7 @@ fn reports_after(send: fn(Text, List<Posted>)) -> List<Text> {
       expect red_findings("{list}.size") == "1"
     }
 
-    reports = [track("?to=2027-02-20").body, engineer().get("/wheels").body]
-    for train in red_trains {
-      reports.push(engineer().get("/trains/{train}/wheels/w/runs?day=2027-02-20").body)
-      reports.push(engineer().get("/trains/{train}/wheels/w/diameters").body)
-    }
+    reports = red_reports()
   })
 
   reports
@@ -1165,5 +1171,44 @@ test "posting the survey again clears nothing, but putting a beacon back clears 
     listed = engineer().get("/beacons")
     expect listed.int_at("beacons.size") == 16
     for i in 0..16 { expect listed.json_at("beacons.{i}.put_back") == "{i == 13}" }
+  })
+}
+
+// The trains run in the first three hours of these, from 08:00.
+type HalfHour = Int where 0 <= it <= 8
+data Posting { half_hour: HalfHour, is_moved: Bool, is_put_back: Bool }
+
+fn red_time(half_hour: Int) -> Moment { moment("2027-02-20T08:00:00Z") + 30m * half_hour }
+
+// The depot has posted G at 1800 m or 1802 m a few times, in any order, and now posts the whole
+// line as it was at a time between those.
+test "whatever was posted before, posting beacons where they already were changes no report" (
+  postings: [Posting; 3],
+  again: HalfHour,
+) {
+  with_server(() => {
+    morning_with_two_faults()
+    var g_is_at = Text("1800"), g_since = 0
+    for one in postings {
+      since = "{red_time(one.half_hour)}"
+      meters = if one.is_moved { "1802" } else { "1800" }
+      reply = if one.is_put_back {
+        put_back(since, "G", meters)
+      } else {
+        place(depot(), since, [("G", meters)])
+      }
+
+      expect reply.status() == 204
+      if g_since <= one.half_hour <= again {
+        g_is_at = meters
+        g_since = one.half_hour
+      }
+    }
+
+    before = red_reports()
+    since = "{red_time(again) + 15m}"
+    post_red_survey(since, unposted: ["G"])
+    expect place(depot(), since, [("G", g_is_at)]).status() == 204
+    expect red_reports() == before
   })
 }
