@@ -5,7 +5,6 @@
 - **Should the runs after a sudden change of size be set aside?** Until the depot posts a wheel change, the new wheel is judged by the old one's size, for up to two days. Two trains reprofiled by 12 mm make the stretches where they drive slippery. Posting the change puts that right.
 - **Should a beacon between two misplaced ones be marked as doubtful?** If its neighbors moved alike, a sound one is listed with the opposite shift, and nothing tells it from them.
 - **Should the largest slides count?** One of over 50 m and over half of its stretch is taken for a faulty sensor. Three trains that each slide 55 m in 100 m leave `/track` empty.
-- **Should posting a beacon at its old position clear its stretches?** It does, since that's how the depot says that it was put back. So posting a whole unchanged survey with a new `since` empties `/track`, slides included, until trains have run again.
 - **Can a train's clock be set back, or a repeat get a new time?** Both are assumed not to happen. A clock that goes back past an earlier passage costs the runs there their modes, and `/runs` may list a stretch twice or a beacon as missed. A trip that's posted again with new times counts twice. Knowing a passage by its trip and number would stop both, but trips' names could then never be used again.
 - **How many passages can a train post in a day?** Nothing limits it. At 10,000 all reports work. At 20,000 a month of that train doesn't fit in a request's memory, so a month's `/track` and its `/diameters` get 507. So does the whole fleet's `/wheels`, if that train's last day has no estimate.
 
@@ -21,6 +20,7 @@
 9. An error that a listed wrong length explains is never counted as a slide or a spin, and a real slide on top of it still is.
 10. One moved beacon, or one wrongly surveyed stretch, never passes for wear.
 11. Where trains report their modes truly, `mixed` included, no slide or spin makes a length wrong.
+12. Without `put_back`, posting a beacon with a new `since`, where it already was then, changes no estimate or finding.
 
 ## Other rules
 - Names have 1 to 64 letters, digits, `_` or `-`. No name or token may be in two of the token lists.
@@ -38,7 +38,8 @@
 - A wheel's current estimate is its newest in the 31 days up to its train's latest passage. Its status is `unknown` if there's none, or if the wheel has been changed since.
 - A wheel change leaves the setting as it was, since the train's computer still has the old one.
 - A new `pulses_per_turn` is a correction, and applies to all of the wheel's past. A sensor with another resolution needs a new wheel name.
-- Posting a beacon with the same `since` corrects that placement. With a later one, the runs beside it before then are left out of any `/track` whose period reaches that time.
+- Posting a beacon with the same `since` corrects that placement, `put_back` included.
+- A placement clears the runs beside its beacon if it has `put_back`, or another track or position than the previous one by `since`. Those from before it are then left out of any `/track` whose period reaches that time.
 - An error that the next or the previous run makes up for isn't a slide or a spin, even if the beacon between them isn't called misplaced. That's judged among the period's runs, before any is left out and before a shift or a wrong length is taken off.
 - A stretch over a missed beacon is neither slippery nor a wrong length if a shorter one inside it has a wrong length. Wrong lengths are in order of track, and then of position.
 - A slippery stretch over a missed beacon isn't listed if a shorter one inside it is. The counts are of wheels' runs, so a train with two measured wheels adds two.

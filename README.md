@@ -37,14 +37,14 @@ In another shell, the depot places six beacons and registers a wheel. A train co
 | Route | Who | What |
 |-|-|-|
 | `POST /passages` | A train | One passage or many, in any order. Repeats are harmless |
-| `POST /beacons` | The depot | Where beacons are along a track, from a time on. Post one again when it's been moved or put back |
+| `POST /beacons` | The depot | Where beacons are along a track, from a time on. A new place clears what was found beside a beacon. The same place clears nothing, unless its entry has `"put_back": true` |
 | `PUT /trains/:train/wheels/:wheel` | The depot | Registers a wheel, or records the diameter that its train is now set to |
 | `POST /trains/:train/wheels/:wheel/changes` | The depot | `{"at": TIME}`, when the wheel was replaced or reprofiled. `DELETE …/changes/TIME` takes that back |
 | `GET /wheels` | Engineers | Each wheel's estimate, and a status of `ok`, `needs_update` or `unknown`. Takes `status` and `tolerance_mm` |
 | `GET /track` | Engineers | `slippery_stretches`, `misplaced_beacons` and `wrong_lengths`. Takes `from` and `to`: the last 7 days unless given, and 31 at most |
 | `GET /trains/:train/wheels/:wheel/diameters` | Engineers | The estimates over time. Takes `from` and `to`: the last 31 days unless given, and 366 at most |
 | `GET /trains/:train/wheels/:wheel/runs?day=DAY` | Engineers | A day's runs, each with its missed beacons and leftover error |
-| `GET /trains/:train/wheels/:wheel`, `GET /beacons` | Engineers | What the depot posted. For more beacons, pass a reply's `next` as `cursor` |
+| `GET /trains/:train/wheels/:wheel`, `GET /beacons` | Engineers | What the depot posted, `put_back` included. For more beacons, pass a reply's `next` as `cursor` |
 | `GET /healthz` | Anyone | Whether it's up |
 
 The depot can read all that engineers can. Days are in UTC. A body can have 1 MiB, and an error has a code in `error` and words in `message`.
@@ -67,6 +67,7 @@ Proved, for all inputs:
 - **Storing.** A batch is accepted exactly when none of it is more than five minutes ahead, or has the time and number of a stored or posted passage with other values. All of it is then stored, and nothing else is. No route changes or removes a stored passage.
 - **Order of arrival.** Passages that were all accepted get no conflict in another order, and leave the same rows however they're batched and repeated. The same rows give a wheel the same readings, each once, and those are what its runs are made from.
 - **Runs.** Going by the train's clock, there's one from each placed beacon to the next that a wheel counted its way to within a trip and a track, and there are no others. They don't overlap in time. A beacon's place is its latest placement at the time. A run over a missed beacon has exactly the length and the pulses of its two stretches added up. It only counts as coasting if every part was reported so, and it's `mixed` just when "How it decides" says.
+- **Posting the survey again.** The survey that reports are worked out from has just the entries that give a beacon a new place or put it back. So an entry with a new `since` and no `put_back`, where the beacon already was then, leaves it with the same placements. That the replies are then the same too is only tested.
 - **Estimates.** Each day, or side of a wheel change, in which a run ended has one estimate if its period has five coasting runs and fewer than half of them share any piece of track, and there are no others. The runs that count are all the coasting ones that lie wholly in that period and imply a possible diameter, so other runs don't change it, and it's their median. If most of the values are in a range, so is their median. Pulses and millimeters are converted to the nearest step, with pi as 355/113.
 - **One fault isn't wear.** If the runs that read too large all share a piece of track, and so do those that read too small, the estimate is within the range of the others. That a moved beacon or a wrong stretch spoils runs in just that way is only tested.
 - **Wheel changes.** No estimate's period has one inside it, a run is only judged by an estimate whose period holds all of it, and the estimate that's given as current is from after the last change.

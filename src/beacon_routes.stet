@@ -5,8 +5,7 @@ import server/http { Request, Response }
 import server/verbs { Verbs }
 import ./access { Depot, Reader }
 import ./clock_skew
-import ./state { database }
-import ./survey { Place }
+import ./state { database, SurveyEntry }
 import ./units { Name, Position }
 
 pub fn add_routes(edit router: http.Router<Text>) {
@@ -14,7 +13,7 @@ pub fn add_routes(edit router: http.Router<Text>) {
   router.read("GET /beacons", list_places)
 }
 
-data PlacedBeacon is Json { beacon: Name, position_m: Position }
+data PlacedBeacon is Json { beacon: Name, position_m: Position, put_back: Bool = false }
 data NewPlaces is Json { track: Name, since: Moment, beacons: List<PlacedBeacon> }
 
 fn place_beacons(depot: Depot, request: Request, new: NewPlaces) -> Response {
@@ -24,8 +23,13 @@ fn place_beacons(depot: Depot, request: Request, new: NewPlaces) -> Response {
   database.write(request, depot.caller, (state, tx) => {
     clock_skew.refuse_future(new.since, tx.now)
     for placed in new.beacons {
-      place = Place { track: new.track, position: placed.position_m }
-      state.places.put((placed.beacon, new.since), place)
+      entry = SurveyEntry {
+        track: new.track,
+        position: placed.position_m,
+        put_back: placed.put_back,
+      }
+
+      state.places.put((placed.beacon, new.since), entry)
     }
 
     http.empty(204)
@@ -33,15 +37,29 @@ fn place_beacons(depot: Depot, request: Request, new: NewPlaces) -> Response {
 }
 
 data Paging is http.Query { cursor: Text = "" }
-data PlaceView is Json { beacon: Name, since: Moment, track: Name, position_m: Position }
+
+data PlaceView is Json {
+  beacon: Name,
+  since: Moment,
+  track: Name,
+  position_m: Position,
+  put_back: Bool,
+}
+
 data PlacePage is Json { beacons: List<PlaceView>, next: Text? }
 
 const page_size = 1000
 
 fn list_places(_: Reader, request: Request, paging: Paging) -> PlacePage {
   database.read(request, state => {
-    page = state.places.all().page(paging.cursor, page_size, ((beacon, since), place) => {
-      some(PlaceView { beacon, since, track: place.track, position_m: place.position })
+    page = state.places.all().page(paging.cursor, page_size, ((beacon, since), entry) => {
+      some(PlaceView {
+        beacon,
+        since,
+        track: entry.track,
+        position_m: entry.position,
+        put_back: entry.put_back,
+      })
     })
 
     PlacePage { beacons: page.items, next: page.next }

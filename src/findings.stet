@@ -2,6 +2,7 @@
 import ./leftovers { Leftover }
 import ./misplaced { BeaconEvidence, Misplacement }
 import ./period { Period }
+import ./placements
 import ./records { Measured }
 import ./runs { Mode }
 import ./slippery { GripEvidence, SlipperyStretch }
@@ -141,7 +142,7 @@ pub data Findings {
 // They're just what the stored rows show about those days.
 pub spec fn Findings.follow_from(self, state: State, days: Period) -> Bool {
   opaque
-  records.is_survey_of(@beacons, state)
+  placements.is_survey_of(@beacons, state)
     and @evidence.is_gathered(state, @beacons, days)
     and @runs_examined == @evidence.run_count
     and (every beacon: Name {
@@ -154,7 +155,7 @@ pub spec fn Findings.follow_from(self, state: State, days: Period) -> Bool {
 pub fn Findings.of(state: State, days: Period) -> Findings {
   claim if days.is_datable() { result.follow_from(state, days) }
 
-  beacons = records.survey(state)
+  beacons = placements.survey(state)
   evidence = gather(state, beacons, days)
   moved = evidence.beacons.misplaced()
   wrong = evidence.lengths.wrong_lengths(moved)

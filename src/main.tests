@@ -41,6 +41,11 @@ fn place(client: TestClient, since: Str, beacons: [(Str, Str)]) -> Reply {
   )
 }
 
+fn put_back(since: Str, beacon: Str, meters: Str) -> Reply {
+  entry = "\{\"beacon\":\"{beacon}\",\"position_m\":{meters},\"put_back\":true}"
+  depot().post("/beacons", "\{\"track\":\"red\",\"since\":\"{since}\",\"beacons\":[{entry}]}")
+}
+
 test "a beacon keeps each place that it has had, through a crash" {
   with_server(() => {
     expect place(depot(), new_year, [("A", "10"), ("B", "250.125")]).status() == 204
@@ -779,7 +784,7 @@ test "a moved beacon doesn't turn into slippery track when its neighbor is place
     var line = RedLine([("G", 3000)])
     for train in red_trains { line.trip(train, "ABCDEFGH") }
 
-    _ = place(depot(), "2027-02-20T23:00:00Z", [("F", "1500")])
+    expect put_back("2027-02-20T23:00:00Z", "F", "1500").status() == 204
     expect red_findings("slippery_stretches") == "[]"
   })
 }
@@ -890,7 +895,7 @@ test "a beacon is found anywhere between its neighbors, and never passes for sli
 
     for i, beacon in red_beacons {
       if not is_placed_again[i] { continue }
-      expect place(depot(), "2027-02-20T23:00:00Z", [(beacon, "{i * 300}")]).status() == 204
+      expect put_back("2027-02-20T23:00:00Z", beacon, "{i * 300}").status() == 204
       expect red_findings("slippery_stretches") == "[]"
     }
   })
@@ -1135,11 +1140,6 @@ test "if trains report their modes truly, no slide or spin makes a length wrong"
 
     expect red_findings("wrong_lengths") == "[]"
   })
-}
-
-fn put_back(since: Str, beacon: Str, meters: Str) -> Reply {
-  entry = "\{\"beacon\":\"{beacon}\",\"position_m\":{meters},\"put_back\":true}"
-  depot().post("/beacons", "\{\"track\":\"red\",\"since\":\"{since}\",\"beacons\":[{entry}]}")
 }
 
 // G is 2 m up the track, and two trains slide 4 m each time that they brake from B to A.

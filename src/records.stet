@@ -2,39 +2,10 @@
 import ./period { Period }
 import ./runs { Reading, Run }
 import ./state { PassageKey, State, Wheel }
-import ./survey { Placement, Survey }
+import ./survey { Survey }
 import ./ticks
 import ./units { Name }
 import ./wear { Estimate }
-
-// It has each stored placement, and no others.
-pub spec fn is_survey_of(beacons: Survey, state: State) -> Bool {
-  every beacon: Name {
-    every one: Placement {
-      beacons.lists(beacon, one) == (state.places.row((beacon, one.since)) == some(one.place))
-    }
-  }
-}
-
-pub fn survey(state: State) -> Survey {
-  claim is_survey_of(result, state)
-
-  var loaded = Survey.new()
-  for row in state.places.all() {
-    invariant every name: Name {
-      every one: Placement {
-        loaded.lists(name, one)
-          == (state.places.row((name, one.since)) == some(one.place)
-            and not _rest.rows_left().has((name, one.since)))
-      }
-    }
-
-    (beacon, since) = row.key()
-    loaded.add(beacon, Placement { since, place: row.value() })
-  }
-
-  loaded
-}
 
 spec fn reading_at(state: State, beacons: Survey, wheel: Name, key: PassageKey) -> Reading? {
   (_, at, number) = key

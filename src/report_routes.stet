@@ -8,6 +8,7 @@ import server/verbs { Verbs }
 import ./access { Reader }
 import ./leftovers
 import ./period { Period, WantedDays }
+import ./placements
 import ./records { Measured }
 import ./runs { Mode, Run }
 import ./state { database, State, Wheel }
@@ -43,7 +44,7 @@ fn list_runs(_: Reader, request: Request, train: Name, wheel: Name, wanted: OneD
     found = error.found(state.wheels.get((train, wheel)))
     midnight = wanted.day.start_of_day()
     day = Period { since: midnight, until: midnight + 24h }
-    report_runs(state, records.survey(state), train, wheel, found, day)
+    report_runs(state, placements.survey(state), train, wheel, found, day)
   })
 }
 
@@ -115,7 +116,7 @@ fn list_diameters(
   days = wanted.period(usual_days: 31, max_days: 366)
   database.read(request, state => {
     found = error.found(state.wheels.get((train, wheel)))
-    report_diameters(state, records.survey(state), train, wheel, found, days)
+    report_diameters(state, placements.survey(state), train, wheel, found, days)
   })
 }
 
@@ -171,7 +172,7 @@ WheelReport is Json { writes_null = true }
 data Wheels is Json { wheels: List<WheelReport> }
 
 fn list_wheels(_: Reader, request: Request, wanted: WantedWheels) -> Wheels {
-  database.read(request, state => report_wheels(state, records.survey(state), wanted))
+  database.read(request, state => report_wheels(state, placements.survey(state), wanted))
 }
 
 // It has the wheel's current estimate, and the status that goes with that.

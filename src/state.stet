@@ -4,7 +4,12 @@ import server/store
 import ./access
 import ./runs { Passage, PassageNumber }
 import ./survey { Place }
-import ./units { Diameter, Name, PulsesPerTurn }
+import ./units { Diameter, Name, Position, PulsesPerTurn }
+
+// What the depot posted about a beacon. `put_back` says that it had strayed from that place.
+pub data SurveyEntry { track: Name, position: Position, put_back: Bool = false }
+
+pub fn SurveyEntry.place(self) -> Place { Place { track: @track, position: @position } }
 
 // A place on a train whose turns are counted. It keeps its name when the wheel there is changed.
 pub data Wheel {
@@ -15,7 +20,7 @@ pub data Wheel {
 
 pub type State {
   // By beacon, and the time from which it's meant to be there.
-  pub places: store.Table<(Name, Moment), Place> = store.Table(),
+  pub places: store.Table<(Name, Moment), SurveyEntry> = store.Table(),
   // By train and wheel.
   pub wheels: store.Table<(Name, Name), Wheel> = store.Table(),
   // By train, time and number. The number orders two beacons that were read in one clock tick.

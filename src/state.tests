@@ -15,7 +15,7 @@ fn put_passage(edit state: State, train: Name, beacon: Name) {
 
 test "only the depot changes beacons and wheels" {
   role = each(access.train_role, access.engineer_role, access.depot_role)
-  place = Place { track: "red", position: 0 }
+  place = SurveyEntry { track: "red", position: 0 }
   wheel = Wheel { pulses_per_turn: 200, setting: 840, changes: [] }
   may_place =
     is_allowed(State {}, "x", role, state => state.places.put(("A", Moment.epoch()), place))
