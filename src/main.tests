@@ -1212,3 +1212,35 @@ test "whatever was posted before, posting beacons where they already were change
     expect red_reports() == before
   })
 }
+
+// A train stands over a beacon on 2027-02-20, and reports it once a second from midnight.
+fn standing(number: Int) -> Posted {
+  Posted { ..passage(number, "A", 0), at: moment("2027-02-20T00:00:00Z") + 1s * number }
+}
+
+fn post_standing(train: Str, count: Size) {
+  for batch in List.filled_by(count, number => standing(number)).chunks(5000) {
+    expect report(caller(train), batch).int_at("stored") == batch.size
+  }
+}
+
+fn is_too_many(reply: Reply) -> Bool {
+  reply.status() == 409 and reply.text_at("error") == "too_many_passages"
+}
+
+test "a train can store 10,000 passages for a day, and a batch that would add more is refused whole" {
+  with_server(() => {
+    post_standing("t1", 9999)
+    expect is_too_many(report(caller("t1"), [standing(9999), standing(10_000)]))
+
+    last: List<Posted> = [standing(9999), standing(0)]
+    expect report(caller("t1"), last).body == `{"stored":1,"repeated":1}`
+    expect report(caller("t1"), last).body == `{"stored":0,"repeated":2}`
+    expect is_too_many(report(caller("t1"), [standing(10_000)]))
+
+    next_day = standing(86_400)
+    expect is_too_many(report(caller("t1"), [next_day, standing(10_000)]))
+    expect report(caller("t1"), [next_day]).int_at("stored") == 1
+    expect report(caller("t2"), [standing(10_000)]).int_at("stored") == 1
+  })
+}
