@@ -6,7 +6,6 @@
 - **Should a beacon between two misplaced ones be marked as doubtful?** If its neighbors moved alike, a sound one is listed with the opposite shift, and nothing tells it from them.
 - **Should the largest slides count?** One of over 50 m and over half of its stretch is taken for a faulty sensor. Three trains that each slide 55 m in 100 m leave `/track` empty.
 - **Can a train's clock be set back, or a repeat get a new time?** Both are assumed not to happen. A clock that goes back past an earlier passage costs the runs there their modes, and `/runs` may list a stretch twice or a beacon as missed. A trip that's posted again with new times counts twice. Knowing a passage by its trip and number would stop both, but trips' names could then never be used again.
-- **How many passages can a train post in a day?** Nothing limits it. At 10,000 all reports work. At 20,000 a month of that train doesn't fit in a request's memory, so a month's `/track` and its `/diameters` get 507. So does the whole fleet's `/wheels`, if that train's last day has no estimate.
 
 ## Rules that must always hold
 1. Only coasting runs shape a diameter estimate.
@@ -26,7 +25,8 @@
 - Names have 1 to 64 letters, digits, `_` or `-`. No name or token may be in two of the token lists.
 - A time more than five minutes ahead of the server's clock is refused.
 - Passages are kept for good.
-- A batch is stored whole or not at all. A passage with the time and number of a stored one, but other values, gets 409.
+- A batch is stored whole or not at all. A passage with the time and number of a stored one, but other values, gets 409. That, or a time in the future, is reported before `too_many_passages`.
+- Rule 6 is about the passages that were accepted. Of two versions of one, or of more than a day has room for, those that arrive first are kept.
 - A passage may name a beacon or a wheel that the depot hasn't posted yet. It counts once that's posted, and until then such a beacon is passed over like a missed one.
 - A gap in a trip's numbers is a report that hasn't arrived. The run over it has no mode, so it's neither coasting nor a slide.
 - A trip may begin at the beacon and the time at which the last one ended, if the two passages have different numbers.

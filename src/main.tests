@@ -1244,3 +1244,14 @@ test "a train can store 10,000 passages for a day, and a batch that would add mo
     expect report(caller("t2"), [standing(10_000)]).int_at("stored") == 1
   })
 }
+
+test "when batches for a nearly full day are posted at once, just those that fit are stored" {
+  with_server(() => {
+    post_standing("t1", 9998)
+    replies = simulate(only: [], () => tasks.map_index(3, i => {
+      report(caller("t1"), [standing(9998 + i)]).status()
+    }))
+
+    expect replies.sorted() == [200, 200, 409]
+  })
+}

@@ -4,6 +4,10 @@ import error
 import ./runs { Passage }
 import ./state { PassageKey, State }
 import ./clock_skew
+import ./units { Name }
+
+// A report holds a month of a train's passages at once, so this keeps it within a request's memory.
+const max_per_day = 10_000
 
 pub data Posted { key: PassageKey, passage: Passage }
 
@@ -28,23 +32,45 @@ spec fn are_consistent(state: State, posted: [Posted]) -> Bool {
   }
 }
 
-// Returns how many of them are new.
+// A train and a day in UTC. The day is named by its end, since the earliest has no start.
+type TrainDay = (Name, Moment)
+
+fn day_of(key: PassageKey) -> TrainDay { (key.0, (key.1 + 24h).round_down(24h)) }
+
+spec fn size_of_day(state: State, day: TrainDay) -> Int {
+  state.passages_between(day.0, day.1 - 24h, day.1).rows_left().size()
+}
+
+// A passage that's new is on a day on which its train now has more than 10,000.
+spec fn overfills(after: State, before: State, posted: [Posted]) -> Bool {
+  any one in posted {
+    before.passages.row(one.key) is none and size_of_day(after, day_of(one.key)) > 10_000
+  }
+}
+
+// Returns how many of them are new. If it fails, the change that it's part of saves nothing.
 pub fn add(edit state: State, batch: [Posted], now: Moment) -> Int {
-  claim succeeds
-    == (are_consistent(old state, batch) and every one in batch { one.key.1 <= now + 5m })
-  claim if succeeds { has_added(state, old state, batch) }
+  spec is_sound = are_consistent(old state, batch) and every one in batch { one.key.1 <= now + 5m }
+  claim succeeds == (is_sound and not overfills(state, old state, batch))
+  claim if is_sound { has_added(state, old state, batch) }
   claim if succeeds {
     result == state.passages.count_in(:all) - (old state).passages.count_in(:all)
   }
 
   claim identical(state.places, old state.places) and identical(state.wheels, old state.wheels)
 
-  var stored = 0
+  var stored = 0, grown = Set<TrainDay>()
   for i, one in batch {
     invariant has_added(state, old state, batch[..i])
     invariant every done in batch[..i] { done.key.1 <= now + 5m }
+    invariant every day: TrainDay {
+      grown.has(day) == any done in batch[..i] {
+        (old state).passages.row(done.key) is none and day_of(done.key) == day
+      }
+    }
 
     (_, at, _) = one.key
+    prove if is_sound { at <= now + 5m }
     clock_skew.refuse_future(at, now)
     if state.passages.get(one.key) is some(earlier) {
       if earlier == one.passage { continue }
@@ -52,10 +78,39 @@ pub fn add(edit state: State, batch: [Posted], now: Moment) -> Int {
     }
 
     state.passages.insert(one.key, one.passage)
+    grown.add(day_of(one.key))
     stored += 1
   }
 
+  prove every one in batch {
+    (old state).passages.row(one.key) is not none or grown.has(day_of(one.key))
+  }
+
+  for day in grown {
+    invariant every other: TrainDay {
+      not grown.has(other) or _rest.has(other) or size_of_day(state, other) <= 10_000
+    }
+
+    if is_overfull(state, day) {
+      fail error.conflict(
+        "a train can have {max_per_day} passages in a day",
+        code: "too_many_passages",
+      )
+    }
+  }
+
+  prove every one in batch {
+    if grown.has(day_of(one.key)) { size_of_day(state, day_of(one.key)) <= 10_000 }
+  }
+
   stored
+}
+
+fn is_overfull(state: State, day: TrainDay) -> Bool {
+  claim result == (size_of_day(state, day) > 10_000)
+
+  (train, until) = day
+  state.passages_between(train, until - 24h, until).count() > max_per_day
 }
 
 // **Batches.** Two batches leave what one would that had both. So the next two claims cover any

@@ -42,6 +42,7 @@ REPROFILED = "t2"  # Its wheels lose 12 mm, and nobody updates their settings.
 REPROFILED_AT = START + timedelta(days=DAYS - 2, hours=2)
 BAD_BRAKES = "t3"  # It slides everywhere.
 SENDS_MIXED = TRAINS[::2]  # The others say "braking" if they braked at all.
+BUSY = "busy"  # It's not one of the fleet, and posts as much as a train may.
 
 
 def diameter(train, wheel, at):
@@ -98,7 +99,7 @@ def token(name):
 
 
 def token_settings():
-    lists = {"TRAIN_TOKENS": TRAINS, "ENGINEER_TOKENS": ["erin"], "DEPOT_TOKENS": ["depot"]}
+    lists = {"TRAIN_TOKENS": TRAINS + [BUSY], "ENGINEER_TOKENS": ["erin"], "DEPOT_TOKENS": ["depot"]}
     tokens = {key: ",".join(f"{n}:{token(n)}" for n in names) for key, names in lists.items()}
     return {**os.environ, **tokens}
 
@@ -115,14 +116,14 @@ def start():
     raise AssertionError("the server didn't start: " + open("server.log").read())
 
 
-def call(caller, method, path, body=None):
+def call(caller, method, path, body=None, statuses=(200, 204)):
     headers = {"Content-Type": "application/json", "Authorization": f"Bearer {token(caller)}"}
     connection = http.client.HTTPConnection("127.0.0.1", PORT, timeout=300)
     connection.request(method, path, None if body is None else json.dumps(body), headers)
     response = connection.getresponse()
     text = response.read()
     connection.close()
-    assert response.status in (200, 204), (path, response.status, text)
+    assert response.status in statuses, (path, response.status, text)
     return json.loads(text) if text else None
 
 
@@ -222,6 +223,42 @@ def check_largest_bodies():
         call(train, "POST", "/passages", {"passages": longer})
     assert len(get("/track?to=2001-01-01")["wrong_lengths"]) == (len(passages) - 1) // 3
 
+    # Each of these is on a day of its own, which has to be counted.
+    daily = filled(lambda n: {**passages[0], "at": f"{(TODAY - timedelta(days=n)).date()}T00:00:00Z"})
+    assert call("t3", "POST", "/passages", {"passages": daily})["stored"] == len(daily)
+
+
+def check_fullest_month():
+    """A train fills each day that a month's reports read, with the longest names that there can be."""
+    first = datetime(2003, 1, 1, tzinfo=timezone.utc)
+    names = [f"{n:064}" for n in range(4)]
+    beacons = [{"beacon": name, "position_m": n * 300} for n, name in enumerate(names)]
+    call("depot", "POST", "/beacons", {"track": names[0], "since": first.isoformat(), "beacons": beacons})
+    call("depot", "PUT", f"/trains/{BUSY}/wheels/w", {"pulses_per_turn": 2840, "setting_mm": 904})
+
+    def passage(day, n):
+        number = day * 10_000 + n
+        return {
+            "trip": names[0],
+            "number": number,
+            "at": (first + timedelta(days=day, seconds=n)).isoformat(),
+            "beacon": names[abs(number % 6 - 3)],
+            "mode": "coasting" if day < 30 else "driving",  # So /wheels has to read the whole month.
+            "pulses": {"w": number * 300_000},
+        }
+
+    for day in range(33):
+        for part in range(0, 10_000, 2500):
+            call(BUSY, "POST", "/passages", {"passages": [passage(day, part + n) for n in range(2500)]})
+    refused = call(BUSY, "POST", "/passages", {"passages": [passage(0, 10_000)]}, statuses=[409])
+    assert refused["error"] == "too_many_passages", refused
+
+    month = "from=2003-01-03&to=2003-02-02"
+    assert get(f"/track?{month}")["runs_examined"] == 300_000
+    assert len(get(f"/trains/{BUSY}/wheels/w/diameters?{month}")["estimates"]) == 30
+    assert len(get(f"/trains/{BUSY}/wheels/w/runs?day=2003-01-03")["runs"]) == 10_000
+    assert [w["status"] for w in get("/wheels")["wheels"] if w["train"] == BUSY] == ["ok"]
+
 
 def check_bad_token_lists():
     for key, value in [
@@ -246,5 +283,6 @@ try:
     check_track(days=7)
     check_track_while_a_train_posts()
     check_largest_bodies()
+    check_fullest_month()
 finally:
     server.kill()
