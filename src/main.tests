@@ -302,6 +302,25 @@ test "a train that starts a new trip at a beacon keeps its runs on both sides of
   })
 }
 
+test "a trip keeps its own order within a tick that it shares with the next" {
+  with_server(() => {
+    _ = RedLine([])
+    eight = moment("2027-02-20T08:00:00Z")
+    _ = report(caller("t1"), [
+      Posted { ..passage(1, "A", 0), trip: "a", at: eight },
+      Posted { ..passage(2, "B", 300_000), trip: "a", at: eight + 20s },
+      Posted { ..passage(3, "C", 600_000), trip: "a", at: eight + 20s },
+      Posted { ..passage(0, "C", 0), trip: "b", at: eight + 20s },
+      Posted { ..passage(1, "D", 300_000), trip: "b", at: eight + 40s },
+    ])
+
+    expect stretches_run("2027-02-20") == ["A-B", "B-C", "C-D"]
+    for i in 0..3 {
+      expect runs_on("2027-02-20").text_at("runs.{i}.mode") == "coasting"
+    }
+  })
+}
+
 // A trip has three stretches or more. A coarse clock may not tick on those at its ends, or before
 // the next trip begins.
 type FewStretches = Int where 0 <= it <= 2
