@@ -29,7 +29,7 @@
 - Rule 6 is about the passages that were accepted. Of two versions of one, or of more than a day has room for, those that arrive first are kept.
 - A passage may name a beacon or a wheel that the depot hasn't posted yet. It counts once that's posted, and until then such a beacon is passed over like a missed one.
 - A gap in a trip's numbers is a report that hasn't arrived. The run over it has no mode, so it's neither coasting nor a slide.
-- A trip may begin at the beacon and the time at which the last one ended, if the two passages have different numbers.
+- A trip may begin at the beacon and the time at which the last one ended, if the two passages have different numbers. Two trips that both lie wholly within one tick of the clock are told apart only by their numbers, and lose runs if those interleave.
 - There's no run between two trips or two tracks, or where the count didn't rise. A beacon is on one track at a time.
 - A run belongs to the day on which it ends. One that's under way at a wheel change, or ends at it, counts for neither wheel. One that began more than two days before that day isn't listed.
 - A run on a day without an estimate is judged by a later one whose period holds it, if the report reaches that far. So `/track` may count a slide whose `error_m` is null in `/runs`.

@@ -68,7 +68,8 @@ Some faults can't be told apart this way. Where trains only ever brake on a stre
 Proved, for all inputs:
 - **Storing.** A batch is accepted exactly when none of it is more than five minutes ahead, has the time and number of a stored or posted passage with other values, or is new on a day that would then have over 10,000. All of it is then stored, and nothing else is. No route changes or removes a stored passage.
 - **Order of arrival.** Passages that were all accepted get no conflict over their values in another order, and leave the same rows however they're batched and repeated. The same rows give a wheel the same readings, each once, and those are what its runs are made from.
-- **Runs.** Going by the train's clock, there's one from each placed beacon to the next that a wheel counted its way to within a trip and a track, and there are no others. They don't overlap in time. A beacon's place is its latest placement at the time. A run over a missed beacon has exactly the length and the pulses of its two stretches added up. It only counts as coasting if every part was reported so, and it's `mixed` just when "How it decides" says.
+- **A trip's order.** Readings are taken in order of time, and a trip's readings with one time in order of number. Where trips share a tick of the clock, one that was under way in the tick before comes first, and otherwise one that goes on in the next comes last. The numbers decide the rest, so there's just one such order.
+- **Runs.** In that order, there's one from each placed beacon to the next that a wheel counted its way to within a trip and a track, and there are no others. They don't overlap in time. A beacon's place is its latest placement at the time. A run over a missed beacon has exactly the length and the pulses of its two stretches added up. It only counts as coasting if every part was reported so, and it's `mixed` just when "How it decides" says.
 - **Posting the survey again.** The survey that reports are worked out from has just the entries that give a beacon a new place or put it back. So an entry with a new `since` and no `put_back`, where the beacon already was then, leaves it with the same placements. That the replies are then the same too is only tested.
 - **Estimates.** Each day, or side of a wheel change, in which a run ended has one estimate if its period has five coasting runs and fewer than half of them share any piece of track, and there are no others. The runs that count are all the coasting ones that lie wholly in that period and imply a possible diameter, so other runs don't change it, and it's their median. If most of the values are in a range, so is their median. Pulses and millimeters are converted to the nearest step, with pi as 355/113.
 - **One fault isn't wear.** If the runs that read too large all share a piece of track, and so do those that read too small, the estimate is within the range of the others. That a moved beacon or a wrong stretch spoils runs in just that way is only tested.
@@ -84,7 +85,6 @@ Proved, for all inputs:
 Where the proofs stop:
 - They take the store's word for its rows. That a walk over a train's passages misses none in its period is only tested, since the prover can't see where it starts and ends. That it gives none from outside is checked on every row. The daily limit counts such a walk, so that it counts just that train's day is only tested, and so is keeping nothing of a refused batch.
 - They begin after a handler has read its request and end before the reply is written as JSON. So passing on a batch, a wheel, the survey or a period, and the default periods, are only tested.
-- Where two trips have passages with the same time, it's proved that none is lost. That they're taken in the right order is only tested.
 - Of `/diameters` it's proved that no estimate spans a change. Joining its months into one list is only tested.
 - The order of findings, trains and missed beacons is only tested, and so is taking halfway between two middle values as the median.
 - They're about calls that return, and days within 15,000 years of 1970. That no request gets a 500 is only tested.

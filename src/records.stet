@@ -3,7 +3,7 @@ import ./period { Period }
 import ./runs { Reading, Run }
 import ./state { PassageKey, State, Wheel }
 import ./survey { Survey }
-import ./ticks
+import ./ticks { is_before }
 import ./units { Name }
 import ./wear { Estimate }
 
@@ -32,10 +32,6 @@ spec fn is_in_walk(
     and state.passages_between(train, since, until).rows_left().has(key)
 }
 
-spec fn is_before(a: Reading, b: Reading) -> Bool {
-  a.at < b.at or (a.at == b.at and a.number < b.number)
-}
-
 // Each of the train's passages in that time that counted the wheel is there once, and nothing else
 // is. Their order depends only on their times and numbers, and not on when they arrived.
 spec fn are_readings(
@@ -47,9 +43,7 @@ spec fn are_readings(
   since: Moment,
   until: Moment,
 ) -> Bool {
-  (every j in 0..readings.size {
-    every i in 0..j { is_before(readings[i], readings[j]) }
-  })
+  ticks.are_by_time_and_number(readings)
     and (every one in readings {
       key = (train, one.at, one.number)
       is_in_walk(key, state, train, since, until) and reading_at(state, beacons, wheel, key) == one
