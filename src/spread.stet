@@ -62,11 +62,13 @@ fn most_overlapping(spans: [Span]) -> Int {
     begun_less_ended(spans, millimeter)
   }
 
-  counts = lows.map(low => count_up_to(lows, low) - count_up_to(highs, low))
-  prove every i, low in lows { counts[i] == count_over(spans, low) }
+  var starts = copy lows
+  starts.dedup()
+  counts = starts.map(low => count_up_to(lows, low) - count_up_to(highs, low))
+  prove every i, low in starts { counts[i] == count_over(spans, low) }
   most = counts.max() else 0
-  prove every low in lows { count_over(spans, low) <= most }
-  prove every span in spans { lows.has(span.low) }
+  prove every low in starts { count_over(spans, low) <= most }
+  prove every span in spans { starts.has(span.low) }
   prove every millimeter: Int { count_over(spans, millimeter) <= most } by {
     peaks_at_a_start(spans, millimeter)
   }
