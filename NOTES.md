@@ -1,13 +1,11 @@
 # Notes
 
 ## Open questions
-- **Should rule 9 reach further?** A real slide or spin is counted on top of a wrong length of its own sign, on the same stretch. It can go uncounted in three other cases: a wrong length of the other sign hides that much of it, the run missed a beacon and has a shorter wrong length inside it, or the run before or after happens to make up for its whole error.
-- **Should the runs after a sudden change of size be set aside?** Until the depot posts a wheel change, the new wheel is judged by the old one's size, for up to two days. Two trains reprofiled by 12 mm make the stretches where they drive slippery. Posting the change puts that right.
-- **Should a beacon between two misplaced ones be marked as doubtful?** If its neighbors moved alike, a sound one is listed with the opposite shift, and nothing tells it from them.
-- **Should the largest slides count?** One of over 50 m and over half of its stretch is taken for a faulty sensor. Three trains that each slide 55 m in 100 m leave `/track` empty.
-- **Can a train's clock be set back, or a repeat get a new time?** Both are assumed not to happen. A clock that goes back past an earlier passage costs the runs there their modes, and `/runs` may list a stretch twice or a beacon as missed. A trip that's posted again with new times counts twice. Knowing a passage by its trip and number would stop both, but trips' names could then never be used again.
+- **Should rule 10 reach a beacon that's out by more than the way to its neighbor?** Runs from it to that neighbor and to the next, when the first is missed, are then both wrong the same way and share no track. If those are half of a wheel's coasting, they shift its estimate. So can a beacon that moves first one way and then the other within three days.
 
 ## Rules that must always hold
+README.md gives the limits that the owner has accepted.
+
 1. Only coasting runs shape a diameter estimate.
 2. No estimate spans a wheel change, however late the depot reports it.
 3. A missed beacon joins two stretches whose lengths and pulses add exactly.
@@ -15,8 +13,8 @@
 5. One fault isn't blamed on another: a few bad runs don't pass for wear, and neither wear nor a misplaced beacon passes for slippery track.
 6. A passage that was accepted is never lost, changed or counted twice, and the order in which passages arrive makes no difference.
 7. A train reports only for itself, and only the depot changes wheels and beacons.
-8. A length is only called wrong when two trains show an error that poor grip can't cause.
-9. An error that a listed wrong length explains is never counted as a slide or a spin, and a real slide on top of it still is.
+8. A length is only called wrong when two trains show an error that poor grip can't cause, going by the modes that they report.
+9. An error that a listed wrong length explains is never counted as a slide or a spin, and a real slide on top of it still is, with three exceptions: a wrong length of the other sign hides that much of it, the run missed a beacon and has a shorter wrong length inside it, or the run before or after happens to make up for its whole error.
 10. One moved beacon, or one wrongly surveyed stretch, never passes for wear.
 11. Where trains report their modes truly, `mixed` included, no slide or spin makes a length wrong.
 12. Without `put_back`, posting a beacon with a new `since`, where it already was then, changes no estimate or finding.

@@ -36,7 +36,7 @@ In another shell, the depot places six beacons and registers a wheel. A train co
 
 | Route | Who | What |
 |-|-|-|
-| `POST /passages` | A train | One passage or many, in any order. Repeats are harmless |
+| `POST /passages` | A train | One passage or many, in any order. Repeats are harmless. A train can have 10,000 in a day |
 | `POST /beacons` | The depot | Where beacons are along a track, from a time on. A new place clears what was found beside a beacon. The same place clears nothing, unless its entry has `"put_back": true` |
 | `PUT /trains/:train/wheels/:wheel` | The depot | Registers a wheel, or records the diameter that its train is now set to |
 | `POST /trains/:train/wheels/:wheel/changes` | The depot | `{"at": TIME}`, when the wheel was replaced or reprofiled. `DELETE …/changes/TIME` takes that back |
@@ -49,19 +49,28 @@ In another shell, the depot places six beacons and registers a wheel. A train co
 
 The depot can read all that engineers can. Days are in UTC. A body can have 1 MiB, and an error has a code in `error` and words in `message`.
 
-A train can have 10,000 passages in a day, going by `at`. A batch that adds one to a day that would then have more is refused whole, with 409 and `too_many_passages`. Repeats add nothing. Days that were stored before this limit keep all that they have, so if those are far over it, a report that reads a month of them can still get 507.
-
 A train starts a new `trip` when it reverses or resets its counters. `number` goes up by one for each beacon that it reads, and `pulses` has each wheel's running count. `mode` is about the way from the last beacon that it read: `coasting` if it coasted all the way, `mixed` if it both drove and braked, and otherwise `driving` or `braking`. A train that doesn't send `mixed` says `braking` if it braked at all.
 
 ## How it decides
 
 - **A run** is what one wheel counted between two beacons of a track. Its *error* is how far the wheel rolled, at its estimated size, less the surveyed length. One that's joined from reported parts is `mixed` if one of them is, or if they include both `driving` and `braking`. A `mixed` run is both a braking and a driving one, so it can be a slide or a spin, is in both `braking_runs` and `driving_runs`, and never rules out poor grip.
-- **A diameter** is estimated for each day, as the median over the coasting runs of that day and the two before, since the last wheel change. It takes five runs, and there's none if half or more of them share any piece of track, in either direction. A run over a missed beacon counts for all the track that it covers, and runs that only meet at a beacon share none. So a line needs coasting on three stretches at least. A setting needs updating when it's more than 2 mm off.
+- **A diameter** is estimated for each day, as the median over the coasting runs of that day and the two before, since the last wheel change. It takes five runs, and there's none if half or more of them share any piece of track, in either direction. A run over a missed beacon counts for all the track that it covers, and runs that only meet at a beacon share none. A setting needs updating when it's more than 2 mm off.
 - **A beacon is misplaced** when its two sides have opposite errors of at least 0.5 m that cancel, to within 0.3 m and a tenth. Of each wheel's last five crossings, most have to show the same shift, and those have to come from at least three trains. A positive `shift_m` is toward higher positions. `may_be_poor_grip` says that a slide on one side and a spin on the other would look the same.
 - **A stretch has a wrong length** when the median error of each wheel's last five runs over it, taken together, is at least 0.5 m either way. Those are the runs with a mode, in either direction. More than half have to agree with the median, to within 0.3 m and a tenth, and at least two trains need an agreeing run that poor grip can't explain: coasting, too far under braking, or too little under power. Too far under braking doesn't count over a missed beacon if trains going that way drive on a part of the stretch, where they could have spun. Neither of its beacons may be called misplaced. A positive `error_m` is longer than surveyed, and `trains` has all that agree. Look for a moved beacon at the end of a track, two moved neighbors or a mistake in the survey.
 - **A stretch is slippery** when at least two trains slid on it (too little under braking) or spun (too much under power), by at least 1 m and 0.5%. What a beacon explains isn't counted, and a wrong length is first taken off the slides or spins of its own sign.
 
-Some faults can't be told apart this way. Where trains only ever brake on a stretch, one that's too short looks like a slide, and where they only drive, one that's too long looks like a spin. Such a stretch is called slippery, so check the survey too if nearly every run on it slides or spins by the same amount. Where every run is `mixed`, so is one that's wrong either way. If trains that don't send `mixed` both drive and brake between two beacons that they read, their spins there aren't counted, and if those are alike they look like a stretch that's too long. A wrong length hides that much of a slide or a spin of the other sign. A sound beacon between two that moved alike is called misplaced.
+## Limits
+
+- **A line needs coasting on three stretches at least,** with fewer than half of a wheel's coasting runs on any one. Otherwise that wheel gets no estimate, and `/track` can't use its runs.
+- **A wrong length can look like poor grip.** Where trains only ever brake on a stretch, one that's too short looks like a slide, and where they only drive, one that's too long looks like a spin. Where every run is `mixed`, both do. Such a stretch is called slippery, so check the survey too if nearly every run on it slides or spins by the same amount.
+- **Trains that don't send `mixed`** lose their spins wherever they both drive and brake between two beacons that they read. If those spins are alike, they look like a stretch that's too long.
+- **Too far under braking** doesn't show a wrong length over a missed beacon, if trains going that way drive on a part of the stretch. Other runs then have to show it.
+- **A real slide or spin can go uncounted** in three cases: a wrong length of the other sign hides that much of it, the run missed a beacon and has a shorter wrong length inside it, or the run before or after happens to make up for its whole error.
+- **The largest slides are ignored.** One of over 50 m and over half of its stretch is taken for a faulty sensor.
+- **A sound beacon between two that moved alike** is called misplaced, with the opposite shift.
+- **Until a wheel change is posted,** the new wheel is judged by the old one's size, for up to two days. That can make sound stretches slippery. Posting the change puts it right.
+- **A train's clock mustn't be set back, and a repeat has to keep its time.** A clock that goes back past an earlier passage costs the runs there their modes, and `/runs` may list a stretch twice or a beacon as missed. A trip that's posted again with new times counts twice.
+- **A train can have 10,000 passages in a day,** going by `at`, in UTC. A batch that adds one to a day that would then have more is refused whole, with 409 and `too_many_passages`. Repeats add nothing. Days that were stored before this limit keep all that they have, so a report that reads a month of far fuller ones can still get 507.
 
 ## What's proved, and what's tested
 
@@ -72,7 +81,7 @@ Proved, for all inputs:
 - **Runs.** In that order, there's one from each placed beacon to the next that a wheel counted its way to within a trip and a track, and there are no others. They don't overlap in time. A beacon's place is its latest placement at the time. A run over a missed beacon has exactly the length and the pulses of its two stretches added up. It only counts as coasting if every part was reported so, and it's `mixed` just when "How it decides" says.
 - **Posting the survey again.** The survey that reports are worked out from has just the entries that give a beacon a new place or put it back. So an entry with a new `since` and no `put_back`, where the beacon already was then, leaves it with the same placements. That the replies are then the same too is only tested.
 - **Estimates.** Each day, or side of a wheel change, in which a run ended has one estimate if its period has five coasting runs and fewer than half of them share any piece of track, and there are no others. The runs that count are all the coasting ones that lie wholly in that period and imply a possible diameter, so other runs don't change it, and it's their median. If most of the values are in a range, so is their median. Pulses and millimeters are converted to the nearest step, with pi as 355/113.
-- **One fault isn't wear.** If the runs that read too large all share a piece of track, and so do those that read too small, the estimate is within the range of the others. That a moved beacon or a wrong stretch spoils runs in just that way is only tested.
+- **One fault isn't wear.** If the runs that read too large all share a piece of track, and so do those that read too small, the estimate is within the range of the others. That a moved beacon or a wrong stretch spoils runs in just that way is only tested, for a beacon that moves once and stays between its neighbors. NOTES.md asks about the rest.
 - **Wheel changes.** No estimate's period has one inside it, a run is only judged by an estimate whose period holds all of it, and the estimate that's given as current is from after the last change.
 - **Wear isn't a slide.** A run that shows its wheel's estimated size to within 0.9 mm has too small an error to be a slide or a spin.
 - **Misplaced beacons, wrong lengths and slippery stretches** are found exactly when "How it decides" says, less the exceptions in NOTES.md, from the runs of every registered wheel. Their sizes, counts and trains are as it says too. In particular:
@@ -88,7 +97,7 @@ Where the proofs stop:
 - Of `/diameters` it's proved that no estimate spans a change. Joining its months into one list is only tested.
 - The order of findings, trains and missed beacons is only tested, and so is taking halfway between two middle values as the median.
 - They're about calls that return, and days within 15,000 years of 1970. That no request gets a 500 is only tested.
-- They show that the rules are followed, and not that the thresholds suit a real metro or that the right fault is blamed. That a moved beacon isn't called slippery track, and that spins over a missed beacon aren't called a wrong length, is only tested. NOTES.md asks about the cases where the wrong fault is blamed.
+- They show that the rules are followed, and not that the thresholds suit a real metro or that the right fault is blamed. That a moved beacon isn't called slippery track, and that spins over a missed beacon aren't called a wrong length, is only tested. "Limits" has the cases where the wrong fault is blamed.
 
 Checked on every write: a train reports only for itself, and only the depot changes beacons and wheels.
 
