@@ -70,6 +70,8 @@ pub fn add(edit state: State, batch: [Posted], now: Moment) -> Int {
     }
 
     (_, at, _) = one.key
+
+    // Without this step, the proof takes a long search.
     prove if is_sound { at <= now + 5m }
     clock_skew.refuse_future(at, now)
     if state.passages.get(one.key) is some(earlier) {

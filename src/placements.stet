@@ -91,8 +91,6 @@ pub proof fn latest_entry_gives_place(
     } by {
       latest_entry_gives_place(beacons, state, beacon, earlier, at)
     }
-
-    prove if is_news(state, beacon, one) { beacons.lists(beacon, one) }
   }
 }
 

@@ -94,6 +94,5 @@ proof fn peaks_at_a_start(spans: [Span], millimeter: Int) {
 
   if spans.filter(span => span.low <= millimeter).max_by(span => span.low) is some(last) {
     prove every span in spans { span.low > millimeter or span.low <= last.low }
-    prove count_over(spans, millimeter) <= count_over(spans, last.low)
   }
 }

@@ -81,7 +81,6 @@ pub fn order_trips(edit readings: List<Reading>) {
       earlier = trips_of(readings[previous..start])
       later = trips_of(readings[end..end_of_tick(readings, end)])
       proof same_trips(readings[previous..start], stored[previous..start])
-      prove readings[end..end_of_tick(readings, end)] == stored[end..end_of_tick(readings, end)]
       proof tick_before(stored, previous, start, end)
       proof tick_after(stored, start, end, end_of_tick(readings, end))
       prove every one in stored[start..end] { earlier.has(one.trip) == was_under_way(one, stored) }
