@@ -103,4 +103,4 @@ Checked on every write: a train reports only for itself, and only the depot chan
 
 Only tested: who may call each route, the depot's routes, and that what's posted survives crashes, retries and races. test/fleet.py runs the built server against a simulated noisy fleet, and expects it to find the planted faults and nothing else. It has seen no real trains.
 
-slow/large_fleet.sh does the same with 100 trains and 6.7 million passages. On four cores that took 0.5 GB of disk and 0.1 GB of memory, and `/wheels` took 0.5 s, a week of `/track` 2 s and a month 8 s.
+slow/large_fleet.sh does the same with 100 trains and 6.7 million passages. On four cores that took 0.5 GB of disk and 0.2 GB of memory, and `/wheels` took 0.6 s, a week of `/track` 2.5 s and a month 9 s. Both scripts end by reading a month of 10,000 passages a day from one train, which takes the memory to 0.3 GB.
