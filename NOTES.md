@@ -1,7 +1,7 @@
 # Notes
 
 ## Open questions
-- **Should rule 10 reach a beacon that's out by more than the way to its neighbor?** Runs from it to that neighbor and to the next, when the first is missed, are then both wrong the same way and share no track. If those are half of a wheel's coasting, they shift its estimate. So can a beacon that moves first one way and then the other within three days.
+None.
 
 ## Rules that must always hold
 README.md gives the limits that the owner has accepted.
@@ -15,9 +15,12 @@ README.md gives the limits that the owner has accepted.
 7. A train reports only for itself, and only the depot changes wheels and beacons.
 8. A length is only called wrong when two trains show an error that poor grip can't cause, going by the modes that they report.
 9. An error that a listed wrong length explains is never counted as a slide or a spin, and a real slide on top of it still is, with three exceptions: a wrong length of the other sign hides that much of it, the run missed a beacon and has a shorter wrong length inside it, or the run before or after happens to make up for its whole error.
-10. One moved beacon, or one wrongly surveyed stretch, never passes for wear.
+10. One beacon that moves once and stays between its neighbors, or one wrongly surveyed stretch, never passes for wear.
 11. Where trains report their modes truly, `mixed` included, no slide or spin makes a length wrong.
 12. Without `put_back`, posting a beacon with a new `since`, where it already was then, changes no estimate or finding.
+13. A train is never called faulty if the other trains go wrong as often on every stretch, or for trouble on just one or two stretches.
+14. A slide or a spin that a listed fault covers never makes a stretch slippery.
+15. Where no fault is listed, `/track` leaves no train's day out.
 
 ## Other rules
 - Names have 1 to 64 letters, digits, `_` or `-`. No name or token may be in two of the token lists.
@@ -41,3 +44,7 @@ README.md gives the limits that the owner has accepted.
 - An error that the next or the previous run makes up for isn't a slide or a spin, even if the beacon between them isn't called misplaced. That's judged among the period's runs, before any is left out and before a shift or a wrong length is taken off.
 - A stretch over a missed beacon is neither slippery nor a wrong length if a shorter one inside it has a wrong length. Wrong lengths are in order of track, and then of position.
 - A slippery stretch over a missed beacon isn't listed if a shorter one inside it is. The counts are of wheels' runs, so a train with two measured wheels adds two.
+- Rule 9 is about what a wrong length takes off, in `/track` and `/faults` alike. A real slide on top of one is then treated as any other, so rule 14 applies to it.
+- `/faults` takes off the misplaced beacons and wrong lengths that `/track` finds for the same period. So a day's faults can differ between two periods that both hold it.
+- In `/faults`, a run that's never off, because it's made up for or has a shorter wrong length inside, still counts among the runs. One without a mode counts for no kind.
+- A `mixed` run of a train that's listed for just `slides` still counts in `/track` as a driving run and can be a spin, and likewise for just `spins`.

@@ -62,6 +62,7 @@ A train starts a new `trip` when it reverses or resets its counters. `number` go
 ## Limits
 
 - **A line needs coasting on three stretches at least,** with fewer than half of a wheel's coasting runs on any one. Otherwise that wheel gets no estimate, and `/track` can't use its runs.
+- **A beacon that moves past its neighbor, or moves twice, can pass for wear.** If that neighbor is often missed, the runs to it and to the next beacon are wrong the same way and share no track. If those are half of a wheel's coasting, they shift its estimate. So can a beacon that moves first one way and then the other within three days.
 - **A wrong length can look like poor grip.** Where trains only ever brake on a stretch, one that's too short looks like a slide, and where they only drive, one that's too long looks like a spin. Where every run is `mixed`, both do. Such a stretch is called slippery, so check the survey too if nearly every run on it slides or spins by the same amount.
 - **Trains that don't send `mixed`** lose their spins wherever they both drive and brake between two beacons that they read. If those spins are alike, they look like a stretch that's too long.
 - **Too far under braking** doesn't show a wrong length over a missed beacon, if trains going that way drive on a part of the stretch. Other runs then have to show it.
@@ -81,7 +82,7 @@ Proved, for all inputs:
 - **Runs.** In that order, there's one from each placed beacon to the next that a wheel counted its way to within a trip and a track, and there are no others. They don't overlap in time. A beacon's place is its latest placement at the time. A run over a missed beacon has exactly the length and the pulses of its two stretches added up. It only counts as coasting if every part was reported so, and it's `mixed` just when "How it decides" says.
 - **Posting the survey again.** The survey that reports are worked out from has just the entries that give a beacon a new place or put it back. So an entry with a new `since` and no `put_back`, where the beacon already was then, leaves it with the same placements. That the replies are then the same too is only tested.
 - **Estimates.** Each day, or side of a wheel change, in which a run ended has one estimate if its period has five coasting runs and fewer than half of them share any piece of track, and there are no others. The runs that count are all the coasting ones that lie wholly in that period and imply a possible diameter, so other runs don't change it, and it's their median. If most of the values are in a range, so is their median. Pulses and millimeters are converted to the nearest step, with pi as 355/113.
-- **One fault isn't wear.** If the runs that read too large all share a piece of track, and so do those that read too small, the estimate is within the range of the others. That a moved beacon or a wrong stretch spoils runs in just that way is only tested, for a beacon that moves once and stays between its neighbors. NOTES.md asks about the rest.
+- **One fault isn't wear.** If the runs that read too large all share a piece of track, and so do those that read too small, the estimate is within the range of the others. That a moved beacon or a wrong stretch spoils runs in just that way is only tested, for a beacon that moves once and stays between its neighbors. "Limits" has the rest.
 - **Wheel changes.** No estimate's period has one inside it, a run is only judged by an estimate whose period holds all of it, and the estimate that's given as current is from after the last change.
 - **Wear isn't a slide.** A run that shows its wheel's estimated size to within 0.9 mm has too small an error to be a slide or a spin.
 - **Misplaced beacons, wrong lengths and slippery stretches** are found exactly when "How it decides" says, less the exceptions in NOTES.md, from the runs of every registered wheel. Their sizes, counts and trains are as it says too. In particular:
