@@ -4,19 +4,20 @@ import ./misplaced { BeaconEvidence, Misplacement }
 import ./period { Period }
 import ./placements
 import ./records { Measured }
-import ./runs { Mode }
 import ./slippery { GripEvidence, SlipperyStretch }
 import ./state { State, Wheel }
 import ./stretches { Stretch }
 import ./survey { Survey }
-import ./units { Meters, Name }
+import ./tallies { WheelTallies }
+import ./units { Name }
 import ./wrong_lengths { LengthEvidence, WrongLength }
 
 // One wheel's errors, in order of time.
-pub data Examined { train: Name, errors: List<Leftover>, measured: ProofOnly<Measured> }
-
-spec fn Examined.suspects(self, stretch: Stretch, train: Name) -> [Meters] {
-  if @train == train { slippery.suspects_in(@errors, stretch) } else { [] }
+pub data Examined {
+  train: Name,
+  wheel: Name,
+  errors: List<Leftover>,
+  measured: ProofOnly<Measured>,
 }
 
 // It has the errors of the wheel's runs in those days, but for any beside a beacon that has been
@@ -32,7 +33,7 @@ spec fn is_examined(
   opaque
   (train, name) = key
   all = leftovers.leftovers_of(found.measured.runs, found.measured.estimates, wheel.pulses_per_turn)
-  found.train == train
+  (found.train, found.wheel) == key
     and records.is_measured(found.measured, state, beacons, train, name, wheel, days)
     and found.errors == all.filter(one => {
       [one.run.start, one.run.end].all(
@@ -61,7 +62,7 @@ fn examine(
       and not beacons.was_placed_again(leftover.run.end.beacon, leftover.run.end.at, last_moment)
   })
 
-  Examined { train, errors, measured: proof_only(measured) }
+  Examined { train, wheel: name, errors, measured: proof_only(measured) }
 }
 
 // It has what each of `wheels` showed, and nothing else.
@@ -70,7 +71,7 @@ pub type Evidence {
   run_count: Int = 0,
   beacons: BeaconEvidence = BeaconEvidence.new(),
   lengths: LengthEvidence = LengthEvidence.new(),
-  grip: GripEvidence = GripEvidence.new(),
+  tallies: List<WheelTallies> = [],
 }
   claim @run_count == @wheels.sum(wheel => wheel.errors.size)
   claim every beacon: Name {
@@ -81,23 +82,15 @@ pub type Evidence {
     @lengths.about(stretch)
       == @wheels.flat_map(wheel => wrong_lengths.latest_samples(wheel.train, wheel.errors, stretch))
   }
-  claim every stretch: Stretch {
-    every mode in [Mode.braking, :driving] {
-      @grip.run_count(stretch, mode)
-        == @wheels.sum(wheel => slippery.count_runs(wheel.errors, stretch, mode))
-    }
-  }
-  claim every stretch: Stretch {
-    every train: Name {
-      @grip.suspects(stretch, train) == @wheels.flat_map(wheel => wheel.suspects(stretch, train))
-    }
+  claim @tallies.size == @wheels.size and every i, own in @tallies {
+    (own.train, own.wheel) == (@wheels[i].train, @wheels[i].wheel) and own.are_of(@wheels[i].errors)
   }
 
 fn Evidence.add(edit self, wheel: Examined) {
   claim identical(@wheels, old @wheels + [wheel])
 
   @beacons.add_wheel(wheel.train, wheel.errors)
-  @grip.add_wheel(wheel.train, wheel.errors)
+  @tallies.push(WheelTallies.of(wheel.train, wheel.wheel, wheel.errors))
   @lengths.add_wheel(wheel.train, wheel.errors)
   @run_count += wheel.errors.size
   @wheels = proof_only(@wheels + [wheel])
@@ -137,6 +130,7 @@ pub data Findings {
   wrong: Map<Stretch, WrongLength>,
   slippery: List<SlipperyStretch>,
   evidence: ProofOnly<Evidence>,
+  grip: ProofOnly<GripEvidence>,
 }
 
 // They're just what the stored rows show about those days.
@@ -149,7 +143,8 @@ pub spec fn Findings.follow_from(self, state: State, days: Period) -> Bool {
       misplaced.is_verdict(@moved.get(beacon), @evidence.beacons.about(beacon))
     })
     and @evidence.lengths.leads_to(@wrong, @moved)
-    and @evidence.grip.leads_to(@slippery, @moved, @wrong)
+    and @grip.is_from(@evidence.tallies)
+    and @grip.leads_to(@slippery, @moved, @wrong)
 }
 
 pub fn Findings.of(state: State, days: Period) -> Findings {
@@ -159,7 +154,8 @@ pub fn Findings.of(state: State, days: Period) -> Findings {
   evidence = gather(state, beacons, days)
   moved = evidence.beacons.misplaced()
   wrong = evidence.lengths.wrong_lengths(moved)
-  slippery = evidence.grip.slippery(moved, wrong)
+  grip = GripEvidence.of(evidence.tallies)
+  slippery = grip.slippery(moved, wrong)
   Findings {
     beacons,
     runs_examined: evidence.run_count,
@@ -167,5 +163,6 @@ pub fn Findings.of(state: State, days: Period) -> Findings {
     wrong,
     slippery,
     evidence: proof_only(evidence),
+    grip: proof_only(grip),
   }
 }

@@ -1,18 +1,14 @@
 // Finds the stretches where wheels lose their grip: they slide under braking, or spin under power.
 part slippery_rules
 
-import ./leftovers { Leftover }
 import ./misplaced { Misplacement }
-import ./runs { Mode }
 import ./stretches { Stretch }
+import ./tallies { Kind, WheelTallies }
 import ./units { Meters, Name }
 import ./wrong_lengths { WrongLength }
 
 // One train that slides may just have bad brakes.
 const min_trains = 2
-
-// A meter and half a percent are both well above what antennas and estimates get wrong.
-fn is_loss_of_grip(size: Meters, length: Meters) -> Bool { size >= 1 and size * 200 >= length }
 
 // Returns the size of the error, less all that its beacons' shifts or a wrong length could have
 // added. One that works the other way is ignored, since the run may have been made before it arose.
@@ -52,93 +48,56 @@ data Tally {
 
 pub type GripEvidence { tallies: Map<Stretch, Tally> = Map() }
 
-pub spec fn GripEvidence.run_count(self, stretch: Stretch, mode: Mode) -> Int {
+// The braking runs for `slides`, and the driving runs for `spins`.
+spec fn GripEvidence.run_count(self, stretch: Stretch, kind: Kind) -> Int {
   tally = @tallies.get(stretch) else return 0
-  if mode == :braking { tally.braking_runs } else { tally.driving_runs }
+  if kind == :slides { tally.braking_runs } else { tally.driving_runs }
 }
 
-pub spec fn GripEvidence.suspects(self, stretch: Stretch, train: Name) -> [Meters] {
+spec fn GripEvidence.suspects(self, stretch: Stretch, train: Name) -> [Meters] {
   tally = @tallies.get(stretch) else return []
   if tally.suspects.get(train) is some(errors) { errors } else { [] }
 }
 
-pub fn GripEvidence.new() -> GripEvidence { GripEvidence {} }
-
-// A mixed run is both a braking and a driving one.
-pub spec fn count_runs(errors: [Leftover], stretch: Stretch, mode: Mode) -> Int {
-  errors.count(
-    one => Stretch.of(one.run) == stretch
-      and (one.run.mode == some(mode) or one.run.mode == some(:mixed))
-  )
+spec fn count_runs(wheel: WheelTallies, stretch: Stretch, kind: Kind) -> Int {
+  wheel.errors_on(stretch).count(one => tallies.Group.of(one, kind).has(one))
 }
 
-// The wheel rolled at least 1 m and 0.5% too little under braking, or too much under power, and
-// neither the run before nor the one after made up for that.
-spec fn is_suspect(one: Leftover) -> Bool {
-  loss = match one.run.mode {
-    some(:braking) => -one.error.units
-    some(:driving) => one.error.units
-    some(:mixed) => one.error.units.abs()
-    else => 0
-  }
-
-  loss >= 1000 and loss * 200 >= one.run.length().units and not one.is_made_up
+spec fn count_suspects(wheel: WheelTallies, stretch: Stretch, train: Name, error: Meters) -> Int {
+  if wheel.train != train { return 0 }
+  wheel.errors_on(stretch).count(one => one.error == error and tallies.may_be_poor_grip(one))
 }
 
-pub spec fn suspects_in(errors: [Leftover], stretch: Stretch) -> [Meters] {
-  last = errors.last() else return []
-  earlier = suspects_in(errors[..errors.size - 1], stretch)
-  if Stretch.of(last.run) == stretch and is_suspect(last) {
-    earlier + [last.error]
-  } else {
-    earlier
-  }
-}
-
-// Adds one wheel's errors, which are in order of time.
-pub fn GripEvidence.add_wheel(edit self, train: Name, errors: [Leftover]) {
-  claim every stretch: Stretch {
-    every mode in [Mode.braking, :driving] {
-      @run_count(stretch, mode)
-        == (old self).run_count(stretch, mode) + count_runs(errors, stretch, mode)
-    }
-  }
-
-  claim every stretch: Stretch {
-    every name: Name {
-      @suspects(stretch, name)
-        == (old self).suspects(stretch, name)
-          + if name == train { suspects_in(errors, stretch) } else { [] }
-    }
-  }
-
-  for i, leftover in errors {
-    invariant every stretch: Stretch {
-      every mode in [Mode.braking, :driving] {
-        @run_count(stretch, mode)
-          == (old self).run_count(stretch, mode) + count_runs(errors[..i], stretch, mode)
+// It has each of those wheels' braking and driving runs and suspect errors, and nothing else.
+pub spec fn GripEvidence.is_from(self, wheels: [WheelTallies]) -> Bool {
+  every stretch: Stretch {
+    (every kind in [Kind.slides, :spins] {
+      @run_count(stretch, kind) == wheels.sum(wheel => count_runs(wheel, stretch, kind))
+    })
+      and every train: Name {
+        every error: Meters {
+          @suspects(stretch, train).count_of(error)
+            == wheels.sum(wheel => count_suspects(wheel, stretch, train, error))
+        }
       }
-    }
+  }
+}
 
-    invariant every stretch: Stretch {
-      every name: Name {
-        @suspects(stretch, name)
-          == (old self).suspects(stretch, name)
-            + if name == train { suspects_in(errors[..i], stretch) } else { [] }
-      }
-    }
+pub fn GripEvidence.of(wheels: [WheelTallies]) -> GripEvidence {
+  claim result.is_from(wheels)
 
-    mode = leftover.run.mode else continue
-    if mode == :coasting { continue }
-    edit tally = @tallies.get_or_insert(Stretch.of(leftover.run), Tally {})
-    if mode.brakes() { tally.braking_runs += 1 }
-    if mode.drives() { tally.driving_runs += 1 }
+  var evidence = GripEvidence {}
+  for wheel in wheels { evidence.add_wheel(wheel) }
 
-    if leftover.suits_poor_grip()
-        and is_loss_of_grip(leftover.error.abs(), leftover.run.length())
-        and not leftover.is_made_up {
-      tally.suspects.get_or_insert(train, []).push(leftover.error)
-    }
+  evidence
+}
+
+fn GripEvidence.add_wheel(edit self, wheel: WheelTallies) {
+  for stretch, own in wheel.by_stretch {
+    edit tally = @tallies.get_or_insert(stretch, Tally {})
+    tally.braking_runs += own.total_runs(:slides)
+    tally.driving_runs += own.total_runs(:spins)
+    tally.suspects.get_or_insert(wheel.train, []).append(own.grip_suspects())
   }
 }
 
@@ -276,7 +235,7 @@ fn SlipperyStretch.add_train(
 
   for error in errors {
     size = unexplained(error, low_shift, high_shift, length_error)
-    if not is_loss_of_grip(size, @stretch.length()) { continue }
+    if not tallies.is_significant(size, @stretch.length()) { continue }
     if error < 0 { @slides += 1 } else { @spins += 1 }
     @worst = max(@worst, size)
     _ = @trains.push_unique(train)

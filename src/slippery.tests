@@ -1,3 +1,4 @@
+import ./leftovers { Leftover }
 import ./runs { Mark, Mode, Run }
 import ./units { Position }
 
@@ -17,11 +18,11 @@ fn found(
   shifts: [(Name, Meters)] = [],
   lengths: [Leftover] = [],
 ) -> List<Text> {
-  var evidence = GripEvidence.new(), moved = Map<Name, Misplacement>()
+  var wheels = List<WheelTallies>(), moved = Map<Name, Misplacement>()
   for i, errors in by_train {
     var marked = copy errors
     leftovers.mark_made_up(edit marked)
-    evidence.add_wheel("t{i}", marked)
+    wheels.push(WheelTallies.of("t{i}", "w", marked))
   }
 
   for (beacon, shift) in shifts {
@@ -36,7 +37,8 @@ fn found(
 
   wrong =
     Map.of(lengths, one => (Stretch.of(one.run), WrongLength { error: one.error, trains: [] }))
-  evidence.slippery(moved, wrong)
+  GripEvidence.of(wheels)
+    .slippery(moved, wrong)
     .map(one => "{one.stretch.low}-{one.stretch.high} {one.slides} {one.spins} {one.worst}")
 }
 

@@ -1,0 +1,147 @@
+// Boils a wheel's runs down to what's needed to tell a faulty train from slippery track. A month of
+// a fleet's runs is too much to hold until the survey's faults are known, and to read twice.
+import json { Json }
+import ./leftovers { Leftover }
+import ./runs { Mode }
+import ./stretches { Stretch }
+import ./units { Meters, Name }
+
+// The ways in which a wheel can go wrong. Each shows in runs of its own.
+pub type Kind = slides | spins | miscounts
+pub Kind is Json
+
+table can_show(kind: Kind, mode: Mode) -> Bool {
+  :slides    | :braking or :mixed => true
+  :spins     | :driving or :mixed => true
+  :miscounts | :coasting          => true
+  _          | _                  => false
+}
+
+fn Kind.suits(self, error: Meters) -> Bool {
+  match self {
+    :slides => error < 0
+    :spins => error > 0
+    :miscounts => true
+  }
+}
+
+// A meter and half a percent are both well above what antennas and estimates get wrong.
+pub fn is_significant(size: Meters, length: Meters) -> Bool { size >= 1 and size * 200 >= length }
+
+// One kind's runs on the day that begins at `midnight`.
+pub data Group { midnight: Moment, kind: Kind }
+
+pub spec fn Group.of(one: Leftover, kind: Kind) -> Group {
+  Group { midnight: one.run.end.at.round_down(24h), kind }
+}
+
+// The run ended on that day, and has one of that kind's modes. A mixed run is in two groups.
+pub spec fn Group.has(self, one: Leftover) -> Bool {
+  self == Group.of(one, @kind) and match @kind {
+    :slides => one.run.mode == some(:braking) or one.run.mode == some(:mixed)
+    :spins => one.run.mode == some(:driving) or one.run.mode == some(:mixed)
+    :miscounts => one.run.mode == some(:coasting)
+  }
+}
+
+// The wheel rolled at least 1 m and 0.5% too little for a slide, too much for a spin, or either for
+// a miscount, and neither the run before nor the one after made up for that.
+pub spec fn Group.suspects(self, one: Leftover) -> Bool {
+  size = match @kind {
+    :slides => -one.error.units
+    :spins => one.error.units
+    :miscounts => one.error.units.abs()
+  }
+
+  @has(one) and size >= 1000 and size * 200 >= one.run.length().units and not one.is_made_up
+}
+
+// A wheel's runs over one stretch. `suspects` has the errors that count unless the survey is at
+// fault. Most groups have none, so they're kept apart from the counts.
+pub type Tally {
+  runs: Map<Group, Int> = Map(),
+  suspects: Map<Group, List<Meters>> = Map(),
+  pub readonly errors: ProofOnly<List<Leftover>> = proof_only([]),
+}
+  claim every kind: Kind {
+    @runs.entry_list().sum(entry => if entry.key.kind == kind { entry.value } else { 0 })
+      == @errors.count(one => Group.of(one, kind).has(one))
+  }
+  claim every error: Meters {
+    @suspects.entry_list().sum(entry => {
+      if entry.key.kind != :miscounts { entry.value.count_of(error) } else { 0 }
+    }) == @errors.count(one => one.error == error and may_be_poor_grip(one))
+  }
+
+pub spec fn may_be_poor_grip(one: Leftover) -> Bool {
+  Group.of(one, :slides).suspects(one) or Group.of(one, :spins).suspects(one)
+}
+
+fn Tally.add(edit self, one: Leftover) {
+  claim identical(@errors, old @errors + [one])
+
+  @errors = proof_only(@errors + [one])
+  mode = one.run.mode else return
+  midnight = one.run.end.at.round_down(24h)
+  is_suspect = is_significant(one.error.abs(), one.run.length()) and not one.is_made_up
+  for kind in Kind.all {
+    if not can_show(kind, mode) { continue }
+    group = Group { midnight, kind }
+    @runs.increment(group)
+    if is_suspect and kind.suits(one.error) { @suspects.get_or_insert(group, []).push(one.error) }
+  }
+}
+
+// Returns the number of that kind's runs, on all days.
+pub fn Tally.total_runs(self, kind: Kind) -> Int {
+  claim result == @errors.count(one => Group.of(one, kind).has(one))
+
+  var total = 0
+  for group, count in @runs {
+    if group.kind == kind { total += count }
+  }
+
+  total
+}
+
+// Returns the errors that are slides or spins unless the survey is at fault, on all days.
+pub fn Tally.grip_suspects(self) -> List<Meters> {
+  claim every error: Meters {
+    result.count_of(error) == @errors.count(one => one.error == error and may_be_poor_grip(one))
+  }
+
+  var found = List<Meters>()
+  for group, errors in @suspects {
+    if group.kind != :miscounts { found.extend(errors) }
+  }
+
+  found
+}
+
+pub type WheelTallies {
+  pub readonly train: Name,
+  pub readonly wheel: Name,
+  pub readonly by_stretch: Map<Stretch, Tally>,
+}
+
+// The errors that the stretch's tally was made from.
+pub spec fn WheelTallies.errors_on(self, stretch: Stretch) -> [Leftover] {
+  if @by_stretch.get(stretch) is some(tally) { tally.errors } else { [] }
+}
+
+pub spec fn WheelTallies.are_of(self, errors: [Leftover]) -> Bool {
+  every stretch: Stretch {
+    @errors_on(stretch) == errors.filter(one => Stretch.of(one.run) == stretch)
+  }
+}
+
+pub fn WheelTallies.of(train: Name, wheel: Name, errors: [Leftover]) -> WheelTallies {
+  claim result.train == train and result.wheel == wheel and result.are_of(errors)
+
+  var found = WheelTallies { train, wheel, by_stretch: Map() }
+  for one in errors {
+    found.by_stretch.get_or_insert(Stretch.of(one.run), Tally {}).add(one)
+  }
+
+  found
+}
