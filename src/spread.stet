@@ -1,7 +1,7 @@
 // A mistake in the survey spoils every run over one piece of track alike. So the other runs only
 // outvote those if they're spread along the line.
 import ./runs { Run }
-import ./units { Name }
+import ./units { Name, Position }
 
 // Whether the run went over a track's millimeter with that number, in either direction. So two
 // runs that only meet at a beacon have none in common.
@@ -22,28 +22,50 @@ pub spec fn is_bunched(runs: [Run]) -> Bool {
 pub fn half_share_a_piece(runs: [Run]) -> Bool {
   claim result == is_bunched(runs)
 
-  var by_track = Map<Name, List<Span>>()
+  var coverage = Coverage {}
   for i, run in runs {
     invariant every track: Name {
       every millimeter: Int {
-        count_over(spans_on(by_track, track), millimeter)
+        coverage.count(track, millimeter)
           == runs[..i].count(done => goes_over(done, track, millimeter))
       }
     }
 
-    (from, to) = (run.start.position.units, run.end.position.units)
-    by_track.get_or_insert(run.track, []).push(Span { low: min(from, to), high: max(from, to) })
+    coverage.add(run.track, run.start.position, run.end.position)
   }
 
-  by_track.any((_, spans) => most_overlapping(spans) * 2 >= runs.size)
+  coverage.most() * 2 >= max(runs.size, 1)
+}
+
+// How many runs went over each millimeter of track.
+pub type Coverage { by_track: Map<Name, List<Span>> = Map() }
+
+pub spec fn Coverage.count(self, track: Name, millimeter: Int) -> Int {
+  if @by_track.get(track) is some(spans) { count_over(spans, millimeter) } else { 0 }
+}
+
+pub fn Coverage.new() -> Coverage { Coverage {} }
+
+pub fn Coverage.add(edit self, track: Name, from: Position, to: Position) {
+  span = Span { low: min(from.units, to.units), high: max(from.units, to.units) }
+  @by_track.get_or_insert(track, []).push(span)
+}
+
+// Returns the most runs that share any piece of track.
+pub fn Coverage.most(self) -> Int {
+  claim every track: Name {
+    every millimeter: Int { @count(track, millimeter) <= result }
+  }
+
+  claim result == 0 or any track: Name {
+    any millimeter: Int { @count(track, millimeter) == result }
+  }
+
+  @by_track.map((_, spans) => most_overlapping(spans)).max() else 0
 }
 
 // The millimeters of one track from `low` until just before `high`.
 data Span { low: Int, high: Int } where low < high
-
-spec fn spans_on(by_track: Map<Name, List<Span>>, track: Name) -> [Span] {
-  if by_track.get(track) is some(spans) { spans } else { [] }
-}
 
 spec fn count_over(spans: [Span], millimeter: Int) -> Int {
   spans.count(span => span.low <= millimeter < span.high)
