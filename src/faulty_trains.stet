@@ -1,19 +1,37 @@
 // Tells a faulty train from slippery track. A train's fault goes with it along the line, to
 // stretches where the other trains are fine.
+import ./period { Period }
+import ./scores { Excuses, Score }
 import ./spread { Coverage }
 import ./stretches { Stretch }
-import ./tallies { Group }
+import ./tallies { Group, WheelTallies }
 import ./units { Name }
 
 const min_other_trains = 2
 const min_standing_out = 5
 
-// How many of one group's runs a wheel made over a stretch, and how many of those were off.
-pub data Score { train: Name, wheel: Name, stretch: Stretch, runs: Int, off_runs: Int }
-  where 0 <= off_runs <= runs and runs > 0
-
 // `wheels` has those with a run that stands out, sorted.
 pub data Fault { group: Group, train: Name, runs: Int, off_runs: Int, wheels: List<Name> }
+
+// Returns the faults of those days: the newest day's first, then by train, and then by kind.
+pub fn find(wheels: [WheelTallies], excuses: Excuses, days: Period) -> List<Fault> {
+  days.midnights()
+    .flat_map(midnight => find_on(midnight, wheels, excuses))
+    .sorted_by(one => (-one.group.midnight.seconds(), one.train[..], Int(one.group.kind)))
+}
+
+fn find_on(midnight: Moment, wheels: [WheelTallies], excuses: Excuses) -> List<Fault> {
+  miscounts = find_in(Group { midnight, kind: :miscounts }, wheels, excuses)
+  slides = find_in(Group { midnight, kind: :slides }, wheels, excuses)
+  spins = find_in(Group { midnight, kind: :spins }, wheels, excuses)
+
+  // A wheel whose size or sensor is in doubt says nothing about its grip.
+  miscounts + (slides + spins).filter(one => not miscounts.any(other => other.train == one.train))
+}
+
+fn find_in(group: Group, wheels: [WheelTallies], excuses: Excuses) -> List<Fault> {
+  judge(group, scores.scores_of(group, wheels, excuses))
+}
 
 // Off runs divided by runs. Shares are compared by multiplying out, so nothing is rounded.
 data Share { runs: Int = 0, off_runs: Int = 0 }

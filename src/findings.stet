@@ -1,9 +1,11 @@
-// What the whole fleet's leftover errors say about the track.
+// What the whole fleet's leftover errors say about the track and the trains.
+import ./faulty_trains { Fault }
 import ./leftovers { Leftover }
 import ./misplaced { BeaconEvidence, Misplacement }
-import ./period { Period }
+import ./period { Period, WantedDays }
 import ./placements
 import ./records { Measured }
+import ./scores { Excuses }
 import ./slippery { GripEvidence, SlipperyStretch }
 import ./state { State, Wheel }
 import ./stretches { Stretch }
@@ -123,11 +125,15 @@ fn gather(state: State, beacons: Survey, days: Period) -> Evidence {
   evidence
 }
 
+// `/track` and `/faults` take the same periods, so that each can explain the other.
+pub fn period(wanted: WantedDays) -> Period { wanted.period(usual_days: 7, max_days: 31) }
+
 pub data Findings {
   beacons: Survey,
   runs_examined: Int,
   moved: Map<Name, Misplacement>,
   wrong: Map<Stretch, WrongLength>,
+  faults: List<Fault>,
   slippery: List<SlipperyStretch>,
   evidence: ProofOnly<Evidence>,
   grip: ProofOnly<GripEvidence>,
@@ -154,6 +160,7 @@ pub fn Findings.of(state: State, days: Period) -> Findings {
   evidence = gather(state, beacons, days)
   moved = evidence.beacons.misplaced()
   wrong = evidence.lengths.wrong_lengths(moved)
+  faults = faulty_trains.find(evidence.tallies, Excuses.of(evidence.tallies, moved, wrong), days)
   grip = GripEvidence.of(evidence.tallies)
   slippery = grip.slippery(moved, wrong)
   Findings {
@@ -161,6 +168,7 @@ pub fn Findings.of(state: State, days: Period) -> Findings {
     runs_examined: evidence.run_count,
     moved,
     wrong,
+    faults,
     slippery,
     evidence: proof_only(evidence),
     grip: proof_only(grip),

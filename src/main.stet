@@ -1,5 +1,6 @@
 // Compares metro wheel rotations with the known distances between track beacons, to tell wheel wear
-// from slippery track and misplaced beacons. NOTES.md lists the rules that must always hold.
+// from slippery track, misplaced beacons and faulty trains. NOTES.md lists the rules that must
+// always hold.
 
 import cores
 import settings
@@ -10,6 +11,7 @@ import server/saved_state
 import server/saved_state_disk
 import ./access { Callers }
 import ./beacon_routes
+import ./fault_routes
 import ./passage_routes
 import ./report_routes
 import ./state { database }
@@ -25,6 +27,7 @@ fn add_routes(edit router: http.Router<Text>) {
   router.with(http.Options { slow: :finish }, reports => {
     report_routes.add_routes(edit reports)
     track_routes.add_routes(edit reports)
+    fault_routes.add_routes(edit reports)
   })
 
   router.health("/healthz", () => true)

@@ -16,7 +16,7 @@ fn token_list(names: [Str]) -> Text {
 
 fn with_server(scene: fn()) {
   lists = [
-    "TRAIN_TOKENS={token_list(["t1", "t2", "t3"])}",
+    "TRAIN_TOKENS={token_list(["t1", "t2", "t3", "t4"])}",
     "ENGINEER_TOKENS={token_list(["erin"])}",
     "DEPOT_TOKENS={token_list(["depot"])}",
   ]
@@ -940,7 +940,9 @@ test "on a stretch that's too short, just the real slides are counted, at their 
 }
 
 fn red_reports() -> List<Text> {
-  var reports: List<Text> = [track("?to=2027-02-20").body, engineer().get("/wheels").body]
+  var reports = ["/track?to=2027-02-20", "/faults?to=2027-02-20", "/wheels"].map(
+    path => engineer().get(path).body
+  )
   for train in red_trains {
     reports.push(engineer().get("/trains/{train}/wheels/w/runs?day=2027-02-20").body)
     reports.push(engineer().get("/trains/{train}/wheels/w/diameters").body)
@@ -1272,5 +1274,181 @@ test "when batches for a nearly full day are posted at once, just those that fit
     }))
 
     expect replies.sorted() == [200, 200, 409]
+  })
+}
+
+// A wheel's run on the red line. `trip` counts from 0 each day, `way` is like "CD", and `mode` is
+// what the train really does.
+data Going { day: Int, train: Text, wheel: Text, trip: Int, way: Text, mode: Text }
+
+// Four trains run up and down the red line in turn, from 08:00 on 2027-02-20. Each has a wheel
+// `front`, and t1 may have more and make more trips.
+data Service {
+  days: Int = 1,
+  first_midnight: Moment = Moment.from_seconds(1_803_081_600),
+  trains: List<Text> = ["t1", "t2", "t3", "t4"],
+  t1_wheels: List<Text> = ["front"],
+  t1_trips: Int = 6,
+  reports_mixed: Bool = false,
+}
+
+const trip_modes: List<Text> = [
+  "driving", "coasting", "braking", "coasting", "driving", "coasting", "braking",
+]
+
+// `slip_mm` says how much too far a wheel rolls.
+fn Service.run(self, slip_mm: fn(Going) -> Int) {
+  post_red_survey("{@first_midnight}")
+  for train in @trains {
+    wheels: List<Text> = if train == "t1" { @t1_wheels } else { ["front"] }
+    for wheel in wheels {
+      body = `{"pulses_per_turn":2840,"setting_mm":904}`
+      expect depot().put("/trains/{train}/wheels/{wheel}", body).status() == 204
+    }
+
+    var passages = List<Posted>()
+    for day in 0..@days {
+      for trip in 0..if train == "t1" { @t1_trips } else { 6 } {
+        passages += @trip(day, train, wheels, trip, slip_mm)
+      }
+    }
+
+    expect report(caller(train), passages).int_at("stored") == passages.size
+  }
+}
+
+fn Service.trip(
+  self,
+  day: Int,
+  train: Text,
+  wheels: [Text],
+  trip: Int,
+  slip_mm: fn(Going) -> Int,
+) -> List<Posted> {
+  route = if trip % 2 == 0 { "ABCDEFGH" } else { "HGFEDCBA" }
+  var pulses = Map.of(wheels, wheel => (wheel, 0)), passages = List<Posted>()
+  for i in 0..route.size {
+    mode = trip_modes[max(i - 1, 0)]
+    for wheel in wheels {
+      if i == 0 { break }
+      going = Going { day, train, wheel, trip, way: route[i - 1..i + 1], mode }
+      pulses[wheel] += 300_000 + slip_mm(going)
+    }
+
+    passages.push(Posted {
+      trip: "trip-{day}-{trip}",
+      number: i,
+      at: @first_midnight + 24h * day + 8h + 10m * trip + 1m * i,
+      beacon: route[i..i + 1],
+      mode: if @reports_mixed and mode != "coasting" { "mixed" } else { mode },
+      pulses,
+    })
+  }
+
+  passages
+}
+
+fn Service.get(self, route: Str) -> Reply {
+  engineer().get("{route}?from=2027-02-20&to=2027-02-{19 + @days}")
+}
+
+// Returns each fault's day, train, kind, off runs, runs and wheels.
+fn Service.faults(self) -> List<Text> {
+  reply = @get("/faults")
+  expect reply.int_at("runs_examined") == @get("/track").int_at("runs_examined")
+  List.filled_by(reply.int_at("faults.size"), i => {
+    what = ["day", "train", "kind"].map(field => reply.text_at("faults.{i}.{field}")).join(" ")
+    counts = ["off_runs", "runs"].map(field => reply.json_at("faults.{i}.{field}")).join("/")
+    "{what} {counts} {reply.json_at("faults.{i}.wheels").trim_chars(ascii_set("[]")).replace("\"", "")}"
+  })
+}
+
+fn slide_if(does_slide: Bool, going: Going) -> Int {
+  if does_slide and going.mode == "braking" { -4000 } else { 0 }
+}
+
+// t1 slides twice on C to D, twice on F to E and once on G to H.
+fn five_slides(going: Going) -> Int {
+  is_early = ((going.way == "CD" or going.way == "FE") and going.trip < 4)
+    or (going.way == "GH" and going.trip == 0)
+  slide_if(going.train == "t1" and is_early, going)
+}
+
+test "a train that slides whenever it brakes is listed" {
+  with_server(() => {
+    service = Service {}
+    service.run(going => slide_if(going.train == "t1", going))
+    expect service.get("/faults").body
+      == `{"runs_examined":168,"faults":[{"day":"2027-02-20","train":"t1","kind":"slides",`
+        + `"runs":12,"off_runs":12,"wheels":["front"]}]}`
+  })
+}
+
+test "five slides along the line are a fault, unless they're bunched or under a tenth of the runs" {
+  (trips, third_on_c_to_d, expected) = each<(Int, Bool, List<Text>)>(
+    (6, false, ["2027-02-20 t1 slides 5/12 front"]),
+    (6, true, []),
+    (25, false, ["2027-02-20 t1 slides 5/50 front"]),
+    (26, false, []),
+  )
+
+  with_server(() => {
+    service = Service { t1_trips: trips }
+    service.run(going => {
+      is_third = going.train == "t1" and going.way == "CD" and going.trip == 4
+      five_slides(going) + slide_if(third_on_c_to_d and is_third, going)
+    })
+
+    expect service.faults() == expected
+  })
+}
+
+test "one slide on each of four stretches isn't a fault" {
+  with_server(() => {
+    service = Service {}
+    service.run(going => slide_if(going.train == "t1" and going.trip < 2, going))
+    expect service.faults().is_empty()
+  })
+}
+
+test "a wrong length is taken off a train's errors, and its slides on top of that count" {
+  with_server(() => {
+    service = Service {}
+    service.run(going => five_slides(going) - if going.way.has('H') { 3000 } else { 0 })
+    expect service.faults() == ["2027-02-20 t1 slides 5/12 front"]
+    expect service.get("/track").body
+      == `{"runs_examined":168,"misplaced_beacons":[],"slippery_stretches":[],"wrong_lengths":[`
+        + `{"track":"red","from":"G","to":"H","error_m":-3.000,"trains":["t1","t2","t3","t4"]}]}`
+  })
+}
+
+test "one other train isn't enough to compare with" {
+  with_server(() => {
+    service = Service { trains: ["t1", "t2"] }
+    service.run(going => slide_if(going.train == "t1", going))
+    expect service.get("/faults").body == `{"runs_examined":84,"faults":[]}`
+  })
+}
+
+test "the fault report has the track report's readers and periods" {
+  with_server(() => {
+    service = Service { days: 4 }
+    service.run(going => slide_if(going.train == "t1", going))
+    expect engineer().get("/faults").int_at("faults.size") == 1
+    expect depot().get("/faults?from=2027-01-30").int_at("faults.size") == 4
+    expect caller("t1").get("/faults").status() == 403
+      and anonymous().get("/faults").status() == 401
+    for query in ["from=2027-01-29", "from=2027-02-02&to=2027-02-01"] {
+      refused = engineer().get("/faults?{query}")
+      expect refused.status() == 400 and refused.text_at("error") == "bad_period"
+    }
+  })
+}
+
+test "a fault from before the year 0 is listed with its day" {
+  with_server(() => {
+    service = Service { first_midnight: moment("0000-01-01T00:00:00Z") - 24h }
+    service.run(going => slide_if(going.train == "t1", going))
+    expect engineer().get("/faults?to=0000-01-01").text_at("faults.0.day") == "-000001-12-31"
   })
 }

@@ -14,6 +14,17 @@ pub spec fn Period.is_datable(self) -> Bool {
   units.is_datable(@since) and units.is_datable(@until)
 }
 
+// Returns the start of each day, oldest first.
+pub fn Period.midnights(self) -> List<Moment> {
+  var found = List<Moment>(), midnight = @since
+  while midnight < @until {
+    found.push(midnight)
+    midnight += 24h
+  }
+
+  found
+}
+
 // A period ends today unless it says otherwise.
 pub fn WantedDays.period(self, usual_days: Int, max_days: Int) -> Period {
   claim if succeeds {

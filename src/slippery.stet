@@ -39,6 +39,25 @@ fn unexplained(
   }
 }
 
+// Returns how many of a stretch's errors are still significant once the survey's faults are taken
+// off.
+pub fn count_unexplained(
+  errors: [Meters],
+  stretch: Stretch,
+  moved: Map<Name, Misplacement>,
+  wrong: Map<Stretch, WrongLength>,
+) -> Int {
+  low_shift = moved.get(stretch.low)?.shift else 0
+  high_shift = moved.get(stretch.high)?.shift else 0
+  length_error = wrong.get(stretch)?.error else 0
+  errors.count(error => {
+    tallies.is_significant(
+      unexplained(error, low_shift, high_shift, length_error),
+      stretch.length(),
+    )
+  })
+}
+
 // `suspects` has, by train, the errors that are losses of grip unless the survey is at fault.
 data Tally {
   braking_runs: Int = 0,

@@ -6,7 +6,7 @@ import ./runs { Mode }
 import ./stretches { Stretch }
 import ./units { Meters, Name }
 
-// The ways in which a wheel can go wrong. Each shows in runs of its own.
+// The ways in which a wheel can go wrong, in the order that they're listed. Each has its own runs.
 pub type Kind = slides | spins | miscounts
 pub Kind is Json
 
@@ -90,6 +90,12 @@ fn Tally.add(edit self, one: Leftover) {
     @runs.increment(group)
     if is_suspect and kind.suits(one.error) { @suspects.get_or_insert(group, []).push(one.error) }
   }
+}
+
+pub fn Tally.run_count(self, group: Group) -> Int { @runs.get(group) else 0 }
+
+pub fn Tally.suspects_of(self, group: Group) -> [Meters] {
+  if @suspects.get(group) is some(errors) { errors } else { [] }
 }
 
 // Returns the number of that kind's runs, on all days.

@@ -49,7 +49,7 @@ data TrackReport is Json {
 }
 
 fn show_track(_: Reader, request: Request, wanted: WantedDays) -> TrackReport {
-  days = wanted.period(usual_days: 7, max_days: 31)
+  days = findings.period(wanted)
   database.read(request, state => examine_track(state, days))
 }
 
