@@ -13,6 +13,32 @@ const min_standing_out = 5
 // `wheels` has those with a run that stands out, sorted.
 pub data Fault { group: Group, train: Name, runs: Int, off_runs: Int, wheels: List<Name> }
 
+// Whether a fault is listed that keeps that train's runs in the group from being held against the
+// track.
+pub spec fn is_covered(faults: [Fault], train: Name, group: Group) -> Bool {
+  any one in faults {
+    one.train == train
+      and one.group.midnight == group.midnight
+      and (one.group.kind == group.kind or one.group.kind == :miscounts)
+  }
+}
+
+pub fn covered_groups(faults: [Fault], train: Name) -> Set<Group> {
+  claim every group: Group { result.has(group) == is_covered(faults, train, group) }
+
+  var groups = Set<Group>()
+  for one in faults {
+    if one.train != train { continue }
+    groups.add(one.group)
+    if one.group.kind == :miscounts {
+      groups.add(Group { ..one.group, kind: :slides })
+      groups.add(Group { ..one.group, kind: :spins })
+    }
+  }
+
+  groups
+}
+
 // Returns the faults of those days: the newest day's first, then by train, and then by kind.
 pub fn find(wheels: [WheelTallies], excuses: Excuses, days: Period) -> List<Fault> {
   days.midnights()

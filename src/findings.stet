@@ -149,7 +149,7 @@ pub spec fn Findings.follow_from(self, state: State, days: Period) -> Bool {
       misplaced.is_verdict(@moved.get(beacon), @evidence.beacons.about(beacon))
     })
     and @evidence.lengths.leads_to(@wrong, @moved)
-    and @grip.is_from(@evidence.tallies)
+    and @grip.is_from(@evidence.tallies, @faults)
     and @grip.leads_to(@slippery, @moved, @wrong)
 }
 
@@ -161,7 +161,7 @@ pub fn Findings.of(state: State, days: Period) -> Findings {
   moved = evidence.beacons.misplaced()
   wrong = evidence.lengths.wrong_lengths(moved)
   faults = faulty_trains.find(evidence.tallies, Excuses.of(evidence.tallies, moved, wrong), days)
-  grip = GripEvidence.of(evidence.tallies)
+  grip = GripEvidence.of(evidence.tallies, faults)
   slippery = grip.slippery(moved, wrong)
   Findings {
     beacons,

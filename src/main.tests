@@ -1352,6 +1352,8 @@ fn Service.get(self, route: Str) -> Reply {
   engineer().get("{route}?from=2027-02-20&to=2027-02-{19 + @days}")
 }
 
+fn bare(json_text: Str) -> Text { json_text.trim_chars(ascii_set("[]")).replace("\"", "") }
+
 // Returns each fault's day, train, kind, off runs, runs and wheels.
 fn Service.faults(self) -> List<Text> {
   reply = @get("/faults")
@@ -1359,7 +1361,7 @@ fn Service.faults(self) -> List<Text> {
   List.filled_by(reply.int_at("faults.size"), i => {
     what = ["day", "train", "kind"].map(field => reply.text_at("faults.{i}.{field}")).join(" ")
     counts = ["off_runs", "runs"].map(field => reply.json_at("faults.{i}.{field}")).join("/")
-    "{what} {counts} {reply.json_at("faults.{i}.wheels").trim_chars(ascii_set("[]")).replace("\"", "")}"
+    "{what} {counts} {bare(reply.json_at("faults.{i}.wheels"))}"
   })
 }
 
@@ -1450,5 +1452,119 @@ test "a fault from before the year 0 is listed with its day" {
     service = Service { first_midnight: moment("0000-01-01T00:00:00Z") - 24h }
     service.run(going => slide_if(going.train == "t1", going))
     expect engineer().get("/faults?to=0000-01-01").text_at("faults.0.day") == "-000001-12-31"
+  })
+}
+
+// Returns each slippery stretch's slides of its braking runs, spins of its driving runs, worst loss
+// and trains. The survey is found to be sound.
+fn Service.slippery(self) -> List<Text> {
+  reply = @get("/track")
+  expect reply.json_at("misplaced_beacons") == "[]" and reply.json_at("wrong_lengths") == "[]"
+  List.filled_by(reply.int_at("slippery_stretches.size"), i => {
+    [from, to, slides, braking_runs, spins, driving_runs, worst_m, trains] = [
+      "from", "to", "slides", "braking_runs", "spins", "driving_runs", "worst_m", "trains",
+    ].map(field => bare(reply.json_at("slippery_stretches.{i}.{field}")))
+      else panic("there are eight fields")
+    "{from}-{to} {slides}/{braking_runs} {spins}/{driving_runs} {worst_m} {trains}"
+  })
+}
+
+test "two trains with bad brakes are listed, but three of four are blamed on the track" {
+  (sliding, faults, slippery) = each<(List<Text>, List<Text>, List<Text>)>(
+    (["t1"], ["2027-02-20 t1 slides 12/12 front"], []),
+    (["t1", "t2"], ["2027-02-20 t1 slides 12/12 front", "2027-02-20 t2 slides 12/12 front"], []),
+    (
+      ["t1", "t2", "t3"],
+      [],
+      ["A-B", "C-D", "E-F", "G-H"].map(stretch => "{stretch} 9/12 0/12 4.000 t1,t2,t3"),
+    ),
+  )
+
+  with_server(() => {
+    service = Service {}
+    service.run(going => slide_if(sliding.has(going.train), going))
+    expect service.faults() == faults and service.slippery() == slippery
+  })
+}
+
+test "a stretch where the other trains slide too is slippery, without the faulty train's runs" {
+  with_server(() => {
+    service = Service {}
+    service.run(going => slide_if(going.train == "t1" or going.way == "BA", going))
+    expect service.faults() == ["2027-02-20 t1 slides 12/12 front"]
+    expect service.slippery() == ["A-B 9/9 0/12 4.000 t2,t3,t4"]
+  })
+}
+
+test "reprofiled trains miscount until their changes are posted, and no stretch is slippery" {
+  with_server(() => {
+    service = Service { days: 3 }
+    reprofiled = ["t1", "t2"]
+    service.run(going => if going.day == 2 and reprofiled.has(going.train) { 3000 } else { 0 })
+    expect service.faults() == reprofiled.map(train => "2027-02-22 {train} miscounts 18/18 front")
+    expect service.get("/faults").int_at("runs_examined") == 504 and service.slippery().is_empty()
+
+    for train in reprofiled {
+      change = `{"at":"2027-02-22T00:00:00Z"}`
+      expect depot().post("/trains/{train}/wheels/front/changes", change).status() == 204
+    }
+
+    expect service.faults().is_empty() and service.slippery().is_empty()
+  })
+}
+
+test "a train that miscounts is left out of both the braking and the driving runs" {
+  with_server(() => {
+    service = Service { days: 3 }
+    service.run(going => {
+      slide_if(going.way == "BA" or going.train == "t1" and going.day == 2, going)
+        + if going.train == "t1" and going.day == 2 { -3000 } else { 0 }
+    })
+
+    expect service.faults() == ["2027-02-22 t1 miscounts 18/18 front"]
+    expect service.slippery() == ["A-B 33/33 0/33 4.000 t1,t2,t3,t4"]
+  })
+}
+
+test "a listed train's other days count against the track as usual" {
+  with_server(() => {
+    service = Service { days: 2 }
+    service.run(going => {
+      is_faulty = going.train == if going.day == 0 { "t1" } else { "t4" }
+      is_damp = going.day == 1 and going.way == "BA" and ["t1", "t2"].has(going.train)
+      slide_if(is_faulty or is_damp, going)
+    })
+
+    expect service.faults()
+      == ["2027-02-21 t4 slides 12/12 front", "2027-02-20 t1 slides 12/12 front"]
+    expect service.slippery() == ["A-B 6/18 0/24 4.000 t1,t2"]
+  })
+}
+
+test "a train that spins still has its mixed runs counted as braking runs and slides" {
+  with_server(() => {
+    service = Service { t1_wheels: ["front", "rear"], reports_mixed: true }
+    service.run(going => {
+      does_spin = going.train == "t1" and going.wheel == "front" and going.mode == "driving"
+      if does_spin { 3000 } else { slide_if(going.way == "BA", going) }
+    })
+
+    expect service.faults() == ["2027-02-20 t1 spins 12/48 front"]
+    expect service.slippery() == ["A-B 15/30 0/18 4.000 t1,t2,t3,t4"]
+  })
+}
+
+test "a day's faults are listed by train, and a train's slides before its spins" {
+  with_server(() => {
+    service = Service {}
+    service.run(going => match (going.train[..], going.mode[..]) {
+      ("t1" | "t2", "driving") => 3000
+      ("t2", "braking") => -4000
+      else => 0
+    })
+
+    expect service.faults()
+      == ["t1 spins", "t2 slides", "t2 spins"].map(fault => "2027-02-20 {fault} 12/12 front")
+    expect service.slippery().is_empty()
   })
 }

@@ -1,9 +1,10 @@
 // Finds the stretches where wheels lose their grip: they slide under braking, or spin under power.
 part slippery_rules
 
+import ./faulty_trains { Fault, is_covered }
 import ./misplaced { Misplacement }
 import ./stretches { Stretch }
-import ./tallies { Kind, WheelTallies }
+import ./tallies { Group, Kind, WheelTallies }
 import ./units { Meters, Name }
 import ./wrong_lengths { WrongLength }
 
@@ -78,45 +79,58 @@ spec fn GripEvidence.suspects(self, stretch: Stretch, train: Name) -> [Meters] {
   if tally.suspects.get(train) is some(errors) { errors } else { [] }
 }
 
-spec fn count_runs(wheel: WheelTallies, stretch: Stretch, kind: Kind) -> Int {
-  wheel.errors_on(stretch).count(one => tallies.Group.of(one, kind).has(one))
+spec fn count_runs(wheel: WheelTallies, listed: [Fault], stretch: Stretch, kind: Kind) -> Int {
+  wheel.errors_on(stretch).count(one => {
+    Group.of(one, kind).has(one) and not is_covered(listed, wheel.train, Group.of(one, kind))
+  })
 }
 
-spec fn count_suspects(wheel: WheelTallies, stretch: Stretch, train: Name, error: Meters) -> Int {
+spec fn count_suspects(
+  wheel: WheelTallies,
+  listed: [Fault],
+  stretch: Stretch,
+  train: Name,
+  error: Meters,
+) -> Int {
   if wheel.train != train { return 0 }
-  wheel.errors_on(stretch).count(one => one.error == error and tallies.may_be_poor_grip(one))
+  wheel.errors_on(stretch).count(one => {
+    group = Group.of(one, if error < 0 { :slides } else { :spins })
+    one.error == error and group.suspects(one) and not is_covered(listed, train, group)
+  })
 }
 
-// It has each of those wheels' braking and driving runs and suspect errors, and nothing else.
-pub spec fn GripEvidence.is_from(self, wheels: [WheelTallies]) -> Bool {
+// It has those wheels' braking and driving runs and suspect errors that no listed fault covers, and
+// nothing else.
+pub spec fn GripEvidence.is_from(self, wheels: [WheelTallies], listed: [Fault]) -> Bool {
   every stretch: Stretch {
     (every kind in [Kind.slides, :spins] {
-      @run_count(stretch, kind) == wheels.sum(wheel => count_runs(wheel, stretch, kind))
+      @run_count(stretch, kind) == wheels.sum(wheel => count_runs(wheel, listed, stretch, kind))
     })
       and every train: Name {
         every error: Meters {
           @suspects(stretch, train).count_of(error)
-            == wheels.sum(wheel => count_suspects(wheel, stretch, train, error))
+            == wheels.sum(wheel => count_suspects(wheel, listed, stretch, train, error))
         }
       }
   }
 }
 
-pub fn GripEvidence.of(wheels: [WheelTallies]) -> GripEvidence {
-  claim result.is_from(wheels)
+pub fn GripEvidence.of(wheels: [WheelTallies], listed: [Fault]) -> GripEvidence {
+  claim result.is_from(wheels, listed)
 
   var evidence = GripEvidence {}
-  for wheel in wheels { evidence.add_wheel(wheel) }
+  for wheel in wheels { evidence.add_wheel(wheel, listed) }
 
   evidence
 }
 
-fn GripEvidence.add_wheel(edit self, wheel: WheelTallies) {
+fn GripEvidence.add_wheel(edit self, wheel: WheelTallies, listed: [Fault]) {
+  left_out = faulty_trains.covered_groups(listed, wheel.train)
   for stretch, own in wheel.by_stretch {
     edit tally = @tallies.get_or_insert(stretch, Tally {})
-    tally.braking_runs += own.total_runs(:slides)
-    tally.driving_runs += own.total_runs(:spins)
-    tally.suspects.get_or_insert(wheel.train, []).append(own.grip_suspects())
+    tally.braking_runs += own.kept_runs(:slides, left_out)
+    tally.driving_runs += own.kept_runs(:spins, left_out)
+    tally.suspects.get_or_insert(wheel.train, []).append(own.kept_suspects(left_out))
   }
 }
 

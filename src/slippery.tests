@@ -37,7 +37,7 @@ fn found(
 
   wrong =
     Map.of(lengths, one => (Stretch.of(one.run), WrongLength { error: one.error, trains: [] }))
-  GripEvidence.of(wheels)
+  GripEvidence.of(wheels, listed: [])
     .slippery(moved, wrong)
     .map(one => "{one.stretch.low}-{one.stretch.high} {one.slides} {one.spins} {one.worst}")
 }

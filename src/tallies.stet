@@ -63,18 +63,29 @@ pub type Tally {
   suspects: Map<Group, List<Meters>> = Map(),
   pub readonly errors: ProofOnly<List<Leftover>> = proof_only([]),
 }
-  claim every kind: Kind {
-    @runs.entry_list().sum(entry => if entry.key.kind == kind { entry.value } else { 0 })
-      == @errors.count(one => Group.of(one, kind).has(one))
+  claim every left_out: Set<Group> {
+    every kind: Kind {
+      @runs.entry_list().sum(entry => {
+        if entry.key.kind == kind and not left_out.has(entry.key) { entry.value } else { 0 }
+      }) == @errors.count(one => is_kept_run(one, kind, left_out))
+    }
   }
-  claim every error: Meters {
-    @suspects.entry_list().sum(entry => {
-      if entry.key.kind != :miscounts { entry.value.count_of(error) } else { 0 }
-    }) == @errors.count(one => one.error == error and may_be_poor_grip(one))
+  claim every left_out: Set<Group> {
+    every error: Meters {
+      @suspects.entry_list().sum(entry => {
+        is_kept = entry.key.kind != :miscounts and not left_out.has(entry.key)
+        if is_kept { entry.value.count_of(error) } else { 0 }
+      }) == @errors.count(one => one.error == error and is_kept_suspect(one, left_out))
+    }
   }
 
-pub spec fn may_be_poor_grip(one: Leftover) -> Bool {
-  Group.of(one, :slides).suspects(one) or Group.of(one, :spins).suspects(one)
+pub spec fn is_kept_run(one: Leftover, kind: Kind, left_out: Set<Group>) -> Bool {
+  Group.of(one, kind).has(one) and not left_out.has(Group.of(one, kind))
+}
+
+pub spec fn is_kept_suspect(one: Leftover, left_out: Set<Group>) -> Bool {
+  group = Group.of(one, if one.error < 0 { :slides } else { :spins })
+  group.suspects(one) and not left_out.has(group)
 }
 
 fn Tally.add(edit self, one: Leftover) {
@@ -98,27 +109,28 @@ pub fn Tally.suspects_of(self, group: Group) -> [Meters] {
   if @suspects.get(group) is some(errors) { errors } else { [] }
 }
 
-// Returns the number of that kind's runs, on all days.
-pub fn Tally.total_runs(self, kind: Kind) -> Int {
-  claim result == @errors.count(one => Group.of(one, kind).has(one))
+// Returns the number of that kind's runs, on all days but those of `left_out`.
+pub fn Tally.kept_runs(self, kind: Kind, left_out: Set<Group>) -> Int {
+  claim result == @errors.count(one => is_kept_run(one, kind, left_out))
 
   var total = 0
   for group, count in @runs {
-    if group.kind == kind { total += count }
+    if group.kind == kind and not left_out.has(group) { total += count }
   }
 
   total
 }
 
-// Returns the errors that are slides or spins unless the survey is at fault, on all days.
-pub fn Tally.grip_suspects(self) -> List<Meters> {
+// Returns the errors that are slides or spins unless the survey is at fault, but for `left_out`'s.
+pub fn Tally.kept_suspects(self, left_out: Set<Group>) -> List<Meters> {
   claim every error: Meters {
-    result.count_of(error) == @errors.count(one => one.error == error and may_be_poor_grip(one))
+    result.count_of(error)
+      == @errors.count(one => one.error == error and is_kept_suspect(one, left_out))
   }
 
   var found = List<Meters>()
   for group, errors in @suspects {
-    if group.kind != :miscounts { found.extend(errors) }
+    if group.kind != :miscounts and not left_out.has(group) { found.extend(errors) }
   }
 
   found
