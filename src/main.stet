@@ -26,8 +26,13 @@ fn add_routes(edit router: http.Router<Text>) {
   // A month of a large fleet's runs takes seconds, so reports go on behind the trains' requests.
   router.with(http.Options { slow: :finish }, reports => {
     report_routes.add_routes(edit reports)
-    track_routes.add_routes(edit reports)
-    fault_routes.add_routes(edit reports)
+
+    // These hold a tally for each wheel, stretch and day. A month of 100 trains on a line of 400
+    // beacons takes more than the usual limit.
+    reports.with(http.Options { memory: 1 << 30 }, fleet_reports => {
+      track_routes.add_routes(edit fleet_reports)
+      fault_routes.add_routes(edit fleet_reports)
+    })
   })
 
   router.health("/healthz", () => true)

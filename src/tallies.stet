@@ -2,28 +2,12 @@
 // a fleet's runs is too much to hold until the survey's faults are known, and to read twice.
 import json { Json }
 import ./leftovers { Leftover }
-import ./runs { Mode }
 import ./stretches { Stretch }
 import ./units { Meters, Name }
 
 // The ways in which a wheel can go wrong, in the order that they're listed. Each has its own runs.
 pub type Kind = slides | spins | miscounts
 pub Kind is Json
-
-table can_show(kind: Kind, mode: Mode) -> Bool {
-  :slides    | :braking or :mixed => true
-  :spins     | :driving or :mixed => true
-  :miscounts | :coasting          => true
-  _          | _                  => false
-}
-
-fn Kind.suits(self, error: Meters) -> Bool {
-  match self {
-    :slides => error < 0
-    :spins => error > 0
-    :miscounts => true
-  }
-}
 
 // A meter and half a percent are both well above what antennas and estimates get wrong.
 pub fn is_significant(size: Meters, length: Meters) -> Bool { size >= 1 and size * 200 >= length }
@@ -56,17 +40,35 @@ pub spec fn Group.suspects(self, one: Leftover) -> Bool {
   @has(one) and size >= 1000 and size * 200 >= one.run.length().units and not one.is_made_up
 }
 
+fn suspected_of(one: Leftover) -> Kind? {
+  if one.is_made_up or not is_significant(one.error.abs(), one.run.length()) { return none }
+  if one.run.mode == some(:coasting) { return :miscounts }
+  if not one.suits_poor_grip() { return none }
+  if one.error < 0 { :slides } else { :spins }
+}
+
+// A month of a large fleet has millions of these, so they're kept small.
+data DayRuns { midnight: Moment, braking: u32 = 0, driving: u32 = 0, coasting: u32 = 0 }
+
+fn DayRuns.count(self, kind: Kind) -> Int {
+  match kind {
+    :slides => @braking
+    :spins => @driving
+    :miscounts => @coasting
+  }
+}
+
 // A wheel's runs over one stretch. `suspects` has the errors that count unless the survey is at
 // fault. Most groups have none, so they're kept apart from the counts.
 pub type Tally {
-  runs: Map<Group, Int> = Map(),
+  days: List<DayRuns> = [],
   suspects: Map<Group, List<Meters>> = Map(),
   pub readonly errors: ProofOnly<List<Leftover>> = proof_only([]),
 }
   claim every left_out: Set<Group> {
     every kind: Kind {
-      @runs.entry_list().sum(entry => {
-        if entry.key.kind == kind and not left_out.has(entry.key) { entry.value } else { 0 }
+      @days.sum(day => {
+        if left_out.has(Group { midnight: day.midnight, kind }) { 0 } else { day.count(kind) }
       }) == @errors.count(one => is_kept_run(one, kind, left_out))
     }
   }
@@ -94,16 +96,20 @@ fn Tally.add(edit self, one: Leftover) {
   @errors = proof_only(@errors + [one])
   mode = one.run.mode else return
   midnight = one.run.end.at.round_down(24h)
-  is_suspect = is_significant(one.error.abs(), one.run.length()) and not one.is_made_up
-  for kind in Kind.all {
-    if not can_show(kind, mode) { continue }
-    group = Group { midnight, kind }
-    @runs.increment(group)
-    if is_suspect and kind.suits(one.error) { @suspects.get_or_insert(group, []).push(one.error) }
+  if @days.last()?.midnight != midnight { @days.push(DayRuns { midnight }) }
+  edit day = @days[@days.size - 1]
+  if mode.brakes() { day.braking += 1 }
+  if mode.drives() { day.driving += 1 }
+  if mode == :coasting { day.coasting += 1 }
+
+  if suspected_of(one) is some(kind) {
+    @suspects.get_or_insert(Group { midnight, kind }, []).push(one.error)
   }
 }
 
-pub fn Tally.run_count(self, group: Group) -> Int { @runs.get(group) else 0 }
+pub fn Tally.run_count(self, group: Group) -> Int {
+  @days.sum(day => if day.midnight == group.midnight { day.count(group.kind) } else { 0 })
+}
 
 pub fn Tally.suspects_of(self, group: Group) -> [Meters] {
   if @suspects.get(group) is some(errors) { errors } else { [] }
@@ -113,12 +119,9 @@ pub fn Tally.suspects_of(self, group: Group) -> [Meters] {
 pub fn Tally.kept_runs(self, kind: Kind, left_out: Set<Group>) -> Int {
   claim result == @errors.count(one => is_kept_run(one, kind, left_out))
 
-  var total = 0
-  for group, count in @runs {
-    if group.kind == kind and not left_out.has(group) { total += count }
-  }
-
-  total
+  @days.sum(day => {
+    if left_out.has(Group { midnight: day.midnight, kind }) { 0 } else { day.count(kind) }
+  })
 }
 
 // Returns the errors that are slides or spins unless the survey is at fault, but for `left_out`'s.

@@ -1,4 +1,4 @@
-import ./runs { Mark, Run }
+import ./runs { Mark, Mode, Run }
 
 fn at(hour: Int) -> Moment { Moment.epoch() + 1h * hour }
 
@@ -14,10 +14,11 @@ fn tallied(errors: [Leftover]) -> List<Text> {
   var tally = Tally {}
   for one in errors { tally.add(one) }
 
-  tally.runs.map((group, count) => {
-    suspects = if tally.suspects.get(group) is some(found) { found[..] } else { [] }
-    "{group.midnight.seconds() / 86_400} {group.kind.name} {count} {suspects}"
-  })
+  [-1, 0, 1].flat_map(day => Kind.all.filter_map(kind => {
+    group = Group { midnight: at(day * 24), kind }
+    if tally.run_count(group) == 0 { return none }
+    some("{day} {kind.name} {tally.run_count(group)} {tally.suspects_of(group)}")
+  }))
 }
 
 test "each kind has its own modes and its own sign of error" {
