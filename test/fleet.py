@@ -1,7 +1,8 @@
 #!/usr/bin/env python3
 """Simulates a noisy metro with planted faults, and checks that the built server finds just those.
 
-Usage: fleet.py [TRAINS DAYS TRIPS_PER_DAY], with the server's path in PROGRAM and a port in PORT.
+Usage: fleet.py [TRAINS DAYS TRIPS_PER_DAY STRETCHES]
+The server's path is in PROGRAM, and a port is in PORT.
 """
 import http.client
 import json
@@ -15,7 +16,7 @@ import time
 from concurrent.futures import ThreadPoolExecutor
 from datetime import datetime, timedelta, timezone
 
-TRAIN_COUNT, DAYS, TRIPS = map(int, sys.argv[1:] or (8, 10, 10))
+TRAIN_COUNT, DAYS, TRIPS, STRETCHES = map(int, sys.argv[1:] or (8, 10, 10, 80))
 PORT = int(os.environ["PORT"])
 MAX_BODY = 1 << 20
 rng = random.Random(int(os.environ.get("SEED", 1)))
@@ -29,18 +30,18 @@ START = TODAY - timedelta(days=DAYS)
 
 # Every fourth beacon is at a station, so trains drive for a stretch, coast for two and brake.
 POSITIONS = [0]
-for _ in range(80):
+for _ in range(STRETCHES):
     POSITIONS.append(POSITIONS[-1] + rng.randint(120, 420))
 
 MOVED = {10: 1.5, 24: -3.0, 51: 2.0}  # These move two days before the end. 24 is at a station.
-ALSO_MOVED = {31: -2.0, 32: -2.0, 80: 3.0}  # So do two neighbors and the last beacon, which show as:
-WRONG_LENGTHS = {(30, 31): -2.0, (32, 33): 2.0, (79, 80): 3.0}
+ALSO_MOVED = {31: -2.0, 32: -2.0, STRETCHES: 3.0}  # So do two neighbors and the last, which show as:
+WRONG_LENGTHS = {(30, 31): -2.0, (32, 33): 2.0, (STRETCHES - 1, STRETCHES): 3.0}
 SLIPPERY = {(39, 40), (40, 41), (63, 64)}  # The first two are the two sides of a station.
 DEAD = 70  # No train reads this one.
 STALE = ("t1", "rear")  # Its setting is 5 mm too large.
 REPROFILED = "t2"  # Its wheels lose 12 mm, and nobody updates their settings.
 REPROFILED_AT = START + timedelta(days=DAYS - 2, hours=2)
-BAD_BRAKES = "t3"  # It slides everywhere.
+BAD_BRAKES = ["t3", "t4"]  # They slide everywhere.
 SENDS_MIXED = TRAINS[::2]  # The others say "braking" if they braked at all.
 BUSY = "busy"  # It's not one of the fleet, and posts as much as a train may.
 
@@ -55,7 +56,7 @@ def grip_error(train, stretch, mode):
     if mode == "coasting":
         return 0
     is_lost = stretch in SLIPPERY and rng.random() < 0.6
-    is_lost |= train == BAD_BRAKES and mode == "braking" and rng.random() < 0.3
+    is_lost |= train in BAD_BRAKES and mode == "braking" and rng.random() < 0.3
     return (-1 if mode == "braking" else 1) * rng.uniform(1, 8) if is_lost else 0
 
 
@@ -148,10 +149,13 @@ def post_everything():
             first = START + timedelta(days=day, hours=5)
             passages = []
             for n in range(TRIPS):
-                passages += trip(train, f"{day}-{n}", first + timedelta(minutes=40 * n), n % 2 == 0)
+                at = first + timedelta(seconds=30 * STRETCHES * n)
+                passages += trip(train, f"{day}-{n}", at, n % 2 == 0)
             rng.shuffle(passages)
             assert call(train, "POST", "/passages", {"passages": passages})["stored"] == len(passages)
 
+
+def post_wheel_changes():
     for wheel in WHEELS:
         path = f"/trains/{REPROFILED}/wheels/{wheel}/changes"
         call("depot", "POST", path, {"at": REPROFILED_AT.isoformat()})
@@ -176,9 +180,24 @@ def check_wheels():
     assert sum(f"B{DEAD}" in run["missed"] for run in runs) == TRIPS
 
 
-def check_track(days):
+def get_last_days(route, days):
     last = TODAY - timedelta(days=1)
-    found = get(f"/track?from={(TODAY - timedelta(days=days)).date()}&to={last.date()}")
+    return get(f"{route}?from={(TODAY - timedelta(days=days)).date()}&to={last.date()}")
+
+
+def check_faults(days, is_change_posted):
+    expected = []
+    for age in range(1, min(days, DAYS) + 1):
+        day = (TODAY - timedelta(days=age)).date()
+        if day == REPROFILED_AT.date() and not is_change_posted:
+            expected.append((str(day), REPROFILED, "miscounts", WHEELS))
+        expected += [(str(day), train, "slides", WHEELS) for train in BAD_BRAKES]
+    faults = get_last_days("/faults", days)["faults"]
+    assert [(f["day"], f["train"], f["kind"], f["wheels"]) for f in faults] == expected, faults
+
+
+def check_track(days):
+    found = get_last_days("/track", days)
     shifts = {b["beacon"]: b["shift_m"] for b in found["misplaced_beacons"]}
     assert shifts.keys() == {f"B{n}" for n in MOVED}, shifts
     assert all(abs(shifts[f"B{n}"] - shift) < 0.1 for n, shift in MOVED.items()), shifts
@@ -222,6 +241,15 @@ def check_largest_bodies():
     for train in TRAINS[1:3]:
         call(train, "POST", "/passages", {"passages": longer})
     assert len(get("/track?to=2001-01-01")["wrong_lengths"]) == (len(passages) - 1) // 3
+    assert get("/faults?to=2001-01-01")["faults"] == []
+
+    # A fourth counts 2 m too far on the stretches after those, where the other three are right.
+    faulty = [
+        {**p, "pulses": {"rear": p["pulses"]["rear"] + (i + 2) // 3 * 2 * 76}} for i, p in enumerate(passages)
+    ]
+    call("t5", "POST", "/passages", {"passages": faulty})
+    [fault] = get("/faults?to=2001-01-01")["faults"]
+    assert (fault["train"], fault["kind"], fault["off_runs"]) == ("t5", "miscounts", (len(passages) + 1) // 3), fault
 
     # Each of these is on a day of its own, which has to be counted.
     daily = filled(lambda n: {**passages[0], "at": f"{(TODAY - timedelta(days=n)).date()}T00:00:00Z"})
@@ -255,6 +283,7 @@ def check_fullest_month():
 
     month = "from=2003-01-03&to=2003-02-02"
     assert get(f"/track?{month}")["runs_examined"] == 300_000
+    assert get(f"/faults?{month}") == {"runs_examined": 300_000, "faults": []}
     assert len(get(f"/trains/{BUSY}/wheels/w/diameters?{month}")["estimates"]) == 30
     assert len(get(f"/trains/{BUSY}/wheels/w/runs?day=2003-01-03")["runs"]) == 10_000
     assert [w["status"] for w in get("/wheels")["wheels"] if w["train"] == BUSY] == ["ok"]
@@ -276,11 +305,15 @@ check_bad_token_lists()
 server = start()
 try:
     post_everything()
+    check_faults(days=7, is_change_posted=False)
+    check_track(days=7)
+    post_wheel_changes()
     server.kill()
     server.wait()
     server = start()
     check_wheels()
     check_track(days=7)
+    check_faults(days=31, is_change_posted=True)
     check_track_while_a_train_posts()
     check_largest_bodies()
     check_fullest_month()
