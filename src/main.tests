@@ -1568,3 +1568,42 @@ test "a day's faults are listed by train, and a train's slides before its spins"
     expect service.slippery().is_empty()
   })
 }
+
+// Which trains go wrong on a stretch or beside a beacon, and on which of their trips.
+type Mischief = [[Bool; 6]; 4]
+type StretchNumber = Int where 0 <= it <= 6
+
+fn Going.is_in(self, mischief: Mischief) -> Bool { mischief[Int(@train[1] - '1')][@trip] }
+fn Going.stretch(self) -> Int { Int(min(@way[0], @way[1]) - 'A') }
+
+test "however trains go wrong on just two stretches, none is called faulty" (
+  mischief: Mischief,
+  troubled: [StretchNumber; 2],
+  slips_mm: [ShiftMm; 2],
+  reports_mixed: Bool,
+) {
+  with_server(() => {
+    service = Service { t1_wheels: ["front", "rear"], reports_mixed }
+    service.run(going => {
+      i = troubled.find_where(stretch => stretch == going.stretch()) else return 0
+      if going.is_in(mischief) { slips_mm[i] * 5 } else { 0 }
+    })
+
+    expect service.faults().is_empty()
+  })
+}
+
+// Each train has the same errors as the others, on another of its trips that way.
+test "however often trains go wrong, none is called faulty if the others do as often" (
+  slips_mm: [[ShiftMm; 7]; 6],
+  reports_mixed: Bool,
+) {
+  with_server(() => {
+    service = Service { reports_mixed }
+    service.run(going => {
+      slips_mm[(going.trip + 2 * Int(going.train[1] - '1')) % 6][going.stretch()] * 5
+    })
+
+    expect service.faults().is_empty()
+  })
+}
