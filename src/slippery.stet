@@ -68,65 +68,42 @@ data Tally {
 
 pub type GripEvidence { tallies: Map<Stretch, Tally> = Map() }
 
-// The braking runs for `slides`, and the driving runs for `spins`.
-spec fn GripEvidence.run_count(self, stretch: Stretch, kind: Kind) -> Int {
-  tally = @tallies.get(stretch) else return 0
-  if kind == :slides { tally.braking_runs } else { tally.driving_runs }
-}
-
-spec fn GripEvidence.suspects(self, stretch: Stretch, train: Name) -> [Meters] {
-  tally = @tallies.get(stretch) else return []
-  if tally.suspects.get(train) is some(errors) { errors } else { [] }
-}
-
-spec fn count_runs(wheel: WheelTallies, listed: [Fault], stretch: Stretch, kind: Kind) -> Int {
-  wheel.errors_on(stretch).count(one => {
-    Group.of(one, kind).has(one) and not is_covered(listed, wheel.train, Group.of(one, kind))
-  })
-}
-
-spec fn count_suspects(
-  wheel: WheelTallies,
-  listed: [Fault],
-  stretch: Stretch,
-  train: Name,
-  error: Meters,
-) -> Int {
-  if wheel.train != train { return 0 }
-  wheel.errors_on(stretch).count(one => {
-    group = Group.of(one, if error < 0 { :slides } else { :spins })
-    one.error == error and group.suspects(one) and not is_covered(listed, train, group)
-  })
-}
-
-// It has those wheels' braking and driving runs and suspect errors that no listed fault covers, and
-// nothing else.
-pub spec fn GripEvidence.is_from(self, wheels: [WheelTallies], listed: [Fault]) -> Bool {
-  every stretch: Stretch {
-    (every kind in [Kind.slides, :spins] {
-      @run_count(stretch, kind) == wheels.sum(wheel => count_runs(wheel, listed, stretch, kind))
-    })
-      and every train: Name {
-        every error: Meters {
-          @suspects(stretch, train).count_of(error)
-            == wheels.sum(wheel => count_suspects(wheel, listed, stretch, train, error))
-        }
-      }
-  }
-}
-
 pub fn GripEvidence.of(wheels: [WheelTallies], listed: [Fault]) -> GripEvidence {
   claim result.is_from(wheels, listed)
 
   var evidence = GripEvidence {}
-  for wheel in wheels { evidence.add_wheel(wheel, listed) }
+  for i, wheel in wheels {
+    invariant evidence.is_from(wheels[..i], listed)
+
+    evidence.add_wheel(wheel, listed)
+  }
 
   evidence
 }
 
 fn GripEvidence.add_wheel(edit self, wheel: WheelTallies, listed: [Fault]) {
+  claim every stretch: Stretch { @adds_to(old self, wheel, listed, stretch) }
+
   left_out = faulty_trains.covered_groups(listed, wheel.train)
   for stretch, own in wheel.by_stretch {
+    invariant every other: Stretch {
+      if _rest.has(other) {
+        identical(@tallies.get(other), (old self).tallies.get(other))
+      } else {
+        @adds_to(old self, wheel, listed, other)
+      }
+    }
+
+    prove every kind: Kind {
+      count_runs(wheel, listed, stretch, kind)
+        == own.errors.count(one => tallies.is_kept_run(one, kind, left_out))
+    }
+
+    prove every error: Meters {
+      count_suspects(wheel, listed, stretch, wheel.train, error)
+        == own.errors.count(one => one.error == error and tallies.is_kept_suspect(one, left_out))
+    }
+
     edit tally = @tallies.get_or_insert(stretch, Tally {})
     tally.braking_runs += own.kept_runs(:slides, left_out)
     tally.driving_runs += own.kept_runs(:spins, left_out)

@@ -1,6 +1,73 @@
 // What makes a stretch slippery, in the terms that slippery.stet's claims use.
 part of slippery
 
+// The braking runs for `slides`, and the driving runs for `spins`.
+spec fn GripEvidence.run_count(self, stretch: Stretch, kind: Kind) -> Int {
+  tally = @tallies.get(stretch) else return 0
+  if kind == :slides { tally.braking_runs } else { tally.driving_runs }
+}
+
+spec fn GripEvidence.suspects(self, stretch: Stretch, train: Name) -> [Meters] {
+  tally = @tallies.get(stretch) else return []
+  if tally.suspects.get(train) is some(errors) { errors } else { [] }
+}
+
+spec fn count_runs(wheel: WheelTallies, listed: [Fault], stretch: Stretch, kind: Kind) -> Int {
+  wheel.errors_on(stretch).count(one => {
+    Group.of(one, kind).has(one) and not is_covered(listed, wheel.train, Group.of(one, kind))
+  })
+}
+
+spec fn count_suspects(
+  wheel: WheelTallies,
+  listed: [Fault],
+  stretch: Stretch,
+  train: Name,
+  error: Meters,
+) -> Int {
+  if wheel.train != train { return 0 }
+  wheel.errors_on(stretch).count(one => {
+    group = Group.of(one, if error < 0 { :slides } else { :spins })
+    one.error == error and group.suspects(one) and not is_covered(listed, train, group)
+  })
+}
+
+// It has those wheels' braking and driving runs and suspect errors that no listed fault covers, and
+// nothing else.
+pub spec fn GripEvidence.is_from(self, wheels: [WheelTallies], listed: [Fault]) -> Bool {
+  every stretch: Stretch {
+    (every kind in [Kind.slides, :spins] {
+      @run_count(stretch, kind) == wheels.sum(wheel => count_runs(wheel, listed, stretch, kind))
+    })
+      and every train: Name {
+        every error: Meters {
+          @suspects(stretch, train).count_of(error)
+            == wheels.sum(wheel => count_suspects(wheel, listed, stretch, train, error))
+        }
+      }
+  }
+}
+
+spec fn GripEvidence.adds_to(
+  self,
+  before: GripEvidence,
+  wheel: WheelTallies,
+  listed: [Fault],
+  stretch: Stretch,
+) -> Bool {
+  (every kind in [Kind.slides, :spins] {
+    @run_count(stretch, kind)
+      == before.run_count(stretch, kind) + count_runs(wheel, listed, stretch, kind)
+  })
+    and every train: Name {
+      every error: Meters {
+        @suspects(stretch, train).count_of(error)
+          == before.suspects(stretch, train).count_of(error)
+            + count_suspects(wheel, listed, stretch, train, error)
+      }
+    }
+}
+
 // A stretch's surveyed length, and what each fault in the survey adds to it, in millimeters.
 spec data Faults { length: Int, at_low: Int, at_high: Int, between: Int }
 
@@ -183,4 +250,59 @@ proof fn losses_go_beyond(
   require has_counts_of(found, tally, Faults.of(found.stretch, moved, length_error))
 
   claim counts_just_beyond(found, tally, moved, length_error)
+}
+
+// The train has a slide or a spin on the stretch that no listed fault covers.
+spec fn has_uncovered_loss(
+  train: Name,
+  stretch: Stretch,
+  wheels: [WheelTallies],
+  listed: [Fault],
+) -> Bool {
+  any wheel in wheels {
+    wheel.train == train and any one in wheel.errors_on(stretch) {
+      any kind in [Kind.slides, :spins] {
+        Group.of(one, kind).suspects(one) and not is_covered(listed, train, Group.of(one, kind))
+      }
+    }
+  }
+}
+
+// **A train's fault isn't the track's.** A slippery stretch takes two trains, and each train that
+// it names has a slide or a spin there that no listed fault covers.
+pub proof fn covered_losses_blame_no_stretch(
+  evidence: GripEvidence,
+  wheels: [WheelTallies],
+  listed: [Fault],
+  found: SlipperyStretch,
+  moved: Map<Name, Misplacement>,
+  wrong: Map<Stretch, WrongLength>,
+) {
+  require evidence.is_from(wheels, listed)
+  require evidence.supports(found, moved, wrong) and evidence.blames(found.stretch, moved, wrong)
+
+  claim found.trains.size >= 2 and are_distinct(found.trains)
+  claim every train in found.trains { has_uncovered_loss(train, found.stretch, wheels, listed) }
+
+  stretch = found.stretch
+  prove every train in found.trains { not evidence.suspects(stretch, train).is_empty() }
+  prove every train in found.trains { has_uncovered_loss(train, stretch, wheels, listed) } by {
+    error = evidence.suspects(stretch, train)[0]
+    prove evidence.suspects(stretch, train).count_of(error) > 0
+    counted_suspect_is_uncovered(train, stretch, wheels, listed, error)
+  }
+}
+
+proof fn counted_suspect_is_uncovered(
+  train: Name,
+  stretch: Stretch,
+  wheels: [WheelTallies],
+  listed: [Fault],
+  error: Meters,
+) {
+  require wheels.sum(wheel => count_suspects(wheel, listed, stretch, train, error)) > 0
+
+  claim has_uncovered_loss(train, stretch, wheels, listed)
+
+  prove any wheel in wheels { count_suspects(wheel, listed, stretch, train, error) > 0 }
 }

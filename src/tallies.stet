@@ -41,6 +41,8 @@ pub spec fn Group.suspects(self, one: Leftover) -> Bool {
 }
 
 fn suspected_of(one: Leftover) -> Kind? {
+  claim every kind: Kind { (result == some(kind)) == Group.of(one, kind).suspects(one) }
+
   if one.is_made_up or not is_significant(one.error.abs(), one.run.length()) { return none }
   if one.run.mode == some(:coasting) { return :miscounts }
   if not one.suits_poor_grip() { return none }
@@ -65,6 +67,14 @@ pub type Tally {
   suspects: Map<Group, List<Meters>> = Map(),
   pub readonly errors: ProofOnly<List<Leftover>> = proof_only([]),
 }
+  claim every group: Group {
+    @days.sum(day => if day.midnight == group.midnight { day.count(group.kind) } else { 0 })
+      == @errors.count(one => group.has(one))
+  }
+  claim every group: Group {
+    (if @suspects.get(group) is some(found) { found } else { [] })
+      == @errors.filter(one => group.suspects(one)).map(one => one.error)
+  }
   claim every left_out: Set<Group> {
     every kind: Kind {
       @days.sum(day => {
@@ -74,12 +84,21 @@ pub type Tally {
   }
   claim every left_out: Set<Group> {
     every error: Meters {
-      @suspects.entry_list().sum(entry => {
-        is_kept = entry.key.kind != :miscounts and not left_out.has(entry.key)
-        if is_kept { entry.value.count_of(error) } else { 0 }
-      }) == @errors.count(one => one.error == error and is_kept_suspect(one, left_out))
+      count_kept(@suspects.entry_list(), left_out, error)
+        == @errors.count(one => one.error == error and is_kept_suspect(one, left_out))
     }
   }
+
+spec fn count_kept(
+  suspects: [MapEntry<Group, List<Meters>>],
+  left_out: Set<Group>,
+  error: Meters,
+) -> Int {
+  suspects.sum(entry => {
+    is_kept = entry.key.kind != :miscounts and not left_out.has(entry.key)
+    if is_kept { entry.value.count_of(error) } else { 0 }
+  })
+}
 
 pub spec fn is_kept_run(one: Leftover, kind: Kind, left_out: Set<Group>) -> Bool {
   Group.of(one, kind).has(one) and not left_out.has(Group.of(one, kind))
@@ -108,10 +127,14 @@ fn Tally.add(edit self, one: Leftover) {
 }
 
 pub fn Tally.run_count(self, group: Group) -> Int {
+  claim result == @errors.count(one => group.has(one))
+
   @days.sum(day => if day.midnight == group.midnight { day.count(group.kind) } else { 0 })
 }
 
 pub fn Tally.suspects_of(self, group: Group) -> [Meters] {
+  claim result == @errors.filter(one => group.suspects(one)).map(one => one.error)
+
   if @suspects.get(group) is some(errors) { errors } else { [] }
 }
 
@@ -132,8 +155,13 @@ pub fn Tally.kept_suspects(self, left_out: Set<Group>) -> List<Meters> {
   }
 
   var found = List<Meters>()
-  for group, errors in @suspects {
-    if group.kind != :miscounts and not left_out.has(group) { found.extend(errors) }
+  for i in 0..@suspects.size {
+    invariant every error: Meters {
+      found.count_of(error) == count_kept(@suspects.entry_list()[..i], left_out, error)
+    }
+
+    group = @suspects.key_at(i)
+    if group.kind != :miscounts and not left_out.has(group) { found.extend(@suspects.value_at(i)) }
   }
 
   found
