@@ -20,12 +20,32 @@ fn list_faults(_: Reader, request: Request, wanted: WantedDays) -> FaultReport {
   database.read(request, state => examine_trains(state, days))
 }
 
-fn examine_trains(state: State, days: Period) -> FaultReport {
-  found = Findings.of(state, days)
-  FaultReport { runs_examined: found.runs_examined, faults: found.faults.map(one => view(one)) }
+spec fn FaultView.shows(self, fault: Fault) -> Bool {
+  (@day, @train, @kind) == (day_text(fault.group.midnight), fault.train, fault.group.kind)
+    and (@runs, @off_runs, @wheels) == (fault.runs, fault.off_runs, fault.wheels)
 }
 
-fn view(fault: Fault) -> FaultView {
+spec fn FaultReport.shows(self, found: Findings) -> Bool {
+  @runs_examined == found.runs_examined
+    and @faults.size == found.faults.size
+    and every i, view in @faults { view.shows(found.faults[i]) }
+}
+
+fn examine_trains(state: State, days: Period) -> FaultReport {
+  claim if days.is_datable() {
+    any found: Findings { found.follow_from(state, days) and result.shows(found) }
+  }
+
+  found = Findings.of(state, days)
+  FaultReport {
+    runs_examined: found.runs_examined,
+    faults: found.faults.map(one => fault_view(one)),
+  }
+}
+
+fn fault_view(fault: Fault) -> FaultView {
+  claim result.shows(fault)
+
   FaultView {
     day: day_text(fault.group.midnight),
     train: fault.train,

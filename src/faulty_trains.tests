@@ -1,11 +1,9 @@
 import random
 import ./leftovers { Leftover }
-import ./misplaced { Misplacement }
 import ./runs { Mark, Mode, Run }
 import ./slippery { GripEvidence }
 import ./tallies { Kind }
 import ./units { Meters, Position }
-import ./wrong_lengths { WrongLength }
 
 const slides = Group { midnight: Moment.epoch(), kind: :slides }
 

@@ -149,6 +149,7 @@ pub spec fn Findings.follow_from(self, state: State, days: Period) -> Bool {
       misplaced.is_verdict(@moved.get(beacon), @evidence.beacons.about(beacon))
     })
     and @evidence.lengths.leads_to(@wrong, @moved)
+    and faulty_trains.are_faults_of(@faults, @evidence.tallies, @moved, @wrong, days)
     and @grip.is_from(@evidence.tallies, @faults)
     and @grip.leads_to(@slippery, @moved, @wrong)
 }

@@ -14,10 +14,24 @@ pub spec fn Period.is_datable(self) -> Bool {
   units.is_datable(@since) and units.is_datable(@until)
 }
 
+pub spec fn Period.has_day(self, midnight: Moment) -> Bool {
+  @since <= midnight < @until and (midnight.micros() - @since.micros()) % 86_400_000_000 == 0
+}
+
 // Returns the start of each day, oldest first.
 pub fn Period.midnights(self) -> List<Moment> {
+  claim if @is_datable() {
+    every at: Moment { result.count_of(at) == Int(@has_day(at)) }
+  }
+
   var found = List<Moment>(), midnight = @since
   while midnight < @until {
+    invariant if @is_datable() {
+      @since <= midnight
+        and (midnight.micros() - @since.micros()) % 86_400_000_000 == 0
+        and every at: Moment { found.count_of(at) == Int(@has_day(at) and at < midnight) }
+    }
+
     found.push(midnight)
     midnight += 24h
   }

@@ -48,6 +48,8 @@ pub fn count_unexplained(
   moved: Map<Name, Misplacement>,
   wrong: Map<Stretch, WrongLength>,
 ) -> Int {
+  claim result == errors.count(error => is_unexplained(error, stretch, moved, wrong))
+
   low_shift = moved.get(stretch.low)?.shift else 0
   high_shift = moved.get(stretch.high)?.shift else 0
   length_error = wrong.get(stretch)?.error else 0

@@ -97,6 +97,16 @@ spec fn Faults.leave_a_loss(self, error: Meters) -> Bool {
   @excess(error) >= 1000 and @excess(error) * 200 >= @length
 }
 
+// At least 1 m and 0.5% is left of it once misplaced beacons and a wrong length are taken off.
+pub spec fn is_unexplained(
+  error: Meters,
+  stretch: Stretch,
+  moved: Map<Name, Misplacement>,
+  wrong: Map<Stretch, WrongLength>,
+) -> Bool {
+  Faults.of(stretch, moved, wrong.get(stretch)?.error else 0).leave_a_loss(error)
+}
+
 spec fn Faults.count_losses(self, errors: [Meters], are_slides: Bool) -> Int {
   errors.count(error => (error < 0) == are_slides and @leave_a_loss(error))
 }

@@ -46,9 +46,18 @@ pub spec fn Coverage.count(self, track: Name, millimeter: Int) -> Int {
 
 pub fn Coverage.new() -> Coverage { Coverage {} }
 
-pub fn Coverage.add(edit self, track: Name, from: Position, to: Position) {
+pub fn Coverage.add(edit self, track: Name, from: Position, to: Position, run_count: Size = 1) {
+  claim every other: Name {
+    every millimeter: Int {
+      is_over = from.units <= millimeter < to.units or to.units <= millimeter < from.units
+      @count(other, millimeter)
+        == (old self).count(other, millimeter)
+          + if other == track and is_over { run_count } else { 0 }
+    }
+  }
+
   span = Span { low: min(from.units, to.units), high: max(from.units, to.units) }
-  @by_track.get_or_insert(track, []).push(span)
+  @by_track.get_or_insert(track, []).grow_by(run_count, span)
 }
 
 // Returns the most runs that share any piece of track.
