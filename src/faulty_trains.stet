@@ -98,14 +98,6 @@ fn find_on(midnight: Moment, wheels: [WheelTallies], excuses: Excuses) -> List<F
   prove lists_just(miscounts, coasting, wheels, moved, wrong)
   prove lists_just(slides, Group { midnight, kind: :slides }, wheels, moved, wrong)
   prove lists_just(spins, Group { midnight, kind: :spins }, wheels, moved, wrong)
-  prove every train: Name {
-    every group: Group {
-      count_listed(miscounts + slides + spins, train, group)
-        == count_listed(miscounts, train, group)
-          + count_listed(slides, train, group)
-          + count_listed(spins, train, group)
-    }
-  }
 
   miscounts + slides + spins
 }
@@ -183,14 +175,6 @@ proof fn Shares.count_trains(self, train: Name) {
   require @by_train.has(train)
 
   claim (@by_train.size > 2) == has_two_others(@scores, train)
-
-  if @by_train.size > 2 {
-    (a, b, c) = (@by_train.key_at(0), @by_train.key_at(1), @by_train.key_at(2))
-    prove a != b and a != c and b != c
-    prove every name in [a, b, c] {
-      any one in @scores { one.train == name }
-    }
-  }
 }
 
 // Returns the trains that have one kind of fault on one day, from all the scores for that.

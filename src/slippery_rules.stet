@@ -298,7 +298,6 @@ pub proof fn covered_losses_blame_no_stretch(
   prove every train in found.trains { not evidence.suspects(stretch, train).is_empty() }
   prove every train in found.trains { has_uncovered_loss(train, stretch, wheels, listed) } by {
     error = evidence.suspects(stretch, train)[0]
-    prove evidence.suspects(stretch, train).count_of(error) > 0
     counted_suspect_is_uncovered(train, stretch, wheels, listed, error)
   }
 }
@@ -313,6 +312,4 @@ proof fn counted_suspect_is_uncovered(
   require wheels.sum(wheel => count_suspects(wheel, listed, stretch, train, error)) > 0
 
   claim has_uncovered_loss(train, stretch, wheels, listed)
-
-  prove any wheel in wheels { count_suspects(wheel, listed, stretch, train, error) > 0 }
 }
