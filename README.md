@@ -1,6 +1,6 @@
 # Wheel Wear From Beacons
 
-An HTTP service that compares metro wheel rotations with the known distances between track beacons. It estimates each measured wheel's diameter over time, and from the errors that are left it finds stretches where trains slide, beacons that seem to have moved and stretches of the wrong length.
+An HTTP service that compares metro wheel rotations with the known distances between track beacons. It estimates each measured wheel's diameter over time, and from the errors that are left it finds stretches where trains slide, beacons that seem to have moved, stretches of the wrong length and faulty trains.
 
 ## Run it
 
@@ -42,6 +42,7 @@ In another shell, the depot places six beacons and registers a wheel. A train co
 | `POST /trains/:train/wheels/:wheel/changes` | The depot | `{"at": TIME}`, when the wheel was replaced or reprofiled. `DELETE …/changes/TIME` takes that back |
 | `GET /wheels` | Engineers | Each wheel's estimate, and a status of `ok`, `needs_update` or `unknown`. Takes `status` and `tolerance_mm` |
 | `GET /track` | Engineers | `slippery_stretches`, `misplaced_beacons` and `wrong_lengths`. Takes `from` and `to`: the last 7 days unless given, and 31 at most |
+| `GET /faults` | Engineers | `faults`: each train's `slides`, `spins` or `miscounts`, by day and newest first. Takes `from` and `to` as `/track` does |
 | `GET /trains/:train/wheels/:wheel/diameters` | Engineers | The estimates over time. Takes `from` and `to`: the last 31 days unless given, and 366 at most |
 | `GET /trains/:train/wheels/:wheel/runs?day=DAY` | Engineers | A day's runs, each with its missed beacons and leftover error |
 | `GET /trains/:train/wheels/:wheel`, `GET /beacons` | Engineers | What the depot posted, `put_back` included. For more beacons, pass a reply's `next` as `cursor` |
@@ -57,7 +58,17 @@ A train starts a new `trip` when it reverses or resets its counters. `number` go
 - **A diameter** is estimated for each day, as the median over the coasting runs of that day and the two before, since the last wheel change. It takes five runs, and there's none if half or more of them share any piece of track, in either direction. A run over a missed beacon counts for all the track that it covers, and runs that only meet at a beacon share none. A setting needs updating when it's more than 2 mm off.
 - **A beacon is misplaced** when its two sides have opposite errors of at least 0.5 m that cancel, to within 0.3 m and a tenth. Of each wheel's last five crossings, most have to show the same shift, and those have to come from at least three trains. A positive `shift_m` is toward higher positions. `may_be_poor_grip` says that a slide on one side and a spin on the other would look the same.
 - **A stretch has a wrong length** when the median error of each wheel's last five runs over it, taken together, is at least 0.5 m either way. Those are the runs with a mode, in either direction. More than half have to agree with the median, to within 0.3 m and a tenth, and at least two trains need an agreeing run that poor grip can't explain: coasting, too far under braking, or too little under power. Too far under braking doesn't count over a missed beacon if trains going that way drive on a part of the stretch, where they could have spun. Neither of its beacons may be called misplaced. A positive `error_m` is longer than surveyed, and `trains` has all that agree. Look for a moved beacon at the end of a track, two moved neighbors or a mistake in the survey.
-- **A stretch is slippery** when at least two trains slid on it (too little under braking) or spun (too much under power), by at least 1 m and 0.5%. What a beacon explains isn't counted, and a wrong length is first taken off the slides or spins of its own sign.
+- **A stretch is slippery** when at least two trains slid on it (too little under braking) or spun (too much under power), by at least 1 m and 0.5%. What a beacon explains isn't counted, and a wrong length is first taken off the slides or spins of its own sign. A faulty train's day is left out, both in deciding and in every figure: its braking runs and slides for `slides`, its driving runs and spins for `spins`, and all of those for `miscounts`.
+- **A train is faulty** on a day when at least five of its runs of one kind stand out, those are at least a tenth of its runs of that kind, and fewer than half of them share any piece of track. All of its wheels are taken together.
+  - A run is *off* if its error passes the test for a slide or a spin, in the direction that's given below, and it has no shorter wrong length inside it. A *share* is off runs divided by runs, within that day and kind.
+  - An off run *stands out* if at least two other trains, faulty or not, ran between the same two beacons in either direction, and their share there, taken together, is lower than this train's share there and at most a third of its share over the whole day.
+  - A fault has the day's `runs` of its kind, its `off_runs` whether or not they stand out, and the `wheels` with a run that stands out. If a train has `miscounts`, only that is listed for the day.
+
+| `kind` | Its runs | The wheel rolled | What to look for |
+|-|-|-|-|
+| `slides` | `braking` and `mixed` | too little | Brakes that grab or drag, or wheel slide protection that isn't working. Check those wheels for flats |
+| `spins` | `driving` and `mixed` | too much | Traction control or sanders that aren't working, or grease on those wheels |
+| `miscounts` | `coasting` | too little or too much | A wheel that was changed or reprofiled, and isn't posted yet. Otherwise a pulse sensor or its cable |
 
 ## Limits
 
@@ -69,7 +80,10 @@ A train starts a new `trip` when it reverses or resets its counters. `number` go
 - **A real slide or spin can go uncounted** in three cases: a wrong length of the other sign hides that much of it, the run missed a beacon and has a shorter wrong length inside it, or the run before or after happens to make up for its whole error.
 - **The largest slides are ignored.** One of over 50 m and over half of its stretch is taken for a faulty sensor.
 - **A sound beacon between two that moved alike** is called misplaced, with the opposite shift.
-- **Until a wheel change is posted,** the new wheel is judged by the old one's size, for up to two days. That can make sound stretches slippery. Posting the change puts it right.
+- **Until a wheel change is posted,** the new wheel is judged by the old one's size, for up to two days. Its train is then listed with `miscounts`. Where it can't be, as for want of other trains, that can make sound stretches slippery. Posting the change puts it right.
+- **It takes three trains on a stretch** in one day to tell a faulty one from the track. With fewer, no run there stands out.
+- **A fault that much of the fleet shares is still blamed on the track.** A train isn't listed once the others' share is over a third of its own, as when three trains of four have bad brakes.
+- **A damp day can now and then single out a sound train,** if it happens to slide or spin in several places where the others didn't. Look for the same train on other days before taking it out of service.
 - **A train's clock mustn't be set back, and a repeat has to keep its time.** A clock that goes back past an earlier passage costs the runs there their modes, and `/runs` may list a stretch twice or a beacon as missed. A trip that's posted again with new times counts twice.
 - **A train can have 10,000 passages in a day,** going by `at`, in UTC. A batch that adds one to a day that would then have more is refused whole, with 409 and `too_many_passages`. Repeats add nothing. Days that were stored before this limit keep all that they have, so a report that reads a month of far fuller ones can still get 507.
 
@@ -90,18 +104,21 @@ Proved, for all inputs:
   - A wrong length takes two trains with an error of a kind that's listed there as beyond poor grip, and is never beside a misplaced beacon. If most of the runs that count have one error of 0.5 m or more to within 0.3 m, and two trains coasted in those, that error is reported, unless a misplaced beacon or a shorter stretch is blamed.
   - If every error on a stretch is a slide or a spin that its run's mode allows, its length isn't called wrong. That truly reported modes lead to such runs is only tested.
   - A slippery stretch takes two trains. Its own wrong length is taken off, so of the slides or spins of that sign, exactly those that go at least 1 m and 0.5% beyond it are counted.
-- **Reports.** The records that `/track`, `/wheels` and `/runs` reply with hold just those findings, each wheel's current estimate and status, and the day's runs with their errors and missed beacons.
+- **Faulty trains** are listed exactly when "How it decides" says, each once for its day and kind, with the counts and wheels that it gives. In particular:
+  - A train has no fault if the other trains' runs are off at least as often on every stretch that day, or if each of its off runs goes over one of two pieces of track.
+  - Slippery stretches are judged from just the runs that no listed fault covers, so from all of them if none is listed. Each train that a slippery stretch names has a slide or a spin there that no listed fault covers.
+- **Reports.** The records that `/track`, `/faults`, `/wheels` and `/runs` reply with hold just those findings, each wheel's current estimate and status, and the day's runs with their errors and missed beacons.
 
 Where the proofs stop:
 - They take the store's word for its rows. That a walk over a train's passages misses none in its period is only tested, since the prover can't see where it starts and ends. That it gives none from outside is checked on every row. The daily limit counts such a walk, so that it counts just that train's day is only tested, and so is keeping nothing of a refused batch.
 - They begin after a handler has read its request and end before the reply is written as JSON. So passing on a batch, a wheel, the survey or a period, and the default periods, are only tested.
 - Of `/diameters` it's proved that no estimate spans a change. Joining its months into one list is only tested.
-- The order of findings, trains and missed beacons is only tested, and so is taking halfway between two middle values as the median.
+- The order of findings, faults, trains and missed beacons is only tested, and so are writing a fault's day and taking halfway between two middle values as the median.
 - They're about calls that return, and days within 15,000 years of 1970. That no request gets a 500 is only tested.
 - They show that the rules are followed, and not that the thresholds suit a real metro or that the right fault is blamed. That a moved beacon isn't called slippery track, and that spins over a missed beacon aren't called a wrong length, is only tested. "Limits" has the cases where the wrong fault is blamed.
 
 Checked on every write: a train reports only for itself, and only the depot changes beacons and wheels.
 
-Only tested: who may call each route, the depot's routes, and that what's posted survives crashes, retries and races. test/fleet.py runs the built server against a simulated noisy fleet, and expects it to find the planted faults and nothing else. It has seen no real trains.
+Only tested: who may call each route, the depot's routes, and that what's posted survives crashes, retries and races. The faults, and what they leave out of `/track`, are also compared with a slow model. test/fleet.py runs the built server against a simulated noisy fleet, and expects it to find the planted faults and nothing else. It has seen no real trains.
 
-slow/large_fleet.sh does the same with 100 trains and 6.7 million passages. On four cores that took 0.5 GB of disk and 0.2 GB of memory, and `/wheels` took 0.6 s, a week of `/track` 2.5 s and a month 9 s. Both scripts end by reading a month of 10,000 passages a day from one train, which takes the memory to 0.3 GB.
+slow/large_fleet.sh does the same with 100 trains and 6.7 million passages. On four cores that took 0.5 GB of disk and 0.2 GB of memory, and `/wheels` took 0.5 s, a week of `/track` or `/faults` 2 s and a month 8 s. It then does so on a line of 400 beacons instead of 80, where a month took 12 s and 0.3 GB. Those two reports may each use 1 GiB. Both scripts end by reading a month of 10,000 passages a day from one train, which takes the memory to 0.3 GB.
