@@ -1,7 +1,7 @@
 # Notes
 
 ## Open questions
-None.
+- **Should rule 13 reach two stretches that spoil a wheel's estimate?** If one train miscounts on two stretches, in over half of the coasting runs that its estimate uses, the estimate follows those. Its sound runs are then off everywhere else, and it can be listed, even for `slides` or `spins`. Its counts are just those of a wheel of that size with that fault, so for now "trouble" means runs that are off by the wheel's estimate.
 
 ## Rules that must always hold
 README.md gives the limits that the owner has accepted.

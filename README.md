@@ -83,6 +83,7 @@ A train starts a new `trip` when it reverses or resets its counters. `number` go
 - **Until a wheel change is posted,** the new wheel is judged by the old one's size, for up to two days. Its train is then listed with `miscounts`. Where it can't be, as for want of other trains, that can make sound stretches slippery. Posting the change puts it right.
 - **It takes three trains on a stretch** in one day to tell a faulty one from the track. With fewer, no run there stands out.
 - **A fault that much of the fleet shares is still blamed on the track.** A train isn't listed once the others' share is over a third of its own, as when three trains of four have bad brakes.
+- **A train is judged by its wheels' estimates.** If it miscounts on two stretches that carry over half of a wheel's coasting, the estimate follows those, and its sound runs elsewhere can get it listed for any kind. So check a listed wheel's `/diameters` for a jump.
 - **A damp day can now and then single out a sound train,** if it happens to slide or spin in several places where the others didn't. Look for the same train on other days before taking it out of service.
 - **A train's clock mustn't be set back, and a repeat has to keep its time.** A clock that goes back past an earlier passage costs the runs there their modes, and `/runs` may list a stretch twice or a beacon as missed. A trip that's posted again with new times counts twice.
 - **A train can have 10,000 passages in a day,** going by `at`, in UTC. A batch that adds one to a day that would then have more is refused whole, with 409 and `too_many_passages`. Repeats add nothing. Days that were stored before this limit keep all that they have, so a report that reads a month of far fuller ones can still get 507.
@@ -105,7 +106,7 @@ Proved, for all inputs:
   - If every error on a stretch is a slide or a spin that its run's mode allows, its length isn't called wrong. That truly reported modes lead to such runs is only tested.
   - A slippery stretch takes two trains. Its own wrong length is taken off, so of the slides or spins of that sign, exactly those that go at least 1 m and 0.5% beyond it are counted.
 - **Faulty trains** are listed exactly when "How it decides" says, each once for its day and kind, with the counts and wheels that it gives. In particular:
-  - A train has no fault if the other trains' runs are off at least as often on every stretch that day, or if each of its off runs goes over one of two pieces of track.
+  - A train has no fault if the other trains' runs are off at least as often on every stretch that day, or if each of its off runs goes over one of two pieces of track. That trouble on two stretches makes no other run off is only tested, for a wheel whose estimate stays true.
   - Slippery stretches are judged from just the runs that no listed fault covers, so from all of them if none is listed. Each train that a slippery stretch names has a slide or a spin there that no listed fault covers.
 - **Reports.** The records that `/track`, `/faults`, `/wheels` and `/runs` reply with hold just those findings, each wheel's current estimate and status, and the day's runs with their errors and missed beacons.
 

@@ -1576,6 +1576,7 @@ type StretchNumber = Int where 0 <= it <= 6
 fn Going.is_in(self, mischief: Mischief) -> Bool { mischief[Int(@train[1] - '1')][@trip] }
 fn Going.stretch(self) -> Int { Int(min(@way[0], @way[1]) - 'A') }
 
+// The trouble is on the third day, so the two before keep each wheel's estimate true.
 test "however trains go wrong on just two stretches, none is called faulty" (
   mischief: Mischief,
   troubled: [StretchNumber; 2],
@@ -1583,13 +1584,33 @@ test "however trains go wrong on just two stretches, none is called faulty" (
   reports_mixed: Bool,
 ) {
   with_server(() => {
-    service = Service { t1_wheels: ["front", "rear"], reports_mixed }
+    service = Service { days: 3, t1_wheels: ["front", "rear"], reports_mixed }
     service.run(going => {
       i = troubled.find_where(stretch => stretch == going.stretch()) else return 0
-      if going.is_in(mischief) { slips_mm[i] * 5 } else { 0 }
+      if going.day == 2 and going.is_in(mischief) { slips_mm[i] * 5 } else { 0 }
     })
 
     expect service.faults().is_empty()
+  })
+}
+
+// The counts are just those of a smaller wheel that's wrong everywhere else, and README.md gives
+// this as a limit.
+test "miscounts on two stretches that carry most of a wheel's coasting shift its other errors" {
+  (days, diameter_mm, expected) = each<(Int, Text, List<Text>)>(
+    (1, "899.47", ["2027-02-20 t3 slides 12/12 front"]),
+    (2, "904.00", []),
+  )
+
+  with_server(() => {
+    service = Service { days }
+    service.run(going => {
+      is_troubled = going.train == "t3" and going.day == days - 1 and going.trip > 0
+      if is_troubled and [1, 5].has(going.stretch()) { 1510 } else { 0 }
+    })
+
+    expect engineer().get("/wheels").json_at("wheels.2.estimate.diameter_mm") == diameter_mm
+    expect service.faults() == expected
   })
 }
 
