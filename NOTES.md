@@ -1,13 +1,13 @@
 # Notes
 
 ## Open questions
-- **Should rule 13 reach two stretches that spoil a wheel's estimate?** If one train miscounts on two stretches, in over half of the coasting runs that its estimate uses, the estimate follows those. Its sound runs are then off everywhere else, and it can be listed, even for `slides` or `spins`. Its counts are just those of a wheel of that size with that fault, so for now "trouble" means runs that are off by the wheel's estimate.
+- **Should `wear` stop at a wheel change?** It's measured "over as long a time as it can be", and nothing is said of changes. But it's an estimate, so rule 2 applies, and metal that the lathe took off isn't wear. For now it's only measured from estimates since the last change, and is null for at least 14 days after one.
 
 ## Rules that must always hold
 README.md gives the limits that the owner has accepted.
 
 1. Only coasting runs shape a diameter estimate.
-2. No estimate spans a wheel change, however late the depot reports it.
+2. No estimate, of a diameter or of wear, spans a wheel change, however late the depot reports it.
 3. A missed beacon joins two stretches whose lengths and pulses add exactly.
 4. A beacon is called misplaced only when several trains show opposite errors on its two sides.
 5. One fault isn't blamed on another: a few bad runs don't pass for wear, and neither wear nor a misplaced beacon passes for slippery track.
@@ -18,9 +18,11 @@ README.md gives the limits that the owner has accepted.
 10. One beacon that moves once and stays between its neighbors, or one wrongly surveyed stretch, never passes for wear.
 11. Where trains report their modes truly, `mixed` included, no slide or spin makes a length wrong.
 12. Without `put_back`, posting a beacon with a new `since`, where it already was then, changes no estimate or finding.
-13. A train is never called faulty if the other trains go wrong as often on every stretch, or for trouble on just one or two stretches.
+13. A train is never called faulty if the other trains go wrong as often on every stretch, or for trouble on just one or two stretches. Trouble means runs that are off by the wheel's estimate.
 14. A slide or a spin that a listed fault covers never makes a stretch slippery.
 15. Where no fault is listed, `/track` leaves no train's day out.
+16. `worn_mm` is always the exact difference between two estimates that `/diameters` gives for that wheel, `days` apart.
+17. A wheel's `wear` doesn't depend on its setting, or on any other wheel.
 
 ## Other rules
 - Names have 1 to 64 letters, digits, `_` or `-`. No name or token may be in two of the token lists.
@@ -37,6 +39,8 @@ README.md gives the limits that the owner has accepted.
 - Diameters are from 200 to 2,000 mm. A coasting run that implies another isn't counted.
 - An error of over 50 m and over half of the run's length says nothing about the track, and is left out of `/track`, unless the next or the previous run makes up for it.
 - A wheel's current estimate is its newest in the 31 days up to its train's latest passage. Its status is `unknown` if there's none, or if the wheel has been changed since.
+- A train's latest passage needn't count every wheel. So a wheel that's no longer counted loses its current estimate once its train has run on for 31 days, and its `wear` with it.
+- On the day of a wheel change, `wear` can be measured from the estimate for the rest of that day.
 - A wheel change leaves the setting as it was, since the train's computer still has the old one.
 - A new `pulses_per_turn` is a correction, and applies to all of the wheel's past. A sensor with another resolution needs a new wheel name.
 - Posting a beacon with the same `since` corrects that placement, `put_back` included.
