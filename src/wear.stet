@@ -19,6 +19,9 @@ const pi_denominator = 113
 // What the runs from `since` until just before `until` say.
 pub data Estimate { since: Moment, until: Moment, diameter: Diameter, run_count: Int }
 
+// Returns the start of the day that it was estimated for, which is the last of its period.
+pub fn Estimate.day(self) -> Moment { (@until - 1us).round_down(24h) }
+
 pub spec fn spans_a_change(found: Estimate, changes: [Moment]) -> Bool {
   any change in changes { found.since < change < found.until }
 }
