@@ -6,7 +6,7 @@ import tasks
 import server/access_test { Customer }
 import server/request_search
 import server/scenarios { Reply, TestClient, anonymous, as_user, kill, start }
-import ./units { Meters }
+import ./units { Meters, Millimeters }
 
 with scenarios
 
@@ -1626,5 +1626,170 @@ test "however often trains go wrong, none is called faulty if the others do as o
     })
 
     expect service.faults().is_empty()
+  })
+}
+
+// Day 0 is 60 days before the server's today.
+fn wear_day(day: Int) -> Moment { moment("2026-12-31T00:00:00Z") + 24h * day }
+
+fn set_wheel(wheel: Str, setting_mm: Millimeters, train: Str = "t1") {
+  body = "\{\"pulses_per_turn\":2840,\"setting_mm\":{setting_mm}}"
+  expect depot().put("/trains/{train}/wheels/{wheel}", body).status() == 204
+}
+
+fn with_front_wheel(scene: fn()) {
+  with_server(() => {
+    post_red_survey("2026-01-01T00:00:00Z")
+    set_wheel("front", 904)
+    scene()
+  })
+}
+
+// Posts a trip from A to H, by wheels of these sizes.
+fn run_red(start: Moment, sizes: [(Text, Millimeters)], mode: Str = "coasting", train: Str = "t1") {
+  passages = List.filled_by(8, i => Posted {
+    trip: "trip-{start.seconds()}",
+    number: i,
+    at: start + 1m * i,
+    beacon: red_beacons[i],
+    mode,
+    pulses: Map.of(sizes, ((wheel, size)) => {
+      (wheel, i * (300_000.mul_div(90_400, size.units, :half_up) else panic("it's small")))
+    }),
+  })
+
+  expect report(caller(train), passages).status() == 200
+}
+
+fn run_front(day: Int, size: Millimeters, mode: Str = "coasting") {
+  run_red(wear_day(day) + 8h, [("front", size)], mode)
+}
+
+fn change_front(at: Moment) {
+  body = json.object().put("at", at).finish()
+  expect depot().post("/trains/t1/wheels/front/changes", body).status() == 204
+}
+
+fn front_wear() -> Text { engineer().get("/wheels").json_at("wheels.0.wear") }
+
+fn worn(days: Int, worn_mm: Millimeters, mm_per_30_days: Millimeters) -> Text {
+  "\{\"days\":{days},\"worn_mm\":{worn_mm},\"mm_per_30_days\":{mm_per_30_days}}"
+}
+
+test "wear is measured over as long a time as it can be" {
+  with_front_wheel(() => {
+    run_front(0, 904)
+    run_front(15, 903.2)
+    run_front(30, 903.1)
+    expect front_wear() == `{"days":30,"worn_mm":0.90,"mm_per_30_days":0.90}`
+  })
+}
+
+test "wear goes back 30 days at most, to an estimate that draws on the days before" {
+  with_front_wheel(() => {
+    run_front(0, 904)
+    run_front(1, 903.9)
+    run_front(31, 903)
+    expect front_wear() == worn(30, 0.95, 0.95)
+  })
+}
+
+test "wear can be measured over 14 days" {
+  with_front_wheel(() => {
+    run_front(10, 904)
+    run_front(24, 903.8)
+    expect front_wear() == worn(14, 0.2, 0.43)
+  })
+}
+
+test "13 days are too few for wear, until an older trip arrives" {
+  with_front_wheel(() => {
+    run_front(10, 904)
+    run_front(23, 903.8)
+    expect front_wear() == "null"
+
+    run_front(2, 904.2)
+    expect front_wear() == worn(21, 0.4, 0.57)
+  })
+}
+
+test "half a hundredth of wear rounds away from zero, also if the wheel reads larger" {
+  (size, expected) =
+    each<(Millimeters, Text)>((903.99, worn(20, 0.01, 0.02)), (904.01, worn(20, -0.01, -0.02)))
+
+  with_front_wheel(() => {
+    run_front(0, 904)
+    run_front(20, size)
+    expect front_wear() == expected
+  })
+}
+
+test "wear isn't measured from a day without an estimate" {
+  with_front_wheel(() => {
+    run_front(0, 904, "driving")
+    run_front(10, 904)
+    run_front(25, 903.5)
+    expect front_wear() == worn(15, 0.5, 1)
+  })
+}
+
+test "wear goes by the day of the current estimate, and is null without one" {
+  with_front_wheel(() => {
+    expect statuses() == ["t1 unknown"] and front_wear() == "null"
+
+    run_front(0, 904)
+    run_front(30, 903.1)
+    run_front(45, 903.1, "driving")
+    expect front_wear() == worn(30, 0.9, 0.9)
+  })
+}
+
+test "each wheel has its own wear, whatever its setting" {
+  with_front_wheel(() => {
+    set_wheel("rear", 904)
+    run_red(wear_day(0) + 8h, [("front", 904), ("rear", 904)])
+    run_red(wear_day(30) + 8h, [("front", 901), ("rear", 903.5)])
+    to_update = engineer().get("/wheels?status=needs_update")
+    expect to_update.int_at("wheels.size") == 1 and to_update.text_at("wheels.0.wheel") == "front"
+    expect to_update.json_at("wheels.0.wear") == worn(30, 3, 3)
+
+    set_wheel("front", 901)
+    expect statuses() == ["t1 ok", "t1 ok"] and front_wear() == worn(30, 3, 3)
+    expect engineer().get("/wheels").json_at("wheels.1.wear") == worn(30, 0.5, 0.5)
+  })
+}
+
+test "a wheel change isn't wear, however late it's posted, and can be taken back" {
+  with_front_wheel(() => {
+    run_front(0, 904)
+    run_front(10, 903.8)
+    run_red(wear_day(10) + 14h, [("front", 890)])
+    run_front(30, 889.5)
+    expect front_wear() == worn(30, 14.5, 14.5)
+
+    change_front(wear_day(10) + 12h)
+    expect front_wear() == worn(20, 0.5, 0.75)
+
+    later = wear_day(each(11, 30, 31))
+    change_front(later)
+    expect front_wear() == "null"
+
+    expect depot().delete("/trains/t1/wheels/front/changes/{later}").status() == 204
+    expect front_wear() == worn(20, 0.5, 0.75)
+  })
+}
+
+test "wear is found on whichever day has the oldest estimate" {
+  with_front_wheel(() => {
+    run_front(40, 903)
+    for days in 13..=31 {
+      run_front(40 - days, 904)
+      expect front_wear()
+        == if days < 14 {
+          "null"
+        } else {
+          worn(min(days, 30), 1, Millimeters(30).div(min(days, 30), :half_up))
+        }
+    }
   })
 }

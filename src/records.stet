@@ -6,6 +6,7 @@ import ./survey { Survey }
 import ./ticks { is_before }
 import ./units { Name }
 import ./wear { Estimate }
+import ./wear_rate { Wear }
 
 spec fn reading_at(state: State, beacons: Survey, wheel: Name, key: PassageKey) -> Reading? {
   (_, at, number) = key
@@ -270,6 +271,31 @@ pub fn current_estimate(
   }
 
   wear.current(measured.estimates, wheel.changes)
+}
+
+// Returns how much a wheel has worn up to its current estimate, over as long a time as it can.
+pub fn wear_up_to(
+  current: Estimate,
+  state: State,
+  beacons: Survey,
+  train: Name,
+  name: Name,
+  wheel: Wheel,
+) -> Wear? {
+  var since = wear_rate.first_day(current, wheel.changes), span = 24h
+  end = current.day() - 24h * (wear_rate.min_days - 1)
+
+  // The first day nearly always has an estimate, so it's read alone. Each read also takes in the
+  // two days before it, so the later ones are longer.
+  while since < end {
+    until = min(since + span, end)
+    measured = measure(state, beacons, train, name, wheel, Period { since, until })
+    if wear_rate.longest(measured.estimates, current, wheel.changes) is some(found) { return found }
+    since = until
+    span *= 4
+  }
+
+  none
 }
 
 fn latest_passage(state: State, train: Name) -> Moment? {

@@ -15,6 +15,7 @@ import ./state { database, State, Wheel }
 import ./survey { Survey }
 import ./units { Diameter, Meters, Millimeters, Name }
 import ./wear { Estimate, Status }
+import ./wear_rate { Wear }
 
 pub fn add_routes(edit router: http.Router<Text>) {
   router.read("GET /trains/:train/wheels/:wheel/runs", list_runs)
@@ -166,6 +167,7 @@ data WheelReport {
   status: Status,
   setting_mm: Diameter,
   estimate: EstimateView?,
+  wear: Wear?,
 }
 
 WheelReport is Json { writes_null = true }
@@ -209,6 +211,11 @@ fn report_wheel(
     status: wear.status(wheel.setting, estimate?.diameter, tolerance),
     setting_mm: wheel.setting,
     estimate: estimate.map(known => estimate_view(known)),
+    wear: if estimate is some(current) {
+      records.wear_up_to(current, state, beacons, train, name, wheel)
+    } else {
+      none
+    },
   }
 }
 

@@ -5,9 +5,16 @@ import ./wear { Estimate }
 
 // How far apart the two estimates may be.
 pub const min_days = 14
-pub const max_days = 30
+const max_days = 30
 
 pub data Wear is Json { days: Int, worn_mm: Millimeters, mm_per_30_days: Millimeters }
+
+// Returns the start of the first day whose estimate it might be measured from.
+pub fn first_day(current: Estimate, changes: [Moment]) -> Moment {
+  earliest = current.day() - 24h * max_days
+  last_change = changes.max() else return earliest
+  max(earliest, last_change.round_down(24h))
+}
 
 // Returns the wear since the oldest of `estimates` that it can be measured from. They're oldest
 // first.
