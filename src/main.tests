@@ -1793,3 +1793,105 @@ test "wear is found on whichever day has the oldest estimate" {
     }
   })
 }
+
+// A wheel's past. Days are counted back from day 50, and one estimate's runs can differ in size.
+type DaysAgo = Int where 0 <= it <= 45
+type SizeMm = Millimeters where 880 <= it <= 910
+type Hour = Int where 0 <= it <= 23
+data Outing { days_ago: DaysAgo, hour: Hour, size: SizeMm, coasts: Bool }
+data Past { outings: [Outing; 10], change: (DaysAgo, Hour)? }
+
+fn Past.change_at(self) -> Moment? {
+  @change.map(((days_ago, hour)) => wear_day(50 - days_ago) + 1h * hour)
+}
+
+// `others` has the sizes of the wheels that are counted along with `front`.
+fn Past.post(self, others: [(Text, Millimeters)] = []) {
+  var started = Set<Moment>()
+  for outing in @outings {
+    start = wear_day(50 - outing.days_ago) + 1h * outing.hour
+    if started.has(start) { continue }
+    started.add(start)
+    front: List<(Text, Millimeters)> = [("front", outing.size)]
+    run_red(start, front + others, if outing.coasts { "coasting" } else { "driving" })
+  }
+
+  if @change_at() is some(at) { change_front(at) }
+}
+
+// Works it out as an engineer would by hand, from the other replies.
+fn wear_by_hand(change: Moment?) -> Text {
+  wheels = engineer().get("/wheels")
+  if wheels.json_at("wheels.0.estimate") == "null" { return "null" }
+
+  listed = engineer().get("/trains/t1/wheels/front/diameters?from=2026-12-01")
+  count = listed.int_at("estimates.size")
+  current = "estimates.{count - 1}"
+  expect listed.json_at(current) == wheels.json_at("wheels.0.estimate")
+
+  for days in reverse 14..=30 {
+    for i in 0..count {
+      earlier = "estimates.{i}"
+      apart = moment(listed.text_at("{current}.until")) - moment(listed.text_at("{earlier}.until"))
+      is_replaced = change is some(at) and moment(listed.text_at("{earlier}.since")) < at
+      if apart != 24h * days or is_replaced { continue }
+
+      lost = hundredths(listed, earlier) - hundredths(listed, current)
+      rate = lost.sign() * ((lost.abs() * 60 + days) / (days * 2))
+      return worn(days, Millimeters.units(lost), Millimeters.units(rate))
+    }
+  }
+
+  "null"
+}
+
+fn hundredths(listed: Reply, estimate: Str) -> Int {
+  listed.json_at("{estimate}.diameter_mm").replace(".", "").to_int() else panic("it's a number")
+}
+
+test "whatever a wheel's past, its wear is what its diameters give by hand" (past: Past) {
+  with_front_wheel(() => {
+    past.post()
+    expect front_wear() == wear_by_hand(past.change_at())
+  })
+}
+
+test "a wheel's wear is the same with another setting, and beside other wheels" (
+  past: Past,
+  setting_mm: SizeMm,
+  other: Outing,
+) {
+  var alone = ""
+  with_front_wheel(() => {
+    past.post()
+    alone = front_wear()
+  })
+
+  with_front_wheel(() => {
+    set_wheel("front", setting_mm)
+    set_wheel("rear", 904)
+    set_wheel("front", 904, train: "t2")
+    past.post(others: [("rear", other.size)])
+
+    at = wear_day(50 - other.days_ago) + 1h * other.hour + 30m
+    run_red(at, [("front", other.size)], train: "t2")
+    for wheel in ["t1/wheels/rear", "t2/wheels/front"] {
+      body = json.object().put("at", at).finish()
+      expect depot().post("/trains/{wheel}/changes", body).status() == 204
+    }
+
+    expect front_wear() == alone
+  })
+}
+
+test "a wheel that's no longer counted keeps its wear for as long as its current estimate" {
+  with_front_wheel(() => {
+    run_front(-20, 904)
+    run_front(10, 903)
+    run_red(wear_day(40) + 8h, [("rear", 904)])
+    expect front_wear() == worn(30, 1, 1)
+
+    run_red(wear_day(41) + 8h, [("rear", 904)])
+    expect statuses() == ["t1 unknown"] and front_wear() == "null"
+  })
+}
