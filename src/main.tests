@@ -1794,6 +1794,43 @@ test "wear is found on whichever day has the oldest estimate" {
   })
 }
 
+test "wear can be measured from a day on which the train only drove, if it coasted just before" {
+  (coasted, expected) = each<(Int, Text)>((-2, worn(30, 1, 1)), (-3, "null"))
+  with_front_wheel(() => {
+    run_front(coasted, 904)
+    run_front(0, 904, "driving")
+    run_front(30, 903)
+    expect front_wear() == expected
+  })
+}
+
+test "wear is found after any number of days whose coasting gives no estimate" {
+  with_front_wheel(() => {
+    // No wheel is large enough to roll 300 m in one pulse.
+    for day in 0..=30 {
+      start = wear_day(day) + 6h
+      _ = report(
+        caller("t1"),
+        List.filled_by(2, i => Posted {
+          trip: "yard-{day}",
+          number: i,
+          at: start + 1m * i,
+          beacon: red_beacons[i],
+          pulses: Map.of_pairs([("front", i)]),
+        }),
+      )
+    }
+
+    run_front(30, 903)
+    expect front_wear() == "null"
+
+    for days in 14..=30 {
+      run_front(30 - days, 904)
+      expect front_wear() == worn(days, 1, Millimeters(30).div(days, :half_up))
+    }
+  })
+}
+
 // A wheel's past. Days are counted back from day 50, and one estimate's runs can differ in size.
 type DaysAgo = Int where 0 <= it <= 45
 type SizeMm = Millimeters where 880 <= it <= 910

@@ -288,11 +288,36 @@ pub fn wear_up_to(
   // The first day nearly always has an estimate, so it's read alone. Each read also takes in the
   // two days before it, so the later ones are longer.
   while since < end {
+    coasted = try first_coasting(state, beacons, train, name, since - wear.look_back, end)
+    since = max(since, coasted.round_down(24h))
     until = min(since + span, end)
     measured = measure(state, beacons, train, name, wheel, Period { since, until })
     if wear_rate.longest(measured.estimates, current, wheel.changes) is some(found) { return found }
     since = until
     span *= 4
+  }
+
+  none
+}
+
+// Returns when the wheel first coasted up to a placed beacon in that time. Every estimate draws on
+// such a passage, and looking for one is cheaper than measuring the days before it.
+fn first_coasting(
+  state: State,
+  beacons: Survey,
+  train: Name,
+  wheel: Name,
+  since: Moment,
+  until: Moment,
+) -> Moment? {
+  for row in state.passages_between(train, since, until) {
+    (_, at, _) = row.key()
+    passage = row.value()
+    if passage.mode == :coasting
+        and passage.pulses.has(wheel)
+        and beacons.placement(passage.beacon, at) is not none {
+      return at
+    }
   }
 
   none
