@@ -167,6 +167,11 @@ def check_wheels():
     assert to_update == {STALE, (REPROFILED, "front"), (REPROFILED, "rear")}, to_update
     for w in wheels:
         assert abs(w["estimate"]["diameter_mm"] - diameter(w["train"], w["wheel"], TODAY)) < 0.2, w
+        if DAYS <= 14 or w["train"] == REPROFILED:
+            assert w["wear"] is None, w
+        else:
+            assert w["wear"]["days"] == min(DAYS - 1, 30), w
+            assert abs(w["wear"]["worn_mm"] - WEAR_PER_DAY * w["wear"]["days"]) < 0.2, w
 
     path = f"/trains/{REPROFILED}/wheels/front"
     year = f"from={(TODAY - timedelta(days=365)).date()}&to={TODAY.date()}"
@@ -286,7 +291,8 @@ def check_fullest_month():
     assert get(f"/faults?{month}") == {"runs_examined": 300_000, "faults": []}
     assert len(get(f"/trains/{BUSY}/wheels/w/diameters?{month}")["estimates"]) == 30
     assert len(get(f"/trains/{BUSY}/wheels/w/runs?day=2003-01-03")["runs"]) == 10_000
-    assert [w["status"] for w in get("/wheels")["wheels"] if w["train"] == BUSY] == ["ok"]
+    [wheel] = [w for w in get("/wheels")["wheels"] if w["train"] == BUSY]
+    assert (wheel["status"], wheel["wear"]) == ("ok", {"days": 30, "worn_mm": 0, "mm_per_30_days": 0}), wheel
 
 
 def check_bad_token_lists():
