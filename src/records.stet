@@ -273,6 +273,28 @@ pub fn current_estimate(
   wear.current(measured.estimates, wheel.changes)
 }
 
+// It's measured from one of the estimates that the wheel has for some whole days.
+pub spec fn is_wear_up_to(
+  found: Wear,
+  current: Estimate,
+  state: State,
+  beacons: Survey,
+  train: Name,
+  name: Name,
+  wheel: Wheel,
+) -> Bool {
+  opaque
+  any days: Period {
+    any measured: Measured {
+      (if wear_rate.is_datable_month(current) {
+        units.is_midnight(days.since)
+          and units.is_midnight(days.until)
+          and is_measured(measured, state, beacons, train, name, wheel, days)
+      }) and any earlier in measured.estimates { found.is_between(earlier, current, wheel.changes) }
+    }
+  }
+}
+
 // Returns how much a wheel has worn up to its current estimate, over as long a time as it can.
 pub fn wear_up_to(
   current: Estimate,
@@ -282,12 +304,21 @@ pub fn wear_up_to(
   name: Name,
   wheel: Wheel,
 ) -> Wear? {
+  claim if result is some(found) {
+    is_wear_up_to(found, current, state, beacons, train, name, wheel)
+  }
+
   var since = wear_rate.first_day(current, wheel.changes), span = 24h
   end = current.day() - 24h * (wear_rate.min_days - 1)
 
   // The first day nearly always has an estimate, so it's read alone. Each read also takes in the
   // two days before it, so the later ones are longer.
   while since < end {
+    invariant span >= 24h and (span.micros() % 86_400_000_000 == 0 or span >= 24h * 17)
+    invariant if wear_rate.is_datable_month(current) {
+      units.is_midnight(since) and since >= current.day() - 24h * 30
+    }
+
     coasted = try first_coasting(state, beacons, train, name, since - wear.look_back, end)
     since = max(since, coasted.round_down(24h))
     until = min(since + span, end)
@@ -310,8 +341,11 @@ fn first_coasting(
   since: Moment,
   until: Moment,
 ) -> Moment? {
+  claim if result is some(at) { since <= at < until }
+
   for row in state.passages_between(train, since, until) {
     (_, at, _) = row.key()
+    if not (since <= at < until) { panic("a walk keeps to its range") }
     passage = row.value()
     if passage.mode == :coasting
         and passage.pulses.has(wheel)

@@ -177,7 +177,7 @@ fn list_wheels(_: Reader, request: Request, wanted: WantedWheels) -> Wheels {
   database.read(request, state => report_wheels(state, placements.survey(state), wanted))
 }
 
-// It has the wheel's current estimate, and the status that goes with that.
+// It has the wheel's current estimate, and the status and any wear that go with that.
 spec fn WheelReport.is_about(
   self,
   state: State,
@@ -192,6 +192,10 @@ spec fn WheelReport.is_about(
     and records.is_current(found, state, beacons, key.0, key.1, wheel)
     and @setting_mm == wheel.setting
     and @status == wear.status(wheel.setting, found?.diameter, tolerance)
+    and if @wear is some(worn) {
+      found is some(current)
+        and records.is_wear_up_to(worn, current, state, beacons, key.0, key.1, wheel)
+    }
 }
 
 fn report_wheel(

@@ -26,3 +26,5 @@ pub type Pulses = Int where 0 <= it <= 1_000_000_000_000
 // Whether it's within 15,000 years of 1970, as every day that a report can be asked for is. At the
 // ends of a Moment's range, days aren't 24 hours long.
 pub spec fn is_datable(at: Moment) -> Bool { at.seconds().abs() <= 15_000 * 366 * 86_400 }
+
+pub spec fn is_midnight(at: Moment) -> Bool { at.micros() % 86_400_000_000 == 0 }

@@ -20,7 +20,13 @@ const pi_denominator = 113
 pub data Estimate { since: Moment, until: Moment, diameter: Diameter, run_count: Int }
 
 // Returns the start of the day that it was estimated for, which is the last of its period.
-pub fn Estimate.day(self) -> Moment { (@until - 1us).round_down(24h) }
+pub fn Estimate.day(self) -> Moment {
+  claim if is_datable(@until) {
+    result < @until <= result + 24h and units.is_midnight(result)
+  }
+
+  (@until - 1us).round_down(24h)
+}
 
 pub spec fn spans_a_change(found: Estimate, changes: [Moment]) -> Bool {
   any change in changes { found.since < change < found.until }
