@@ -112,6 +112,7 @@ fn gather(state: State, beacons: Survey, days: Period) -> Evidence {
   registered = state.wheels.all().to_list()
   var evidence = Evidence {}
   for done, (key, wheel) in registered {
+    // Each wheel so far has been examined, in its place in the list.
     invariant evidence.wheels.size == done
     invariant if days.is_datable() {
       every i in 0..done {

@@ -90,8 +90,6 @@ pub fn mark_made_up(edit all: List<Leftover>) {
   claim all == with_made_up_marked(old all)
 
   for i in 0..all.size {
-    invariant all.size == (old all).size
-
     all[i].is_made_up = (i > 0 and misplaced.cancel(all[i - 1], all[i]))
       or (i + 1 < all.size and misplaced.cancel(all[i], all[i + 1]))
   }

@@ -208,7 +208,6 @@ pub proof fn moved_beacon_is_found(verdict: Misplacement?, crossings: [Crossing]
   majority_decides(shifts, low.units, low.units + 300)
   if median(shifts) is some(middle) {
     shift = Meters.units(middle)
-    prove every one in showing { one.shift() is some(seen) and are_alike(seen, shift) }
     agreeing = crossings.filter(one => one.shift() is some(seen) and are_alike(seen, shift))
     prove agreeing.size >= showing.size
     prove every one in showing { agreeing.has(one) }

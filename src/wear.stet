@@ -155,6 +155,7 @@ pub fn history(
       }
     }
 
+    // There's no estimate for a period in which no run ended.
     invariant every found in estimates {
       any other in runs {
         other.end.at >= first_midnight and is_estimate_at(found, other.end.at, changes)
@@ -405,7 +406,6 @@ proof fn others_add_nothing(
   if is_rest_unused {
     (before, nearby, after) = (runs[..first], runs[first..end], runs[end..])
     filter_none(before, run => is_used(run, pulses_per_turn, since, until))
-    filter_join(before, nearby, run => is_used(run, pulses_per_turn, since, until))
   }
 }
 
