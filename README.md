@@ -1,6 +1,6 @@
 # Wheel Wear From Beacons
 
-An HTTP service that compares metro wheel rotations with the known distances between track beacons. It estimates each measured wheel's diameter over time, and from the errors that are left it finds stretches where trains slide, beacons that seem to have moved, stretches of the wrong length and faulty trains.
+An HTTP service that compares metro wheel rotations with the known distances between track beacons. It estimates each measured wheel's diameter over time and how fast it wears, and from the errors that are left it finds stretches where trains slide, beacons that seem to have moved, stretches of the wrong length and faulty trains.
 
 ## Run it
 
@@ -40,7 +40,7 @@ In another shell, the depot places six beacons and registers a wheel. A train co
 | `POST /beacons` | The depot | Where beacons are along a track, from a time on. A new place clears what was found beside a beacon. The same place clears nothing, unless its entry has `"put_back": true` |
 | `PUT /trains/:train/wheels/:wheel` | The depot | Registers a wheel, or records the diameter that its train is now set to |
 | `POST /trains/:train/wheels/:wheel/changes` | The depot | `{"at": TIME}`, when the wheel was replaced or reprofiled. `DELETE …/changes/TIME` takes that back |
-| `GET /wheels` | Engineers | Each wheel's estimate, and a status of `ok`, `needs_update` or `unknown`. Takes `status` and `tolerance_mm` |
+| `GET /wheels` | Engineers | Each wheel's estimate, its `wear`, and a status of `ok`, `needs_update` or `unknown`. Takes `status` and `tolerance_mm` |
 | `GET /track` | Engineers | `slippery_stretches`, `misplaced_beacons` and `wrong_lengths`. Takes `from` and `to`: the last 7 days unless given, and 31 at most |
 | `GET /faults` | Engineers | `faults`: each train's `slides`, `spins` or `miscounts`, by day and newest first. Takes `from` and `to` as `/track` does |
 | `GET /trains/:train/wheels/:wheel/diameters` | Engineers | The estimates over time. Takes `from` and `to`: the last 31 days unless given, and 366 at most |
@@ -56,6 +56,9 @@ A train starts a new `trip` when it reverses or resets its counters. `number` go
 
 - **A run** is what one wheel counted between two beacons of a track. Its *error* is how far the wheel rolled, at its estimated size, less the surveyed length. One that's joined from reported parts is `mixed` if one of them is, or if they include both `driving` and `braking`. A `mixed` run is both a braking and a driving one, so it can be a slide or a spin, is in both `braking_runs` and `driving_runs`, and never rules out poor grip.
 - **A diameter** is estimated for each day, as the median over the coasting runs of that day and the two before, since the last wheel change. It takes five runs, and there's none if half or more of them share any piece of track, in either direction. A run over a missed beacon counts for all the track that it covers, and runs that only meet at a beacon share none. A setting needs updating when it's more than 2 mm off.
+- **A wheel's `wear`** is measured to its current estimate, from the oldest one since its last change that's 14 to 30 days before, going by the days that they were estimated for. It's null if there's no current estimate, or no such earlier one.
+  - `days` is how far apart they are, and `worn_mm` is the earlier diameter less the current one, so it's negative if the wheel now reads larger.
+  - `mm_per_30_days` is `worn_mm` times 30, divided by `days`, to the nearest 0.01 mm, with halves away from zero. It's rougher over fewer days: over 14, an error in either estimate counts about twice as much as over 30.
 - **A beacon is misplaced** when its two sides have opposite errors of at least 0.5 m that cancel, to within 0.3 m and a tenth. Of each wheel's last five crossings, most have to show the same shift, and those have to come from at least three trains. A positive `shift_m` is toward higher positions. `may_be_poor_grip` says that a slide on one side and a spin on the other would look the same.
 - **A stretch has a wrong length** when the median error of each wheel's last five runs over it, taken together, is at least 0.5 m either way. Those are the runs with a mode, in either direction. More than half have to agree with the median, to within 0.3 m and a tenth, and at least two trains need an agreeing run that poor grip can't explain: coasting, too far under braking, or too little under power. Too far under braking doesn't count over a missed beacon if trains going that way drive on a part of the stretch, where they could have spun. Neither of its beacons may be called misplaced. A positive `error_m` is longer than surveyed, and `trains` has all that agree. Look for a moved beacon at the end of a track, two moved neighbors or a mistake in the survey.
 - **A stretch is slippery** when at least two trains slid on it (too little under braking) or spun (too much under power), by at least 1 m and 0.5%. What a beacon explains isn't counted, and a wrong length is first taken off the slides or spins of its own sign. A faulty train's day is left out, both in deciding and in every figure: its braking runs and slides for `slides`, its driving runs and spins for `spins`, and all of those for `miscounts`.
@@ -81,11 +84,13 @@ A train starts a new `trip` when it reverses or resets its counters. `number` go
 - **The largest slides are ignored.** One of over 50 m and over half of its stretch is taken for a faulty sensor.
 - **A sound beacon between two that moved alike** is called misplaced, with the opposite shift.
 - **Until a wheel change is posted,** the new wheel is judged by the old one's size, for up to two days. Its train is then listed with `miscounts`. Where it can't be, as for want of other trains, that can make sound stretches slippery. Posting the change puts it right.
+- **A wheel change that isn't posted passes for `wear`,** for about a month. Once it's posted, `wear` is null until the new wheel has estimates 14 days apart.
 - **It takes three trains on a stretch** in one day to tell a faulty one from the track. With fewer, no run there stands out.
 - **A fault that much of the fleet shares is still blamed on the track.** A train isn't listed once the others' share is over a third of its own, as when three trains of four have bad brakes.
 - **A train is judged by its wheels' estimates.** If it miscounts on two stretches that carry over half of a wheel's coasting, the estimate follows those, and its sound runs elsewhere can get it listed for any kind. So check a listed wheel's `/diameters` for a jump.
 - **A damp day can now and then single out a sound train,** if it happens to slide or spin in several places where the others didn't. Look for the same train on other days before taking it out of service.
 - **A train's clock mustn't be set back, and a repeat has to keep its time.** A clock that goes back past an earlier passage costs the runs there their modes, and `/runs` may list a stretch twice or a beacon as missed. A trip that's posted again with new times counts twice.
+- **A trip that lies wholly within one tick of the clock can make an estimate depend on the period that's asked for,** if that tick is the first or the last that the report reads. A run beside it may then count in one reply and not in another, so `worn_mm` matches `/diameters` for some periods and not for all.
 - **A train can have 10,000 passages in a day,** going by `at`, in UTC. A batch that adds one to a day that would then have more is refused whole, with 409 and `too_many_passages`. Repeats add nothing. Days that were stored before this limit keep all that they have, so a report that reads a month of far fuller ones can still get 507.
 
 ## What's proved, and what's tested
@@ -99,6 +104,7 @@ Proved, for all inputs:
 - **Estimates.** Each day, or side of a wheel change, in which a run ended has one estimate if its period has five coasting runs and fewer than half of them share any piece of track, and there are no others. The runs that count are all the coasting ones that lie wholly in that period and imply a possible diameter, so other runs don't change it, and it's their median. If most of the values are in a range, so is their median. Pulses and millimeters are converted to the nearest step, with pi as 355/113.
 - **One fault isn't wear.** If the runs that read too large all share a piece of track, and so do those that read too small, the estimate is within the range of the others. That a moved beacon or a wrong stretch spoils runs in just that way is only tested, for a beacon that moves once and stays between its neighbors. "Limits" has the rest.
 - **Wheel changes.** No estimate's period has one inside it, a run is only judged by an estimate whose period holds all of it, and the estimate that's given as current is from after the last change.
+- **A wheel's `wear`,** where one is given, is the exact difference between its current estimate and another of its estimates, 14 to 30 `days` before, with no wheel change after that one's start. Its rate is rounded as "How it decides" says, and never hides or reverses a loss. Of the estimates in one read of the store, the oldest that will do is chosen. That the reads pass over no older one, and so that `wear` is only null when it should be, is only tested.
 - **Wear isn't a slide.** A run that shows its wheel's estimated size to within 0.9 mm has too small an error to be a slide or a spin.
 - **Misplaced beacons, wrong lengths and slippery stretches** are found exactly when "How it decides" says, less the exceptions in NOTES.md, from the runs of every registered wheel. Their sizes, counts and trains are as it says too. In particular:
   - A misplaced beacon takes three trains with opposite errors of at least 0.5 m, in the direction that's reported. If most of the crossings that count, from three trains, show one shift of 0.5 m or more to within 0.3 m, that shift is reported.
@@ -113,13 +119,15 @@ Proved, for all inputs:
 Where the proofs stop:
 - They take the store's word for its rows. That a walk over a train's passages misses none in its period is only tested, since the prover can't see where it starts and ends. That it gives none from outside is checked on every row. The daily limit counts such a walk, so that it counts just that train's day is only tested, and so is keeping nothing of a refused batch.
 - They begin after a handler has read its request and end before the reply is written as JSON. So passing on a batch, a wheel, the survey or a period, and the default periods, are only tested.
-- Of `/diameters` it's proved that no estimate spans a change. Joining its months into one list is only tested.
+- Of `/diameters` it's proved that no estimate spans a change. Joining its months into one list is only tested, and so is that it gives the same estimates as the shorter periods that `wear` reads.
 - The order of findings, faults, trains and missed beacons is only tested, and so are writing a fault's day and taking halfway between two middle values as the median.
 - They're about calls that return, and days within 15,000 years of 1970. That no request gets a 500 is only tested.
 - They show that the rules are followed, and not that the thresholds suit a real metro or that the right fault is blamed. That a moved beacon isn't called slippery track, and that spins over a missed beacon aren't called a wrong length, is only tested. "Limits" has the cases where the wrong fault is blamed.
 
 Checked on every write: a train reports only for itself, and only the depot changes beacons and wheels.
 
-Only tested: who may call each route, the depot's routes, and that what's posted survives crashes, retries and races. The faults, and what they leave out of `/track`, are also compared with a slow model. test/fleet.py runs the built server against a simulated noisy fleet, and expects it to find the planted faults and nothing else. It has seen no real trains.
+Only tested: who may call each route, the depot's routes, and that what's posted survives crashes, retries and races. So is that a wheel's `wear` doesn't depend on its setting or on other wheels. It's also compared with what `/diameters` gives by hand, and the faults, and what they leave out of `/track`, with a slow model. test/fleet.py runs the built server against a simulated noisy fleet, and expects it to find the planted faults and nothing else. It has seen no real trains.
 
-slow/large_fleet.sh does the same with 100 trains and 6.7 million passages. On four cores that took 0.5 GB of disk and 0.2 GB of memory, and `/wheels` took 0.5 s, a week of `/track` or `/faults` 2 s and a month 8 s. It then does so on a line of 400 beacons instead of 80, where a month took 12 s and 0.3 GB. Those two reports may each use 1 GiB. Both scripts end by reading a month of 10,000 passages a day from one train, which takes the memory to 0.3 GB.
+slow/large_fleet.sh does the same with 100 trains and 6.7 million passages. On four cores that took 0.5 GB of disk and 0.2 GB of memory, and a week of `/track` or `/faults` took 2 s and a month 8 s. It then does so on a line of 400 beacons instead of 80, where a month took 12 s and 0.3 GB. Those two reports may each use 1 GiB. Both scripts end by reading a month of 10,000 passages a day from one train, which takes the memory to 0.3 GB.
+
+On a machine about half as fast, `/wheels` took 2 s for those 100 trains. It reads more where the oldest days have no estimates, and took 6 s when no train had coasted from 30 to 14 days before.
