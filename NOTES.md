@@ -2,6 +2,8 @@
 
 ## Open questions
 - **Should `wear` stop at a wheel change?** It's measured "over as long a time as it can be", and nothing is said of changes. But it's an estimate, so rule 2 applies, and metal that the lathe took off isn't wear. For now it's only measured from estimates since the last change, and is null for at least 14 days after one.
+- **Does rule 17 reach a wheel that's no longer counted?** Once its train has posted only other wheels for 31 days, it has no current estimate. For now its `wear` is then null too.
+- **Does rule 16 hold for every period of `/diameters`?** Where a whole trip lies within the first or last tick that a report reads, `/diameters` itself can give a day different estimates for different periods. For now that route is unchanged, and `worn_mm` goes by the periods that `/wheels` reads.
 
 ## Rules that must always hold
 README.md gives the limits that the owner has accepted.
@@ -39,7 +41,6 @@ README.md gives the limits that the owner has accepted.
 - Diameters are from 200 to 2,000 mm. A coasting run that implies another isn't counted.
 - An error of over 50 m and over half of the run's length says nothing about the track, and is left out of `/track`, unless the next or the previous run makes up for it.
 - A wheel's current estimate is its newest in the 31 days up to its train's latest passage. Its status is `unknown` if there's none, or if the wheel has been changed since.
-- A train's latest passage needn't count every wheel. So a wheel that's no longer counted loses its current estimate once its train has run on for 31 days, and its `wear` with it.
 - On the day of a wheel change, `wear` can be measured from the estimate for the rest of that day.
 - A wheel change leaves the setting as it was, since the train's computer still has the old one.
 - A new `pulses_per_turn` is a correction, and applies to all of the wheel's past. A sensor with another resolution needs a new wheel name.
