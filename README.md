@@ -97,32 +97,32 @@ A train starts a new `trip` when it reverses or resets its counters. `number` go
 
 Proved, for all inputs:
 - **Storing.** A batch is accepted exactly when none of it is more than five minutes ahead, has the time and number of a stored or posted passage with other values, or is new on a day that would then have over 10,000. All of it is then stored, and nothing else is. No route changes or removes a stored passage.
-- **Order of arrival.** Passages that were all accepted get no conflict over their values in another order, and leave the same rows however they're batched and repeated. The same rows give a wheel the same readings, each once, and those are what its runs are made from.
-- **A trip's order.** Readings are taken in order of time, and a trip's readings with one time in order of number. Where trips share a tick of the clock, one that was under way in the tick before comes first, and otherwise one that goes on in the next comes last. The numbers decide the rest, so there's just one such order.
+- **Order of arrival.** Passages that were all accepted get no conflict over their values in another order. However they're ordered, batched and repeated, the same ones are stored, and each counts once toward a wheel's runs.
+- **A trip's order.** Passages are taken in order of time, and a trip's passages with one time in order of number. Where trips share a tick of the clock, one that was under way in the tick before comes first, and otherwise one that goes on in the next comes last. The numbers decide the rest, so there's just one such order.
 - **Runs.** In that order, there's one from each placed beacon to the next that a wheel counted its way to within a trip and a track, and there are no others. They don't overlap in time. A beacon's place is its latest placement at the time. A run over a missed beacon has exactly the length and the pulses of its two stretches added up. It only counts as coasting if every part was reported so, and it's `mixed` just when "How it decides" says.
-- **Posting the survey again.** The survey that reports are worked out from has just the entries that give a beacon a new place or put it back. So an entry with a new `since` and no `put_back`, where the beacon already was then, leaves it with the same placements. That the replies are then the same too is only tested.
+- **Posting the survey again.** Reports use just the entries that give a beacon a new place or put it back. So posting a beacon where it already was, with a new `since` and no `put_back`, leaves them the same survey. That their replies are then the same too is only tested.
 - **Estimates.** Each day, or side of a wheel change, in which a run ended has one estimate if its period has five coasting runs and fewer than half of them share any piece of track, and there are no others. The runs that count are all the coasting ones that lie wholly in that period and imply a possible diameter, so other runs don't change it, and it's their median. If most of the values are in a range, so is their median. Pulses and millimeters are converted to the nearest step, with pi as 355/113.
-- **One fault isn't wear.** If the runs that read too large all share a piece of track, and so do those that read too small, the estimate is within the range of the others. That a moved beacon or a wrong stretch spoils runs in just that way is only tested, for a beacon that moves once and stays between its neighbors. "Limits" has the rest.
+- **One fault can't take an estimate beyond the sound runs.** If the runs that read too large all share a piece of track, and so do those that read too small, the estimate is between the smallest and the largest of the others. It can still shift within that range, and the shift shows as `wear`. That a wrong stretch, or a beacon that moves once and stays between its neighbors, spoils runs in just that way is only tested.
 - **Wheel changes.** No estimate's period has one inside it, a run is only judged by an estimate whose period holds all of it, and the estimate that's given as current is from after the last change.
-- **A wheel's `wear`,** where one is given, is the exact difference between its current estimate and another of its estimates, 14 to 30 `days` before, with no wheel change after that one's start. Its rate is rounded as "How it decides" says, and never hides or reverses a loss. Of the estimates in one read of the store, the oldest that will do is chosen. That the reads pass over no older one, and so that `wear` is only null when it should be, is only tested.
+- **A wheel's `wear`,** where one is given, is the exact difference between its current estimate and one from 14 to 30 `days` before, both since its last posted change. Its rate is rounded as "How it decides" says, and never hides or reverses a loss. That it's measured from the oldest such estimate, and is only null when there's none, is only tested.
 - **Wear isn't a slide.** A run that shows its wheel's estimated size to within 0.9 mm has too small an error to be a slide or a spin.
 - **Misplaced beacons, wrong lengths and slippery stretches** are found exactly when "How it decides" says, less the exceptions in NOTES.md, from the runs of every registered wheel. Their sizes, counts and trains are as it says too. In particular:
-  - A misplaced beacon takes three trains with opposite errors of at least 0.5 m, in the direction that's reported. If most of the crossings that count, from three trains, show one shift of 0.5 m or more to within 0.3 m, that shift is reported.
-  - A wrong length takes two trains with an error of a kind that's listed there as beyond poor grip, and is never beside a misplaced beacon. If most of the runs that count have one error of 0.5 m or more to within 0.3 m, and two trains coasted in those, that error is reported, unless a misplaced beacon or a shorter stretch is blamed.
-  - If every error on a stretch is a slide or a spin that its run's mode allows, its length isn't called wrong. That truly reported modes lead to such runs is only tested.
-  - A slippery stretch takes two trains. Its own wrong length is taken off, so of the slides or spins of that sign, exactly those that go at least 1 m and 0.5% beyond it are counted.
+  - A misplaced beacon takes three trains with opposite errors of at least 0.5 m, in the direction that's reported. If most of the crossings that count, from three trains, show shifts of 0.5 m or more within 0.3 m of each other, that shift is reported. A crossing doesn't count if the train reports the beacon twice, at different times, so a beacon that trains always stand over can go unfound.
+  - A wrong length takes two trains with an error of a kind that's listed there as beyond poor grip, and is never beside a misplaced beacon. If most of the runs that count have errors of 0.5 m or more within 0.3 m of each other, and two trains coasted in those, that error is reported, unless a misplaced beacon or a shorter stretch is blamed.
+  - A length isn't called wrong if its runs' only errors, however small, are slides under braking and spins under power. Real counts scatter, and then slides or spins of about 0.5 m can make it wrong. That trains which report truly give their runs the right modes is only tested.
+  - A slippery stretch takes two trains. Its own wrong length is taken off, so of the slides or spins of that sign, exactly those that go at least 1 m and 0.5% beyond it are counted. The wrong length of a longer stretch around it isn't taken off.
 - **Faulty trains** are listed exactly when "How it decides" says, each once for its day and kind, with the counts and wheels that it gives. In particular:
   - A train has no fault if the other trains' runs are off at least as often on every stretch that day, or if each of its off runs goes over one of two pieces of track. That trouble on two stretches makes no other run off is only tested, for a wheel whose estimate stays true.
   - Slippery stretches are judged from just the runs that no listed fault covers, so from all of them if none is listed. Each train that a slippery stretch names has a slide or a spin there that no listed fault covers.
 - **Reports.** The records that `/track`, `/faults`, `/wheels` and `/runs` reply with hold just those findings, each wheel's current estimate and status, and the day's runs with their errors and missed beacons.
 
 Where the proofs stop:
-- They take the store's word for its rows. That a walk over a train's passages misses none in its period is only tested, since the prover can't see where it starts and ends. That it gives none from outside is checked on every row. The daily limit counts such a walk, so that it counts just that train's day is only tested, and so is keeping nothing of a refused batch.
+- They trust the store. It's only tested that reading a train's passages for a period misses none, that the daily limit counts just that train's day, and that nothing of a refused batch is kept. That a report reads no passage from outside its period is checked on each one.
 - They begin after a handler has read its request and end before the reply is written as JSON. So passing on a batch, a wheel, the survey or a period, and the default periods, are only tested.
 - Of `/diameters` it's proved that no estimate spans a change. Joining its months into one list is only tested, and so is that it gives the same estimates as the shorter periods that `wear` reads.
 - The order of findings, faults, trains and missed beacons is only tested, and so are writing a fault's day and taking halfway between two middle values as the median.
-- They're about calls that return, and days within 15,000 years of 1970. That no request gets a 500 is only tested.
-- They show that the rules are followed, and not that the thresholds suit a real metro or that the right fault is blamed. That a moved beacon isn't called slippery track, and that spins over a missed beacon aren't called a wrong length, is only tested. "Limits" has the cases where the wrong fault is blamed.
+- They're about calls that return, and days within 15,000 years of 1970. That no request gets a 500 is only tested, and so is that a report finishes within its time and memory.
+- They show that the rules are followed, and not that the thresholds suit a real metro or that the right fault is blamed. That a moved beacon isn't called slippery track is only tested, and fails where trains report it twice or often slide beside it. That spins over a missed beacon aren't called a wrong length is only tested too. "Limits" and REVIEWS.md have the known cases where the wrong fault is blamed.
 
 Checked on every write: a train reports only for itself, and only the depot changes beacons and wheels.
 
