@@ -44,3 +44,34 @@ Bugs 2, 3, 5 and 6 follow README's "How it decides" to the letter, and break a r
 - **A wheel that's no longer counted loses its `wear`** once its train has posted only other wheels for 31 days. That's the second open question.
 - **A trip within one tick makes an estimate depend on the period,** which is the third. One day had 903.0 or 903.5 mm, and `worn_mm` matched only the latter. It took a one-passage trip in the middle of another, so it's unlikely to hurt.
 - **A passage that leaves one wheel out is a lost report to that wheel.** Its run over that beacon has no mode, though every part was reported as coasting, and `/runs` calls the beacon missed. NOTES.md doesn't say so.
+
+## 2027-01-09, a second review, of c9a9292
+
+This one looked where the first didn't: at faults that begin partway through a period, mistakes in the survey, damaged files, old data and reports under load. All of it was seen on the built server, over HTTP. The code hasn't changed since the first review, whose bugs aren't repeated here. README's proved section wasn't checked again.
+
+**Tried, and found right.**
+- Data written by 559152c, the first accepted version, opened and gave the same estimates and findings. `DATA` worked through a link, and a second server on the same folder exited.
+- With a journal or a table missing, a table cut short or a bit flipped in the journal, it refused to start. A flipped bit in a table got 500 and `damaged`. The one exception is among the gaps.
+- A month of 100 trains on 400 beacons took 20 s and 0.7 GB, with 60% of braking and driving runs slipping and 10% of beacons missed. With 30% and 2%, six such reports at once all answered within a minute, in 2 GB, and no post meanwhile took over 0.04 s.
+- A circle line, and beacons in pairs 3 m apart with scatter, gave no false findings. Offsets and nanoseconds in a change's time, repeated or reordered JSON names, and two trains with one idempotency key were all handled rightly.
+
+### Bugs, worst first
+Track `red` has A to H, surveyed every 300 m from 0. Each train has one wheel of 904 mm with 2840 pulses per turn, and makes six trips a day, A to H and H to A in turn. It drives over a trip's first stretch, brakes over its last and coasts elsewhere. `/track` is asked for Monday to Sunday, which is as long as its default period.
+
+1. **Parked trains outvote the running ones, so a moved beacon passes for slippery track.**
+   - Input: eight trains run from Monday to Friday. On Friday night the last beacon, H, moves to 2103 m. Four of the trains run at the weekend, and no wheel ever slips.
+   - Right: G to H is a wrong length of 3 m, and nothing is slippery, by rule 5. All 48 runs there since the move show it, and half are too far under braking, which poor grip can't cause. That's the answer for the weekend alone, or if five trains run then.
+   - Got: no wrong length, and G to H is slippery with 24 spins in 144 driving runs. Crews would clean sound rails, which an earlier ticket was meant to stop. README's limits don't warn of it, since trains both brake and drive there and few of the week's runs are off. If D moves to 897 m instead of H, the week's report lists nothing.
+2. **A beacon that moves erases the real slides from before it moved.**
+   - Input: four trains run all week. From Monday to Friday the survey is right, and each slides 4 m whenever it brakes from G to H. On Friday night H moves to 2097 m, and the slides stop.
+   - Right: G to H is slippery with 60 slides, as it is for Monday to Friday, and also has a wrong length. README.md says that a real slide goes uncounted in just three cases, and this is none of them.
+   - Got: the wrong length of -3 m, and nothing slippery. The slides also vanish if G moves to 1803 m that night instead, or if it's at 1797 m all week. In both, only G is listed, as misplaced.
+
+Both follow README's "How it decides" to the letter, so the owner may prefer to accept them as limits.
+
+### Gaps, for the owner to decide
+- **The worst mistakes in a survey leave `/track` looking clean.** With D posted at 9000 m for 900, or H at 1900 m for 2100, all three lists were empty, though every train showed the error on every trip. So they were when C and D, really at 500 and 900 m, were posted the wrong way round. NOTES.md leaves out such large errors, but README's limit only speaks of slides.
+- **A sensor that's wrong for two days is listed on a day when it's sound.** One train of four counted 1% too much on Thursday and Friday. `/faults` had `miscounts` for Thursday and Saturday, and not Friday. On Friday and Saturday, `/wheels` had the 904 mm wheel as 895 mm and `needs_update`, so the depot could set it wrongly.
+- **Posting the survey again can undo a later correction.** The survey was posted unchanged on Wednesday. The depot then corrected D's first placement to 897 m, where it had always been. Wednesday's entry now moved D back to 900 m, so D was still called misplaced, and the runs beside it from before Wednesday were cleared.
+- **`/wheels` is slow while the trains' latest day has no run.** For 100 trains it took 1 s, and then 9 s once each had posted just its first passage of a new day. README's slowest case is 6 s, on a slower machine.
+- **A journal that's cut short after a crash loses accepted passages, with only a line in the log.** With half of it cut off, the server started and answered from what was left. After a clean stop it refuses to start. That's the store's way, but README.md says nothing of backups.
