@@ -1932,3 +1932,116 @@ test "a wheel that's no longer counted keeps its wear for as long as its current
     expect statuses() == ["t1 unknown"] and front_wear() == "null"
   })
 }
+
+// Each train has one wheel, and makes six trips a day on the red line. Day 0 is a Monday.
+data Trip { day: Int, train: Text, number: Int }
+
+// A report at a beacon. The wheel has rolled `rolled_mm` in the time `after` the report before.
+data Call { beacon: Text, mode: Text, rolled_mm: Int, after: Duration = 1m }
+
+fn first_trains(count: Size) -> List<Text> { List.filled_by(count, i => "t{i + 1}") }
+
+// `calls_of` returns a trip's reports, or an empty list if the train is parked.
+fn run_trips(trains: [Text], days: Int, calls_of: fn(Trip) -> List<Call>) {
+  post_red_survey(new_year)
+  for train in trains {
+    set_wheel("w", 904, train)
+    var passages = List<Posted>()
+    for day in 0..days {
+      for number in 0..6 {
+        var at = moment("2027-02-15T08:00:00Z") + 24h * day + 1h * number, count = 0
+        for i, call in calls_of(Trip { day, train, number }) {
+          at += call.after
+          count += call.rolled_mm
+          trip = "trip-{day}-{number}"
+          passages.push(Posted { ..passage(i, call.beacon, count), trip, at, mode: call.mode })
+        }
+      }
+    }
+
+    expect report(caller(train), passages).int_at("stored") == passages.size
+  }
+}
+
+fn Trip.route(self) -> Str {
+  if @number % 2 == 0 { "ABCDEFGH" } else { "HGFEDCBA" }
+}
+
+// The train coasts over the beacons that `route` spells. Some are up the track by `shifts_mm`.
+fn coasting_calls(route: Str, shifts_mm: [(Text, Int)]) -> List<Call> {
+  shifts = Map.of_pairs(shifts_mm)
+  positions = List.filled_by(route.size, i => {
+    300_000 * Int(route[i] - 'A') + (shifts.get(route[i..i + 1]) else 0)
+  })
+
+  List.filled_by(route.size, i => Call {
+    beacon: route[i..i + 1],
+    mode: "coasting",
+    rolled_mm: (positions[i] - positions[max(i - 1, 0)]).abs(),
+  })
+}
+
+// It brakes into a station at D, and drives out of it.
+fn calls_via_station(route: Str, shifts_mm: [(Text, Int)] = []) -> List<Call> {
+  var calls = coasting_calls(route, shifts_mm)
+  station = route.find('D') else panic("it's on the route")
+  calls[station].mode = "braking"
+  calls[station + 1].mode = "driving"
+  calls
+}
+
+fn report_again(edit calls: List<Call>, beacon: Text, after: Duration = 1s) {
+  last = calls.find_last_where(call => call.beacon == beacon) else panic("it's on the route")
+  calls.insert(last + 1, Call { beacon, mode: "braking", rolled_mm: 0, after })
+}
+
+fn week(route: Str) -> Reply { engineer().get("{route}?from=2027-02-15&to=2027-02-21") }
+
+// The week's `/track` has just these entries, and `/faults` has none.
+fn expect_week(runs_examined: Int, misplaced: [Text] = [], wrong_lengths: [Text] = []) {
+  expect week("/track").body
+    == "\{\"runs_examined\":{runs_examined},\"misplaced_beacons\":[{misplaced.join(",")}],"
+      + "\"slippery_stretches\":[],\"wrong_lengths\":[{wrong_lengths.join(",")}]}"
+  expect week("/faults").body == "\{\"runs_examined\":{runs_examined},\"faults\":[]}"
+}
+
+// Returns the entry for D at 897 m. Each of that many trains has five crossings that show it.
+fn d_misplaced(train_count: Size, crossings: Int, may_be_poor_grip: Bool = false) -> Text {
+  json.object()
+    .put("beacon", "D")
+    .put("track", "red")
+    .put("position_m", Meters(900))
+    .put("shift_m", Meters(-3))
+    .put("trains", first_trains(train_count))
+    .put("agreeing_crossings", train_count * 5)
+    .put("crossings", crossings)
+    .put("may_be_poor_grip", may_be_poor_grip)
+    .finish()
+}
+
+fn stopping_over_moved_d(route: Str) -> List<Call> {
+  var calls = calls_via_station(route, [("D", -3000)])
+  report_again(edit calls, "D")
+  calls
+}
+
+test "a moved beacon that trains report twice is misplaced, and its sides aren't slippery" {
+  with_server(() => {
+    run_trips(first_trains(4), 1, _ => stopping_over_moved_d("ABCDEFGH"))
+    expect_week(168, misplaced: [d_misplaced(4, 20, may_be_poor_grip: true)])
+  })
+}
+
+test "the sides of a beacon that's reported twice make up for each other, even for two trains" {
+  with_server(() => {
+    run_trips(first_trains(2), 1, _ => stopping_over_moved_d("ABCDEFGH"))
+    expect_week(84)
+  })
+}
+
+test "a moved beacon that's reported twice from both directions doesn't make two wrong lengths" {
+  with_server(() => {
+    run_trips(first_trains(4), 1, trip => stopping_over_moved_d(trip.route()))
+    expect_week(168, misplaced: [d_misplaced(4, 20)])
+  })
+}
