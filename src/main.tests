@@ -2045,3 +2045,55 @@ test "a moved beacon that's reported twice from both directions doesn't make two
     expect_week(168, misplaced: [d_misplaced(4, 20)])
   })
 }
+
+// A train stands at a beacon for that long, and may report it again at once, and along the way.
+type StandSeconds = Int where 1 <= it <= 300
+data Stop { seconds: StandSeconds, at_once: Bool, halfway: Bool }
+
+fn Stop.pauses(self) -> List<Duration> {
+  whole = 1s * @seconds
+  var pauses: List<Duration> = if @halfway { [whole / 2, whole / 2] } else { [whole] }
+  if @at_once { pauses.insert(0, 0s) }
+  pauses
+}
+
+// A beacon has moved by that much either way, which is enough to be found.
+type MoveMm = Int where 500 <= it <= 40_000
+data Move { beacon: InnerBeacon, size_mm: MoveMm, is_down: Bool }
+
+fn Move.shift(self) -> (Text, Int) {
+  (red_beacons[@beacon], if @is_down { -@size_mm } else { @size_mm })
+}
+
+// Each train misses B on its first trip, and may slide into D on its second.
+test "however trains report beacons again, the findings are those of reading each once" (
+  moved: Move,
+  stops: [Stop; 8],
+  slide_mm: SlipMm,
+  goes_both_ways: Bool,
+) {
+  var replies = List<Text>()
+  for repeats in [false, true] {
+    with_server(() => {
+      run_trips(first_trains(3), 1, trip => {
+        whole_route = if goes_both_ways { trip.route() } else { "ABCDEFGH" }
+        route = if trip.number == 0 { "ACDEFGH" } else { whole_route }
+        var calls = calls_via_station(route, [moved.shift()])
+        for edit call in calls {
+          if call.beacon == "D" and trip.number == 1 { call.rolled_mm -= slide_mm }
+        }
+
+        for i, beacon in red_beacons {
+          if not repeats or not route.contains(beacon) { continue }
+          for pause in stops[i].pauses() { report_again(edit calls, beacon, pause) }
+        }
+
+        calls
+      })
+
+      replies.push(week("/track").body + week("/faults").body)
+    })
+  }
+
+  expect replies[1] == replies[0]
+}
