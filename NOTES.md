@@ -25,6 +25,7 @@ README.md gives the limits that the owner has accepted.
 15. Where no fault is listed, `/track` leaves no train's day out.
 16. `worn_mm` is always the exact difference between two estimates that `/diameters` gives for that wheel, `days` apart.
 17. A wheel's `wear` doesn't depend on its setting, or on any other wheel.
+18. Reporting a beacon again, with the same count and next in the trip, never hides that it has moved.
 
 ## Other rules
 - Names have 1 to 64 letters, digits, `_` or `-`. No name or token may be in two of the token lists.
@@ -36,6 +37,7 @@ README.md gives the limits that the owner has accepted.
 - A gap in a trip's numbers is a report that hasn't arrived. The run over it has no mode, so it's neither coasting nor a slide.
 - A trip may begin at the beacon and the time at which the last one ended, if the two passages have different numbers. Two trips that both lie wholly within one tick of the clock are told apart only by their numbers, and lose runs if those interleave.
 - There's no run between two trips or two tracks, or where the count didn't rise. A beacon is on one track at a time.
+- Reports of a beacon are in a row even if their counts differ or their numbers have a gap, but not if it was given a new place between them. What the wheel counted between them is in no run. A row goes on into a trip that begins at the beacon and the time at which the last one ended.
 - A run belongs to the day on which it ends. One that's under way at a wheel change, or ends at it, counts for neither wheel. One that began more than two days before that day isn't listed.
 - A run on a day without an estimate is judged by a later one whose period holds it, if the report reaches that far. So `/track` may count a slide whose `error_m` is null in `/runs`.
 - Diameters are from 200 to 2,000 mm. A coasting run that implies another isn't counted.

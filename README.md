@@ -59,7 +59,7 @@ A train starts a new `trip` when it reverses or resets its counters. `number` go
 - **A wheel's `wear`** is measured to its current estimate, from the oldest one since its last change that's 14 to 30 days before, going by the days that they were estimated for. It's null if there's no current estimate, or no such earlier one.
   - `days` is how far apart they are, and `worn_mm` is the earlier diameter less the current one, so it's negative if the wheel now reads larger.
   - `mm_per_30_days` is `worn_mm` times 30, divided by `days`, to the nearest 0.01 mm, with halves away from zero. It's rougher over fewer days: over 14, an error in either estimate counts about twice as much as over 30.
-- **A beacon is misplaced** when its two sides have opposite errors of at least 0.5 m that cancel, to within 0.3 m and a tenth. Of each wheel's last five crossings, most have to show the same shift, and those have to come from at least three trains. A positive `shift_m` is toward higher positions. `may_be_poor_grip` says that a slide on one side and a spin on the other would look the same.
+- **A beacon is misplaced** when its two sides have opposite errors of at least 0.5 m that cancel, to within 0.3 m and a tenth. Where a trip reports it several times in a row, its sides are the run up to the first report and the run from the last. Of each wheel's last five crossings, most have to show the same shift, and those have to come from at least three trains. A positive `shift_m` is toward higher positions. `may_be_poor_grip` says that a slide on one side and a spin on the other would look the same.
 - **A stretch has a wrong length** when the median error of each wheel's last five runs over it, taken together, is at least 0.5 m either way. Those are the runs with a mode, in either direction. More than half have to agree with the median, to within 0.3 m and a tenth, and at least two trains need an agreeing run that poor grip can't explain: coasting, too far under braking, or too little under power. Too far under braking doesn't count over a missed beacon if trains going that way drive on a part of the stretch, where they could have spun. Neither of its beacons may be called misplaced. A positive `error_m` is longer than surveyed, and `trains` has all that agree. Look for a moved beacon at the end of a track, two moved neighbors or a mistake in the survey.
 - **A stretch is slippery** when at least two trains slid on it (too little under braking) or spun (too much under power), by at least 1 m and 0.5%. What a beacon explains isn't counted, and a wrong length is first taken off the slides or spins of its own sign. A faulty train's day is left out, both in deciding and in every figure: its braking runs and slides for `slides`, its driving runs and spins for `spins`, and all of those for `miscounts`.
 - **A train is faulty** on a day when at least five of its runs of one kind stand out, those are at least a tenth of its runs of that kind, and fewer than half of them share any piece of track. All of its wheels are taken together.
@@ -107,7 +107,7 @@ Proved, for all inputs:
 - **A wheel's `wear`,** where one is given, is the exact difference between its current estimate and one from 14 to 30 `days` before, both since its last posted change. Its rate is rounded as "How it decides" says, and never hides or reverses a loss. That it's measured from the oldest such estimate, and is only null when there's none, is only tested.
 - **Wear isn't a slide.** A run that shows its wheel's estimated size to within 0.9 mm has too small an error to be a slide or a spin.
 - **Misplaced beacons, wrong lengths and slippery stretches** are found exactly when "How it decides" says, less the exceptions in NOTES.md, from the runs of every registered wheel. Their sizes, counts and trains are as it says too. In particular:
-  - A misplaced beacon takes three trains with opposite errors of at least 0.5 m, in the direction that's reported. If most of the crossings that count, from three trains, show shifts of 0.5 m or more within 0.3 m of each other, that shift is reported. A crossing doesn't count if the train reports the beacon twice, at different times, so a beacon that trains always stand over can go unfound.
+  - A misplaced beacon takes three trains with opposite errors of at least 0.5 m, in the direction that's reported. If most of the crossings that count, from three trains, show shifts of 0.5 m or more within 0.3 m of each other, that shift is reported. However often a trip reports a beacon in a row, the runs on its two sides are taken as one right after the other, which is what a crossing needs. That the replies are then those of reading it once is only tested.
   - A wrong length takes two trains with an error of a kind that's listed there as beyond poor grip, and is never beside a misplaced beacon. If most of the runs that count have errors of 0.5 m or more within 0.3 m of each other, and two trains coasted in those, that error is reported, unless a misplaced beacon or a shorter stretch is blamed.
   - A length isn't called wrong if its runs' only errors, however small, are slides under braking and spins under power. Real counts scatter, and then slides or spins of about 0.5 m can make it wrong. That trains which report truly give their runs the right modes is only tested.
   - A slippery stretch takes two trains. Its own wrong length is taken off, so of the slides or spins of that sign, exactly those that go at least 1 m and 0.5% beyond it are counted. The wrong length of a longer stretch around it isn't taken off.
@@ -122,7 +122,7 @@ Where the proofs stop:
 - Of `/diameters` it's proved that no estimate spans a change. Joining its months into one list is only tested, and so is that it gives the same estimates as the shorter periods that `wear` reads.
 - The order of findings, faults, trains and missed beacons is only tested, and so are writing a fault's day and taking halfway between two middle values as the median.
 - They're about calls that return, and days within 15,000 years of 1970. That no request gets a 500 is only tested, and so is that a report finishes within its time and memory.
-- They show that the rules are followed, and not that the thresholds suit a real metro or that the right fault is blamed. That a moved beacon isn't called slippery track is only tested, and fails where trains report it twice or often slide beside it. That spins over a missed beacon aren't called a wrong length is only tested too. "Limits" and REVIEWS.md have the known cases where the wrong fault is blamed.
+- They show that the rules are followed, and not that the thresholds suit a real metro or that the right fault is blamed. That a moved beacon isn't called slippery track is only tested, and fails where trains often slide beside it. That spins over a missed beacon aren't called a wrong length is only tested too. "Limits" and REVIEWS.md have the known cases where the wrong fault is blamed.
 
 Checked on every write: a train reports only for itself, and only the depot changes beacons and wheels.
 

@@ -2,6 +2,7 @@
 // one side by as much as it shortens the other, for every train and every time.
 import ./leftovers { Leftover }
 import ./median { majority_decides, median }
+import ./runs
 import ./units { Meters, Name }
 
 const min_trains = 3
@@ -22,7 +23,8 @@ pub fn crossing(train: Name, first: Leftover, second: Leftover) -> Crossing? {
   spec from = first.run.start.position
   spec to = second.run.end.position
   claim (result is not none)
-    == (first.run.end == second.run.start and (from < beacon < to or to < beacon < from))
+    == (runs.comes_right_after(second.run, first.run)
+      and (from < beacon < to or to < beacon < from))
 
   // Each error is on the side of the beacon where its run was.
   claim if result is some(found) {
@@ -42,7 +44,7 @@ pub fn crossing(train: Name, first: Leftover, second: Leftover) -> Crossing? {
 }
 
 fn goes_on(first: Leftover, second: Leftover) -> Bool {
-  first.run.end == second.run.start and first.run.is_upward() == second.run.is_upward()
+  second.run.follows(first.run) and first.run.is_upward() == second.run.is_upward()
 }
 
 // The two errors are opposite, at least 0.5 m, and the same size to within 0.3 m and a tenth.
@@ -60,7 +62,7 @@ fn are_opposite(a: Meters, b: Meters) -> Bool {
 // The runs are on the two sides of one beacon, and each makes up for the other's error.
 pub spec fn point_to_beacon(first: Leftover, second: Leftover) -> Bool {
   (from, beacon, to) = (first.run.start.position, first.run.end.position, second.run.end.position)
-  first.run.end == second.run.start
+  runs.comes_right_after(second.run, first.run)
     and (from < beacon < to or to < beacon < from)
     and add_up_to_nothing(first.error, second.error)
 }

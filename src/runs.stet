@@ -35,15 +35,51 @@ pub data Reading {
 pub data Mark { beacon: Name, position: Position, at: Moment }
 
 // What a wheel counted between two beacons of one track. `mode` is none if a report is missing,
-// since nothing then says what the train did for part of the way.
-pub data Run { track: Name, start: Mark, end: Mark, pulses: Pulses, mode: Mode? }
-  where pulses > 0 and start.position != end.position
+// since nothing then says what the train did for part of the way. If the train reported the beacon
+// at `start` several times in a row, the run is from the last, and `stood` is the time since the
+// first.
+pub data Run {
+  track: Name,
+  start: Mark,
+  end: Mark,
+  pulses: Pulses,
+  mode: Mode?,
+  stood: Duration = 0s,
+} where pulses > 0 and start.position != end.position
 
 // Missed beacons need no case of their own: the positions and counts between the ends cancel.
 pub fn Run.length(self) -> Meters { (@end.position - @start.position).abs() }
 
 // Whether the train was going toward higher positions.
 pub fn Run.is_upward(self) -> Bool { @start.position < @end.position }
+
+// Whether it leaves the beacon that `before` led up to, with nothing between but reports of that.
+pub fn Run.follows(self, before: Run) -> Bool {
+  claim result == comes_right_after(self, before)
+
+  @start.position == before.end.position
+    and @start.at - before.end.at == @stood
+    and @start.beacon == before.end.beacon
+}
+
+pub spec fn comes_right_after(run: Run, before: Run) -> Bool {
+  (run.start.beacon, run.start.position) == (before.end.beacon, before.end.position)
+    and run.start.at - before.end.at == run.stood
+}
+
+// It's of the same beacon in the same place, and either later in the trip or at the same time, as
+// when one trip ends there and the next begins.
+spec fn is_same_stop(previous: Reading, next: Reading) -> Bool {
+  (next.beacon, next.place) == (previous.beacon, previous.place)
+    and (next.at == previous.at or (next.trip == previous.trip and next.number > previous.number))
+}
+
+// When the train first reported the beacon that `last` reports, in the row that ends with that.
+spec fn arrival(earlier: [Reading], last: Reading) -> Moment {
+  previous = earlier.find_last_where(reading => reading.place is not none) else return last.at
+  if not is_same_stop(earlier[previous], last) { return last.at }
+  arrival(earlier[..previous], earlier[previous])
+}
 
 // There's a run from each reading with a place to the next one, if they measure a distance.
 pub spec fn runs_in(readings: [Reading]) -> [Run] {
@@ -52,7 +88,8 @@ pub spec fn runs_in(readings: [Reading]) -> [Run] {
   if last.place is not none
       and earlier.find_last_where(reading => reading.place is not none) is some(first)
       and whole_run(readings[first..]) is some(run) {
-    runs_in(earlier) + [run]
+    stood = run.start.at - arrival(readings[..first], readings[first])
+    runs_in(earlier) + [Run { ..run, stood }]
   } else {
     runs_in(earlier)
   }
@@ -80,17 +117,22 @@ pub fn runs_of(readings: [Reading]) -> List<Run> {
     any reading in readings { run.end.at == reading.at }
   }
 
-  var runs = List<Run>(), first = 0
+  var runs = List<Run>(), first = 0, arrived = readings.first()?.at else return []
   for last, reading in readings {
     invariant runs == runs_in(readings[..last])
     invariant first == 0 or (first < last and readings[first].place is not none)
     invariant every i in first + 1..last { readings[i].place is none }
+    invariant arrived == arrival(readings[..first], readings[first])
     invariant if are_by_time(readings) {
       are_in_order(runs) and every run in runs { run.end.at <= readings[first].at }
     }
 
     if reading.place is none { continue }
-    if run_over(readings[first..last + 1]) is some(run) { runs.push(run) }
+    if run_over(readings[first..last + 1]) is some(run) {
+      runs.push(Run { ..run, stood: run.start.at - arrived })
+    }
+
+    if not repeats(readings[first], reading) { arrived = reading.at }
     first = last
   }
 
@@ -205,6 +247,48 @@ pub proof fn missed_beacon_adds_up(
       and joined.length() == first.length() + second.length()
       and joined.pulses == first.pulses + second.pulses
   }
+}
+
+// **A beacon that's reported again.** However often a trip reports a beacon in a row, the run up to
+// the first report is the last before the run from the last report, and that one follows it.
+pub proof fn repeats_keep_runs_together(readings: [Reading], first: Int) {
+  spec last = readings.size - 2
+
+  require 1 <= first <= last
+  require every i in first..last {
+    (readings[i + 1].beacon, readings[i + 1].place) == (readings[i].beacon, readings[i].place)
+      and readings[i + 1].trip == readings[i].trip
+      and readings[i + 1].number > readings[i].number
+  }
+
+  require measures_a_distance(readings[first - 1..first + 1])
+  require measures_a_distance(readings[last..])
+
+  claim runs_in(readings) is [.., before, after]
+    and is_mark_of(before.end, readings[first])
+    and is_mark_of(after.start, readings[last])
+    and comes_right_after(after, before)
+
+  repeats_add_nothing(readings, first, last)
+}
+
+proof fn repeats_add_nothing(readings: [Reading], first: Int, last: Int) {
+  require 0 <= first <= last < readings.size and readings[first].place is not none
+  require every i in first..last { is_same_stop(readings[i], readings[i + 1]) }
+
+  claim (readings[last].beacon, readings[last].place)
+    == (readings[first].beacon, readings[first].place)
+  claim runs_in(readings[..last + 1]) == runs_in(readings[..first + 1])
+  claim arrival(readings[..last], readings[last]) == arrival(readings[..first], readings[first])
+  decreases last
+
+  if first < last { repeats_add_nothing(readings, first, last - 1) }
+}
+
+fn repeats(previous: Reading, next: Reading) -> Bool {
+  next.beacon == previous.beacon
+    and next.place == previous.place
+    and (next.at == previous.at or (next.trip == previous.trip and next.number > previous.number))
 }
 
 // A count that goes down has wrapped or been reset.

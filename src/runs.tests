@@ -103,3 +103,25 @@ test "however beacons are missed, a run is the sum of its stretches" (legs: List
   expect runs_of(readings).map(run => (run.length(), Int(run.pulses), run.mode == some(:coasting)))
     == expected
 }
+
+// The train reports the beacon at 100 m again, and then goes on to the next.
+fn goes_on_after(again: [Reading]) -> Bool {
+  last = again[again.size - 1]
+  next = Reading { ..reading(9, 200, last.count + 100), trip: last.trip }
+  [before, after] = runs_of([reading(1, 0, 0), reading(2, 100, 100)] + again + [next])
+    else panic("there are two runs")
+  after.follows(before)
+}
+
+test "a run follows the one before over repeats of their beacon, but not over a gap between trips" {
+  again = Reading { ..reading(3, 100, 100), beacon: "B2" }
+  next_trip = Reading { ..again, trip: "next", number: 0 }
+  expect goes_on_after([again]) and goes_on_after([Reading { ..again, count: 101 }])
+  expect goes_on_after([reading(3, none, 100), Reading { ..again, number: 5 }])
+  expect goes_on_after([again, next_trip])
+
+  expect not goes_on_after([next_trip])
+  expect not goes_on_after([Reading { ..again, number: 0 }])
+  expect not goes_on_after([reading(3, 100, 100), Reading { ..again, number: 4 }])
+  expect not goes_on_after([Reading { ..again, place: Place { track: "red", position: 97 } }])
+}
