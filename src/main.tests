@@ -16,7 +16,7 @@ fn token_list(names: [Str]) -> Text {
 
 fn with_server(scene: fn()) {
   lists = [
-    "TRAIN_TOKENS={token_list(["t1", "t2", "t3", "t4"])}",
+    "TRAIN_TOKENS={token_list(["t1", "t2", "t3", "t4", "t5", "t6", "t7", "t8"])}",
     "ENGINEER_TOKENS={token_list(["erin"])}",
     "DEPOT_TOKENS={token_list(["depot"])}",
   ]
@@ -658,14 +658,14 @@ fn RedLine.return_trips(edit self, trains: [Text] = red_trains) {
 
 fn red_findings(list: Str) -> Text { track("?from=2027-02-20&to=2027-02-20").json_at(list) }
 
-// Returns the entry for a wrong length that all three trains agree on.
-fn wrong_length(from: Str, to: Str, error_m: Meters) -> Text {
+// Returns the entry for a wrong length that those trains agree on.
+fn wrong_length(from: Str, to: Str, error_m: Meters, trains: List<Text> = red_trains) -> Text {
   json.object()
     .put("track", "red")
     .put("from", from)
     .put("to", to)
     .put("error_m", error_m)
-    .put("trains", red_trains)
+    .put("trains", trains)
     .finish()
 }
 
@@ -2096,4 +2096,45 @@ test "however trains report beacons again, the findings are those of reading eac
   }
 
   expect replies[1] == replies[0]
+}
+
+// It drives over its first stretch, and brakes over its last.
+fn end_to_end_calls(route: Str, shifts_mm: [(Text, Int)] = []) -> List<Call> {
+  var calls = coasting_calls(route, shifts_mm)
+  calls[1].mode = "driving"
+  calls[route.size - 1].mode = "braking"
+  calls
+}
+
+// Each train from t1 on runs from Monday until its last day. A beacon moves before `move_day`.
+fn run_until(last_days: [Int], shift_mm: (Text, Int), move_day: Int) {
+  run_trips(first_trains(last_days.size), 7, trip => {
+    if trip.day > last_days[Int(trip.train[1] - '1')] { return [] }
+    end_to_end_calls(trip.route(), if trip.day < move_day { [] } else { [shift_mm] })
+  })
+}
+
+const friday = 4
+const saturday = 5
+const sunday = 6
+
+test "a last beacon that moves while half of the fleet is parked makes a wrong length" {
+  with_server(() => {
+    run_until(List.filled(4, sunday) + List.filled(4, friday), ("H", 3000), saturday)
+    expect_week(2016, wrong_lengths: [wrong_length("G", "H", 3, first_trains(4))])
+  })
+}
+
+test "a beacon that moves while trains are parked is found by the latest three and their ties" {
+  (last_days, runs_examined, misplaced) = each<(List<Int>, Int, List<Text>)>(
+    ([sunday, sunday, sunday, sunday, friday], 2016, [d_misplaced(4, 20)]),
+    ([sunday, sunday, saturday, saturday, friday], 1932, [d_misplaced(4, 20)]),
+    ([sunday, sunday, friday, friday, friday], 1848, []),
+    ([sunday, sunday, sunday, sunday, sunday], 2100, [d_misplaced(5, 40)]),
+  )
+
+  with_server(() => {
+    run_until(last_days + List.filled(3, friday), ("D", -3000), saturday)
+    expect_week(runs_examined, misplaced)
+  })
 }
