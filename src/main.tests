@@ -2138,3 +2138,33 @@ test "a beacon that moves while trains are parked is found by the latest three a
     expect_week(runs_examined, misplaced)
   })
 }
+
+type Weekday = Int where 0 <= it <= 6
+
+// The beacon moves just before the last day of the third latest train, so no earlier one sees that.
+test "whenever trains are parked, a move that the latest three have seen is found, as just that" (
+  last_days: [Weekday; 8],
+  inner: Move,
+) {
+  days = last_days.map(day => Int(day))
+  move_day = days.sorted()[5]
+  latest = first_trains(8).filter(train => days[Int(train[1] - '1')] >= move_day)
+  (inner_beacon, shift_mm) = inner.shift()
+  beacon = each<Text>(inner_beacon, "H")
+  shift = Meters.units(shift_mm)
+
+  with_server(() => {
+    run_until(days, (beacon, shift_mm), move_day)
+    found = week("/track")
+    expect found.json_at("slippery_stretches") == "[]"
+    if beacon == "H" {
+      expect found.json_at("wrong_lengths") == "[{wrong_length("G", "H", shift, latest)}]"
+      expect found.json_at("misplaced_beacons") == "[]"
+    } else {
+      expect found.int_at("misplaced_beacons.size") == 1 and found.json_at("wrong_lengths") == "[]"
+      expect found.text_at("misplaced_beacons.0.beacon") == beacon
+      expect found.json_at("misplaced_beacons.0.shift_m") == "{shift}"
+      expect found.json_at("misplaced_beacons.0.trains") == json.encode(latest)
+    }
+  })
+}
