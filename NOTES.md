@@ -26,6 +26,7 @@ README.md gives the limits that the owner has accepted.
 16. `worn_mm` is always the exact difference between two estimates that `/diameters` gives for that wheel, `days` apart.
 17. A wheel's `wear` doesn't depend on its setting, or on any other wheel.
 18. Reporting a beacon again, with the same count and next in the trip, never hides that it has moved.
+19. Trains that were last there on an earlier day never hide a misplaced beacon that the latest three trains and their ties show.
 
 ## Other rules
 - Names have 1 to 64 letters, digits, `_` or `-`. No name or token may be in two of the token lists.
@@ -49,6 +50,7 @@ README.md gives the limits that the owner has accepted.
 - Posting a beacon with the same `since` corrects that placement, `put_back` included.
 - A placement clears the runs beside its beacon if it has `put_back`, or another track or position than the previous one by `since`. Those from before it are then left out of any `/track` whose period reaches that time.
 - An error that the next or the previous run makes up for isn't a slide or a spin, even if the beacon between them isn't called misplaced. That's judged among the period's runs, before any is left out and before a shift or a wrong length is taken off.
+- A crossing's day is its second run's. The latest trains are judged by each wheel's last five crossings or runs, even those from earlier days, and with fewer than three trains all are the latest. Where trains drive on a part of a stretch is still taken from all the trains.
 - A stretch over a missed beacon is neither slippery nor a wrong length if a shorter one inside it has a wrong length. Wrong lengths are in order of track, and then of position.
 - A slippery stretch over a missed beacon isn't listed if a shorter one inside it is. The counts are of wheels' runs, so a train with two measured wheels adds two.
 - Rule 9 is about what a wrong length takes off, in `/track` and `/faults` alike. A real slide on top of one is then treated as any other, so rule 14 applies to it.

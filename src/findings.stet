@@ -147,7 +147,7 @@ pub spec fn Findings.follow_from(self, state: State, days: Period) -> Bool {
     and @evidence.is_gathered(state, @beacons, days)
     and @runs_examined == @evidence.run_count
     and (every beacon: Name {
-      misplaced.is_verdict(@moved.get(beacon), @evidence.beacons.about(beacon))
+      misplaced.is_final_verdict(@moved.get(beacon), @evidence.beacons.about(beacon))
     })
     and @evidence.lengths.leads_to(@wrong, @moved)
     and faulty_trains.are_faults_of(@faults, @evidence.tallies, @moved, @wrong, days)

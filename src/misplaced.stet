@@ -1,5 +1,6 @@
 // Finds beacons that aren't where the survey says. A beacon that has moved lengthens the stretch on
 // one side by as much as it shortens the other, for every train and every time.
+import ./latest_trains { Visit }
 import ./leftovers { Leftover }
 import ./median { majority_decides, median }
 import ./runs
@@ -13,8 +14,14 @@ const min_shift: Meters = 0.5
 const crossings_per_wheel = 5
 
 // A wheel's errors on the two sides of a beacon. `below` is the side with the lower positions,
-// whichever way the train went.
-pub data Crossing { train: Name, below: Meters, above: Meters, suits_poor_grip: Bool }
+// whichever way the train went. `midnight` begins the day of the second run.
+pub data Crossing {
+  train: Name,
+  midnight: Moment,
+  below: Meters,
+  above: Meters,
+  suits_poor_grip: Bool,
+}
 
 // Returns the crossing of the beacon between two runs, or none if the second doesn't go on from the
 // first.
@@ -31,12 +38,14 @@ pub fn crossing(train: Name, first: Leftover, second: Leftover) -> Crossing? {
     first.error == (if from < beacon { found.below } else { found.above })
       and second.error == (if to < beacon { found.below } else { found.above })
       and found.train == train
+      and found.midnight == second.run.end.at.round_down(24h)
       and found.suits_poor_grip == (first.suits_poor_grip() and second.suits_poor_grip())
   }
 
   if not goes_on(first, second) { return none }
   Crossing {
     train,
+    midnight: second.run.end.at.round_down(24h),
     below: if first.run.is_upward() { first.error } else { second.error },
     above: if first.run.is_upward() { second.error } else { first.error },
     suits_poor_grip: first.suits_poor_grip() and second.suits_poor_grip(),
@@ -134,7 +143,7 @@ spec fn has_three_trains(crossings: [Crossing]) -> Bool {
 
 // A beacon is misplaced exactly when most of its crossings, from three trains or more, agree with
 // the median shift. That's the shift that's reported, along with just those trains.
-pub spec fn is_verdict(verdict: Misplacement?, crossings: [Crossing]) -> Bool {
+spec fn is_verdict(verdict: Misplacement?, crossings: [Crossing]) -> Bool {
   middle = median(crossings.filter_map(one => one.shift()?.units)) else return verdict is none
   shift = Meters.units(middle)
   agreeing = crossings.filter(one => one.shift() is some(seen) and are_alike(seen, shift))
@@ -187,6 +196,38 @@ fn judge(crossings: [Crossing]) -> Misplacement? {
     crossing_count: crossings.size,
     may_be_poor_grip: agreeing.all(one => one.suits_poor_grip),
   }
+}
+
+spec fn of_latest_trains(crossings: [Crossing]) -> [Crossing] {
+  visits = crossings.map(one => Visit { train: one.train, midnight: one.midnight })
+  crossings.filter(one => latest_trains.has(visits, one.train))
+}
+
+fn keep_latest_trains(crossings: [Crossing]) -> List<Crossing> {
+  claim result == of_latest_trains(crossings)
+  claim every one in result { crossings.has(one) }
+
+  latest =
+    latest_trains.of(crossings.map(one => Visit { train: one.train, midnight: one.midnight }))
+  crossings.filter(one => latest.has(one.train))
+}
+
+// It goes by all the crossings if they show the beacon misplaced, or else by the latest trains'.
+pub spec fn is_final_verdict(verdict: Misplacement?, crossings: [Crossing]) -> Bool {
+  is_verdict(
+    verdict,
+    if is_verdict(none, crossings) { of_latest_trains(crossings) } else { crossings },
+  )
+}
+
+fn judge_all_or_latest(crossings: [Crossing]) -> Misplacement? {
+  claim if result is some(found) { is_shown_by_several(found, crossings) }
+  claim is_final_verdict(result, crossings)
+
+  // Trains that were last there on an earlier day never hide what the latest ones show.
+  claim if result is none { is_verdict(none, of_latest_trains(crossings)) }
+
+  judge(crossings) else judge(keep_latest_trains(crossings))
 }
 
 // Both sides show a shift from `low` to 0.3 m above that.
@@ -279,15 +320,19 @@ pub fn BeaconEvidence.add_wheel(edit self, train: Name, errors: [Leftover]) {
 
 pub fn BeaconEvidence.misplaced(self) -> Map<Name, Misplacement> {
   claim every beacon, found in result { is_shown_by_several(found, @about(beacon)) }
-  claim every beacon: Name { is_verdict(result.get(beacon), @about(beacon)) }
+  claim every beacon: Name { is_final_verdict(result.get(beacon), @about(beacon)) }
 
   var moved = Map<Name, Misplacement>()
   for beacon, crossings in @crossings {
     invariant every name: Name {
-      if _rest.has(name) { not moved.has(name) } else { is_verdict(moved.get(name), @about(name)) }
+      if _rest.has(name) {
+        not moved.has(name)
+      } else {
+        is_final_verdict(moved.get(name), @about(name))
+      }
     }
 
-    if judge(crossings) is some(misplacement) { moved[beacon] = misplacement }
+    if judge_all_or_latest(crossings) is some(misplacement) { moved[beacon] = misplacement }
   }
 
   moved

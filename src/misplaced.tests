@@ -2,7 +2,13 @@ import ./runs { Mark, Mode, Run }
 import ./units { Position }
 
 fn seen_by(trains: [Name], below: Meters, above: Meters) -> List<Crossing> {
-  trains.map(train => Crossing { train, below, above, suits_poor_grip: false })
+  trains.map(train => Crossing {
+    train,
+    midnight: Moment.epoch(),
+    below,
+    above,
+    suits_poor_grip: false,
+  })
 }
 
 const three: List<Name> = ["t1", "t2", "t3"]
@@ -76,4 +82,26 @@ test "a beacon that has just moved is found, and one that was put back isn't" {
 test "a finding says when a slide and a spin would look the same" {
   expect misplaced_after([-2])?.may_be_poor_grip == true
   expect misplaced_after([2])?.may_be_poor_grip == false
+}
+
+fn on_day(day: Int, crossings: [Crossing]) -> List<Crossing> {
+  crossings.map(one => Crossing { ..one, midnight: Moment.epoch() + 24h * day })
+}
+
+test "the latest trains only decide if all the trains don't show a beacon misplaced" {
+  parked: List<Name> = ["t4", "t5", "t6", "t7"]
+  latest = on_day(1, seen_by(three, 2, -2))
+  expect judge_all_or_latest(seen_by(parked, 0, 0) + latest)?.crossing_count == 3
+  expect judge_all_or_latest(seen_by(parked, -1, 1) + latest)?.shift == -1
+  expect judge_all_or_latest(seen_by(parked, 2, -2) + on_day(1, seen_by(three, 0, 0)))?.shift == 2
+}
+
+test "the latest trains' crossings from earlier days still count" {
+  expect judge_all_or_latest(seen_by(three, 0, 0) + on_day(1, seen_by(three, 2, -2))) is none
+}
+
+test "a crossing over midnight is on its second run's day" {
+  (before, beacon, after) = (mark(0, 1438), mark(9, 1439), mark(20, 1440))
+  expect crossing("t1", leftover(before, beacon, 2), leftover(beacon, after, -2))?.midnight
+    == Moment.epoch() + 24h
 }

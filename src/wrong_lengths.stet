@@ -1,5 +1,6 @@
 // Finds the stretches that aren't as long as the survey says, though no one beacon can be blamed.
 // Every wheel has the same error there, whether it's driven, braked or coasting.
+import ./latest_trains { Visit }
 import ./leftovers { Leftover }
 import ./median { majority_decides, median }
 import ./misplaced { Misplacement }
@@ -14,8 +15,8 @@ const min_error: Meters = 0.5
 // days before, and a busy train doesn't outvote the others.
 const runs_per_wheel = 5
 
-// One wheel's run over a stretch, in either direction.
-pub data Sample { train: Name, mode: Mode, error: Meters, is_upward: Bool }
+// One wheel's run over a stretch, in either direction, on the day that begins at `midnight`.
+pub data Sample { train: Name, midnight: Moment, mode: Mode, error: Meters, is_upward: Bool }
 
 // The directions in which trains have been seen to drive on a part of a stretch. A run that's
 // `braking` over all of it, because a beacon was missed, may then have spun on that part.
@@ -101,6 +102,42 @@ fn judge(samples: [Sample], driven: DrivenParts = DrivenParts {}) -> WrongLength
   WrongLength { error, trains: trains_of(agreeing).sorted() }
 }
 
+spec fn of_latest_trains(samples: [Sample]) -> [Sample] {
+  visits = samples.map(one => Visit { train: one.train, midnight: one.midnight })
+  samples.filter(one => latest_trains.has(visits, one.train))
+}
+
+fn keep_latest_trains(samples: [Sample]) -> List<Sample> {
+  claim result == of_latest_trains(samples)
+  claim every one in result { samples.has(one) }
+
+  latest = latest_trains.of(samples.map(one => Visit { train: one.train, midnight: one.midnight }))
+  samples.filter(one => latest.has(one.train))
+}
+
+spec fn all_or_latest_convince(samples: [Sample], driven: DrivenParts) -> Bool {
+  opaque
+  are_convincing(samples, driven) or are_convincing(of_latest_trains(samples), driven)
+}
+
+// It has all the trains' figures if those show a wrong length, and otherwise the latest trains'.
+spec fn sums_up_all_or_latest(found: WrongLength, samples: [Sample], driven: DrivenParts) -> Bool {
+  opaque
+  if are_convincing(samples, driven) {
+    sums_up(found, samples)
+  } else {
+    sums_up(found, of_latest_trains(samples))
+  }
+}
+
+fn judge_all_or_latest(samples: [Sample], driven: DrivenParts) -> WrongLength? {
+  claim if result is some(found) { is_shown_by_two(found, samples, driven) }
+  claim (result is not none) == all_or_latest_convince(samples, driven)
+  claim if result is some(found) { sums_up_all_or_latest(found, samples, driven) }
+
+  judge(samples, driven) else judge(keep_latest_trains(samples), driven)
+}
+
 fn trains_of(samples: [Sample]) -> List<Name> {
   claim every i in 0..result.size {
     every j in 0..i { result[i] != result[j] }
@@ -169,7 +206,8 @@ pub spec fn latest_samples(train: Name, errors: [Leftover], stretch: Stretch) ->
   first = errors.first() else return []
   later = latest_samples(train, errors[1..], stretch)
   if later.size < 5 and Stretch.of(first.run) == stretch and first.run.mode is some(mode) {
-    later + [Sample { train, mode, error: first.error, is_upward: first.run.is_upward() }]
+    midnight = first.run.end.at.round_down(24h)
+    later + [Sample { train, midnight, mode, error: first.error, is_upward: first.run.is_upward() }]
   } else {
     later
   }
@@ -204,7 +242,15 @@ pub fn LengthEvidence.add_wheel(edit self, train: Name, errors: [Leftover]) {
     stretch = Stretch.of(leftover.run)
     edit count = counts.get_or_insert(stretch, 0)
     if count == runs_per_wheel { continue }
-    sample = Sample { train, mode, error: leftover.error, is_upward: leftover.run.is_upward() }
+    midnight = leftover.run.end.at.round_down(24h)
+    sample = Sample {
+      train,
+      midnight,
+      mode,
+      error: leftover.error,
+      is_upward: leftover.run.is_upward(),
+    }
+
     @samples.get_or_insert(stretch, []).push(sample)
     count += 1
   }
@@ -239,7 +285,7 @@ fn LengthEvidence.driven_stretches(self, is_upward: Bool) -> List<Stretch> {
 spec fn LengthEvidence.blames(self, stretch: Stretch, moved: Map<Name, Misplacement>) -> Bool {
   not moved.has(stretch.low)
     and not moved.has(stretch.high)
-    and are_convincing(@about(stretch), @driven_parts(stretch))
+    and all_or_latest_convince(@about(stretch), @driven_parts(stretch))
 }
 
 // `listed` has just the stretches that the evidence blames, less those with another inside.
@@ -248,11 +294,14 @@ pub spec fn LengthEvidence.leads_to(
   listed: Map<Stretch, WrongLength>,
   moved: Map<Name, Misplacement>,
 ) -> Bool {
-  (every stretch, wrong in listed { sums_up(wrong, @about(stretch)) }) and every stretch: Stretch {
-    listed.has(stretch)
-      == (@blames(stretch, moved)
-        and every inner: Stretch { not (stretch.encloses(inner) and @blames(inner, moved)) })
-  }
+  (every stretch, wrong in listed {
+    sums_up_all_or_latest(wrong, @about(stretch), @driven_parts(stretch))
+  })
+    and every stretch: Stretch {
+      listed.has(stretch)
+        == (@blames(stretch, moved)
+          and every inner: Stretch { not (stretch.encloses(inner) and @blames(inner, moved)) })
+    }
 }
 
 pub fn LengthEvidence.wrong_lengths(
@@ -273,7 +322,7 @@ pub fn LengthEvidence.wrong_lengths(
     invariant every listed, _ in found { not moved.has(listed.low) and not moved.has(listed.high) }
     invariant every listed, wrong in found {
       is_shown_by_two(wrong, @about(listed), @driven_parts(listed))
-        and sums_up(wrong, @about(listed))
+        and sums_up_all_or_latest(wrong, @about(listed), @driven_parts(listed))
     }
 
     invariant every other: Stretch {
@@ -286,12 +335,17 @@ pub fn LengthEvidence.wrong_lengths(
       downward: driven_downward.any(inner => stretch.encloses(inner)),
     }
 
-    if judge(samples, driven) is some(wrong) { found[stretch] = wrong }
+    if judge_all_or_latest(samples, driven) is some(wrong) { found[stretch] = wrong }
   }
 
   // Runs over a missed beacon add nothing once the error is known to be on one side of it.
   all = found.keys()
   prove every other: Stretch { all.has(other) == @blames(other, moved) }
   found.retain((outer, _) => not all.any(inner => outer.encloses(inner)))
+  prove every outer: Stretch {
+    found.has(outer) == (all.has(outer) and not any inner in all { outer.encloses(inner) })
+  }
+
+  prove every inner in all { @blames(inner, moved) }
   found
 }

@@ -2,7 +2,7 @@ import ./runs { Mark, Run }
 import ./units { Position }
 
 fn seen_by(trains: [Name], error: Meters, mode: Mode = :coasting) -> List<Sample> {
-  trains.map(train => Sample { train, mode, error, is_upward: true })
+  trains.map(train => Sample { train, midnight: Moment.epoch(), mode, error, is_upward: true })
 }
 
 const two: List<Name> = ["t1", "t2"]
@@ -117,4 +117,38 @@ test "braking too far over a missed beacon counts unless trains going that way d
   for telling in [leftover(start, end, 3), leftover(start, end, -3, :driving)] {
     expect found_by_two([telling, leftover(100, end, 0, :driving)]).size == 1
   }
+}
+
+// Four trains were last there on the day before three others.
+fn found_after_parking(
+  parked: List<Leftover>,
+  latest: [Leftover],
+  moved_beacons: [Name] = [],
+) -> List<Text> {
+  next_day = latest.map(one => {
+    Leftover {
+      ..one,
+      run: Run { ..one.run, end: Mark { ..one.run.end, at: Moment.epoch() + 24h } },
+    }
+  })
+
+  found(
+    List.filled_by(7, i => (Name("t{i}"), if i < 4 { parked } else { next_day })),
+    moved_beacons,
+  )
+}
+
+test "the latest trains only decide if all the trains don't show a wrong length" {
+  long = leftover(0, 100, 3)
+  expect found_after_parking([leftover(0, 100, 0)], [long]) == ["B0-B100 3.000"]
+  expect found_after_parking([leftover(0, 100, -1)], [long]) == ["B0-B100 -1.000"]
+}
+
+test "a wrong length that just the latest trains show is otherwise like any other" {
+  (right, long) = (leftover(0, 100, 0), leftover(0, 100, 3))
+  expect found_after_parking([right], [long], ["B100"]).is_empty()
+  expect found_after_parking([right, leftover(0, 200, 3)], [long]) == ["B0-B100 3.000"]
+
+  parked: List<Leftover> = [leftover(0, 200, 0), leftover(100, 200, 0, :driving)]
+  expect found_after_parking(parked, [leftover(0, 200, 3, :braking)]).is_empty()
 }
