@@ -2168,3 +2168,46 @@ test "whenever trains are parked, a move that the latest three have seen is foun
     }
   })
 }
+
+// Returns the entry for a stretch where each of that many trains has six runs left out.
+fn unusable(from: Str, to: Str, train_count: Size) -> Text {
+  json.object()
+    .put("track", "red")
+    .put("from", from)
+    .put("to", to)
+    .put("runs", train_count * 6)
+    .put("trains", first_trains(train_count))
+    .finish()
+}
+
+test "the stretches beside a badly mistyped beacon are unusable, until it's posted again" {
+  (since, runs_examined) = each<(Str, Int)>((new_year, 168), ("2027-02-15T23:00:00Z", 120))
+  with_server(() => {
+    run_trips(first_trains(4), 1, trip => end_to_end_calls(trip.route()))
+    _ = place(depot(), new_year, [("D", "9000")])
+    expect week("/track").json_at("unusable_stretches")
+      == "[{unusable("C", "D", 4)},{unusable("E", "D", 4)}]"
+
+    _ = place(depot(), since, [("D", "900")])
+    expect week("/track").json_at("unusable_stretches") == "[]"
+    expect_week(runs_examined)
+  })
+}
+
+test "a stretch is only unusable if two trains' runs are left out, and outnumber the others" {
+  (train_count, miscounting, runs_examined, listed) = each<(Size, Size, Int, List<Text>)>(
+    (4, 3, 150, [unusable("G", "H", 3)]),
+    (4, 2, 156, []),
+    (1, 1, 36, []),
+  )
+
+  with_server(() => {
+    run_trips(first_trains(train_count), 1, trip => {
+      is_miscounting = first_trains(miscounting).has(trip.train)
+      end_to_end_calls(trip.route(), [("H", if is_miscounting { 200_000 } else { 0 })])
+    })
+
+    expect week("/track").json_at("unusable_stretches") == "[{listed.join(",")}]"
+    expect_week(runs_examined)
+  })
+}
