@@ -2211,3 +2211,25 @@ test "a stretch is only unusable if two trains' runs are left out, and outnumber
     expect_week(runs_examined)
   })
 }
+
+// It's at least a meter from every beacon's real place.
+type MistypedMeters = Int where 1 <= it <= 20_000 and it % 300 != 0
+
+test "wherever a beacon is wrongly posted, the report names it, and accounts for every run" (
+  meters: MistypedMeters,
+  inner: InnerBeacon,
+) {
+  beacon = red_beacons[each<Int>(0, inner, 7)]
+  with_server(() => {
+    run_trips(first_trains(3), 1, trip => end_to_end_calls(trip.route()))
+    _ = place(depot(), new_year, [(beacon, "{meters}")])
+    found = week("/track")
+    expect found.body.contains("\"{beacon}\"") and found.json_at("slippery_stretches") == "[]"
+
+    left_out = List.filled_by(found.int_at("unusable_stretches.size"), i => {
+      found.int_at("unusable_stretches.{i}.runs")
+    })
+
+    expect found.int_at("runs_examined") + left_out.sum() == 126
+  })
+}
