@@ -42,7 +42,7 @@ README.md gives the limits that the owner has accepted.
 - A run belongs to the day on which it ends. One that's under way at a wheel change, or ends at it, counts for neither wheel. One that began more than two days before that day isn't listed.
 - A run on a day without an estimate is judged by a later one whose period holds it, if the report reaches that far. So `/track` may count a slide whose `error_m` is null in `/runs`.
 - Diameters are from 200 to 2,000 mm. A coasting run that implies another isn't counted.
-- An error of over 50 m and over half of the run's length says nothing about the track, and is left out of `/track`, unless the next or the previous run makes up for it.
+- Unusable stretches go by wheels' runs, with or without a mode. A run that no estimate covers is neither left out nor examined. They're in the order of wrong lengths, and none hides another or changes anything else in a reply.
 - A wheel's current estimate is its newest in the 31 days up to its train's latest passage. Its status is `unknown` if there's none, or if the wheel has been changed since.
 - On the day of a wheel change, `wear` can be measured from the estimate for the rest of that day.
 - A wheel change leaves the setting as it was, since the train's computer still has the old one.

@@ -41,7 +41,7 @@ In another shell, the depot places six beacons and registers a wheel. A train co
 | `PUT /trains/:train/wheels/:wheel` | The depot | Registers a wheel, or records the diameter that its train is now set to |
 | `POST /trains/:train/wheels/:wheel/changes` | The depot | `{"at": TIME}`, when the wheel was replaced or reprofiled. `DELETE …/changes/TIME` takes that back |
 | `GET /wheels` | Engineers | Each wheel's estimate, its `wear`, and a status of `ok`, `needs_update` or `unknown`. Takes `status` and `tolerance_mm` |
-| `GET /track` | Engineers | `slippery_stretches`, `misplaced_beacons` and `wrong_lengths`. Takes `from` and `to`: the last 7 days unless given, and 31 at most |
+| `GET /track` | Engineers | `slippery_stretches`, `misplaced_beacons`, `wrong_lengths` and `unusable_stretches`. Takes `from` and `to`: the last 7 days unless given, and 31 at most |
 | `GET /faults` | Engineers | `faults`: each train's `slides`, `spins` or `miscounts`, by day and newest first. Takes `from` and `to` as `/track` does |
 | `GET /trains/:train/wheels/:wheel/diameters` | Engineers | The estimates over time. Takes `from` and `to`: the last 31 days unless given, and 366 at most |
 | `GET /trains/:train/wheels/:wheel/runs?day=DAY` | Engineers | A day's runs, each with its missed beacons and leftover error |
@@ -63,6 +63,7 @@ A train starts a new `trip` when it reverses or resets its counters. `number` go
 - **A stretch has a wrong length** when the median error of each wheel's last five runs over it, taken together, is at least 0.5 m either way. Those are the runs with a mode, in either direction. More than half have to agree with the median, to within 0.3 m and a tenth, and at least two trains need an agreeing run that poor grip can't explain: coasting, too far under braking, or too little under power. Too far under braking doesn't count over a missed beacon if trains going that way drive on a part of the stretch, where they could have spun. Neither of its beacons may be called misplaced. A positive `error_m` is longer than surveyed, and `trains` has all that agree. Look for a moved beacon at the end of a track, two moved neighbors or a mistake in the survey.
 - **The latest trains** judge a beacon again if all the trains' crossings don't show it misplaced. They're the three that crossed it on the latest days, and any that tie with the third. Then each stretch without a wrong length is judged again in the same way, by its runs with a mode. Such a finding has just those trains' figures, and is otherwise like any other.
 - **A stretch is slippery** when at least two trains slid on it (too little under braking) or spun (too much under power), by at least 1 m and 0.5%. What a beacon explains isn't counted, and a wrong length is first taken off the slides or spins of its own sign. A faulty train's day is left out, both in deciding and in every figure: its braking runs and slides for `slides`, its driving runs and spins for `spins`, and all of those for `miscounts`.
+- **A stretch is unusable** when runs of at least two trains are left out there for too large an error, and those outnumber its examined runs. That's an error of over 50 m and over half of the run's length, which neither the run before nor the one after makes up for. Runs that a placement cleared count as neither. `runs` and `trains` are those left out. Little or nothing else can be found on such a stretch, so check the survey there, as for a mistyped position or two swapped beacons. A circle line's closing stretch, from its last beacon to its first, is listed too.
 - **A train is faulty** on a day when at least five of its runs of one kind stand out, those are at least a tenth of its runs of that kind, and fewer than half of them share any piece of track. All of its wheels are taken together.
   - A run is *off* if its error passes the test for a slide or a spin, in the direction that's given below, and it has no shorter wrong length inside it. A *share* is off runs divided by runs, within that day and kind.
   - An off run *stands out* if at least two other trains, faulty or not, ran between the same two beacons in either direction, and their share there, taken together, is lower than this train's share there and at most a third of its share over the whole day.
@@ -82,7 +83,8 @@ A train starts a new `trip` when it reverses or resets its counters. `number` go
 - **Trains that don't send `mixed`** lose their spins wherever they both drive and brake between two beacons that they read. If those spins are alike, they look like a stretch that's too long.
 - **Too far under braking** doesn't show a wrong length over a missed beacon, if trains going that way drive on a part of the stretch. Other runs then have to show it.
 - **A real slide or spin can go uncounted** in three cases: a wrong length of the other sign hides that much of it, the run missed a beacon and has a shorter wrong length inside it, or the run before or after happens to make up for its whole error.
-- **The largest slides are ignored.** One of over 50 m and over half of its stretch is taken for a faulty sensor.
+- **The largest slides are ignored.** One of over 50 m and over half of its stretch is taken for a faulty sensor, and only shows if its stretch is unusable.
+- **Two neighbors that are posted at the same position** have no run between them, so that stretch is never listed, even as unusable.
 - **Outvoting parked trains takes three trains, and goes by whole days.** If only two have run since a beacon moved, or others were last there earlier on the same day, it can be missed, or a stretch beside it called slippery.
 - **A sound beacon between two that moved alike** is called misplaced, with the opposite shift.
 - **Until a wheel change is posted,** the new wheel is judged by the old one's size, for up to two days. Its train is then listed with `miscounts`. Where it can't be, as for want of other trains, that can make sound stretches slippery. Posting the change puts it right.
@@ -114,6 +116,7 @@ Proved, for all inputs:
   - A wrong length takes two trains with an error of a kind that's listed there as beyond poor grip, and is never beside a misplaced beacon. If most of the runs that count have errors of 0.5 m or more within 0.3 m of each other, and two trains coasted in those, that error is reported, unless a misplaced beacon or a shorter stretch is blamed.
   - A length isn't called wrong if its runs' only errors, however small, are slides under braking and spins under power. Real counts scatter, and then slides or spins of about 0.5 m can make it wrong. That trains which report truly give their runs the right modes is only tested.
   - A slippery stretch takes two trains. Its own wrong length is taken off, so of the slides or spins of that sign, exactly those that go at least 1 m and 0.5% beyond it are counted. The wrong length of a longer stretch around it isn't taken off.
+- **Unusable stretches** are listed exactly when "How it decides" says, with the number of runs left out and their trains, sorted. Each run that has an error and wasn't cleared is either examined or counted as left out.
 - **Faulty trains** are listed exactly when "How it decides" says, each once for its day and kind, with the counts and wheels that it gives. In particular:
   - A train has no fault if the other trains' runs are off at least as often on every stretch that day, or if each of its off runs goes over one of two pieces of track. That trouble on two stretches makes no other run off is only tested, for a wheel whose estimate stays true.
   - Slippery stretches are judged from just the runs that no listed fault covers, so from all of them if none is listed. Each train that a slippery stretch names has a slide or a spin there that no listed fault covers.

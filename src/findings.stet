@@ -12,13 +12,15 @@ import ./stretches { Stretch }
 import ./survey { Survey }
 import ./tallies { WheelTallies }
 import ./units { Name }
+import ./unusable { LeftOut, Unusable }
 import ./wrong_lengths { LengthEvidence, WrongLength }
 
-// One wheel's errors, in order of time.
+// One wheel's errors, in order of time. Those in `too_large` say nothing about the track.
 pub data Examined {
   train: Name,
   wheel: Name,
   errors: List<Leftover>,
+  too_large: List<Leftover>,
   measured: ProofOnly<Measured>,
 }
 
@@ -35,13 +37,16 @@ spec fn is_examined(
   opaque
   (train, name) = key
   all = leftovers.leftovers_of(found.measured.runs, found.measured.estimates, wheel.pulses_per_turn)
+  uncleared = all.filter(one => {
+    [one.run.start, one.run.end].all(
+      mark => not beacons.was_placed_again(mark.beacon, mark.at, days.until - 1us)
+    )
+  })
+
   (found.train, found.wheel) == key
     and records.is_measured(found.measured, state, beacons, train, name, wheel, days)
-    and found.errors == all.filter(one => {
-      [one.run.start, one.run.end].all(
-        mark => not beacons.was_placed_again(mark.beacon, mark.at, days.until - 1us)
-      )
-    })
+    and found.errors == uncleared.filter(one => not leftovers.is_too_large(one))
+    and found.too_large == uncleared.filter(one => leftovers.is_too_large(one))
 }
 
 fn examine(
@@ -64,7 +69,8 @@ fn examine(
       and not beacons.was_placed_again(leftover.run.end.beacon, leftover.run.end.at, last_moment)
   })
 
-  Examined { train, wheel: name, errors, measured: proof_only(measured) }
+  too_large = leftovers.take_too_large(edit errors)
+  Examined { train, wheel: name, errors, too_large, measured: proof_only(measured) }
 }
 
 // It has what each of `wheels` showed, and nothing else.
@@ -74,6 +80,7 @@ pub type Evidence {
   beacons: BeaconEvidence = BeaconEvidence.new(),
   lengths: LengthEvidence = LengthEvidence.new(),
   tallies: List<WheelTallies> = [],
+  left_out: LeftOut = LeftOut.new(),
 }
   claim @run_count == @wheels.sum(wheel => wheel.errors.size)
   claim every beacon: Name {
@@ -87,6 +94,17 @@ pub type Evidence {
   claim @tallies.size == @wheels.size and every i, own in @tallies {
     (own.train, own.wheel) == (@wheels[i].train, @wheels[i].wheel) and own.are_of(@wheels[i].errors)
   }
+  claim every stretch: Stretch {
+    @left_out.run_count(stretch)
+      == @wheels.sum(wheel => unusable.count_on(stretch, wheel.too_large))
+  }
+  claim every stretch: Stretch {
+    every train: Name {
+      @left_out.has(stretch, train) == any wheel in @wheels {
+        wheel.train == train and unusable.count_on(stretch, wheel.too_large) > 0
+      }
+    }
+  }
 
 fn Evidence.add(edit self, wheel: Examined) {
   claim identical(@wheels, old @wheels + [wheel])
@@ -94,6 +112,7 @@ fn Evidence.add(edit self, wheel: Examined) {
   @beacons.add_wheel(wheel.train, wheel.errors)
   @tallies.push(WheelTallies.of(wheel.train, wheel.wheel, wheel.errors))
   @lengths.add_wheel(wheel.train, wheel.errors)
+  @left_out.add_wheel(wheel.train, wheel.too_large)
   @run_count += wheel.errors.size
   @wheels = proof_only(@wheels + [wheel])
 }
@@ -136,6 +155,7 @@ pub data Findings {
   wrong: Map<Stretch, WrongLength>,
   faults: List<Fault>,
   slippery: List<SlipperyStretch>,
+  unusable: Map<Stretch, Unusable>,
   evidence: ProofOnly<Evidence>,
   grip: ProofOnly<GripEvidence>,
 }
@@ -153,6 +173,7 @@ pub spec fn Findings.follow_from(self, state: State, days: Period) -> Bool {
     and faulty_trains.are_faults_of(@faults, @evidence.tallies, @moved, @wrong, days)
     and @grip.is_from(@evidence.tallies, @faults)
     and @grip.leads_to(@slippery, @moved, @wrong)
+    and @evidence.left_out.leads_to(@unusable, @evidence.tallies)
 }
 
 pub fn Findings.of(state: State, days: Period) -> Findings {
@@ -172,6 +193,7 @@ pub fn Findings.of(state: State, days: Period) -> Findings {
     wrong,
     faults,
     slippery,
+    unusable: evidence.left_out.unusable(evidence.tallies),
     evidence: proof_only(evidence),
     grip: proof_only(grip),
   }

@@ -55,19 +55,16 @@ spec fn with_made_up_marked(all: [Leftover]) -> [Leftover] {
     .map(i => Leftover { ..all[i], is_made_up: cancel_at(all, i - 1) or cancel_at(all, i) })
 }
 
-// Each run that has an error, unless that's over 50 m and over half of its length, and isn't made
-// up for.
+// Each run that has an error.
 pub spec fn leftovers_of(
   runs: [Run],
   estimates: [Estimate],
   pulses_per_turn: PulsesPerTurn,
 ) -> [Leftover] {
-  with_made_up_marked(errors_in(runs, estimates, pulses_per_turn)).filter(one => {
-    one.is_made_up or not (one.error.abs() > 50 and one.error.abs() * 2 > one.run.length())
-  })
+  with_made_up_marked(errors_in(runs, estimates, pulses_per_turn))
 }
 
-// Returns the errors that can say something about the track, in the order of the runs.
+// Returns the errors, in the order of the runs.
 pub fn examine(
   runs: [Run],
   estimates: [Estimate],
@@ -81,7 +78,6 @@ pub fn examine(
 
   prove if are_oldest_first(estimates) { found == errors_in(runs, estimates, pulses_per_turn) }
   mark_made_up(edit found)
-  found.retain(one => one.is_made_up or is_credible(one.error, one.run.length()))
   found
 }
 
@@ -95,10 +91,28 @@ pub fn mark_made_up(edit all: List<Leftover>) {
   }
 }
 
-// A larger error that no beacon explains means a faulty sensor, or that the train went another way,
-// as when it passes from a circle line's last beacon to its first.
-fn is_credible(error: Meters, length: Meters) -> Bool {
-  error.abs() <= 50 or error.abs() * 2 <= length
+// It's over 50 m and over half of the run's length, and isn't made up for.
+pub spec fn is_too_large(one: Leftover) -> Bool {
+  size = one.error.units.abs()
+  not one.is_made_up and size > 50_000 and size * 2 > one.run.length().units
+}
+
+// Leaves the errors that can say something about the track, and returns the others.
+pub fn take_too_large(edit errors: List<Leftover>) -> List<Leftover> {
+  claim errors == (old errors).filter(one => not is_too_large(one))
+  claim result == (old errors).filter(one => is_too_large(one))
+
+  too_large = errors.filter(one => not one.is_credible())
+  errors.retain(one => one.is_credible())
+  too_large
+}
+
+// A larger error that no beacon explains means a faulty sensor, a bad mistake in the survey, or
+// that the train went another way, as when it passes from a circle line's last beacon to its first.
+fn Leftover.is_credible(self) -> Bool {
+  claim result == not is_too_large(self)
+
+  @is_made_up or @error.abs() <= 50 or @error.abs() * 2 <= @run.length()
 }
 
 // Whether poor grip could cause an error of this sign. A braked wheel slides, and so rolls too

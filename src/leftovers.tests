@@ -23,11 +23,17 @@ test "a run is judged by the estimate of the wheel that made it, or not at all" 
   expect errors == [none, some(14.159), some(14.159), none, some(-142.920), none]
 }
 
+fn credible(runs: [Run]) -> List<Leftover> {
+  var errors = examine(runs, estimates, 1)
+  expect take_too_large(edit errors).size + errors.size == runs.size
+  errors
+}
+
 test "an error of over 50 m and over half of the length says nothing about the track" {
   lengths: List<units.Position> = [628.318, 628.319, 209.440, 209.439]
-  kept = examine(lengths.map(length => run_of(length, 100)), estimates, 1)
+  kept = credible(lengths.map(length => run_of(length, 100)))
   expect kept.map(leftover => leftover.run.length()) == [628.318, 209.440]
-  expect examine([run_of(1, 16), run_of(1, 17)], estimates, 1).size == 1
+  expect credible([run_of(1, 16), run_of(1, 17)]).size == 1
 }
 
 test "the largest count on the largest wheel has an error" {

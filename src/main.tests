@@ -729,7 +729,8 @@ test "one train alone doesn't make a length wrong" {
     var line = RedLine([("H", 3000)])
     line.return_trips(["t1"])
     expect track("?to=2027-02-20").body
-      == `{"runs_examined":14,"misplaced_beacons":[],"slippery_stretches":[],"wrong_lengths":[]}`
+      == `{"runs_examined":14,"misplaced_beacons":[],"slippery_stretches":[],"wrong_lengths":[],`
+        + `"unusable_stretches":[]}`
   })
 }
 
@@ -1420,7 +1421,8 @@ test "a wrong length is taken off a train's errors, and its slides on top of tha
     expect service.faults() == ["2027-02-20 t1 slides 5/12 front"]
     expect service.get("/track").body
       == `{"runs_examined":168,"misplaced_beacons":[],"slippery_stretches":[],"wrong_lengths":[`
-        + `{"track":"red","from":"G","to":"H","error_m":-3.000,"trains":["t1","t2","t3","t4"]}]}`
+        + `{"track":"red","from":"G","to":"H","error_m":-3.000,"trains":["t1","t2","t3","t4"]}],`
+        + `"unusable_stretches":[]}`
   })
 }
 
@@ -1998,10 +2000,16 @@ fn report_again(edit calls: List<Call>, beacon: Text, after: Duration = 1s) {
 fn week(route: Str) -> Reply { engineer().get("{route}?from=2027-02-15&to=2027-02-21") }
 
 // The week's `/track` has just these entries, and `/faults` has none.
-fn expect_week(runs_examined: Int, misplaced: [Text] = [], wrong_lengths: [Text] = []) {
+fn expect_week(
+  runs_examined: Int,
+  misplaced: [Text] = [],
+  wrong_lengths: [Text] = [],
+  unusable: [Text] = [],
+) {
   expect week("/track").body
     == "\{\"runs_examined\":{runs_examined},\"misplaced_beacons\":[{misplaced.join(",")}],"
-      + "\"slippery_stretches\":[],\"wrong_lengths\":[{wrong_lengths.join(",")}]}"
+      + "\"slippery_stretches\":[],\"wrong_lengths\":[{wrong_lengths.join(",")}],"
+      + "\"unusable_stretches\":[{unusable.join(",")}]}"
   expect week("/faults").body == "\{\"runs_examined\":{runs_examined},\"faults\":[]}"
 }
 
@@ -2170,7 +2178,7 @@ test "whenever trains are parked, a move that the latest three have seen is foun
 }
 
 // Returns the entry for a stretch where each of that many trains has six runs left out.
-fn unusable(from: Str, to: Str, train_count: Size) -> Text {
+fn unusable_stretch(from: Str, to: Str, train_count: Size) -> Text {
   json.object()
     .put("track", "red")
     .put("from", from)
@@ -2185,18 +2193,16 @@ test "the stretches beside a badly mistyped beacon are unusable, until it's post
   with_server(() => {
     run_trips(first_trains(4), 1, trip => end_to_end_calls(trip.route()))
     _ = place(depot(), new_year, [("D", "9000")])
-    expect week("/track").json_at("unusable_stretches")
-      == "[{unusable("C", "D", 4)},{unusable("E", "D", 4)}]"
+    expect_week(120, unusable: [unusable_stretch("C", "D", 4), unusable_stretch("E", "D", 4)])
 
     _ = place(depot(), since, [("D", "900")])
-    expect week("/track").json_at("unusable_stretches") == "[]"
     expect_week(runs_examined)
   })
 }
 
 test "a stretch is only unusable if two trains' runs are left out, and outnumber the others" {
   (train_count, miscounting, runs_examined, listed) = each<(Size, Size, Int, List<Text>)>(
-    (4, 3, 150, [unusable("G", "H", 3)]),
+    (4, 3, 150, [unusable_stretch("G", "H", 3)]),
     (4, 2, 156, []),
     (1, 1, 36, []),
   )
@@ -2207,8 +2213,7 @@ test "a stretch is only unusable if two trains' runs are left out, and outnumber
       end_to_end_calls(trip.route(), [("H", if is_miscounting { 200_000 } else { 0 })])
     })
 
-    expect week("/track").json_at("unusable_stretches") == "[{listed.join(",")}]"
-    expect_week(runs_examined)
+    expect_week(runs_examined, unusable: listed)
   })
 }
 
@@ -2231,5 +2236,15 @@ test "wherever a beacon is wrongly posted, the report names it, and accounts for
     })
 
     expect found.int_at("runs_examined") + left_out.sum() == 126
+  })
+}
+
+test "a circle line's closing stretch is unusable" {
+  with_server(() => {
+    run_trips(first_trains(2), 1, _ => {
+      end_to_end_calls("ABCDEFGH") + [Call { beacon: "A", mode: "coasting", rolled_mm: 300_000 }]
+    })
+
+    expect_week(84, unusable: [unusable_stretch("A", "H", 2)])
   })
 }

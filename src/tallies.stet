@@ -63,10 +63,12 @@ fn DayRuns.count(self, kind: Kind) -> Int {
 // A wheel's runs over one stretch. `suspects` has the errors that count unless the survey is at
 // fault. Most groups have none, so they're kept apart from the counts.
 pub type Tally {
+  examined: Int = 0,
   days: List<DayRuns> = [],
   suspects: Map<Group, List<Meters>> = Map(),
   pub readonly errors: ProofOnly<List<Leftover>> = proof_only([]),
 }
+  claim @examined == @errors.size
   claim every group: Group {
     @days.sum(day => if day.midnight == group.midnight { day.count(group.kind) } else { 0 })
       == @errors.count(one => group.has(one))
@@ -113,6 +115,7 @@ fn Tally.add(edit self, one: Leftover) {
   claim identical(@errors, old @errors + [one])
 
   @errors = proof_only(@errors + [one])
+  @examined += 1
   mode = one.run.mode else return
   midnight = one.run.end.at.round_down(24h)
   if @days.last()?.midnight != midnight { @days.push(DayRuns { midnight }) }
@@ -176,6 +179,12 @@ pub type WheelTallies {
 // The errors that the stretch's tally was made from.
 pub spec fn WheelTallies.errors_on(self, stretch: Stretch) -> [Leftover] {
   if @by_stretch.get(stretch) is some(tally) { tally.errors } else { [] }
+}
+
+pub fn WheelTallies.examined_on(self, stretch: Stretch) -> Int {
+  claim result == @errors_on(stretch).size
+
+  @by_stretch.get(stretch)?.examined else 0
 }
 
 pub spec fn WheelTallies.are_of(self, errors: [Leftover]) -> Bool {

@@ -11,6 +11,7 @@ import ./state { database, State }
 import ./stretches { Stretch }
 import ./survey { Place }
 import ./units { Meters, Name, Position }
+import ./unusable { Unusable }
 import ./wrong_lengths { WrongLength }
 
 pub fn add_routes(edit router: http.Router<Text>) { router.read("GET /track", show_track) }
@@ -39,6 +40,7 @@ data StretchView {
 }
 
 data LengthView { track: Name, from: Name, to: Name, error_m: Meters, trains: List<Name> }
+data UnusableView { track: Name, from: Name, to: Name, runs: Int, trains: List<Name> }
 
 // `runs_examined` tells a sound track from one that nothing is known about.
 data TrackReport is Json {
@@ -46,6 +48,7 @@ data TrackReport is Json {
   misplaced_beacons: List<BeaconView>,
   slippery_stretches: List<StretchView>,
   wrong_lengths: List<LengthView>,
+  unusable_stretches: List<UnusableView>,
 }
 
 fn show_track(_: Reader, request: Request, wanted: WantedDays) -> TrackReport {
@@ -74,6 +77,11 @@ spec fn LengthView.shows(self, stretch: Stretch, found: WrongLength) -> Bool {
     and (@error_m, @trains) == (found.error, found.trains)
 }
 
+spec fn UnusableView.shows(self, stretch: Stretch, found: Unusable) -> Bool {
+  (@track, @from, @to) == (stretch.track, stretch.low, stretch.high)
+    and (@runs, @trains) == (found.runs, found.trains)
+}
+
 // It has an entry for each finding, and no others.
 spec fn TrackReport.shows(self, found: Findings, days: Period) -> Bool {
   @runs_examined == found.runs_examined
@@ -85,8 +93,12 @@ spec fn TrackReport.shows(self, found: Findings, days: Period) -> Bool {
     and @slippery_stretches.size == found.slippery.size
     and (every i, view in @slippery_stretches { view.shows(found.slippery[i]) })
     and @wrong_lengths.size == found.wrong.size
-    and every i, stretch in found.wrong.keys().sorted() {
+    and (every i, stretch in found.wrong.keys().sorted() {
       @wrong_lengths[i].shows(stretch, found.wrong[stretch])
+    })
+    and @unusable_stretches.size == found.unusable.size
+    and every i, stretch in found.unusable.keys().sorted() {
+      @unusable_stretches[i].shows(stretch, found.unusable[stretch])
     }
 }
 
@@ -114,6 +126,9 @@ fn track_report(found: Findings, days: Period) -> TrackReport {
     wrong_lengths: found.wrong.keys()
       .sorted()
       .map(stretch => length_view(stretch, found.wrong[stretch])),
+    unusable_stretches: found.unusable.keys()
+      .sorted()
+      .map(stretch => unusable_view(stretch, found.unusable[stretch])),
   }
 }
 
@@ -150,6 +165,16 @@ fn length_view(stretch: Stretch, found: WrongLength) -> LengthView {
     from: stretch.low,
     to: stretch.high,
     error_m: found.error,
+    trains: found.trains,
+  }
+}
+
+fn unusable_view(stretch: Stretch, found: Unusable) -> UnusableView {
+  UnusableView {
+    track: stretch.track,
+    from: stretch.low,
+    to: stretch.high,
+    runs: found.runs,
     trains: found.trains,
   }
 }

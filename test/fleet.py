@@ -211,6 +211,7 @@ def check_track(days):
     errors = {(int(s["from"][1:]), int(s["to"][1:])): s["error_m"] for s in found["wrong_lengths"]}
     assert list(errors) == list(WRONG_LENGTHS), errors
     assert all(abs(errors[stretch] - error) < 0.1 for stretch, error in WRONG_LENGTHS.items()), errors
+    assert found["unusable_stretches"] == [], found["unusable_stretches"]
 
 
 def check_track_while_a_train_posts():

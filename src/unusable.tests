@@ -1,0 +1,41 @@
+import ./runs { Mark, Mode, Run }
+import ./units { Position }
+
+// The beacons are named after their positions.
+fn mark(position: Position) -> Mark {
+  Mark { beacon: "B{position.to_int(:down)}", position, at: Moment.epoch() }
+}
+
+fn leftover(from: Position, to: Position, mode: Mode? = :coasting) -> Leftover {
+  Leftover {
+    run: Run { track: "red", start: mark(from), end: mark(to), pulses: 1, mode },
+    error: 0,
+  }
+}
+
+// Each of `trains` has a wheel with the runs `too_large`, and another train has `examined`.
+fn found(trains: [Name], too_large: [Leftover], examined: [Leftover] = []) -> List<Text> {
+  var left_out = LeftOut.new()
+  for train in trains { left_out.add_wheel(train, too_large) }
+
+  left_out.unusable([WheelTallies.of("other", "w", examined)])
+    .map((stretch, one) => "{stretch.low}-{stretch.high} {one.runs} {one.trains.join(",")}")
+    .sorted()
+}
+
+test "it takes two trains, and counts each of their wheels' runs in either direction" {
+  both_ways = [leftover(0, 100), leftover(100, 0, none)]
+  expect found(["t1", "t1"], both_ways).is_empty()
+  expect found(["t2", "t1", "t2"], both_ways) == ["B0-B100 6 t1,t2"]
+}
+
+test "each examined run counts once against those left out, whatever its mode" {
+  one = leftover(0, 100, each<Mode?>(:coasting, :mixed, none))
+  expect found(["t1", "t2"], [one], examined: [one, leftover(100, 200)]) == ["B0-B100 2 t1,t2"]
+  expect found(["t1", "t2"], [one], examined: [one, one]).is_empty()
+}
+
+test "a stretch is listed even if a shorter one inside it is" {
+  expect found(["t1", "t2"], [leftover(0, 200), leftover(100, 200)])
+    == ["B0-B200 2 t1,t2", "B100-B200 2 t1,t2"]
+}
