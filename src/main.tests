@@ -2248,3 +2248,31 @@ test "a circle line's closing stretch is unusable" {
     expect_week(84, unusable: [unusable_stretch("A", "H", 2)])
   })
 }
+
+// Every braking run from C to D slides that far. On their last trip, t1 and t2 coast there instead.
+fn slide_into_d(slide_mm: Int, coasting_errors_mm: [Int; 2]) {
+  run_trips(first_trains(4), 1, trip => {
+    var calls = calls_via_station("ABCDEFGH")
+    if trip.number == 5 and first_trains(2).find(trip.train) is some(i) {
+      calls[3].mode = "coasting"
+      calls[3].rolled_mm += coasting_errors_mm[i]
+    } else {
+      calls[3].rolled_mm -= slide_mm
+    }
+
+    calls
+  })
+}
+
+test "small slides don't make a length wrong, unless coasting runs are half a meter off too" {
+  (error_mm, listed) = each<(Int, List<Text>)>(
+    (-200, []),
+    (-499, []),
+    (-500, [wrong_length("C", "D", -0.5, first_trains(4))]),
+  )
+
+  with_server(() => {
+    slide_into_d(500, [error_mm, error_mm])
+    expect_week(168, wrong_lengths: listed)
+  })
+}
