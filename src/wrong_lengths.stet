@@ -184,21 +184,17 @@ pub proof fn wrong_length_is_found(
   }
 }
 
-// **Poor grip isn't a wrong length.** On a sound stretch, a wheel only rolls too little if its
-// train braked, and too far if it drove. If the modes say so, no length is wrong, whatever the
-// errors are.
-pub proof fn poor_grip_is_no_wrong_length(
-  found: WrongLength,
-  samples: [Sample],
-  driven: DrivenParts,
-) {
+// **Poor grip isn't a wrong length.** On a sound stretch, a wheel only rolls 0.5 m too little if
+// its train braked, and 0.5 m too far if it drove. If the modes say so, no length is wrong,
+// whatever the errors are.
+pub proof fn poor_grip_is_no_wrong_length(samples: List<Sample>, driven: DrivenParts) {
   require every one in samples {
-    one.error == 0
+    -0.5 < one.error < 0.5
       or one.mode == :mixed
       or one.mode == if one.error < 0 { :braking } else { :driving }
   }
 
-  claim not is_shown_by_two(found, samples, driven)
+  claim judge_all_or_latest(samples, driven) is none
 }
 
 // A wheel's last five runs with a mode over a stretch, newest first.
