@@ -27,6 +27,7 @@ README.md gives the limits that the owner has accepted.
 17. A wheel's `wear` doesn't depend on its setting, or on any other wheel.
 18. Reporting a beacon again, with the same count and next in the trip, never hides that it has moved.
 19. Trains that were last there on an earlier day never hide a misplaced beacon that the latest three trains and their ties show.
+20. Errors of under 0.5 m never rule out poor grip.
 
 ## Other rules
 - Names have 1 to 64 letters, digits, `_` or `-`. No name or token may be in two of the token lists.

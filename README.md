@@ -60,7 +60,7 @@ A train starts a new `trip` when it reverses or resets its counters. `number` go
   - `days` is how far apart they are, and `worn_mm` is the earlier diameter less the current one, so it's negative if the wheel now reads larger.
   - `mm_per_30_days` is `worn_mm` times 30, divided by `days`, to the nearest 0.01 mm, with halves away from zero. It's rougher over fewer days: over 14, an error in either estimate counts about twice as much as over 30.
 - **A beacon is misplaced** when its two sides have opposite errors of at least 0.5 m that cancel, to within 0.3 m and a tenth. Where a trip reports it several times in a row, its sides are the run up to the first report and the run from the last. Of each wheel's last five crossings, most have to show the same shift, and those have to come from at least three trains. A positive `shift_m` is toward higher positions. `may_be_poor_grip` says that a slide on one side and a spin on the other would look the same.
-- **A stretch has a wrong length** when the median error of each wheel's last five runs over it, taken together, is at least 0.5 m either way. Those are the runs with a mode, in either direction. More than half have to agree with the median, to within 0.3 m and a tenth, and at least two trains need an agreeing run that poor grip can't explain: coasting, too far under braking, or too little under power. Too far under braking doesn't count over a missed beacon if trains going that way drive on a part of the stretch, where they could have spun. Neither of its beacons may be called misplaced. A positive `error_m` is longer than surveyed, and `trains` has all that agree. Look for a moved beacon at the end of a track, two moved neighbors or a mistake in the survey.
+- **A stretch has a wrong length** when the median error of each wheel's last five runs over it, taken together, is at least 0.5 m either way. Those are the runs with a mode, in either direction. More than half have to agree with the median, to within 0.3 m and a tenth, and at least two trains need an agreeing run that poor grip can't explain. Its own error has to be at least 0.5 m, and it has to be coasting, too far under braking, or too little under power. Too far under braking doesn't count over a missed beacon if trains going that way drive on a part of the stretch, where they could have spun. Neither of its beacons may be called misplaced. A positive `error_m` is longer than surveyed, and `trains` has all that agree. Look for a moved beacon at the end of a track, two moved neighbors or a mistake in the survey.
 - **The latest trains** judge a beacon again if all the trains' crossings don't show it misplaced. They're the three that crossed it on the latest days, and any that tie with the third. Then each stretch without a wrong length is judged again in the same way, by its runs with a mode. Such a finding has just those trains' figures, and is otherwise like any other.
 - **A stretch is slippery** when at least two trains slid on it (too little under braking) or spun (too much under power), by at least 1 m and 0.5%. What a beacon explains isn't counted, and a wrong length is first taken off the slides or spins of its own sign. A faulty train's day is left out, both in deciding and in every figure: its braking runs and slides for `slides`, its driving runs and spins for `spins`, and all of those for `miscounts`.
 - **A stretch is unusable** when runs of at least two trains are left out there for too large an error, and those outnumber its examined runs. That's an error of over 50 m and over half of the run's length, which neither the run before nor the one after makes up for. Runs that a placement cleared count as neither. `runs` and `trains` are those left out. Little or nothing else can be found on such a stretch, so check the survey there, as for a mistyped position or two swapped beacons. A circle line's closing stretch, from its last beacon to its first, is listed too.
@@ -114,7 +114,7 @@ Proved, for all inputs:
   - A misplaced beacon takes three trains with opposite errors of at least 0.5 m, in the direction that's reported. If most of the crossings that count, from three trains, show shifts of 0.5 m or more within 0.3 m of each other, that shift is reported. However often a trip reports a beacon in a row, the runs on its two sides are taken as one right after the other, which is what a crossing needs. That the replies are then those of reading it once is only tested.
   - The latest trains are just those for which fewer than three others were there on a later day. A beacon that their crossings show misplaced is always listed, whatever the other trains' show.
   - A wrong length takes two trains with an error of a kind that's listed there as beyond poor grip, and is never beside a misplaced beacon. If most of the runs that count have errors of 0.5 m or more within 0.3 m of each other, and two trains coasted in those, that error is reported, unless a misplaced beacon or a shorter stretch is blamed.
-  - A length isn't called wrong if its runs' only errors, however small, are slides under braking and spins under power. Real counts scatter, and then slides or spins of about 0.5 m can make it wrong. That trains which report truly give their runs the right modes is only tested.
+  - A length isn't called wrong if its runs' only errors of 0.5 m or more are slides under braking and spins under power. That trains which report truly give their runs the right modes is only tested.
   - A slippery stretch takes two trains. Its own wrong length is taken off, so of the slides or spins of that sign, exactly those that go at least 1 m and 0.5% beyond it are counted. The wrong length of a longer stretch around it isn't taken off.
 - **Unusable stretches** are listed exactly when "How it decides" says, with the number of runs left out and their trains, sorted. Each run that has an error and wasn't cleared is either examined or counted as left out.
 - **Faulty trains** are listed exactly when "How it decides" says, each once for its day and kind, with the counts and wheels that it gives. In particular:

@@ -2250,12 +2250,12 @@ test "a circle line's closing stretch is unusable" {
 }
 
 // Every braking run from C to D slides that far. On their last trip, t1 and t2 coast there instead.
-fn slide_into_d(slide_mm: Int, coasting_errors_mm: [Int; 2]) {
+fn slide_into_d(slide_mm: Int, coasting_error_mm: Int) {
   run_trips(first_trains(4), 1, trip => {
     var calls = calls_via_station("ABCDEFGH")
-    if trip.number == 5 and first_trains(2).find(trip.train) is some(i) {
+    if trip.number == 5 and first_trains(2).has(trip.train) {
       calls[3].mode = "coasting"
-      calls[3].rolled_mm += coasting_errors_mm[i]
+      calls[3].rolled_mm += coasting_error_mm
     } else {
       calls[3].rolled_mm -= slide_mm
     }
@@ -2272,7 +2272,7 @@ test "small slides don't make a length wrong, unless coasting runs are half a me
   )
 
   with_server(() => {
-    slide_into_d(500, [error_mm, error_mm])
+    slide_into_d(500, error_mm)
     expect_week(168, wrong_lengths: listed)
   })
 }

@@ -43,13 +43,14 @@ pub spec fn is_shown_by_two(found: WrongLength, samples: [Sample], driven: Drive
   }
 }
 
-// Only a driven wheel can spin, and only a braked one can slide.
+// Only a driven wheel can spin, and only a braked one can slide. An error of under 0.5 m may be
+// scatter.
 spec fn rules_out_poor_grip(one: Sample, error: Meters, driven: DrivenParts) -> Bool {
   if error > 0 {
     is_partly_driven = if one.is_upward { driven.upward } else { driven.downward }
-    one.error > 0 and (one.mode == :coasting or (one.mode == :braking and not is_partly_driven))
+    one.error >= 0.5 and (one.mode == :coasting or (one.mode == :braking and not is_partly_driven))
   } else {
-    one.error < 0 and (one.mode == :coasting or one.mode == :driving)
+    one.error <= -0.5 and (one.mode == :coasting or one.mode == :driving)
   }
 }
 
@@ -91,7 +92,9 @@ fn judge(samples: [Sample], driven: DrivenParts = DrivenParts {}) -> WrongLength
   if agreeing.size * 2 <= samples.size { return none }
 
   telling = agreeing.filter(one => {
-    not leftovers.suits_poor_grip(one.mode, one.error) and not driven.may_explain(one)
+    one.error.abs() >= min_error
+      and not leftovers.suits_poor_grip(one.mode, one.error)
+      and not driven.may_explain(one)
   })
 
   witnesses = trains_of(telling)
@@ -130,10 +133,21 @@ spec fn sums_up_all_or_latest(found: WrongLength, samples: [Sample], driven: Dri
   }
 }
 
+// On a sound stretch, a wheel only rolls 0.5 m too little if its train braked, and 0.5 m too far if
+// it drove.
+spec fn is_scatter_or_poor_grip(one: Sample) -> Bool {
+  -0.5 < one.error < 0.5
+    or one.mode == :mixed
+    or one.mode == if one.error < 0 { :braking } else { :driving }
+}
+
 fn judge_all_or_latest(samples: [Sample], driven: DrivenParts) -> WrongLength? {
   claim if result is some(found) { is_shown_by_two(found, samples, driven) }
   claim (result is not none) == all_or_latest_convince(samples, driven)
   claim if result is some(found) { sums_up_all_or_latest(found, samples, driven) }
+
+  // **Poor grip isn't a wrong length,** however large or alike the slides and spins are.
+  claim if every one in samples { is_scatter_or_poor_grip(one) } { result is none }
 
   judge(samples, driven) else judge(keep_latest_trains(samples), driven)
 }
@@ -182,19 +196,6 @@ pub proof fn wrong_length_is_found(
     prove agreeing.has(a) and agreeing.has(b)
     prove are_convincing(samples, driven)
   }
-}
-
-// **Poor grip isn't a wrong length.** On a sound stretch, a wheel only rolls 0.5 m too little if
-// its train braked, and 0.5 m too far if it drove. If the modes say so, no length is wrong,
-// whatever the errors are.
-pub proof fn poor_grip_is_no_wrong_length(samples: List<Sample>, driven: DrivenParts) {
-  require every one in samples {
-    -0.5 < one.error < 0.5
-      or one.mode == :mixed
-      or one.mode == if one.error < 0 { :braking } else { :driving }
-  }
-
-  claim judge_all_or_latest(samples, driven) is none
 }
 
 // A wheel's last five runs with a mode over a stretch, newest first.

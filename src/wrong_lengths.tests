@@ -26,6 +26,21 @@ test "it takes two trains with an error that poor grip can't cause" {
     == WrongLength { error: 3, trains: ["t1", "t2", "t3", "t4"] }
 }
 
+test "an error of under half a meter can agree, but doesn't rule out poor grip" {
+  (sign, slipping, telling) = each<(Int, Mode, Mode)>(
+    (1, :driving, :coasting),
+    (1, :driving, :braking),
+    (-1, :braking, :coasting),
+    (-1, :braking, :driving),
+  )
+
+  half = Meters.units(500 * sign)
+  slips = seen_by(["t3", "t4", "t5"], half, slipping)
+  small = seen_by(two, Meters.units(499 * sign), telling)
+  expect judge(slips + small) is none
+  expect judge(slips + small + seen_by(["t3", "t4"], half, telling))?.trains.size == 5
+}
+
 test "more than half of the runs have to agree with the median, to within 0.3 m and a tenth" {
   outliers = seen_by(["t4"], 0) + seen_by(["t5"], 9)
   expect judge(seen_by(two, 3) + outliers) is none
