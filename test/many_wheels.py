@@ -2,6 +2,7 @@
 """Checks that the built server's reports answer for trains with many measured wheels.
 
 Usage: many_wheels.py [TRAINS WHEELS]
+Without those, it checks that no report takes much longer per wheel for 64 wheels than for four.
 The server's path is in PROGRAM, and a port is in PORT.
 """
 import contextlib
@@ -56,7 +57,7 @@ def call(caller, method, path, body=None):
     return json.loads(text) if text else None
 
 
-def trip(day, n, wheels):
+def trip(day, n, wheels, coasts=True):
     """A pulse is a millimeter, and every stretch is counted exactly."""
     return [
         {
@@ -64,7 +65,7 @@ def trip(day, n, wheels):
             "number": step,
             "at": (START + timedelta(days=day, hours=5 + 3 * n, seconds=25 * step)).isoformat(),
             "beacon": f"B{BEACONS - 1 - step if n % 2 else step}",
-            "mode": ["braking", "driving", "coasting", "coasting"][step % 4],
+            "mode": ["braking", "driving", "coasting", "coasting"][step % 4] if coasts else "driving",
             "pulses": dict.fromkeys(wheels, step * 300_000),
         }
         for step in range(BEACONS)
@@ -77,22 +78,26 @@ def post(trains, passages):
         assert call(train, "POST", "/passages", body)["stored"] == len(passages)
 
 
-def timed_get(path):
-    began = time.monotonic()
-    reply = call("erin", "GET", path)
-    return reply, time.monotonic() - began
+def timed_get(path, tries):
+    """Returns the reply and the shortest time, since other work may hold up any one try."""
+    times = []
+    for _ in range(tries):
+        began = time.monotonic()
+        reply = call("erin", "GET", path)
+        times.append(time.monotonic() - began)
+    return reply, min(times)
 
 
-def check_fleet(train_count, wheel_count):
+def check_fleet(train_count, wheel_count, first_coasting_day=0, tries=1):
     """Returns how many seconds each report took."""
     trains = [f"t{n}" for n in range(train_count)]
     wheels = [f"w{n}" for n in range(wheel_count)]
     seconds = {}
 
     def check_wheels(name):
-        reply, seconds[name] = timed_get("/wheels")
+        reply, seconds[name] = timed_get("/wheels", tries)
         found = [(w["estimate"]["diameter_mm"], w["wear"]) for w in reply["wheels"]]
-        wear = {"days": 30, "worn_mm": 0, "mm_per_30_days": 0}
+        wear = {"days": 30, "worn_mm": 0, "mm_per_30_days": 0} if first_coasting_day == 0 else None
         assert found == [(904, wear)] * train_count * wheel_count, found
 
     with serving(trains):
@@ -103,12 +108,14 @@ def check_fleet(train_count, wheel_count):
                 call("depot", "PUT", f"/trains/{train}/wheels/{wheel}", '{"pulses_per_turn": 2840, "setting_mm": 904}')
         for day in range(DAYS):
             for n in range(TRIPS):
-                post(trains, trip(day, n, wheels))
+                post(trains, trip(day, n, wheels, coasts=day >= first_coasting_day))
 
         check_wheels("/wheels")
         for route in ["/track", "/faults"]:
-            reply, seconds[route] = timed_get(f"{route}?{MONTH}")
-            assert reply.pop("runs_examined") == train_count * wheel_count * 31 * TRIPS * (BEACONS - 1)
+            reply, seconds[route] = timed_get(f"{route}?{MONTH}", tries)
+            # A day's estimate also covers the two days before it.
+            days = min(DAYS - first_coasting_day + 2, 31)
+            assert reply.pop("runs_examined") == train_count * wheel_count * days * TRIPS * (BEACONS - 1)
             assert not any(reply.values()), reply
 
         post(trains, trip(DAYS, 0, wheels)[:1])
@@ -119,4 +126,14 @@ def check_fleet(train_count, wheel_count):
     return seconds
 
 
-check_fleet(*map(int, sys.argv[1:] or (2, 12)))
+def check_growth(first_coasting_day):
+    few, many = (check_fleet(1, wheel_count, first_coasting_day, tries=3) for wheel_count in (4, 64))
+    per_wheel = {name: round(many[name] / 64 / (few[name] / 4), 1) for name in few}
+    assert max(per_wheel.values()) <= 2, f"each wheel took this many times as long: {per_wheel}"
+
+
+if sys.argv[1:]:
+    check_fleet(*map(int, sys.argv[1:]))
+else:
+    check_growth(first_coasting_day=0)
+    check_growth(first_coasting_day=20)  # /wheels then looks for `wear` on every day, in vain.
