@@ -1,6 +1,7 @@
 // What the whole fleet's leftover errors say about the track and the trains.
 import ./faulty_trains { Fault }
 import ./leftovers { Leftover }
+import ./logbook { Logbook }
 import ./misplaced { BeaconEvidence, Misplacement }
 import ./period { Period, WantedDays }
 import ./placements
@@ -50,17 +51,20 @@ spec fn is_examined(
 }
 
 fn examine(
+  edit log: Logbook,
   state: State,
   beacons: Survey,
   key: (Name, Name),
   wheel: Wheel,
   days: Period,
 ) -> Examined {
+  proved require log.is_from(state, beacons)
+  claim log.is_from(state, beacons)
   claim if days.is_datable() { is_examined(result, state, beacons, key, wheel, days) }
 
   (train, name) = key
   last_moment = days.until - 1us
-  measured = records.measure(state, beacons, train, name, wheel, days)
+  measured = records.measure_next(edit log, state, beacons, train, name, wheel, days)
   var errors = leftovers.examine(measured.runs, measured.estimates, wheel.pulses_per_turn)
 
   // Once the depot has placed a beacon again, the errors beside it so far have been dealt with.
@@ -129,8 +133,10 @@ fn gather(state: State, beacons: Survey, days: Period) -> Evidence {
   claim if days.is_datable() { result.is_gathered(state, beacons, days) }
 
   registered = state.wheels.all().to_list()
-  var evidence = Evidence {}
+  var evidence = Evidence {}, log = Logbook.new()
   for done, (key, wheel) in registered {
+    invariant log.is_from(state, beacons)
+
     // Each wheel so far has been examined, in its place in the list.
     invariant evidence.wheels.size == done
     invariant if days.is_datable() {
@@ -139,7 +145,7 @@ fn gather(state: State, beacons: Survey, days: Period) -> Evidence {
       }
     }
 
-    evidence.add(examine(state, beacons, key, wheel, days))
+    evidence.add(examine(edit log, state, beacons, key, wheel, days))
   }
 
   evidence

@@ -24,15 +24,12 @@ fn add_routes(edit router: http.Router<Text>) {
   passage_routes.add_routes(edit router)
 
   // A month of a large fleet's runs takes seconds, so reports go on behind the trains' requests.
-  router.with(http.Options { slow: :finish }, reports => {
+  // They hold a month of a train's counts, and some also a tally for each wheel, stretch and day.
+  // For 100 trains of 12 wheels on a line of 400 beacons, that's over 1 GiB.
+  router.with(http.Options { slow: :finish, memory: 2 << 30 }, reports => {
     report_routes.add_routes(edit reports)
-
-    // These hold a tally for each wheel, stretch and day. A month of 100 trains on a line of 400
-    // beacons takes more than the usual limit.
-    reports.with(http.Options { memory: 1 << 30 }, fleet_reports => {
-      track_routes.add_routes(edit fleet_reports)
-      fault_routes.add_routes(edit fleet_reports)
-    })
+    track_routes.add_routes(edit reports)
+    fault_routes.add_routes(edit reports)
   })
 
   router.health("/healthz", () => true)

@@ -1,4 +1,5 @@
 // Reads the stored rows into the plain values that the analysis works on.
+import ./logbook { Logbook }
 import ./period { Period }
 import ./runs { Reading, Run }
 import ./state { PassageKey, State, Wheel }
@@ -8,7 +9,7 @@ import ./units { Name }
 import ./wear { Estimate }
 import ./wear_rate { Wear }
 
-spec fn reading_at(state: State, beacons: Survey, wheel: Name, key: PassageKey) -> Reading? {
+pub spec fn reading_at(state: State, beacons: Survey, wheel: Name, key: PassageKey) -> Reading? {
   (_, at, number) = key
   passage = try state.passages.row(key)
   Reading {
@@ -22,7 +23,7 @@ spec fn reading_at(state: State, beacons: Survey, wheel: Name, key: PassageKey) 
   }
 }
 
-spec fn is_in_walk(
+pub spec fn is_in_walk(
   key: PassageKey,
   state: State,
   train: Name,
@@ -35,7 +36,7 @@ spec fn is_in_walk(
 
 // Each of the train's passages in that time that counted the wheel is there once, and nothing else
 // is. Their order depends only on their times and numbers, and not on when they arrived.
-spec fn are_readings(
+pub spec fn are_readings(
   readings: [Reading],
   state: State,
   beacons: Survey,
@@ -167,9 +168,13 @@ pub spec fn is_measured(
   wheel: Wheel,
   days: Period,
 ) -> Bool {
-  all = runs.runs_in(measured.traveled)
   are_readings(measured.readings, state, beacons, train, name, days.since - 48h, days.until)
-    and ticks.is_reordered(measured.traveled, measured.readings)
+    and follows_from_readings(measured, wheel, days)
+}
+
+spec fn follows_from_readings(measured: Measured, wheel: Wheel, days: Period) -> Bool {
+  all = runs.runs_in(measured.traveled)
+  ticks.is_reordered(measured.traveled, measured.readings)
     and measured.runs == all.filter(run => run.end.at >= days.since)
     and wear.is_history(measured.estimates, all, wheel.pulses_per_turn, wheel.changes, days.since)
 }
@@ -188,8 +193,37 @@ pub fn measure(
 
   claim every estimate in result.estimates { not wear.spans_a_change(estimate, wheel.changes) }
 
-  var readings =
-    wheel_readings(state, beacons, train, name, days.since - wear.look_back, days.until)
+  since = days.since - wear.look_back
+  measure_readings(wheel_readings(state, beacons, train, name, since, days.until), wheel, days)
+}
+
+// It does the same for one of a train's wheels after another.
+pub fn measure_next(
+  edit log: Logbook,
+  state: State,
+  beacons: Survey,
+  train: Name,
+  name: Name,
+  wheel: Wheel,
+  days: Period,
+) -> Measured {
+  proved require log.is_from(state, beacons)
+  claim log.is_from(state, beacons)
+  claim if days.is_datable() {
+    is_measured(result, state, beacons, train, name, wheel, days)
+  }
+
+  since = days.since - wear.look_back
+  measure_readings(log.readings(state, beacons, train, name, since, days.until), wheel, days)
+}
+
+fn measure_readings(take readings: List<Reading>, wheel: Wheel, days: Period) -> Measured {
+  proved require ticks.are_by_time_and_number(readings)
+  proved require every one in readings { one.at < days.until }
+  claim result.readings == old readings
+  claim if days.is_datable() { follows_from_readings(result, wheel, days) }
+  claim every estimate in result.estimates { not wear.spans_a_change(estimate, wheel.changes) }
+
   spec stored = readings
   ticks.order_trips(edit readings)
   var found = runs.runs_of(readings)
@@ -252,22 +286,28 @@ pub spec fn is_current(
 // Returns the newest estimate of the wheel that's fitted now, from the last 31 days up to its
 // train's latest passage. So a train that's been parked keeps its estimates.
 pub fn current_estimate(
+  edit log: Logbook,
   state: State,
   beacons: Survey,
   train: Name,
   name: Name,
   wheel: Wheel,
 ) -> Estimate? {
+  proved require log.is_from(state, beacons)
+  claim log.is_from(state, beacons)
   claim is_current(result, state, beacons, train, name, wheel)
 
   latest = try latest_passage(state, train)
   until = latest.round_down(24h) + 24h
 
   // The last day nearly always has an estimate, and is far cheaper to read.
-  var measured = measure(state, beacons, train, name, wheel, Period { since: until - 24h, until })
+  var measured =
+    measure_next(edit log, state, beacons, train, name, wheel, Period { since: until - 24h, until })
   if measured.estimates.is_empty() {
-    measured =
-      measure(state, beacons, train, name, wheel, Period { since: until - 24h * 31, until })
+    measured = measure_next(edit log, state, beacons, train, name, wheel, Period {
+      since: until - 24h * 31,
+      until,
+    })
   }
 
   wear.current(measured.estimates, wheel.changes)
@@ -297,6 +337,7 @@ pub spec fn is_wear_up_to(
 
 // Returns how much a wheel has worn up to its current estimate, over as long a time as it can.
 pub fn wear_up_to(
+  edit log: Logbook,
   current: Estimate,
   state: State,
   beacons: Survey,
@@ -304,6 +345,8 @@ pub fn wear_up_to(
   name: Name,
   wheel: Wheel,
 ) -> Wear? {
+  proved require log.is_from(state, beacons)
+  claim log.is_from(state, beacons)
   claim if result is some(found) {
     is_wear_up_to(found, current, state, beacons, train, name, wheel)
   }
@@ -314,44 +357,19 @@ pub fn wear_up_to(
   // The first day nearly always has an estimate, so it's read alone. Each read also takes in the
   // two days before it, so the later ones are longer.
   while since < end {
+    invariant log.is_from(state, beacons)
     invariant span >= 24h and (span.micros() % 86_400_000_000 == 0 or span >= 24h * 17)
     invariant if wear_rate.is_datable_month(current) {
       units.is_midnight(since) and since >= current.day() - 24h * 30
     }
 
-    coasted = try first_coasting(state, beacons, train, name, since - wear.look_back, end)
+    coasted = try log.first_coasting(state, beacons, train, name, since - wear.look_back, end)
     since = max(since, coasted.round_down(24h))
     until = min(since + span, end)
-    measured = measure(state, beacons, train, name, wheel, Period { since, until })
+    measured = measure_next(edit log, state, beacons, train, name, wheel, Period { since, until })
     if wear_rate.longest(measured.estimates, current, wheel.changes) is some(found) { return found }
     since = until
     span *= 4
-  }
-
-  none
-}
-
-// Returns when the wheel first coasted up to a placed beacon in that time. Every estimate draws on
-// such a passage, and looking for one is cheaper than measuring the days before it.
-fn first_coasting(
-  state: State,
-  beacons: Survey,
-  train: Name,
-  wheel: Name,
-  since: Moment,
-  until: Moment,
-) -> Moment? {
-  claim if result is some(at) { since <= at < until }
-
-  for row in state.passages_between(train, since, until) {
-    (_, at, _) = row.key()
-    if not (since <= at < until) { panic("a walk keeps to its range") }
-    passage = row.value()
-    if passage.mode == :coasting
-        and passage.pulses.has(wheel)
-        and beacons.placement(passage.beacon, at) is not none {
-      return at
-    }
   }
 
   none

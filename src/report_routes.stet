@@ -7,6 +7,7 @@ import server/http { Request }
 import server/verbs { Verbs }
 import ./access { Reader }
 import ./leftovers
+import ./logbook { Logbook }
 import ./period { Period, WantedDays }
 import ./placements
 import ./records { Measured }
@@ -199,16 +200,19 @@ spec fn WheelReport.is_about(
 }
 
 fn report_wheel(
+  edit log: Logbook,
   state: State,
   beacons: Survey,
   key: (Name, Name),
   wheel: Wheel,
   tolerance: Millimeters,
 ) -> WheelReport {
+  proved require log.is_from(state, beacons)
+  claim log.is_from(state, beacons)
   claim result.is_about(state, beacons, key, wheel, tolerance)
 
   (train, name) = key
-  estimate = records.current_estimate(state, beacons, train, name, wheel)
+  estimate = records.current_estimate(edit log, state, beacons, train, name, wheel)
   WheelReport {
     train,
     wheel: name,
@@ -216,7 +220,7 @@ fn report_wheel(
     setting_mm: wheel.setting,
     estimate: estimate.map(known => estimate_view(known)),
     wear: if estimate is some(current) {
-      records.wear_up_to(current, state, beacons, train, name, wheel)
+      records.wear_up_to(edit log, current, state, beacons, train, name, wheel)
     } else {
       none
     },
@@ -234,14 +238,15 @@ fn report_wheels(state: State, beacons: Survey, wanted: WantedWheels) -> Wheels 
   }
 
   registered = state.wheels.all().to_list()
-  var wheels = List<WheelReport>()
+  var wheels = List<WheelReport>(), log = Logbook.new()
   for done, (key, wheel) in registered {
+    invariant log.is_from(state, beacons)
     invariant wheels.size == done
     invariant every i in 0..done {
       wheels[i].is_about(state, beacons, registered[i].0, registered[i].1, wanted.tolerance_mm)
     }
 
-    wheels.push(report_wheel(state, beacons, key, wheel, wanted.tolerance_mm))
+    wheels.push(report_wheel(edit log, state, beacons, key, wheel, wanted.tolerance_mm))
   }
 
   Wheels { wheels: wheels.filter(one => wanted.status is none or wanted.status == one.status) }

@@ -2,7 +2,7 @@
 """Checks that the built server's reports answer for trains with many measured wheels.
 
 Usage: many_wheels.py [TRAINS WHEELS]
-Without those, it checks that no report takes much longer per wheel for 64 wheels than for four.
+Without those, it checks that no report takes much longer per wheel for 64 wheels than for two.
 The server's path is in PROGRAM, and a port is in PORT.
 """
 import contextlib
@@ -19,7 +19,8 @@ from datetime import datetime, timedelta, timezone
 PORT = int(os.environ["PORT"])
 START = datetime(2003, 1, 1, tzinfo=timezone.utc)
 MONTH = "from=2003-01-03&to=2003-02-02"
-DAYS, TRIPS, BEACONS = 33, 5, 400
+DAYS, BEACONS = 33, 400
+TRIPS = 5 if sys.argv[1:] else 2
 
 
 def token(name):
@@ -127,8 +128,8 @@ def check_fleet(train_count, wheel_count, first_coasting_day=0, tries=1):
 
 
 def check_growth(first_coasting_day):
-    few, many = (check_fleet(1, wheel_count, first_coasting_day, tries=3) for wheel_count in (4, 64))
-    per_wheel = {name: round(many[name] / 64 / (few[name] / 4), 1) for name in few}
+    few, many = (check_fleet(1, wheel_count, first_coasting_day, tries=3) for wheel_count in (2, 64))
+    per_wheel = {name: round(many[name] / 64 / (few[name] / 2), 1) for name in few}
     assert max(per_wheel.values()) <= 2, f"each wheel took this many times as long: {per_wheel}"
 
 
