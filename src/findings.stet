@@ -65,7 +65,8 @@ fn examine(
   (train, name) = key
   last_moment = days.until - 1us
   measured = records.measure_next(edit log, state, beacons, train, name, wheel, days)
-  var errors = leftovers.examine(measured.runs, measured.estimates, wheel.pulses_per_turn)
+  spec whole = measured
+  var errors = leftovers.examine(take measured.runs, measured.estimates, wheel.pulses_per_turn)
 
   // Once the depot has placed a beacon again, the errors beside it so far have been dealt with.
   errors.retain(leftover => {
@@ -74,7 +75,7 @@ fn examine(
   })
 
   too_large = leftovers.take_too_large(edit errors)
-  Examined { train, wheel: name, errors, too_large, measured: proof_only(measured) }
+  Examined { train, wheel: name, errors, too_large, measured: proof_only(whole) }
 }
 
 // It has what each of `wheels` showed, and nothing else.

@@ -66,17 +66,24 @@ pub spec fn leftovers_of(
 
 // Returns the errors, in the order of the runs.
 pub fn examine(
-  runs: [Run],
+  take runs: List<Run>,
   estimates: [Estimate],
   pulses_per_turn: PulsesPerTurn,
 ) -> List<Leftover> {
-  claim if are_oldest_first(estimates) { result == leftovers_of(runs, estimates, pulses_per_turn) }
+  claim if are_oldest_first(estimates) {
+    result == leftovers_of(old runs, estimates, pulses_per_turn)
+  }
 
-  var found = runs.filter_map(run => {
-    some(Leftover { run, error: try error_of(run, estimates, pulses_per_turn) })
-  })
+  var found = List<Leftover>()
+  for i, run in take runs {
+    invariant if are_oldest_first(estimates) {
+      found == errors_in((old runs)[..i], estimates, pulses_per_turn)
+    }
 
-  prove if are_oldest_first(estimates) { found == errors_in(runs, estimates, pulses_per_turn) }
+    error = error_of(run, estimates, pulses_per_turn) else continue
+    found.push(Leftover { run, error })
+  }
+
   mark_made_up(edit found)
   found
 }

@@ -19,29 +19,19 @@ pub spec fn is_bunched(runs: [Run]) -> Bool {
   }
 }
 
-pub fn half_share_a_piece(runs: [Run]) -> Bool {
-  claim result == is_bunched(runs)
-
-  var coverage = Coverage {}
-  for i, run in runs {
-    invariant every track: Name {
-      every millimeter: Int {
-        coverage.count(track, millimeter)
-          == runs[..i].count(done => goes_over(done, track, millimeter))
-      }
-    }
-
-    coverage.add(run.track, run.start.position, run.end.position)
-  }
-
-  coverage.most() * 2 >= max(runs.size, 1)
-}
-
 // How many runs went over each millimeter of track.
 pub type Coverage { by_track: Map<Name, List<Span>> = Map() }
 
 pub spec fn Coverage.count(self, track: Name, millimeter: Int) -> Int {
   if @by_track.get(track) is some(spans) { count_over(spans, millimeter) } else { 0 }
+}
+
+pub spec fn Coverage.is_of(self, runs: [Run]) -> Bool {
+  every track: Name {
+    every millimeter: Int {
+      @count(track, millimeter) == runs.count(run => goes_over(run, track, millimeter))
+    }
+  }
 }
 
 pub fn Coverage.new() -> Coverage { Coverage {} }
@@ -58,6 +48,15 @@ pub fn Coverage.add(edit self, track: Name, from: Position, to: Position, run_co
 
   span = Span { low: min(from.units, to.units), high: max(from.units, to.units) }
   @by_track.get_or_insert(track, []).grow_by(run_count, span)
+}
+
+// `run_count` is how many were added.
+pub fn Coverage.half_share_a_piece(self, run_count: Size) -> Bool {
+  claim every runs: List<Run> {
+    if @is_of(runs) and runs.size == run_count { result == is_bunched(runs) }
+  }
+
+  @most() * 2 >= max(run_count, 1)
 }
 
 // Returns the most runs that share any piece of track.

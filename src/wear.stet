@@ -3,7 +3,7 @@
 import json { Json }
 import ./median { median }
 import ./runs { are_in_order, Run }
-import ./spread
+import ./spread { Coverage }
 import ./units { Diameter, is_datable, Meters, Millimeters, Name, Pulses, PulsesPerTurn }
 
 // An estimate draws on its own day and the two before. Wear is too slow to show in that time, and
@@ -241,14 +241,22 @@ fn estimate(
   }
 
   since = last_change(changes, earliest, until)
-  used = runs.filter(
-    run => run.mode == some(:coasting)
-      and since <= run.start.at
-      and run.end.at < until
-      and implied_diameter(run, pulses_per_turn) is not none
-  )
-  if used.size < min_runs or spread.half_share_a_piece(used) { return none }
-  samples = used.filter_map(run => implied_diameter(run, pulses_per_turn)?.units)
+
+  // A report comes here for every wheel and day, so the runs that are used aren't copied.
+  var samples = List<Int>(), coverage = Coverage.new()
+  for i, run in runs {
+    spec used = used_runs(runs[..i], pulses_per_turn, since, until)
+
+    invariant samples == used.filter_map(done => implied_diameter(done, pulses_per_turn)?.units)
+    invariant samples.size == used.size and coverage.is_of(used)
+
+    if run.mode != some(:coasting) or run.start.at < since or run.end.at >= until { continue }
+    diameter = implied_diameter(run, pulses_per_turn) else continue
+    samples.push(diameter.units)
+    coverage.add(run.track, run.start.position, run.end.position)
+  }
+
+  if samples.size < min_runs or coverage.half_share_a_piece(samples.size) { return none }
   middle = median(samples) else panic("there are samples")
   diameter = Diameter.of(Millimeters.units(middle)) else panic("a median is among its samples")
   Estimate { since, until, diameter, run_count: samples.size }
