@@ -1,9 +1,7 @@
 # Notes
 
 ## Open questions
-- **Should `wear` stop at a wheel change?** It's measured "over as long a time as it can be", and nothing is said of changes. But it's an estimate, so rule 2 applies, and metal that the lathe took off isn't wear. For now it's only measured from estimates since the last change, and is null for at least 14 days after one.
-- **Does rule 17 reach a wheel that's no longer counted?** Once its train has posted only other wheels for 31 days, it has no current estimate. For now its `wear` is then null too.
-- **Does rule 16 hold for every period of `/diameters`?** Where a whole trip lies within the first or last tick that a report reads, `/diameters` itself can give a day different estimates for different periods. For now that route is unchanged, and `worn_mm` goes by the periods that `/wheels` reads.
+There are none.
 
 ## Rules that must always hold
 README.md gives the limits that the owner has accepted.
@@ -12,18 +10,18 @@ README.md gives the limits that the owner has accepted.
 2. No estimate, of a diameter or of wear, spans a wheel change, however late the depot reports it.
 3. A missed beacon joins two stretches whose lengths and pulses add exactly.
 4. A beacon is called misplaced only when several trains show opposite errors on its two sides.
-5. One fault isn't blamed on another: a few bad runs don't pass for wear, and neither wear nor a misplaced beacon passes for slippery track.
+5. One fault isn't blamed on another: a few bad runs don't pass for wear, and neither wear nor a misplaced beacon passes for slippery track. This stops where a moved beacon goes unlisted, as when trains often slide beside it or too few have run since it moved, and where a wheel's estimate is off, as after a change that isn't posted or a sensor's fault that lasts for days.
 6. A passage that was accepted is never lost, changed or counted twice, and the order in which passages arrive makes no difference.
 7. A train reports only for itself, and only the depot changes wheels and beacons.
 8. A length is only called wrong when two trains show an error that poor grip can't cause, going by the modes that they report.
-9. An error that a listed wrong length explains is never counted as a slide or a spin, and a real slide on top of it still is, with three exceptions: a wrong length of the other sign hides that much of it, the run missed a beacon and has a shorter wrong length inside it, or the run before or after happens to make up for its whole error.
-10. One beacon that moves once and stays between its neighbors, or one wrongly surveyed stretch, never passes for wear.
+9. An error that a listed wrong length explains is never counted as a slide or a spin, and a real slide on top of it still is, with three exceptions: a wrong length of the other sign hides that much of it, the run missed a beacon and has a shorter wrong length inside it, or the run before or after happens to make up for its whole error. This stops at the wrong length's own stretch, so it isn't taken off a shorter one inside. And a wrong length or a beacon's shift is taken off the whole period's runs, so it also hides slides and spins from before it arose.
+10. One beacon that moves once and stays between its neighbors, or one wrongly surveyed stretch, never passes for wear. This stops at the scatter of the sound runs: the estimate stays within their range, but can shift inside it, and that shows as `wear`.
 11. Where trains report their modes truly, `mixed` included, no slide or spin makes a length wrong.
 12. Without `put_back`, posting a beacon with a new `since`, where it already was then, changes no estimate or finding.
 13. A train is never called faulty if the other trains go wrong as often on every stretch, or for trouble on just one or two stretches. Trouble means runs that are off by the wheel's estimate.
 14. A slide or a spin that a listed fault covers never makes a stretch slippery.
 15. Where no fault is listed, `/track` leaves no train's day out.
-16. `worn_mm` is always the exact difference between two estimates that `/diameters` gives for that wheel, `days` apart.
+16. `worn_mm` is always the exact difference between two estimates that `/diameters` gives for that wheel, `days` apart. This stops where a whole trip lies within the first or last tick that a report reads. `/diameters` can then give a day different estimates for different periods, and `worn_mm` goes by the periods that `/wheels` reads.
 17. A wheel's `wear` doesn't depend on its setting, or on any other wheel.
 18. Reporting a beacon again, with the same count and next in the trip, never hides that it has moved.
 19. Trains that were last there on an earlier day never hide a misplaced beacon that the latest three trains and their ties show.
@@ -45,6 +43,7 @@ README.md gives the limits that the owner has accepted.
 - Diameters are from 200 to 2,000 mm. A coasting run that implies another isn't counted.
 - Unusable stretches go by wheels' runs, with or without a mode. A run that no estimate covers is neither left out nor examined. They're in the order of wrong lengths, and none hides another or changes anything else in a reply.
 - A wheel's current estimate is its newest in the 31 days up to its train's latest passage. Its status is `unknown` if there's none, or if the wheel has been changed since.
+- `wear` is only measured from estimates since the last wheel change, and is null for a wheel without a current estimate.
 - On the day of a wheel change, `wear` can be measured from the estimate for the rest of that day.
 - A wheel change leaves the setting as it was, since the train's computer still has the old one.
 - A new `pulses_per_turn` is a correction, and applies to all of the wheel's past. A sensor with another resolution needs a new wheel name.

@@ -79,23 +79,34 @@ A train starts a new `trip` when it reverses or resets its counters. `number` go
 
 - **A line needs coasting on three stretches at least,** with fewer than half of a wheel's coasting runs on any one. Otherwise that wheel gets no estimate, and `/track` can't use its runs.
 - **A beacon that moves past its neighbor, or moves twice, can pass for wear.** If that neighbor is often missed, the runs to it and to the next beacon are wrong the same way and share no track. If those are half of a wheel's coasting, they shift its estimate. So can a beacon that moves first one way and then the other within three days.
+- **A moved beacon can show as a little `wear`,** since it shifts an estimate within the scatter of the sound runs. With beacons every 120 m, one that moved 3 m showed as up to 0.7 mm.
+- **Slides beside a moved beacon can hide it,** if they're on half or more of the crossings that count. Its sound side can then be called slippery too, and the slides look larger than they are.
+- **A wrong length over a missed beacon isn't taken off a shorter stretch inside it.** If trains only brake or only drive there, the same error also makes that one slippery.
 - **A wrong length can look like poor grip.** Where trains only ever brake on a stretch, one that's too short looks like a slide, and where they only drive, one that's too long looks like a spin. Where every run is `mixed`, both do. Such a stretch is called slippery, so check the survey too if nearly every run on it slides or spins by the same amount.
 - **Trains that don't send `mixed`** lose their spins wherever they both drive and brake between two beacons that they read. If those spins are alike, they look like a stretch that's too long.
 - **Too far under braking** doesn't show a wrong length over a missed beacon, if trains going that way drive on a part of the stretch. Other runs then have to show it.
-- **A real slide or spin can go uncounted** in three cases: a wrong length of the other sign hides that much of it, the run missed a beacon and has a shorter wrong length inside it, or the run before or after happens to make up for its whole error.
+- **A real slide or spin can go uncounted** if a wrong length of the other sign hides that much of it, the run missed a beacon and has a shorter wrong length inside it, or the run before or after happens to make up for its whole error.
+- **A beacon that moves can erase earlier slides or spins.** Its shift, or the wrong length that it makes, is taken off the whole period's runs. Ask for the days before it moved to see them.
 - **The largest slides are ignored.** One of over 50 m and over half of its stretch is taken for a faulty sensor, and only shows if its stretch is unusable.
 - **Two neighbors that are posted at the same position** have no run between them, so that stretch is never listed, even as unusable.
 - **Outvoting parked trains takes three trains, and goes by whole days.** If only two have run since a beacon moved, or others were last there earlier on the same day, it can be missed, or a stretch beside it called slippery.
 - **A sound beacon between two that moved alike** is called misplaced, with the opposite shift.
-- **Until a wheel change is posted,** the new wheel is judged by the old one's size, for up to two days. Its train is then listed with `miscounts`. Where it can't be, as for want of other trains, that can make sound stretches slippery. Posting the change puts it right.
+- **Until a wheel change is posted,** the new wheel is judged by the old one's size, for up to two days. Its train is then listed with `miscounts`. Where it can't be, as for want of other trains, that can make sound stretches slippery, or their lengths wrong. Posting the change puts it right.
 - **A wheel change that isn't posted passes for `wear`,** for about a month. Once it's posted, `wear` is null until the new wheel has estimates 14 days apart.
+- **A dead sensor isn't reported.** A wheel whose count doesn't rise has no runs, and keeps its last estimate and status, so look at the estimate's dates. Once its train has posted for 31 days without a run of that wheel, it's `unknown` and its `wear` is null.
+- **A sensor that's wrong for two days takes its wheel's estimate with it.** The wheel can then be `needs_update` with a false size, and its train can be listed for a day when it's sound and not for one when it's wrong. So check `/faults` and `/diameters` before changing a setting after a jump.
+- **A passage that leaves a wheel out is a lost report to that wheel.** Its run over that beacon has no mode, and `/runs` calls the beacon missed.
 - **It takes three trains on a stretch** in one day to tell a faulty one from the track. With fewer, no run there stands out.
 - **A fault that much of the fleet shares is still blamed on the track.** A train isn't listed once the others' share is over a third of its own, as when three trains of four have bad brakes.
 - **A train is judged by its wheels' estimates.** If it miscounts on two stretches that carry over half of a wheel's coasting, the estimate follows those, and its sound runs elsewhere can get it listed for any kind. So check a listed wheel's `/diameters` for a jump.
-- **A damp day can now and then single out a sound train,** if it happens to slide or spin in several places where the others didn't. Look for the same train on other days before taking it out of service.
+- **A damp day can now and then single out a sound train,** if it happens to slide or spin in several places where the others didn't. So can a shower, if the train only ran during that and the others ran all day. Look for the same train on other days before taking it out of service.
+- **Posting the survey again can undo a later correction.** If an earlier placement is then corrected, the repeated entry moves the beacon back, and clears the runs beside it. Correct that entry too.
 - **A train's clock mustn't be set back, and a repeat has to keep its time.** A clock that goes back past an earlier passage costs the runs there their modes, and `/runs` may list a stretch twice or a beacon as missed. A trip that's posted again with new times counts twice.
 - **A trip that lies wholly within one tick of the clock can make an estimate depend on the period that's asked for,** if that tick is the first or the last that the report reads. A run beside it may then count in one reply and not in another, so `worn_mm` matches `/diameters` for some periods and not for all.
 - **A train can have 10,000 passages in a day,** going by `at`, in UTC. A batch that adds one to a day that would then have more is refused whole, with 409 and `too_many_passages`. Repeats add nothing. Days that were stored before this limit keep all that they have, so a report that reads a month of far fuller ones can still get 507.
+- **A month's report fits about 1,200 measured wheels,** such as 100 trains of 12, each with 2,000 passages a day on a line of 400 beacons. A report has two minutes and 2 GiB, and beyond those gets 503, 504 or 507. Its time grows with the wheels, their passages and the days, and its memory with the wheels and the stretches that they run over. For a larger fleet, ask for a week or a day at a time. If that isn't enough, or `/wheels` fails, give each line or each part of the fleet a server of its own, or register fewer wheels. Allow the memory for each report that runs at once. A slow disk can also end a report with 503, so try that again.
+- **`/wheels` is slower while the trains' latest day has no run,** as just after midnight, since it then reads a month.
+- **A journal that's cut short after a crash loses the passages in that part,** with only a line in the log. Keep backups of `DATA` (`stet doc BACKUPS`). Trains can safely post their passages again.
 
 ## What's proved, and what's tested
 
@@ -128,12 +139,19 @@ Where the proofs stop:
 - Of `/diameters` it's proved that no estimate spans a change. Joining its months into one list is only tested, and so is that it gives the same estimates as the shorter periods that `wear` reads.
 - The order of findings, faults, trains and missed beacons is only tested, and so are writing a fault's day and taking halfway between two middle values as the median.
 - They're about calls that return, and days within 15,000 years of 1970. That no request gets a 500 is only tested, and so is that a report finishes within its time and memory.
-- They show that the rules are followed, and not that the thresholds suit a real metro or that the right fault is blamed. That a moved beacon isn't called slippery track is only tested, and fails where trains often slide beside it. That spins over a missed beacon aren't called a wrong length is only tested too. "Limits" and REVIEWS.md have the known cases where the wrong fault is blamed.
+- They show that the rules are followed, and not that the thresholds suit a real metro or that the right fault is blamed. That a moved beacon isn't called slippery track is only tested, and has limits. That spins over a missed beacon aren't called a wrong length is only tested too. "Limits" has the known cases where the wrong fault is blamed.
 
 Checked on every write: a train reports only for itself, and only the depot changes beacons and wheels.
 
 Only tested: who may call each route, the depot's routes, and that what's posted survives crashes, retries and races. So is that a wheel's `wear` doesn't depend on its setting or on other wheels. It's also compared with what `/diameters` gives by hand, and the faults, and what they leave out of `/track`, with a slow model. test/fleet.py runs the built server against a simulated noisy fleet, and expects it to find the planted faults and nothing else. It has seen no real trains.
 
-slow/large_fleet.sh does the same with 100 trains and 6.7 million passages. On four cores that took 0.5 GB of disk and 0.2 GB of memory, and a week of `/track` or `/faults` took 2 s and a month 8 s. It then does so on a line of 400 beacons instead of 80, where a month took 12 s and 0.3 GB. Those two reports may each use 1 GiB. Both scripts end by reading a month of 10,000 passages a day from one train, which takes the memory to 0.3 GB.
+test/many_wheels.py checks that no report takes much longer per wheel for 64 wheels than for two.
 
-On a machine about half as fast, `/wheels` took 2 s for those 100 trains. It reads more where the oldest days have no estimates, and took 6 s when no train had coasted from 30 to 14 days before.
+Two scripts in slow/ run fleets of 100 trains and about 6.7 million passages, which take 0.5 GB of disk with two wheels a train. large_fleet.sh is test/fleet.py at that size, and many_wheels.sh has 12 wheels a train and exact counts. These times are for a line of 400 beacons, on four cores, and were up to twice as long when the machine was busy:
+
+| Wheels a train | A month of `/track` or `/faults` | `/wheels` | `/wheels` on a new day | Memory |
+|-|-|-|-|-|
+| 2 | 8 s | 1 s | 9 s | 0.3 GB |
+| 12 | 42 s | 4 s | 27 s | 1.1 GB |
+
+With test/fleet.py's noise and missed beacons, a month for 12 wheels took 56 s and 1.4 GB. One train with 64 wheels and 10,000 passages a day took 15 s and 0.5 GB.

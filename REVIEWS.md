@@ -1,5 +1,7 @@
 # Reviews
 
+These are as they were written. Since then, the first review's bugs 1, 4 and 6, and the second's bug 1 and first gap, have been fixed. The owner has accepted the rest, and README.md gives them as limits.
+
 ## 2027-01-09, of e0c1571
 
 All of this was seen on the built server, over HTTP.
