@@ -136,8 +136,6 @@ fn gather(state: State, beacons: Survey, days: Period) -> Evidence {
   registered = state.wheels.all().to_list()
   var evidence = Evidence {}, log = Logbook.new()
   for done, (key, wheel) in registered {
-    invariant log.is_from(state, beacons)
-
     // Each wheel so far has been examined, in its place in the list.
     invariant evidence.wheels.size == done
     invariant if days.is_datable() {

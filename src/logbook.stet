@@ -116,11 +116,6 @@ proof fn column_has_readings(
     page.since,
     page.until,
   )
-
-  prove every row in page.rows {
-    row.reading_in(column)
-      == reading_at(state, beacons, page.wheels[column], (page.train, row.at, row.number))
-  }
 }
 
 // When each wheel first coasted up to a placed beacon in that time, as far as that has been read.

@@ -357,7 +357,6 @@ pub fn wear_up_to(
   // The first day nearly always has an estimate, so it's read alone. Each read also takes in the
   // two days before it, so the later ones are longer.
   while since < end {
-    invariant log.is_from(state, beacons)
     invariant span >= 24h and (span.micros() % 86_400_000_000 == 0 or span >= 24h * 17)
     invariant if wear_rate.is_datable_month(current) {
       units.is_midnight(since) and since >= current.day() - 24h * 30

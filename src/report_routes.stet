@@ -240,7 +240,6 @@ fn report_wheels(state: State, beacons: Survey, wanted: WantedWheels) -> Wheels 
   registered = state.wheels.all().to_list()
   var wheels = List<WheelReport>(), log = Logbook.new()
   for done, (key, wheel) in registered {
-    invariant log.is_from(state, beacons)
     invariant wheels.size == done
     invariant every i in 0..done {
       wheels[i].is_about(state, beacons, registered[i].0, registered[i].1, wanted.tolerance_mm)

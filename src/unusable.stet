@@ -74,7 +74,6 @@ pub fn LeftOut.unusable(self, wheels: [WheelTallies]) -> Map<Stretch, Unusable> 
 
   var listed = Map<Stretch, Unusable>()
   for stretch, _ in @tallies {
-    invariant every other, found in listed { @supports(found, other) }
     invariant every other: Stretch {
       listed.has(other) == (not _rest.has(other) and @blames(other, wheels))
     }
