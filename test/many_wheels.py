@@ -14,6 +14,7 @@ import subprocess
 import sys
 import tempfile
 import time
+from concurrent.futures import ThreadPoolExecutor
 from datetime import datetime, timedelta, timezone
 
 PORT = int(os.environ["PORT"])
@@ -28,11 +29,10 @@ def token(name):
 
 
 @contextlib.contextmanager
-def serving(trains):
-    """Runs the server on empty data."""
+def serving(trains, folder):
     lists = {"TRAIN_TOKENS": trains, "ENGINEER_TOKENS": ["erin"], "DEPOT_TOKENS": ["depot"]}
     tokens = {key: ",".join(f"{n}:{token(n)}" for n in names) for key, names in lists.items()}
-    with tempfile.TemporaryDirectory(dir=".") as folder, open("server.log", "a") as log:
+    with open("server.log", "a") as log:
         env = {**os.environ, **tokens, "DATA": os.path.join(folder, "data")}
         server = subprocess.Popen([os.environ["PROGRAM"]], env=env, stderr=log)
         try:
@@ -89,7 +89,7 @@ def timed_get(path, tries):
     return reply, min(times)
 
 
-def check_fleet(train_count, wheel_count, first_coasting_day=0, tries=1):
+def check_fleet(folder, train_count, wheel_count, first_coasting_day=0, tries=1):
     """Returns how many seconds each report took."""
     trains = [f"t{n}" for n in range(train_count)]
     wheels = [f"w{n}" for n in range(wheel_count)]
@@ -101,7 +101,7 @@ def check_fleet(train_count, wheel_count, first_coasting_day=0, tries=1):
         wear = {"days": 30, "worn_mm": 0, "mm_per_30_days": 0} if first_coasting_day == 0 else None
         assert found == [(904, wear)] * train_count * wheel_count, found
 
-    with serving(trains):
+    with serving(trains, folder):
         beacons = [{"beacon": f"B{n}", "position_m": n * 300} for n in range(BEACONS)]
         call("depot", "POST", "/beacons", json.dumps({"track": "red", "since": START.isoformat(), "beacons": beacons}))
         for train in trains:
@@ -127,14 +127,36 @@ def check_fleet(train_count, wheel_count, first_coasting_day=0, tries=1):
     return seconds
 
 
+def check_report_while_trains_post(folder, train_count, wheel_count):
+    """After about a minute of this, the store compacts its files, and ends the reads that are under way."""
+    trains = [f"t{n}" for n in range(train_count)]
+    wheels = [f"w{n}" for n in range(wheel_count)]
+
+    def late_report():
+        time.sleep(50)
+        return timed_get(f"/track?{MONTH}", tries=1)
+
+    with serving(trains, folder), ThreadPoolExecutor() as pool:
+        report, day = pool.submit(late_report), 0
+        while not report.done():
+            day -= 1
+            post(trains, [passage for n in range(TRIPS) for passage in trip(day, n, wheels)])
+        reply, taken = report.result()
+    assert reply["runs_examined"] == train_count * wheel_count * 31 * TRIPS * (BEACONS - 1)
+    print(f"{taken:6.2f} s  /track while trains post")
+
+
 def check_growth(first_coasting_day):
-    few, many = (check_fleet(1, wheel_count, first_coasting_day, tries=3) for wheel_count in (2, 64))
+    few, many = (
+        check_fleet(tempfile.mkdtemp(dir="."), 1, wheel_count, first_coasting_day, tries=3) for wheel_count in (2, 64)
+    )
     per_wheel = {name: round(many[name] / 64 / (few[name] / 2), 1) for name in few}
     assert max(per_wheel.values()) <= 2, f"each wheel took this many times as long: {per_wheel}"
 
 
 if sys.argv[1:]:
-    check_fleet(*map(int, sys.argv[1:]))
+    check_fleet(".", *map(int, sys.argv[1:]))
+    check_report_while_trains_post(".", *map(int, sys.argv[1:]))
 else:
     check_growth(first_coasting_day=0)
     check_growth(first_coasting_day=20)  # /wheels then looks for `wear` on every day, in vain.
