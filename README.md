@@ -104,7 +104,7 @@ A train starts a new `trip` when it reverses or resets its counters. `number` go
 - **A train's clock mustn't be set back, and a repeat has to keep its time.** A clock that goes back past an earlier passage costs the runs there their modes, and `/runs` may list a stretch twice or a beacon as missed. A trip that's posted again with new times counts twice.
 - **A trip that lies wholly within one tick of the clock can make an estimate depend on the period that's asked for,** if that tick is the first or the last that the report reads. A run beside it may then count in one reply and not in another, so `worn_mm` matches `/diameters` for some periods and not for all.
 - **A train can have 10,000 passages in a day,** going by `at`, in UTC. A batch that adds one to a day that would then have more is refused whole, with 409 and `too_many_passages`. Repeats add nothing. Days that were stored before this limit keep all that they have, so a report that reads a month of far fuller ones can still get 507.
-- **A month's report fits about 1,200 measured wheels,** such as 100 trains of 12, each with 2,000 passages a day on a line of 400 beacons. A report has two minutes and 2 GiB, and beyond those gets 503, 504 or 507. Its time grows with the wheels, their passages and the days, and its memory with the wheels and the stretches that they run over. For a larger fleet, ask for a week or a day at a time. If that isn't enough, or `/wheels` fails, give each line or each part of the fleet a server of its own, or register fewer wheels. Allow the memory for each report that runs at once. A slow disk can also end a report with 503, so try that again.
+- **A month's report fits about 1,200 measured wheels,** such as 100 trains of 12, each with 2,000 passages a day on a line of 400 beacons. A report has two minutes and 2 GiB, and beyond those gets 503, 504 or 507. Its time grows with the wheels, their passages and the days, and its memory with the wheels and the stretches that they run over. For a larger fleet, ask for a week or a day at a time. If that isn't enough, or `/wheels` fails, give each line or each part of the fleet a server of its own, or register fewer wheels. Allow the memory for each report that runs at once. A long report starts again if the store compacts its files meanwhile, and can then take up to twice as long.
 - **`/wheels` is slower while the trains' latest day has no run,** as just after midnight, since it then reads a month.
 - **A journal that's cut short after a crash loses the passages in that part,** with only a line in the log. Keep backups of `DATA` (`stet doc BACKUPS`). Trains can safely post their passages again.
 
@@ -147,7 +147,7 @@ Only tested: who may call each route, the depot's routes, and that what's posted
 
 test/many_wheels.py checks that no report takes much longer per wheel for 64 wheels than for two.
 
-Two scripts in slow/ run fleets of 100 trains and about 6.7 million passages, which take 0.5 GB of disk with two wheels a train. large_fleet.sh is test/fleet.py at that size, and many_wheels.sh has 12 wheels a train and exact counts. These times are for a line of 400 beacons, on four cores, and were up to twice as long when the machine was busy:
+Two scripts in slow/ run fleets of 100 trains and about 6.7 million passages, which take 0.5 GB of disk with two wheels a train. large_fleet.sh is test/fleet.py at that size, and many_wheels.sh has 12 wheels a train and exact counts, and also asks for a report while the store compacts. These times are for a line of 400 beacons, on four cores, and were up to twice as long when the machine was busy:
 
 | Wheels a train | A month of `/track` or `/faults` | `/wheels` | `/wheels` on a new day | Memory |
 |-|-|-|-|-|

@@ -1,12 +1,12 @@
 // What the engineers read about faulty trains.
 import json { Json }
-import server/http { Request }
+import server/http
 import server/verbs { Verbs }
 import ./access { Reader }
 import ./faulty_trains { Fault }
 import ./findings { Findings }
 import ./period { Period, WantedDays }
-import ./state { database, State }
+import ./state { read_report, State }
 import ./tallies { Kind }
 import ./units { Name }
 
@@ -15,9 +15,9 @@ pub fn add_routes(edit router: http.Router<Text>) { router.read("GET /faults", l
 data FaultView { day: Text, train: Name, kind: Kind, runs: Int, off_runs: Int, wheels: List<Name> }
 data FaultReport is Json { runs_examined: Int, faults: List<FaultView> }
 
-fn list_faults(_: Reader, request: Request, wanted: WantedDays) -> FaultReport {
+fn list_faults(_: Reader, wanted: WantedDays) -> FaultReport {
   days = findings.period(wanted)
-  database.read(request, state => examine_trains(state, days))
+  read_report(state => examine_trains(state, days))
 }
 
 spec fn FaultView.shows(self, fault: Fault) -> Bool {

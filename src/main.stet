@@ -23,10 +23,11 @@ fn add_routes(edit router: http.Router<Text>) {
   wheel_routes.add_routes(edit router)
   passage_routes.add_routes(edit router)
 
-  // A month of a large fleet's runs takes seconds, so reports go on behind the trains' requests.
-  // They hold a month of a train's counts, and some also a tally for each wheel, stretch and day.
-  // For 100 trains of 12 wheels on a line of 400 beacons, that's over 1 GiB.
-  router.with(http.Options { slow: :finish, memory: 2 << 30 }, reports => {
+  // A report takes turns with the trains' requests, and may use 40 times `cpu` in all, which is
+  // more than its time limit. It holds a month of a train's counts, and may hold a tally for each
+  // wheel, stretch and day. For 100 trains of 12 wheels on a line of 400 beacons, that's over 1
+  // GiB.
+  router.with(http.Options { time_limit: 2m, cpu: 5s, memory: 2 << 30 }, reports => {
     report_routes.add_routes(edit reports)
     track_routes.add_routes(edit reports)
     fault_routes.add_routes(edit reports)

@@ -3,7 +3,7 @@
 import error
 import json { Json }
 import time { Date }
-import server/http { Request }
+import server/http
 import server/verbs { Verbs }
 import ./access { Reader }
 import ./leftovers
@@ -12,7 +12,7 @@ import ./period { Period, WantedDays }
 import ./placements
 import ./records { Measured }
 import ./runs { Mode, Run }
-import ./state { database, State, Wheel }
+import ./state { read_report, State, Wheel }
 import ./survey { Survey }
 import ./units { Diameter, Meters, Millimeters, Name }
 import ./wear { Estimate, Status }
@@ -41,8 +41,8 @@ data RunView {
 RunView is Json { writes_null = true }
 data Runs is Json { runs: List<RunView> }
 
-fn list_runs(_: Reader, request: Request, train: Name, wheel: Name, wanted: OneDay) -> Runs {
-  database.read(request, state => {
+fn list_runs(_: Reader, train: Name, wheel: Name, wanted: OneDay) -> Runs {
+  read_report(state => {
     found = error.found(state.wheels.get((train, wheel)))
     midnight = wanted.day.start_of_day()
     day = Period { since: midnight, until: midnight + 24h }
@@ -108,15 +108,9 @@ fn run_view(run: Run, error_m: Meters?, beacons: Survey) -> RunView {
 data EstimateView is Json { diameter_mm: Diameter, runs: Int, since: Moment, until: Moment }
 data Diameters is Json { estimates: List<EstimateView> }
 
-fn list_diameters(
-  _: Reader,
-  request: Request,
-  train: Name,
-  wheel: Name,
-  wanted: WantedDays,
-) -> Diameters {
+fn list_diameters(_: Reader, train: Name, wheel: Name, wanted: WantedDays) -> Diameters {
   days = wanted.period(usual_days: 31, max_days: 366)
-  database.read(request, state => {
+  read_report(state => {
     found = error.found(state.wheels.get((train, wheel)))
     report_diameters(state, placements.survey(state), train, wheel, found, days)
   })
@@ -174,8 +168,8 @@ data WheelReport {
 WheelReport is Json { writes_null = true }
 data Wheels is Json { wheels: List<WheelReport> }
 
-fn list_wheels(_: Reader, request: Request, wanted: WantedWheels) -> Wheels {
-  database.read(request, state => report_wheels(state, placements.survey(state), wanted))
+fn list_wheels(_: Reader, wanted: WantedWheels) -> Wheels {
+  read_report(state => report_wheels(state, placements.survey(state), wanted))
 }
 
 // It has the wheel's current estimate, and the status and any wear that go with that.

@@ -1,4 +1,7 @@
 // The stored data, and the rules that every change to it follows.
+import backoff
+import error
+import server/marks
 import server/saved_state { Tx }
 import server/store
 import ./access
@@ -43,6 +46,14 @@ pub fn State.passages_between(
 }
 
 pub const database = saved_state.Database<State>.new()
+
+// When the store compacts its files, it cuts off a long read. `database.read` would then end the
+// request, but this starts again from the newest State, within the request's time limit.
+pub fn read_report<T: Copy + Owned>(
+  report: pure fn(State) -> T fails error.Error allowing marks.Rows,
+) -> T {
+  backoff.retry(() => store.read_state(database.state(), report), e => e.status == 503)
+}
 
 pub State is saved_state.Stored {
   fn rules(before: State, after: State, edit tx: Tx) {

@@ -1,13 +1,13 @@
 // What the engineers read about the track.
 import json { Json }
-import server/http { Request }
+import server/http
 import server/verbs { Verbs }
 import ./access { Reader }
 import ./findings { Findings }
 import ./misplaced { Misplacement }
 import ./period { Period, WantedDays }
 import ./slippery { SlipperyStretch }
-import ./state { database, State }
+import ./state { read_report, State }
 import ./stretches { Stretch }
 import ./survey { Place }
 import ./units { Meters, Name, Position }
@@ -51,9 +51,9 @@ data TrackReport is Json {
   unusable_stretches: List<UnusableView>,
 }
 
-fn show_track(_: Reader, request: Request, wanted: WantedDays) -> TrackReport {
+fn show_track(_: Reader, wanted: WantedDays) -> TrackReport {
   days = findings.period(wanted)
-  database.read(request, state => examine_track(state, days))
+  read_report(state => examine_track(state, days))
 }
 
 spec fn BeaconView.shows(self, found: Findings, days: Period) -> Bool {
