@@ -1,7 +1,7 @@
 # Notes
 
 ## Open questions
-There are none.
+- **Should `/track` name a stretch whose runs have no estimate?** On a line with five coasting stretches, a beacon posted just past its neighbor can cost every wheel its estimate. No run then has an error, so none is left out for too large a one. For now every list is empty, and `runs_examined` is 0.
 
 ## Rules that must always hold
 README.md gives the limits that the owner has accepted.

@@ -88,6 +88,7 @@ A train starts a new `trip` when it reverses or resets its counters. `number` go
 - **A real slide or spin can go uncounted** if a wrong length of the other sign hides that much of it, the run missed a beacon and has a shorter wrong length inside it, or the run before or after happens to make up for its whole error.
 - **A beacon that moves can erase earlier slides or spins.** Its shift, or the wrong length that it makes, is taken off the whole period's runs. Ask for the days before it moved to see them.
 - **The largest slides are ignored.** One of over 50 m and over half of its stretch is taken for a faulty sensor, and only shows if its stretch is unusable.
+- **On a short line, a beacon that's posted past its neighbor can cost the wheels their estimates,** since its stretches then overlap others. Their runs are neither examined nor unusable, so check the survey too if `runs_examined` is 0 or wheels are `unknown`.
 - **Two neighbors that are posted at the same position** have no run between them, so that stretch is never listed, even as unusable.
 - **Outvoting parked trains takes three trains, and goes by whole days.** If only two have run since a beacon moved, or others were last there earlier on the same day, it can be missed, or a stretch beside it called slippery.
 - **A sound beacon between two that moved alike** is called misplaced, with the opposite shift.

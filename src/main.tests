@@ -2220,13 +2220,18 @@ test "a stretch is only unusable if two trains' runs are left out, and outnumber
 // It's at least a meter from every beacon's real place.
 type MistypedMeters = Int where 1 <= it <= 20_000 and it % 300 != 0
 
+// The trains coast all the way on the first two days, so that no mistake costs them their
+// estimates.
 test "wherever a beacon is wrongly posted, the report names it, and accounts for every run" (
   meters: MistypedMeters,
   inner: InnerBeacon,
 ) {
   beacon = red_beacons[each<Int>(0, inner, 7)]
   with_server(() => {
-    run_trips(first_trains(3), 1, trip => end_to_end_calls(trip.route()))
+    run_trips(first_trains(3), 3, trip => {
+      if trip.day < 2 { coasting_calls(trip.route(), []) } else { end_to_end_calls(trip.route()) }
+    })
+
     _ = place(depot(), new_year, [(beacon, "{meters}")])
     found = week("/track")
     expect found.body.contains("\"{beacon}\"") and found.json_at("slippery_stretches") == "[]"
@@ -2235,7 +2240,17 @@ test "wherever a beacon is wrongly posted, the report names it, and accounts for
       found.int_at("unusable_stretches.{i}.runs")
     })
 
-    expect found.int_at("runs_examined") + left_out.sum() == 126
+    expect found.int_at("runs_examined") + left_out.sum() == 378
+  })
+}
+
+// B to C then overlaps D to E, and those are half of the coasting runs that imply a possible size.
+test "a mistyped beacon that costs the wheels their estimates leaves no run examined or left out" {
+  with_server(() => {
+    run_trips(first_trains(3), 1, trip => end_to_end_calls(trip.route()))
+    _ = place(depot(), new_year, [("C", "901")])
+    expect statuses() == ["t1 unknown", "t2 unknown", "t3 unknown"]
+    expect_week(0)
   })
 }
 
