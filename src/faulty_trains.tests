@@ -1,8 +1,9 @@
 import random
 import ./leftovers { Leftover }
-import ./runs { Mark, Mode, Run }
+import ./runs { Mode }
 import ./slippery { GripEvidence }
 import ./tallies { Kind }
+import ./testing/samples { leftover, moved_by }
 import ./units { Meters, Position }
 
 const slides = Group { midnight: Moment.epoch(), kind: :slides }
@@ -17,8 +18,8 @@ fn stretch(low: Int, high: Int) -> Stretch {
     track: "red",
     low_position: position(low),
     high_position: position(high),
-    low: "B{low}",
-    high: "B{high}",
+    low: "B{low * 100}",
+    high: "B{high * 100}",
   }
 }
 
@@ -205,11 +206,11 @@ fn Ride.less(self, faults: [Fault]) -> Ride {
 }
 
 fn Ride.leftover(self) -> Leftover {
-  at = Moment.epoch() + 24h * @day
-  start = Mark { beacon: "B{@from}", position: position(@from), at: at - 1m }
-  end = Mark { beacon: "B{@to}", position: position(@to), at }
-  run = Run { track: "red", start, end, pulses: 1, mode: @mode }
-  Leftover { run, error: Meters.units(@error_m * 1000), is_made_up: @is_made_up }
+  (error, ends) = (Meters.units(@error_m * 1000), Moment.epoch() + 24h * @day)
+  Leftover {
+    ..leftover(position(@from), position(@to), error, @mode, ends),
+    is_made_up: @is_made_up,
+  }
 }
 
 fn tallied(rides: [Ride]) -> List<WheelTallies> {
@@ -221,14 +222,7 @@ fn tallied(rides: [Ride]) -> List<WheelTallies> {
 // Returns the faults, which both the code and the model found.
 fn World.compare(self) -> List<Fault> {
   var moved = Map<Name, Misplacement>(), wrong = Map<Stretch, WrongLength>()
-  moved["B{@moved}"] = Misplacement {
-    shift: Meters.units(@shift_m * 1000),
-    trains: [],
-    agreeing_count: 3,
-    crossing_count: 3,
-    may_be_poor_grip: false,
-  }
-
+  moved["B{@moved * 100}"] = moved_by(Meters.units(@shift_m * 1000))
   if @wrong_m != 0 {
     error = Meters.units(@wrong_m * 1000)
     wrong[stretch(@wrong_from, @wrong_from + 1)] = WrongLength { error, trains: [] }

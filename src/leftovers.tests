@@ -1,12 +1,12 @@
-import ./runs { Mark }
+import ./testing/samples { mark }
 
 fn at(minute: Int) -> Moment { Moment.epoch() + 1m * minute }
 
 fn run_of(length: units.Position, pulses: units.Pulses, minute: Int = 0) -> Run {
   Run {
     track: "red",
-    start: Mark { beacon: "A", position: 0, at: at(minute) },
-    end: Mark { beacon: "B", position: length, at: at(minute + 1) },
+    start: mark(0, at(minute)),
+    end: mark(length, at(minute + 1)),
     pulses,
     mode: :braking,
   }

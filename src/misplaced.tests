@@ -1,5 +1,4 @@
-import ./runs { Mark, Mode, Run }
-import ./units { Position }
+import ./testing/samples { leftover }
 
 fn seen_by(trains: [Name], below: Meters, above: Meters) -> List<Crossing> {
   trains.map(train => Crossing {
@@ -34,44 +33,38 @@ test "the trains have to agree with each other, and with most of the crossings" 
   expect judge(seen_by(three, 2, -2) + seen_by(["t4", "t5"], 0, 0))?.trains == three
 }
 
-fn mark(position: Position, minute: Int) -> Mark {
-  Mark { beacon: "B{position.units}", position, at: Moment.epoch() + 1m * minute }
-}
-
-fn leftover(start: Mark, end: Mark, error: Meters, mode: Mode = :coasting) -> Leftover {
-  Leftover { run: Run { track: "red", start, end, pulses: 1, mode }, error }
-}
+fn at(minute: Int) -> Moment { Moment.epoch() + 1m * minute }
 
 test "a moved beacon looks the same from both directions" {
-  up = crossing("t1", leftover(mark(0, 0), mark(9, 1), 2), leftover(mark(9, 1), mark(20, 2), -2))
-  down = crossing("t1", leftover(mark(20, 0), mark(9, 1), -2), leftover(mark(9, 1), mark(0, 2), 2))
+  up = crossing("t1", leftover(0, 9, 2, ends: at(1)), leftover(9, 20, -2, ends: at(2)))
+  down = crossing("t1", leftover(20, 9, -2, ends: at(1)), leftover(9, 0, 2, ends: at(2)))
   expect up?.shift() == 2 and down == up
 }
 
 test "a mixed run never rules out poor grip" {
   shift = each<Meters>(2, -2)
-  first = leftover(mark(0, 0), mark(9, 1), shift, :mixed)
-  expect crossing("t1", first, leftover(mark(9, 1), mark(20, 2), -shift, :mixed))?.suits_poor_grip
+  first = leftover(0, 9, shift, :mixed, ends: at(1))
+  expect crossing("t1", first, leftover(9, 20, -shift, :mixed, ends: at(2)))?.suits_poor_grip
     == true
 }
 
 test "runs that turn back, or are of different passages, aren't a crossing" {
-  first = leftover(mark(0, 0), mark(9, 1), 2)
-  expect crossing("t1", first, leftover(mark(9, 1), mark(0, 2), -2)) is none
-  expect crossing("t1", first, leftover(mark(9, 5), mark(20, 6), -2)) is none
+  first = leftover(0, 9, 2, ends: at(1))
+  expect crossing("t1", first, leftover(9, 0, -2, ends: at(2))) is none
+  expect crossing("t1", first, leftover(9, 20, -2, ends: at(6))) is none
 }
 
 // Three trains each brake up to the beacon at 9 m and drive on from it, once for each shift.
 fn misplaced_after(shifts: [Meters]) -> Misplacement? {
   var errors = List<Leftover>(), evidence = BeaconEvidence.new()
   for trip, shift in shifts {
-    errors.push(leftover(mark(0, trip * 10), mark(9, trip * 10 + 1), shift, :braking))
-    errors.push(leftover(mark(9, trip * 10 + 1), mark(20, trip * 10 + 2), -shift, :driving))
+    errors.push(leftover(0, 9, shift, :braking, ends: at(trip * 10 + 1)))
+    errors.push(leftover(9, 20, -shift, :driving, ends: at(trip * 10 + 2)))
   }
 
   for train in three { evidence.add_wheel(train, errors) }
 
-  evidence.misplaced().get("B9000")
+  evidence.misplaced().get("B9")
 }
 
 test "a beacon that has just moved is found, and one that was put back isn't" {
@@ -101,7 +94,6 @@ test "the latest trains' crossings from earlier days still count" {
 }
 
 test "a crossing over midnight is on its second run's day" {
-  (before, beacon, after) = (mark(0, 1438), mark(9, 1439), mark(20, 1440))
-  expect crossing("t1", leftover(before, beacon, 2), leftover(beacon, after, -2))?.midnight
-    == Moment.epoch() + 24h
+  (before, after) = (leftover(0, 9, 2, ends: at(1439)), leftover(9, 20, -2, ends: at(1440)))
+  expect crossing("t1", before, after)?.midnight == Moment.epoch() + 24h
 }

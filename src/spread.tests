@@ -1,10 +1,8 @@
-import ./runs { Mark }
+import ./testing/samples { mark }
 import ./units { Position }
 
 fn run_on(track: Name, from: Position, to: Position) -> Run {
-  start = Mark { beacon: "A", position: from, at: Moment.epoch() }
-  end = Mark { beacon: "B", position: to, at: Moment.epoch() }
-  Run { track, start, end, pulses: 1, mode: :coasting }
+  Run { track, start: mark(from), end: mark(to), pulses: 1, mode: :coasting }
 }
 
 fn half_share_a_piece(runs: [Run]) -> Bool {

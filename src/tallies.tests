@@ -1,13 +1,7 @@
-import ./runs { Mark, Mode, Run }
+import ./runs { Mode }
+import ./testing/samples { leftover }
 
 fn at(hour: Int) -> Moment { Moment.epoch() + 1h * hour }
-
-// A run of 100 m that ends at that hour.
-fn leftover(hour: Int, mode: Mode?, error: Meters) -> Leftover {
-  start = Mark { beacon: "A", position: 0, at: at(hour) - 1m }
-  end = Mark { beacon: "B", position: 100, at: at(hour) }
-  Leftover { run: Run { track: "red", start, end, pulses: 1, mode }, error }
-}
 
 // Returns each group's day, kind, number of runs and suspect errors.
 fn tallied(errors: [Leftover]) -> List<Text> {
@@ -30,15 +24,16 @@ test "each kind has its own modes and its own sign of error" {
     (none, []),
   )
 
-  expect tallied([leftover(1, mode, -2), leftover(2, mode, 3)]) == expected
+  expect tallied([leftover(0, 100, -2, mode, ends: at(1)), leftover(0, 100, 3, mode, ends: at(2))])
+    == expected
 }
 
 test "a run with a small error, or one that's made up for, is counted but isn't suspect" {
-  made_up = Leftover { ..leftover(2, :coasting, 3), is_made_up: true }
-  expect tallied([leftover(1, :coasting, 0.999), made_up]) == ["0 miscounts 2 []"]
+  made_up = Leftover { ..leftover(0, 100, 3, :coasting, ends: at(2)), is_made_up: true }
+  expect tallied([leftover(0, 100, 0.999, :coasting, ends: at(1)), made_up]) == ["0 miscounts 2 []"]
 }
 
 test "a run is tallied on the day on which it ends" {
-  expect tallied([-1, 0, 23, 24].map(hour => leftover(hour, :braking, 0)))
+  expect tallied([-1, 0, 23, 24].map(hour => leftover(0, 100, 0, :braking, ends: at(hour))))
     == ["-1 slides 1 []", "0 slides 2 []", "1 slides 1 []"]
 }

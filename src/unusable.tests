@@ -1,17 +1,5 @@
-import ./runs { Mark, Mode, Run }
-import ./units { Position }
-
-// The beacons are named after their positions.
-fn mark(position: Position) -> Mark {
-  Mark { beacon: "B{position.to_int(:down)}", position, at: Moment.epoch() }
-}
-
-fn leftover(from: Position, to: Position, mode: Mode? = :coasting) -> Leftover {
-  Leftover {
-    run: Run { track: "red", start: mark(from), end: mark(to), pulses: 1, mode },
-    error: 0,
-  }
-}
+import ./runs { Mode }
+import ./testing/samples { leftover }
 
 // Each of `trains` has a wheel with the runs `too_large`, and another train has `examined`.
 fn found(trains: [Name], too_large: [Leftover], examined: [Leftover] = []) -> List<Text> {
@@ -24,13 +12,13 @@ fn found(trains: [Name], too_large: [Leftover], examined: [Leftover] = []) -> Li
 }
 
 test "it takes two trains, and counts each of their wheels' runs in either direction" {
-  both_ways = [leftover(0, 100), leftover(100, 0, none)]
+  both_ways = [leftover(0, 100), leftover(100, 0, mode: none)]
   expect found(["t1", "t1"], both_ways).is_empty()
   expect found(["t2", "t1", "t2"], both_ways) == ["B0-B100 6 t1,t2"]
 }
 
 test "each examined run counts once against those left out, whatever its mode" {
-  one = leftover(0, 100, each<Mode?>(:coasting, :mixed, none))
+  one = leftover(0, 100, mode: each<Mode?>(:coasting, :mixed, none))
   expect found(["t1", "t2"], [one], examined: [one, leftover(100, 200)]) == ["B0-B100 2 t1,t2"]
   expect found(["t1", "t2"], [one], examined: [one, one]).is_empty()
 }

@@ -1,4 +1,5 @@
 import ./runs { Mark, Run }
+import ./testing/samples { leftover, moved_by }
 import ./units { Position }
 
 fn seen_by(trains: [Name], error: Meters, mode: Mode = :coasting) -> List<Sample> {
@@ -49,29 +50,12 @@ test "more than half of the runs have to agree with the median, to within 0.3 m 
   expect judge(seen_by(["t1"], 3) + seen_by(["t2"], 3.2))?.error == 3.1
 }
 
-// The beacons are named after their positions.
-fn mark(position: Position) -> Mark {
-  Mark { beacon: "B{position.to_int(:down)}", position, at: Moment.epoch() }
-}
-
-fn leftover(from: Position, to: Position, error: Meters, mode: Mode? = :coasting) -> Leftover {
-  Leftover { run: Run { track: "red", start: mark(from), end: mark(to), pulses: 1, mode }, error }
-}
-
 // Each list of errors is another wheel's, on the train that's named with it.
 fn found(wheels: [(Name, List<Leftover>)], moved_beacons: [Name] = []) -> List<Text> {
   var evidence = LengthEvidence.new()
   for (train, errors) in wheels { evidence.add_wheel(train, errors) }
 
-  misplacement = Misplacement {
-    shift: 1,
-    trains: [],
-    agreeing_count: 3,
-    crossing_count: 3,
-    may_be_poor_grip: false,
-  }
-
-  evidence.wrong_lengths(Map.of(moved_beacons, beacon => (beacon, misplacement)))
+  evidence.wrong_lengths(Map.of(moved_beacons, beacon => (beacon, moved_by(1))))
     .map((stretch, wrong) => "{stretch.low}-{stretch.high} {wrong.error}")
     .sorted()
 }
