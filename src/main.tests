@@ -5,7 +5,11 @@ import random
 import tasks
 import server/access_test { Customer }
 import server/request_search
-import server/scenarios { Reply, TestClient, anonymous, as_user, kill, start }
+import server/scenarios { Reply, TestClient, anonymous, kill, start }
+import ./testing/calendar { moment }
+import ./testing/requests {
+  Posted, caller, depot, engineer, new_year, passage, place, put_back, report,
+}
 import ./units { Meters, Millimeters }
 
 with scenarios
@@ -14,7 +18,7 @@ fn token_list(names: [Str]) -> Text {
   names.map(name => "{name}:token-of-{name}-for-tests").join(",")
 }
 
-fn with_server(scene: fn()) {
+pub fn with_server(scene: fn()) {
   lists = [
     "TRAIN_TOKENS={token_list(["t1", "t2", "t3", "t4", "t5", "t6", "t7", "t8"])}",
     "ENGINEER_TOKENS={token_list(["erin"])}",
@@ -22,28 +26,6 @@ fn with_server(scene: fn()) {
   ]
 
   scenarios.run(main, settings: lists, scene)
-}
-
-fn caller(name: Str) -> TestClient {
-  as_user(name).with_header("authorization", "Bearer token-of-{name}-for-tests")
-}
-
-fn depot() -> TestClient { caller("depot") }
-fn engineer() -> TestClient { caller("erin") }
-
-const new_year: Str = "2027-01-01T00:00:00Z"
-
-fn place(client: TestClient, since: Str, beacons: [(Str, Str)]) -> Reply {
-  listed = beacons.map(((name, meters)) => "\{\"beacon\":\"{name}\",\"position_m\":{meters}}")
-  client.post(
-    "/beacons",
-    "\{\"track\":\"red\",\"since\":\"{since}\",\"beacons\":[{listed.join(",")}]}",
-  )
-}
-
-fn put_back(since: Str, beacon: Str, meters: Str) -> Reply {
-  entry = "\{\"beacon\":\"{beacon}\",\"position_m\":{meters},\"put_back\":true}"
-  depot().post("/beacons", "\{\"track\":\"red\",\"since\":\"{since}\",\"beacons\":[{entry}]}")
 }
 
 test "a beacon keeps each place that it has had, through a crash" {
@@ -136,92 +118,6 @@ test "a wheel is refused an impossible setting, a change in the future, and othe
       expect change_wheel(other, "t1", new_year).status() == 403
       expect other.delete("/trains/t1/wheels/w/changes/{new_year}").status() == 403
     }
-  })
-}
-
-data Posted is json.Json {
-  trip: Text = "trip-1",
-  number: Int,
-  at: Moment,
-  beacon: Text,
-  mode: Text = "coasting",
-  pulses: Map<Text, Int>,
-}
-
-fn moment(text: Str) -> Moment {
-  json.try_decode<Moment>(json.quote(text)) else panic("that's a time")
-}
-
-// A passage on 2027-02-20, when each number takes a minute.
-fn passage(number: Int, beacon: Str, count: Int) -> Posted {
-  at = moment("2027-02-20T08:00:00Z") + 1m * number
-  Posted { number, at, beacon, pulses: Map.of_pairs([("w", count)]) }
-}
-
-fn report(client: TestClient, passages: List<Posted>) -> Reply {
-  client.post("/passages", json.object().put("passages", passages).finish())
-}
-
-test "a passage that's posted again is stored once, and can't be rewritten" {
-  with_server(() => {
-    a = passage(1, "A", 0)
-    b = passage(2, "B", 900)
-    expect report(caller("t1"), [a, a]).body == `{"stored":1,"repeated":1}`
-    expect report(caller("t2"), [a]).body == `{"stored":1,"repeated":0}`
-
-    // Nothing in a refused batch is stored.
-    expect report(caller("t1"), [b, passage(1, "A", 5)]).status() == 409
-    expect report(caller("t1"), [b, a]).body == `{"stored":1,"repeated":1}`
-  })
-}
-
-test "an impossible passage is refused, and so is anyone who isn't a train" {
-  with_server(() => {
-    good = passage(1, "A", 0)
-    mistakes = [
-      passage(1, "A", -1),
-      Posted { ..good, mode: "flying" },
-      Posted { ..good, pulses: Map() },
-      Posted { ..good, at: moment("2027-03-01T10:00:00Z") },
-    ]
-
-    for mistake in mistakes { expect report(caller("t1"), [mistake]).status() == 400 }
-
-    expect report(anonymous(), [good]).status() == 401
-    expect report(engineer(), [good]).status() == 403
-    expect report(depot(), [good]).status() == 403
-  })
-}
-
-test "when overlapping batches are posted at once, each passage is stored once" {
-  with_server(() => {
-    stored = simulate(only: [], () => tasks.map_index(3, i => {
-      report(caller("t1"), [passage(i, "A", 0), passage(i + 1, "A", 0)]).int_at("stored")
-    }))
-
-    expect stored.sum() == 4
-  })
-}
-
-test "when two versions of a passage are posted at once, just one is accepted, and it stays" {
-  with_server(() => {
-    replies = simulate(only: [], () => tasks.map_index(2, i => {
-      report(caller("t1"), [passage(1, "A", i)]).status()
-    }))
-
-    expect replies.sorted() == [200, 409]
-    for i, status in replies {
-      expect report(caller("t1"), [passage(1, "A", i)]).status() == status
-    }
-  })
-}
-
-test "whatever fails, a batch is stored whole or not at all, and an accepted one is kept" {
-  with_server(() => {
-    batch: List<Posted> = [passage(1, "A", 0), passage(2, "B", 900)]
-    first = simulate(() => report(caller("t1"), batch))
-    repeated = report(caller("t1"), batch).int_at("repeated")
-    expect repeated == 2 or (repeated == 0 and first.end is not :status(200))
   })
 }
 
@@ -992,15 +888,6 @@ test "reports are the same however passages are shuffled, batched and repeated" 
   expect shuffled == in_order
 }
 
-test "a repeat may list its wheels in another order, but one batch can't have two versions" {
-  with_server(() => {
-    first = Posted { ..passage(1, "A", 0), pulses: Map.of_pairs([("v", 1), ("w", 2)]) }
-    again = Posted { ..first, pulses: Map.of_pairs([("w", 2), ("v", 1)]) }
-    expect report(caller("t1"), [first, Posted { ..first, mode: "braking" }]).status() == 409
-    expect report(caller("t1"), [first, again]).body == `{"stored":1,"repeated":1}`
-  })
-}
-
 // What a train reports for the way between two beacons, and how much too far its wheel rolls there.
 data Way { mode: Text, slip_mm: Int = 0 }
 
@@ -1232,49 +1119,6 @@ test "whatever was posted before, posting beacons where they already were change
     post_red_survey(since, unposted: ["G"])
     expect place(depot(), since, [("G", g_is_at)]).status() == 204
     expect red_reports() == before
-  })
-}
-
-// A train stands over a beacon on 2027-02-20, and reports it once a second from midnight.
-fn standing(number: Int) -> Posted {
-  Posted { ..passage(number, "A", 0), at: moment("2027-02-20T00:00:00Z") + 1s * number }
-}
-
-fn post_standing(train: Str, count: Size) {
-  for batch in List.filled_by(count, number => standing(number)).chunks(5000) {
-    expect report(caller(train), batch).int_at("stored") == batch.size
-  }
-}
-
-fn is_too_many(reply: Reply) -> Bool {
-  reply.status() == 409 and reply.text_at("error") == "too_many_passages"
-}
-
-test "a train can store 10,000 passages for a day, and a batch that would add more is refused whole" {
-  with_server(() => {
-    post_standing("t1", 9999)
-    expect is_too_many(report(caller("t1"), [standing(9999), standing(10_000)]))
-
-    last: List<Posted> = [standing(9999), standing(0)]
-    expect report(caller("t1"), last).body == `{"stored":1,"repeated":1}`
-    expect report(caller("t1"), last).body == `{"stored":0,"repeated":2}`
-    expect is_too_many(report(caller("t1"), [standing(10_000)]))
-
-    next_day = standing(86_400)
-    expect is_too_many(report(caller("t1"), [next_day, standing(10_000)]))
-    expect report(caller("t1"), [next_day]).int_at("stored") == 1
-    expect report(caller("t2"), [standing(10_000)]).int_at("stored") == 1
-  })
-}
-
-test "when batches for a nearly full day are posted at once, just those that fit are stored" {
-  with_server(() => {
-    post_standing("t1", 9998)
-    replies = simulate(only: [], () => tasks.map_index(3, i => {
-      report(caller("t1"), [standing(9998 + i)]).status()
-    }))
-
-    expect replies.sorted() == [200, 200, 409]
   })
 }
 

@@ -1,0 +1,46 @@
+// The callers that main.tests gives tokens to, and what they post.
+import json
+import server/scenarios { Reply, TestClient, as_user }
+import ./calendar { moment }
+
+pub fn caller(name: Str) -> TestClient {
+  as_user(name).with_header("authorization", "Bearer token-of-{name}-for-tests")
+}
+
+pub fn depot() -> TestClient { caller("depot") }
+
+pub fn engineer() -> TestClient { caller("erin") }
+
+pub const new_year: Str = "2027-01-01T00:00:00Z"
+
+pub fn place(client: TestClient, since: Str, beacons: [(Str, Str)]) -> Reply {
+  listed = beacons.map(((name, meters)) => "\{\"beacon\":\"{name}\",\"position_m\":{meters}}")
+  client.post(
+    "/beacons",
+    "\{\"track\":\"red\",\"since\":\"{since}\",\"beacons\":[{listed.join(",")}]}",
+  )
+}
+
+pub fn put_back(since: Str, beacon: Str, meters: Str) -> Reply {
+  entry = "\{\"beacon\":\"{beacon}\",\"position_m\":{meters},\"put_back\":true}"
+  depot().post("/beacons", "\{\"track\":\"red\",\"since\":\"{since}\",\"beacons\":[{entry}]}")
+}
+
+pub data Posted is json.Json {
+  trip: Text = "trip-1",
+  number: Int,
+  at: Moment,
+  beacon: Text,
+  mode: Text = "coasting",
+  pulses: Map<Text, Int>,
+}
+
+// A passage on 2027-02-20, when each number takes a minute.
+pub fn passage(number: Int, beacon: Str, count: Int) -> Posted {
+  at = moment("2027-02-20T08:00:00Z") + 1m * number
+  Posted { number, at, beacon, pulses: Map.of_pairs([("w", count)]) }
+}
+
+pub fn report(client: TestClient, passages: List<Posted>) -> Reply {
+  client.post("/passages", json.object().put("passages", passages).finish())
+}
