@@ -10,7 +10,9 @@ import ./testing/calendar { moment }
 import ./testing/requests {
   Posted, caller, depot, engineer, new_year, passage, place, put_back, report,
 }
-import ./units { Meters, Millimeters }
+import ./testing/replies { statuses }
+import ./testing/trips { register }
+import ./units { Meters }
 
 with scenarios
 
@@ -321,13 +323,6 @@ test "a period that's backward or too long is refused" {
     for query in ["?from=2026-01-01&to=2027-01-01", "?to=9999-12-31", "?to=0000-01-01"] {
       expect diameters(query).is_empty()
     }
-  })
-}
-
-fn statuses(query: Str = "") -> List<Text> {
-  reply = engineer().get("/wheels{query}")
-  List.filled_by(reply.int_at("wheels.size"), i => {
-    "{reply.text_at("wheels.{i}.train")} {reply.text_at("wheels.{i}.status")}"
   })
 }
 
@@ -1475,310 +1470,6 @@ test "however often trains go wrong, none is called faulty if the others do as o
   })
 }
 
-// Day 0 is 60 days before the server's today.
-fn wear_day(day: Int) -> Moment { moment("2026-12-31T00:00:00Z") + 24h * day }
-
-fn set_wheel(wheel: Str, setting_mm: Millimeters, train: Str = "t1") {
-  body = "\{\"pulses_per_turn\":2840,\"setting_mm\":{setting_mm}}"
-  expect depot().put("/trains/{train}/wheels/{wheel}", body).status() == 204
-}
-
-fn with_front_wheel(scene: fn()) {
-  with_server(() => {
-    post_red_survey("2026-01-01T00:00:00Z")
-    set_wheel("front", 904)
-    scene()
-  })
-}
-
-// Posts a trip from A to H, by wheels of these sizes.
-fn run_red(start: Moment, sizes: [(Text, Millimeters)], mode: Str = "coasting", train: Str = "t1") {
-  passages = List.filled_by(8, i => Posted {
-    trip: "trip-{start.seconds()}",
-    number: i,
-    at: start + 1m * i,
-    beacon: red_beacons[i],
-    mode,
-    pulses: Map.of(sizes, ((wheel, size)) => {
-      (wheel, i * (300_000.mul_div(90_400, size.units, :half_up) else panic("it's small")))
-    }),
-  })
-
-  expect report(caller(train), passages).status() == 200
-}
-
-fn run_front(day: Int, size: Millimeters, mode: Str = "coasting") {
-  run_red(wear_day(day) + 8h, [("front", size)], mode)
-}
-
-fn change_front(at: Moment) {
-  body = json.object().put("at", at).finish()
-  expect depot().post("/trains/t1/wheels/front/changes", body).status() == 204
-}
-
-fn front_wear() -> Text { engineer().get("/wheels").json_at("wheels.0.wear") }
-
-fn worn(days: Int, worn_mm: Millimeters, mm_per_30_days: Millimeters) -> Text {
-  "\{\"days\":{days},\"worn_mm\":{worn_mm},\"mm_per_30_days\":{mm_per_30_days}}"
-}
-
-test "wear is measured over as long a time as it can be" {
-  with_front_wheel(() => {
-    run_front(0, 904)
-    run_front(15, 903.2)
-    run_front(30, 903.1)
-    expect front_wear() == `{"days":30,"worn_mm":0.90,"mm_per_30_days":0.90}`
-  })
-}
-
-test "wear goes back 30 days at most, to an estimate that draws on the days before" {
-  with_front_wheel(() => {
-    run_front(0, 904)
-    run_front(1, 903.9)
-    run_front(31, 903)
-    expect front_wear() == worn(30, 0.95, 0.95)
-  })
-}
-
-test "wear can be measured over 14 days" {
-  with_front_wheel(() => {
-    run_front(10, 904)
-    run_front(24, 903.8)
-    expect front_wear() == worn(14, 0.2, 0.43)
-  })
-}
-
-test "13 days are too few for wear, until an older trip arrives" {
-  with_front_wheel(() => {
-    run_front(10, 904)
-    run_front(23, 903.8)
-    expect front_wear() == "null"
-
-    run_front(2, 904.2)
-    expect front_wear() == worn(21, 0.4, 0.57)
-  })
-}
-
-test "half a hundredth of wear rounds away from zero, also if the wheel reads larger" {
-  (size, expected) =
-    each<(Millimeters, Text)>((903.99, worn(20, 0.01, 0.02)), (904.01, worn(20, -0.01, -0.02)))
-
-  with_front_wheel(() => {
-    run_front(0, 904)
-    run_front(20, size)
-    expect front_wear() == expected
-  })
-}
-
-test "wear isn't measured from a day without an estimate" {
-  with_front_wheel(() => {
-    run_front(0, 904, "driving")
-    run_front(10, 904)
-    run_front(25, 903.5)
-    expect front_wear() == worn(15, 0.5, 1)
-  })
-}
-
-test "wear goes by the day of the current estimate, and is null without one" {
-  with_front_wheel(() => {
-    expect statuses() == ["t1 unknown"] and front_wear() == "null"
-
-    run_front(0, 904)
-    run_front(30, 903.1)
-    run_front(45, 903.1, "driving")
-    expect front_wear() == worn(30, 0.9, 0.9)
-  })
-}
-
-test "each wheel has its own wear, whatever its setting" {
-  with_front_wheel(() => {
-    set_wheel("rear", 904)
-    run_red(wear_day(0) + 8h, [("front", 904), ("rear", 904)])
-    run_red(wear_day(30) + 8h, [("front", 901), ("rear", 903.5)])
-    to_update = engineer().get("/wheels?status=needs_update")
-    expect to_update.int_at("wheels.size") == 1 and to_update.text_at("wheels.0.wheel") == "front"
-    expect to_update.json_at("wheels.0.wear") == worn(30, 3, 3)
-
-    set_wheel("front", 901)
-    expect statuses() == ["t1 ok", "t1 ok"] and front_wear() == worn(30, 3, 3)
-    expect engineer().get("/wheels").json_at("wheels.1.wear") == worn(30, 0.5, 0.5)
-  })
-}
-
-test "a wheel change isn't wear, however late it's posted, and can be taken back" {
-  with_front_wheel(() => {
-    run_front(0, 904)
-    run_front(10, 903.8)
-    run_red(wear_day(10) + 14h, [("front", 890)])
-    run_front(30, 889.5)
-    expect front_wear() == worn(30, 14.5, 14.5)
-
-    change_front(wear_day(10) + 12h)
-    expect front_wear() == worn(20, 0.5, 0.75)
-
-    later = wear_day(each(11, 30, 31))
-    change_front(later)
-    expect front_wear() == "null"
-
-    expect depot().delete("/trains/t1/wheels/front/changes/{later}").status() == 204
-    expect front_wear() == worn(20, 0.5, 0.75)
-  })
-}
-
-test "wear is found on whichever day has the oldest estimate" {
-  with_front_wheel(() => {
-    run_front(40, 903)
-    for days in 13..=31 {
-      run_front(40 - days, 904)
-      expect front_wear()
-        == if days < 14 {
-          "null"
-        } else {
-          worn(min(days, 30), 1, Millimeters(30).div(min(days, 30), :half_up))
-        }
-    }
-  })
-}
-
-test "wear can be measured from a day on which the train only drove, if it coasted just before" {
-  (coasted, expected) = each<(Int, Text)>((-2, worn(30, 1, 1)), (-3, "null"))
-  with_front_wheel(() => {
-    run_front(coasted, 904)
-    run_front(0, 904, "driving")
-    run_front(30, 903)
-    expect front_wear() == expected
-  })
-}
-
-test "wear is found after any number of days whose coasting gives no estimate" {
-  with_front_wheel(() => {
-    // No wheel is large enough to roll 300 m in one pulse.
-    for day in 0..=30 {
-      start = wear_day(day) + 6h
-      _ = report(
-        caller("t1"),
-        List.filled_by(2, i => Posted {
-          trip: "yard-{day}",
-          number: i,
-          at: start + 1m * i,
-          beacon: red_beacons[i],
-          pulses: Map.of_pairs([("front", i)]),
-        }),
-      )
-    }
-
-    run_front(30, 903)
-    expect front_wear() == "null"
-
-    for days in 14..=30 {
-      run_front(30 - days, 904)
-      expect front_wear() == worn(days, 1, Millimeters(30).div(days, :half_up))
-    }
-  })
-}
-
-// A wheel's past. Days are counted back from day 50, and one estimate's runs can differ in size.
-type DaysAgo = Int where 0 <= it <= 45
-type SizeMm = Millimeters where 880 <= it <= 910
-type Hour = Int where 0 <= it <= 23
-data Outing { days_ago: DaysAgo, hour: Hour, size: SizeMm, coasts: Bool }
-data Past { outings: [Outing; 10], change: (DaysAgo, Hour)? }
-
-fn Past.change_at(self) -> Moment? {
-  @change.map(((days_ago, hour)) => wear_day(50 - days_ago) + 1h * hour)
-}
-
-// `others` has the sizes of the wheels that are counted along with `front`.
-fn Past.post(self, others: [(Text, Millimeters)] = []) {
-  var started = Set<Moment>()
-  for outing in @outings {
-    start = wear_day(50 - outing.days_ago) + 1h * outing.hour
-    if started.has(start) { continue }
-    started.add(start)
-    front: List<(Text, Millimeters)> = [("front", outing.size)]
-    run_red(start, front + others, if outing.coasts { "coasting" } else { "driving" })
-  }
-
-  if @change_at() is some(at) { change_front(at) }
-}
-
-// Works it out as an engineer would by hand, from the other replies.
-fn wear_by_hand(change: Moment?) -> Text {
-  wheels = engineer().get("/wheels")
-  if wheels.json_at("wheels.0.estimate") == "null" { return "null" }
-
-  listed = engineer().get("/trains/t1/wheels/front/diameters?from=2026-12-01")
-  count = listed.int_at("estimates.size")
-  current = "estimates.{count - 1}"
-  expect listed.json_at(current) == wheels.json_at("wheels.0.estimate")
-
-  for days in reverse 14..=30 {
-    for i in 0..count {
-      earlier = "estimates.{i}"
-      apart = moment(listed.text_at("{current}.until")) - moment(listed.text_at("{earlier}.until"))
-      is_replaced = change is some(at) and moment(listed.text_at("{earlier}.since")) < at
-      if apart != 24h * days or is_replaced { continue }
-
-      lost = hundredths(listed, earlier) - hundredths(listed, current)
-      rate = lost.sign() * ((lost.abs() * 60 + days) / (days * 2))
-      return worn(days, Millimeters.units(lost), Millimeters.units(rate))
-    }
-  }
-
-  "null"
-}
-
-fn hundredths(listed: Reply, estimate: Str) -> Int {
-  listed.json_at("{estimate}.diameter_mm").replace(".", "").to_int() else panic("it's a number")
-}
-
-test "whatever a wheel's past, its wear is what its diameters give by hand" (past: Past) {
-  with_front_wheel(() => {
-    past.post()
-    expect front_wear() == wear_by_hand(past.change_at())
-  })
-}
-
-test "a wheel's wear is the same with another setting, and beside other wheels" (
-  past: Past,
-  setting_mm: SizeMm,
-  other: Outing,
-) {
-  var alone = ""
-  with_front_wheel(() => {
-    past.post()
-    alone = front_wear()
-  })
-
-  with_front_wheel(() => {
-    set_wheel("front", setting_mm)
-    set_wheel("rear", 904)
-    set_wheel("front", 904, train: "t2")
-    past.post(others: [("rear", other.size)])
-
-    at = wear_day(50 - other.days_ago) + 1h * other.hour + 30m
-    run_red(at, [("front", other.size)], train: "t2")
-    for wheel in ["t1/wheels/rear", "t2/wheels/front"] {
-      body = json.object().put("at", at).finish()
-      expect depot().post("/trains/{wheel}/changes", body).status() == 204
-    }
-
-    expect front_wear() == alone
-  })
-}
-
-test "a wheel that's no longer counted keeps its wear for as long as its current estimate" {
-  with_front_wheel(() => {
-    run_front(-20, 904)
-    run_front(10, 903)
-    run_red(wear_day(40) + 8h, [("rear", 904)])
-    expect front_wear() == worn(30, 1, 1)
-
-    run_red(wear_day(41) + 8h, [("rear", 904)])
-    expect statuses() == ["t1 unknown"] and front_wear() == "null"
-  })
-}
-
 // Each train has one wheel, and makes six trips a day on the red line. Day 0 is a Monday.
 data Trip { day: Int, train: Text, number: Int }
 
@@ -1791,7 +1482,7 @@ fn first_trains(count: Size) -> List<Text> { List.filled_by(count, i => "t{i + 1
 fn run_trips(trains: [Text], days: Int, calls_of: fn(Trip) -> List<Call>) {
   post_red_survey(new_year)
   for train in trains {
-    set_wheel("w", 904, train)
+    register(train)
     var passages = List<Posted>()
     for day in 0..days {
       for number in 0..6 {

@@ -1,6 +1,7 @@
 // The callers that main.tests gives tokens to, and what they post.
 import json
 import server/scenarios { Reply, TestClient, as_user }
+import ../units { Millimeters }
 import ./calendar { moment }
 
 pub fn caller(name: Str) -> TestClient {
@@ -43,4 +44,19 @@ pub fn passage(number: Int, beacon: Str, count: Int) -> Posted {
 
 pub fn report(client: TestClient, passages: List<Posted>) -> Reply {
   client.post("/passages", json.object().put("passages", passages).finish())
+}
+
+pub fn put_wheel(
+  client: TestClient,
+  train: Str,
+  wheel: Str = "w",
+  setting_mm: Millimeters = 904,
+  pulses_per_turn: Int = 2840,
+) -> Reply {
+  body = json.object().put("pulses_per_turn", pulses_per_turn).put("setting_mm", setting_mm)
+  client.put("/trains/{train}/wheels/{wheel}", body.finish())
+}
+
+pub fn change_wheel(client: TestClient, train: Str, at: Str, wheel: Str = "w") -> Reply {
+  client.post("/trains/{train}/wheels/{wheel}/changes", json.object().put("at", at).finish())
 }
