@@ -11,7 +11,7 @@ import ./testing/requests {
   Posted, caller, depot, engineer, new_year, passage, place, put_back, report,
 }
 import ./testing/replies { statuses }
-import ./testing/trips { register }
+import ./testing/trips { first_trains, register }
 import ./units { Meters }
 
 with scenarios
@@ -1117,366 +1117,11 @@ test "whatever was posted before, posting beacons where they already were change
   })
 }
 
-// A wheel's run on the red line. `trip` counts from 0 each day, `way` is like "CD", and `mode` is
-// what the train really does.
-data Going { day: Int, train: Text, wheel: Text, trip: Int, way: Text, mode: Text }
-
-// Four trains run up and down the red line in turn, from 08:00 on 2027-02-20. Each has a wheel
-// `front`, and t1 may have more and make more trips.
-data Service {
-  days: Int = 1,
-  first_midnight: Moment = Moment.from_seconds(1_803_081_600),
-  trains: List<Text> = ["t1", "t2", "t3", "t4"],
-  t1_wheels: List<Text> = ["front"],
-  t1_trips: Int = 6,
-  reports_mixed: Bool = false,
-}
-
-const trip_modes: List<Text> = [
-  "driving", "coasting", "braking", "coasting", "driving", "coasting", "braking",
-]
-
-// `slip_mm` says how much too far a wheel rolls.
-fn Service.run(self, slip_mm: fn(Going) -> Int) {
-  post_red_survey("{@first_midnight}")
-  for train in @trains {
-    wheels: List<Text> = if train == "t1" { @t1_wheels } else { ["front"] }
-    for wheel in wheels {
-      body = `{"pulses_per_turn":2840,"setting_mm":904}`
-      expect depot().put("/trains/{train}/wheels/{wheel}", body).status() == 204
-    }
-
-    var passages = List<Posted>()
-    for day in 0..@days {
-      for trip in 0..if train == "t1" { @t1_trips } else { 6 } {
-        passages += @trip(day, train, wheels, trip, slip_mm)
-      }
-    }
-
-    expect report(caller(train), passages).int_at("stored") == passages.size
-  }
-}
-
-fn Service.trip(
-  self,
-  day: Int,
-  train: Text,
-  wheels: [Text],
-  trip: Int,
-  slip_mm: fn(Going) -> Int,
-) -> List<Posted> {
-  route = if trip % 2 == 0 { "ABCDEFGH" } else { "HGFEDCBA" }
-  var pulses = Map.of(wheels, wheel => (wheel, 0)), passages = List<Posted>()
-  for i in 0..route.size {
-    mode = trip_modes[max(i - 1, 0)]
-    for wheel in wheels {
-      if i == 0 { break }
-      going = Going { day, train, wheel, trip, way: route[i - 1..i + 1], mode }
-      pulses[wheel] += 300_000 + slip_mm(going)
-    }
-
-    passages.push(Posted {
-      trip: "trip-{day}-{trip}",
-      number: i,
-      at: @first_midnight + 24h * day + 8h + 10m * trip + 1m * i,
-      beacon: route[i..i + 1],
-      mode: if @reports_mixed and mode != "coasting" { "mixed" } else { mode },
-      pulses,
-    })
-  }
-
-  passages
-}
-
-fn Service.get(self, route: Str) -> Reply {
-  engineer().get("{route}?from=2027-02-20&to=2027-02-{19 + @days}")
-}
-
-fn bare(json_text: Str) -> Text { json_text.trim_chars(ascii_set("[]")).replace("\"", "") }
-
-// Returns each fault's day, train, kind, off runs, runs and wheels.
-fn Service.faults(self) -> List<Text> {
-  reply = @get("/faults")
-  expect reply.int_at("runs_examined") == @get("/track").int_at("runs_examined")
-  List.filled_by(reply.int_at("faults.size"), i => {
-    what = ["day", "train", "kind"].map(field => reply.text_at("faults.{i}.{field}")).join(" ")
-    counts = ["off_runs", "runs"].map(field => reply.json_at("faults.{i}.{field}")).join("/")
-    "{what} {counts} {bare(reply.json_at("faults.{i}.wheels"))}"
-  })
-}
-
-fn slide_if(does_slide: Bool, going: Going) -> Int {
-  if does_slide and going.mode == "braking" { -4000 } else { 0 }
-}
-
-// t1 slides twice on C to D, twice on F to E and once on G to H.
-fn five_slides(going: Going) -> Int {
-  is_early = ((going.way == "CD" or going.way == "FE") and going.trip < 4)
-    or (going.way == "GH" and going.trip == 0)
-  slide_if(going.train == "t1" and is_early, going)
-}
-
-test "a train that slides whenever it brakes is listed" {
-  with_server(() => {
-    service = Service {}
-    service.run(going => slide_if(going.train == "t1", going))
-    expect service.get("/faults").body
-      == `{"runs_examined":168,"faults":[{"day":"2027-02-20","train":"t1","kind":"slides",`
-        + `"runs":12,"off_runs":12,"wheels":["front"]}]}`
-  })
-}
-
-test "five slides along the line are a fault, unless they're bunched or under a tenth of the runs" {
-  (trips, third_on_c_to_d, expected) = each<(Int, Bool, List<Text>)>(
-    (6, false, ["2027-02-20 t1 slides 5/12 front"]),
-    (6, true, []),
-    (25, false, ["2027-02-20 t1 slides 5/50 front"]),
-    (26, false, []),
-  )
-
-  with_server(() => {
-    service = Service { t1_trips: trips }
-    service.run(going => {
-      is_third = going.train == "t1" and going.way == "CD" and going.trip == 4
-      five_slides(going) + slide_if(third_on_c_to_d and is_third, going)
-    })
-
-    expect service.faults() == expected
-  })
-}
-
-test "one slide on each of four stretches isn't a fault" {
-  with_server(() => {
-    service = Service {}
-    service.run(going => slide_if(going.train == "t1" and going.trip < 2, going))
-    expect service.faults().is_empty()
-  })
-}
-
-test "a wrong length is taken off a train's errors, and its slides on top of that count" {
-  with_server(() => {
-    service = Service {}
-    service.run(going => five_slides(going) - if going.way.has('H') { 3000 } else { 0 })
-    expect service.faults() == ["2027-02-20 t1 slides 5/12 front"]
-    expect service.get("/track").body
-      == `{"runs_examined":168,"misplaced_beacons":[],"slippery_stretches":[],"wrong_lengths":[`
-        + `{"track":"red","from":"G","to":"H","error_m":-3.000,"trains":["t1","t2","t3","t4"]}],`
-        + `"unusable_stretches":[]}`
-  })
-}
-
-test "one other train isn't enough to compare with" {
-  with_server(() => {
-    service = Service { trains: ["t1", "t2"] }
-    service.run(going => slide_if(going.train == "t1", going))
-    expect service.get("/faults").body == `{"runs_examined":84,"faults":[]}`
-  })
-}
-
-test "the fault report has the track report's readers and periods" {
-  with_server(() => {
-    service = Service { days: 4 }
-    service.run(going => slide_if(going.train == "t1", going))
-    expect engineer().get("/faults").int_at("faults.size") == 1
-    expect depot().get("/faults?from=2027-01-30").int_at("faults.size") == 4
-    expect caller("t1").get("/faults").status() == 403
-      and anonymous().get("/faults").status() == 401
-    for query in ["from=2027-01-29", "from=2027-02-02&to=2027-02-01"] {
-      refused = engineer().get("/faults?{query}")
-      expect refused.status() == 400 and refused.text_at("error") == "bad_period"
-    }
-  })
-}
-
-test "a fault from before the year 0 is listed with its day" {
-  with_server(() => {
-    service = Service { first_midnight: moment("0000-01-01T00:00:00Z") - 24h }
-    service.run(going => slide_if(going.train == "t1", going))
-    expect engineer().get("/faults?to=0000-01-01").text_at("faults.0.day") == "-000001-12-31"
-  })
-}
-
-// Returns each slippery stretch's slides of its braking runs, spins of its driving runs, worst loss
-// and trains. The survey is found to be sound.
-fn Service.slippery(self) -> List<Text> {
-  reply = @get("/track")
-  expect reply.json_at("misplaced_beacons") == "[]" and reply.json_at("wrong_lengths") == "[]"
-  List.filled_by(reply.int_at("slippery_stretches.size"), i => {
-    [from, to, slides, braking_runs, spins, driving_runs, worst_m, trains] = [
-      "from", "to", "slides", "braking_runs", "spins", "driving_runs", "worst_m", "trains",
-    ].map(field => bare(reply.json_at("slippery_stretches.{i}.{field}")))
-      else panic("there are eight fields")
-    "{from}-{to} {slides}/{braking_runs} {spins}/{driving_runs} {worst_m} {trains}"
-  })
-}
-
-test "two trains with bad brakes are listed, but three of four are blamed on the track" {
-  (sliding, faults, slippery) = each<(List<Text>, List<Text>, List<Text>)>(
-    (["t1"], ["2027-02-20 t1 slides 12/12 front"], []),
-    (["t1", "t2"], ["2027-02-20 t1 slides 12/12 front", "2027-02-20 t2 slides 12/12 front"], []),
-    (
-      ["t1", "t2", "t3"],
-      [],
-      ["A-B", "C-D", "E-F", "G-H"].map(stretch => "{stretch} 9/12 0/12 4.000 t1,t2,t3"),
-    ),
-  )
-
-  with_server(() => {
-    service = Service {}
-    service.run(going => slide_if(sliding.has(going.train), going))
-    expect service.faults() == faults and service.slippery() == slippery
-  })
-}
-
-test "a stretch where the other trains slide too is slippery, without the faulty train's runs" {
-  with_server(() => {
-    service = Service {}
-    service.run(going => slide_if(going.train == "t1" or going.way == "BA", going))
-    expect service.faults() == ["2027-02-20 t1 slides 12/12 front"]
-    expect service.slippery() == ["A-B 9/9 0/12 4.000 t2,t3,t4"]
-  })
-}
-
-test "reprofiled trains miscount until their changes are posted, and no stretch is slippery" {
-  with_server(() => {
-    service = Service { days: 3 }
-    reprofiled = ["t1", "t2"]
-    service.run(going => if going.day == 2 and reprofiled.has(going.train) { 3000 } else { 0 })
-    expect service.faults() == reprofiled.map(train => "2027-02-22 {train} miscounts 18/18 front")
-    expect service.get("/faults").int_at("runs_examined") == 504 and service.slippery().is_empty()
-
-    for train in reprofiled {
-      change = `{"at":"2027-02-22T00:00:00Z"}`
-      expect depot().post("/trains/{train}/wheels/front/changes", change).status() == 204
-    }
-
-    expect service.faults().is_empty() and service.slippery().is_empty()
-  })
-}
-
-test "a train that miscounts is left out of both the braking and the driving runs" {
-  with_server(() => {
-    service = Service { days: 3 }
-    service.run(going => {
-      slide_if(going.way == "BA" or going.train == "t1" and going.day == 2, going)
-        + if going.train == "t1" and going.day == 2 { -3000 } else { 0 }
-    })
-
-    expect service.faults() == ["2027-02-22 t1 miscounts 18/18 front"]
-    expect service.slippery() == ["A-B 33/33 0/33 4.000 t1,t2,t3,t4"]
-  })
-}
-
-test "a listed train's other days count against the track as usual" {
-  with_server(() => {
-    service = Service { days: 2 }
-    service.run(going => {
-      is_faulty = going.train == if going.day == 0 { "t1" } else { "t4" }
-      is_damp = going.day == 1 and going.way == "BA" and ["t1", "t2"].has(going.train)
-      slide_if(is_faulty or is_damp, going)
-    })
-
-    expect service.faults()
-      == ["2027-02-21 t4 slides 12/12 front", "2027-02-20 t1 slides 12/12 front"]
-    expect service.slippery() == ["A-B 6/18 0/24 4.000 t1,t2"]
-  })
-}
-
-test "a train that spins still has its mixed runs counted as braking runs and slides" {
-  with_server(() => {
-    service = Service { t1_wheels: ["front", "rear"], reports_mixed: true }
-    service.run(going => {
-      does_spin = going.train == "t1" and going.wheel == "front" and going.mode == "driving"
-      if does_spin { 3000 } else { slide_if(going.way == "BA", going) }
-    })
-
-    expect service.faults() == ["2027-02-20 t1 spins 12/48 front"]
-    expect service.slippery() == ["A-B 15/30 0/18 4.000 t1,t2,t3,t4"]
-  })
-}
-
-test "a day's faults are listed by train, and a train's slides before its spins" {
-  with_server(() => {
-    service = Service {}
-    service.run(going => match (going.train[..], going.mode[..]) {
-      ("t1" | "t2", "driving") => 3000
-      ("t2", "braking") => -4000
-      else => 0
-    })
-
-    expect service.faults()
-      == ["t1 spins", "t2 slides", "t2 spins"].map(fault => "2027-02-20 {fault} 12/12 front")
-    expect service.slippery().is_empty()
-  })
-}
-
-// Which trains go wrong on a stretch or beside a beacon, and on which of their trips.
-type Mischief = [[Bool; 6]; 4]
-type StretchNumber = Int where 0 <= it <= 6
-
-fn Going.is_in(self, mischief: Mischief) -> Bool { mischief[Int(@train[1] - '1')][@trip] }
-fn Going.stretch(self) -> Int { Int(min(@way[0], @way[1]) - 'A') }
-
-// The trouble is on the third day, so the two before keep each wheel's estimate true.
-test "however trains go wrong on just two stretches, none is called faulty" (
-  mischief: Mischief,
-  troubled: [StretchNumber; 2],
-  slips_mm: [ShiftMm; 2],
-  reports_mixed: Bool,
-) {
-  with_server(() => {
-    service = Service { days: 3, t1_wheels: ["front", "rear"], reports_mixed }
-    service.run(going => {
-      i = troubled.find_where(stretch => stretch == going.stretch()) else return 0
-      if going.day == 2 and going.is_in(mischief) { slips_mm[i] * 5 } else { 0 }
-    })
-
-    expect service.faults().is_empty()
-  })
-}
-
-// The counts are just those of a smaller wheel that's wrong everywhere else, and README.md gives
-// this as a limit.
-test "miscounts on two stretches that carry most of a wheel's coasting shift its other errors" {
-  (days, diameter_mm, expected) = each<(Int, Text, List<Text>)>(
-    (1, "899.47", ["2027-02-20 t3 slides 12/12 front"]),
-    (2, "904.00", []),
-  )
-
-  with_server(() => {
-    service = Service { days }
-    service.run(going => {
-      is_troubled = going.train == "t3" and going.day == days - 1 and going.trip > 0
-      if is_troubled and [1, 5].has(going.stretch()) { 1510 } else { 0 }
-    })
-
-    expect engineer().get("/wheels").json_at("wheels.2.estimate.diameter_mm") == diameter_mm
-    expect service.faults() == expected
-  })
-}
-
-// Each train has the same errors as the others, on another of its trips that way.
-test "however often trains go wrong, none is called faulty if the others do as often" (
-  slips_mm: [[ShiftMm; 7]; 6],
-  reports_mixed: Bool,
-) {
-  with_server(() => {
-    service = Service { reports_mixed }
-    service.run(going => {
-      slips_mm[(going.trip + 2 * Int(going.train[1] - '1')) % 6][going.stretch()] * 5
-    })
-
-    expect service.faults().is_empty()
-  })
-}
-
 // Each train has one wheel, and makes six trips a day on the red line. Day 0 is a Monday.
 data Trip { day: Int, train: Text, number: Int }
 
 // A report at a beacon. The wheel has rolled `rolled_mm` in the time `after` the report before.
 data Call { beacon: Text, mode: Text, rolled_mm: Int, after: Duration = 1m }
-
-fn first_trains(count: Size) -> List<Text> { List.filled_by(count, i => "t{i + 1}") }
 
 // `calls_of` returns a trip's reports, or an empty list if the train is parked.
 fn run_trips(trains: [Text], days: Int, calls_of: fn(Trip) -> List<Call>) {

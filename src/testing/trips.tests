@@ -126,3 +126,36 @@ pub fn post_all(train: Str, passages: List<Posted>) {
 }
 
 pub fn Trip.post(self) { post_all(@train, @passages()) }
+
+// t1, t2 and so on.
+pub fn first_trains(count: Size) -> List<Text> { List.filled_by(count, i => "t{i + 1}") }
+
+// It's 0 for t1.
+pub fn Trip.train_index(self) -> Int { Int(@train[1] - '1') }
+
+// Each train makes that many trips on each day.
+pub data Fleet {
+  trains: List<Text> = first_trains(4),
+  first_day: Int = 0,
+  days: Int = 1,
+  trips: Int = 6,
+}
+
+// Registers the trains' wheels and posts their trips, a train at a time. `plan` is given each usual
+// trip, and returns what really happens, or none if the train stays in the depot.
+pub fn Fleet.run(self, plan: fn(Trip) -> Trip?) {
+  for train in @trains {
+    var passages = List<Posted>(), wheels = Set<Text>()
+    for day in @first_day..@first_day + @days {
+      for number in 0..@trips {
+        trip = plan(Trip(train, day, number)) else continue
+        passages += trip.passages()
+        wheels.extend(trip.sizes.map(((wheel, _)) => wheel))
+      }
+    }
+
+    for wheel in wheels { register(train, wheel) }
+
+    post_all(train, passages)
+  }
+}
