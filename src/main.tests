@@ -387,38 +387,6 @@ fn with_b3_moved(beacon: Int) -> F64 {
   true_line(beacon) + if beacon == 3 { 2.0 } else { 0.0 }
 }
 
-test "a moved beacon is reported by its third train, isn't taken for wear, and can be placed again" {
-  with_server(() => {
-    place_line()
-    for train in ["t1", "t2", "t3"] { _ = put_wheel(depot(), train, "840") }
-
-    ride("t1", "2027-02-27T08:00:00Z", 840.0, with_b3_moved)
-    ride("t2", "2027-02-27T09:00:00Z", 800.0, with_b3_moved)
-    expect track().int_at("runs_examined") == 14 and track().int_at("misplaced_beacons.size") == 0
-
-    ride("t3", "2027-02-27T10:00:00Z", 840.0, with_b3_moved)
-    found = track()
-    expect found.int_at("misplaced_beacons.size") == 1
-    expect found.text_at("misplaced_beacons.0.beacon") == "B3"
-    expect found.json_at("misplaced_beacons.0.shift_m") == "2.000"
-    expect found.json_at("misplaced_beacons.0.trains") == `["t1","t2","t3"]`
-    expect statuses() == ["t1 ok", "t2 needs_update", "t3 ok"]
-
-    _ = place(depot(), "2027-02-28T00:00:00Z", [("B3", "1202")])
-    expect track().int_at("misplaced_beacons.size") == 0
-    expect track("?to=2027-02-27").int_at("misplaced_beacons.size") == 1
-    expect track("?from=2027-02-28").int_at("runs_examined") == 0
-
-    // The crossings since it was placed again still count.
-    for train in ["t1", "t2", "t3"] {
-      ride(train, "2027-02-28T08:00:00Z", if train == "t2" { 800.0 } else { 840.0 }, true_line)
-    }
-
-    expect track().json_at("misplaced_beacons.0.shift_m") == "-2.000"
-    expect track().int_at("misplaced_beacons.0.crossings") == 3
-  })
-}
-
 test "a stretch where trains slide is reported, and isn't taken for wear or a moved beacon" {
   with_server(() => {
     place_line()
@@ -638,29 +606,6 @@ test "a short stretch where trains only ever brake stays slippery" {
   })
 }
 
-test "the two sides of a misplaced beacon aren't wrong lengths" {
-  with_server(() => {
-    var line = RedLine([("G", 2000)])
-    line.return_trips()
-    expect red_findings("misplaced_beacons.size") == "1"
-    expect red_findings("misplaced_beacons.0.beacon") == `"G"`
-    expect red_findings("misplaced_beacons.0.shift_m") == "2.000"
-    expect red_findings("wrong_lengths") == "[]" and red_findings("slippery_stretches") == "[]"
-  })
-}
-
-test "misplaced beacons are in order of position, whichever was crossed last" {
-  with_server(() => {
-    var line = RedLine([("C", 2000), ("F", -1000)])
-    route = each("ABCDEFGH", "HGFEDCBA")
-    for train in red_trains { line.trip(train, route) }
-
-    expect red_findings("misplaced_beacons.size") == "2"
-    expect red_findings("misplaced_beacons.0.beacon") == `"C"`
-    expect red_findings("misplaced_beacons.1.shift_m") == "-1.000"
-  })
-}
-
 test "wrong lengths are in order of position, and end when their beacon is placed again" {
   with_server(() => {
     var line = RedLine([("A", 1000), ("H", 3000)])
@@ -676,27 +621,6 @@ test "wrong lengths are in order of position, and end when their beacon is place
     _ = place(depot(), "2027-02-20T23:00:00Z", [("H", "2103")])
     expect red_findings("wrong_lengths")
       == `[{"track":"red","from":"A","to":"B","error_m":-1.000,"trains":["t1","t3"]}]`
-  })
-}
-
-test "a beacon that's far out of place is called misplaced, and its stretch isn't slippery" {
-  with_server(() => {
-    var line = RedLine([])
-    _ = place(depot(), new_year, [("G", "1690")])
-    for train in red_trains { line.trip(train, "ABCDEFGH") }
-
-    expect red_findings("slippery_stretches") == "[]"
-    expect red_findings("misplaced_beacons.0.shift_m") == "110.000"
-  })
-}
-
-test "a moved beacon doesn't turn into slippery track when its neighbor is placed again" {
-  with_server(() => {
-    var line = RedLine([("G", 3000)])
-    for train in red_trains { line.trip(train, "ABCDEFGH") }
-
-    expect put_back("2027-02-20T23:00:00Z", "F", "1500").status() == 204
-    expect red_findings("slippery_stretches") == "[]"
   })
 }
 
@@ -781,34 +705,6 @@ test "however trains lose their grip and miss beacons, a sound survey has no wro
     }
 
     expect red_findings("wrong_lengths") == "[]"
-  })
-}
-
-type FarShiftMm = Int where -299_999 <= it <= 299_999
-
-// The trains go just one way, so a stretch's errors alone can't tell it from slippery track. Each
-// goes twice, since an estimate takes five coasting runs that imply a possible diameter.
-test "a beacon is found anywhere between its neighbors, and never passes for slippery track" (
-  moved: InnerBeacon,
-  shift_mm: FarShiftMm,
-  is_placed_again: [Bool; 8],
-) {
-  with_server(() => {
-    var line = RedLine([(red_beacons[moved], Int(shift_mm))])
-    route = each("ABCDEFGH", "HGFEDCBA")
-    for train in red_trains + red_trains { line.trip(train, route) }
-
-    expect red_findings("slippery_stretches") == "[]"
-    if shift_mm.abs() >= 500 {
-      expect red_findings("misplaced_beacons.size") == "1"
-      expect red_findings("misplaced_beacons.0.shift_m") == "{Meters.units(shift_mm)}"
-    }
-
-    for i, beacon in red_beacons {
-      if not is_placed_again[i] { continue }
-      expect put_back("2027-02-20T23:00:00Z", beacon, "{i * 300}").status() == 204
-      expect red_findings("slippery_stretches") == "[]"
-    }
   })
 }
 
@@ -1172,11 +1068,6 @@ fn calls_via_station(route: Str, shifts_mm: [(Text, Int)] = []) -> List<Call> {
   calls
 }
 
-fn report_again(edit calls: List<Call>, beacon: Text, after: Duration = 1s) {
-  last = calls.find_last_where(call => call.beacon == beacon) else panic("it's on the route")
-  calls.insert(last + 1, Call { beacon, mode: "braking", rolled_mm: 0, after })
-}
-
 fn week(route: Str) -> Reply { engineer().get("{route}?from=2027-02-15&to=2027-02-21") }
 
 // The week's `/track` has just these entries, and `/faults` has none.
@@ -1193,168 +1084,12 @@ fn expect_week(
   expect week("/faults").body == "\{\"runs_examined\":{runs_examined},\"faults\":[]}"
 }
 
-// Returns the entry for D at 897 m. Each of that many trains has five crossings that show it.
-fn d_misplaced(train_count: Size, crossings: Int, may_be_poor_grip: Bool = false) -> Text {
-  json.object()
-    .put("beacon", "D")
-    .put("track", "red")
-    .put("position_m", Meters(900))
-    .put("shift_m", Meters(-3))
-    .put("trains", first_trains(train_count))
-    .put("agreeing_crossings", train_count * 5)
-    .put("crossings", crossings)
-    .put("may_be_poor_grip", may_be_poor_grip)
-    .finish()
-}
-
-fn stopping_over_moved_d(route: Str) -> List<Call> {
-  var calls = calls_via_station(route, [("D", -3000)])
-  report_again(edit calls, "D")
-  calls
-}
-
-test "a moved beacon that trains report twice is misplaced, and its sides aren't slippery" {
-  with_server(() => {
-    run_trips(first_trains(4), 1, _ => stopping_over_moved_d("ABCDEFGH"))
-    expect_week(168, misplaced: [d_misplaced(4, 20, may_be_poor_grip: true)])
-  })
-}
-
-test "the sides of a beacon that's reported twice make up for each other, even for two trains" {
-  with_server(() => {
-    run_trips(first_trains(2), 1, _ => stopping_over_moved_d("ABCDEFGH"))
-    expect_week(84)
-  })
-}
-
-test "a moved beacon that's reported twice from both directions doesn't make two wrong lengths" {
-  with_server(() => {
-    run_trips(first_trains(4), 1, trip => stopping_over_moved_d(trip.route()))
-    expect_week(168, misplaced: [d_misplaced(4, 20)])
-  })
-}
-
-// A train stands at a beacon for that long, and may report it again at once, and along the way.
-type StandSeconds = Int where 1 <= it <= 300
-data Stop { seconds: StandSeconds, at_once: Bool, halfway: Bool }
-
-fn Stop.pauses(self) -> List<Duration> {
-  whole = 1s * @seconds
-  var pauses: List<Duration> = if @halfway { [whole / 2, whole / 2] } else { [whole] }
-  if @at_once { pauses.insert(0, 0s) }
-  pauses
-}
-
-// A beacon has moved by that much either way, which is enough to be found.
-type MoveMm = Int where 500 <= it <= 40_000
-data Move { beacon: InnerBeacon, size_mm: MoveMm, is_down: Bool }
-
-fn Move.shift(self) -> (Text, Int) {
-  (red_beacons[@beacon], if @is_down { -@size_mm } else { @size_mm })
-}
-
-// Each train misses B on its first trip, and may slide into D on its second.
-test "however trains report beacons again, the findings are those of reading each once" (
-  moved: Move,
-  stops: [Stop; 8],
-  slide_mm: SlipMm,
-  goes_both_ways: Bool,
-) {
-  var replies = List<Text>()
-  for repeats in [false, true] {
-    with_server(() => {
-      run_trips(first_trains(3), 1, trip => {
-        whole_route = if goes_both_ways { trip.route() } else { "ABCDEFGH" }
-        route = if trip.number == 0 { "ACDEFGH" } else { whole_route }
-        var calls = calls_via_station(route, [moved.shift()])
-        for edit call in calls {
-          if call.beacon == "D" and trip.number == 1 { call.rolled_mm -= slide_mm }
-        }
-
-        for i, beacon in red_beacons {
-          if not repeats or not route.contains(beacon) { continue }
-          for pause in stops[i].pauses() { report_again(edit calls, beacon, pause) }
-        }
-
-        calls
-      })
-
-      replies.push(week("/track").body + week("/faults").body)
-    })
-  }
-
-  expect replies[1] == replies[0]
-}
-
 // It drives over its first stretch, and brakes over its last.
 fn end_to_end_calls(route: Str, shifts_mm: [(Text, Int)] = []) -> List<Call> {
   var calls = coasting_calls(route, shifts_mm)
   calls[1].mode = "driving"
   calls[route.size - 1].mode = "braking"
   calls
-}
-
-// Each train from t1 on runs from Monday until its last day. A beacon moves before `move_day`.
-fn run_until(last_days: [Int], shift_mm: (Text, Int), move_day: Int) {
-  run_trips(first_trains(last_days.size), 7, trip => {
-    if trip.day > last_days[Int(trip.train[1] - '1')] { return [] }
-    end_to_end_calls(trip.route(), if trip.day < move_day { [] } else { [shift_mm] })
-  })
-}
-
-const friday = 4
-const saturday = 5
-const sunday = 6
-
-test "a last beacon that moves while half of the fleet is parked makes a wrong length" {
-  with_server(() => {
-    run_until(List.filled(4, sunday) + List.filled(4, friday), ("H", 3000), saturday)
-    expect_week(2016, wrong_lengths: [wrong_length("G", "H", 3, first_trains(4))])
-  })
-}
-
-test "a beacon that moves while trains are parked is found by the latest three and their ties" {
-  (last_days, runs_examined, misplaced) = each<(List<Int>, Int, List<Text>)>(
-    ([sunday, sunday, sunday, sunday, friday], 2016, [d_misplaced(4, 20)]),
-    ([sunday, sunday, saturday, saturday, friday], 1932, [d_misplaced(4, 20)]),
-    ([sunday, sunday, friday, friday, friday], 1848, []),
-    ([sunday, sunday, sunday, sunday, sunday], 2100, [d_misplaced(5, 40)]),
-  )
-
-  with_server(() => {
-    run_until(last_days + List.filled(3, friday), ("D", -3000), saturday)
-    expect_week(runs_examined, misplaced)
-  })
-}
-
-type Weekday = Int where 0 <= it <= 6
-
-// The beacon moves just before the last day of the third latest train, so no earlier one sees that.
-test "whenever trains are parked, a move that the latest three have seen is found, as just that" (
-  last_days: [Weekday; 8],
-  inner: Move,
-) {
-  days = last_days.map(day => Int(day))
-  move_day = days.sorted()[5]
-  latest = first_trains(8).filter(train => days[Int(train[1] - '1')] >= move_day)
-  (inner_beacon, shift_mm) = inner.shift()
-  beacon = each<Text>(inner_beacon, "H")
-  shift = Meters.units(shift_mm)
-
-  with_server(() => {
-    run_until(days, (beacon, shift_mm), move_day)
-    found = week("/track")
-    expect found.json_at("slippery_stretches") == "[]"
-    if beacon == "H" {
-      expect found.json_at("wrong_lengths") == "[{wrong_length("G", "H", shift, latest)}]"
-      expect found.json_at("misplaced_beacons") == "[]"
-    } else {
-      expect found.int_at("misplaced_beacons.size") == 1 and found.json_at("wrong_lengths") == "[]"
-      expect found.text_at("misplaced_beacons.0.beacon") == beacon
-      expect found.json_at("misplaced_beacons.0.shift_m") == "{shift}"
-      expect found.json_at("misplaced_beacons.0.trains") == json.encode(latest)
-    }
-  })
 }
 
 // Returns the entry for a stretch where each of that many trains has six runs left out.

@@ -39,6 +39,9 @@ pub data Slip { mm: Int, wheel: Text? }
 // A trip's way from one beacon to the next, such as "CD". Its first has the number 0.
 pub data Leg { number: Int, way: Text, mode: Mode, slips: List<Slip> = [] }
 
+pub fn Leg.from(self) -> Str { @way[..1] }
+pub fn Leg.to(self) -> Str { @way[1..] }
+
 pub data Trip {
   train: Text,
   day: Int,
@@ -47,6 +50,9 @@ pub data Trip {
   legs: List<Leg>,
   sizes: List<(Text, Millimeters)> = [("w", 904)],
   shifts_mm: Map<Text, Int> = Map(),
+  missed: List<Text> = [],
+  sends_mixed: Bool = true,
+  repeats: List<(Text, Duration)> = [],
 }
 
 fn legs_of(route: Str) -> List<Leg> {
@@ -84,6 +90,30 @@ pub fn Trip.with_modes(self, mode_on: fn(Leg) -> Mode) -> Trip {
   Trip { ..self, legs: @legs.map(leg => Leg { ..leg, mode: mode_on(leg) }) }
 }
 
+// It brakes into a station at that beacon, drives out of it, and coasts elsewhere.
+pub fn Trip.stopping_only_at(self, station: Str) -> Trip {
+  @with_modes(leg => {
+    if leg.to() == station {
+      :braking
+    } else if leg.from() == station {
+      :driving
+    } else {
+      :coasting
+    }
+  })
+}
+
+// It doesn't read those beacons. If it both drove and braked since the last one that it read, it
+// reports `mixed`, or else `braking` if it's a train that doesn't send that.
+pub fn Trip.missing(self, missed: List<Text>, sends_mixed: Bool = true) -> Trip {
+  Trip { ..self, missed, sends_mixed }
+}
+
+// It stands over the beacon, and reports it once more, that long after the report before.
+pub fn Trip.reporting_again(self, beacon: Text, after: Duration = 1s) -> Trip {
+  Trip { ..self, repeats: @repeats + [(beacon, after)] }
+}
+
 // `slip_mm` says how much too far the wheels roll on a leg, or just the one that's named.
 pub fn Trip.slipping(self, slip_mm: fn(Leg) -> Int, wheel: Text? = none) -> Trip {
   var trip = copy self
@@ -102,23 +132,46 @@ fn Trip.real_mm(self, beacon: Str) -> Int {
 }
 
 fn Trip.pulses_on(self, leg: Leg, wheel: Text, size: Millimeters) -> Int {
-  length = (@real_mm(leg.way[1..]) - @real_mm(leg.way[..1])).abs()
+  length = (@real_mm(leg.to()) - @real_mm(leg.from())).abs()
   slipped =
     leg.slips.sum(slip => if slip.wheel is none or slip.wheel == wheel { slip.mm } else { 0 })
   (length + slipped).mul_div(90_400, size.units, :half_up) else panic("it's small")
 }
 
+fn Trip.reported_mode(self, since_last_read: [Leg]) -> Str {
+  has_braked = since_last_read.any(leg => leg.mode is :braking | :mixed)
+  has_driven = since_last_read.any(leg => leg.mode is :driving | :mixed)
+  if has_braked and has_driven and @sends_mixed { return "mixed" }
+  if has_braked { "braking" } else if has_driven { "driving" } else { "coasting" }
+}
+
 pub fn Trip.passages(self) -> List<Posted> {
-  List.filled_by(@legs.size + 1, i => Posted {
-    trip: "trip-{@start.seconds()}",
-    number: i,
-    at: @start + 1m * i,
-    beacon: if i == 0 { @legs[0].way[..1] } else { @legs[i - 1].way[1..] },
-    mode: @legs[max(i - 1, 0)].mode.name,
-    pulses: Map.of(@sizes, ((wheel, size)) => {
-      (wheel, @legs[..i].sum(leg => @pulses_on(leg, wheel, size)))
-    }),
-  })
+  var passages = List<Posted>(), last_read = 0, stood = 0s
+  for i in 0..=@legs.size {
+    beacon = if i == 0 { @legs[0].from() } else { @legs[i - 1].to() }
+    if @missed.has(beacon) { continue }
+    passage = Posted {
+      trip: "trip-{@start.seconds()}",
+      number: passages.size,
+      at: @start + 1m * i + stood,
+      beacon,
+      mode: @reported_mode(@legs[last_read..max(i, 1)]),
+      pulses: Map.of(@sizes, ((wheel, size)) => {
+        (wheel, @legs[..i].sum(leg => @pulses_on(leg, wheel, size)))
+      }),
+    }
+
+    passages.push(passage)
+    last_read = i
+    for (repeated, after) in @repeats {
+      if repeated != beacon { continue }
+      stood += after
+      at = @start + 1m * i + stood
+      passages.push(Posted { ..passage, number: passages.size, at, mode: "braking" })
+    }
+  }
+
+  passages
 }
 
 pub fn post_all(train: Str, passages: List<Posted>) {
