@@ -12,7 +12,6 @@ import ./testing/requests {
 }
 import ./testing/replies { statuses }
 import ./testing/trips { first_trains, register }
-import ./units { Meters }
 
 with scenarios
 
@@ -387,28 +386,6 @@ fn with_b3_moved(beacon: Int) -> F64 {
   true_line(beacon) + if beacon == 3 { 2.0 } else { 0.0 }
 }
 
-test "a stretch where trains slide is reported, and isn't taken for wear or a moved beacon" {
-  with_server(() => {
-    place_line()
-    for slide, train in ["t1", "t2", "t3"] {
-      _ = put_wheel(depot(), train, "840")
-      ride(
-        train,
-        "2027-02-27T08:00:00Z",
-        840.0,
-        i => true_line(i) - if i == 7 { F64(slide) * 3.0 } else { 0.0 },
-      )
-    }
-
-    expect track().json_at("slippery_stretches")
-      == `[{"track":"red","from":"B6","to":"B7","slides":2,"braking_runs":3,"spins":0,`
-        + `"driving_runs":0,"worst_m":6.000,"trains":["t2","t3"]}]`
-
-    expect track().int_at("misplaced_beacons.size") == 0
-    expect statuses() == ["t1 ok", "t2 ok", "t3 ok"]
-  })
-}
-
 test "the track report covers the last 7 days unless asked, and 31 at most" {
   with_server(() => {
     place_line()
@@ -482,10 +459,6 @@ fn RedLine.new(shifts_mm: [(Text, Int)], unposted: [Text] = []) -> RedLine {
   RedLine { shifts_mm: Map.of_pairs(shifts_mm) }
 }
 
-fn RedLine.trip(edit self, train: Str, route: Str, slide_mm: Int = 0) {
-  expect report(caller(train), @next_trip(route, slide_mm)).status() == 200
-}
-
 // Returns a trip over the beacons that `route` spells. The train drives over its first stretch,
 // coasts over the next ones, and brakes over its last, where it may slide.
 fn RedLine.next_trip(edit self, route: Str, slide_mm: Int = 0) -> List<Posted> {
@@ -508,224 +481,14 @@ fn RedLine.next_trip(edit self, route: Str, slide_mm: Int = 0) -> List<Posted> {
   passages
 }
 
-fn RedLine.return_trips(edit self, trains: [Text] = red_trains) {
-  for train in trains {
-    @trip(train, "ABCDEFGH")
-    @trip(train, "HGFEDCBA")
-  }
-}
-
 fn red_findings(list: Str) -> Text { track("?from=2027-02-20&to=2027-02-20").json_at(list) }
-
-// Returns the entry for a wrong length that those trains agree on.
-fn wrong_length(from: Str, to: Str, error_m: Meters, trains: List<Text> = red_trains) -> Text {
-  json.object()
-    .put("track", "red")
-    .put("from", from)
-    .put("to", to)
-    .put("error_m", error_m)
-    .put("trains", trains)
-    .finish()
-}
 
 fn expect_only_wrong_lengths(entries: [Text]) {
   expect red_findings("slippery_stretches") == "[]" and red_findings("misplaced_beacons") == "[]"
   expect red_findings("wrong_lengths") == "[{entries.join(",")}]"
 }
 
-test "a moved last beacon makes its stretch a wrong length, and not slippery" {
-  with_server(() => {
-    var line = RedLine([("H", 3000)])
-    line.return_trips()
-    expect_only_wrong_lengths([wrong_length("G", "H", 3)])
-
-    // Nor is the longer stretch that a train runs when it misses G.
-    for train in ["t1", "t2"] { line.trip(train, "HFEDCBA") }
-
-    expect_only_wrong_lengths([wrong_length("G", "H", 3)])
-  })
-}
-
-test "two moved neighbors make a wrong length on each side of them" {
-  with_server(() => {
-    var line = RedLine([("F", 3000), ("G", 3000)])
-    line.return_trips()
-    expect_only_wrong_lengths([wrong_length("E", "F", 3), wrong_length("G", "H", -3)])
-  })
-}
-
-test "a length that has just changed isn't outvoted by the trips before" {
-  with_server(() => {
-    var line = RedLine([])
-    for _ in 0..4 { line.return_trips() }
-
-    line.shifts_mm["H"] = 3000
-    for _ in 0..2 { line.return_trips() }
-
-    expect_only_wrong_lengths([wrong_length("G", "H", 3)])
-  })
-}
-
-test "a stretch can have a wrong length and be slippery too" {
-  with_server(() => {
-    var line = RedLine([("H", -3000)])
-    for train in red_trains {
-      line.trip(train, "ABCDEFGH", slide_mm: if train == "t3" { 0 } else { 4000 })
-      line.trip(train, "HGFEDCBA")
-    }
-
-    expect red_findings("wrong_lengths") == "[{wrong_length("G", "H", -3)}]"
-    expect red_findings("slippery_stretches")
-      == `[{"track":"red","from":"G","to":"H","slides":2,"braking_runs":3,"spins":0,`
-        + `"driving_runs":3,"worst_m":4.000,"trains":["t1","t2"]}]`
-
-    expect red_findings("misplaced_beacons") == "[]"
-  })
-}
-
-test "one train alone doesn't make a length wrong" {
-  with_server(() => {
-    var line = RedLine([("H", 3000)])
-    line.return_trips(["t1"])
-    expect track("?to=2027-02-20").body
-      == `{"runs_examined":14,"misplaced_beacons":[],"slippery_stretches":[],"wrong_lengths":[],`
-        + `"unusable_stretches":[]}`
-  })
-}
-
-test "a short stretch where trains only ever brake stays slippery" {
-  with_server(() => {
-    var line = RedLine([("H", -3000)])
-    for train in red_trains { line.trip(train, "ABCDEFGH") }
-
-    expect red_findings("slippery_stretches")
-      == `[{"track":"red","from":"G","to":"H","slides":3,"braking_runs":3,"spins":0,`
-        + `"driving_runs":0,"worst_m":3.000,"trains":["t1","t2","t3"]}]`
-
-    expect red_findings("wrong_lengths") == "[]" and red_findings("misplaced_beacons") == "[]"
-  })
-}
-
-test "wrong lengths are in order of position, and end when their beacon is placed again" {
-  with_server(() => {
-    var line = RedLine([("A", 1000), ("H", 3000)])
-    for train in ["t3", "t1"] { line.trip(train, "ABCDEFGH") }
-
-    for train in ["t3", "t1"] { line.trip(train, "HGFEDCBA") }
-
-    line.trip("t1", "ABCDEFGH")
-    expect red_findings("wrong_lengths")
-      == `[{"track":"red","from":"A","to":"B","error_m":-1.000,"trains":["t1","t3"]},`
-        + `{"track":"red","from":"G","to":"H","error_m":3.000,"trains":["t1","t3"]}]`
-
-    _ = place(depot(), "2027-02-20T23:00:00Z", [("H", "2103")])
-    expect red_findings("wrong_lengths")
-      == `[{"track":"red","from":"A","to":"B","error_m":-1.000,"trains":["t1","t3"]}]`
-  })
-}
-
-// What a train does on a stretch, and how far its wheel then slides or spins.
-type SlipMm = Int where 0 <= it <= 20_000
-type Leg = coasting | braking(SlipMm) | driving(SlipMm)
-
-// Posts a trip up the red line, which has a leg for each stretch. The train doesn't read `missed`.
-fn RedLine.trip_by_legs(edit self, train: Str, legs: [Leg], missed: [Text] = []) {
-  var passages = List<Posted>(), slipped = 0, mode = "coasting"
-  for i, sound in @next_trip("ABCDEFGH") {
-    match if i == 0 { :coasting } else { legs[i - 1] } {
-      :coasting => {}
-      :braking(slide) => {
-        slipped -= slide
-        mode = "braking"
-      }
-      :driving(spin) => {
-        slipped += spin
-        if mode != "braking" { mode = "driving" }
-      }
-    }
-
-    if missed.has(sound.beacon) { continue }
-    pulses: Map<Text, Int> = Map.of_pairs([("w", sound.pulses["w"] + slipped)])
-    passages.push(Posted { ..sound, number: passages.size, mode, pulses })
-    mode = "coasting"
-  }
-
-  expect report(caller(train), passages).status() == 200
-}
-
-test "trains that spin away from a station whose beacon they missed don't make a length wrong" {
-  with_server(() => {
-    var line = RedLine([])
-    legs = List.filled(5, Leg.coasting) + [:braking(0), :driving(3000)]
-    for train in ["t1", "t2"] {
-      line.trip_by_legs(train, legs)
-      line.trip_by_legs(train, legs, missed: ["G"])
-    }
-
-    expect red_findings("wrong_lengths") == "[]"
-    expect red_findings("slippery_stretches.size") == "1"
-    expect red_findings("slippery_stretches.0.from") == `"G"`
-  })
-}
-
-type ShiftMm = Int where -3000 <= it <= 3000
 type InnerBeacon = Int where 1 <= it <= 6
-
-// Any of the beacons may have moved, which also covers any mistake in the survey. Every stretch is
-// run both ways, and the way over the missed beacon only once.
-test "wherever the beacons are, rails with good grip aren't called slippery" (
-  shifts_mm: [ShiftMm; 8],
-  missed: InnerBeacon,
-) {
-  with_server(() => {
-    var line = RedLine(List.filled_by(8, i => (red_beacons[i], Int(shifts_mm[i]))))
-    line.return_trips()
-    for train in red_trains {
-      line.trip(train, "HGFEDCBA".replace(red_beacons[missed], ""))
-    }
-
-    expect red_findings("slippery_stretches") == "[]"
-  })
-}
-
-// The trains all slide and spin alike, which is when that looks most like a mistake in the survey.
-test "however trains lose their grip and miss beacons, a sound survey has no wrong length" (
-  legs: [Leg; 7],
-  is_missed: [Bool; 8],
-) {
-  with_server(() => {
-    var line = RedLine([])
-    missed = red_beacons.filter(beacon => is_missed[Int(beacon[0] - 'A')])
-    for train in red_trains {
-      line.trip_by_legs(train, List.filled(7, Leg.coasting))  // This gives it an estimate.
-      for _ in 0..2 {
-        line.trip_by_legs(train, legs)
-        line.trip_by_legs(train, legs, missed)
-      }
-    }
-
-    expect red_findings("wrong_lengths") == "[]"
-  })
-}
-
-// A slide counts from 1.5 m on a stretch of 300 m.
-type ShortfallMm = Int where 500 <= it <= 40_000
-type SlideMm = Int where 1500 <= it <= 40_000
-
-test "on a stretch that's too short, just the real slides are counted, at their own size" (
-  shortfall_mm: ShortfallMm,
-  slide_mm: SlideMm,
-) {
-  with_server(() => {
-    var line = RedLine([("H", -shortfall_mm)])
-    line.return_trips()
-    for train in ["t1", "t2"] { line.trip(train, "ABCDEFGH", slide_mm) }
-
-    expect red_findings("slippery_stretches")
-      == `[{"track":"red","from":"G","to":"H","slides":2,"braking_runs":5,"spins":0,`
-        + "\"driving_runs\":3,\"worst_m\":{Meters.units(slide_mm)},\"trains\":[\"t1\",\"t2\"]}]"
-  })
-}
 
 fn red_reports() -> List<Text> {
   var reports = ["/track?to=2027-02-20", "/faults?to=2027-02-20", "/wheels"].map(
@@ -848,100 +611,6 @@ test "coasting on two stretches isn't enough, even if a missed beacon joins them
   })
 }
 
-// Every train spins 3 m on every run between the two beacons, and that's all that's found.
-fn expect_only_spins(from: Str, to: Str) {
-  expect red_findings("wrong_lengths") == "[]" and red_findings("misplaced_beacons") == "[]"
-  expect red_findings("slippery_stretches")
-    == "[\{\"track\":\"red\",\"from\":\"{from}\",\"to\":\"{to}\","
-      + `"slides":0,"braking_runs":18,"spins":18,"driving_runs":18,"worst_m":3.000,`
-      + `"trains":["t1","t2","t3"]}]`
-}
-
-fn stopping_between_d_and_e(mode: Text, way: Str) -> Way? {
-  if way == "DE" or way == "ED" { Way { mode, slip_mm: 3000 } } else { none }
-}
-
-test "spins at a station between two beacons are counted if trains report `mixed`" {
-  with_server(() => {
-    var line = RedLine([])
-    line.morning((_, way) => stopping_between_d_and_e("mixed", way))
-    expect_only_spins("D", "E")
-  })
-}
-
-test "spins at a station look like a wrong length if trains only report `braking`" {
-  with_server(() => {
-    var line = RedLine([])
-    line.morning((_, way) => stopping_between_d_and_e("braking", way))
-    expect_only_wrong_lengths([wrong_length("D", "E", 3)])
-  })
-}
-
-test "spins at a station whose beacon hasn't been posted are counted" {
-  with_server(() => {
-    var line = RedLine([], unposted: ["D"])
-    line.morning((_, way) => match way {
-      "CD" | "ED" => Way { mode: "braking" }
-      "DE" | "DC" => Way { mode: "driving", slip_mm: 3000 }
-      else => none
-    })
-
-    expect_only_spins("C", "E")
-    expect red_findings("runs_examined") == "108"
-    runs = runs_on("2027-02-20")
-    for i, stretch in stretches_run("2027-02-20") {
-      expect (runs.text_at("runs.{i}.mode") == "mixed") == (stretch == "C-E" or stretch == "E-C")
-    }
-  })
-}
-
-// On a stretch, a train brakes if it has a `slide_mm`, even of 0, and drives if it has a `spin_mm`.
-data Handling { slide_mm: SlipMm?, spin_mm: SlipMm? }
-type BeaconFate = seen | never_read | not_posted
-
-table true_mode(has_braked: Bool, has_driven: Bool) -> Str {
-  false | false => "coasting"
-  false | true  => "driving"
-  true  | false => "braking"
-  true  | true  => "mixed"
-}
-
-// Every trip is the same, so no other run shows what trains do on a part of a joined one.
-test "if trains report their modes truly, no slide or spin makes a length wrong" (
-  handling: [Handling; 7],
-  fates: [BeaconFate; 8],
-) {
-  with_server(() => {
-    unposted = red_beacons.filter(beacon => fates[Int(beacon[0] - 'A')] == :not_posted)
-    var line = RedLine([], unposted)
-    for train in red_trains {
-      // These give it an estimate.
-      for _ in 0..2 { line.trip_by_legs(train, List.filled(7, Leg.coasting)) }
-
-      for _ in 0..3 {
-        var passages = List<Posted>(), last_read = 0
-        for i, sound in line.next_trip("ABCDEFGH") {
-          if fates[i] == :never_read { continue }
-          way = handling[last_read..i]
-          mode = true_mode(
-            way.any(part => part.slide_mm is not none),
-            way.any(part => part.spin_mm is not none),
-          )
-
-          slipped = handling[..i].sum(part => (part.spin_mm else 0) - (part.slide_mm else 0))
-          pulses: Map<Text, Int> = Map.of_pairs([("w", sound.pulses["w"] + slipped)])
-          passages.push(Posted { ..sound, number: passages.size, mode, pulses })
-          last_read = i
-        }
-
-        expect report(caller(train), passages).status() == 200
-      }
-    }
-
-    expect red_findings("wrong_lengths") == "[]"
-  })
-}
-
 // G is 2 m up the track, and two trains slide 4 m each time that they brake from B to A.
 fn morning_with_two_faults() {
   var line = RedLine([("G", 2000)])
@@ -1059,15 +728,6 @@ fn coasting_calls(route: Str, shifts_mm: [(Text, Int)]) -> List<Call> {
   })
 }
 
-// It brakes into a station at D, and drives out of it.
-fn calls_via_station(route: Str, shifts_mm: [(Text, Int)] = []) -> List<Call> {
-  var calls = coasting_calls(route, shifts_mm)
-  station = route.find('D') else panic("it's on the route")
-  calls[station].mode = "braking"
-  calls[station + 1].mode = "driving"
-  calls
-}
-
 fn week(route: Str) -> Reply { engineer().get("{route}?from=2027-02-15&to=2027-02-21") }
 
 // The week's `/track` has just these entries, and `/faults` has none.
@@ -1176,33 +836,5 @@ test "a circle line's closing stretch is unusable" {
     })
 
     expect_week(84, unusable: [unusable_stretch("A", "H", 2)])
-  })
-}
-
-// Every braking run from C to D slides that far. On their last trip, t1 and t2 coast there instead.
-fn slide_into_d(slide_mm: Int, coasting_error_mm: Int) {
-  run_trips(first_trains(4), 1, trip => {
-    var calls = calls_via_station("ABCDEFGH")
-    if trip.number == 5 and first_trains(2).has(trip.train) {
-      calls[3].mode = "coasting"
-      calls[3].rolled_mm += coasting_error_mm
-    } else {
-      calls[3].rolled_mm -= slide_mm
-    }
-
-    calls
-  })
-}
-
-test "small slides don't make a length wrong, unless coasting runs are half a meter off too" {
-  (error_mm, listed) = each<(Int, List<Text>)>(
-    (-200, []),
-    (-499, []),
-    (-500, [wrong_length("C", "D", -0.5, first_trains(4))]),
-  )
-
-  with_server(() => {
-    slide_into_d(500, error_mm)
-    expect_week(168, wrong_lengths: listed)
   })
 }

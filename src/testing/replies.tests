@@ -14,6 +14,14 @@ pub fn runs_on(day: Int, wheel: Str = "w") -> Reply {
   engineer().get("/trains/t1/wheels/{wheel}/runs?day={date(day)}")
 }
 
+// Returns each of that day's runs as the names of its two beacons, as in "A-B".
+pub fn stretches_run(day: Int) -> List<Text> {
+  reply = runs_on(day)
+  List.filled_by(reply.int_at("runs.size"), i => {
+    "{reply.text_at("runs.{i}.from")}-{reply.text_at("runs.{i}.to")}"
+  })
+}
+
 pub fn diameters(query: Str = "", wheel: Str = "w") -> Reply {
   engineer().get("/trains/t1/wheels/{wheel}/diameters{query}")
 }
