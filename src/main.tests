@@ -1,7 +1,6 @@
 // These tests run the real server on a simulated network, disk and clock. It starts on 2027-03-01.
 import json
 import math
-import random
 import tasks
 import server/access_test { Customer }
 import server/request_search
@@ -11,7 +10,6 @@ import ./testing/requests {
   Posted, caller, depot, engineer, new_year, passage, place, put_back, report,
 }
 import ./testing/replies { statuses }
-import ./testing/trips { first_trains, register }
 
 with scenarios
 
@@ -488,60 +486,6 @@ fn expect_only_wrong_lengths(entries: [Text]) {
   expect red_findings("wrong_lengths") == "[{entries.join(",")}]"
 }
 
-type InnerBeacon = Int where 1 <= it <= 6
-
-fn red_reports() -> List<Text> {
-  var reports = ["/track?to=2027-02-20", "/faults?to=2027-02-20", "/wheels"].map(
-    path => engineer().get(path).body
-  )
-  for train in red_trains {
-    reports.push(engineer().get("/trains/{train}/wheels/w/runs?day=2027-02-20").body)
-    reports.push(engineer().get("/trains/{train}/wheels/w/diameters").body)
-  }
-
-  reports
-}
-
-// Returns every report on a day with a moved beacon, a wrong length, slides and a missed beacon.
-// `send` posts each train's passages.
-fn reports_after(send: fn(Text, List<Posted>)) -> List<Text> {
-  var reports = List<Text>()
-  with_server(() => {
-    var line = RedLine([("D", 2000), ("H", -3000)])
-    for train in red_trains {
-      slid = line.next_trip("ABCDEFGH", slide_mm: if train == "t3" { 0 } else { 4000 })
-      send(train, slid + line.next_trip("HGFEDCBA") + line.next_trip("ACDEFG"))
-    }
-
-    for list in ["misplaced_beacons", "slippery_stretches", "wrong_lengths"] {
-      expect red_findings("{list}.size") == "1"
-    }
-
-    reports = red_reports()
-  })
-
-  reports
-}
-
-test "reports are the same however passages are shuffled, batched and repeated" (seed: u64) {
-  in_order = reports_after((train, passages) => {
-    expect report(caller(train), passages).int_at("stored") == passages.size
-  })
-
-  var rng = random.new(seed)
-  shuffled = reports_after((train, passages) => {
-    var sent = passages + passages.filter(_ => rng.below(3) == 0), stored = 0
-    rng.shuffle(edit sent)
-    for batch in sent.chunks(3 + rng.below(10)) {
-      stored += report(caller(train), batch).int_at("stored")
-    }
-
-    expect stored == passages.size
-  })
-
-  expect shuffled == in_order
-}
-
 // What a train reports for the way between two beacons, and how much too far its wheel rolls there.
 data Way { mode: Text, slip_mm: Int = 0 }
 
@@ -608,233 +552,5 @@ test "coasting on two stretches isn't enough, even if a missed beacon joins them
     var line = RedLine([])
     line.morning((_, way) => coasting_only("CDE", way), each("ABCDEFGH", "ABCEFGH"))
     expect_nothing_known()
-  })
-}
-
-// G is 2 m up the track, and two trains slide 4 m each time that they brake from B to A.
-fn morning_with_two_faults() {
-  var line = RedLine([("G", 2000)])
-  line.morning((train, way) => {
-    if way == "BA" and train != "t3" { Way { mode: "braking", slip_mm: -4000 } } else { none }
-  })
-}
-
-test "posting the survey again clears nothing, but putting a beacon back clears its stretches" {
-  with_server(() => {
-    slides = `[{"track":"red","from":"A","to":"B","slides":6,"braking_runs":9,"spins":0,`
-      + `"driving_runs":9,"worst_m":4.000,"trains":["t1","t2"]}]`
-
-    morning_with_two_faults()
-    post_red_survey("2027-02-20T23:00:00Z")
-    expect red_findings("runs_examined") == "126"
-    expect red_findings("misplaced_beacons.size") == "1"
-    expect red_findings("misplaced_beacons.0.beacon") == `"G"`
-    expect red_findings("misplaced_beacons.0.shift_m") == "2.000"
-    expect red_findings("slippery_stretches") == slides and red_findings("wrong_lengths") == "[]"
-
-    expect put_back("2027-02-20T23:00:00Z", "G", "1800").status() == 204
-    expect red_findings("runs_examined") == "90" and red_findings("misplaced_beacons") == "[]"
-    expect red_findings("slippery_stretches") == slides and red_findings("wrong_lengths") == "[]"
-
-    // Each beacon is listed twice, and G's second placement is the last but two.
-    listed = engineer().get("/beacons")
-    expect listed.int_at("beacons.size") == 16
-    for i in 0..16 { expect listed.json_at("beacons.{i}.put_back") == "{i == 13}" }
-  })
-}
-
-// The trains run in the first three hours of these, from 08:00.
-type HalfHour = Int where 0 <= it <= 8
-data Posting { half_hour: HalfHour, is_moved: Bool, is_put_back: Bool }
-
-fn red_time(half_hour: Int) -> Moment { moment("2027-02-20T08:00:00Z") + 30m * half_hour }
-
-// The depot has posted G at 1800 m or 1802 m a few times, in any order, and now posts the whole
-// line as it was at a time between those.
-test "whatever was posted before, posting beacons where they already were changes no report" (
-  postings: [Posting; 3],
-  again: HalfHour,
-) {
-  with_server(() => {
-    morning_with_two_faults()
-    var g_is_at = Text("1800"), g_since = 0
-    for one in postings {
-      since = "{red_time(one.half_hour)}"
-      meters = if one.is_moved { "1802" } else { "1800" }
-      reply = if one.is_put_back {
-        put_back(since, "G", meters)
-      } else {
-        place(depot(), since, [("G", meters)])
-      }
-
-      expect reply.status() == 204
-      if g_since <= one.half_hour <= again {
-        g_is_at = meters
-        g_since = one.half_hour
-      }
-    }
-
-    before = red_reports()
-    since = "{red_time(again) + 15m}"
-    post_red_survey(since, unposted: ["G"])
-    expect place(depot(), since, [("G", g_is_at)]).status() == 204
-    expect red_reports() == before
-  })
-}
-
-// Each train has one wheel, and makes six trips a day on the red line. Day 0 is a Monday.
-data Trip { day: Int, train: Text, number: Int }
-
-// A report at a beacon. The wheel has rolled `rolled_mm` in the time `after` the report before.
-data Call { beacon: Text, mode: Text, rolled_mm: Int, after: Duration = 1m }
-
-// `calls_of` returns a trip's reports, or an empty list if the train is parked.
-fn run_trips(trains: [Text], days: Int, calls_of: fn(Trip) -> List<Call>) {
-  post_red_survey(new_year)
-  for train in trains {
-    register(train)
-    var passages = List<Posted>()
-    for day in 0..days {
-      for number in 0..6 {
-        var at = moment("2027-02-15T08:00:00Z") + 24h * day + 1h * number, count = 0
-        for i, call in calls_of(Trip { day, train, number }) {
-          at += call.after
-          count += call.rolled_mm
-          trip = "trip-{day}-{number}"
-          passages.push(Posted { ..passage(i, call.beacon, count), trip, at, mode: call.mode })
-        }
-      }
-    }
-
-    expect report(caller(train), passages).int_at("stored") == passages.size
-  }
-}
-
-fn Trip.route(self) -> Str {
-  if @number % 2 == 0 { "ABCDEFGH" } else { "HGFEDCBA" }
-}
-
-// The train coasts over the beacons that `route` spells. Some are up the track by `shifts_mm`.
-fn coasting_calls(route: Str, shifts_mm: [(Text, Int)]) -> List<Call> {
-  shifts = Map.of_pairs(shifts_mm)
-  positions = List.filled_by(route.size, i => {
-    300_000 * Int(route[i] - 'A') + (shifts.get(route[i..i + 1]) else 0)
-  })
-
-  List.filled_by(route.size, i => Call {
-    beacon: route[i..i + 1],
-    mode: "coasting",
-    rolled_mm: (positions[i] - positions[max(i - 1, 0)]).abs(),
-  })
-}
-
-fn week(route: Str) -> Reply { engineer().get("{route}?from=2027-02-15&to=2027-02-21") }
-
-// The week's `/track` has just these entries, and `/faults` has none.
-fn expect_week(
-  runs_examined: Int,
-  misplaced: [Text] = [],
-  wrong_lengths: [Text] = [],
-  unusable: [Text] = [],
-) {
-  expect week("/track").body
-    == "\{\"runs_examined\":{runs_examined},\"misplaced_beacons\":[{misplaced.join(",")}],"
-      + "\"slippery_stretches\":[],\"wrong_lengths\":[{wrong_lengths.join(",")}],"
-      + "\"unusable_stretches\":[{unusable.join(",")}]}"
-  expect week("/faults").body == "\{\"runs_examined\":{runs_examined},\"faults\":[]}"
-}
-
-// It drives over its first stretch, and brakes over its last.
-fn end_to_end_calls(route: Str, shifts_mm: [(Text, Int)] = []) -> List<Call> {
-  var calls = coasting_calls(route, shifts_mm)
-  calls[1].mode = "driving"
-  calls[route.size - 1].mode = "braking"
-  calls
-}
-
-// Returns the entry for a stretch where each of that many trains has six runs left out.
-fn unusable_stretch(from: Str, to: Str, train_count: Size) -> Text {
-  json.object()
-    .put("track", "red")
-    .put("from", from)
-    .put("to", to)
-    .put("runs", train_count * 6)
-    .put("trains", first_trains(train_count))
-    .finish()
-}
-
-test "the stretches beside a badly mistyped beacon are unusable, until it's posted again" {
-  (since, runs_examined) = each<(Str, Int)>((new_year, 168), ("2027-02-15T23:00:00Z", 120))
-  with_server(() => {
-    run_trips(first_trains(4), 1, trip => end_to_end_calls(trip.route()))
-    _ = place(depot(), new_year, [("D", "9000")])
-    expect_week(120, unusable: [unusable_stretch("C", "D", 4), unusable_stretch("E", "D", 4)])
-
-    _ = place(depot(), since, [("D", "900")])
-    expect_week(runs_examined)
-  })
-}
-
-test "a stretch is only unusable if two trains' runs are left out, and outnumber the others" {
-  (train_count, miscounting, runs_examined, listed) = each<(Size, Size, Int, List<Text>)>(
-    (4, 3, 150, [unusable_stretch("G", "H", 3)]),
-    (4, 2, 156, []),
-    (1, 1, 36, []),
-  )
-
-  with_server(() => {
-    run_trips(first_trains(train_count), 1, trip => {
-      is_miscounting = first_trains(miscounting).has(trip.train)
-      end_to_end_calls(trip.route(), [("H", if is_miscounting { 200_000 } else { 0 })])
-    })
-
-    expect_week(runs_examined, unusable: listed)
-  })
-}
-
-// It's at least a meter from every beacon's real place.
-type MistypedMeters = Int where 1 <= it <= 20_000 and it % 300 != 0
-
-// The trains coast all the way on the first two days, so that no mistake costs them their
-// estimates.
-test "wherever a beacon is wrongly posted, the report names it, and accounts for every run" (
-  meters: MistypedMeters,
-  inner: InnerBeacon,
-) {
-  beacon = red_beacons[each<Int>(0, inner, 7)]
-  with_server(() => {
-    run_trips(first_trains(3), 3, trip => {
-      if trip.day < 2 { coasting_calls(trip.route(), []) } else { end_to_end_calls(trip.route()) }
-    })
-
-    _ = place(depot(), new_year, [(beacon, "{meters}")])
-    found = week("/track")
-    expect found.body.contains("\"{beacon}\"") and found.json_at("slippery_stretches") == "[]"
-
-    left_out = List.filled_by(found.int_at("unusable_stretches.size"), i => {
-      found.int_at("unusable_stretches.{i}.runs")
-    })
-
-    expect found.int_at("runs_examined") + left_out.sum() == 378
-  })
-}
-
-// B to C then overlaps D to E, and those are half of the coasting runs that imply a possible size.
-test "a mistyped beacon that costs the wheels their estimates leaves no run examined or left out" {
-  with_server(() => {
-    run_trips(first_trains(3), 1, trip => end_to_end_calls(trip.route()))
-    _ = place(depot(), new_year, [("C", "901")])
-    expect statuses() == ["t1 unknown", "t2 unknown", "t3 unknown"]
-    expect_week(0)
-  })
-}
-
-test "a circle line's closing stretch is unusable" {
-  with_server(() => {
-    run_trips(first_trains(2), 1, _ => {
-      end_to_end_calls("ABCDEFGH") + [Call { beacon: "A", mode: "coasting", rolled_mm: 300_000 }]
-    })
-
-    expect_week(84, unusable: [unusable_stretch("A", "H", 2)])
   })
 }

@@ -10,8 +10,8 @@ pub fn column(reply: Reply, list: Str, field: Str) -> List<Text> {
   List.filled_by(reply.int_at("{list}.size"), i => reply.json_at("{list}.{i}.{field}"))
 }
 
-pub fn runs_on(day: Int, wheel: Str = "w") -> Reply {
-  engineer().get("/trains/t1/wheels/{wheel}/runs?day={date(day)}")
+pub fn runs_on(day: Int, train: Str = "t1", wheel: Str = "w") -> Reply {
+  engineer().get("/trains/{train}/wheels/{wheel}/runs?day={date(day)}")
 }
 
 // Returns each of that day's runs as the names of its two beacons, as in "A-B".
@@ -22,8 +22,8 @@ pub fn stretches_run(day: Int) -> List<Text> {
   })
 }
 
-pub fn diameters(query: Str = "", wheel: Str = "w") -> Reply {
-  engineer().get("/trains/t1/wheels/{wheel}/diameters{query}")
+pub fn diameters(query: Str = "", train: Str = "t1", wheel: Str = "w") -> Reply {
+  engineer().get("/trains/{train}/wheels/{wheel}/diameters{query}")
 }
 
 pub fn wheels(query: Str = "") -> Reply { engineer().get("/wheels{query}") }
