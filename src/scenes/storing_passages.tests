@@ -2,7 +2,7 @@
 import tasks
 import server/scenarios { Reply, anonymous }
 import ../main { with_server }
-import ../testing/calendar { moment }
+import ../testing/calendar { midnight, today }
 import ../testing/requests { Posted, caller, depot, engineer, passage, report }
 
 with scenarios
@@ -27,7 +27,7 @@ test "an impossible passage is refused, and so is anyone who isn't a train" {
       passage(1, "A", -1),
       Posted { ..good, mode: "flying" },
       Posted { ..good, pulses: Map() },
-      Posted { ..good, at: moment("2027-03-01T10:00:00Z") },
+      Posted { ..good, at: midnight(today) + 10h },
     ]
 
     for mistake in mistakes { expect report(caller("t1"), [mistake]).status() == 400 }
@@ -79,9 +79,9 @@ test "whatever fails, a batch is stored whole or not at all, and an accepted one
   })
 }
 
-// A train stands over a beacon on 2027-02-20, and reports it once a second from midnight.
+// A train stands over a beacon on day 0, and reports it once a second from midnight.
 fn standing(number: Int) -> Posted {
-  Posted { ..passage(number, "A", 0), at: moment("2027-02-20T00:00:00Z") + 1s * number }
+  Posted { ..passage(number, "A", 0), at: midnight(0) + 1s * number }
 }
 
 fn post_standing(train: Str, count: Size) {

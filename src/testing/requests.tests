@@ -2,7 +2,7 @@
 import json
 import server/scenarios { Reply, TestClient, as_user }
 import ../units { Millimeters }
-import ./calendar { moment }
+import ./calendar { midnight }
 
 pub fn caller(name: Str) -> TestClient {
   as_user(name).with_header("authorization", "Bearer token-of-{name}-for-tests")
@@ -11,8 +11,6 @@ pub fn caller(name: Str) -> TestClient {
 pub fn depot() -> TestClient { caller("depot") }
 
 pub fn engineer() -> TestClient { caller("erin") }
-
-pub const new_year: Str = "2027-01-01T00:00:00Z"
 
 pub fn place(client: TestClient, since: Str, beacons: [(Str, Str)]) -> Reply {
   listed = beacons.map(((name, meters)) => "\{\"beacon\":\"{name}\",\"position_m\":{meters}}")
@@ -36,9 +34,9 @@ pub data Posted is json.Json {
   pulses: Map<Text, Int>,
 }
 
-// A passage on 2027-02-20, when each number takes a minute.
+// A passage on day 0, from 08:00, when each number takes a minute.
 pub fn passage(number: Int, beacon: Str, count: Int) -> Posted {
-  at = moment("2027-02-20T08:00:00Z") + 1m * number
+  at = midnight(0) + 8h + 1m * number
   Posted { number, at, beacon, pulses: Map.of_pairs([("w", count)]) }
 }
 
