@@ -6,17 +6,17 @@ import server/scenarios
 import ./testing/calendar { midnight, today }
 import ./testing/replies { runs_on }
 import ./testing/requests { Posted, caller, change_wheel, depot, engineer, passage, report }
-import ./testing/trips { Trip, post_survey, register }
+import ./testing/trips { Trip, first_trains, post_survey, register }
 
 with scenarios
 
-fn token_list(names: [Str]) -> Text {
+fn token_list(names: [Text]) -> Text {
   names.map(name => "{name}:token-of-{name}-for-tests").join(",")
 }
 
 pub fn with_server(scene: fn()) {
   lists = [
-    "TRAIN_TOKENS={token_list(["t1", "t2", "t3", "t4", "t5", "t6", "t7", "t8"])}",
+    "TRAIN_TOKENS={token_list(first_trains(11))}",
     "ENGINEER_TOKENS={token_list(["erin"])}",
     "DEPOT_TOKENS={token_list(["depot"])}",
   ]

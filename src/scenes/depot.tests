@@ -1,4 +1,5 @@
 // What the depot posts about beacons and wheels.
+import json
 import tasks
 import server/scenarios { anonymous, kill, start }
 import ../main { with_server }
@@ -21,6 +22,22 @@ test "a beacon keeps each place that it has had, through a crash" {
     expect listed.json_at("beacons.0.position_m") == "0.000"
     expect listed.json_at("beacons.1.position_m") == "250.125"
     expect listed.text_at("beacons.2.since") == "2027-02-01T00:00:00.000Z"
+  })
+}
+
+test "beacons are listed a thousand at a time" {
+  with_server(() => {
+    line = List.filled_by(1001, i => ("B{i.zero_pad(4)}", "{i}"))
+    listed = line.map(((name, meters)) => (name[..], meters[..]))
+    expect place(depot(), new_year, listed).status() == 204
+
+    first = engineer().get("/beacons")
+    names = json.parse(first.body).at("beacons").items().map(one => Text(one.at("beacon").text()))
+    expect names == line[..1000].map(((name, _)) => name)
+
+    rest = engineer().get("/beacons?cursor={first.text_at("next").percent_encode()}")
+    expect rest.int_at("beacons.size") == 1 and rest.text_at("beacons.0.beacon") == "B1000"
+    expect not rest.body.contains("next")
   })
 }
 

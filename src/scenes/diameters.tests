@@ -2,7 +2,7 @@
 import server/scenarios
 import ../testing/calendar { date, days, midnight, today }
 import ../testing/replies { Findings, column, diameters, findings, runs_on, statuses, wheels }
-import ../testing/requests { Posted, change_wheel, depot, passage }
+import ../testing/requests { Posted, change_wheel, depot, passage, put_wheel }
 import ../testing/trips { Fleet, Trip, first_trains, post_all, register, with_red_line }
 import ../units { Millimeters }
 
@@ -114,5 +114,19 @@ test "coasting on two stretches isn't enough, even if a missed beacon joins them
     })
 
     expect_nothing_known()
+  })
+}
+
+test "a corrected `pulses_per_turn` applies to the wheel's past" {
+  with_red_line(() => {
+    Fleet { trains: ["t1"] }.run(trip => trip)
+    expect put_wheel(depot(), "t1", pulses_per_turn: 2830).status() == 204
+
+    listed = diameters(days(0, 0))
+    expect estimated(days(0, 0)) == ["900.82"] and listed.int_at("estimates.0.runs") == 30
+    expect wheels().json_at("wheels.0.estimate") == listed.json_at("estimates.0")
+    expect statuses() == ["t1 needs_update"]
+    expect column(runs_on(0), "runs", "error_m") == List.filled(42, Text("0.001"))
+    expect findings() == Findings { runs_examined: 42 }
   })
 }

@@ -1,11 +1,11 @@
-// Which runs `/runs` makes of a train's passages. These are written by hand, since no usual trip
+// Which runs `/runs` makes of a train's passages. Most are written by hand, since no usual trip
 // has their gaps, resets and shared times.
 import server/scenarios
 import ../main { with_server }
-import ../testing/calendar { date, midnight }
-import ../testing/replies { runs_on, stretches_run }
+import ../testing/calendar { date, days, midnight }
+import ../testing/replies { Findings, column, diameters, findings, runs_on, stretches_run, wheels }
 import ../testing/requests { Posted, caller, depot, passage, place, report }
-import ../testing/trips { post_survey, register, surveyed_at }
+import ../testing/trips { Trip, post_all, post_survey, register, surveyed_at, with_red_line }
 
 with scenarios
 
@@ -124,5 +124,31 @@ test "however trips share the clock's ticks, each stretch that was run is listed
 
     expect report(caller("t1"), passages).int_at("stored") == passages.size
     expect stretches_run(0) == List.filled_by(beacon, i => "B{i}-B{i + 1}")
+  })
+}
+
+test "a passage that leaves a wheel out is a lost report to that wheel alone" {
+  with_red_line(() => {
+    for wheel in ["v", "w"] { register("t1", wheel) }
+
+    for number in 0..6 {
+      var passages = Trip("t1", number: number).with_wheels([("v", 904), ("w", 904)]).passages()
+      if number == 0 { _ = passages[3].pulses.swap_remove("w") }
+      post_all("t1", passages)
+    }
+
+    expect runs_on(0, wheel: "v").int_at("runs.size") == 42 and runs_on(0).int_at("runs.size") == 41
+    expect runs_on(0).json_at("runs.2")
+      == `{"at":"2027-01-04T08:04:00.000Z","track":"red","from":"C","to":"E","missed":["D"],`
+        + `"length_m":600.000,"pulses":600000,"mode":null,"error_m":0.000}`
+
+    for i, (wheel, run_count) in [("v", "30"), ("w", "28")] {
+      listed = diameters(days(0, 0), wheel: wheel)
+      expect column(listed, "estimates", "diameter_mm") == ["904.00"]
+      expect column(listed, "estimates", "runs") == [run_count]
+      expect wheels().json_at("wheels.{i}.estimate") == listed.json_at("estimates.0")
+    }
+
+    expect findings() == Findings { runs_examined: 83 }
   })
 }

@@ -93,3 +93,11 @@ test "a circle line's closing stretch is unusable" {
     expect findings() == Findings { runs_examined: 84, unusable: [unusable("A", "H", 2)] }
   })
 }
+
+test "two neighbors that are posted at the same position have no stretch to list" {
+  with_red_line(() => {
+    _ = place(depot(), surveyed_at, [("H", "1800")])
+    Fleet {}.run(trip => trip)
+    expect findings() == Findings { runs_examined: 144 }
+  })
+}
