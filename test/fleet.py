@@ -4,20 +4,19 @@
 Usage: fleet.py [TRAINS DAYS TRIPS_PER_DAY STRETCHES]
 The server's path is in PROGRAM, and a port is in PORT.
 """
-import http.client
 import json
 import math
 import os
 import random
-import socket
 import subprocess
 import sys
 import time
 from concurrent.futures import ThreadPoolExecutor
 from datetime import datetime, timedelta, timezone
 
+from server import PROGRAM, call, environment, serving, timed_get, token
+
 TRAIN_COUNT, DAYS, TRIPS, STRETCHES = map(int, sys.argv[1:] or (8, 10, 10, 80))
-PORT = int(os.environ["PORT"])
 MAX_BODY = 1 << 20
 rng = random.Random(int(os.environ.get("SEED", 1)))
 
@@ -95,43 +94,9 @@ def trip(train, name, at, is_upward):
     return passages
 
 
-def token(name):
-    return f"token-of-{name}-for-tests"
-
-
-def token_settings():
-    lists = {"TRAIN_TOKENS": TRAINS + [BUSY], "ENGINEER_TOKENS": ["erin"], "DEPOT_TOKENS": ["depot"]}
-    tokens = {key: ",".join(f"{n}:{token(n)}" for n in names) for key, names in lists.items()}
-    return {**os.environ, **tokens}
-
-
-def start():
-    with open("server.log", "a") as log:
-        server = subprocess.Popen([os.environ["PROGRAM"]], env=token_settings(), stderr=log)
-    while server.poll() is None:
-        try:
-            socket.create_connection(("127.0.0.1", PORT)).close()
-            return server
-        except ConnectionRefusedError:
-            time.sleep(0.05)
-    raise AssertionError("the server didn't start: " + open("server.log").read())
-
-
-def call(caller, method, path, body=None, statuses=(200, 204)):
-    headers = {"Content-Type": "application/json", "Authorization": f"Bearer {token(caller)}"}
-    connection = http.client.HTTPConnection("127.0.0.1", PORT, timeout=300)
-    connection.request(method, path, None if body is None else json.dumps(body), headers)
-    response = connection.getresponse()
-    text = response.read()
-    connection.close()
-    assert response.status in statuses, (path, response.status, text)
-    return json.loads(text) if text else None
-
-
 def get(path):
-    began = time.monotonic()
-    reply = call("erin", "GET", path)
-    print(f"{time.monotonic() - began:6.2f} s  GET {path}", flush=True)
+    reply, seconds = timed_get(path)
+    print(f"{seconds:6.2f} s  GET {path}", flush=True)
     return reply
 
 
@@ -303,26 +268,21 @@ def check_bad_token_lists():
         ("ENGINEER_TOKENS", f"t0:{token('other')}"),
         ("TRAIN_TOKENS", f"t.0:{token('t0')}"),
     ]:
-        env = {**token_settings(), key: value}
-        ended = subprocess.run([os.environ["PROGRAM"]], env=env, capture_output=True, timeout=30)
+        env = {**environment(TRAINS), key: value}
+        ended = subprocess.run([PROGRAM], env=env, capture_output=True, timeout=30)
         assert ended.returncode == 2 and key.encode() in ended.stderr, ended
 
 
 check_bad_token_lists()
-server = start()
-try:
+with serving(TRAINS + [BUSY]):
     post_everything()
     check_faults(days=7, is_change_posted=False)
     check_track(days=7)
     post_wheel_changes()
-    server.kill()
-    server.wait()
-    server = start()
+with serving(TRAINS + [BUSY]):
     check_wheels()
     check_track(days=7)
     check_faults(days=31, is_change_posted=True)
     check_track_while_a_train_posts()
     check_largest_bodies()
     check_fullest_month()
-finally:
-    server.kill()

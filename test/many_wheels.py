@@ -5,57 +5,19 @@ Usage: many_wheels.py [TRAINS WHEELS]
 Without those, it checks that no report takes much longer per wheel for 64 wheels than for two.
 The server's path is in PROGRAM, and a port is in PORT.
 """
-import contextlib
-import http.client
 import json
-import os
-import socket
-import subprocess
 import sys
 import tempfile
 import time
 from concurrent.futures import ThreadPoolExecutor
 from datetime import datetime, timedelta, timezone
 
-PORT = int(os.environ["PORT"])
+from server import call, serving, timed_get
+
 START = datetime(2003, 1, 1, tzinfo=timezone.utc)
 MONTH = "from=2003-01-03&to=2003-02-02"
 DAYS, BEACONS = 33, 400
 TRIPS = 5 if sys.argv[1:] else 2
-
-
-def token(name):
-    return f"token-of-{name}-for-tests"
-
-
-@contextlib.contextmanager
-def serving(trains, folder):
-    lists = {"TRAIN_TOKENS": trains, "ENGINEER_TOKENS": ["erin"], "DEPOT_TOKENS": ["depot"]}
-    tokens = {key: ",".join(f"{n}:{token(n)}" for n in names) for key, names in lists.items()}
-    with open("server.log", "a") as log:
-        env = {**os.environ, **tokens, "DATA": os.path.join(folder, "data")}
-        server = subprocess.Popen([os.environ["PROGRAM"]], env=env, stderr=log)
-        try:
-            while True:
-                assert server.poll() is None, "the server didn't start: " + open("server.log").read()
-                with contextlib.suppress(ConnectionRefusedError), socket.create_connection(("127.0.0.1", PORT)):
-                    break
-                time.sleep(0.05)
-            yield
-        finally:
-            server.kill()
-            server.wait()
-
-
-def call(caller, method, path, body=None):
-    headers = {"Content-Type": "application/json", "Authorization": f"Bearer {token(caller)}"}
-    connection = http.client.HTTPConnection("127.0.0.1", PORT, timeout=300)
-    connection.request(method, path, body, headers)
-    response = connection.getresponse()
-    text = response.read()
-    connection.close()
-    assert response.status in (200, 204), (path, response.status, text)
-    return json.loads(text) if text else None
 
 
 def trip(day, n, wheels, coasts=True):
@@ -79,16 +41,6 @@ def post(trains, passages):
         assert call(train, "POST", "/passages", body)["stored"] == len(passages)
 
 
-def timed_get(path, tries):
-    """Returns the reply and the shortest time, since other work may hold up any one try."""
-    times = []
-    for _ in range(tries):
-        began = time.monotonic()
-        reply = call("erin", "GET", path)
-        times.append(time.monotonic() - began)
-    return reply, min(times)
-
-
 def check_fleet(folder, train_count, wheel_count, first_coasting_day=0, tries=1):
     """Returns how many seconds each report took."""
     trains = [f"t{n}" for n in range(train_count)]
@@ -103,10 +55,10 @@ def check_fleet(folder, train_count, wheel_count, first_coasting_day=0, tries=1)
 
     with serving(trains, folder):
         beacons = [{"beacon": f"B{n}", "position_m": n * 300} for n in range(BEACONS)]
-        call("depot", "POST", "/beacons", json.dumps({"track": "red", "since": START.isoformat(), "beacons": beacons}))
+        call("depot", "POST", "/beacons", {"track": "red", "since": START.isoformat(), "beacons": beacons})
         for train in trains:
             for wheel in wheels:
-                call("depot", "PUT", f"/trains/{train}/wheels/{wheel}", '{"pulses_per_turn": 2840, "setting_mm": 904}')
+                call("depot", "PUT", f"/trains/{train}/wheels/{wheel}", {"pulses_per_turn": 2840, "setting_mm": 904})
         for day in range(DAYS):
             for n in range(TRIPS):
                 post(trains, trip(day, n, wheels, coasts=day >= first_coasting_day))
@@ -134,7 +86,7 @@ def check_report_while_trains_post(folder, train_count, wheel_count):
 
     def late_report():
         time.sleep(50)
-        return timed_get(f"/track?{MONTH}", tries=1)
+        return timed_get(f"/track?{MONTH}")
 
     with serving(trains, folder), ThreadPoolExecutor() as pool:
         report, day = pool.submit(late_report), 0
