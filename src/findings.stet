@@ -2,13 +2,13 @@
 import ./faulty_trains { Fault }
 import ./leftovers { Leftover }
 import ./logbook { Logbook }
+import ./measuring { is_measured, measure, Measured }
 import ./misplaced { BeaconEvidence, Misplacement }
 import ./period { Period, WantedDays }
-import ./placements
-import ./records { Measured }
+import ./records { Records, RegisteredWheel }
 import ./scores { Excuses }
 import ./slippery { GripEvidence, SlipperyStretch }
-import ./state { State, Wheel }
+import ./state { State }
 import ./stretches { Stretch }
 import ./survey { Survey }
 import ./tallies { WheelTallies }
@@ -29,53 +29,42 @@ pub data Examined {
 // placed again.
 spec fn is_examined(
   found: Examined,
-  state: State,
-  beacons: Survey,
-  key: (Name, Name),
-  wheel: Wheel,
+  records: Records,
+  wheel: RegisteredWheel,
   days: Period,
 ) -> Bool {
   opaque
-  (train, name) = key
   all = leftovers.leftovers_of(found.measured.runs, found.measured.estimates, wheel.pulses_per_turn)
   uncleared = all.filter(one => {
     [one.run.start, one.run.end].all(
-      mark => not beacons.was_placed_again(mark.beacon, mark.at, days.until - 1us)
+      mark => not records.beacons.was_placed_again(mark.beacon, mark.at, days.until - 1us)
     )
   })
 
-  (found.train, found.wheel) == key
-    and records.is_measured(found.measured, state, beacons, train, name, wheel, days)
+  (found.train, found.wheel) == (wheel.train, wheel.name)
+    and is_measured(found.measured, records, wheel, days)
     and found.errors == uncleared.filter(one => not leftovers.is_too_large(one))
     and found.too_large == uncleared.filter(one => leftovers.is_too_large(one))
 }
 
-fn examine(
-  edit log: Logbook,
-  state: State,
-  beacons: Survey,
-  key: (Name, Name),
-  wheel: Wheel,
-  days: Period,
-) -> Examined {
-  proved require log.is_from(state, beacons)
-  claim log.is_from(state, beacons)
-  claim if days.is_datable() { is_examined(result, state, beacons, key, wheel, days) }
+fn examine(edit log: Logbook, wheel: RegisteredWheel, days: Period) -> Examined {
+  claim identical(log.records, old log.records)
+  claim if days.is_datable() { is_examined(result, log.records, wheel, days) }
 
-  (train, name) = key
-  last_moment = days.until - 1us
-  measured = records.measure_next(edit log, state, beacons, train, name, wheel, days)
+  measured = measure(edit log, wheel, days)
   spec whole = measured
   var errors = leftovers.examine(take measured.runs, measured.estimates, wheel.pulses_per_turn)
 
   // Once the depot has placed a beacon again, the errors beside it so far have been dealt with.
+  beacons = log.records.beacons
+  last_moment = days.until - 1us
   errors.retain(leftover => {
     not beacons.was_placed_again(leftover.run.start.beacon, leftover.run.start.at, last_moment)
       and not beacons.was_placed_again(leftover.run.end.beacon, leftover.run.end.at, last_moment)
   })
 
   too_large = leftovers.take_too_large(edit errors)
-  Examined { train, wheel: name, errors, too_large, measured: proof_only(whole) }
+  Examined { train: wheel.train, wheel: wheel.name, errors, too_large, measured: proof_only(whole) }
 }
 
 // It has what each of `wheels` showed, and nothing else.
@@ -123,28 +112,31 @@ fn Evidence.add(edit self, wheel: Examined) {
 }
 
 // Each registered wheel is in it once.
-spec fn Evidence.is_gathered(self, state: State, beacons: Survey, days: Period) -> Bool {
-  registered = state.wheels.entries()
-  @wheels.size == registered.size and every i, (key, wheel) in registered {
-    is_examined(@wheels[i], state, beacons, key, wheel, days)
+spec fn Evidence.is_gathered(self, records: Records, days: Period) -> Bool {
+  any registered: List<RegisteredWheel> {
+    records.has_just(registered)
+      and @wheels.size == registered.size
+      and every i, wheel in registered { is_examined(@wheels[i], records, wheel, days) }
   }
 }
 
-fn gather(state: State, beacons: Survey, days: Period) -> Evidence {
-  claim if days.is_datable() { result.is_gathered(state, beacons, days) }
+fn gather(records: Records, days: Period) -> Evidence {
+  claim if days.is_datable() { result.is_gathered(records, days) }
 
-  registered = state.wheels.all().to_list()
-  var evidence = Evidence {}, log = Logbook.new()
-  for done, (key, wheel) in registered {
+  registered = records.wheels()
+  var evidence = Evidence {}, log = Logbook.for_all_wheels(records)
+  for done, wheel in registered {
+    invariant identical(log.records, records)
+
     // Each wheel so far has been examined, in its place in the list.
     invariant evidence.wheels.size == done
     invariant if days.is_datable() {
       every i in 0..done {
-        is_examined(evidence.wheels[i], state, beacons, registered[i].0, registered[i].1, days)
+        is_examined(evidence.wheels[i], records, registered[i], days)
       }
     }
 
-    evidence.add(examine(edit log, state, beacons, key, wheel, days))
+    evidence.add(examine(edit log, wheel, days))
   }
 
   evidence
@@ -168,8 +160,9 @@ pub data Findings {
 // They're just what the stored rows show about those days.
 pub spec fn Findings.follow_from(self, state: State, days: Period) -> Bool {
   opaque
-  placements.is_survey_of(@beacons, state)
-    and @evidence.is_gathered(state, @beacons, days)
+  records = Records { state, beacons: @beacons }
+  records.are_of(state)
+    and @evidence.is_gathered(records, days)
     and @runs_examined == @evidence.run_count
     and (every beacon: Name {
       misplaced.is_final_verdict(@moved.get(beacon), @evidence.beacons.about(beacon))
@@ -184,15 +177,15 @@ pub spec fn Findings.follow_from(self, state: State, days: Period) -> Bool {
 pub fn Findings.of(state: State, days: Period) -> Findings {
   claim if days.is_datable() { result.follow_from(state, days) }
 
-  beacons = placements.survey(state)
-  evidence = gather(state, beacons, days)
+  records = Records.of(state)
+  evidence = gather(records, days)
   moved = evidence.beacons.misplaced()
   wrong = evidence.lengths.wrong_lengths(moved)
   faults = faulty_trains.find(evidence.tallies, Excuses.of(evidence.tallies, moved, wrong), days)
   grip = GripEvidence.of(evidence.tallies, faults)
   slippery = grip.slippery(moved, wrong)
   Findings {
-    beacons,
+    beacons: records.beacons,
     runs_examined: evidence.run_count,
     moved,
     wrong,

@@ -1,6 +1,6 @@
 import ./runs { Passage }
-import ./state { Wheel }
-import ./survey { Placement }
+import ./state { State, Wheel }
+import ./survey { Place, Placement, Survey }
 
 type Tick = Int where 0 <= it <= 5
 type Train = t1 | t2
@@ -43,15 +43,28 @@ fn survey_of_a() -> Survey {
 test "whatever was asked before, a wheel gets just its own counts and its own first coasting" (
   posted: [Posted; 12],
   questions: [Question; 6],
+  has_later_wheel: Bool,
 ) {
-  var state = stored(posted), log = Logbook.new()
+  reads_ahead = each(true, false)
+  var state = stored(posted)
   for train in Train.all {
     for wheel in WheelName.all { register(edit state, Name(train.name), Name(wheel.name)) }
+
+    // Nothing is asked about it, so it keeps the pages from being dropped.
+    if has_later_wheel { register(edit state, Name(train.name), "x") }
+  }
+
+  records = Records { state, beacons: survey_of_a() }
+  var log = if reads_ahead {
+    Logbook.for_all_wheels(records)
+  } else {
+    Logbook.for_one_wheel(records)
   }
 
   for question in questions {
     for wheel in [question.wheel, :u, :v, :w] {
-      (train, name) = (Name(question.train.name), Name(wheel.name))
+      asked = RegisteredWheel.find(state, Name(question.train.name), Name(wheel.name))
+        else panic("it's registered")
       (since, until) = (at(question.since), at(question.until))
       numbers = List
         .filled_by(posted.size, i => i)
@@ -59,20 +72,18 @@ test "whatever was asked before, a wheel gets just its own counts and its own fi
         .filter(i => question.since <= posted[i].tick < question.until)
         .sorted_by(i => posted[i].tick)
 
-      expect log.readings(state, survey_of_a(), train, name, since, until)
-          .map(one => Int(one.count))
+      expect log.readings(asked, since, until).map(one => Int(one.count))
         == numbers.map(i => i * 10 + Int(wheel))
 
       first = numbers.first_where(i => posted[i].coasts and posted[i].is_placed)
-      expect log.first_coasting(state, survey_of_a(), train, name, since, until)
-        == first.map(i => at(posted[i].tick))
+      expect log.first_coasting(asked, since, until) == first.map(i => at(posted[i].tick))
     }
   }
 }
 
 test "a train may have more registered wheels than a page holds" {
   names = List.filled_by(130, i => Name("w{i.zero_pad(3)}"))
-  var state = State {}, log = Logbook.new()
+  var state = State {}
   for i, name in names {
     register(edit state, "t1", name)
     pulses = Map.of_pairs([(name, Pulses(i))])
@@ -84,10 +95,15 @@ test "a train may have more registered wheels than a page holds" {
     })
   }
 
-  for i, name in names {
-    expect log.readings(state, survey_of_a(), "t1", name, at(0), at(1)).map(one => Int(one.count))
-      == [i]
+  records = Records { state, beacons: survey_of_a() }
+  var log = Logbook.for_all_wheels(records)
+  for i, wheel in records.wheels() {
+    expect wheel.name == names[i]
+    expect log.readings(wheel, at(0), at(1)).map(one => Int(one.count)) == [i]
+
+    // The third page has the last two wheels, and no earlier one is kept.
+    if i == 128 { expect log.pages.map(page => page.wheel_names.size) == [2] }
   }
 
-  expect log.pages.map(page => page.wheels.size) == [2]
+  expect log.pages.is_empty()
 }

@@ -6,13 +6,14 @@ import time { Date }
 import server/http
 import server/verbs { Verbs }
 import ./access { Reader }
+import ./fitted_wheel
 import ./leftovers
 import ./logbook { Logbook }
+import ./measuring { is_measured, measure, Measured }
 import ./period { Period, WantedDays }
-import ./placements
-import ./records { Measured }
+import ./records { Records, RegisteredWheel }
 import ./runs { Mode, Run }
-import ./state { read_report, State, Wheel }
+import ./state { read_report }
 import ./survey { Survey }
 import ./units { Diameter, Meters, Millimeters, Name }
 import ./wear { Estimate, Status }
@@ -43,10 +44,10 @@ data Runs is Json { runs: List<RunView> }
 
 fn list_runs(_: Reader, train: Name, wheel: Name, wanted: OneDay) -> Runs {
   read_report(state => {
-    found = error.found(state.wheels.get((train, wheel)))
+    found = error.found(RegisteredWheel.find(state, train, wheel))
     midnight = wanted.day.start_of_day()
     day = Period { since: midnight, until: midnight + 24h }
-    report_runs(state, placements.survey(state), train, wheel, found, day)
+    report_runs(Records.of(state), found, day)
   })
 }
 
@@ -59,31 +60,29 @@ spec fn RunView.shows(self, run: Run, error: Meters?, beacons: Survey) -> Bool {
     }
 }
 
-fn report_runs(
-  state: State,
-  beacons: Survey,
-  train: Name,
-  name: Name,
-  wheel: Wheel,
-  day: Period,
-) -> Runs {
+fn report_runs(records: Records, wheel: RegisteredWheel, day: Period) -> Runs {
   claim if day.is_datable() {
     any measured: Measured {
-      records.is_measured(measured, state, beacons, train, name, wheel, day)
+      is_measured(measured, records, wheel, day)
         and result.runs.size == measured.runs.size
         and every i, run in measured.runs {
           result.runs[i].shows(
             run,
             leftovers.error_by(run, measured.estimates, wheel.pulses_per_turn),
-            beacons,
+            records.beacons,
           )
         }
     }
   }
 
-  measured = records.measure(state, beacons, train, name, wheel, day)
+  var log = Logbook.for_one_wheel(records)
+  measured = measure(edit log, wheel, day)
   views = measured.runs.map(run => {
-    run_view(run, leftovers.error_of(run, measured.estimates, wheel.pulses_per_turn), beacons)
+    run_view(
+      run,
+      leftovers.error_of(run, measured.estimates, wheel.pulses_per_turn),
+      records.beacons,
+    )
   })
 
   Runs { runs: views }
@@ -111,26 +110,20 @@ data Diameters is Json { estimates: List<EstimateView> }
 fn list_diameters(_: Reader, train: Name, wheel: Name, wanted: WantedDays) -> Diameters {
   days = wanted.period(usual_days: 31, max_days: 366)
   read_report(state => {
-    found = error.found(state.wheels.get((train, wheel)))
-    report_diameters(state, placements.survey(state), train, wheel, found, days)
+    found = error.found(RegisteredWheel.find(state, train, wheel))
+    report_diameters(Records.of(state), found, days)
   })
 }
 
-fn report_diameters(
-  state: State,
-  beacons: Survey,
-  train: Name,
-  name: Name,
-  wheel: Wheel,
-  days: Period,
-) -> Diameters {
+fn report_diameters(records: Records, wheel: RegisteredWheel, days: Period) -> Diameters {
   claim every view in result.estimates { not wear.spans_a_change(view.shown(), wheel.changes) }
 
   // A year's runs are too many to hold at once.
   var estimates = List<EstimateView>(), since = days.since
   while since < days.until {
     until = min(since + 24h * 31, days.until)
-    measured = records.measure(state, beacons, train, name, wheel, Period { since, until })
+    var log = Logbook.for_one_wheel(records)
+    measured = measure(edit log, wheel, Period { since, until })
     estimates += measured.estimates.map(estimate => estimate_view(estimate))
     since = until
   }
@@ -169,77 +162,65 @@ WheelReport is Json { writes_null = true }
 data Wheels is Json { wheels: List<WheelReport> }
 
 fn list_wheels(_: Reader, wanted: WantedWheels) -> Wheels {
-  read_report(state => report_wheels(state, placements.survey(state), wanted))
+  read_report(state => report_wheels(Records.of(state), wanted))
 }
 
 // It has the wheel's current estimate, and the status and any wear that go with that.
 spec fn WheelReport.is_about(
   self,
-  state: State,
-  beacons: Survey,
-  key: (Name, Name),
-  wheel: Wheel,
+  records: Records,
+  wheel: RegisteredWheel,
   tolerance: Millimeters,
 ) -> Bool {
   opaque
   found = @estimate.map(view => view.shown())
-  (@train, @wheel) == key
-    and records.is_current(found, state, beacons, key.0, key.1, wheel)
+  (@train, @wheel) == (wheel.train, wheel.name)
+    and fitted_wheel.is_current(found, records, wheel)
     and @setting_mm == wheel.setting
     and @status == wear.status(wheel.setting, found?.diameter, tolerance)
     and if @wear is some(worn) {
-      found is some(current)
-        and records.is_wear_up_to(worn, current, state, beacons, key.0, key.1, wheel)
+      found is some(current) and fitted_wheel.is_wear_up_to(worn, current, records, wheel)
     }
 }
 
-fn report_wheel(
-  edit log: Logbook,
-  state: State,
-  beacons: Survey,
-  key: (Name, Name),
-  wheel: Wheel,
-  tolerance: Millimeters,
-) -> WheelReport {
-  proved require log.is_from(state, beacons)
-  claim log.is_from(state, beacons)
-  claim result.is_about(state, beacons, key, wheel, tolerance)
+fn report_wheel(edit log: Logbook, wheel: RegisteredWheel, tolerance: Millimeters) -> WheelReport {
+  claim identical(log.records, old log.records)
+  claim result.is_about(log.records, wheel, tolerance)
 
-  (train, name) = key
-  estimate = records.current_estimate(edit log, state, beacons, train, name, wheel)
+  estimate = fitted_wheel.current_estimate(edit log, wheel)
   WheelReport {
-    train,
-    wheel: name,
+    train: wheel.train,
+    wheel: wheel.name,
     status: wear.status(wheel.setting, estimate?.diameter, tolerance),
     setting_mm: wheel.setting,
     estimate: estimate.map(known => estimate_view(known)),
     wear: if estimate is some(current) {
-      records.wear_up_to(edit log, current, state, beacons, train, name, wheel)
+      fitted_wheel.wear_up_to(edit log, current, wheel)
     } else {
       none
     },
   }
 }
 
-fn report_wheels(state: State, beacons: Survey, wanted: WantedWheels) -> Wheels {
+fn report_wheels(records: Records, wanted: WantedWheels) -> Wheels {
   // Every registered wheel is listed once, unless another status was asked for.
-  claim any all: List<WheelReport> {
-    all.size == state.wheels.entries().size
-      and (every i, (key, wheel) in state.wheels.entries() {
-        all[i].is_about(state, beacons, key, wheel, wanted.tolerance_mm)
-      })
-      and result.wheels == all.filter(one => wanted.status is none or wanted.status == one.status)
+  claim any registered: List<RegisteredWheel> {
+    records.has_just(registered) and any all: List<WheelReport> {
+      all.size == registered.size
+        and (every i, wheel in registered { all[i].is_about(records, wheel, wanted.tolerance_mm) })
+        and result.wheels == all.filter(one => wanted.status is none or wanted.status == one.status)
+    }
   }
 
-  registered = state.wheels.all().to_list()
-  var wheels = List<WheelReport>(), log = Logbook.new()
-  for done, (key, wheel) in registered {
-    invariant wheels.size == done
+  registered = records.wheels()
+  var wheels = List<WheelReport>(), log = Logbook.for_all_wheels(records)
+  for done, wheel in registered {
+    invariant wheels.size == done and identical(log.records, records)
     invariant every i in 0..done {
-      wheels[i].is_about(state, beacons, registered[i].0, registered[i].1, wanted.tolerance_mm)
+      wheels[i].is_about(records, registered[i], wanted.tolerance_mm)
     }
 
-    wheels.push(report_wheel(edit log, state, beacons, key, wheel, wanted.tolerance_mm))
+    wheels.push(report_wheel(edit log, wheel, wanted.tolerance_mm))
   }
 
   Wheels { wheels: wheels.filter(one => wanted.status is none or wanted.status == one.status) }
