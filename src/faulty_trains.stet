@@ -2,14 +2,13 @@
 // stretches where the other trains are fine.
 part faulty_trains_rules
 
-import ./misplaced { Misplacement }
 import ./period { Period }
-import ./scores { Excuses, Score, scores_in }
+import ./scores { Score, scores_in }
 import ./spread { Coverage }
 import ./stretches { Stretch }
+import ./survey_flaws { SurveyFlaws }
 import ./tallies { Group, WheelTallies }
 import ./units { Name }
-import ./wrong_lengths { WrongLength }
 
 const min_other_trains = 2
 const min_standing_out = 5
@@ -44,60 +43,51 @@ pub fn covered_groups(faults: [Fault], train: Name) -> Set<Group> {
 }
 
 // Returns the faults of those days: the newest day's first, then by train, and then by kind.
-pub fn find(wheels: [WheelTallies], excuses: Excuses, days: Period) -> List<Fault> {
-  proved require excuses.cover(wheels)
-  claim if days.is_datable() {
-    are_faults_of(result, wheels, excuses.moved, excuses.wrong, days)
-  }
+pub fn find(wheels: [WheelTallies], flaws: SurveyFlaws, days: Period) -> List<Fault> {
+  claim if days.is_datable() { are_faults_of(result, wheels, flaws, days) }
 
   midnights = days.midnights()
   var found = List<Fault>()
   for i, midnight in midnights {
-    invariant every one in found {
-      one.sums_up(scores_in(one.group, wheels, excuses.moved, excuses.wrong))
-    }
+    invariant every one in found { one.sums_up(scores_in(one.group, wheels, flaws)) }
 
     invariant every train: Name {
       every group: Group {
-        is_due = is_to_be_listed(train, group, wheels, excuses.moved, excuses.wrong)
+        is_due = is_to_be_listed(train, group, wheels, flaws)
         count_listed(found, train, group)
           == if is_due { midnights[..i].count_of(group.midnight) } else { 0 }
       }
     }
 
-    found += find_on(midnight, wheels, excuses)
+    found += find_on(midnight, wheels, flaws)
   }
 
   found.sorted_by(one => (-one.group.midnight.seconds(), one.train[..], Int(one.group.kind)))
 }
 
-fn find_on(midnight: Moment, wheels: [WheelTallies], excuses: Excuses) -> List<Fault> {
-  spec moved = excuses.moved
-  spec wrong = excuses.wrong
-
-  proved require excuses.cover(wheels)
-  claim every one in result { one.sums_up(scores_in(one.group, wheels, moved, wrong)) }
+fn find_on(midnight: Moment, wheels: [WheelTallies], flaws: SurveyFlaws) -> List<Fault> {
+  claim every one in result { one.sums_up(scores_in(one.group, wheels, flaws)) }
   claim every train: Name {
     every group: Group {
       count_listed(result, train, group)
-        == Int(group.midnight == midnight and is_to_be_listed(train, group, wheels, moved, wrong))
+        == Int(group.midnight == midnight and is_to_be_listed(train, group, wheels, flaws))
     }
   }
 
-  miscounts = find_in(Group { midnight, kind: :miscounts }, wheels, excuses)
+  miscounts = find_in(Group { midnight, kind: :miscounts }, wheels, flaws)
 
   // A wheel whose size or sensor is in doubt says nothing about its grip.
-  slides = without_trains_of(find_in(Group { midnight, kind: :slides }, wheels, excuses), miscounts)
-  spins = without_trains_of(find_in(Group { midnight, kind: :spins }, wheels, excuses), miscounts)
+  slides = without_trains_of(find_in(Group { midnight, kind: :slides }, wheels, flaws), miscounts)
+  spins = without_trains_of(find_in(Group { midnight, kind: :spins }, wheels, flaws), miscounts)
 
   spec coasting = Group { midnight, kind: :miscounts }
   prove every train: Name {
     miscounts.any(one => one.train == train) == (count_listed(miscounts, train, coasting) > 0)
   }
 
-  prove lists_just(miscounts, coasting, wheels, moved, wrong)
-  prove lists_just(slides, Group { midnight, kind: :slides }, wheels, moved, wrong)
-  prove lists_just(spins, Group { midnight, kind: :spins }, wheels, moved, wrong)
+  prove lists_just(miscounts, coasting, wheels, flaws)
+  prove lists_just(slides, Group { midnight, kind: :slides }, wheels, flaws)
+  prove lists_just(spins, Group { midnight, kind: :spins }, wheels, flaws)
 
   miscounts + slides + spins
 }
@@ -118,11 +108,10 @@ fn without_trains_of(faults: [Fault], others: [Fault]) -> List<Fault> {
   faults.filter(one => not others.any(other => other.train == one.train))
 }
 
-fn find_in(group: Group, wheels: [WheelTallies], excuses: Excuses) -> List<Fault> {
-  proved require excuses.cover(wheels)
-  claim are_verdicts(result, group, scores_in(group, wheels, excuses.moved, excuses.wrong))
+fn find_in(group: Group, wheels: [WheelTallies], flaws: SurveyFlaws) -> List<Fault> {
+  claim are_verdicts(result, group, scores_in(group, wheels, flaws))
 
-  judge(group, scores.scores_of(group, wheels, excuses))
+  judge(group, scores.scores_of(group, wheels, flaws))
 }
 
 // Off runs divided by runs. Shares are compared by multiplying out, so nothing is rounded.

@@ -1,10 +1,12 @@
 import random
 import ./leftovers { Leftover }
+import ./misplaced { Misplacement }
 import ./runs { Mode }
 import ./slippery { GripEvidence }
 import ./tallies { Kind }
 import ./testing/samples { leftover, moved_by }
 import ./units { Meters, Position }
+import ./wrong_lengths { WrongLength }
 
 const slides = Group { midnight: Moment.epoch(), kind: :slides }
 
@@ -230,12 +232,13 @@ fn World.compare(self) -> List<Fault> {
 
   wheels = tallied(@rides)
   days = Period { since: Moment.epoch(), until: Moment.epoch() + 48h }
-  faults = find(wheels, Excuses.of(wheels, moved, wrong), days)
+  flaws = SurveyFlaws(moved, wrong, wheels.flat_map(wheel => wheel.by_stretch.keys()))
+  faults = find(wheels, flaws, days)
   expect faults == @model_faults()
 
   left = tallied(@rides.map(ride => ride.less(faults)))
-  expect GripEvidence.of(wheels, faults).slippery(moved, wrong)
-    == GripEvidence.of(left, listed: []).slippery(moved, wrong)
+  expect GripEvidence.of(wheels, faults).slippery(flaws)
+    == GripEvidence.of(left, listed: []).slippery(flaws)
   faults
 }
 

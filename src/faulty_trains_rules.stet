@@ -97,12 +97,11 @@ spec fn is_to_be_listed(
   train: Name,
   group: Group,
   wheels: [WheelTallies],
-  moved: Map<Name, Misplacement>,
-  wrong: Map<Stretch, WrongLength>,
+  flaws: SurveyFlaws,
 ) -> Bool {
   coasting = Group { ..group, kind: :miscounts }
-  has_fault(scores_in(group, wheels, moved, wrong), train)
-    and (group == coasting or not has_fault(scores_in(coasting, wheels, moved, wrong), train))
+  has_fault(scores_in(group, wheels, flaws), train)
+    and (group == coasting or not has_fault(scores_in(coasting, wheels, flaws), train))
 }
 
 spec fn count_listed(faults: [Fault], train: Name, group: Group) -> Int {
@@ -113,13 +112,12 @@ spec fn lists_just(
   faults: [Fault],
   wanted: Group,
   wheels: [WheelTallies],
-  moved: Map<Name, Misplacement>,
-  wrong: Map<Stretch, WrongLength>,
+  flaws: SurveyFlaws,
 ) -> Bool {
   every train: Name {
     every group: Group {
       count_listed(faults, train, group)
-        == Int(group == wanted and is_to_be_listed(train, group, wheels, moved, wrong))
+        == Int(group == wanted and is_to_be_listed(train, group, wheels, flaws))
     }
   }
 }
@@ -128,19 +126,16 @@ spec fn lists_just(
 pub spec fn are_faults_of(
   faults: [Fault],
   wheels: [WheelTallies],
-  moved: Map<Name, Misplacement>,
-  wrong: Map<Stretch, WrongLength>,
+  flaws: SurveyFlaws,
   days: Period,
 ) -> Bool {
   opaque
-  (every one in faults { one.sums_up(scores_in(one.group, wheels, moved, wrong)) })
-    and every train: Name {
-      every group: Group {
-        count_listed(faults, train, group) == Int(
-          days.has_day(group.midnight) and is_to_be_listed(train, group, wheels, moved, wrong)
-        )
-      }
+  (every one in faults { one.sums_up(scores_in(one.group, wheels, flaws)) }) and every train: Name {
+    every group: Group {
+      count_listed(faults, train, group)
+        == Int(days.has_day(group.midnight) and is_to_be_listed(train, group, wheels, flaws))
     }
+  }
 }
 
 // **Slippery track isn't a faulty train.** A train has no fault if, on every stretch, the other

@@ -3,18 +3,18 @@ import ./faulty_trains { Fault }
 import ./leftovers { Leftover }
 import ./logbook { Logbook }
 import ./measuring { is_measured, measure, Measured }
-import ./misplaced { BeaconEvidence, Misplacement }
+import ./misplaced { BeaconEvidence }
 import ./period { Period, WantedDays }
 import ./records { Records, RegisteredWheel }
-import ./scores { Excuses }
 import ./slippery { GripEvidence, SlipperyStretch }
 import ./state { State }
 import ./stretches { Stretch }
 import ./survey { Survey }
+import ./survey_flaws { SurveyFlaws }
 import ./tallies { WheelTallies }
 import ./units { Name }
 import ./unusable { LeftOut, Unusable }
-import ./wrong_lengths { LengthEvidence, WrongLength }
+import ./wrong_lengths { LengthEvidence }
 
 // One wheel's errors, in order of time. Those in `too_large` say nothing about the track.
 pub data Examined {
@@ -148,8 +148,7 @@ pub fn period(wanted: WantedDays) -> Period { wanted.period(usual_days: 7, max_d
 pub data Findings {
   beacons: Survey,
   runs_examined: Int,
-  moved: Map<Name, Misplacement>,
-  wrong: Map<Stretch, WrongLength>,
+  flaws: SurveyFlaws,
   faults: List<Fault>,
   slippery: List<SlipperyStretch>,
   unusable: Map<Stretch, Unusable>,
@@ -165,12 +164,12 @@ pub spec fn Findings.follow_from(self, state: State, days: Period) -> Bool {
     and @evidence.is_gathered(records, days)
     and @runs_examined == @evidence.run_count
     and (every beacon: Name {
-      misplaced.is_final_verdict(@moved.get(beacon), @evidence.beacons.about(beacon))
+      misplaced.is_final_verdict(@flaws.moved.get(beacon), @evidence.beacons.about(beacon))
     })
-    and @evidence.lengths.leads_to(@wrong, @moved)
-    and faulty_trains.are_faults_of(@faults, @evidence.tallies, @moved, @wrong, days)
+    and @evidence.lengths.leads_to(@flaws.wrong, @flaws.moved)
+    and faulty_trains.are_faults_of(@faults, @evidence.tallies, @flaws, days)
     and @grip.is_from(@evidence.tallies, @faults)
-    and @grip.leads_to(@slippery, @moved, @wrong)
+    and @grip.leads_to(@slippery, @flaws)
     and @evidence.left_out.leads_to(@unusable, @evidence.tallies)
 }
 
@@ -181,14 +180,14 @@ pub fn Findings.of(state: State, days: Period) -> Findings {
   evidence = gather(records, days)
   moved = evidence.beacons.misplaced()
   wrong = evidence.lengths.wrong_lengths(moved)
-  faults = faulty_trains.find(evidence.tallies, Excuses.of(evidence.tallies, moved, wrong), days)
+  flaws = SurveyFlaws(moved, wrong, evidence.lengths.stretches())
+  faults = faulty_trains.find(evidence.tallies, flaws, days)
   grip = GripEvidence.of(evidence.tallies, faults)
-  slippery = grip.slippery(moved, wrong)
+  slippery = grip.slippery(flaws)
   Findings {
     beacons: records.beacons,
     runs_examined: evidence.run_count,
-    moved,
-    wrong,
+    flaws,
     faults,
     slippery,
     unusable: evidence.left_out.unusable(evidence.tallies),

@@ -134,3 +134,6 @@ pub fn suits_poor_grip(mode: Mode?, error: Meters) -> Bool {
 }
 
 pub fn Leftover.suits_poor_grip(self) -> Bool { suits_poor_grip(@run.mode, @error) }
+
+// A meter and half a percent are both well above what antennas and estimates get wrong.
+pub fn is_significant(size: Meters, length: Meters) -> Bool { size >= 1 and size * 200 >= length }

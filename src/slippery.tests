@@ -1,5 +1,6 @@
 import ./leftovers { Leftover }
 import ./testing/samples { leftover, moved_by }
+import ./wrong_lengths { WrongLength }
 
 // Each list of errors is another train's, and `lengths` has an error for each wrong length. Returns
 // each stretch's slides, spins and worst loss.
@@ -19,7 +20,7 @@ fn found(
   wrong =
     Map.of(lengths, one => (Stretch.of(one.run), WrongLength { error: one.error, trains: [] }))
   GripEvidence.of(wheels, listed: [])
-    .slippery(moved, wrong)
+    .slippery(SurveyFlaws(moved, wrong))
     .map(one => "{one.stretch.low}-{one.stretch.high} {one.slides} {one.spins} {one.worst}")
 }
 

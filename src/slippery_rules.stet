@@ -68,52 +68,13 @@ spec fn GripEvidence.adds_to(
     }
 }
 
-// A stretch's surveyed length, and what each fault in the survey adds to it, in millimeters.
-spec data Faults { length: Int, at_low: Int, at_high: Int, between: Int }
-
-spec fn Faults.of(
-  stretch: Stretch,
-  moved: Map<Name, Misplacement>,
-  length_error: Meters,
-) -> Faults {
-  Faults {
-    length: stretch.high_position.units - stretch.low_position.units,
-    at_low: -(moved.get(stretch.low)?.shift.units else 0),
-    at_high: moved.get(stretch.high)?.shift.units else 0,
-    between: length_error.units,
-  }
+spec fn count_losses(offsets: Offsets, errors: [Meters], are_slides: Bool) -> Int {
+  errors.count(error => (error < 0) == are_slides and offsets.leave_a_loss(error))
 }
 
-// What's left of an error once each fault that works the same way is taken off.
-spec fn Faults.excess(self, error: Meters) -> Int {
-  if error < 0 {
-    -error.units + min(@at_low, 0) + min(@at_high, 0) + min(@between, 0)
-  } else {
-    error.units - max(@at_low, 0) - max(@at_high, 0) - max(@between, 0)
-  }
-}
-
-spec fn Faults.leave_a_loss(self, error: Meters) -> Bool {
-  @excess(error) >= 1000 and @excess(error) * 200 >= @length
-}
-
-// At least 1 m and 0.5% is left of it once misplaced beacons and a wrong length are taken off.
-pub spec fn is_unexplained(
-  error: Meters,
-  stretch: Stretch,
-  moved: Map<Name, Misplacement>,
-  wrong: Map<Stretch, WrongLength>,
-) -> Bool {
-  Faults.of(stretch, moved, wrong.get(stretch)?.error else 0).leave_a_loss(error)
-}
-
-spec fn Faults.count_losses(self, errors: [Meters], are_slides: Bool) -> Int {
-  errors.count(error => (error < 0) == are_slides and @leave_a_loss(error))
-}
-
-spec fn Faults.leave_at_most(self, worst: Meters, errors: [Meters]) -> Bool {
+spec fn leave_at_most(offsets: Offsets, worst: Meters, errors: [Meters]) -> Bool {
   every error in errors {
-    if @leave_a_loss(error) { @excess(error) <= worst.units }
+    if offsets.leave_a_loss(error) { offsets.excess(error) <= worst.units }
   }
 }
 
@@ -123,31 +84,31 @@ spec fn are_distinct(trains: [Name]) -> Bool {
   }
 }
 
-spec fn Tally.has_loss(self, train: Name, faults: Faults) -> Bool {
-  @suspects.get(train) is some(errors) and any error in errors { faults.leave_a_loss(error) }
+spec fn Tally.has_loss(self, train: Name, offsets: Offsets) -> Bool {
+  @suspects.get(train) is some(errors) and any error in errors { offsets.leave_a_loss(error) }
 }
 
-spec fn has_counts_of(found: SlipperyStretch, tally: Tally, faults: Faults) -> Bool {
+spec fn has_counts_of(found: SlipperyStretch, tally: Tally, offsets: Offsets) -> Bool {
   lists = tally.suspects.values()
   found.braking_runs == tally.braking_runs
     and found.driving_runs == tally.driving_runs
-    and found.slides == lists.sum(errors => faults.count_losses(errors, are_slides: true))
-    and found.spins == lists.sum(errors => faults.count_losses(errors, are_slides: false))
+    and found.slides == lists.sum(errors => count_losses(offsets, errors, are_slides: true))
+    and found.spins == lists.sum(errors => count_losses(offsets, errors, are_slides: false))
 }
 
-spec fn has_trains_of(found: SlipperyStretch, tally: Tally, faults: Faults) -> Bool {
+spec fn has_trains_of(found: SlipperyStretch, tally: Tally, offsets: Offsets) -> Bool {
   are_distinct(found.trains)
-    and every train: Name { found.trains.has(train) == tally.has_loss(train, faults) }
+    and every train: Name { found.trains.has(train) == tally.has_loss(train, offsets) }
 }
 
 // It has the numbers of the losses, their trains and the largest of them.
-spec fn sums_up(found: SlipperyStretch, tally: Tally, faults: Faults) -> Bool {
+spec fn sums_up(found: SlipperyStretch, tally: Tally, offsets: Offsets) -> Bool {
   opaque
-  has_counts_of(found, tally, faults)
-    and has_trains_of(found, tally, faults)
-    and (every _, errors in tally.suspects { faults.leave_at_most(found.worst, errors) })
+  has_counts_of(found, tally, offsets)
+    and has_trains_of(found, tally, offsets)
+    and (every _, errors in tally.suspects { leave_at_most(offsets, found.worst, errors) })
     and (found.trains.is_empty() or any _, errors in tally.suspects {
-      any error in errors { faults.excess(error) == found.worst.units }
+      any error in errors { offsets.excess(error) == found.worst.units }
     })
 }
 
@@ -161,15 +122,11 @@ spec fn count_beyond(tally: Tally, stretch: Stretch, length_error: Meters, sign:
 
 // Of the errors of a wrong length's sign, just those that go beyond it count. It's never beside a
 // misplaced beacon.
-spec fn counts_just_beyond(
-  found: SlipperyStretch,
-  tally: Tally,
-  moved: Map<Name, Misplacement>,
-  length_error: Meters,
-) -> Bool {
+spec fn counts_just_beyond(found: SlipperyStretch, tally: Tally, flaws: SurveyFlaws) -> Bool {
   opaque
   stretch = found.stretch
-  if not moved.has(stretch.low) and not moved.has(stretch.high) {
+  length_error = flaws.wrong.get(stretch)?.error else 0
+  if not flaws.moved.has(stretch.low) and not flaws.moved.has(stretch.high) {
     (length_error > 0 or found.slides == count_beyond(tally, stretch, length_error, sign: -1))
       and (length_error < 0 or found.spins == count_beyond(tally, stretch, length_error, sign: 1))
   } else {
@@ -177,51 +134,34 @@ spec fn counts_just_beyond(
   }
 }
 
-spec fn Tally.has_two_trains(self, faults: Faults) -> Bool {
+spec fn Tally.has_two_trains(self, offsets: Offsets) -> Bool {
   opaque
   any first: Name {
     any second: Name {
-      first != second and @has_loss(first, faults) and @has_loss(second, faults)
+      first != second and @has_loss(first, offsets) and @has_loss(second, offsets)
     }
   }
 }
 
-// Two different trains each have a slide or a spin there that the survey's faults don't explain.
-pub spec fn GripEvidence.blames(
-  self,
-  stretch: Stretch,
-  moved: Map<Name, Misplacement>,
-  wrong: Map<Stretch, WrongLength>,
-) -> Bool {
+// Two different trains each have a slide or a spin there that the survey's flaws don't explain.
+pub spec fn GripEvidence.blames(self, stretch: Stretch, flaws: SurveyFlaws) -> Bool {
   opaque
-  @tallies.get(stretch) is some(tally)
-    and tally.has_two_trains(Faults.of(stretch, moved, wrong.get(stretch)?.error else 0))
+  @tallies.get(stretch) is some(tally) and tally.has_two_trains(Offsets.of(stretch, flaws))
 }
 
-spec fn GripEvidence.is_shortest(
-  self,
-  stretch: Stretch,
-  moved: Map<Name, Misplacement>,
-  wrong: Map<Stretch, WrongLength>,
-) -> Bool {
+spec fn GripEvidence.is_shortest(self, stretch: Stretch, flaws: SurveyFlaws) -> Bool {
   every inner: Stretch {
-    if stretch.encloses(inner) { not wrong.has(inner) and not @blames(inner, moved, wrong) }
+    if stretch.encloses(inner) { not flaws.wrong.has(inner) and not @blames(inner, flaws) }
   }
 }
 
 // It sums up its stretch's tally, with that stretch's own wrong length taken off. So of the errors
 // of that length's sign, just those that go beyond it are counted.
-spec fn GripEvidence.supports(
-  self,
-  found: SlipperyStretch,
-  moved: Map<Name, Misplacement>,
-  wrong: Map<Stretch, WrongLength>,
-) -> Bool {
+spec fn GripEvidence.supports(self, found: SlipperyStretch, flaws: SurveyFlaws) -> Bool {
   opaque
-  length_error = wrong.get(found.stretch)?.error else 0
   @tallies.get(found.stretch) is some(tally)
-    and sums_up(found, tally, Faults.of(found.stretch, moved, length_error))
-    and counts_just_beyond(found, tally, moved, length_error)
+    and sums_up(found, tally, Offsets.of(found.stretch, flaws))
+    and counts_just_beyond(found, tally, flaws)
 }
 
 spec fn has_no_repeats(listed: [SlipperyStretch]) -> Bool {
@@ -232,34 +172,22 @@ spec fn has_no_repeats(listed: [SlipperyStretch]) -> Bool {
 
 // `listed` has just the stretches that the evidence blames, less those with another or a wrong
 // length inside.
-pub spec fn GripEvidence.leads_to(
-  self,
-  listed: [SlipperyStretch],
-  moved: Map<Name, Misplacement>,
-  wrong: Map<Stretch, WrongLength>,
-) -> Bool {
+pub spec fn GripEvidence.leads_to(self, listed: [SlipperyStretch], flaws: SurveyFlaws) -> Bool {
   has_no_repeats(listed)
     and (every one in listed {
-      @supports(one, moved, wrong)
-        and @blames(one.stretch, moved, wrong)
-        and @is_shortest(one.stretch, moved, wrong)
+      @supports(one, flaws) and @blames(one.stretch, flaws) and @is_shortest(one.stretch, flaws)
     })
     and every stretch: Stretch {
-      if @blames(stretch, moved, wrong) and @is_shortest(stretch, moved, wrong) {
+      if @blames(stretch, flaws) and @is_shortest(stretch, flaws) {
         any one in listed { one.stretch == stretch }
       }
     }
 }
 
-proof fn losses_go_beyond(
-  found: SlipperyStretch,
-  tally: Tally,
-  moved: Map<Name, Misplacement>,
-  length_error: Meters,
-) {
-  require has_counts_of(found, tally, Faults.of(found.stretch, moved, length_error))
+proof fn losses_go_beyond(found: SlipperyStretch, tally: Tally, flaws: SurveyFlaws) {
+  require has_counts_of(found, tally, Offsets.of(found.stretch, flaws))
 
-  claim counts_just_beyond(found, tally, moved, length_error)
+  claim counts_just_beyond(found, tally, flaws)
 }
 
 // The train has a slide or a spin on the stretch that no listed fault covers.
@@ -285,11 +213,10 @@ pub proof fn covered_losses_blame_no_stretch(
   wheels: [WheelTallies],
   listed: [Fault],
   found: SlipperyStretch,
-  moved: Map<Name, Misplacement>,
-  wrong: Map<Stretch, WrongLength>,
+  flaws: SurveyFlaws,
 ) {
   require evidence.is_from(wheels, listed)
-  require evidence.supports(found, moved, wrong) and evidence.blames(found.stretch, moved, wrong)
+  require evidence.supports(found, flaws) and evidence.blames(found.stretch, flaws)
 
   claim found.trains.size >= 2 and are_distinct(found.trains)
   claim every train in found.trains { has_uncovered_loss(train, found.stretch, wheels, listed) }

@@ -9,9 +9,6 @@ import ./units { Meters, Name }
 pub type Kind = slides | spins | miscounts
 pub Kind is Json
 
-// A meter and half a percent are both well above what antennas and estimates get wrong.
-pub fn is_significant(size: Meters, length: Meters) -> Bool { size >= 1 and size * 200 >= length }
-
 // One kind's runs on the day that begins at `midnight`.
 pub data Group { midnight: Moment, kind: Kind }
 
@@ -43,7 +40,10 @@ pub spec fn Group.suspects(self, one: Leftover) -> Bool {
 fn suspected_of(one: Leftover) -> Kind? {
   claim every kind: Kind { (result == some(kind)) == Group.of(one, kind).suspects(one) }
 
-  if one.is_made_up or not is_significant(one.error.abs(), one.run.length()) { return none }
+  if one.is_made_up or not leftovers.is_significant(one.error.abs(), one.run.length()) {
+    return none
+  }
+
   if one.run.mode == some(:coasting) { return :miscounts }
   if not one.suits_poor_grip() { return none }
   if one.error < 0 { :slides } else { :spins }

@@ -57,7 +57,7 @@ fn show_track(_: Reader, wanted: WantedDays) -> TrackReport {
 }
 
 spec fn BeaconView.shows(self, found: Findings, days: Period) -> Bool {
-  found.moved.get(@beacon) is some(moved)
+  found.flaws.moved.get(@beacon) is some(moved)
     and found.beacons.placement(@beacon, days.until - 1us) is some(placement)
     and (@track, @position_m) == (placement.place.track, placement.place.position)
     and (@shift_m, @trains, @may_be_poor_grip)
@@ -85,16 +85,16 @@ spec fn UnusableView.shows(self, stretch: Stretch, found: Unusable) -> Bool {
 // It has an entry for each finding, and no others.
 spec fn TrackReport.shows(self, found: Findings, days: Period) -> Bool {
   @runs_examined == found.runs_examined
-    and @misplaced_beacons.size == found.moved.size
+    and @misplaced_beacons.size == found.flaws.moved.size
     and (every view in @misplaced_beacons { view.shows(found, days) })
-    and (every beacon, _ in found.moved {
+    and (every beacon, _ in found.flaws.moved {
       any view in @misplaced_beacons { view.beacon == beacon }
     })
     and @slippery_stretches.size == found.slippery.size
     and (every i, view in @slippery_stretches { view.shows(found.slippery[i]) })
-    and @wrong_lengths.size == found.wrong.size
-    and (every i, stretch in found.wrong.keys().sorted() {
-      @wrong_lengths[i].shows(stretch, found.wrong[stretch])
+    and @wrong_lengths.size == found.flaws.wrong.size
+    and (every i, stretch in found.flaws.wrong.keys().sorted() {
+      @wrong_lengths[i].shows(stretch, found.flaws.wrong[stretch])
     })
     and @unusable_stretches.size == found.unusable.size
     and every i, stretch in found.unusable.keys().sorted() {
@@ -113,7 +113,7 @@ fn examine_track(state: State, days: Period) -> TrackReport {
 fn track_report(found: Findings, days: Period) -> TrackReport {
   claim result.shows(found, days)
 
-  misplaced_beacons = found.moved.map((beacon, misplacement) => {
+  misplaced_beacons = found.flaws.moved.map((beacon, misplacement) => {
     placement =
       found.beacons.placement(beacon, days.until - 1us) else panic("a crossed beacon has a place")
     beacon_view(beacon, placement.place, misplacement)
@@ -123,9 +123,9 @@ fn track_report(found: Findings, days: Period) -> TrackReport {
     runs_examined: found.runs_examined,
     misplaced_beacons: misplaced_beacons.sorted_by(view => (view.track[..], view.position_m)),
     slippery_stretches: found.slippery.map(one => stretch_view(one)),
-    wrong_lengths: found.wrong.keys()
+    wrong_lengths: found.flaws.wrong.keys()
       .sorted()
-      .map(stretch => length_view(stretch, found.wrong[stretch])),
+      .map(stretch => length_view(stretch, found.flaws.wrong[stretch])),
     unusable_stretches: found.unusable.keys()
       .sorted()
       .map(stretch => unusable_view(stretch, found.unusable[stretch])),

@@ -219,6 +219,9 @@ pub spec fn LengthEvidence.about(self, stretch: Stretch) -> [Sample] {
 
 pub fn LengthEvidence.new() -> LengthEvidence { LengthEvidence {} }
 
+// Returns the stretches that have a run with a mode.
+pub fn LengthEvidence.stretches(self) -> List<Stretch> { @samples.keys() }
+
 // Adds one wheel's errors, which are in order of time.
 pub fn LengthEvidence.add_wheel(edit self, train: Name, errors: [Leftover]) {
   claim every other: Stretch {
