@@ -1,5 +1,4 @@
 // The errors that are left once a wheel's real size is allowed for.
-import ./misplaced
 import ./runs { Mode, Run }
 import ./units { Meters, PulsesPerTurn }
 import ./wear { are_oldest_first, Estimate }
@@ -45,9 +44,51 @@ spec fn errors_in(
   }))
 }
 
+const min_opposite: Meters = 0.5
+
+// The margin allows for where a train's antenna happens to pick a beacon up.
+pub fn are_alike(a: Meters, b: Meters) -> Bool {
+  claim if result and a.abs() >= 0.5 { (a > 0) == (b > 0) }
+  claim result == (((a - b).abs() - 0.3) * 10 <= min(a.abs(), b.abs()))
+
+  margin: Meters = 0.3
+  (a - b).abs() <= margin + min(a.abs(), b.abs()).div(10, :down)
+}
+
+// The two errors are opposite, at least 0.5 m, and the same size to within 0.3 m and a tenth.
+pub spec fn add_up_to_nothing(a: Meters, b: Meters) -> Bool {
+  smaller = min(a.units.abs(), b.units.abs())
+  smaller >= 500 and ((a.units + b.units).abs() - 300) * 10 <= smaller
+}
+
+pub fn are_opposite(a: Meters, b: Meters) -> Bool {
+  claim result == add_up_to_nothing(a, b)
+
+  a.abs() >= min_opposite and b.abs() >= min_opposite and are_alike(a, -b)
+}
+
+// Whether the second run is right after the first, and in the same direction.
+pub fn goes_on(first: Leftover, second: Leftover) -> Bool {
+  second.run.follows(first.run) and first.run.is_upward() == second.run.is_upward()
+}
+
+// The runs are on the two sides of one beacon, and each makes up for the other's error.
+spec fn point_to_beacon(first: Leftover, second: Leftover) -> Bool {
+  (from, beacon, to) = (first.run.start.position, first.run.end.position, second.run.end.position)
+  runs.comes_right_after(second.run, first.run)
+    and (from < beacon < to or to < beacon < from)
+    and add_up_to_nothing(first.error, second.error)
+}
+
+fn cancel(first: Leftover, second: Leftover) -> Bool {
+  claim result == point_to_beacon(first, second)
+
+  are_opposite(first.error, second.error) and goes_on(first, second)
+}
+
 // Whether the errors at `i` and `i + 1` show the beacon between them to have moved.
 spec fn cancel_at(all: [Leftover], i: Int) -> Bool {
-  0 <= i < all.size - 1 and misplaced.point_to_beacon(all[i], all[i + 1])
+  0 <= i < all.size - 1 and point_to_beacon(all[i], all[i + 1])
 }
 
 spec fn with_made_up_marked(all: [Leftover]) -> [Leftover] {
@@ -93,8 +134,8 @@ pub fn mark_made_up(edit all: List<Leftover>) {
   claim all == with_made_up_marked(old all)
 
   for i in 0..all.size {
-    all[i].is_made_up = (i > 0 and misplaced.cancel(all[i - 1], all[i]))
-      or (i + 1 < all.size and misplaced.cancel(all[i], all[i + 1]))
+    all[i].is_made_up =
+      (i > 0 and cancel(all[i - 1], all[i])) or (i + 1 < all.size and cancel(all[i], all[i + 1]))
   }
 }
 

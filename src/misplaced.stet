@@ -1,13 +1,12 @@
 // Finds beacons that aren't where the survey says. A beacon that has moved lengthens the stretch on
 // one side by as much as it shortens the other, for every train and every time.
 import ./latest_trains { Visit }
-import ./leftovers { Leftover }
+import ./leftovers { add_up_to_nothing, are_alike, are_opposite, goes_on, Leftover }
 import ./median { majority_decides, median }
 import ./runs
 import ./units { Meters, Name }
 
 const min_trains = 3
-const min_shift: Meters = 0.5
 
 // Only each wheel's latest crossings count, so that a beacon that has just moved isn't outvoted by
 // the days before, and a busy train doesn't outvote the others.
@@ -52,36 +51,6 @@ pub fn crossing(train: Name, first: Leftover, second: Leftover) -> Crossing? {
   }
 }
 
-fn goes_on(first: Leftover, second: Leftover) -> Bool {
-  second.run.follows(first.run) and first.run.is_upward() == second.run.is_upward()
-}
-
-// The two errors are opposite, at least 0.5 m, and the same size to within 0.3 m and a tenth.
-spec fn add_up_to_nothing(a: Meters, b: Meters) -> Bool {
-  smaller = min(a.units.abs(), b.units.abs())
-  smaller >= 500 and ((a.units + b.units).abs() - 300) * 10 <= smaller
-}
-
-fn are_opposite(a: Meters, b: Meters) -> Bool {
-  claim result == add_up_to_nothing(a, b)
-
-  a.abs() >= min_shift and b.abs() >= min_shift and are_alike(a, -b)
-}
-
-// The runs are on the two sides of one beacon, and each makes up for the other's error.
-pub spec fn point_to_beacon(first: Leftover, second: Leftover) -> Bool {
-  (from, beacon, to) = (first.run.start.position, first.run.end.position, second.run.end.position)
-  runs.comes_right_after(second.run, first.run)
-    and (from < beacon < to or to < beacon < from)
-    and add_up_to_nothing(first.error, second.error)
-}
-
-pub fn cancel(first: Leftover, second: Leftover) -> Bool {
-  claim result == point_to_beacon(first, second)
-
-  are_opposite(first.error, second.error) and goes_on(first, second)
-}
-
 // Returns how far up the track the beacon seemed to have moved, if its two errors cancel.
 pub fn Crossing.shift(self) -> Meters? {
   claim if result is some(shift) { shift.abs() >= 0.5 and has_opposite_errors(self, shift) }
@@ -92,15 +61,6 @@ pub fn Crossing.shift(self) -> Meters? {
 
   if not are_opposite(@below, @above) { return none }
   (@below - @above).div(2, :half_even)
-}
-
-// The margin allows for where a train's antenna happens to pick a beacon up.
-pub fn are_alike(a: Meters, b: Meters) -> Bool {
-  claim if result and a.abs() >= 0.5 { (a > 0) == (b > 0) }
-  claim result == (((a - b).abs() - 0.3) * 10 <= min(a.abs(), b.abs()))
-
-  margin: Meters = 0.3
-  (a - b).abs() <= margin + min(a.abs(), b.abs()).div(10, :down)
 }
 
 pub data Misplacement {

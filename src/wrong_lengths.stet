@@ -1,7 +1,7 @@
 // Finds the stretches that aren't as long as the survey says, though no one beacon can be blamed.
 // Every wheel has the same error there, whether it's driven, braked or coasting.
 import ./latest_trains { Visit }
-import ./leftovers { Leftover }
+import ./leftovers { are_alike, Leftover }
 import ./median { majority_decides, median }
 import ./misplaced { Misplacement }
 import ./runs { Mode }
@@ -55,7 +55,7 @@ spec fn rules_out_poor_grip(one: Sample, error: Meters, driven: DrivenParts) -> 
 }
 
 spec fn agreeing_with(error: Meters, samples: [Sample]) -> [Sample] {
-  samples.filter(one => misplaced.are_alike(one.error, error))
+  samples.filter(one => are_alike(one.error, error))
 }
 
 // The median error is 0.5 m or more, most samples agree with it, and two trains have an agreeing
@@ -88,7 +88,7 @@ fn judge(samples: [Sample], driven: DrivenParts = DrivenParts {}) -> WrongLength
 
   error = Meters.units(try median(samples.map(one => one.error.units)))
   if error.abs() < min_error { return none }
-  agreeing = samples.filter(one => misplaced.are_alike(one.error, error))
+  agreeing = samples.filter(one => are_alike(one.error, error))
   if agreeing.size * 2 <= samples.size { return none }
 
   telling = agreeing.filter(one => {
@@ -191,7 +191,7 @@ pub proof fn wrong_length_is_found(
   majority_decides(errors, low.units, low.units + 300)
   if median(errors) is some(middle) {
     agreeing = agreeing_with(Meters.units(middle), samples)
-    prove every one in showing { misplaced.are_alike(one.error, Meters.units(middle)) }
+    prove every one in showing { are_alike(one.error, Meters.units(middle)) }
     prove agreeing.size >= showing.size
     prove agreeing.has(a) and agreeing.has(b)
     prove are_convincing(samples, driven)
