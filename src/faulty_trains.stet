@@ -2,6 +2,7 @@
 // stretches where the other trains are fine.
 part faulty_trains_rules
 
+import ./names
 import ./period { Period }
 import ./scores { Score, scores_in }
 import ./spread { Coverage }
@@ -189,7 +190,7 @@ fn judge(group: Group, scores: [Score]) -> List<Fault> {
       train,
       runs: day.runs,
       off_runs: day.off_runs,
-      wheels: wheels_of(own),
+      wheels: names.distinct(own.map(score => score.wheel)),
     })
   }
 
@@ -254,15 +255,4 @@ fn are_convincing(standing_out: [Score], day_runs: Int) -> Bool {
   }
 
   coverage.most() * 2 < count
-}
-
-fn wheels_of(scores: [Score]) -> List<Name> {
-  claim result.is_sorted() and every wheel: Name {
-    result.count_of(wheel) == Int(any one in scores { one.wheel == wheel })
-  }
-
-  var wheels = List<Name>()
-  for score in scores { _ = wheels.push_unique(score.wheel) }
-
-  wheels.sorted()
 }

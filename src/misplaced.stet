@@ -3,6 +3,7 @@
 import ./latest_trains { Visit }
 import ./leftovers { add_up_to_nothing, are_alike, are_opposite, goes_on, Leftover }
 import ./median { majority_decides, median }
+import ./names
 import ./runs
 import ./units { Meters, Name }
 
@@ -65,7 +66,7 @@ pub fn Crossing.shift(self) -> Meters? {
 
 pub data Misplacement {
   shift: Meters,
-  trains: List<Name>,  // Those that showed it.
+  trains: List<Name>,  // Those that showed it, sorted.
   agreeing_count: Int,
   crossing_count: Int,
   may_be_poor_grip: Bool,  // A slide on one side and a spin on the other would look the same.
@@ -114,6 +115,7 @@ spec fn is_verdict(verdict: Misplacement?, crossings: [Crossing]) -> Bool {
     and found.agreeing_count == agreeing.size
     and found.crossing_count == crossings.size
     and found.may_be_poor_grip == (every one in agreeing { one.suits_poor_grip })
+    and found.trains.is_sorted()
     and (every one in agreeing { found.trains.has(one.train) })
     and every train in found.trains {
       any one in agreeing { one.train == train }
@@ -133,18 +135,9 @@ fn judge(crossings: [Crossing]) -> Misplacement? {
   // Without this step, the first claim's proof is near the search's limit.
   prove every one in agreeing { crossings.has(one) and has_opposite_errors(one, shift) }
 
-  var trains = List<Name>()
-  for i, one in agreeing {
-    invariant every done in agreeing[..i] { trains.has(done.train) }
-    invariant every j in 0..trains.size {
-      every k in 0..j { trains[j] != trains[k] }
-    }
-
-    invariant every train in trains {
-      any other in agreeing { other.train == train }
-    }
-
-    if not trains.has(one.train) { trains.push(one.train) }
+  trains = names.distinct(agreeing.map(one => one.train))
+  prove every train in trains {
+    any one in agreeing { one.train == train }
   }
 
   if trains.size < min_trains { return none }

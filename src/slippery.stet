@@ -2,6 +2,7 @@
 part slippery_rules
 
 import ./faulty_trains { Fault, is_covered }
+import ./names
 import ./stretches { Stretch }
 import ./survey_flaws { Allowance, Offsets, SurveyFlaws }
 import ./tallies { Group, Kind, WheelTallies }
@@ -69,7 +70,7 @@ pub data SlipperyStretch {
   slides: Int = 0,
   spins: Int = 0,
   worst: Meters = 0,
-  trains: List<Name> = [],
+  trains: List<Name> = [],  // Those that slid or spun there, sorted.
 }
 
 // Returns the slippery stretches, those with the most slides first.
@@ -119,6 +120,7 @@ fn losses(stretch: Stretch, tally: Tally, flaws: SurveyFlaws) -> SlipperyStretch
     driving_runs: tally.driving_runs,
   }
 
+  var trains = List<Name>()
   for train, errors in tally.suspects {
     invariant found.slides
         + _rest.entry_list().sum(entry => count_losses(offsets, entry.value, true))
@@ -126,16 +128,15 @@ fn losses(stretch: Stretch, tally: Tally, flaws: SurveyFlaws) -> SlipperyStretch
     invariant found.spins
         + _rest.entry_list().sum(entry => count_losses(offsets, entry.value, false))
       == tally.suspects.values().sum(others => count_losses(offsets, others, false))
-    invariant are_distinct(found.trains)
     invariant every other: Name {
-      found.trains.has(other) == (not _rest.has(other) and tally.has_loss(other, offsets))
+      trains.has(other) == (not _rest.has(other) and tally.has_loss(other, offsets))
     }
 
     invariant every other, others in tally.suspects {
       _rest.has(other) or leave_at_most(offsets, found.worst, others)
     }
 
-    invariant if found.trains.is_empty() {
+    invariant if trains.is_empty() {
       found.worst == 0
     } else {
       any _, others in tally.suspects {
@@ -143,9 +144,10 @@ fn losses(stretch: Stretch, tally: Tally, flaws: SurveyFlaws) -> SlipperyStretch
       }
     }
 
-    found.add_train(train, errors, allowance)
+    if found.add_losses(errors, allowance) { trains.push(train) }
   }
 
+  found.trains = names.distinct(trains)
   prove has_counts_of(found, tally, offsets)
   prove has_trains_of(found, tally, offsets)
   prove if found.trains.size >= 2 {
@@ -156,21 +158,24 @@ fn losses(stretch: Stretch, tally: Tally, flaws: SurveyFlaws) -> SlipperyStretch
   found
 }
 
-fn SlipperyStretch.add_train(edit self, train: Name, errors: [Meters], allowance: Allowance) {
+// Counts one train's slides and spins, and returns whether it had any.
+fn SlipperyStretch.add_losses(edit self, errors: [Meters], allowance: Allowance) -> Bool {
   spec offsets = allowance.offsets()
   spec has_loss = any error in errors { offsets.leave_a_loss(error) }
   claim @slides == old @slides + count_losses(offsets, errors, are_slides: true)
   claim @spins == old @spins + count_losses(offsets, errors, are_slides: false)
-  claim @trains
-    == if has_loss and not (old @trains).has(train) { old @trains + [train] } else { old @trains }
+  claim result == has_loss
   claim old @worst <= @worst and leave_at_most(offsets, @worst, errors)
   claim @worst == old @worst
     or (has_loss and any error in errors { offsets.excess(error) == @worst.units })
 
+  var has_any = false
   for error in errors {
     size = allowance.loss(error) else continue
     if error < 0 { @slides += 1 } else { @spins += 1 }
     @worst = max(@worst, size)
-    _ = @trains.push_unique(train)
+    has_any = true
   }
+
+  has_any
 }

@@ -98,6 +98,7 @@ spec fn has_counts_of(found: SlipperyStretch, tally: Tally, offsets: Offsets) ->
 
 spec fn has_trains_of(found: SlipperyStretch, tally: Tally, offsets: Offsets) -> Bool {
   are_distinct(found.trains)
+    and found.trains.is_sorted()
     and every train: Name { found.trains.has(train) == tally.has_loss(train, offsets) }
 }
 

@@ -4,6 +4,7 @@ import ./latest_trains { Visit }
 import ./leftovers { are_alike, Leftover }
 import ./median { majority_decides, median }
 import ./misplaced { Misplacement }
+import ./names
 import ./runs { Mode }
 import ./stretches { Stretch }
 import ./units { Meters, Name }
@@ -73,6 +74,7 @@ spec fn are_convincing(samples: [Sample], driven: DrivenParts) -> Bool {
 spec fn sums_up(found: WrongLength, samples: [Sample]) -> Bool {
   agreeing = agreeing_with(found.error, samples)
   median(samples.map(one => one.error.units)) == found.error.units
+    and found.trains.is_sorted()
     and (every one in agreeing { found.trains.has(one.train) })
     and every train in found.trains {
       any one in agreeing { one.train == train }
@@ -97,12 +99,12 @@ fn judge(samples: [Sample], driven: DrivenParts = DrivenParts {}) -> WrongLength
       and not driven.may_explain(one)
   })
 
-  witnesses = trains_of(telling)
+  witnesses = names.distinct(telling.map(one => one.train))
   prove every one in agreeing { rules_out_poor_grip(one, error, driven) == telling.has(one) }
   if witnesses.size < min_trains { return none }
   prove every one in telling { samples.has(one) and rules_out_poor_grip(one, error, driven) }
   prove witnesses[0] != witnesses[1]
-  WrongLength { error, trains: trains_of(agreeing).sorted() }
+  WrongLength { error, trains: names.distinct(agreeing.map(one => one.train)) }
 }
 
 spec fn of_latest_trains(samples: [Sample]) -> [Sample] {
@@ -150,23 +152,6 @@ fn judge_all_or_latest(samples: [Sample], driven: DrivenParts) -> WrongLength? {
   claim if every one in samples { is_scatter_or_poor_grip(one) } { result is none }
 
   judge(samples, driven) else judge(keep_latest_trains(samples), driven)
-}
-
-fn trains_of(samples: [Sample]) -> List<Name> {
-  claim every i in 0..result.size {
-    every j in 0..i { result[i] != result[j] }
-  }
-
-  claim every train in result {
-    any one in samples { one.train == train }
-  }
-
-  claim every one in samples { result.has(one.train) }
-
-  var trains = List<Name>()
-  for one in samples { _ = trains.push_unique(one.train) }
-
-  trains
 }
 
 // **A wrong length is found.** If most samples have the same error of 0.5 m or more to within 0.3
