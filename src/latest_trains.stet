@@ -19,15 +19,29 @@ spec fn have_three_trains_after(visits: [Visit], midnight: Moment) -> Bool {
 }
 
 // Fewer than three trains were there on a later day than this one's last.
-pub spec fn has(visits: [Visit], train: Name) -> Bool {
+spec fn has(visits: [Visit], train: Name) -> Bool {
   opaque
   any own in visits {
     own.train == train and not have_three_trains_after(visits, own.midnight)
   }
 }
 
+pub spec fn shown_by<T: Exact>(items: [T], visit_of: fn(T) -> Visit) -> [T] {
+  visits = items.map(one => visit_of(one))
+  items.filter(one => has(visits, visit_of(one).train))
+}
+
+// Returns the latest trains' crossings or runs, even those from their earlier visits.
+pub fn keep<T: Copy + Equal>(items: [T], visit_of: pure fn(T) -> Visit) -> List<T> {
+  claim result == shown_by(items, visit_of)
+  claim every one in result { items.has(one) }
+
+  latest = of(items.map(one => visit_of(one)))
+  items.filter(one => latest.has(visit_of(one).train))
+}
+
 // Returns the latest three trains, and any that tie with the third.
-pub fn of(visits: [Visit]) -> Set<Name> {
+fn of(visits: [Visit]) -> Set<Name> {
   claim every train: Name { result.has(train) == has(visits, train) }
 
   third = last_day_of_third(visits)

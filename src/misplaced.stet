@@ -23,6 +23,8 @@ pub data Crossing {
   suits_poor_grip: Bool,
 }
 
+fn Crossing.visit(self) -> Visit { Visit { train: @train, midnight: @midnight } }
+
 // Returns the crossing of the beacon between two runs, or none if the second doesn't go on from the
 // first.
 pub fn crossing(train: Name, first: Leftover, second: Leftover) -> Crossing? {
@@ -152,17 +154,7 @@ fn judge(crossings: [Crossing]) -> Misplacement? {
 }
 
 spec fn of_latest_trains(crossings: [Crossing]) -> [Crossing] {
-  visits = crossings.map(one => Visit { train: one.train, midnight: one.midnight })
-  crossings.filter(one => latest_trains.has(visits, one.train))
-}
-
-fn keep_latest_trains(crossings: [Crossing]) -> List<Crossing> {
-  claim result == of_latest_trains(crossings)
-  claim every one in result { crossings.has(one) }
-
-  latest =
-    latest_trains.of(crossings.map(one => Visit { train: one.train, midnight: one.midnight }))
-  crossings.filter(one => latest.has(one.train))
+  latest_trains.shown_by(crossings, one => Visit { train: one.train, midnight: one.midnight })
 }
 
 // It goes by all the crossings if they show the beacon misplaced, or else by the latest trains'.
@@ -180,7 +172,7 @@ fn judge_all_or_latest(crossings: [Crossing]) -> Misplacement? {
   // Trains that were last there on an earlier day never hide what the latest ones show.
   claim if result is none { is_verdict(none, of_latest_trains(crossings)) }
 
-  judge(crossings) else judge(keep_latest_trains(crossings))
+  judge(crossings) else judge(latest_trains.keep(crossings, one => one.visit()))
 }
 
 // Both sides show a shift from `low` to 0.3 m above that.

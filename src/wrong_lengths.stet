@@ -19,6 +19,8 @@ const runs_per_wheel = 5
 // One wheel's run over a stretch, in either direction, on the day that begins at `midnight`.
 pub data Sample { train: Name, midnight: Moment, mode: Mode, error: Meters, is_upward: Bool }
 
+fn Sample.visit(self) -> Visit { Visit { train: @train, midnight: @midnight } }
+
 // The directions in which trains have been seen to drive on a part of a stretch. A run that's
 // `braking` over all of it, because a beacon was missed, may then have spun on that part.
 pub data DrivenParts { upward: Bool = false, downward: Bool = false }
@@ -108,16 +110,7 @@ fn judge(samples: [Sample], driven: DrivenParts = DrivenParts {}) -> WrongLength
 }
 
 spec fn of_latest_trains(samples: [Sample]) -> [Sample] {
-  visits = samples.map(one => Visit { train: one.train, midnight: one.midnight })
-  samples.filter(one => latest_trains.has(visits, one.train))
-}
-
-fn keep_latest_trains(samples: [Sample]) -> List<Sample> {
-  claim result == of_latest_trains(samples)
-  claim every one in result { samples.has(one) }
-
-  latest = latest_trains.of(samples.map(one => Visit { train: one.train, midnight: one.midnight }))
-  samples.filter(one => latest.has(one.train))
+  latest_trains.shown_by(samples, one => Visit { train: one.train, midnight: one.midnight })
 }
 
 spec fn all_or_latest_convince(samples: [Sample], driven: DrivenParts) -> Bool {
@@ -151,7 +144,7 @@ fn judge_all_or_latest(samples: [Sample], driven: DrivenParts) -> WrongLength? {
   // **Poor grip isn't a wrong length,** however large or alike the slides and spins are.
   claim if every one in samples { is_scatter_or_poor_grip(one) } { result is none }
 
-  judge(samples, driven) else judge(keep_latest_trains(samples), driven)
+  judge(samples, driven) else judge(latest_trains.keep(samples, one => one.visit()), driven)
 }
 
 // **A wrong length is found.** If most samples have the same error of 0.5 m or more to within 0.3
