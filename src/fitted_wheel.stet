@@ -1,13 +1,13 @@
 // Finds the current estimate and the wear of the wheel that's fitted now, measuring as few days as
 // it can.
+import ./diameters { Estimate }
 import ./logbook { Logbook }
 import ./measuring { is_measured, measure, Measured }
 import ./period { Period }
 import ./records { Records, RegisteredWheel }
 import ./state { PassageKey, State }
 import ./units
-import ./wear { Estimate }
-import ./wear_rate { Wear }
+import ./wear { Wear }
 
 spec fn is_latest(state: State, key: PassageKey) -> Bool {
   state.passages.row(key) is not none and every other: PassageKey {
@@ -28,7 +28,7 @@ spec fn is_current_at(
       days = Period { since: until - 24h * day_count, until }
       (day_count == 31 or not measured.estimates.is_empty())
         and (if days.is_datable() { is_measured(measured, records, wheel, days) })
-        and found == wear.current(measured.estimates, wheel.changes)
+        and found == diameters.current(measured.estimates, wheel.changes)
     }
   }
 }
@@ -64,7 +64,7 @@ pub fn current_estimate(edit log: Logbook, wheel: RegisteredWheel) -> Estimate? 
     measured = measure(edit log, wheel, Period { since: until - 24h * 31, until })
   }
 
-  wear.current(measured.estimates, wheel.changes)
+  diameters.current(measured.estimates, wheel.changes)
 }
 
 // It's measured from one of the estimates that the wheel has for some whole days.
@@ -77,7 +77,7 @@ pub spec fn is_wear_up_to(
   opaque
   any days: Period {
     any measured: Measured {
-      (if wear_rate.is_datable_month(current) {
+      (if wear.is_datable_month(current) {
         units.is_midnight(days.since)
           and units.is_midnight(days.until)
           and is_measured(measured, records, wheel, days)
@@ -91,22 +91,22 @@ pub fn wear_up_to(edit log: Logbook, current: Estimate, wheel: RegisteredWheel) 
   claim identical(log.records, old log.records)
   claim if result is some(found) { is_wear_up_to(found, current, log.records, wheel) }
 
-  var since = wear_rate.first_day(current, wheel.changes), span = 24h
-  end = current.day() - 24h * (wear_rate.min_days - 1)
+  var since = wear.first_day(current, wheel.changes), span = 24h
+  end = current.day() - 24h * (wear.min_days - 1)
 
   // The first day nearly always has an estimate, so it's read alone. Each read also takes in the
   // two days before it, so the later ones are longer.
   while since < end {
     invariant span >= 24h and (span.micros() % 86_400_000_000 == 0 or span >= 24h * 17)
-    invariant if wear_rate.is_datable_month(current) {
+    invariant if wear.is_datable_month(current) {
       units.is_midnight(since) and since >= current.day() - 24h * 30
     }
 
-    coasted = try log.first_coasting(wheel, since - wear.look_back, end)
+    coasted = try log.first_coasting(wheel, since - diameters.look_back, end)
     since = max(since, coasted.round_down(24h))
     until = min(since + span, end)
     measured = measure(edit log, wheel, Period { since, until })
-    if wear_rate.longest(measured.estimates, current, wheel.changes) is some(found) { return found }
+    if wear.longest(measured.estimates, current, wheel.changes) is some(found) { return found }
     since = until
     span *= 4
   }

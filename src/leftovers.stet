@@ -1,7 +1,7 @@
 // The errors that are left once a wheel's real size is allowed for.
+import ./diameters { are_oldest_first, Estimate }
 import ./runs { Mode, Run }
 import ./units { Meters, PulsesPerTurn }
-import ./wear { are_oldest_first, Estimate }
 
 // `error` is how much further the wheel rolled than the survey says that the train went.
 // `is_made_up` says that the run before or after has the opposite error. That points to the beacon
@@ -11,7 +11,7 @@ pub data Leftover { run: Run, error: Meters, is_made_up: Bool = false }
 pub spec fn error_by(run: Run, estimates: [Estimate], pulses_per_turn: PulsesPerTurn) -> Meters? {
   estimate = estimates[try estimates.find_where(other => run.end.at < other.until)]
   if run.start.at < estimate.since { return none }
-  wear.rolled(run.pulses, estimate.diameter, pulses_per_turn) - run.length()
+  diameters.rolled(run.pulses, estimate.diameter, pulses_per_turn) - run.length()
 }
 
 // Returns the run's error by the first estimate that covers it, or none if there isn't one.
@@ -24,13 +24,13 @@ pub fn error_of(run: Run, estimates: [Estimate], pulses_per_turn: PulsesPerTurn)
     any used in estimates {
       used.since <= run.start.at
         and run.end.at < used.until
-        and error == wear.rolled(run.pulses, used.diameter, pulses_per_turn) - run.length()
+        and error == diameters.rolled(run.pulses, used.diameter, pulses_per_turn) - run.length()
     }
   }
 
   estimate = try estimates.get(estimates.partition_point(other => other.until <= run.end.at))
   if run.start.at < estimate.since { return none }
-  wear.rolled(run.pulses, estimate.diameter, pulses_per_turn) - run.length()
+  diameters.rolled(run.pulses, estimate.diameter, pulses_per_turn) - run.length()
 }
 
 spec fn errors_in(

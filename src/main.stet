@@ -13,9 +13,9 @@ import ./access { Callers }
 import ./beacon_routes
 import ./fault_routes
 import ./passage_routes
-import ./report_routes
 import ./state { database }
 import ./track_routes
+import ./wheel_report_routes
 import ./wheel_routes
 
 fn add_routes(edit router: http.Router<Text>) {
@@ -28,7 +28,7 @@ fn add_routes(edit router: http.Router<Text>) {
   // wheel, stretch and day. For 100 trains of 12 wheels on a line of 400 beacons, that's over 1
   // GiB.
   router.with(http.Options { time_limit: 2m, cpu: 5s, memory: 2 << 30 }, reports => {
-    report_routes.add_routes(edit reports)
+    wheel_report_routes.add_routes(edit reports)
     track_routes.add_routes(edit reports)
     fault_routes.add_routes(edit reports)
   })

@@ -1,9 +1,9 @@
 // Stores what trains post. What's stored depends on which passages were accepted, and not on their
 // order, their batches or their repeats.
 import error
+import ./clock_skew
 import ./runs { Passage }
 import ./state { PassageKey, State }
-import ./clock_skew
 import ./units { Name }
 
 // A report holds a month of a train's passages at once, so this keeps it within a request's memory.

@@ -6,6 +6,7 @@ import time { Date }
 import server/http
 import server/verbs { Verbs }
 import ./access { Reader }
+import ./diameters { Estimate, Status }
 import ./fitted_wheel
 import ./leftovers
 import ./logbook { Logbook }
@@ -16,8 +17,7 @@ import ./runs { Mode, Run }
 import ./state { read_report }
 import ./survey { Survey }
 import ./units { Diameter, Meters, Millimeters, Name }
-import ./wear { Estimate, Status }
-import ./wear_rate { Wear }
+import ./wear { Wear }
 
 pub fn add_routes(edit router: http.Router<Text>) {
   router.read("GET /trains/:train/wheels/:wheel/runs", list_runs)
@@ -116,7 +116,7 @@ fn list_diameters(_: Reader, train: Name, wheel: Name, wanted: WantedDays) -> Di
 }
 
 fn report_diameters(records: Records, wheel: RegisteredWheel, days: Period) -> Diameters {
-  claim every view in result.estimates { not wear.spans_a_change(view.shown(), wheel.changes) }
+  claim every view in result.estimates { not diameters.spans_a_change(view.shown(), wheel.changes) }
 
   // A year's runs are too many to hold at once.
   var estimates = List<EstimateView>(), since = days.since
@@ -177,7 +177,7 @@ spec fn WheelReport.is_about(
   (@train, @wheel) == (wheel.train, wheel.name)
     and fitted_wheel.is_current(found, records, wheel)
     and @setting_mm == wheel.setting
-    and @status == wear.status(wheel.setting, found?.diameter, tolerance)
+    and @status == diameters.status(wheel.setting, found?.diameter, tolerance)
     and if @wear is some(worn) {
       found is some(current) and fitted_wheel.is_wear_up_to(worn, current, records, wheel)
     }
@@ -191,7 +191,7 @@ fn report_wheel(edit log: Logbook, wheel: RegisteredWheel, tolerance: Millimeter
   WheelReport {
     train: wheel.train,
     wheel: wheel.name,
-    status: wear.status(wheel.setting, estimate?.diameter, tolerance),
+    status: diameters.status(wheel.setting, estimate?.diameter, tolerance),
     setting_mm: wheel.setting,
     estimate: estimate.map(known => estimate_view(known)),
     wear: if estimate is some(current) {
