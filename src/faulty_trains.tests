@@ -79,7 +79,8 @@ test "a run over a missed beacon counts for all the track that it covers" {
 
 test "no scores show no fault" { expect judged([]).is_empty() }
 
-// The rest compares the code with a slow model that's written from the ticket's words.
+// The rest compares the code with a slow model that's written from README.md's "How it
+// decides".
 data Ride {
   train: Name,
   wheel: Name,

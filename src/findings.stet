@@ -13,10 +13,11 @@ import ./survey { Survey }
 import ./survey_flaws { SurveyFlaws }
 import ./tallies { WheelTallies }
 import ./units { Name }
-import ./unusable { LeftOut, Unusable }
+import ./unusable { Unusable, UnusableEvidence }
 import ./wrong_lengths { LengthEvidence }
 
-// One wheel's errors, in order of time. Those in `too_large` say nothing about the track.
+// One wheel's errors, in order of time. Those in `too_large` aren't examined, but can make their
+// stretch unusable.
 pub data Examined {
   train: Name,
   wheel: Name,
@@ -74,7 +75,7 @@ pub type Evidence {
   beacons: BeaconEvidence = BeaconEvidence.new(),
   lengths: LengthEvidence = LengthEvidence.new(),
   tallies: List<WheelTallies> = [],
-  left_out: LeftOut = LeftOut.new(),
+  too_large: UnusableEvidence = UnusableEvidence.new(),
 }
   claim @run_count == @wheels.sum(wheel => wheel.errors.size)
   claim every beacon: Name {
@@ -89,12 +90,12 @@ pub type Evidence {
     (own.train, own.wheel) == (@wheels[i].train, @wheels[i].wheel) and own.are_of(@wheels[i].errors)
   }
   claim every stretch: Stretch {
-    @left_out.run_count(stretch)
+    @too_large.run_count(stretch)
       == @wheels.sum(wheel => unusable.count_on(stretch, wheel.too_large))
   }
   claim every stretch: Stretch {
     every train: Name {
-      @left_out.has(stretch, train) == any wheel in @wheels {
+      @too_large.has(stretch, train) == any wheel in @wheels {
         wheel.train == train and unusable.count_on(stretch, wheel.too_large) > 0
       }
     }
@@ -106,7 +107,7 @@ fn Evidence.add(edit self, wheel: Examined) {
   @beacons.add_wheel(wheel.train, wheel.errors)
   @tallies.push(WheelTallies.of(wheel.train, wheel.wheel, wheel.errors))
   @lengths.add_wheel(wheel.train, wheel.errors)
-  @left_out.add_wheel(wheel.train, wheel.too_large)
+  @too_large.add_wheel(wheel.train, wheel.too_large)
   @run_count += wheel.errors.size
   @wheels = proof_only(@wheels + [wheel])
 }
@@ -170,7 +171,7 @@ pub spec fn Findings.follow_from(self, state: State, days: Period) -> Bool {
     and faulty_trains.are_faults_of(@faults, @evidence.tallies, @flaws, days)
     and @grip.is_from(@evidence.tallies, @faults)
     and @grip.leads_to(@slippery, @flaws)
-    and @evidence.left_out.leads_to(@unusable, @evidence.tallies)
+    and @evidence.too_large.leads_to(@unusable, @evidence.tallies)
 }
 
 pub fn Findings.of(state: State, days: Period) -> Findings {
@@ -190,7 +191,7 @@ pub fn Findings.of(state: State, days: Period) -> Findings {
     flaws,
     faults,
     slippery,
-    unusable: evidence.left_out.unusable(evidence.tallies),
+    unusable: evidence.too_large.unusable(evidence.tallies),
     evidence: proof_only(evidence),
     grip: proof_only(grip),
   }

@@ -145,7 +145,8 @@ pub spec fn is_too_large(one: Leftover) -> Bool {
   not one.is_made_up and size > 50_000 and size * 2 > one.run.length().units
 }
 
-// Leaves the errors that can say something about the track, and returns the others.
+// Leaves the errors that can be examined, and returns the others, which count toward making their
+// stretch unusable.
 pub fn take_too_large(edit errors: List<Leftover>) -> List<Leftover> {
   claim errors == (old errors).filter(one => not is_too_large(one))
   claim result == (old errors).filter(one => is_too_large(one))

@@ -29,7 +29,7 @@ fn credible(runs: [Run]) -> List<Leftover> {
   errors
 }
 
-test "an error of over 50 m and over half of the length says nothing about the track" {
+test "an error of over 50 m and over half of the length is too large to be examined" {
   lengths: List<units.Position> = [628.318, 628.319, 209.440, 209.439]
   kept = credible(lengths.map(length => run_of(length, 100)))
   expect kept.map(leftover => leftover.run.length()) == [628.318, 209.440]

@@ -11,14 +11,15 @@ import ./units { Meters, Name }
 // One train that slides may just have bad brakes.
 const min_trains = 2
 
-// `suspects` has, by train, the errors that are losses of grip unless the survey is at fault.
-data Tally {
+// What all the wheels showed on one stretch. `suspects` has, by train, the errors that are losses
+// of grip unless the survey is at fault.
+data Grip {
   braking_runs: Int = 0,
   driving_runs: Int = 0,
   suspects: Map<Name, List<Meters>> = Map(),
 }
 
-pub type GripEvidence { tallies: Map<Stretch, Tally> = Map() }
+pub type GripEvidence { by_stretch: Map<Stretch, Grip> = Map() }
 
 pub fn GripEvidence.of(wheels: [WheelTallies], listed: [Fault]) -> GripEvidence {
   claim result.is_from(wheels, listed)
@@ -36,11 +37,11 @@ pub fn GripEvidence.of(wheels: [WheelTallies], listed: [Fault]) -> GripEvidence 
 fn GripEvidence.add_wheel(edit self, wheel: WheelTallies, listed: [Fault]) {
   claim every stretch: Stretch { @adds_to(old self, wheel, listed, stretch) }
 
-  left_out = faulty_trains.covered_groups(listed, wheel.train)
+  covered = faulty_trains.covered_groups(listed, wheel.train)
   for stretch, own in wheel.by_stretch {
     invariant every other: Stretch {
       if _rest.has(other) {
-        identical(@tallies.get(other), (old self).tallies.get(other))
+        identical(@by_stretch.get(other), (old self).by_stretch.get(other))
       } else {
         @adds_to(old self, wheel, listed, other)
       }
@@ -48,18 +49,18 @@ fn GripEvidence.add_wheel(edit self, wheel: WheelTallies, listed: [Fault]) {
 
     prove every kind: Kind {
       count_runs(wheel, listed, stretch, kind)
-        == own.errors.count(one => tallies.is_kept_run(one, kind, left_out))
+        == own.errors.count(one => tallies.is_kept_run(one, kind, covered))
     }
 
     prove every error: Meters {
       count_suspects(wheel, listed, stretch, wheel.train, error)
-        == own.errors.count(one => one.error == error and tallies.is_kept_suspect(one, left_out))
+        == own.errors.count(one => one.error == error and tallies.is_kept_suspect(one, covered))
     }
 
-    edit tally = @tallies.get_or_insert(stretch, Tally {})
-    tally.braking_runs += own.kept_runs(:slides, left_out)
-    tally.driving_runs += own.kept_runs(:spins, left_out)
-    tally.suspects.get_or_insert(wheel.train, []).append(own.kept_suspects(left_out))
+    edit grip = @by_stretch.get_or_insert(stretch, Grip {})
+    grip.braking_runs += own.kept_runs(:slides, covered)
+    grip.driving_runs += own.kept_runs(:spins, covered)
+    grip.suspects.get_or_insert(wheel.train, []).append(own.kept_suspects(covered))
   }
 }
 
@@ -102,44 +103,44 @@ fn GripEvidence.blamed(self, flaws: SurveyFlaws) -> List<SlipperyStretch> {
     }
   }
 
-  @tallies
-    .map((stretch, tally) => losses(stretch, tally, flaws))
+  @by_stretch
+    .map((stretch, grip) => losses(stretch, grip, flaws))
     .filter(one => one.trains.size >= min_trains)
 }
 
-fn losses(stretch: Stretch, tally: Tally, flaws: SurveyFlaws) -> SlipperyStretch {
+fn losses(stretch: Stretch, grip: Grip, flaws: SurveyFlaws) -> SlipperyStretch {
   spec offsets = Offsets.of(stretch, flaws)
-  claim result.stretch == stretch and sums_up(result, tally, offsets)
-  claim (result.trains.size >= 2) == tally.has_two_trains(offsets)
-  claim counts_just_beyond(result, tally, flaws)
+  claim result.stretch == stretch and sums_up(result, grip, offsets)
+  claim (result.trains.size >= 2) == grip.has_two_trains(offsets)
+  claim counts_just_beyond(result, grip, flaws)
 
   allowance = flaws.allowance_on(stretch)
   var found = SlipperyStretch {
     stretch,
-    braking_runs: tally.braking_runs,
-    driving_runs: tally.driving_runs,
+    braking_runs: grip.braking_runs,
+    driving_runs: grip.driving_runs,
   }
 
   var trains = List<Name>()
-  for train, errors in tally.suspects {
+  for train, errors in grip.suspects {
     invariant found.slides
         + _rest.entry_list().sum(entry => count_losses(offsets, entry.value, true))
-      == tally.suspects.values().sum(others => count_losses(offsets, others, true))
+      == grip.suspects.values().sum(others => count_losses(offsets, others, true))
     invariant found.spins
         + _rest.entry_list().sum(entry => count_losses(offsets, entry.value, false))
-      == tally.suspects.values().sum(others => count_losses(offsets, others, false))
+      == grip.suspects.values().sum(others => count_losses(offsets, others, false))
     invariant every other: Name {
-      trains.has(other) == (not _rest.has(other) and tally.has_loss(other, offsets))
+      trains.has(other) == (not _rest.has(other) and grip.has_loss(other, offsets))
     }
 
-    invariant every other, others in tally.suspects {
+    invariant every other, others in grip.suspects {
       _rest.has(other) or leave_at_most(offsets, found.worst, others)
     }
 
     invariant if trains.is_empty() {
       found.worst == 0
     } else {
-      any _, others in tally.suspects {
+      any _, others in grip.suspects {
         any error in others { offsets.excess(error) == found.worst.units }
       }
     }
@@ -148,13 +149,13 @@ fn losses(stretch: Stretch, tally: Tally, flaws: SurveyFlaws) -> SlipperyStretch
   }
 
   found.trains = names.distinct(trains)
-  prove has_counts_of(found, tally, offsets)
-  prove has_trains_of(found, tally, offsets)
+  prove has_counts_of(found, grip, offsets)
+  prove has_trains_of(found, grip, offsets)
   prove if found.trains.size >= 2 {
-    tally.has_loss(found.trains[0], offsets) and tally.has_loss(found.trains[1], offsets)
+    grip.has_loss(found.trains[0], offsets) and grip.has_loss(found.trains[1], offsets)
   }
 
-  proof losses_go_beyond(found, tally, flaws)
+  proof losses_go_beyond(found, grip, flaws)
   found
 }
 

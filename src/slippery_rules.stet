@@ -3,13 +3,13 @@ part of slippery
 
 // The braking runs for `slides`, and the driving runs for `spins`.
 spec fn GripEvidence.run_count(self, stretch: Stretch, kind: Kind) -> Int {
-  tally = @tallies.get(stretch) else return 0
-  if kind == :slides { tally.braking_runs } else { tally.driving_runs }
+  grip = @by_stretch.get(stretch) else return 0
+  if kind == :slides { grip.braking_runs } else { grip.driving_runs }
 }
 
 spec fn GripEvidence.suspects(self, stretch: Stretch, train: Name) -> [Meters] {
-  tally = @tallies.get(stretch) else return []
-  if tally.suspects.get(train) is some(errors) { errors } else { [] }
+  grip = @by_stretch.get(stretch) else return []
+  if grip.suspects.get(train) is some(errors) { errors } else { [] }
 }
 
 spec fn count_runs(wheel: WheelTallies, listed: [Fault], stretch: Stretch, kind: Kind) -> Int {
@@ -84,38 +84,38 @@ spec fn are_distinct(trains: [Name]) -> Bool {
   }
 }
 
-spec fn Tally.has_loss(self, train: Name, offsets: Offsets) -> Bool {
+spec fn Grip.has_loss(self, train: Name, offsets: Offsets) -> Bool {
   @suspects.get(train) is some(errors) and any error in errors { offsets.leave_a_loss(error) }
 }
 
-spec fn has_counts_of(found: SlipperyStretch, tally: Tally, offsets: Offsets) -> Bool {
-  lists = tally.suspects.values()
-  found.braking_runs == tally.braking_runs
-    and found.driving_runs == tally.driving_runs
+spec fn has_counts_of(found: SlipperyStretch, grip: Grip, offsets: Offsets) -> Bool {
+  lists = grip.suspects.values()
+  found.braking_runs == grip.braking_runs
+    and found.driving_runs == grip.driving_runs
     and found.slides == lists.sum(errors => count_losses(offsets, errors, are_slides: true))
     and found.spins == lists.sum(errors => count_losses(offsets, errors, are_slides: false))
 }
 
-spec fn has_trains_of(found: SlipperyStretch, tally: Tally, offsets: Offsets) -> Bool {
+spec fn has_trains_of(found: SlipperyStretch, grip: Grip, offsets: Offsets) -> Bool {
   are_distinct(found.trains)
     and found.trains.is_sorted()
-    and every train: Name { found.trains.has(train) == tally.has_loss(train, offsets) }
+    and every train: Name { found.trains.has(train) == grip.has_loss(train, offsets) }
 }
 
 // It has the numbers of the losses, their trains and the largest of them.
-spec fn sums_up(found: SlipperyStretch, tally: Tally, offsets: Offsets) -> Bool {
+spec fn sums_up(found: SlipperyStretch, grip: Grip, offsets: Offsets) -> Bool {
   opaque
-  has_counts_of(found, tally, offsets)
-    and has_trains_of(found, tally, offsets)
-    and (every _, errors in tally.suspects { leave_at_most(offsets, found.worst, errors) })
-    and (found.trains.is_empty() or any _, errors in tally.suspects {
+  has_counts_of(found, grip, offsets)
+    and has_trains_of(found, grip, offsets)
+    and (every _, errors in grip.suspects { leave_at_most(offsets, found.worst, errors) })
+    and (found.trains.is_empty() or any _, errors in grip.suspects {
       any error in errors { offsets.excess(error) == found.worst.units }
     })
 }
 
 // How many errors are at least 1 m and 0.5% past `length_error`, in the direction of `sign`.
-spec fn count_beyond(tally: Tally, stretch: Stretch, length_error: Meters, sign: Int) -> Int {
-  tally.suspects.values().sum(errors => errors.count(error => {
+spec fn count_beyond(grip: Grip, stretch: Stretch, length_error: Meters, sign: Int) -> Int {
+  grip.suspects.values().sum(errors => errors.count(error => {
     beyond = (error - length_error) * sign
     beyond >= 1 and beyond * 200 >= stretch.length()
   }))
@@ -123,19 +123,19 @@ spec fn count_beyond(tally: Tally, stretch: Stretch, length_error: Meters, sign:
 
 // Of the errors of a wrong length's sign, just those that go beyond it count. It's never beside a
 // misplaced beacon.
-spec fn counts_just_beyond(found: SlipperyStretch, tally: Tally, flaws: SurveyFlaws) -> Bool {
+spec fn counts_just_beyond(found: SlipperyStretch, grip: Grip, flaws: SurveyFlaws) -> Bool {
   opaque
   stretch = found.stretch
   length_error = flaws.wrong.get(stretch)?.error else 0
   if not flaws.moved.has(stretch.low) and not flaws.moved.has(stretch.high) {
-    (length_error > 0 or found.slides == count_beyond(tally, stretch, length_error, sign: -1))
-      and (length_error < 0 or found.spins == count_beyond(tally, stretch, length_error, sign: 1))
+    (length_error > 0 or found.slides == count_beyond(grip, stretch, length_error, sign: -1))
+      and (length_error < 0 or found.spins == count_beyond(grip, stretch, length_error, sign: 1))
   } else {
     true
   }
 }
 
-spec fn Tally.has_two_trains(self, offsets: Offsets) -> Bool {
+spec fn Grip.has_two_trains(self, offsets: Offsets) -> Bool {
   opaque
   any first: Name {
     any second: Name {
@@ -147,7 +147,7 @@ spec fn Tally.has_two_trains(self, offsets: Offsets) -> Bool {
 // Two different trains each have a slide or a spin there that the survey's flaws don't explain.
 pub spec fn GripEvidence.blames(self, stretch: Stretch, flaws: SurveyFlaws) -> Bool {
   opaque
-  @tallies.get(stretch) is some(tally) and tally.has_two_trains(Offsets.of(stretch, flaws))
+  @by_stretch.get(stretch) is some(grip) and grip.has_two_trains(Offsets.of(stretch, flaws))
 }
 
 spec fn GripEvidence.is_shortest(self, stretch: Stretch, flaws: SurveyFlaws) -> Bool {
@@ -156,13 +156,13 @@ spec fn GripEvidence.is_shortest(self, stretch: Stretch, flaws: SurveyFlaws) -> 
   }
 }
 
-// It sums up its stretch's tally, with that stretch's own wrong length taken off. So of the errors
-// of that length's sign, just those that go beyond it are counted.
+// It sums up the grip on its stretch, with that stretch's own wrong length taken off. So of the
+// errors of that length's sign, just those that go beyond it are counted.
 spec fn GripEvidence.supports(self, found: SlipperyStretch, flaws: SurveyFlaws) -> Bool {
   opaque
-  @tallies.get(found.stretch) is some(tally)
-    and sums_up(found, tally, Offsets.of(found.stretch, flaws))
-    and counts_just_beyond(found, tally, flaws)
+  @by_stretch.get(found.stretch) is some(grip)
+    and sums_up(found, grip, Offsets.of(found.stretch, flaws))
+    and counts_just_beyond(found, grip, flaws)
 }
 
 spec fn has_no_repeats(listed: [SlipperyStretch]) -> Bool {
@@ -185,10 +185,10 @@ pub spec fn GripEvidence.leads_to(self, listed: [SlipperyStretch], flaws: Survey
     }
 }
 
-proof fn losses_go_beyond(found: SlipperyStretch, tally: Tally, flaws: SurveyFlaws) {
-  require has_counts_of(found, tally, Offsets.of(found.stretch, flaws))
+proof fn losses_go_beyond(found: SlipperyStretch, grip: Grip, flaws: SurveyFlaws) {
+  require has_counts_of(found, grip, Offsets.of(found.stretch, flaws))
 
-  claim counts_just_beyond(found, tally, flaws)
+  claim counts_just_beyond(found, grip, flaws)
 }
 
 // The train has a slide or a spin on the stretch that no listed fault covers.

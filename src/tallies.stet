@@ -1,5 +1,5 @@
 // Boils a wheel's runs down to what's needed to tell a faulty train from slippery track. A month of
-// a fleet's runs is too much to hold until the survey's faults are known, and to read twice.
+// a fleet's runs is too much to hold until the survey's flaws are known, and to read twice.
 import json { Json }
 import ./leftovers { Leftover }
 import ./stretches { Stretch }
@@ -77,38 +77,39 @@ pub type Tally {
     (if @suspects.get(group) is some(found) { found } else { [] })
       == @errors.filter(one => group.suspects(one)).map(one => one.error)
   }
-  claim every left_out: Set<Group> {
+  claim every covered: Set<Group> {
     every kind: Kind {
       @days.sum(day => {
-        if left_out.has(Group { midnight: day.midnight, kind }) { 0 } else { day.count(kind) }
-      }) == @errors.count(one => is_kept_run(one, kind, left_out))
+        if covered.has(Group { midnight: day.midnight, kind }) { 0 } else { day.count(kind) }
+      }) == @errors.count(one => is_kept_run(one, kind, covered))
     }
   }
-  claim every left_out: Set<Group> {
+  claim every covered: Set<Group> {
     every error: Meters {
-      count_kept(@suspects.entry_list(), left_out, error)
-        == @errors.count(one => one.error == error and is_kept_suspect(one, left_out))
+      count_kept(@suspects.entry_list(), covered, error)
+        == @errors.count(one => one.error == error and is_kept_suspect(one, covered))
     }
   }
 
 spec fn count_kept(
   suspects: [MapEntry<Group, List<Meters>>],
-  left_out: Set<Group>,
+  covered: Set<Group>,
   error: Meters,
 ) -> Int {
   suspects.sum(entry => {
-    is_kept = entry.key.kind != :miscounts and not left_out.has(entry.key)
+    is_kept = entry.key.kind != :miscounts and not covered.has(entry.key)
     if is_kept { entry.value.count_of(error) } else { 0 }
   })
 }
 
-pub spec fn is_kept_run(one: Leftover, kind: Kind, left_out: Set<Group>) -> Bool {
-  Group.of(one, kind).has(one) and not left_out.has(Group.of(one, kind))
+// `covered` has the groups that the train's faults keep from being held against the track.
+pub spec fn is_kept_run(one: Leftover, kind: Kind, covered: Set<Group>) -> Bool {
+  Group.of(one, kind).has(one) and not covered.has(Group.of(one, kind))
 }
 
-pub spec fn is_kept_suspect(one: Leftover, left_out: Set<Group>) -> Bool {
+pub spec fn is_kept_suspect(one: Leftover, covered: Set<Group>) -> Bool {
   group = Group.of(one, if one.error < 0 { :slides } else { :spins })
-  group.suspects(one) and not left_out.has(group)
+  group.suspects(one) and not covered.has(group)
 }
 
 fn Tally.add(edit self, one: Leftover) {
@@ -141,30 +142,30 @@ pub fn Tally.suspects_of(self, group: Group) -> [Meters] {
   if @suspects.get(group) is some(errors) { errors } else { [] }
 }
 
-// Returns the number of that kind's runs, on all days but those of `left_out`.
-pub fn Tally.kept_runs(self, kind: Kind, left_out: Set<Group>) -> Int {
-  claim result == @errors.count(one => is_kept_run(one, kind, left_out))
+// Returns the number of that kind's runs, but for the groups that a train's faults cover.
+pub fn Tally.kept_runs(self, kind: Kind, covered: Set<Group>) -> Int {
+  claim result == @errors.count(one => is_kept_run(one, kind, covered))
 
   @days.sum(day => {
-    if left_out.has(Group { midnight: day.midnight, kind }) { 0 } else { day.count(kind) }
+    if covered.has(Group { midnight: day.midnight, kind }) { 0 } else { day.count(kind) }
   })
 }
 
-// Returns the errors that are slides or spins unless the survey is at fault, but for `left_out`'s.
-pub fn Tally.kept_suspects(self, left_out: Set<Group>) -> List<Meters> {
+// Returns the errors that are slides or spins unless the survey is at fault, but for `covered`'s.
+pub fn Tally.kept_suspects(self, covered: Set<Group>) -> List<Meters> {
   claim every error: Meters {
     result.count_of(error)
-      == @errors.count(one => one.error == error and is_kept_suspect(one, left_out))
+      == @errors.count(one => one.error == error and is_kept_suspect(one, covered))
   }
 
   var found = List<Meters>()
   for i in 0..@suspects.size {
     invariant every error: Meters {
-      found.count_of(error) == count_kept(@suspects.entry_list()[..i], left_out, error)
+      found.count_of(error) == count_kept(@suspects.entry_list()[..i], covered, error)
     }
 
     group = @suspects.key_at(i)
-    if group.kind != :miscounts and not left_out.has(group) { found.extend(@suspects.value_at(i)) }
+    if group.kind != :miscounts and not covered.has(group) { found.extend(@suspects.value_at(i)) }
   }
 
   found

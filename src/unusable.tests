@@ -3,10 +3,10 @@ import ./testing/samples { leftover }
 
 // Each of `trains` has a wheel with the runs `too_large`, and another train has `examined`.
 fn found(trains: [Name], too_large: [Leftover], examined: [Leftover] = []) -> List<Text> {
-  var left_out = LeftOut.new()
-  for train in trains { left_out.add_wheel(train, too_large) }
+  var evidence = UnusableEvidence.new()
+  for train in trains { evidence.add_wheel(train, too_large) }
 
-  left_out.unusable([WheelTallies.of("other", "w", examined)])
+  evidence.unusable([WheelTallies.of("other", "w", examined)])
     .map((stretch, one) => "{stretch.low}-{stretch.high} {one.runs} {one.trains.join(",")}")
     .sorted()
 }
