@@ -127,8 +127,6 @@ fn gather(records: Records, days: Period) -> Evidence {
   registered = records.wheels()
   var evidence = Evidence {}, log = Logbook.for_all_wheels(records)
   for done, wheel in registered {
-    invariant identical(log.records, records)
-
     // Each wheel so far has been examined, in its place in the list.
     invariant evidence.wheels.size == done
     invariant if days.is_datable() {

@@ -195,7 +195,6 @@ fn read_page(
       since <= done.at < until and wanted.has((train, done.at, done.number))
     }
 
-    invariant columns.size == wheel_names.size
     invariant every i, name in wheel_names { is_column(columns[i], rows, records, train, name) }
 
     invariant every done in rows {

@@ -199,6 +199,8 @@ pub proof fn moved_beacon_is_found(verdict: Misplacement?, crossings: [Crossing]
     agreeing = crossings.filter(one => one.shift() is some(seen) and are_alike(seen, shift))
     prove agreeing.size >= showing.size
     prove every one in showing { agreeing.has(one) }
+
+    // So the three trains that show it are among those that agree.
     prove has_three_trains(agreeing)
   }
 }

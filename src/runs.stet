@@ -119,6 +119,7 @@ pub fn runs_of(readings: [Reading]) -> List<Run> {
 
   var runs = List<Run>(), first = 0, arrived = readings.first()?.at else return []
   for last, reading in readings {
+    // It has the runs of the readings so far, and `first` is the last of those with a place.
     invariant runs == runs_in(readings[..last])
     invariant first == 0 or (first < last and readings[first].place is not none)
     invariant every i in first + 1..last { readings[i].place is none }
